@@ -1,0 +1,21 @@
+test heap_offset {
+  0, 256              => none
+  -65_536, 256        => none
+  65_535, 256         => none
+  65_536, 256         => 0
+  65_791, 256         => 255
+  65_792, 256         => none
+  -2_147_483_648, 256 => none
+}
+
+test "every word of a page falls in the slot that division gives" {
+  for size in 1..=max_small_size {
+    class = SizeClass(size)
+    for word in 0..page_words { expect class.slot_at(word) == word / size }
+  }
+}
+
+test "a page has as many slots as fit, up to one for each bit" {
+  expect [1, 2, 3, 42, 43, 64].map(size => SizeClass(size).all_slots().count_ones())
+    == [64, 64, 42, 3, 2, 2]
+}
