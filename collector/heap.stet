@@ -1,6 +1,9 @@
 // A heap of untyped blocks, which never move. All that's known about a block is kept in the record
 // of its page, so nothing that a program stores can damage it.
 
+part collection
+
+import hint
 import ./layout {
   PageCount, SizeClass, SmallSize, Word, first_address, has_slot, heap_offset, max_small_size,
   page_words, slot_bit,
@@ -15,11 +18,23 @@ type Run { first_page: u32, size: u32 }
 type Page {
   contents: Contents = :nothing,
   allocated: u64 = 0,  // A bit for each slot.
+  marked: u64 = 0,     // This is 0 between collections.
   next_open: u32? = none,
 }
 
 // `start` is an offset into the heap's words.
 pub data Block { start: Size, size: Size, page: Size, slot: Size }
+
+// The words outside the heap that a program can read.
+pub data Roots { stack: [Word], globals: [Word] }
+
+pub data Statistics {
+  allocations: Int = 0,
+  allocated_words: Int = 0,
+  collections: Int = 0,
+  retained_words: Size = 0,  // The words in the blocks that the latest collection kept.
+  peak_retained_words: Size = 0,
+}
 
 pub type Heap {
   words: List<Word>,
@@ -28,6 +43,14 @@ pub type Heap {
 
   // For each small size, the first of a linked list of the pages that have a vacant slot.
   first_open: [u32?; max_small_size + 1] = [none; max_small_size + 1],
+
+  // How many pages have been taken since the last collection, and how many may be before the next.
+  pages_taken: Size = 0,
+  allowance: Size = 0,
+
+  // The blocks that are marked and not yet scanned. It's kept only to reuse its memory.
+  unscanned: List<Span> = [],
+  pub readonly statistics: Statistics = Statistics {},
 }
 
 const full_page: List<u64> = List.filled_by(max_small_size, i => SizeClass(i + 1).all_slots())
@@ -67,18 +90,33 @@ pub inline fn Heap.words_of(self, block: Block) -> edit [Word] {
 
 pub fn Block.address(self) -> Word { Word(first_address + @start) }
 
-// Returns a block of zeros, or none if there's no room for it.
-pub inline fn Heap.allocate(edit self, size: Size) -> Block? {
+// Returns a block of zeros, or none if there's no room for it even after a collection.
+pub inline fn Heap.allocate(edit self, size: Size, roots: Roots) -> Block? {
   require size >= 1
 
   block = try if size <= max_small_size and @first_open[size] is some(page) {
     @take_slot(page, size)
   } else {
-    @allocate_on_new_pages(size)
+    @allocate_or_collect(size, roots)
   }
 
   @words_of(block).fill(0)
+  @statistics.allocations += 1
+  @statistics.allocated_words += size
   block
+}
+
+// Finds room for a block that no open page can hold.
+fn Heap.allocate_or_collect(edit self, size: Size, roots: Roots) -> Block? {
+  require size >= 1
+
+  hint.no_inline()
+
+  if @pages_taken < @allowance and @allocate_on_new_pages(size) is some(block) { return block }
+
+  @collect(roots)
+  if size <= max_small_size and @first_open[size] is some(page) { return @take_slot(page, size) }
+  @allocate_on_new_pages(size)
 }
 
 // Takes the lowest vacant slot of the first open page for a size.
@@ -95,6 +133,7 @@ fn Heap.allocate_on_new_pages(edit self, size: Size) -> Block? {
 
   count = size.ceil_div(page_words)
   first = try @pool.take_run(count)
+  @pages_taken += count
   if size <= max_small_size {
     @pages[first] = Page { contents: :small_blocks(SizeClass(size)) }
     @first_open[size] = u32(first)

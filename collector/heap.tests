@@ -1,21 +1,23 @@
-fn Heap.must_allocate(edit self, size: Size) -> Block {
-  @allocate(size) else panic("the test's heap has room")
+fn on_stack(stack: [Word]) -> Roots { Roots { stack, globals: [] } }
+
+fn Heap.must_allocate(edit self, size: Size, stack: [Word] = []) -> Block {
+  @allocate(size, on_stack(stack)) else panic("the test's heap has room")
 }
 
 test "blocks of any one size fill the heap without overlapping" {
   size = each(1..=300)
-  var heap = Heap(3), owners = List.filled<Block?>(3 * page_words, none), count = 0
-  while heap.allocate(size) is some(block) {
+  var heap = Heap(3), owners = List.filled<Block?>(3 * page_words, none), held = List<Word>()
+  while heap.allocate(size, on_stack(held)) is some(block) {
     expect block.size == size
     for offset in block.start..block.start + size {
       expect owners[offset] is none
       owners[offset] = block
     }
 
-    count += 1
+    held.push(block.address())
   }
 
-  expect count == if size <= 128 { 3 * min(128 / size, 64) } else { 1 }
+  expect held.size == if size <= 128 { 3 * min(128 / size, 64) } else { 1 }
   for offset, owner in owners { expect heap.block_at(Word(first_address + offset)) == owner }
 }
 
@@ -30,6 +32,47 @@ test "a word beside a block, or outside the heap, lands in nothing" {
 
 test "a block that's larger than the heap is refused" {
   var heap = Heap(2)
-  expect heap.allocate(257) is none and heap.allocate(Word.max_value()) is none
-  expect heap.allocate(256) is not none
+  expect heap.allocate(each(257, 0x7fff_ffff), on_stack([])) is none
+  expect heap.allocate(256, on_stack([])) is not none
+}
+
+test "a block is kept by its first or last word, and not by the words beside it" {
+  var heap = Heap(8)
+  size = each(1, 2, 3, 64, 65, 128, 300)
+  block = heap.must_allocate(size)
+  distance = each(-1, 0, size - 1, size)
+  words = [block.address() + Word(distance)]
+  heap.collect(each(on_stack(words), Roots { stack: [], globals: words }))
+  expect (heap.block_at(block.address()) == block) == (0 <= distance < size)
+}
+
+test "a cycle is kept while it's reachable, and freed when it isn't" {
+  var heap = Heap(8)
+  a = heap.must_allocate(2)
+  b = heap.must_allocate(200, [a.address()])
+  heap.words_of(a)[1] = b.address() + 199
+  heap.words_of(b)[199] = a.address()
+
+  heap.collect(on_stack([a.address()]))
+  expect heap.statistics.retained_words == 202
+  heap.collect(on_stack([]))
+  expect heap.statistics.retained_words == 0 and heap.statistics.peak_retained_words == 202
+}
+
+test "a list of 200,000 links is marked without running out of stack" {
+  var heap = Heap(3200), head = Word(0)
+  for _ in 0..200_000 {
+    link = heap.must_allocate(2, [head])
+    heap.words_of(link)[0] = head
+    head = link.address()
+  }
+
+  heap.collect(on_stack([head]))
+  expect heap.statistics.retained_words == 400_000
+}
+
+test "one page serves any number of short-lived blocks, of any sizes" {
+  var heap = Heap(1)
+  for n in 0..2000 { _ = heap.must_allocate(1 + n % 128) }
+  expect heap.statistics.allocations == 2000
 }

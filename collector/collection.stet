@@ -1,0 +1,81 @@
+// Marking and sweeping.
+
+part of heap
+
+type Span { start: u32, end: u32 }
+
+// Frees every block that can't be reached from the roots, taking any word that lands in a block for
+// a reference to it.
+pub fn Heap.collect(edit self, roots: Roots) {
+  retained = @mark_from(roots)
+  pages_in_use = @sweep()
+
+  // A collection reads the roots and what's kept, and visits every page. Waiting for about that
+  // many new pages keeps its cost for each allocation constant.
+  root_pages = (roots.stack.size + roots.globals.size) / page_words
+  @allowance = max(pages_in_use + root_pages, @pages.size.ceil_div(8))
+  @pages_taken = 0
+
+  @statistics.collections += 1
+  @statistics.retained_words = retained
+  @statistics.peak_retained_words = max(@statistics.peak_retained_words, retained)
+}
+
+// Returns how many words the marked blocks have.
+fn Heap.mark_from(edit self, roots: Roots) -> Size {
+  for word in roots.stack { @mark(word) }
+  for word in roots.globals { @mark(word) }
+
+  var retained = 0
+  while @unscanned.pop() is some(span) {
+    retained += span.end - span.start
+    for offset in span.start..span.end { @mark(@words[offset]) }
+  }
+
+  retained
+}
+
+inline fn Heap.mark(edit self, word: Word) {
+  block = @block_at(word) else return
+  edit page = @pages[block.page]
+  if has_slot(page.marked, block.slot) { return }
+  page.marked |= slot_bit(block.slot)
+  @unscanned.push(Span { start: u32(block.start), end: u32(block.start + block.size) })
+}
+
+// Frees the blocks that aren't marked, a page at a time, and returns how many pages are left in
+// use.
+fn Heap.sweep(edit self) -> Size {
+  @first_open.fill(none)
+  var pages_in_use = 0
+
+  // Going down leaves each list of open pages lowest first, and reaches a large block's first page,
+  // which has its mark, after the others.
+  for number in reverse 0..@pages.size {
+    if @has_marked_block(number) {
+      @keep_marked_blocks(number)
+      pages_in_use += 1
+    } else {
+      @pages[number] = Page {}
+      @pool.release(number)
+    }
+  }
+
+  pages_in_use
+}
+
+fn Heap.has_marked_block(self, number: Size) -> Bool {
+  match @pages[number].contents {
+    :nothing => false
+    :small_blocks(_) => @pages[number].marked != 0
+    :large_block(run) => @pages[run.first_page].marked != 0
+  }
+}
+
+fn Heap.keep_marked_blocks(edit self, number: Size) {
+  edit page = @pages[number]
+  page.allocated = replace(edit page.marked, 0)
+  if page.contents is :small_blocks(class) and page.allocated != full_page[class.size - 1] {
+    page.next_open = replace(edit @first_open[class.size], u32(number))
+  }
+}
