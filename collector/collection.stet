@@ -1,11 +1,11 @@
-// Marking and sweeping.
+// Marking, sweeping and blacklisting.
 
 part of heap
 
 type Span { start: u32, end: u32 }
 
 // Frees every block that can't be reached from the roots, taking any word that lands in a block for
-// a reference to it.
+// a reference to it. A page that's left unused is blacklisted if one of those words landed on it.
 pub fn Heap.collect(edit self, roots: Roots) {
   retained = @mark_from(roots)
   pages_in_use = @sweep()
@@ -17,6 +17,7 @@ pub fn Heap.collect(edit self, roots: Roots) {
   @pages_taken = 0
 
   @statistics.collections += 1
+  @statistics.blacklisted_pages = @pool.states.count(state => state == :blacklisted)
   @statistics.retained_words = retained
   @statistics.peak_retained_words = max(@statistics.peak_retained_words, retained)
 }
@@ -36,7 +37,12 @@ fn Heap.mark_from(edit self, roots: Roots) -> Size {
 }
 
 inline fn Heap.mark(edit self, word: Word) {
-  block = @block_at(word) else return
+  offset = heap_offset(word, @words.size) else return
+  block = @block_at(word) else {
+    @pages[offset / page_words].is_suspect = true
+    return
+  }
+
   edit page = @pages[block.page]
   if has_slot(page.marked, block.slot) { return }
   page.marked |= slot_bit(block.slot)
@@ -52,12 +58,13 @@ fn Heap.sweep(edit self) -> Size {
   // Going down leaves each list of open pages lowest first, and reaches a large block's first page,
   // which has its mark, after the others.
   for number in reverse 0..@pages.size {
+    is_suspect = replace(edit @pages[number].is_suspect, false)
     if @has_marked_block(number) {
       @keep_marked_blocks(number)
       pages_in_use += 1
     } else {
       @pages[number] = Page {}
-      @pool.release(number)
+      @pool.release(number, is_suspect and @is_blacklisting)
     }
   }
 

@@ -8,7 +8,7 @@ import ./layout {
   PageCount, SizeClass, SmallSize, Word, first_address, has_slot, heap_offset, max_small_size,
   page_words, slot_bit,
 }
-import ./pool { Pool }
+import ./pool { Choice, Pool }
 
 type Contents = nothing | small_blocks(SizeClass) | large_block(Run)
 
@@ -17,8 +17,9 @@ type Run { first_page: u32, size: u32 }
 
 type Page {
   contents: Contents = :nothing,
-  allocated: u64 = 0,  // A bit for each slot.
-  marked: u64 = 0,     // This is 0 between collections.
+  allocated: u64 = 0,        // A bit for each slot.
+  marked: u64 = 0,           // This is 0 between collections.
+  is_suspect: Bool = false,  // Whether this collection has met a word that lands here, in no block.
   next_open: u32? = none,
 }
 
@@ -34,17 +35,22 @@ pub data Statistics {
   collections: Int = 0,
   retained_words: Size = 0,  // The words in the blocks that the latest collection kept.
   peak_retained_words: Size = 0,
+  blacklisted_pages: Size = 0,   // The pages that the latest collection blacklisted.
+  blacklist_overrides: Int = 0,  // How often such pages were used, for want of clean ones.
 }
 
 pub type Heap {
   words: List<Word>,
   pages: List<Page>,
   pool: Pool,
+  is_blacklisting: Bool,
 
   // For each small size, the first of a linked list of the pages that have a vacant slot.
   first_open: [u32?; max_small_size + 1] = [none; max_small_size + 1],
 
   // How many pages have been taken since the last collection, and how many may be before the next.
+  // The allowance starts at 0, so that the numbers that a program begins with are seen, and their
+  // pages blacklisted, before anything is put there.
   pages_taken: Size = 0,
   allowance: Size = 0,
 
@@ -55,11 +61,12 @@ pub type Heap {
 
 const full_page: List<u64> = List.filled_by(max_small_size, i => SizeClass(i + 1).all_slots())
 
-pub fn Heap.new(pages: PageCount) -> Heap {
+pub fn Heap.new(pages: PageCount, is_blacklisting: Bool = true) -> Heap {
   Heap {
     words: List.filled(pages * page_words, Word(0)),
     pages: List.filled(pages, Page {}),
     pool: Pool(pages),
+    is_blacklisting,
   }
 }
 
@@ -112,11 +119,18 @@ fn Heap.allocate_or_collect(edit self, size: Size, roots: Roots) -> Block? {
 
   hint.no_inline()
 
-  if @pages_taken < @allowance and @allocate_on_new_pages(size) is some(block) { return block }
+  if @pages_taken < @allowance {
+    if @allocate_on_new_pages(size, :clean_only) is some(block) { return block }
+
+    // If nearly every page is blacklisted, collecting whenever the clean ones ran out would take a
+    // whole collection for every few blocks.
+    is_too_soon = @pages_taken < @allowance / 4
+    if is_too_soon and @allocate_on_new_pages(size, :any_unused) is some(block) { return block }
+  }
 
   @collect(roots)
   if size <= max_small_size and @first_open[size] is some(page) { return @take_slot(page, size) }
-  @allocate_on_new_pages(size)
+  @allocate_on_new_pages(size, :clean_only) else @allocate_on_new_pages(size, :any_unused)
 }
 
 // Takes the lowest vacant slot of the first open page for a size.
@@ -128,12 +142,13 @@ inline fn Heap.take_slot(edit self, number: Size, size: SmallSize) -> Block {
   Block { start: number * page_words + slot * size, size, page: number, slot }
 }
 
-fn Heap.allocate_on_new_pages(edit self, size: Size) -> Block? {
+fn Heap.allocate_on_new_pages(edit self, size: Size, choice: Choice) -> Block? {
   require size >= 1
 
   count = size.ceil_div(page_words)
-  first = try @pool.take_run(count)
+  first = try @pool.take_run(count, choice)
   @pages_taken += count
+  if choice == :any_unused { @statistics.blacklist_overrides += 1 }
   if size <= max_small_size {
     @pages[first] = Page { contents: :small_blocks(SizeClass(size)) }
     @first_open[size] = u32(first)

@@ -76,3 +76,51 @@ test "one page serves any number of short-lived blocks, of any sizes" {
   for n in 0..2000 { _ = heap.must_allocate(1 + n % 128) }
   expect heap.statistics.allocations == 2000
 }
+
+fn word_on_page(page: Size) -> Word { Word(first_address + page * page_words + 5) }
+
+test "a number that's there from the start keeps garbage only without blacklisting" {
+  is_blacklisting = each(true, false)
+  var heap = Heap(8, is_blacklisting)
+  stack = [word_on_page(0)]
+  _ = heap.must_allocate(100, stack)
+  heap.collect(on_stack(stack))
+  expect heap.statistics.retained_words == if is_blacklisting { 0 } else { 100 }
+  expect heap.statistics.blacklisted_pages == if is_blacklisting { 1 } else { 0 }
+}
+
+test "a large block doesn't cross a blacklisted page" {
+  expect Heap(8).must_allocate(3 * page_words, [word_on_page(2)]).page == 3
+}
+
+test "a number in a reachable block blacklists a page, until that block is garbage" {
+  var heap = Heap(8)
+  holder = heap.must_allocate(2)
+  heap.words_of(holder)[1] = word_on_page(1)
+  heap.collect(on_stack([holder.address()]))
+  expect heap.must_allocate(100, [holder.address()]).page == 2
+
+  heap.collect(on_stack([]))
+  expect heap.must_allocate(2 * page_words).page == 0
+}
+
+test "a blacklisted page is used rather than running out of memory" {
+  var heap = Heap(2)
+  clean = heap.must_allocate(100, [word_on_page(0)])
+  expect clean.page == 1 and heap.statistics.blacklist_overrides == 0
+  expect heap.must_allocate(100, [word_on_page(0), clean.address()]).page == 0
+  expect heap.statistics.blacklist_overrides == 1
+}
+
+test "a collection is preferred to a blacklisted page, once it's likely to pay" {
+  var heap = Heap(64)
+  noise = List.filled_by(60, page => word_on_page(page))
+  for _ in 0..100 { expect heap.must_allocate(100, noise).page >= 60 }
+}
+
+test "a heap with one clean page isn't collected for every block" {
+  var heap = Heap(1024)
+  noise = List.filled_by(1023, page => word_on_page(page) + 100)
+  for _ in 0..1000 { _ = heap.must_allocate(100, noise) }
+  expect heap.statistics.collections == 1000.ceil_div(1024 / 8 / 4)
+}

@@ -24,7 +24,9 @@ type World {
   pages: Size,
   rng: random.Rng,
   roots: List<Word> = List.filled(12, Word(0)),
+  is_blacklisting: Bool,
   blocks: List<ModelBlock> = [],
+  blacklist: Set<Int> = Set(),
 }
 
 fn split(roots: [Word]) -> Roots { Roots { stack: roots[..6], globals: roots[6..] } }
@@ -48,7 +50,7 @@ fn World.allocate(edit self) {
 
   block = found else {
     expect @heap.statistics.collections == collections + 1
-    expect not @has_empty_run(size.ceil_div(page_words))
+    expect not @has_empty_run(size.ceil_div(page_words), avoiding: Set())
     return
   }
 
@@ -56,6 +58,12 @@ fn World.allocate(edit self) {
   expect @blocks.all(
     other => not other.covers(address) and not address <= other.address < address + size
   )
+  pages = List.filled_by(size.ceil_div(page_words), i => page_of(address) + i)
+  if pages.any(page => @blacklist.has(page)) {
+    expect not @has_empty_run(pages.size, avoiding: @blacklist)
+    for page in pages { _ = @blacklist.swap_remove(page) }
+  }
+
   @blocks.push(ModelBlock { address, words: List.filled(size, Word(0)) })
   @expect_intact(@blocks[@blocks.size - 1])
   if @rng.chance(0.5) { @roots[@rng.below(@roots.size)] = block.address() }
@@ -76,6 +84,14 @@ fn World.follow_collection(edit self) {
   @blocks = reachable(@blocks, @roots)
   for block in @blocks { @expect_intact(block) }
   expect @heap.statistics.retained_words == @blocks.sum(block => block.words.size)
+
+  @blacklist = Set()
+  for word in @roots + @blocks.flat_map(block => block.words) {
+    page = page_of(word)
+    if @is_blacklisting and 0 <= page < @pages and @is_empty_page(page) { @blacklist.add(page) }
+  }
+
+  expect @heap.statistics.blacklisted_pages == @blacklist.size
 }
 
 fn World.expect_intact(self, model: ModelBlock) {
@@ -101,10 +117,10 @@ fn World.is_empty_page(self, page: Size) -> Bool {
   )
 }
 
-fn World.has_empty_run(self, count: Size) -> Bool {
+fn World.has_empty_run(self, count: Size, avoiding: Set<Int>) -> Bool {
   var run = 0
   for page in 0..@pages {
-    run = if @is_empty_page(page) { run + 1 } else { 0 }
+    run = if @is_empty_page(page) and not avoiding.has(page) { run + 1 } else { 0 }
     if run == count { return true }
   }
 
@@ -113,8 +129,15 @@ fn World.has_empty_run(self, count: Size) -> Bool {
 
 type HeapPages = Int where 1 <= it <= 48
 
-test "the heap keeps exactly the blocks that the model does" (seed: u32, pages: HeapPages) {
-  var world = World { heap: Heap(pages), pages, rng: random.new(seed) }
+test "it keeps and blacklists what the model does" (seed: u32, pages: HeapPages) {
+  is_blacklisting = seed % 4 != 3
+  var world = World {
+    heap: Heap(pages, is_blacklisting),
+    pages,
+    rng: random.new(seed),
+    is_blacklisting,
+  }
+
   for _ in 0..400 {
     match world.rng.below(20) {
       0..=9 => world.allocate()

@@ -1,58 +1,71 @@
-// Keeps track of which pages are unused, and hands out runs of them, lowest first.
+// Keeps track of which pages are unused or blacklisted, and hands out runs of them, lowest first.
 
 import ./layout { PageCount }
 
-pub type State = unused | in_use
+pub type State = clean | blacklisted | in_use
+
+// The pages that a search will settle for.
+pub type Choice = clean_only | any_unused
+
+table Choice.accepts(self, state: State) -> Bool {
+  _           | :clean       => true
+  :any_unused | :blacklisted => true
+  _           | _            => false
+}
 
 pub type Pool {
   pub readonly states: List<State>,
 
-  // For each length of run, the page where the last search for one ended. Taking pages never makes
-  // a new run, so the next search can go on from there, and doesn't cross the same holes again.
-  resume_at: List<Size> = [],
+  // For each length of run and each Choice, the page where the last search ended. Taking pages
+  // never makes a new run, so the next search can go on from there, and doesn't cross the same
+  // holes.
+  resume_at: List<[Size; 2]> = [],
 }
 
-pub fn Pool.new(pages: PageCount) -> Pool { Pool { states: List.filled(pages, State.unused) } }
+pub fn Pool.new(pages: PageCount) -> Pool { Pool { states: List.filled(pages, State.clean) } }
 
-// Takes the lowest run of `count` unused pages, and returns the first of them.
-pub fn Pool.take_run(edit self, count: Size) -> Size? {
+// Takes the lowest run of `count` pages that suit the choice, and returns the first of them.
+pub fn Pool.take_run(edit self, count: Size, choice: Choice) -> Size? {
   require count >= 1
   claim @states.size == old @states.size
   claim if result is some(first) { first + count <= @states.size }
   claim every page, state in old @states {
     if result is some(first) and first <= page < first + count {
-      state != :in_use and @states[page] == :in_use
+      state != :in_use and (choice == :any_unused or state == :clean) and @states[page] == :in_use
     } else {
       @states[page] == state
     }
   }
 
   if count > @states.size { return none }
-  @resume_at.grow_to(count + 1, 0)
-  found = find_run(@states, @resume_at[count], count)
-  @resume_at[count] = found else @states.size
+  @resume_at.grow_to(count + 1, [0, 0])
+  edit resume_at = @resume_at[count][Int(choice)]
+  found = find_run(@states, resume_at, count, choice)
+  resume_at = found else @states.size
 
   first = try found
   @states[first..first + count].fill(:in_use)
   first
 }
 
-pub fn Pool.release(edit self, page: Size) {
-  @states[page] = :unused
+// Says that a page is unused, and whether it's under suspicion.
+pub fn Pool.release(edit self, page: Size, is_suspect: Bool) {
+  @states[page] = if is_suspect { :blacklisted } else { :clean }
   @resume_at.clear()
 }
 
-fn find_run(states: [State], from: Size, count: Size) -> Size? {
+fn find_run(states: [State], from: Size, count: Size, choice: Choice) -> Size? {
   require count >= 1
   claim if result is some(first) {
-    first + count <= states.size and every page in first..first + count { states[page] == :unused }
+    first + count <= states.size
+      and every page in first..first + count { choice.accepts(states[page]) }
   }
 
   var first = from
   for page in from..states.size {
-    invariant first <= page and every passed in first..page { states[passed] == :unused }
+    invariant first <= page and every passed in first..page { choice.accepts(states[passed]) }
 
-    if states[page] != :unused {
+    if not choice.accepts(states[page]) {
       first = page + 1
     } else if page + 1 - first == count {
       return first

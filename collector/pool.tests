@@ -2,20 +2,20 @@ const pages = 12
 
 type Page = Int where 0 <= it < pages
 type RunLength = Int where 1 <= it <= 4
-type Step = take_run(RunLength) | release(Page)
+type Step = take_run(RunLength, Choice) | release(Page, Bool)
 
 test "it gives the run that a search from the start would" (steps: List<Step>) {
-  var pool = Pool(pages), model = List.filled(pages, State.unused)
+  var pool = Pool(pages), model = List.filled(pages, State.clean)
   for step in steps {
     match step {
-      :take_run(count) => {
-        lowest = lowest_run(model, count)
-        expect pool.take_run(count) == lowest
+      :take_run(count, choice) => {
+        lowest = lowest_run(model, count, choice)
+        expect pool.take_run(count, choice) == lowest
         if lowest is some(first) { model[first..first + count].fill(:in_use) }
       }
-      :release(page) => {
-        pool.release(page)
-        model[page] = :unused
+      :release(page, is_suspect) => {
+        pool.release(page, is_suspect)
+        model[page] = if is_suspect { :blacklisted } else { :clean }
       }
     }
 
@@ -23,9 +23,12 @@ test "it gives the run that a search from the start would" (steps: List<Step>) {
   }
 }
 
-fn lowest_run(states: [State], count: Size) -> Size? {
+fn lowest_run(states: [State], count: Size, choice: Choice) -> Size? {
   for first in 0..=states.size - count {
-    if states[first..first + count].all(state => state == :unused) { return first }
+    run = states[first..first + count]
+    if not run.has(:in_use) and (choice == :any_unused or not run.has(:blacklisted)) {
+      return first
+    }
   }
 
   none
@@ -33,7 +36,7 @@ fn lowest_run(states: [State], count: Size) -> Size? {
 
 test "a run may be the whole heap, and no longer" {
   var pool = Pool(pages)
-  expect pool.take_run(pages + 1) is none
-  expect pool.take_run(pages) == 0
-  expect pool.take_run(1) is none
+  expect pool.take_run(pages + 1, :any_unused) is none
+  expect pool.take_run(pages, :clean_only) == 0
+  expect pool.take_run(1, :any_unused) is none
 }
