@@ -1,7 +1,7 @@
 // Builds a program from procedures and globals, and checks all that can be checked before it runs.
 
 import ../collector/layout { Word }
-import ./instructions { Global, Op, Procedure }
+import ../instructions { Global, Op, Procedure }
 
 // `locals` includes the arguments, and `entry` is a position in the program's code.
 pub data Definition { entry: Size, arguments: Size, locals: Size, results: Size }

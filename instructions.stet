@@ -1,6 +1,8 @@
 // The machine's instructions, and the calls that join them into branches and loops.
 
-import ../collector/layout { Word }
+pub module
+
+import ./collector/layout { Word }
 
 // A word of the running procedure's own. Its arguments come first, and the rest start as 0.
 pub type Local = u16

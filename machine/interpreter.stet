@@ -1,0 +1,213 @@
+// Runs a program on the collected heap.
+
+import ../collector/heap { Block, Heap, Roots, Statistics }
+import ../collector/layout { PageCount, Word }
+import ./drawing { Drawing, Point }
+import ./faults { Fault, Reason }
+import ./program { Program }
+
+pub data Options {
+  heap_pages: PageCount = 512,  // A page is 128 words, so this is 256 KiB.
+  is_blacklisting: Bool = true,
+}
+
+// A procedure's locals are the stack's words from `base` up to `floor`, and it works above them.
+type Frame { base: Size, floor: Size, results: Size }
+
+// These are kept off the stack, so a program can't damage them and the collector needn't read them.
+type Caller { frame: Frame, resume_at: Size }
+
+type Status = running | finished | stopped(Fault)
+
+pub type Machine {
+  program: Program,
+  heap: Heap,
+  pub readonly globals: List<Word>,
+  pub readonly stack: List<Word>,
+  pub readonly drawing: Drawing = Drawing(),
+  frame: Frame,
+  callers: List<Caller> = [],
+  next: Size,
+  status: Status = :running,
+}
+
+pub fn Machine.new(take program: Program, options: Options = Options {}) -> Machine {
+  main = program.procedures[program.main]
+  Machine {
+    heap: Heap(options.heap_pages, options.is_blacklisting),
+    globals: program.globals,
+    stack: List.filled(main.locals, Word(0)),
+    frame: Frame { base: 0, floor: main.locals, results: 0 },
+    next: main.entry,
+    program,
+  }
+}
+
+// Runs the program to its end. After a fault, the drawing has what was drawn before it, and the
+// machine goes no further.
+pub fn Machine.run(edit self) fails Fault {
+  while not @run_for(1 << 40) {}
+}
+
+// Runs at most this many more instructions, and says whether the program has ended.
+pub fn Machine.run_for(edit self, steps: Size) -> Bool fails Fault {
+  if @status is :running {
+    @execute(steps) catch reason {
+      @status = :stopped(Fault { reason, place: @program.place_of(@next - 1) })
+    }
+  }
+
+  if @status is :stopped(fault) { fail fault }
+  @status is :finished
+}
+
+// Collects now. Allocation does that by itself, so this is only needed to bring the statistics up
+// to date.
+pub fn Machine.collect(edit self) { @heap.collect(Roots { stack: @stack, globals: @globals }) }
+
+pub fn Machine.statistics(self) -> Statistics { @heap.statistics }
+
+fn Machine.execute(edit self, steps: Size) fails Reason {
+  for _ in 0..steps {
+    op = @program.code[@next]
+    @next += 1
+    match op {
+      :push(word) => @stack.push(word)
+      :drop => _ = @pop()
+      :duplicate => {
+        word = @pop()
+        @stack.extend([word, word])
+      }
+      :swap => {
+        (a, b) = @pop_two()
+        @stack.extend([b, a])
+      }
+      :get(local) => @stack.push(@stack[@frame.base + local])
+      :set(local) => {
+        word = @pop()
+        @stack[@frame.base + local] = word
+      }
+      :get_global(global) => @stack.push(@globals[global])
+      :set_global(global) => @globals[global] = @pop()
+      :get_global_at(first) => {
+        index = @pop()
+        @stack.push(@globals.get(Int(first) + index) else fail :no_such_global)
+      }
+      :set_global_at(first) => {
+        (index, word) = @pop_two()
+        edit global = @globals.get(Int(first) + index) else fail :no_such_global
+        global = word
+      }
+      :add => @combine((a, b) => a +% b)
+      :subtract => @combine((a, b) => a -% b)
+      :multiply => @combine((a, b) => a *% b)
+      :divide => @combine((a, b) => Word.wrap(Int(a) / divisor(b)))
+      :remainder => @combine((a, b) => Word(Int(a) % divisor(b)))
+      :bit_and => @combine((a, b) => a & b)
+      :bit_or => @combine((a, b) => a | b)
+      :bit_xor => @combine((a, b) => a ^ b)
+      :shift_left => @combine((a, b) => a <<% (b & 31))
+      :shift_right => @combine((a, b) => a >> (b & 31))
+      :equal => @combine((a, b) => Word(Int(a == b)))
+      :less => @combine((a, b) => Word(Int(a < b)))
+      :jump(distance) => @next += distance
+      :jump_if_zero(distance) => if @pop() == 0 { @next += distance }
+      :call(procedure) => {
+        callee = @program.procedures[procedure]
+        base = @start_of_top(callee.arguments)
+        @callers.push(Caller { frame: @frame, resume_at: @next })
+        @frame = Frame { base, floor: base + callee.locals, results: callee.results }
+        @stack.grow_to(@frame.floor, 0)
+        @next = callee.entry
+      }
+      :leave => {
+        from = @start_of_top(@frame.results)
+        caller = @callers.pop() else {
+          @status = :finished
+          return
+        }
+
+        @stack.remove_range(@frame.base, from)
+        (@frame, @next) = (caller.frame, caller.resume_at)
+      }
+      :allocate => {
+        size = Size.of(@pop()) else fail :negative_size
+        address = if size == 0 { 0 } else { @allocate(size).address() }
+        @stack.push(address)
+      }
+      :pack(0) => @stack.push(0)
+      :pack(size) => {
+        // The words stay on the stack until there's a block, as they may be the only references.
+        from = @start_of_top(size)
+        block = @allocate(size)
+        @heap.words_of(block).copy_from(@stack[from..])
+        @stack.truncate(from)
+        @stack.push(block.address())
+      }
+      :load(index) => {
+        address = @pop()
+        @stack.push(word_at(@heap, address, index))
+      }
+      :store(index) => {
+        (address, word) = @pop_two()
+        word_at(edit @heap, address, index) = word
+      }
+      :load_at => {
+        (address, index) = @pop_two()
+        @stack.push(word_at(@heap, address, index))
+      }
+      :store_at => {
+        word = @pop()
+        (address, index) = @pop_two()
+        word_at(edit @heap, address, index) = word
+      }
+      :move_to => {
+        (x, y) = @pop_two()
+        @drawing.move_to(Point { x, y })
+      }
+      :line_to => {
+        (x, y) = @pop_two()
+        @drawing.line_to(Point { x, y })
+      }
+      :select_pen => @drawing.select_pen(@pop())
+    }
+  }
+}
+
+// Returns where the topmost words of the stack begin.
+inline fn Machine.start_of_top(self, count: Size) -> Size fails Reason {
+  if @stack.size - count < @frame.floor { fail :stack_underflow }
+  @stack.size - count
+}
+
+inline fn Machine.pop(edit self) -> Word fails Reason {
+  at = @start_of_top(1)
+  word = @stack[at]
+  @stack.truncate(at)
+  word
+}
+
+inline fn Machine.pop_two(edit self) -> (Word, Word) fails Reason {
+  b = @pop()
+  (@pop(), b)
+}
+
+inline fn Machine.combine(edit self, operation: fn(Word, Word) -> Word fails Reason) fails Reason {
+  (a, b) = @pop_two()
+  @stack.push(operation(a, b))
+}
+
+inline fn Machine.allocate(edit self, size: Size) -> Block fails Reason {
+  @heap.allocate(size, Roots { stack: @stack, globals: @globals }) else fail :out_of_memory
+}
+
+fn divisor(word: Word) -> Int fails Reason {
+  if word == 0 { fail :division_by_zero }
+  word
+}
+
+// What lies beside a block depends on the collector, so a program mustn't be let near it.
+inline fn word_at(heap: Heap, address: Word, index: Word) -> edit Word fails Reason {
+  block = heap.block_at(address) else fail :not_an_address
+  heap.words_of(block).get(Int(address) - block.address() + index) else fail :outside_block
+}
