@@ -1,0 +1,226 @@
+// A plain, slow machine with unlimited memory and no collector, whose values say whether they're
+// numbers or addresses. It defines what a program should draw and what it can really reach, and it
+// stops one that disguises an address or draws with it.
+//
+// The real machine is tested against this one, so the two must not share their logic.
+
+import ../collector/layout { Word, first_address }
+import ../instructions { Op, Procedure }
+import ./drawing { Drawing, Point }
+import ./faults { Fault, Reason }
+import ./program { Program }
+
+// An offset may be its block's size, which is just past the end.
+type Address { block: u32, offset: u32 }
+type Value = number(Word) | address(Address)
+
+// Where a block's words are in `memory`.
+type Extent { start: Size, size: Size }
+
+// A call that hasn't returned.
+type Activation { locals: List<Value>, stack: List<Value>, results: Size, next: Size }
+
+type Reference {
+  globals: List<Value>,
+  current: Activation,
+  callers: List<Activation> = [],
+  memory: List<Value> = [],
+  blocks: List<Extent> = [],
+  drawing: Drawing = Drawing(),
+}
+
+// `reachable_words` counts the blocks that real addresses lead to, when the program ends or faults.
+pub data Outcome { drawing: Drawing, reachable_words: Size, fault: Fault? }
+
+// Runs a program, and returns none if it's still going after `max_steps` instructions. It keeps
+// every word that the program ever allocates.
+pub fn run(program: Program, max_steps: Int = Int.max_value()) -> Outcome? {
+  var machine = Reference {
+    globals: program.globals.map(word => Value.number(word)),
+    current: activation(program, program.main, []),
+  }
+
+  for _ in 0..max_steps {
+    position = machine.current.next
+    machine.current.next += 1
+    op = program.code[position]
+    if op == :leave and machine.callers.is_empty() { return machine.outcome(none) }
+    machine.perform(op, program) catch reason {
+      return machine.outcome(Fault { reason, place: program.place_of(position) })
+    }
+  }
+
+  none
+}
+
+fn activation(program: Program, procedure: Procedure, take locals: List<Value>) -> Activation {
+  definition = program.procedures[procedure]
+  locals.grow_to(definition.locals, :number(0))
+  Activation { locals, stack: [], results: definition.results, next: definition.entry }
+}
+
+fn Reference.perform(edit self, op: Op, program: Program) fails Reason {
+  operands = @pop(operand_count(op, program, @current.results))
+  match op {
+    :push(word) => @push(:number(word))
+    :drop => {}
+    :duplicate => @current.stack.extend(operands + operands)
+    :swap => @current.stack.extend(operands.reversed())
+    :get(local) => @push(@current.locals[local])
+    :set(local) => @current.locals[local] = operands[0]
+    :get_global(global) => @push(@globals[global])
+    :set_global(global) => @globals[global] = operands[0]
+    :get_global_at(first) => @push(@globals[@global_index(first, operands[0])])
+    :set_global_at(first) => @globals[@global_index(first, operands[0])] = operands[1]
+    :add | :subtract | :equal | :less => @push(@mix(op, operands[0], operands[1]))
+    :multiply | :divide | :remainder | :bit_and | :bit_or | :bit_xor | :shift_left
+        | :shift_right => {
+      @push(calculate(op, number(operands[0]), number(operands[1])))
+    }
+    :jump(distance) => @current.next += distance
+    :jump_if_zero(distance) => if operands[0] == :number(0) { @current.next += distance }
+    :call(procedure) =>
+      @callers.push(replace(edit @current, activation(program, procedure, operands)))
+    :leave => {
+      @current = @callers.pop() else panic("run ends the main procedure itself")
+      @current.stack.extend(operands)
+    }
+    :allocate => {
+      size = Size.of(number(operands[0])) else fail :negative_size
+      @push_block(List.filled(size, Value.number(0)))
+    }
+    :pack(_) => @push_block(operands)
+    :load(index) => @push(@memory[@cell(operands[0], :number(index))])
+    :store(index) => @memory[@cell(operands[0], :number(index))] = operands[1]
+    :load_at => @push(@memory[@cell(operands[0], operands[1])])
+    :store_at => @memory[@cell(operands[0], operands[1])] = operands[2]
+    :move_to => @drawing.move_to(point(operands))
+    :line_to => @drawing.line_to(point(operands))
+    :select_pen => @drawing.select_pen(Word(number(operands[0])))
+  }
+}
+
+fn operand_count(op: Op, program: Program, results: Size) -> Size {
+  match op {
+    :push(_) | :get(_) | :get_global(_) | :jump(_) => 0
+    :drop | :duplicate | :set(_) | :set_global(_) | :get_global_at(_) | :jump_if_zero(_) => 1
+    :allocate | :load(_) | :select_pen => 1
+    :swap | :set_global_at(_) | :store(_) | :load_at | :move_to | :line_to => 2
+    :add | :subtract | :multiply | :divide | :remainder | :equal | :less => 2
+    :bit_and | :bit_or | :bit_xor | :shift_left | :shift_right => 2
+    :store_at => 3
+    :pack(size) => size
+    :call(procedure) => program.procedures[procedure].arguments
+    :leave => results
+  }
+}
+
+fn Reference.push(edit self, value: Value) { @current.stack.push(value) }
+
+fn Reference.pop(edit self, count: Size) -> List<Value> fails Reason {
+  if count > @current.stack.size { fail :stack_underflow }
+  @current.stack.split_off(@current.stack.size - count)
+}
+
+fn Reference.push_block(edit self, values: [Value]) {
+  if values.is_empty() { return @push(:number(0)) }
+  @push(:address(Address { block: u32(@blocks.size), offset: 0 }))
+  @blocks.push(Extent { start: @memory.size, size: values.size })
+  @memory.extend(values)
+}
+
+fn number(value: Value) -> Int fails Reason {
+  :number(word) = value else fail :misused_address
+  word
+}
+
+fn point(operands: [Value]) -> Point fails Reason {
+  Point { x: Word(number(operands[0])), y: Word(number(operands[1])) }
+}
+
+fn calculate(op: Op, a: Int, b: Int) -> Value fails Reason {
+  if op is :divide | :remainder and b == 0 { fail :division_by_zero }
+  exact = match op {
+    :add => a + b
+    :subtract => a - b
+    :multiply => a * b
+    :divide => a / b
+    :remainder => a - a / b * b
+    :bit_and => a & b
+    :bit_or => a | b
+    :bit_xor => a ^ b
+    :shift_left => a * 2.pow(b.floor_mod(32))
+    :shift_right => a.floor_div(2.pow(b.floor_mod(32)))
+    :equal => Int(a == b)
+    :less => Int(a < b)
+    else => panic("only arithmetic is calculated")
+  }
+
+  :number(Word.wrap(exact))
+}
+
+// Does the arithmetic that may involve addresses, if its answer is the same wherever blocks lie.
+fn Reference.mix(self, op: Op, left: Value, right: Value) -> Value fails Reason {
+  match (op, left, right) {
+    (_, :number(a), :number(b)) => calculate(op, a, b)
+    (:add, :address(a), :number(n)) | (:add, :number(n), :address(a)) => @moved(a, n)
+    (:subtract, :address(a), :number(n)) => @moved(a, -Int(n))
+    (:subtract | :equal | :less, :address(a), :address(b)) if a.block == b.block => {
+      calculate(op, a.offset, b.offset)
+    }
+    (:equal, :address(a), :address(b)) if @is_inside(a) and @is_inside(b) => :number(0)
+    (:equal | :less, :address(_), :number(n)) if n < first_address =>
+      calculate(op, first_address, n)
+    (:equal | :less, :number(n), :address(_)) if n < first_address =>
+      calculate(op, n, first_address)
+    else => fail :misused_address
+  }
+}
+
+fn Reference.is_inside(self, address: Address) -> Bool {
+  address.offset < @blocks[address.block].size
+}
+
+fn Reference.moved(self, address: Address, distance: Int) -> Value fails Reason {
+  offset = address.offset + distance
+  if not @is_inside(address) or not 0 <= offset <= @blocks[address.block].size {
+    fail :misused_address
+  }
+
+  :address(Address { block: address.block, offset: u32(offset) })
+}
+
+fn Reference.global_index(self, first: Int, index: Value) -> Size fails Reason {
+  if not 0 <= first + number(index) < @globals.size { fail :no_such_global }
+  first + number(index)
+}
+
+// Returns the position in `memory` that a load or a store uses.
+fn Reference.cell(self, value: Value, index: Value) -> Size fails Reason {
+  match value {
+    :number(n) => fail if n < first_address { :not_an_address } else { :misused_address }
+    :address(address) => {
+      if not @is_inside(address) { fail :misused_address }
+      offset = address.offset + number(index)
+      if not 0 <= offset < @blocks[address.block].size { fail :outside_block }
+      @blocks[address.block].start + offset
+    }
+  }
+}
+
+fn Reference.outcome(take self, fault: Fault?) -> Outcome {
+  var values = @globals + @current.locals + @current.stack
+  for caller in @callers { values.extend(caller.locals + caller.stack) }
+
+  var reached = Set<u32>(), reachable_words = 0
+  while values.pop() is some(value) {
+    if value is :address(address) and @is_inside(address) and not reached.has(address.block) {
+      reached.add(address.block)
+      extent = @blocks[address.block]
+      reachable_words += extent.size
+      values.extend(@memory[extent.start..extent.start + extent.size])
+    }
+  }
+
+  Outcome { drawing: @drawing, reachable_words, fault }
+}

@@ -1,0 +1,42 @@
+import ./program { Builder }
+
+fn outcome_of(main: [Op]) -> Outcome { run(Builder().finish(main)) else panic("it has no loop") }
+
+// Locals 0 and 1 hold the addresses of two blocks, of 3 and 5 words.
+fn after_two_blocks(rest: [Op]) -> Outcome {
+  start: List<Op> = [:push(3), :allocate, :set(0), :push(5), :allocate, :set(1)]
+  outcome_of(start + rest)
+}
+
+fn is_misuse(code: [Op]) -> Bool { after_two_blocks(code).fault?.reason == :misused_address }
+
+test is_misuse {
+  [:get(0), :push(0), :line_to]                  => true
+  [:get(0), :select_pen]                         => true
+  [:get(0), :push(1), :bit_xor]                  => true
+  [:get(0), :push(1), :subtract]                 => true
+  [:get(0), :push(4), :add]                      => true
+  [:get(0), :push(3), :add, :push(1), :subtract] => true
+  [:get(0), :push(3), :add, :get(1), :equal]     => true
+  [:get(0), :get(1), :less]                      => true
+  [:get(0), :push(65_536), :equal]               => true
+  [:push(65_536), :load(0)]                      => true
+  [:get(0), :push(2), :add, :load(-2)]           => false
+  [:get(0), :push(3), :add, :get(0), :subtract]  => false
+  [:get(0), :get(1), :equal]                     => false
+  [:get(0), :push(0), :equal]                    => false
+}
+
+fn reachable_after(code: [Op]) -> Size { after_two_blocks(code).reachable_words }
+
+test reachable_after {
+  []                                 => 8
+  [:push(65_536), :set(0)]           => 5
+  [:get(1), :get(0), :store(4), :push(0), :set(0)] => 8
+  [:get(1), :get(1), :store(4), :push(0), :set(1)] => 3
+  [:get(0), :push(3), :add, :set(0)] => 5
+}
+
+test "it gives up on a program that doesn't end in time" {
+  expect run(Builder().finish([:jump(-1)]), max_steps: 100) is none
+}
