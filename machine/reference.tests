@@ -40,3 +40,10 @@ test reachable_after {
 test "it gives up on a program that doesn't end in time" {
   expect run(Builder().finish([:jump(-1)]), max_steps: 100) is none
 }
+
+test "a fault inside a procedure leaves its caller's blocks reachable" {
+  var builder = Builder()
+  faulty = builder.procedure(arguments: 0, results: 0, [:drop])
+  program = builder.finish([:push(3), :allocate, :set(0), :push(5), :allocate, :call(faulty)])
+  expect run(program)?.reachable_words == 8
+}

@@ -1,0 +1,198 @@
+// Runs random programs on both the real machine and the reference machine.
+
+import random
+import ../collector/layout { PageCount, Word, first_address }
+import ../instructions { Code, Local, Op, Procedure, count_up, when }
+import ./faults { Fault }
+import ./interpreter { Machine, Options }
+import ./program { Builder, Program }
+import ./reference
+
+fn run_to_end(edit machine: Machine) -> Fault? {
+  machine.run() catch fault { return fault }
+  none
+}
+
+// A node is a block of at least four words: two links, a number that may look like an address, and
+// a count of visits. Locals 0 to 3 and globals 0 to 3 each hold a node or 0.
+fn graph_step(edit rng: random.Rng, keep_through_garbage: Procedure) -> Code {
+  (a, b) = (Local(rng.below(4)), Local(rng.below(4)))
+  link = i32(rng.below(2))
+  match rng.below(10) {
+    0..=2 => {
+      size = Word(4 + rng.below([2, 2, 2, 8, 200][rng.below(5)]))
+      noise = Word(first_address + rng.below(8192))
+      [
+        :push(size),
+        :allocate,
+        :duplicate,
+        :get(b),
+        :store(link),
+        :duplicate,
+        :push(noise),
+        :store(2),
+        :set(a),
+      ]
+    }
+    3 => [:get(a), :get(b), :push(Word(rng.below(100))), :push(0), :pack(4), :set(a)]
+    4 => when([:get(b)], [:get(b), :load(link), :set(a)])
+    5 => when([:get(a)], [:get(a), :push(link), :get(b), :store_at])
+    6 => [:get(a), :get_global(b), :set(a), :set_global(b)]
+    // While garbage is made, the node may be held by nothing but an address of its inside.
+    7 => when(
+      [:get(a)],
+      [
+        :get(a),
+        :push(3),
+        :add,
+        :push(0),
+        :set(a),
+        :call(keep_through_garbage),
+        :push(3),
+        :subtract,
+        :set(a),
+      ],
+    )
+    8 => [:get(a), :get(b), :equal, :select_pen, :push(0), :set(b)]
+    else => when(
+      [:get(a)],
+      [
+        :get(a),
+        :load(2),
+        :get(a),
+        :load(3),
+        :line_to,
+        :get(a),
+        :get(a),
+        :load(3),
+        :push(1),
+        :add,
+        :store(3),
+      ],
+    )
+  }
+}
+
+fn graph_program(seed: u32) -> Program {
+  var rng = random.new(seed), builder = Builder(), steps = Code()
+  _ = builder.globals([0; 4])
+  garbage: Code = [
+    :push(150),
+    :allocate,
+    :push(-1),
+    :store(3),
+    :push(4),
+    :allocate,
+    :push(-1),
+    :store(3),
+  ]
+  keep_through_garbage = builder.procedure(arguments: 1, results: 1, garbage + [:get(0)])
+  for _ in 0..80 { steps += graph_step(edit rng, keep_through_garbage) }
+  builder.finish(count_up(4, [:push(8)], steps))
+}
+
+type SmallHeap = Int where 1 <= it <= 64
+
+test "a program that rewires a graph draws the same in any heap" (seed: u32, pages: SmallHeap) {
+  program = graph_program(seed)
+  expected = reference.run(program) else panic("it has no endless loop")
+  expect expected.fault is none
+
+  for is_blacklisting in [true, false] {
+    var machine = Machine(program, Options { heap_pages: pages, is_blacklisting })
+    if run_to_end(edit machine) is some(fault) {
+      expect fault.reason == :out_of_memory
+      expect expected.drawing.lines.starts_with(machine.drawing.lines)
+    } else {
+      expect machine.drawing.lines == expected.drawing.lines
+      machine.collect()
+      expect machine.statistics().retained_words >= expected.reachable_words
+    }
+  }
+}
+
+// The test above would pass if every run were short of memory, or never collected.
+test "those programs do finish in a small heap, after many collections" {
+  program = graph_program(u32(each(0..10)))
+  var machine = Machine(program, Options { heap_pages: 64 })
+  machine.run()
+  expect machine.drawing.lines == reference.run(program)?.drawing.lines
+  expect machine.drawing.lines.size >= 10 and machine.statistics().collections >= 5
+}
+
+const loose_ops: Code = [
+  :drop,
+  :duplicate,
+  :swap,
+  :get(0),
+  :get(1),
+  :set(0),
+  :set(1),
+  :get_global(0),
+  :set_global(1),
+  :get_global_at(1),
+  :set_global_at(1),
+  :add,
+  :subtract,
+  :multiply,
+  :divide,
+  :remainder,
+  :bit_and,
+  :bit_or,
+  :bit_xor,
+  :shift_left,
+  :shift_right,
+  :equal,
+  :less,
+  :pack(0),
+  :pack(1),
+  :pack(3),
+  :load(0),
+  :load(-1),
+  :load(2),
+  :store(0),
+  :store(1),
+  :load_at,
+  :store_at,
+  :move_to,
+  :line_to,
+  :select_pen,
+  :call(0),
+  :leave,
+]
+
+const loose_numbers: List<Word> = [
+  0, 0, 1, 1, 2, 3, -1, -7, 31, 33, 65_536, 0x7fff_ffff, -0x8000_0000,
+]
+
+fn loose_step(edit rng: random.Rng) -> Code {
+  op = loose_ops[rng.below(loose_ops.size)]
+  match rng.below(10) {
+    0..=2 => [:push(loose_numbers[rng.below(loose_numbers.size)])]
+    3 => [:push(Word(rng.below(6) - 1)), :allocate]
+    4 => when([], [op])
+    else => [op]
+  }
+}
+
+// Most random code soon faults, so a step that does is compared once and then left out.
+test "any code that doesn't misuse addresses draws and faults the same" (seed: u32) {
+  var rng = random.new(seed), builder = Builder(), code = Code()
+  _ = builder.globals([5, 6, 7])
+  _ = builder.procedure(arguments: 2, results: 2, [:get(2), :get(1), :get(0)])
+  for _ in 0..60 {
+    step = loose_step(edit rng)
+    for ending in [Code(), [:duplicate, :line_to]] {
+      program = (copy builder).finish(code + step + ending)
+      expected = reference.run(program) else panic("it has no loop")
+      if expected.fault?.reason == :misused_address { break }
+
+      var machine = Machine(program, Options { heap_pages: 8 })
+      expect run_to_end(edit machine) == expected.fault
+      expect machine.drawing.lines == expected.drawing.lines
+    }
+
+    longer = reference.run((copy builder).finish(code + step)) else panic("it has no loop")
+    if longer.fault is none and not step.has(:leave) { code += step }
+  }
+}
