@@ -58,11 +58,14 @@ pub type Op =
 // Jumps are relative, so pieces of code can be joined with `+`, in any order.
 pub type Code = List<Op>
 
-// Runs `condition`, pops the word that it leaves, and runs `otherwise` if that's 0 and `then` if
-// not.
+// Joins pieces of code, so that a long body can be written with a statement on each line.
+pub fn sequence(pieces: [Code]) -> Code { pieces.flatten() }
+
+// Runs `condition` and pops the word that it leaves. Runs `otherwise` if that's 0, or else `then`.
 pub fn when(condition: [Op], then: [Op], otherwise: [Op] = []) -> Code {
-  if otherwise.is_empty() { return condition + [:jump_if_zero(i32(then.size))] + then }
-  when(condition, then + [:jump(i32(otherwise.size))]) + otherwise
+  skip_otherwise: Code = if otherwise.is_empty() { [] } else { [:jump(i32(otherwise.size))] }
+  skip_then: Code = [:jump_if_zero(i32(then.size + skip_otherwise.size))]
+  condition + skip_then + then + skip_otherwise + otherwise
 }
 
 // Runs `body` for as long as `condition` leaves a word that isn't 0.

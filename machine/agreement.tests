@@ -2,7 +2,7 @@
 
 import random
 import ../collector/layout { PageCount, Word, first_address }
-import ../instructions { Code, Local, Op, Procedure, count_up, when }
+import ../instructions { Code, Local, Op, Procedure, count_up, sequence, when }
 import ./faults { Fault }
 import ./interpreter { Machine, Options }
 import ./program { Builder, Program }
@@ -22,70 +22,38 @@ fn graph_step(edit rng: random.Rng, keep_through_garbage: Procedure) -> Code {
     0..=2 => {
       size = Word(4 + rng.below([2, 2, 2, 8, 200][rng.below(5)]))
       noise = Word(first_address + rng.below(8192))
-      [
-        :push(size),
-        :allocate,
-        :duplicate,
-        :get(b),
-        :store(link),
-        :duplicate,
-        :push(noise),
-        :store(2),
-        :set(a),
-      ]
+      sequence([
+        [:push(size), :allocate],
+        [:duplicate, :get(b), :store(link)],
+        [:duplicate, :push(noise), :store(2), :set(a)],
+      ])
     }
     3 => [:get(a), :get(b), :push(Word(rng.below(100))), :push(0), :pack(4), :set(a)]
     4 => when([:get(b)], [:get(b), :load(link), :set(a)])
     5 => when([:get(a)], [:get(a), :push(link), :get(b), :store_at])
     6 => [:get(a), :get_global(b), :set(a), :set_global(b)]
     // While garbage is made, the node may be held by nothing but an address of its inside.
-    7 => when(
-      [:get(a)],
-      [
-        :get(a),
-        :push(3),
-        :add,
-        :push(0),
-        :set(a),
-        :call(keep_through_garbage),
-        :push(3),
-        :subtract,
-        :set(a),
-      ],
-    )
+    7 => {
+      hold_inside: Code = [:get(a), :push(3), :add, :push(0), :set(a)]
+      restore: Code = [:push(3), :subtract, :set(a)]
+      when([:get(a)], hold_inside + [:call(keep_through_garbage)] + restore)
+    }
     8 => [:get(a), :get(b), :equal, :select_pen, :push(0), :set(b)]
-    else => when(
-      [:get(a)],
-      [
-        :get(a),
-        :load(2),
-        :get(a),
-        :load(3),
-        :line_to,
-        :get(a),
-        :get(a),
-        :load(3),
-        :push(1),
-        :add,
-        :store(3),
-      ],
-    )
+    else => {
+      draw: Code = [:get(a), :load(2), :get(a), :load(3), :line_to]
+      when([:get(a)], draw + [:get(a), :get(a), :load(3), :push(1), :add, :store(3)])
+    }
   }
 }
 
 fn graph_program(seed: u32) -> Program {
   var rng = random.new(seed), builder = Builder(), steps = Code()
   _ = builder.globals([0; 4])
-  garbage: Code = [
-    :push(150),
-    :allocate,
-    :push(-1),
-    :store(3),
-    :push(4),
-    :allocate,
-    :push(-1),
-    :store(3),
-  ]
+  garbage = sequence([
+    [:push(150), :allocate, :push(-1), :store(3)],
+    [:push(4), :allocate, :push(-1), :store(3)],
+  ])
+
   keep_through_garbage = builder.procedure(arguments: 1, results: 1, garbage + [:get(0)])
   for _ in 0..80 { steps += graph_step(edit rng, keep_through_garbage) }
   builder.finish(count_up(4, [:push(8)], steps))
@@ -120,46 +88,14 @@ test "those programs do finish in a small heap, after many collections" {
   expect machine.drawing.lines.size >= 10 and machine.statistics().collections >= 5
 }
 
-const loose_ops: Code = [
-  :drop,
-  :duplicate,
-  :swap,
-  :get(0),
-  :get(1),
-  :set(0),
-  :set(1),
-  :get_global(0),
-  :set_global(1),
-  :get_global_at(1),
-  :set_global_at(1),
-  :add,
-  :subtract,
-  :multiply,
-  :divide,
-  :remainder,
-  :bit_and,
-  :bit_or,
-  :bit_xor,
-  :shift_left,
-  :shift_right,
-  :equal,
-  :less,
-  :pack(0),
-  :pack(1),
-  :pack(3),
-  :load(0),
-  :load(-1),
-  :load(2),
-  :store(0),
-  :store(1),
-  :load_at,
-  :store_at,
-  :move_to,
-  :line_to,
-  :select_pen,
-  :call(0),
-  :leave,
-]
+const loose_ops: Code = sequence([
+  [:drop, :duplicate, :swap, :get(0), :get(1), :set(0), :set(1), :call(0), :leave],
+  [:get_global(0), :set_global(1), :get_global_at(1), :set_global_at(1)],
+  [:add, :subtract, :multiply, :divide, :remainder, :equal, :less],
+  [:bit_and, :bit_or, :bit_xor, :shift_left, :shift_right],
+  [:pack(0), :pack(1), :pack(3), :load(0), :load(-1), :load(2), :store(0), :store(1)],
+  [:load_at, :store_at, :move_to, :line_to, :select_pen],
+])
 
 const loose_numbers: List<Word> = [
   0, 0, 1, 1, 2, 3, -1, -7, 31, 33, 65_536, 0x7fff_ffff, -0x8000_0000,

@@ -1,4 +1,4 @@
-import ../instructions { Op, count_up, when }
+import ../instructions { Op, count_up, sequence, when }
 import ./program { Builder, Place }
 
 // Returns the words that a program leaves above its locals.
@@ -39,17 +39,10 @@ expect evaluate([:push(7), :push(8), :pack(2), :push(1), :add, :load(-1)]) == [7
 test "globals keep their words, by name or by index" {
   var builder = Builder()
   table_start = builder.globals([10, 20, 30])
-  main: List<Op> = [
-    :push(2),
-    :push(31),
-    :set_global_at(table_start),
-    :push(11),
-    :set_global(0),
-    :push(-1),
-    :get_global_at(1),
-    :get_global(1),
-    :get_global(2),
-  ]
+  main = sequence([
+    [:push(2), :push(31), :set_global_at(table_start), :push(11), :set_global(0)],
+    [:push(-1), :get_global_at(1), :get_global(1), :get_global(2)],
+  ])
 
   expect results(builder, main) == [11, 20, 31]
 }
@@ -63,17 +56,11 @@ test "a procedure can call itself, and only its results are left" {
 }
 
 test "the words being packed survive the collection that packing causes" {
-  wrap: List<Op> = [
-    :push(42),
-    :pack(1),
-    :push(0),
-    :pack(2),
-    :load(0),
-    :push(1),
-    :allocate,
-    :drop,
-    :load(0),
-  ]
+  wrap = sequence([
+    [:push(42), :pack(1), :push(0), :pack(2), :load(0)],
+    [:push(1), :allocate, :drop, :load(0)],
+  ])
+
   expect results(Builder(), count_up(0, [:push(300)], wrap), heap_pages: 2)
     == List.filled(300, Word(42))
 }
