@@ -1,0 +1,36 @@
+// Runs each sample through millions of allocations, in a heap that's far smaller than their total.
+
+import plotter { Machine, Options, PageCount, Program }
+import plotter/samples
+
+// These take a few seconds at most, so only a change in how the work grows should reach this.
+const time_limit = 60s
+
+fn is_in_order(name: Str, program: Program, heap_pages: PageCount, lines: Size) -> Bool {
+  var machine = Machine(program, Options { heap_pages })
+  start = Clock.monotonic()
+  machine.run() catch fault {
+    Log.line("{name}: {fault}")
+    return false
+  }
+
+  elapsed = Clock.monotonic() - start
+  statistics = machine.statistics()
+  allocations = statistics.allocations.with_commas()
+  Console.print(
+    "{name}: {allocations} allocations, {statistics.collections} collections, {elapsed}"
+  )
+  machine.drawing.lines.size == lines
+    and statistics.allocations > 3_000_000
+    and elapsed < time_limit
+}
+
+fn main() -> u8 {
+  results = [
+    is_in_order("rosette", samples.rosette(500, 1000), 512, lines: 500_000),
+    is_in_order("stars", samples.star_trails(65_535), 512, lines: 65_535 * 40),
+    is_in_order("dragon", samples.dragon(20), 36_000, lines: (1 << 20) - 1),
+  ]
+
+  if results.has(false) { 1 } else { 0 }
+}
