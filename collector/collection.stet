@@ -8,13 +8,13 @@ type Span { start: u32, end: u32 }
 // a reference to it. A page that's left unused is blacklisted if one of those words landed on it.
 pub fn Heap.collect(edit self, roots: Roots) {
   retained = @mark_from(roots)
-  pages_in_use = @sweep()
+  @sweep()
 
   // A collection reads the roots and what's kept, and visits every page. Waiting for about that
-  // many new pages keeps its cost for each allocation constant.
-  root_pages = (roots.stack.size + roots.globals.size) / page_words
-  @allowance = max(pages_in_use + root_pages, @pages.size.ceil_div(8))
-  @pages_taken = 0
+  // many new words keeps its cost for each allocation constant. Counting pages instead would let a
+  // few survivors on each page double the allowance every time, and spread over the whole heap.
+  @allowance = max(retained + roots.stack.size + roots.globals.size, @words.size / 8)
+  @spent = 0
 
   @statistics.collections += 1
   @statistics.blacklisted_pages = @pool.states.count(state => state == :blacklisted)
@@ -49,11 +49,9 @@ inline fn Heap.mark(edit self, word: Word) {
   @unscanned.push(Span { start: u32(block.start), end: u32(block.start + block.size) })
 }
 
-// Frees the blocks that aren't marked, a page at a time, and returns how many pages are left in
-// use.
-fn Heap.sweep(edit self) -> Size {
+// Frees the blocks that aren't marked, a page at a time.
+fn Heap.sweep(edit self) {
   @first_open.fill(none)
-  var pages_in_use = 0
 
   // Going down leaves each list of open pages lowest first, and reaches a large block's first page,
   // which has its mark, after the others.
@@ -61,14 +59,11 @@ fn Heap.sweep(edit self) -> Size {
     is_suspect = replace(edit @pages[number].is_suspect, false)
     if @has_marked_block(number) {
       @keep_marked_blocks(number)
-      pages_in_use += 1
     } else {
       @pages[number] = Page {}
       @pool.release(number, is_suspect and @is_blacklisting)
     }
   }
-
-  pages_in_use
 }
 
 fn Heap.has_marked_block(self, number: Size) -> Bool {

@@ -3,7 +3,6 @@
 
 part collection
 
-import hint
 import ./layout {
   PageCount, SizeClass, SmallSize, Word, first_address, has_slot, heap_offset, max_small_size,
   page_words, slot_bit,
@@ -48,10 +47,10 @@ pub type Heap {
   // For each small size, the first of a linked list of the pages that have a vacant slot.
   first_open: [u32?; max_small_size + 1] = [none; max_small_size + 1],
 
-  // How many pages have been taken since the last collection, and how many may be before the next.
-  // The allowance starts at 0, so that the numbers that a program begins with are seen, and their
-  // pages blacklisted, before anything is put there.
-  pages_taken: Size = 0,
+  // How many words have been allocated since the last collection, and how many may be before the
+  // next. The allowance starts at 0, so that the numbers that a program begins with are seen, and
+  // their pages blacklisted, before anything is put there.
+  spent: Int = 0,
   allowance: Size = 0,
 
   // The blocks that are marked and not yet scanned. It's kept only to reuse its memory.
@@ -108,6 +107,7 @@ pub inline fn Heap.allocate(edit self, size: Size, roots: Roots) -> Block? {
   }
 
   @words_of(block).fill(0)
+  @spent += size
   @statistics.allocations += 1
   @statistics.allocated_words += size
   block
@@ -117,14 +117,12 @@ pub inline fn Heap.allocate(edit self, size: Size, roots: Roots) -> Block? {
 fn Heap.allocate_or_collect(edit self, size: Size, roots: Roots) -> Block? {
   require size >= 1
 
-  hint.no_inline()
-
-  if @pages_taken < @allowance {
+  if @spent < @allowance {
     if @allocate_on_new_pages(size, :clean_only) is some(block) { return block }
 
     // If nearly every page is blacklisted, collecting whenever the clean ones ran out would take a
     // whole collection for every few blocks.
-    is_too_soon = @pages_taken < @allowance / 4
+    is_too_soon = @spent < @allowance / 4
     if is_too_soon and @allocate_on_new_pages(size, :any_unused) is some(block) { return block }
   }
 
@@ -147,7 +145,6 @@ fn Heap.allocate_on_new_pages(edit self, size: Size, choice: Choice) -> Block? {
 
   count = size.ceil_div(page_words)
   first = try @pool.take_run(count, choice)
-  @pages_taken += count
   if choice == :any_unused { @statistics.blacklist_overrides += 1 }
   if size <= max_small_size {
     @pages[first] = Page { contents: :small_blocks(SizeClass(size)) }

@@ -122,5 +122,27 @@ test "a heap with one clean page isn't collected for every block" {
   var heap = Heap(1024)
   noise = List.filled_by(1023, page => word_on_page(page) + 100)
   for _ in 0..1000 { _ = heap.must_allocate(100, noise) }
-  expect heap.statistics.collections == 1000.ceil_div(1024 / 8 / 4)
+
+  // It waits for a quarter of the allowance, which is an eighth of the heap.
+  blocks_between = (1024 * page_words / 8 / 4).ceil_div(100)
+  expect heap.statistics.collections == 1000.ceil_div(blocks_between)
+}
+
+test "the vacant slots beside a kept block are used again" {
+  var heap = Heap(1)
+  kept = heap.must_allocate(2)
+  for _ in 0..1000 { expect heap.must_allocate(2, [kept.address()]) != kept }
+}
+
+test "a few survivors among much garbage don't spread over the whole heap" {
+  var heap = Heap(256), head = Word(0)
+  for n in 0..32_000 {
+    link = heap.must_allocate(2, [head])
+    if n % 16 != 0 { continue }
+    heap.words_of(link)[0] = head
+    head = link.address()
+  }
+
+  // The survivors would fill an eighth of the heap.
+  expect heap.allocate(128 * page_words, on_stack([head])) is not none
 }

@@ -28,7 +28,9 @@ fn is_in_order(name: Str, program: Program, heap_pages: PageCount, lines: Size) 
 fn main() -> u8 {
   results = [
     is_in_order("rosette", samples.rosette(500, 1000), 512, lines: 500_000),
+    // A quarter of this heap's words have a false reference, which is about the worst case.
     is_in_order("stars", samples.star_trails(65_535), 512, lines: 65_535 * 40),
+    is_in_order("long paths", samples.rosette(4, 65_535), 4096, lines: 4 * 65_535),
     is_in_order("dragon", samples.dragon(20), 36_000, lines: (1 << 20) - 1),
   ]
 
