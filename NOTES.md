@@ -21,3 +21,22 @@
 5. An unused page that a word landed on isn't given out while any other unused page will do, and
    it's trusted again once no word lands on it.
 6. The report tells me truly how much garbage was kept, with and without blacklisting.
+
+## Other rules
+- The first allocation starts with a collection, so a program's starting globals blacklist pages.
+- After that, a collection comes when a new page is needed and the program has allocated as many
+  words as were last kept and in the roots, or an eighth of the heap if that's more. It also comes
+  when there's no room.
+- If the clean pages run out in the first quarter of that wait, blacklisted ones are used without
+  collecting first. Otherwise a nearly blacklisted heap would be collected for every few blocks.
+- Suspicion lasts until a collection in which no word lands on the page. A page that's still in use
+  after a collection isn't blacklisted, even if a word landed on one of its vacant slots.
+- A heap can be too fragmented for a block though it has enough free words, as each small size needs
+  a page of its own and a large block needs a run.
+- A new block is all zeros, and has exactly the size asked for. An empty one has the address 0.
+- The stack, the calls and the drawing are outside the heap, and have no limit. `run_for` is the way
+  to bound a program that may never end.
+- After a fault, the machine keeps its drawing, and every later `run` fails with the same fault.
+- When a program ends, its globals and the main procedure's locals and stack still count as
+  reachable. The report's garbage is measured then, after one more collection.
+- The report shows "heap full" for a run that ran out of memory, and fails if both did.
