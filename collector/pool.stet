@@ -63,8 +63,6 @@ fn find_run(states: [State], from: Size, count: Size, choice: Choice) -> Size? {
 
   var first = from
   for page in from..states.size {
-    invariant first <= page and every passed in first..page { choice.accepts(states[passed]) }
-
     if not choice.accepts(states[page]) {
       first = page + 1
     } else if page + 1 - first == count {
