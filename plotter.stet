@@ -20,7 +20,7 @@ pub type Program = program.Program
 pub type Definition = program.Definition
 
 // Running one.
-pub type Machine = interpreter.Machine
+pub type Machine = interpreter.Machine<Word>
 pub type Options = interpreter.Options
 pub type PageCount = layout.PageCount
 pub type Statistics = heap.Statistics

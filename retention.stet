@@ -3,7 +3,8 @@
 pub module
 
 import ./machine/reference
-import ./plotter { Fault, Machine, Options, PageCount, Program, Statistics }
+import ./machine/tagged_run { Run, run }
+import ./plotter { Fault, Options, PageCount, Program, Statistics }
 
 // One run, followed by a collection. `garbage_words` is what that kept and the program can't reach.
 pub data Trial { garbage_words: Size, statistics: Statistics }
@@ -11,9 +12,10 @@ pub data Trial { garbage_words: Size, statistics: Statistics }
 // A trial is none if it ran out of memory.
 pub data Report { reachable_words: Size, with_blacklisting: Trial?, without_blacklisting: Trial? }
 
-// Runs a program with blacklisting and without it. A third run, on a slow machine that can tell
-// addresses from numbers, finds what's really reachable at the end. That one frees nothing, so it
-// needs memory for all that the program allocates.
+// Runs a program with blacklisting and without it, with a tag on each word that tells addresses
+// from numbers, and so finds what's really reachable at the end. If the program calculates with
+// addresses, that takes another run, on a slow machine that checks each use of one. That machine
+// frees nothing, so it needs memory for all that the program allocates.
 //
 // It fails if the program has a fault, misuses an address, or runs out of memory both ways.
 pub fn measure(program: Program, heap_pages: PageCount = Options {}.heap_pages) -> Report
@@ -23,29 +25,35 @@ pub fn measure(program: Program, heap_pages: PageCount = Options {}.heap_pages) 
     none
   }
 
-  without_blacklisting = run(program, Options { heap_pages, is_blacklisting: false }) catch fault {
-    if fault.reason != :out_of_memory or with_blacklisting is none { fail fault }
-    none
+  without_blacklisting = if with_blacklisting?.has_ever_blacklisted == false {
+    with_blacklisting  // Blacklisting did nothing, so a second run would be just the same.
+  } else {
+    run(program, Options { heap_pages, is_blacklisting: false }) catch fault {
+      if fault.reason != :out_of_memory or with_blacklisting is none { fail fault }
+      none
+    }
   }
 
+  finished = with_blacklisting else without_blacklisting
+  reachable_words = finished?.reachable_words else reachable_on_reference(program)
+  Report {
+    reachable_words,
+    with_blacklisting: with_blacklisting.map(run => trial(run, reachable_words)),
+    without_blacklisting: without_blacklisting.map(run => trial(run, reachable_words)),
+  }
+}
+
+fn reachable_on_reference(program: Program) -> Size fails Fault {
   exact = reference.run(program) else panic("no program runs for 2^63 steps")
   if exact.fault is some(fault) { fail fault }
-  Report {
-    reachable_words: exact.reachable_words,
-    with_blacklisting: with_blacklisting.map(run => trial(run, exact.reachable_words)),
-    without_blacklisting: without_blacklisting.map(run => trial(run, exact.reachable_words)),
+  exact.reachable_words
+}
+
+fn trial(run: Run, reachable_words: Size) -> Trial {
+  Trial {
+    garbage_words: run.statistics.retained_words - reachable_words,
+    statistics: run.statistics,
   }
-}
-
-fn run(program: Program, options: Options) -> Statistics fails Fault {
-  var machine = Machine(program, options)
-  machine.run()
-  machine.collect()
-  machine.statistics()
-}
-
-fn trial(statistics: Statistics, reachable_words: Size) -> Trial {
-  Trial { garbage_words: statistics.retained_words - reachable_words, statistics }
 }
 
 Report is Shown {

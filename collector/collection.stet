@@ -6,8 +6,8 @@ type Span { start: u32, end: u32 }
 
 // Frees every block that can't be reached from the roots, taking any word that lands in a block for
 // a reference to it. A page that's left unused is blacklisted if one of those words landed on it.
-pub fn Heap.collect(edit self, roots: Roots) {
-  retained = @mark_from(roots)
+pub fn Heap.collect(edit self, roots: Roots<C>) {
+  retained = @mark_from(roots, _ => true)
   @sweep()
 
   // A collection reads the roots and what's kept, and visits every page. Waiting for about that
@@ -18,19 +18,32 @@ pub fn Heap.collect(edit self, roots: Roots) {
 
   @statistics.collections += 1
   @statistics.blacklisted_pages = @pool.states.count(state => state == :blacklisted)
+  if @statistics.blacklisted_pages > 0 { @has_ever_blacklisted = true }
   @statistics.retained_words = retained
   @statistics.peak_retained_words = max(@statistics.peak_retained_words, retained)
 }
 
+// Returns how many words are in the blocks that cells with an address's tag lead to.
+pub fn Heap.reachable_words(take self, roots: Roots<C>) -> Size {
+  @mark_from(roots, cell => cell.has_address_tag())
+}
+
 // Returns how many words the marked blocks have.
-fn Heap.mark_from(edit self, roots: Roots) -> Size {
-  for word in roots.stack { @mark(word) }
-  for word in roots.globals { @mark(word) }
+inline fn Heap.mark_from(edit self, roots: Roots<C>, is_followed: fn(C) -> Bool) -> Size {
+  for cell in roots.stack {
+    if is_followed(cell) { @mark(cell.word()) }
+  }
+
+  for cell in roots.globals {
+    if is_followed(cell) { @mark(cell.word()) }
+  }
 
   var retained = 0
   while @unscanned.pop() is some(span) {
     retained += span.end - span.start
-    for offset in span.start..span.end { @mark(@words[offset]) }
+    for offset in span.start..span.end {
+      if is_followed(@words[offset]) { @mark(@words[offset].word()) }
+    }
   }
 
   retained

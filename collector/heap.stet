@@ -3,6 +3,7 @@
 
 part collection
 
+import ./cell { Cell }
 import ./layout {
   PageCount, SizeClass, SmallSize, Word, first_address, has_slot, heap_offset, max_small_size,
   page_words, slot_bit,
@@ -26,7 +27,7 @@ type Page {
 pub data Block { start: Size, size: Size, page: Size, slot: Size }
 
 // The words outside the heap that a program can read.
-pub data Roots { stack: [Word], globals: [Word] }
+pub data Roots<C = Word> { stack: [C], globals: [C] }
 
 pub data Statistics {
   allocations: Int = 0,
@@ -38,11 +39,12 @@ pub data Statistics {
   blacklist_overrides: Int = 0,  // How often such pages were used, for want of clean ones.
 }
 
-pub type Heap {
-  words: List<Word>,
+pub type Heap<C: Cell = Word> {
+  words: List<C>,
   pages: List<Page>,
   pool: Pool,
   is_blacklisting: Bool,
+  pub readonly has_ever_blacklisted: Bool = false,
 
   // For each small size, the first of a linked list of the pages that have a vacant slot.
   first_open: [u32?; max_small_size + 1] = [none; max_small_size + 1],
@@ -60,9 +62,9 @@ pub type Heap {
 
 const full_page: List<u64> = List.filled_by(max_small_size, i => SizeClass(i + 1).all_slots())
 
-pub fn Heap.new(pages: PageCount, is_blacklisting: Bool = true) -> Heap {
+pub fn Heap.new(pages: PageCount, is_blacklisting: Bool = true) -> Heap<C> {
   Heap {
-    words: List.filled(pages * page_words, Word(0)),
+    words: List.filled(pages * page_words, C.of_number(0)),
     pages: List.filled(pages, Page {}),
     pool: Pool(pages),
     is_blacklisting,
@@ -90,14 +92,14 @@ pub inline fn Heap.block_at(self, word: Word) -> Block? {
 }
 
 // Returns the words of a block, which the caller may change.
-pub inline fn Heap.words_of(self, block: Block) -> edit [Word] {
+pub inline fn Heap.words_of(self, block: Block) -> edit [C] {
   @words[block.start..block.start + block.size]
 }
 
 pub fn Block.address(self) -> Word { Word(first_address + @start) }
 
 // Returns a block of zeros, or none if there's no room for it even after a collection.
-pub inline fn Heap.allocate(edit self, size: Size, roots: Roots) -> Block? {
+pub inline fn Heap.allocate(edit self, size: Size, roots: Roots<C>) -> Block? {
   require size >= 1
 
   block = try if size <= max_small_size and @first_open[size] is some(page) {
@@ -106,7 +108,7 @@ pub inline fn Heap.allocate(edit self, size: Size, roots: Roots) -> Block? {
     @allocate_or_collect(size, roots)
   }
 
-  @words_of(block).fill(0)
+  @words_of(block).fill(C.of_number(0))
   @spent += size
   @statistics.allocations += 1
   @statistics.allocated_words += size
@@ -114,7 +116,7 @@ pub inline fn Heap.allocate(edit self, size: Size, roots: Roots) -> Block? {
 }
 
 // Finds room for a block that no open page can hold.
-fn Heap.allocate_or_collect(edit self, size: Size, roots: Roots) -> Block? {
+fn Heap.allocate_or_collect(edit self, size: Size, roots: Roots<C>) -> Block? {
   require size >= 1
 
   if @spent < @allowance {

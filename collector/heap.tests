@@ -1,7 +1,8 @@
 fn on_stack(stack: [Word]) -> Roots { Roots { stack, globals: [] } }
 
 fn Heap.must_allocate(edit self, size: Size, stack: [Word] = []) -> Block {
-  @allocate(size, on_stack(stack)) else panic("the test's heap has room")
+  roots = Roots { stack: stack.map(word => C.of_number(word)), globals: [] }
+  @allocate(size, roots) else panic("the test's heap has room")
 }
 
 test "blocks of any one size fill the heap without overlapping" {

@@ -1,8 +1,10 @@
 // Runs random programs on both the real machine and the reference machine.
 
 import random
+import ../collector/heap { Statistics }
 import ../collector/layout { PageCount, Word, first_address }
 import ../instructions { Code, Local, Op, Procedure, count_up, sequence, when }
+import ../retention { Report, Trial }
 import ./faults { Fault }
 import ./interpreter { Machine, Options }
 import ./program { Builder, Program }
@@ -15,7 +17,11 @@ fn run_to_end(edit machine: Machine) -> Fault? {
 
 // A node is a block of at least four words: two links, a number that may look like an address, and
 // a count of visits. Locals 0 to 3 and globals 0 to 3 each hold a node or 0.
-fn graph_step(edit rng: random.Rng, keep_through_garbage: Procedure) -> Code {
+fn graph_step(
+  edit rng: random.Rng,
+  keep_through_garbage: Procedure,
+  moves_addresses: Bool,
+) -> Code {
   (a, b) = (Local(rng.below(4)), Local(rng.below(4)))
   link = i32(rng.below(2))
   match rng.below(10) {
@@ -33,7 +39,7 @@ fn graph_step(edit rng: random.Rng, keep_through_garbage: Procedure) -> Code {
     5 => when([:get(a)], [:get(a), :push(link), :get(b), :store_at])
     6 => [:get(a), :get_global(b), :set(a), :set_global(b)]
     // While garbage is made, the node may be held by nothing but an address of its inside.
-    7 => {
+    7 if moves_addresses => {
       hold_inside: Code = [:get(a), :push(3), :add, :push(0), :set(a)]
       restore: Code = [:push(3), :subtract, :set(a)]
       when([:get(a)], hold_inside + [:call(keep_through_garbage)] + restore)
@@ -46,7 +52,7 @@ fn graph_step(edit rng: random.Rng, keep_through_garbage: Procedure) -> Code {
   }
 }
 
-fn graph_program(seed: u32) -> Program {
+fn graph_program(seed: u32, moves_addresses: Bool = true) -> Program {
   var rng = random.new(seed), builder = Builder(), steps = Code()
   _ = builder.globals([0; 4])
   garbage = sequence([
@@ -55,7 +61,10 @@ fn graph_program(seed: u32) -> Program {
   ])
 
   keep_through_garbage = builder.procedure(arguments: 1, results: 1, garbage + [:get(0)])
-  for _ in 0..80 { steps += graph_step(edit rng, keep_through_garbage) }
+  for _ in 0..80 {
+    steps += graph_step(edit rng, keep_through_garbage, moves_addresses)
+  }
+
   builder.finish(count_up(4, [:push(8)], steps))
 }
 
@@ -130,5 +139,60 @@ test "any code that doesn't misuse addresses draws and faults the same" (seed: u
 
     longer = reference.run((copy builder).finish(code + step)) else panic("it has no loop")
     if longer.fault is none and not step.has(:leave) { code += step }
+  }
+}
+
+// The report as its definition has it: two runs on the real machine, and one on the reference.
+fn plain_report(program: Program, heap_pages: PageCount) -> Report fails Fault {
+  exact = reference.run(program) else panic("it has no endless loop")
+  var trials = List<Statistics?>()
+  for is_blacklisting in [true, false] {
+    var machine = Machine(program, Options { heap_pages, is_blacklisting })
+    if run_to_end(edit machine) is some(fault) {
+      if fault.reason != :out_of_memory or trials == [none] { fail fault }
+      trials.push(none)
+    } else {
+      machine.collect()
+      trials.push(machine.statistics())
+    }
+  }
+
+  if exact.fault is some(fault) { fail fault }
+  Report {
+    reachable_words: exact.reachable_words,
+    with_blacklisting: trials[0].map(statistics => trial(statistics, exact.reachable_words)),
+    without_blacklisting: trials[1].map(statistics => trial(statistics, exact.reachable_words)),
+  }
+}
+
+fn trial(statistics: Statistics, reachable_words: Size) -> Trial {
+  Trial { garbage_words: statistics.retained_words - reachable_words, statistics }
+}
+
+fn expect_plain_report(program: Program, heap_pages: PageCount) {
+  expected = plain_report(program, heap_pages) catch fault {
+    expect retention.measure(program, heap_pages) fails fault
+    return
+  }
+
+  expect retention.measure(program, heap_pages) == expected
+}
+
+test "tags give a graph the report that the reference does" (seed: u32, pages: SmallHeap) {
+  expect_plain_report(graph_program(seed, moves_addresses: seed % 4 == 0), pages)
+}
+
+test "tags miss no misuse of an address" {
+  // The last of these is a number that lands in the first block.
+  operands: List<Op> = [:get(0), :get(1), :push(0), :push(1), :push(65_536)]
+  start: Code = [:push(3), :allocate, :set(0), :push(3), :allocate, :set(1), :get(1)]
+  var builder = Builder()
+  _ = builder.globals([5, 6, 7])
+  _ = builder.procedure(arguments: 2, results: 2, [:get(1), :get(0)])
+  op = each(loose_ops + [:allocate, :jump_if_zero(0)])
+  for a in operands {
+    for b in operands {
+      expect_plain_report((copy builder).finish(start + [a, b, op]), 8)
+    }
   }
 }

@@ -1,7 +1,9 @@
 // Runs a program on the collected heap.
 
+import ../collector/cell { Cell }
 import ../collector/heap { Block, Heap, Roots, Statistics }
 import ../collector/layout { PageCount, Word }
+import ./audit { Audit }
 import ./drawing { Drawing, Point }
 import ./faults { Fault, Reason }
 import ./program { Program }
@@ -19,24 +21,25 @@ type Caller { frame: Frame, resume_at: Size }
 
 type Status = running | finished | stopped(Fault)
 
-pub type Machine {
+pub type Machine<C: Cell = Word> {
   program: Program,
-  heap: Heap,
-  pub readonly globals: List<Word>,
-  pub readonly stack: List<Word>,
-  pub readonly drawing: Drawing = Drawing(),
+  heap: Heap<C>,
+  pub readonly globals: List<C>,
+  pub readonly stack: List<C>,
+  pub readonly drawing: Drawing = Drawing(),  // A machine with tags leaves this blank.
+  audit: Audit = Audit(),
   frame: Frame,
   callers: List<Caller> = [],
   next: Size,
   status: Status = :running,
 }
 
-pub fn Machine.new(take program: Program, options: Options = Options {}) -> Machine {
+pub fn Machine.new(take program: Program, options: Options = Options {}) -> Machine<C> {
   main = program.procedures[program.main]
   Machine {
     heap: Heap(options.heap_pages, options.is_blacklisting),
-    globals: program.globals,
-    stack: List.filled(main.locals, Word(0)),
+    globals: program.globals.map(word => C.of_number(word)),
+    stack: List.filled(main.locals, C.of_number(0)),
     frame: Frame { base: 0, floor: main.locals, results: 0 },
     next: main.entry,
     program,
@@ -67,12 +70,20 @@ pub fn Machine.collect(edit self) { @heap.collect(Roots { stack: @stack, globals
 
 pub fn Machine.statistics(self) -> Statistics { @heap.statistics }
 
+internal fn Machine.has_ever_blacklisted(self) -> Bool { @heap.has_ever_blacklisted }
+
+// Returns how many words the program can really reach, or none if the tags can't vouch for it.
+internal fn Machine.reachable_words(take self) -> Size? {
+  if not C.is_tagged or not @audit.is_clean { return none }
+  (take @heap).reachable_words(Roots { stack: @stack, globals: @globals })
+}
+
 fn Machine.execute(edit self, steps: Size) fails Reason {
   for _ in 0..steps {
     op = @program.code[@next]
     @next += 1
     match op {
-      :push(word) => @stack.push(word)
+      :push(word) => @stack.push(C.of_number(word))
       :drop => _ = @pop()
       :duplicate => {
         word = @pop()
@@ -90,11 +101,12 @@ fn Machine.execute(edit self, steps: Size) fails Reason {
       :get_global(global) => @stack.push(@globals[global])
       :set_global(global) => @globals[global] = @pop()
       :get_global_at(first) => {
-        index = @pop()
+        index = @pop_number()
         @stack.push(@globals.get(Int(first) + index) else fail :no_such_global)
       }
       :set_global_at(first) => {
-        (index, word) = @pop_two()
+        word = @pop()
+        index = @pop_number()
         edit global = @globals.get(Int(first) + index) else fail :no_such_global
         global = word
       }
@@ -108,16 +120,22 @@ fn Machine.execute(edit self, steps: Size) fails Reason {
       :bit_xor => @combine((a, b) => a ^ b)
       :shift_left => @combine((a, b) => a <<% (b & 31))
       :shift_right => @combine((a, b) => a >> (b & 31))
-      :equal => @combine((a, b) => Word(Int(a == b)))
-      :less => @combine((a, b) => Word(Int(a < b)))
+      :equal => {
+        (a, b) = @pop_two()
+        @stack.push(C.of_number(Word(@audit.is_equal(a, b))))
+      }
+      :less => {
+        (a, b) = @pop_two()
+        @stack.push(C.of_number(Word(@audit.is_less(a, b))))
+      }
       :jump(distance) => @next += distance
-      :jump_if_zero(distance) => if @pop() == 0 { @next += distance }
+      :jump_if_zero(distance) => if @pop().word() == 0 { @next += distance }
       :call(procedure) => {
         callee = @program.procedures[procedure]
         base = @start_of_top(callee.arguments)
         @callers.push(Caller { frame: @frame, resume_at: @next })
         @frame = Frame { base, floor: base + callee.locals, results: callee.results }
-        @stack.grow_to(@frame.floor, 0)
+        @stack.grow_to(@frame.floor, C.of_number(0))
         @next = callee.entry
       }
       :leave => {
@@ -131,45 +149,45 @@ fn Machine.execute(edit self, steps: Size) fails Reason {
         (@frame, @next) = (caller.frame, caller.resume_at)
       }
       :allocate => {
-        size = Size.of(@pop()) else fail :negative_size
-        address = if size == 0 { 0 } else { @allocate(size).address() }
+        size = Size.of(@pop_number()) else fail :negative_size
+        address = if size == 0 { C.of_number(0) } else { C.of_address(@allocate(size).address()) }
         @stack.push(address)
       }
-      :pack(0) => @stack.push(0)
+      :pack(0) => @stack.push(C.of_number(0))
       :pack(size) => {
         // The words stay on the stack until there's a block, as they may be the only references.
         from = @start_of_top(size)
         block = @allocate(size)
         @heap.words_of(block).copy_from(@stack[from..])
         @stack.truncate(from)
-        @stack.push(block.address())
+        @stack.push(C.of_address(block.address()))
       }
       :load(index) => {
-        address = @pop()
+        address = @pop_address()
         @stack.push(word_at(@heap, address, index))
       }
       :store(index) => {
-        (address, word) = @pop_two()
+        word = @pop()
+        address = @pop_address()
         word_at(edit @heap, address, index) = word
       }
       :load_at => {
-        (address, index) = @pop_two()
+        index = @pop_number()
+        address = @pop_address()
         @stack.push(word_at(@heap, address, index))
       }
       :store_at => {
         word = @pop()
-        (address, index) = @pop_two()
+        index = @pop_number()
+        address = @pop_address()
         word_at(edit @heap, address, index) = word
       }
-      :move_to => {
-        (x, y) = @pop_two()
-        @drawing.move_to(Point { x, y })
-      }
+      :move_to => @drawing.move_to(@pop_point())
       :line_to => {
-        (x, y) = @pop_two()
-        @drawing.line_to(Point { x, y })
+        point = @pop_point()
+        if not C.is_tagged { @drawing.line_to(point) }
       }
-      :select_pen => @drawing.select_pen(@pop())
+      :select_pen => @drawing.select_pen(@pop_number())
     }
   }
 }
@@ -180,21 +198,31 @@ inline fn Machine.start_of_top(self, count: Size) -> Size fails Reason {
   @stack.size - count
 }
 
-inline fn Machine.pop(edit self) -> Word fails Reason {
+inline fn Machine.pop(edit self) -> C fails Reason {
   at = @start_of_top(1)
   word = @stack[at]
   @stack.truncate(at)
   word
 }
 
-inline fn Machine.pop_two(edit self) -> (Word, Word) fails Reason {
+inline fn Machine.pop_two(edit self) -> (C, C) fails Reason {
   b = @pop()
   (@pop(), b)
 }
 
+inline fn Machine.pop_number(edit self) -> Word fails Reason { @audit.number(@pop()) }
+
+inline fn Machine.pop_address(edit self) -> Word fails Reason { @audit.address(@pop()) }
+
+inline fn Machine.pop_point(edit self) -> Point fails Reason {
+  y = @pop_number()
+  Point { x: @pop_number(), y }
+}
+
 inline fn Machine.combine(edit self, operation: fn(Word, Word) -> Word fails Reason) fails Reason {
-  (a, b) = @pop_two()
-  @stack.push(operation(a, b))
+  b = @pop_number()
+  a = @pop_number()
+  @stack.push(C.of_number(operation(a, b)))
 }
 
 inline fn Machine.allocate(edit self, size: Size) -> Block fails Reason {
@@ -207,7 +235,7 @@ fn divisor(word: Word) -> Int fails Reason {
 }
 
 // What lies beside a block depends on the collector, so a program mustn't be let near it.
-inline fn word_at(heap: Heap, address: Word, index: Word) -> edit Word fails Reason {
+inline fn word_at<C: Cell>(heap: Heap<C>, address: Word, index: Word) -> edit C fails Reason {
   block = heap.block_at(address) else fail :not_an_address
   heap.words_of(block).get(Int(address) - block.address() + index) else fail :outside_block
 }

@@ -1,0 +1,35 @@
+// What the heap, the stack and the globals are made of.
+//
+// A real machine's cells are bare words. The report's machine has a tag on each as well, which says
+// whether it's an address. The tags never change what a program or the collector does.
+
+import ./layout { Word }
+
+pub trait Cell: Plain + Equal {
+  const is_tagged: Bool
+  of_number(word: Word) -> Self
+  of_address(word: Word) -> Self
+  word(self) -> Word
+  has_address_tag(self) -> Bool
+}
+
+pub Word is Cell {
+  is_tagged = false
+  inline fn of_number(word: Word) -> Word { word }
+  inline fn of_address(word: Word) -> Word { word }
+  inline fn word(self) -> Word { self }
+  inline fn has_address_tag(self) -> Bool { false }
+}
+
+// The word is the low half, so that a cell is copied and tested in one register.
+pub data Tagged { bits: u64 }
+
+const address_tag = u64(1) << 63
+
+pub Tagged is Cell {
+  is_tagged = true
+  inline fn of_number(word: Word) -> Tagged { Tagged { bits: u32.wrap(word) } }
+  inline fn of_address(word: Word) -> Tagged { Tagged { bits: u64(u32.wrap(word)) | address_tag } }
+  inline fn word(self) -> Word { Word.wrap(@bits) }
+  inline fn has_address_tag(self) -> Bool { @bits >= address_tag }
+}
