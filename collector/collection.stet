@@ -2,11 +2,11 @@
 
 part of heap
 
-type Span { start: u32, end: u32 }
-
 // Frees every block that can't be reached from the roots, taking any word that lands in a block for
 // a reference to it. A page that's left unused is blacklisted if one of those words landed on it.
 pub fn Heap.collect(edit self, roots: Roots<C>) {
+  @totals = @statistics()
+  @reserved.fill(Span {})
   retained = @mark_from(roots, _ => true)
   @sweep()
 
@@ -16,11 +16,11 @@ pub fn Heap.collect(edit self, roots: Roots<C>) {
   @allowance = max(retained + roots.stack.size + roots.globals.size, @words.size / 8)
   @spent = 0
 
-  @statistics.collections += 1
-  @statistics.blacklisted_pages = @pool.states.count(state => state == :blacklisted)
-  if @statistics.blacklisted_pages > 0 { @has_ever_blacklisted = true }
-  @statistics.retained_words = retained
-  @statistics.peak_retained_words = max(@statistics.peak_retained_words, retained)
+  @totals.collections += 1
+  @totals.blacklisted_pages = @pool.states.count(state => state == :blacklisted)
+  if @totals.blacklisted_pages > 0 { @has_ever_blacklisted = true }
+  @totals.retained_words = retained
+  @totals.peak_retained_words = max(@totals.peak_retained_words, retained)
 }
 
 // Returns how many words are in the blocks that cells with an address's tag lead to.
@@ -30,6 +30,7 @@ pub fn Heap.reachable_words(take self, roots: Roots<C>) -> Size {
 
 // Returns how many words the marked blocks have.
 inline fn Heap.mark_from(edit self, roots: Roots<C>, is_followed: fn(C) -> Bool) -> Size {
+  for edit page in @pages { page.slots = 0 }
   for cell in roots.stack {
     if is_followed(cell) { @mark(cell.word()) }
   }
@@ -57,8 +58,9 @@ inline fn Heap.mark(edit self, word: Word) {
   }
 
   edit page = @pages[block.page]
-  if has_slot(page.marked, block.slot) { return }
-  page.marked |= slot_bit(block.slot)
+  slot = if page.contents is :small_blocks(class) { class.slot_at(offset % page_words) } else { 0 }
+  if has_slot(page.slots, slot) { return }
+  page.slots |= slot_bit(slot)
   @unscanned.push(Span { start: u32(block.start), end: u32(block.start + block.size) })
 }
 
@@ -73,6 +75,7 @@ fn Heap.sweep(edit self) {
     if @has_marked_block(number) {
       @keep_marked_blocks(number)
     } else {
+      if @pages[number].contents != :nothing { @ordinals.chunk(number, page_words).fill(0) }
       @pages[number] = Page {}
       @pool.release(number, is_suspect and @is_blacklisting)
     }
@@ -82,15 +85,23 @@ fn Heap.sweep(edit self) {
 fn Heap.has_marked_block(self, number: Size) -> Bool {
   match @pages[number].contents {
     :nothing => false
-    :small_blocks(_) => @pages[number].marked != 0
-    :large_block(run) => @pages[run.first_page].marked != 0
+    :small_blocks(_) => @pages[number].slots != 0
+    :large_block(run) => @pages[run.first_page].slots != 0
   }
 }
 
 fn Heap.keep_marked_blocks(edit self, number: Size) {
   edit page = @pages[number]
-  page.allocated = replace(edit page.marked, 0)
-  if page.contents is :small_blocks(class) and page.allocated != full_page[class.size - 1] {
+  :small_blocks(class) = page.contents else return
+  var vacant = full_page[class.size - 1] & ~page.slots
+  if vacant != 0 {
     page.next_open = replace(edit @first_open[class.size], u32(number))
+  }
+
+  while vacant != 0 {
+    run = lowest_run(vacant)
+    span = span_of(number, run, class.size)
+    @ordinals[span.start..span.end].fill(0)
+    vacant ^= run
   }
 }

@@ -31,6 +31,25 @@ test "a word beside a block, or outside the heap, lands in nothing" {
   }
 }
 
+test "a load reaches all of its own block from any word of it, and nothing else" {
+  var heap = Heap(16)
+  size = each(1, 2, 3, 64, 65, 254, 255, 256, 300)
+  before = heap.must_allocate(size)
+  block = heap.must_allocate(size, [before.address()])
+  _ = heap.must_allocate(size, [before.address(), block.address()])
+  from = each(0, size / 2, size - 1)
+  for index in -400..400 {
+    expected = if 0 <= from + index < size { some(block.start + from + index) } else { none }
+    expect heap.offset_of(block.address() + Word(from), Word(index)) == expected
+  }
+}
+
+test "a slot that's only reserved is no block yet" {
+  var heap = Heap(1)
+  block = heap.must_allocate(2)
+  expect heap.offset_of(block.address() + 2, each(-1, 0, 1)) is none
+}
+
 test "a block that's larger than the heap is refused" {
   var heap = Heap(2)
   expect heap.allocate(each(257, 0x7fff_ffff), on_stack([])) is none
@@ -55,9 +74,9 @@ test "a cycle is kept while it's reachable, and freed when it isn't" {
   heap.words_of(b)[199] = a.address()
 
   heap.collect(on_stack([a.address()]))
-  expect heap.statistics.retained_words == 202
+  expect heap.statistics().retained_words == 202
   heap.collect(on_stack([]))
-  expect heap.statistics.retained_words == 0 and heap.statistics.peak_retained_words == 202
+  expect heap.statistics().retained_words == 0 and heap.statistics().peak_retained_words == 202
 }
 
 test "a list of 200,000 links is marked without running out of stack" {
@@ -69,13 +88,13 @@ test "a list of 200,000 links is marked without running out of stack" {
   }
 
   heap.collect(on_stack([head]))
-  expect heap.statistics.retained_words == 400_000
+  expect heap.statistics().retained_words == 400_000
 }
 
 test "one page serves any number of short-lived blocks, of any sizes" {
   var heap = Heap(1)
   for n in 0..2000 { _ = heap.must_allocate(1 + n % 128) }
-  expect heap.statistics.allocations == 2000
+  expect heap.statistics().allocations == 2000
 }
 
 fn word_on_page(page: Size) -> Word { Word(first_address + page * page_words + 5) }
@@ -86,8 +105,8 @@ test "a number that's there from the start keeps garbage only without blacklisti
   stack = [word_on_page(0)]
   _ = heap.must_allocate(100, stack)
   heap.collect(on_stack(stack))
-  expect heap.statistics.retained_words == if is_blacklisting { 0 } else { 100 }
-  expect heap.statistics.blacklisted_pages == if is_blacklisting { 1 } else { 0 }
+  expect heap.statistics().retained_words == if is_blacklisting { 0 } else { 100 }
+  expect heap.statistics().blacklisted_pages == if is_blacklisting { 1 } else { 0 }
 }
 
 test "a large block doesn't cross a blacklisted page" {
@@ -108,9 +127,9 @@ test "a number in a reachable block blacklists a page, until that block is garba
 test "a blacklisted page is used rather than running out of memory" {
   var heap = Heap(2)
   clean = heap.must_allocate(100, [word_on_page(0)])
-  expect clean.page == 1 and heap.statistics.blacklist_overrides == 0
+  expect clean.page == 1 and heap.statistics().blacklist_overrides == 0
   expect heap.must_allocate(100, [word_on_page(0), clean.address()]).page == 0
-  expect heap.statistics.blacklist_overrides == 1
+  expect heap.statistics().blacklist_overrides == 1
 }
 
 test "a collection is preferred to a blacklisted page, once it's likely to pay" {
@@ -126,7 +145,7 @@ test "a heap with one clean page isn't collected for every block" {
 
   // It waits for a quarter of the allowance, which is an eighth of the heap.
   blocks_between = (1024 * page_words / 8 / 4).ceil_div(100)
-  expect heap.statistics.collections == 1000.ceil_div(blocks_between)
+  expect heap.statistics().collections == 1000.ceil_div(blocks_between)
 }
 
 test "the vacant slots beside a kept block are used again" {

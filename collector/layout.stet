@@ -58,3 +58,6 @@ pub fn SizeClass.all_slots(self) -> u64 {
 pub fn slot_bit(slot: Slot) -> u64 { u64(1) << slot }
 
 pub fn has_slot(slots: u64, slot: Size) -> Bool { slot < max_slots and ((slots >> slot) & 1) == 1 }
+
+// Returns the lowest of some slots, and those that follow it with no gap.
+pub fn lowest_run(slots: u64) -> u64 { slots & ~(slots +% (slots & (~slots +% 1))) }

@@ -19,3 +19,10 @@ test "a page has as many slots as fit, up to one for each bit" {
   expect [1, 2, 3, 42, 43, 64].map(size => SizeClass(size).all_slots().count_ones())
     == [64, 64, 42, 3, 2, 2]
 }
+
+test lowest_run {
+  0                     => 0
+  0b1011                => 0b0011
+  0b1101_1100           => 0b0001_1100
+  0xffff_ffff_ffff_fff0 => 0xffff_ffff_ffff_fff0
+}

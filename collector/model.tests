@@ -44,12 +44,12 @@ fn World.any_word(edit self) -> Word {
 
 fn World.allocate(edit self) {
   size = 1 + @rng.below([3, 3, 3, 70, 400][@rng.below(5)])
-  collections = @heap.statistics.collections
+  collections = @heap.statistics().collections
   found = @heap.allocate(size, split(@roots))
-  if @heap.statistics.collections > collections { @follow_collection() }
+  if @heap.statistics().collections > collections { @follow_collection() }
 
   block = found else {
-    expect @heap.statistics.collections == collections + 1
+    expect @heap.statistics().collections == collections + 1
     expect not @has_empty_run(size.ceil_div(page_words), avoiding: Set())
     return
   }
@@ -83,7 +83,7 @@ fn World.store(edit self) {
 fn World.follow_collection(edit self) {
   @blocks = reachable(@blocks, @roots)
   for block in @blocks { @expect_intact(block) }
-  expect @heap.statistics.retained_words == @blocks.sum(block => block.words.size)
+  expect @heap.statistics().retained_words == @blocks.sum(block => block.words.size)
 
   @blacklist = Set()
   for word in @roots + @blocks.flat_map(block => block.words) {
@@ -91,7 +91,7 @@ fn World.follow_collection(edit self) {
     if @is_blacklisting and 0 <= page < @pages and @is_empty_page(page) { @blacklist.add(page) }
   }
 
-  expect @heap.statistics.blacklisted_pages == @blacklist.size
+  expect @heap.statistics().blacklisted_pages == @blacklist.size
 }
 
 fn World.expect_intact(self, model: ModelBlock) {

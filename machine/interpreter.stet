@@ -68,7 +68,7 @@ pub fn Machine.run_for(edit self, steps: Size) -> Bool fails Fault {
 // to date.
 pub fn Machine.collect(edit self) { @heap.collect(Roots { stack: @stack, globals: @globals }) }
 
-pub fn Machine.statistics(self) -> Statistics { @heap.statistics }
+pub fn Machine.statistics(self) -> Statistics { @heap.statistics() }
 
 internal fn Machine.has_ever_blacklisted(self) -> Bool { @heap.has_ever_blacklisted }
 
@@ -236,6 +236,9 @@ fn divisor(word: Word) -> Int fails Reason {
 
 // What lies beside a block depends on the collector, so a program mustn't be let near it.
 inline fn word_at<C: Cell>(heap: Heap<C>, address: Word, index: Word) -> edit C fails Reason {
-  block = heap.block_at(address) else fail :not_an_address
-  heap.words_of(block).get(Int(address) - block.address() + index) else fail :outside_block
+  offset = heap.offset_of(address, index) else {
+    fail if heap.block_at(address) is none { :not_an_address } else { :outside_block }
+  }
+
+  heap.word_at(offset)
 }

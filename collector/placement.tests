@@ -1,0 +1,100 @@
+// Runs the heap beside a plain one that takes a slot at a time. Where blocks go and when
+// collections come decide what garbage lingers, so the two have to agree on every address.
+
+import random
+import ./heap { Heap, Roots, Statistics }
+import ./layout { Word, first_address, page_words }
+
+data PlainBlock { start: Size, size: Size }
+
+// Its blocks hold only zeros, so just the roots keep anything.
+type PlainHeap {
+  pages: Size,
+  is_blacklisting: Bool,
+  blocks: List<PlainBlock> = [],
+  blacklist: Set<Int> = Set(),
+  spent: Int = 0,
+  allowance: Int = 0,
+  statistics: Statistics = Statistics {},
+}
+
+fn PlainHeap.allocate(edit self, size: Size, roots: [Word]) -> Size? {
+  var start = @vacant_slot(size)
+  if start is none and @spent < @allowance { start = @new_pages(size, only_clean: true) }
+  if start is none and @spent < @allowance / 4 { start = @new_pages(size, only_clean: false) }
+  if start is none {
+    @collect(roots)
+    start = @vacant_slot(size) else @new_pages(size, true) else @new_pages(size, false)
+  }
+
+  @blocks.push(PlainBlock { start: try start, size })
+  @spent += size
+  @statistics.allocations += 1
+  @statistics.allocated_words += size
+  start
+}
+
+fn PlainHeap.vacant_slot(self, size: Size) -> Size? {
+  if size > 64 { return none }
+  starts = Set.of(@blocks.filter(block => block.size == size).map(block => block.start))
+  for page in Set.of(starts.map(start => start / page_words)).keys().sorted() {
+    for slot in 0..min(page_words / size, 64) {
+      start = page * page_words + slot * size
+      if not starts.has(start) { return start }
+    }
+  }
+
+  none
+}
+
+fn PlainHeap.used_pages(self) -> List<Bool> {
+  var is_used = List.filled(@pages, false)
+  for block in @blocks {
+    is_used[block.start / page_words..(block.start + block.size).ceil_div(page_words)].fill(true)
+  }
+
+  is_used
+}
+
+fn PlainHeap.new_pages(edit self, size: Size, only_clean: Bool) -> Size? {
+  (count, is_used) = (size.ceil_div(page_words), @used_pages())
+  for first in 0..=@pages - count {
+    run = List.filled_by(count, i => first + i)
+    if run.any(page => is_used[page] or (only_clean and @blacklist.has(page))) { continue }
+    if not only_clean { @statistics.blacklist_overrides += 1 }
+    return first * page_words
+  }
+
+  none
+}
+
+fn PlainHeap.collect(edit self, roots: [Word]) {
+  offsets = roots.map(word => Int(word) - first_address)
+  @blocks.retain(block => offsets.any(offset => block.start <= offset < block.start + block.size))
+  is_used = @used_pages()
+  hit = offsets.map(offset => offset.floor_div(page_words))
+  @blacklist = Set.of(hit.filter(page => @is_blacklisting and is_used.get(page) == false))
+
+  retained = @blocks.sum(block => Int(block.size))
+  (@spent, @allowance) = (0, max(retained + roots.size, @pages * page_words / 8))
+  @statistics.collections += 1
+  @statistics.blacklisted_pages = @blacklist.size
+  @statistics.retained_words = retained
+  @statistics.peak_retained_words = max(@statistics.peak_retained_words, retained)
+}
+
+type HeapPages = Int where 1 <= it <= 150
+
+test "blocks go where a plain heap puts them" (seed: u32, pages: HeapPages) {
+  is_blacklisting = seed % 4 != 3
+  var rng = random.new(seed), roots = List.filled(1 + rng.below(3 * pages), Word(0))
+  var heap = Heap(pages, is_blacklisting), plain = PlainHeap { pages, is_blacklisting }
+  for edit root in roots { root = Word(first_address + rng.below(pages * page_words)) }
+  for _ in 0..300 {
+    size = 1 + rng.below([3, 3, 3, 70, 400][rng.below(5)])
+    block = heap.allocate(size, Roots { stack: roots, globals: [] })
+    expect block?.start == plain.allocate(size, roots)
+    expect heap.statistics() == plain.statistics
+    if rng.chance(0.3) { roots[rng.below(roots.size)] = block?.address() else 0 }
+  }
+}
