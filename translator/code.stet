@@ -1,0 +1,89 @@
+// Register code, which a program's loops are translated into so that they run faster.
+//
+// Register n is word n of the running procedure's frame, which is its locals and then its stack.
+// That's only kept true between traces, which are the straight stretches of the code. Inside one, a
+// word may be in any register, or be a constant that's in none.
+//
+// Register code never faults or collects. An instruction that would have to stops instead, before
+// it has changed anything. Its checkpoint then rebuilds the real stack as it was a little earlier,
+// and the stack machine goes on from there.
+
+import ../collector/layout { Word }
+import ../instructions { Procedure }
+
+pub type Register = u8
+
+// Code with a larger frame is left to the stack machine. The other registers are for a trace's
+// intermediate results, of which each of its instructions makes at most one.
+pub const max_frame = 96
+pub const max_trace_length = 150
+
+// `a` to `e` are the registers that it reads, and `k`, `m` and `n` are constants.
+pub data Instruction {
+  kind: Kind,
+  out: Register = 0,
+  second_out: Register = 0,
+  a: Register = 0,
+  b: Register = 0,
+  c: Register = 0,
+  d: Register = 0,
+  e: Register = 0,
+  k: Word = 0,
+  m: Word = 0,
+  n: Word = 0,
+}
+
+// An effect is something that mustn't be done again after a stop.
+pub table Kind  | may_stop: Bool | has_effect: Bool {
+  charge        | true           | false  // Takes k steps from the allowance of `run_for`.
+  move          | false          | false  // a
+  constant      | false          | false  // k
+  add           | false          | false  // a + b, and so on
+  subtract      | false          | false
+  multiply      | false          | false
+  divide        | true           | false
+  remainder     | true           | false
+  bit_and       | false          | false
+  bit_or        | false          | false
+  bit_xor       | false          | false
+  shift_left    | false          | false
+  shift_right   | false          | false
+  equal         | false          | false
+  less          | false          | false
+  get_global    | false          | false  // global k
+  set_global    | false          | true   // global k = a
+  get_global_at | true           | false  // global k + a
+  set_global_at | true           | true   // global k + a = b
+  allocate      | true           | true   // a zeros
+  pack_two      | true           | true   // [a, b]
+  load          | true           | false  // a[k]
+  load_at       | true           | false  // a[b + k]
+  store         | true           | true   // a[k] = b
+  store_at      | true           | true   // a[b + k] = c
+  move_to       | false          | true   // a, b
+  line_to       | false          | true   // a, b
+  select_pen    | false          | true   // a
+  // Each trace ends with one of the rest.
+  stop          | true           | false
+  jump          | false          | false  // Goes to m.
+  branch        | false          | false  // Goes to m if a isn't 0, and otherwise to n.
+  // Makes call k of the translation, which starts at m and returns to n. The callee's frame begins
+  // at register d. Its last arguments are a, b and c, which go to `out` and on, and its e other
+  // locals begin at `second_out`.
+  call          | true           | true
+  leave         | true           | true
+}
+
+// The most arguments that a call copies by itself.
+pub const call_arguments = 3
+
+// A place where a trace starts: a position in the program's code, and the size of the frame there.
+pub data Label { position: Size, depth: Size }
+
+// `shift` is how far the callee's frame is above its caller's.
+pub data Call { procedure: Procedure, shift: Size, resume_at: Size }
+
+pub type Source = register(Register) | constant(Word)
+
+// A state of the stack machine. `steps_undone` were charged for, and are still to come from there.
+pub data Checkpoint { position: Size, frame: List<Source>, steps_undone: Size }
