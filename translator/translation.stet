@@ -1,0 +1,102 @@
+// Translates the parts of a program that a machine reaches, and links their traces together.
+
+import ../collector/layout { Word }
+import ../machine/program { Program }
+import ./code { Call, Checkpoint, Instruction, Label, Register, max_frame }
+import ./registers { assign_registers }
+import ./trace { Trace, stop_at, trace_from }
+
+// A position is translated for the first depth that it's reached with. If a loop makes the stack
+// grow, its other passes are left to the stack machine.
+type Entry { depth: u8, start: u32 }
+
+// A field of an instruction that still has to be given the start of its target.
+type Link { instruction: Size, is_second: Bool, target: Label }
+
+pub type Translation {
+  pub readonly is_metered: Bool,  // Whether it counts its steps, as `run_for` has to.
+  pub readonly code: List<Instruction> = [],
+  pub readonly calls: List<Call> = [],
+  checkpoints: List<Checkpoint?> = [],
+  is_join: List<Bool>,
+  entries: List<Entry?>,
+}
+
+pub fn Translation.new(program: Program, is_metered: Bool) -> Translation {
+  var is_join = List.filled(program.code.size, false)
+  for position, op in program.code {
+    if op is :jump(distance) | :jump_if_zero(distance) { is_join[position + 1 + distance] = true }
+  }
+
+  Translation { is_metered, is_join, entries: List.filled(program.code.size, none) }
+}
+
+// Returns where a label's register code starts, if it can have any.
+pub inline fn Translation.start_of(edit self, program: Program, label: Label) -> Size? {
+  if @entries[label.position] is some(entry) {
+    return if entry.depth == label.depth { entry.start } else { none }
+  }
+
+  if label.depth > max_frame { none } else { @translate_all_from(program, label) }
+}
+
+pub fn Translation.checkpoint_of(self, instruction: Size) -> read Checkpoint {
+  @checkpoints[instruction] else panic("an instruction that stops has a checkpoint")
+}
+
+fn Translation.translate_all_from(edit self, program: Program, label: Label) -> Size {
+  var links = List<Link>()
+  first = @translate(program, label, edit links)
+  while links.pop() is some(link) {
+    start = Word(@translate(program, link.target, edit links))
+    edit instruction = @code[link.instruction]
+    if link.is_second { instruction.n = start } else { instruction.m = start }
+  }
+
+  first
+}
+
+// Returns where a label's trace starts, and adds the trace if it's new.
+fn Translation.translate(
+  edit self,
+  program: Program,
+  label: Label,
+  edit links: List<Link>,
+) -> Size {
+  start = @code.size
+  match @entries[label.position] {
+    some(entry) if entry.depth == label.depth => return entry.start
+    some(_) => @add(program, stop_at(program, label), edit links)
+    none => {
+      @entries[label.position] = Entry { depth: u8(label.depth), start: u32(start) }
+      @add(program, trace_from(program, @is_join, label, @is_metered), edit links)
+    }
+  }
+
+  start
+}
+
+fn Translation.add(edit self, program: Program, trace: Trace, edit links: List<Link>) {
+  for placed in take assign_registers(trace) {
+    @code.push(placed.instruction)
+    @checkpoints.push(placed.checkpoint)
+  }
+
+  last = @code.size - 1
+  for i, target in trace.targets {
+    links.push(Link { instruction: last, is_second: i == 1, target })
+  }
+
+  call = trace.call else return
+  callee = program.procedures[call.procedure]
+  @code[last] = Instruction {
+    ..@code[last],
+    out: Register(trace.frame.size),
+    second_out: Register(call.shift + callee.arguments),
+    d: Register(call.shift),
+    e: u8(callee.locals - callee.arguments),
+    k: Word(@calls.size),
+  }
+
+  @calls.push(call)
+}
