@@ -26,6 +26,20 @@ pub inline fn Heap.allocate_before_collection(edit self, size: Size) -> Size? {
   @take_reserved(size)
 }
 
+// Does the same for a block of two words, which most blocks are, and fills it.
+pub inline fn Heap.pair_before_collection(edit self, first: C, second: C) -> Size? {
+  if not @has_reserved(2) {
+    hint.cold_path()
+    if not @reserve_before_collection(2) { return none }
+  }
+
+  start = @reserved[2].start
+  @reserved[2].start = start + 2
+  (@words[start], @words[start + 1]) = (first, second)
+  @ordinals.store_le16(start, 0x02_01)
+  start
+}
+
 fn Heap.collect_and_allocate(edit self, size: Size, roots: Roots<C>) -> Size? {
   require size >= 1
 

@@ -1,8 +1,14 @@
-// Runs a program on the collected heap.
+// Runs a program on the collected heap. This stack machine defines what each instruction does. Once
+// a program has run for a while, its loops are handed to the engine, which does the same faster.
+
+part engine
 
 import ../collector/cell { Cell }
 import ../collector/heap { Block, Heap, Roots, Statistics }
-import ../collector/layout { PageCount, Word }
+import ../collector/layout { PageCount, Word, first_address }
+import ../instructions { Procedure }
+import ../translator/code { Instruction, Label, Register, max_trace_length }
+import ../translator/translation { Translation }
 import ./audit { Audit }
 import ./drawing { Drawing, Point }
 import ./faults { Fault, Reason }
@@ -32,6 +38,9 @@ pub type Machine<C: Cell = Word> {
   callers: List<Caller> = [],
   next: Size,
   status: Status = :running,
+  steps_before_translating: Size,
+  translation: Translation? = none,
+  engine: Engine<C>,
 }
 
 pub fn Machine.new(take program: Program, options: Options = Options {}) -> Machine<C> {
@@ -42,6 +51,10 @@ pub fn Machine.new(take program: Program, options: Options = Options {}) -> Mach
     stack: List.filled(main.locals, C.of_number(0)),
     frame: Frame { base: 0, floor: main.locals, results: 0 },
     next: main.entry,
+
+    // Translating takes about this long, so a short program doesn't pay for it.
+    steps_before_translating: 2000 + 50 * program.code.size,
+    engine: Engine { registers: [C.of_number(0); register_count] },
     program,
   }
 }
@@ -49,13 +62,18 @@ pub fn Machine.new(take program: Program, options: Options = Options {}) -> Mach
 // Runs the program to its end. After a fault, the drawing has what was drawn before it, and the
 // machine goes no further.
 pub fn Machine.run(edit self) fails Fault {
-  while not @run_for(1 << 40) {}
+  while not @advance(1 << 40, is_metered: false) {}
 }
 
 // Runs at most this many more instructions, and says whether the program has ended.
 pub fn Machine.run_for(edit self, steps: Size) -> Bool fails Fault {
+  @advance(steps, is_metered: true)
+}
+
+// Unless it's metered, the engine's steps aren't counted.
+fn Machine.advance(edit self, steps: Size, is_metered: Bool) -> Bool fails Fault {
   if @status is :running {
-    @execute(steps) catch reason {
+    @execute(steps, is_metered) catch reason {
       @status = :stopped(Fault { reason, place: @program.place_of(@next - 1) })
     }
   }
@@ -78,8 +96,33 @@ internal fn Machine.reachable_words(take self) -> Size? {
   (take @heap).reachable_words(Roots { stack: @stack, globals: @globals })
 }
 
-fn Machine.execute(edit self, steps: Size) fails Reason {
-  for _ in 0..steps {
+fn Machine.execute(edit self, steps: Size, is_metered: Bool) fails Reason {
+  warm_up = min(steps, @steps_before_translating)
+  @steps_before_translating -= warm_up
+  var left = warm_up
+  while left > 0 { left = @interpret_until_jump(left) }
+  if warm_up == steps or @status is :finished { return }
+
+  var translation = match @translation.take() {
+    some(earlier) if earlier.is_metered == is_metered => earlier
+    else => Translation(@program, is_metered)
+  }
+
+  left = steps - warm_up
+  while left > 0 {
+    left = @interpret_until_jump(left)
+    if left < max_trace_length { continue }
+    label = Label { position: @next, depth: @stack.size - @frame.base }
+    start = translation.start_of(@program, label) else continue
+    left = @run_translated(translation, start, left)
+  }
+
+  @translation = translation
+}
+
+// Returns how many of the steps are left, which is 0 if the program has ended.
+fn Machine.interpret_until_jump(edit self, steps: Size) -> Size fails Reason {
+  for left in reverse 0..steps {
     op = @program.code[@next]
     @next += 1
     match op {
@@ -128,13 +171,17 @@ fn Machine.execute(edit self, steps: Size) fails Reason {
         (a, b) = @pop_two()
         @stack.push(C.of_number(Word(@audit.is_less(a, b))))
       }
-      :jump(distance) => @next += distance
-      :jump_if_zero(distance) => if @pop().word() == 0 { @next += distance }
+      :jump(distance) => {
+        @next += distance
+        return left
+      }
+      :jump_if_zero(distance) => {
+        if @pop().word() == 0 { @next += distance }
+        return left
+      }
       :call(procedure) => {
         callee = @program.procedures[procedure]
-        base = @start_of_top(callee.arguments)
-        @callers.push(Caller { frame: @frame, resume_at: @next })
-        @frame = Frame { base, floor: base + callee.locals, results: callee.results }
+        @enter(procedure, @start_of_top(callee.arguments), resume_at: @next)
         @stack.grow_to(@frame.floor, C.of_number(0))
         @next = callee.entry
       }
@@ -142,7 +189,7 @@ fn Machine.execute(edit self, steps: Size) fails Reason {
         from = @start_of_top(@frame.results)
         caller = @callers.pop() else {
           @status = :finished
-          return
+          return 0
         }
 
         @stack.remove_range(@frame.base, from)
@@ -183,13 +230,22 @@ fn Machine.execute(edit self, steps: Size) fails Reason {
         word_at(edit @heap, address, index) = word
       }
       :move_to => @drawing.move_to(@pop_point())
-      :line_to => {
-        point = @pop_point()
-        if not C.is_tagged { @drawing.line_to(point) }
-      }
+      :line_to => @line_to(@pop_point())
       :select_pen => @drawing.select_pen(@pop_number())
     }
   }
+
+  0
+}
+
+inline fn Machine.enter(edit self, procedure: Procedure, base: Size, resume_at: Size) {
+  callee = @program.procedures[procedure]
+  @callers.push(Caller { frame: @frame, resume_at })
+  @frame = Frame { base, floor: base + callee.locals, results: callee.results }
+}
+
+inline fn Machine.line_to(edit self, point: Point) {
+  if not C.is_tagged { @drawing.line_to(point) }
 }
 
 // Returns where the topmost words of the stack begin.

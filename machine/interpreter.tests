@@ -1,5 +1,9 @@
-import ../instructions { Op, count_up, sequence, when }
+import random
+import ../collector/cell { Tagged }
+import ../instructions { Code, Op, count_up, sequence, when }
+import ../samples
 import ./program { Builder, Place }
+import ./random_programs { random_program }
 
 // Returns the words that a program leaves above its locals.
 fn results(builder: Builder, main: [Op], heap_pages: PageCount = 8) -> List<Word> {
@@ -109,4 +113,97 @@ test "a program can be run a little at a time, even if it never ends" {
 
   var endless = Machine(Builder().finish([:jump(-1)]))
   expect not endless.run_for(1000)
+}
+
+// The rest of these tests hold the engine to the stack machine, in all that a caller can see and
+// down to each word of the heap.
+
+// Returns a machine that never translates, and one that does from the start.
+fn plain_and_fast<C: Cell>(program: Program, options: Options) -> (Machine<C>, Machine<C>) {
+  machine = Machine<C>.new(program, options)
+  (
+    Machine { ..machine, steps_before_translating: 1 << 50 },
+    Machine { ..machine, steps_before_translating: 0 },
+  )
+}
+
+fn expect_same<C: Cell>(plain: Machine<C>, fast: Machine<C>) {
+  expect fast.status == plain.status and fast.next == plain.next
+  expect fast.stack == plain.stack and fast.globals == plain.globals
+  expect fast.frame == plain.frame and fast.callers == plain.callers
+  expect fast.drawing == plain.drawing and fast.statistics() == plain.statistics()
+  expect fast.heap == plain.heap
+  expect fast.audit == plain.audit or plain.status is :stopped(_)
+}
+
+fn expect_same_run<C: Cell>(program: Program, options: Options) {
+  var (plain, fast) = plain_and_fast<C>(program, options)
+  plain.run() catch _ {}
+  fast.run() catch _ {}
+  expect_same(plain, fast)
+}
+
+type SmallHeap = Int where 1 <= it <= 64
+
+test "the engine ends a random program as the stack machine does" (seed: u32, pages: SmallHeap) {
+  for variant in 0..4 {
+    program = random_program(Int(seed) * 4 + variant)
+    options = Options { heap_pages: pages + 8 * variant, is_blacklisting: variant != 1 }
+    expect_same_run<Word>(program, options)
+    expect_same_run<Tagged>(program, options)
+  }
+}
+
+test "the engine pauses on the very step that the stack machine does" (seed: u32) {
+  var rng = random.new(seed)
+  var (plain, fast) = plain_and_fast<Word>(random_program(seed), Options { heap_pages: 32 })
+  for _ in 0..rng.below(40) {
+    steps = rng.below(800)
+    _ = plain.run_for(steps) catch _ { true }
+    _ = fast.run_for(steps) catch _ { true }
+    expect_same(plain, fast)
+  }
+
+  plain.run() catch _ {}
+  fast.run() catch _ {}
+  expect_same(plain, fast)
+}
+
+// The tests above would pass if every program faulted at once.
+test "most random programs run to their end, through many collections" {
+  var finished = 0
+  for seed in 0..20 {
+    var machine = Machine(random_program(seed), Options { heap_pages: 32 })
+    machine.run() catch _ { continue }
+    if machine.statistics().collections >= 3 { finished += 1 }
+  }
+
+  expect finished >= 10
+}
+
+test "the engine runs the samples as the stack machine does" {
+  program = each(samples.dragon(9), samples.rosette(3, 300), samples.star_trails(100))
+  expect_same_run<Word>(program, Options { heap_pages: each(4, 24) })
+}
+
+test "the engine recurses past its own room, with frames of any size" {
+  var builder = Builder()
+  descend = builder.declare(arguments: 1, results: 1)
+  last_local = each<u16>(1, 8, 9, 10, 90, 95, 96, 300)
+  recurse = sequence([
+    [:get(last_local), :select_pen, :get(0), :get(0), :pack(2), :set(last_local)],
+    [:get(0), :push(1), :subtract, :call(descend), :get(last_local), :load(1), :add],
+  ])
+
+  builder.define(descend, when([:get(0)], recurse, otherwise: [:push(0)]))
+  main = count_up(0, [:push(2)], [:push(600), :call(descend), :get(0), :line_to])
+  expect_same_run<Word>(builder.finish(main), Options { heap_pages: 16 })
+}
+
+test "the engine takes over again after code that it can't run" {
+  big_pack = List.filled(200, Op.push(3)) + [:pack(200), :load(199), :select_pen]
+  growing = count_up(1, [:push(150)], [:get(1)]) + count_up(1, [:push(150)], [:select_pen])
+  draw = count_up(1, [:push(5)], [:get(0), :get(1), :line_to])
+  main = count_up(0, [:push(3)], each<Code>(big_pack, growing) + draw)
+  expect_same_run<Word>(Builder().finish(main), Options {})
 }

@@ -1,0 +1,184 @@
+// Runs register code, as translator/code.stet describes it, in the stack machine's place.
+
+part of interpreter
+
+import hint
+
+// The frames that register code works on are in a fixed array, so that using a register needs no
+// check. A call that doesn't fit stops, which moves those frames to the real stack.
+const max_window = 1024
+const max_nesting = 256
+
+// A frame's 256 registers are followed by room for a call to clear its callee's locals.
+const register_count = max_window + 512
+
+type Window = Int where 0 <= it <= max_window
+type Nesting = Int where 0 <= it <= max_nesting
+
+type Engine<C> {
+  registers: [C; register_count],
+  window: Window = 0,  // Where the running procedure's frame starts.
+
+  // The call instructions that haven't returned, of those run since the engine last took over.
+  calls: [u32; max_nesting] = [0; max_nesting],
+  nesting: Nesting = 0,
+  steps: Int = 0,  // How many more the stack machine would be allowed.
+}
+
+type Stop {}
+
+// Runs register code from `start` until it stops, and returns how many of the steps are left.
+fn Machine.run_translated(edit self, translation: Translation, start: Size, steps: Size) -> Size {
+  frame = @stack[@frame.base..]
+  @engine.registers[..frame.size].copy_from(frame)
+  @stack.truncate(@frame.base)
+  (@engine.window, @engine.nesting, @engine.steps) = (0, 0, steps)
+
+  checkpoint = translation.checkpoint_of(@run_until_stop(translation.code, start))
+  @stack.extend(@engine.registers[..@engine.window])
+  for level in 0..@engine.nesting {
+    call = translation.calls[translation.code[@engine.calls[level]].k]
+    @enter(call.procedure, @frame.base + call.shift, call.resume_at)
+  }
+
+  for source in checkpoint.frame {
+    @stack.push(match source {
+      :register(register) => @cell(register)
+      :constant(word) => C.of_number(word)
+    })
+  }
+
+  @next = checkpoint.position
+  if translation.is_metered { @engine.steps + checkpoint.steps_undone } else { steps }
+}
+
+// Returns the position of the instruction that stopped.
+fn Machine.run_until_stop(edit self, code: [Instruction], start: Size) -> Size {
+  hint.no_inline()
+  var at: Int = start
+  loop {
+    at = @perform(code, at) catch _ { return at }
+  }
+}
+
+// Returns the position of the next instruction.
+inline fn Machine.perform(edit self, code: [Instruction], at: Int) -> Int fails Stop {
+  op = code[at]
+  match op.kind {
+    :charge => {
+      @engine.steps -= op.k
+      if @engine.steps < 0 { fail Stop {} }
+    }
+    :move => @set(op.out, @cell(op.a))
+    :constant => @put(op.out, op.k)
+    :add => @put(op.out, @number(op.a) +% @number(op.b))
+    :subtract => @put(op.out, @number(op.a) -% @number(op.b))
+    :multiply => @put(op.out, @number(op.a) *% @number(op.b))
+    :divide => @put(op.out, quotient(@number(op.a), @number(op.b)))
+    :remainder => @put(op.out, remainder(@number(op.a), @number(op.b)))
+    :bit_and => @put(op.out, @number(op.a) & @number(op.b))
+    :bit_or => @put(op.out, @number(op.a) | @number(op.b))
+    :bit_xor => @put(op.out, @number(op.a) ^ @number(op.b))
+    :shift_left => @put(op.out, @number(op.a) <<% (@number(op.b) & 31))
+    :shift_right => @put(op.out, @number(op.a) >> (@number(op.b) & 31))
+    :equal => @put(op.out, Word(@audit.is_equal(@cell(op.a), @cell(op.b))))
+    :less => @put(op.out, Word(@audit.is_less(@cell(op.a), @cell(op.b))))
+    :get_global => @set(op.out, @globals[u32.wrap(op.k)])
+    :set_global => @globals[u32.wrap(op.k)] = @cell(op.a)
+    :get_global_at => @set(op.out, @globals[@global_index(op)])
+    :set_global_at => {
+      index = @global_index(op)
+      @globals[index] = @cell(op.b)
+    }
+    :allocate => @set(op.out, @new_block(@number(op.a)))
+    :pack_two => @set(op.out, @new_pair(@cell(op.a), @cell(op.b)))
+    :load => @set(op.out, @heap.word_at(@offset(op.a, op.k)))
+    :load_at => @set(op.out, @heap.word_at(@offset(op.a, @number(op.b) +% op.k)))
+    :store => @store(@offset(op.a, op.k), @cell(op.b))
+    :store_at => @store(@offset(op.a, @number(op.b) +% op.k), @cell(op.c))
+    :move_to => @drawing.move_to(Point { x: @number(op.a), y: @number(op.b) })
+    :line_to => @line_to(Point { x: @number(op.a), y: @number(op.b) })
+    :select_pen => @drawing.select_pen(@number(op.a))
+    :stop => fail Stop {}
+    :jump => return op.m
+    :branch => return if @cell(op.a).word() != 0 { op.m } else { op.n }
+    :call => {
+      @call(op, at)
+      return op.m
+    }
+    :leave => {
+      if @engine.nesting == 0 { fail Stop {} }
+      @engine.nesting -= 1
+      call = code[@engine.calls[@engine.nesting]]
+      @engine.window -= call.d
+      return call.n
+    }
+  }
+
+  at + 1
+}
+
+inline fn Machine.cell(self, register: Register) -> C {
+  @engine.registers[@engine.window + register]
+}
+
+inline fn Machine.number(edit self, register: Register) -> Word { @audit.number(@cell(register)) }
+
+inline fn Machine.set(edit self, register: Register, cell: C) {
+  @engine.registers[@engine.window + register] = cell
+}
+
+inline fn Machine.put(edit self, register: Register, word: Word) {
+  @set(register, C.of_number(word))
+}
+
+inline fn Machine.global_index(edit self, op: Instruction) -> Size fails Stop {
+  index = Int(u32.wrap(op.k)) + @number(op.a)
+  if 0 <= index < @globals.size { index } else { fail Stop {} }
+}
+
+inline fn Machine.offset(edit self, address: Register, index: Word) -> Size fails Stop {
+  @heap.offset_of(@audit.address(@cell(address)), index) else fail Stop {}
+}
+
+inline fn Machine.store(edit self, offset: Size, cell: C) { @heap.word_at(offset) = cell }
+
+inline fn Machine.new_block(edit self, size: Word) -> C fails Stop {
+  if size < 0 { fail Stop {} }
+  if size == 0 { return C.of_number(0) }
+  address_at<C>(@heap.allocate_before_collection(size) else fail Stop {})
+}
+
+inline fn Machine.new_pair(edit self, first: C, second: C) -> C fails Stop {
+  address_at<C>(@heap.pair_before_collection(first, second) else fail Stop {})
+}
+
+inline fn address_at<C: Cell>(offset: Size) -> C { C.of_address(Word(first_address + offset)) }
+
+inline fn Machine.call(edit self, op: Instruction, at: Size) fails Stop {
+  window = @engine.window + op.d
+  if window > max_window or @engine.nesting == max_nesting { fail Stop {} }
+  @engine.calls[@engine.nesting] = u32(at)
+  @engine.nesting += 1
+
+  // It's quicker to write too many words than to count them, and those above the frame are unused.
+  (a, b, c) = (@cell(op.a), @cell(op.b), @cell(op.c))
+  (arguments, locals) = (@engine.window + op.out, @engine.window + op.second_out)
+  edit registers = @engine.registers
+  (registers[arguments], registers[arguments + 1], registers[arguments + 2]) = (a, b, c)
+  for i in 0..8 { registers[locals + i] = C.of_number(0) }
+  if op.e > 8 { registers[locals..locals + op.e].fill(C.of_number(0)) }
+  @engine.window = window
+}
+
+inline fn quotient(a: Word, b: Word) -> Word fails Stop {
+  if b > 0 { return a / b }
+  if b == 0 { fail Stop {} }
+  Word.wrap(Int(a) / b)
+}
+
+inline fn remainder(a: Word, b: Word) -> Word fails Stop {
+  if b > 0 { return a % b }
+  if b == 0 { fail Stop {} }
+  Word(Int(a) % b)
+}
