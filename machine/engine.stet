@@ -37,10 +37,10 @@ fn Machine.run_translated(edit self, translation: Translation, start: Size, step
   checkpoint = translation.checkpoint_of(@run_until_stop(translation.code, start))
   @stack.extend(@engine.registers[..@engine.window])
   for level in 0..@engine.nesting {
-    call = translation.calls[translation.code[@engine.calls[level]].k]
-    @enter(call.procedure, @frame.base + call.shift, call.resume_at)
+    @enter(translation.calls[translation.code[@engine.calls[level]].k])
   }
 
+  for call in checkpoint.calls { @enter(call) }
   for source in checkpoint.frame {
     @stack.push(match source {
       :register(register) => @cell(register)

@@ -6,8 +6,7 @@ part engine
 import ../collector/cell { Cell }
 import ../collector/heap { Block, Heap, Roots, Statistics }
 import ../collector/layout { PageCount, Word, first_address }
-import ../instructions { Procedure }
-import ../translator/code { Instruction, Label, Register, max_trace_length }
+import ../translator/code { Call, Instruction, Label, Register, max_trace_length }
 import ../translator/translation { Translation }
 import ./audit { Audit }
 import ./drawing { Drawing, Point }
@@ -181,7 +180,8 @@ fn Machine.interpret_until_jump(edit self, steps: Size) -> Size fails Reason {
       }
       :call(procedure) => {
         callee = @program.procedures[procedure]
-        @enter(procedure, @start_of_top(callee.arguments), resume_at: @next)
+        shift = @start_of_top(callee.arguments) - @frame.base
+        @enter(Call { procedure, shift, resume_at: @next })
         @stack.grow_to(@frame.floor, C.of_number(0))
         @next = callee.entry
       }
@@ -238,9 +238,10 @@ fn Machine.interpret_until_jump(edit self, steps: Size) -> Size fails Reason {
   0
 }
 
-inline fn Machine.enter(edit self, procedure: Procedure, base: Size, resume_at: Size) {
-  callee = @program.procedures[procedure]
-  @callers.push(Caller { frame: @frame, resume_at })
+inline fn Machine.enter(edit self, call: Call) {
+  callee = @program.procedures[call.procedure]
+  base = @frame.base + call.shift
+  @callers.push(Caller { frame: @frame, resume_at: call.resume_at })
   @frame = Frame { base, floor: base + callee.locals, results: callee.results }
 }
 

@@ -85,5 +85,6 @@ pub data Call { procedure: Procedure, shift: Size, resume_at: Size }
 
 pub type Source = register(Register) | constant(Word)
 
-// A state of the stack machine. `steps_undone` were charged for, and are still to come from there.
-pub data Checkpoint { position: Size, frame: List<Source>, steps_undone: Size }
+// A state of the stack machine. `frame` goes on through the frames of any inlined `calls` that are
+// under way. `steps_undone` were charged for, and are still to come from there.
+pub data Checkpoint { position: Size, calls: List<Call>, frame: List<Source>, steps_undone: Size }

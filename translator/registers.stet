@@ -146,6 +146,7 @@ fn Assignment.registers<count>(self, variables: [Variable]) -> [Register; count]
 fn Assignment.checkpoint(self, snapshot: Snapshot) -> Checkpoint {
   Checkpoint {
     position: snapshot.position,
+    calls: snapshot.calls,
     frame: snapshot.frame.map(value => @source_of(value)),
     steps_undone: @trace.length - snapshot.length,
   }

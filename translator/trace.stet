@@ -1,8 +1,9 @@
 // Follows a straight stretch of a program without running it, and lists the steps that do real
-// work. Pushing, shuffling, and getting and setting locals only change which word is where.
+// work. Pushing, shuffling, and getting and setting locals only change which word is where, and
+// so do calls of short procedures that don't branch, which are inlined.
 
 import ../collector/layout { Word }
-import ../instructions { Op, Procedure }
+import ../instructions { Global, Op, Procedure }
 import ../machine/program { Definition, Program }
 import ./code { Call, Kind, Label, call_arguments, max_frame, max_trace_length }
 
@@ -20,7 +21,7 @@ pub data Step {
 }
 
 // The stack machine's state, after `length` of the trace's instructions.
-pub data Snapshot { position: Size, frame: List<Value>, length: Size }
+pub data Snapshot { position: Size, calls: List<Call>, frame: List<Value>, length: Size }
 
 // `frame` is what has to be in its own registers before the last step, which goes to `targets`.
 pub data Trace {
@@ -34,13 +35,20 @@ pub data Trace {
   call: Call? = none,
 }
 
+const max_inlined_length = 80
+
 type Tracer {
   program: read Program,
   trace: Trace,
   position: Size,
   procedure: Procedure,
+  inlined: List<Call> = [],  // The calls that it's inside, on top of that procedure.
   needs_snapshot: Bool = true,
   constants: Map<Word, Variable> = Map(),
+
+  // The words that have been read or written, and that nothing since could have changed.
+  known_globals: Map<Global, Value> = Map(),
+  known_words: Map<(Value, Word), Value> = Map(),
 }
 
 fn Tracer.new(program: Program, label: Label, is_metered: Bool) -> Tracer {
@@ -60,6 +68,7 @@ fn Tracer.new(program: Program, label: Label, is_metered: Bool) -> Tracer {
 pub fn trace_from(program: Program, is_join: [Bool], label: Label, is_metered: Bool) -> Trace {
   var tracer = Tracer(program, label, is_metered)
   while tracer.follow() {
+    if not tracer.inlined.is_empty() { continue }
     is_too_long = tracer.trace.length == max_trace_length
     if is_too_long
         or (is_join[tracer.position] and not ends_soon(program.code[tracer.position..])) {
@@ -89,13 +98,34 @@ fn ends_soon(code: [Op]) -> Bool {
   control is some(:jump_if_zero(_) | :leave)
 }
 
-fn Tracer.definition(self) -> Definition { @program.procedures[@procedure] }
+// Returns how many instructions a call runs, if it doesn't branch and they're within the limit.
+fn straight_length(program: Program, procedure: Procedure, limit: Int) -> Size? {
+  var length = 0
+  for op in program.code[program.procedures[procedure].entry..] {
+    length += 1
+    if length > limit or op is :jump(_) | :jump_if_zero(_) { return none }
+    if op is :call(callee) {
+      length += try straight_length(program, callee, limit - length)
+    }
+
+    if op == :leave { break }
+  }
+
+  length
+}
+
+fn Tracer.definition(self) -> Definition {
+  @program.procedures[@inlined.last()?.procedure else @procedure]
+}
+
+// Returns where the innermost call's locals start.
+fn Tracer.base(self) -> Size { @inlined.sum(call => Int(call.shift)) }
 
 // Follows one instruction, and says whether the trace goes on.
 fn Tracer.follow(edit self) -> Bool {
   op = @program.code[@position]
-  rest = @trace.frame.size - @operand_count(op)
-  if rest < @definition().locals or not @can_follow(op, rest) {
+  var rest = @trace.frame.size - @operand_count(op)
+  if rest < @base() + @definition().locals or not @can_follow(op, rest) {
     @stop()
     return false
   }
@@ -108,8 +138,18 @@ fn Tracer.follow(edit self) -> Bool {
       @add(:branch, operands)
       return @end(rest, [next, next + distance].map(position => Label { position, depth: rest }))
     }
-    :call(procedure) => return @call(procedure, rest)
-    :leave => return @leave(operands)
+    :call(procedure) => {
+      if not @can_inline(procedure, rest) { return @call(procedure, rest) }
+      callee = @program.procedures[procedure]
+      @inlined.push(Call { procedure, shift: rest - @base(), resume_at: next })
+      results = operands + List.filled(callee.locals - callee.arguments, Value.constant(0))
+      next = callee.entry
+    }
+    :leave => {
+      base = @base()
+      call = @inlined.pop() else return @leave(operands)
+      (results, rest, next) = (operands, base, call.resume_at)
+    }
     else => results = @perform(op, operands)
   }
 
@@ -137,13 +177,19 @@ fn Tracer.operand_count(self, op: Op) -> Size {
 // `rest` is the size of the frame without the instruction's operands.
 fn Tracer.can_follow(self, op: Op, rest: Int) -> Bool {
   match op {
-    :call(procedure) => {
+    :call(procedure) if not @can_inline(procedure, rest) => {
       callee = @program.procedures[procedure]
-      callee.locals <= max_frame and rest + callee.results <= max_frame
+      @inlined.is_empty() and callee.locals <= max_frame and rest + callee.results <= max_frame
     }
-    :leave => @procedure != @program.main
+    :leave => @procedure != @program.main or not @inlined.is_empty()
     else => rest + 2 <= max_frame
   }
+}
+
+fn Tracer.can_inline(self, procedure: Procedure, base: Int) -> Bool {
+  room = min(max_inlined_length, max_trace_length - @trace.length - 1)
+  base + @program.procedures[procedure].locals <= max_frame
+    and straight_length(@program, procedure, room) is not none
 }
 
 // Adds the steps for an instruction that goes on to the next, and returns what it pushes.
@@ -153,22 +199,28 @@ fn Tracer.perform(edit self, op: Op, operands: [Value]) -> List<Value> {
     :drop => {}
     :duplicate => return operands + operands
     :swap => return operands.reversed()
-    :get(local) => return [@trace.frame[local]]
+    :get(local) => return [@trace.frame[@base() + local]]
     :set(local) => {
       // A new snapshot lets go of the old word, so that the new one can have its register.
-      @trace.frame[local] = operands[0]
-      @needs_snapshot = true
+      @trace.frame[@base() + local] = operands[0]
+      if @inlined.is_empty() { @needs_snapshot = true }
     }
-    :get_global(global) => return [@compute(:get_global, [], [Word.wrap(global)])]
-    :set_global(global) => @add(:set_global, operands, [Word.wrap(global)])
+    :get_global(global) => return [@get_global(global)]
+    :set_global(global) => {
+      @add(:set_global, operands, [Word.wrap(global)])
+      @known_globals[global] = operands[0]
+    }
     :get_global_at(first) => return [@compute(:get_global_at, operands, [Word.wrap(first)])]
-    :set_global_at(first) => @add(:set_global_at, operands, [Word.wrap(first)])
+    :set_global_at(first) => {
+      @add(:set_global_at, operands, [Word.wrap(first)])
+      @known_globals.clear()
+    }
     :allocate => return [@compute(:allocate, operands)]
     :pack(_) => return [@pack(operands)]
-    :load(index) => return [@compute(:load, operands, [index])]
-    :store(index) => @add(:store, operands, [index])
-    :load_at => return [@compute(:load_at, operands, [0])]
-    :store_at => @add(:store_at, operands, [0])
+    :load(index) => return [@load(operands[0], :constant(index))]
+    :store(index) => @store(operands[0], :constant(index), operands[1])
+    :load_at => return [@load(operands[0], operands[1])]
+    :store_at => @store(operands[0], operands[1], operands[2])
     :move_to => @add(:move_to, operands)
     :line_to => @add(:line_to, operands)
     :select_pen => @add(:select_pen, operands)
@@ -194,9 +246,36 @@ table arithmetic_kind(op: Op) -> Kind {
   else         => panic("only arithmetic is left")
 }
 
-fn Tracer.pack(edit self, words: [Value]) -> Value {
-  if words.size == 2 { return @compute(:pack_two, words) }
+fn Tracer.get_global(edit self, global: Global) -> Value {
+  if @known_globals.get(global) is some(value) { return value }
+  value = @compute(:get_global, [], [Word.wrap(global)])
+  @known_globals[global] = value
+  value
+}
 
+fn Tracer.load(edit self, address: Value, index: Value) -> Value {
+  :constant(k) = index else return @compute(:load_at, [address, index], [0])
+  if @known_words.get((address, k)) is some(value) { return value }
+  value = @compute(:load, [address], [k])
+  @known_words[(address, k)] = value
+  value
+}
+
+// Any two addresses might be the same, so a store forgets every other word.
+fn Tracer.store(edit self, address: Value, index: Value, word: Value) {
+  @known_words.clear()
+  :constant(k) = index else return @add(:store_at, [address, index, word], [0])
+  @add(:store, [address, word], [k])
+  @known_words[(address, k)] = word
+}
+
+fn Tracer.pack(edit self, words: [Value]) -> Value {
+  block = if words.size == 2 { @compute(:pack_two, words) } else { @pack_by_stores(words) }
+  for index, word in words { @known_words[(block, Word(index))] = word }
+  block
+}
+
+fn Tracer.pack_by_stores(edit self, words: [Value]) -> Value {
   // The stack machine has no state between these steps, but it needs none, as the stores can't
   // stop.
   block = @compute(:allocate, [:constant(Word(words.size))])
@@ -256,7 +335,13 @@ fn Tracer.add_with_own_snapshot(edit self, kind: Kind, inputs: [Value]) {
 fn Tracer.add(edit self, kind: Kind, inputs: [Value], constants: [Word] = []) {
   variables = inputs.map(value => @variable_of(value))
   if @needs_snapshot {
-    snapshot = Snapshot { position: @position, frame: @trace.frame, length: @trace.length }
+    snapshot = Snapshot {
+      position: @position,
+      calls: @inlined,
+      frame: @trace.frame,
+      length: @trace.length,
+    }
+
     @trace.snapshots.push(snapshot)
   }
 

@@ -33,3 +33,20 @@ test "a trace's frame and its length are bounded" {
   long = trace_of(List.filled(1000, Op.jump(0)))
   expect long.targets == [Label { position: max_trace_length, depth: 2 }]
 }
+
+test "a short procedure is inlined, and a stop inside it knows the call" {
+  var builder = Builder()
+  ratio = builder.procedure(arguments: 2, results: 1, [:get(0), :get(1), :divide])
+  program = builder.finish([:get(0), :get(0), :call(ratio), :jump_if_zero(0)])
+  label = Label { position: program.procedures[program.main].entry, depth: 1 }
+  trace = trace_from(program, List.filled(program.code.size, false), label, is_metered: false)
+  expect kinds(trace) == [:divide, :branch] and trace.length == 8
+  expect trace.snapshots[0].calls == [Call { procedure: ratio, shift: 1, resume_at: 7 }]
+}
+
+test "a word is read again only if a store may have changed it" {
+  expect kinds(trace_of([:get(0), :load(1), :get(0), :load(1)])) == [:load, :branch]
+  expect kinds(trace_of([:get(0), :get(1), :pack(2), :load(1)])) == [:pack_two, :branch]
+  expect kinds(trace_of([:get(0), :load(1), :get(1), :get(0), :store(0), :get(0), :load(1)]))
+    == [:load, :store, :load, :branch]
+}
