@@ -123,6 +123,18 @@ pub inline fn Heap.offset_of(self, address: Word, index: Word) -> Size? {
   if @is_in_block_of(address, offset) { offset } else { none }
 }
 
+// Returns that word and the next, if they're both in the address's block.
+pub inline fn Heap.pair_at(self, address: Word, index: Word) -> (C, C)? {
+  offset = Int(address) - first_address + index
+  if not 0 <= offset < @words.size - 1 { return none }
+  if Int(u32.wrap(index)) + 1 >= @ordinals[offset + 1] {
+    hint.cold_path()
+    if @ordinals[offset + 1] <= 1 or not @is_in_block_of(address, offset) { return none }
+  }
+
+  (@words[offset], @words[offset + 1])
+}
+
 fn Heap.is_in_block_of(self, address: Word, offset: Size) -> Bool {
   @block_at(address) is some(block) and block.start <= offset < block.start + block.size
 }

@@ -41,6 +41,8 @@ test "a load reaches all of its own block from any word of it, and nothing else"
   for index in -400..400 {
     expected = if 0 <= from + index < size { some(block.start + from + index) } else { none }
     expect heap.offset_of(block.address() + Word(from), Word(index)) == expected
+    expect (heap.pair_at(block.address() + Word(from), Word(index)) is not none)
+      == (0 <= from + index < size - 1)
   }
 }
 

@@ -72,7 +72,7 @@ inline fn Machine.perform(edit self, code: [Instruction], at: Int) -> Int fails 
     :move => @set(op.out, @cell(op.a))
     :constant => @put(op.out, op.k)
     :add => @put(op.out, @number(op.a) +% @number(op.b))
-    :subtract => @put(op.out, @number(op.a) -% @number(op.b))
+    :subtract => @put(op.out, @difference(op))
     :multiply => @put(op.out, @number(op.a) *% @number(op.b))
     :divide => @put(op.out, quotient(@number(op.a), @number(op.b)))
     :remainder => @put(op.out, remainder(@number(op.a), @number(op.b)))
@@ -81,8 +81,37 @@ inline fn Machine.perform(edit self, code: [Instruction], at: Int) -> Int fails 
     :bit_xor => @put(op.out, @number(op.a) ^ @number(op.b))
     :shift_left => @put(op.out, @number(op.a) <<% (@number(op.b) & 31))
     :shift_right => @put(op.out, @number(op.a) >> (@number(op.b) & 31))
-    :equal => @put(op.out, Word(@audit.is_equal(@cell(op.a), @cell(op.b))))
-    :less => @put(op.out, Word(@audit.is_less(@cell(op.a), @cell(op.b))))
+    :equal => @put(op.out, Word(@is_equal(op.a, @cell(op.b))))
+    :less => @put(op.out, Word(@is_less(op.a, @cell(op.b))))
+    :add_k => @put(op.out, @number(op.a) +% op.k)
+    :multiply_k => @put(op.out, @number(op.a) *% op.k)
+    :divide_k => @put(op.out, divide_by(@number(op.a), op.k, op.m))
+    :remainder_k => @put(op.out, @number(op.a) -% divide_by(@number(op.a), op.k, op.m) *% op.n)
+    :bit_and_k => @put(op.out, @number(op.a) & op.k)
+    :shift_right_k => @put(op.out, @number(op.a) >> (op.k & 31))
+    :equal_k => @put(op.out, Word(@is_equal(op.a, C.of_number(op.k))))
+    :less_k => @put(op.out, Word(@is_less(op.a, C.of_number(op.k))))
+    :greater_k => @put(op.out, Word(@audit.is_less(C.of_number(op.k), @cell(op.a))))
+    :add_add => @put(op.out, @number(op.a) +% @number(op.b) +% @number(op.c))
+    :add_subtract => @put(op.out, @number(op.a) +% @number(op.b) -% @number(op.c))
+    :subtract_add => @put(op.out, @difference(op) +% @number(op.c))
+    :multiply_add => @put(op.out, @number(op.a) *% @number(op.b) +% @number(op.c))
+    :multiply_k_add => @put(op.out, @number(op.a) *% op.k +% @number(op.b))
+    :multiply_k_add_k => @put(op.out, @number(op.a) *% op.k +% op.m)
+    :bit_field => @put(op.out, (@number(op.a) >> (op.k & 31)) & op.m)
+    :difference_times => @put(op.out, @difference(op) *% @number(op.c))
+    :scale => @put(op.out, quotient(@number(op.a) *% @number(op.b), @number(op.c)))
+    :scale_difference => @put(op.out, @scaled_difference(op))
+    :interpolate => @put(op.out, @scaled_difference(op) +% @number(op.e))
+    :difference_times_k => @put(op.out, @difference(op) *% op.k)
+    :difference_over_k => @put(op.out, divide_by(@difference(op), op.k, op.m))
+    :scale_k => @put(op.out, scaled(@number(op.a), op))
+    :scale_difference_k => @put(op.out, scaled(@difference(op), op))
+    :interpolate_k => @put(op.out, scaled(@difference(op), op) +% @number(op.c))
+    :add_quotient_k => @put(op.out, divide_by(@number(op.a), op.k, op.m) +% @number(op.b))
+    :subtract_quotient_k => @put(op.out, @number(op.a) -% divide_by(@number(op.b), op.k, op.m))
+    :add_scaled_k => @put(op.out, scaled(@number(op.a), op) +% @number(op.b))
+    :subtract_scaled_k => @put(op.out, @number(op.a) -% scaled(@number(op.b), op))
     :get_global => @set(op.out, @globals[u32.wrap(op.k)])
     :set_global => @globals[u32.wrap(op.k)] = @cell(op.a)
     :get_global_at => @set(op.out, @globals[@global_index(op)])
@@ -91,17 +120,30 @@ inline fn Machine.perform(edit self, code: [Instruction], at: Int) -> Int fails 
       @globals[index] = @cell(op.b)
     }
     :allocate => @set(op.out, @new_block(@number(op.a)))
+    :allocate_k => @set(op.out, @new_block(op.k))
     :pack_two => @set(op.out, @new_pair(@cell(op.a), @cell(op.b)))
     :load => @set(op.out, @heap.word_at(@offset(op.a, op.k)))
-    :load_at => @set(op.out, @heap.word_at(@offset(op.a, @number(op.b) +% op.k)))
+    :load_at => @set(op.out, @heap.word_at(@offset(op.a, @number(op.b))))
+    :load_at_k => @set(op.out, @heap.word_at(@offset(op.a, @number(op.b) +% op.k)))
+    :load_pair => @set_both(op, @pair(op.a, op.k))
+    :load_pair_at => @set_both(op, @pair(op.a, @number(op.b) +% op.k))
     :store => @store(@offset(op.a, op.k), @cell(op.b))
-    :store_at => @store(@offset(op.a, @number(op.b) +% op.k), @cell(op.c))
+    :store_at => @store(@offset(op.a, @number(op.b)), @cell(op.c))
     :move_to => @drawing.move_to(Point { x: @number(op.a), y: @number(op.b) })
     :line_to => @line_to(Point { x: @number(op.a), y: @number(op.b) })
+    :line_to_point => {
+      (x, y) = @pair(op.a, op.k)
+      @line_to(Point { x: @audit.number(x), y: @audit.number(y) })
+    }
     :select_pen => @drawing.select_pen(@number(op.a))
     :stop => fail Stop {}
     :jump => return op.m
-    :branch => return if @cell(op.a).word() != 0 { op.m } else { op.n }
+    :branch => return target(op, @cell(op.a).word() != 0)
+    :branch_equal => return target(op, @is_equal(op.a, @cell(op.b)))
+    :branch_equal_k => return target(op, @is_equal(op.a, C.of_number(op.k)))
+    :branch_less => return target(op, @is_less(op.a, @cell(op.b)))
+    :branch_less_k => return target(op, @is_less(op.a, C.of_number(op.k)))
+    :branch_greater_k => return target(op, @audit.is_less(C.of_number(op.k), @cell(op.a)))
     :call => {
       @call(op, at)
       return op.m
@@ -132,6 +174,31 @@ inline fn Machine.put(edit self, register: Register, word: Word) {
   @set(register, C.of_number(word))
 }
 
+inline fn Machine.set_both(edit self, op: Instruction, cells: (C, C)) {
+  @set(op.out, cells.0)
+  @set(op.second_out, cells.1)
+}
+
+inline fn Machine.is_equal(edit self, register: Register, other: C) -> Bool {
+  @audit.is_equal(@cell(register), other)
+}
+
+inline fn Machine.is_less(edit self, register: Register, other: C) -> Bool {
+  @audit.is_less(@cell(register), other)
+}
+
+inline fn target(branch: Instruction, condition: Bool) -> Int {
+  if condition { branch.m } else { branch.n }
+}
+
+inline fn Machine.difference(edit self, op: Instruction) -> Word { @number(op.a) -% @number(op.b) }
+
+inline fn Machine.scaled_difference(edit self, op: Instruction) -> Word fails Stop {
+  quotient(@difference(op) *% @number(op.c), @number(op.d))
+}
+
+inline fn scaled(word: Word, op: Instruction) -> Word { divide_by(word *% op.k, op.m, op.n) }
+
 inline fn Machine.global_index(edit self, op: Instruction) -> Size fails Stop {
   index = Int(u32.wrap(op.k)) + @number(op.a)
   if 0 <= index < @globals.size { index } else { fail Stop {} }
@@ -139,6 +206,10 @@ inline fn Machine.global_index(edit self, op: Instruction) -> Size fails Stop {
 
 inline fn Machine.offset(edit self, address: Register, index: Word) -> Size fails Stop {
   @heap.offset_of(@audit.address(@cell(address)), index) else fail Stop {}
+}
+
+inline fn Machine.pair(edit self, address: Register, index: Word) -> (C, C) fails Stop {
+  @heap.pair_at(@audit.address(@cell(address)), index) else fail Stop {}
 }
 
 inline fn Machine.store(edit self, offset: Size, cell: C) { @heap.word_at(offset) = cell }

@@ -7,6 +7,7 @@ import ../collector/cell { Cell }
 import ../collector/heap { Block, Heap, Roots, Statistics }
 import ../collector/layout { PageCount, Word, first_address }
 import ../translator/code { Call, Instruction, Label, Register, max_trace_length }
+import ../translator/divisor { divide_by }
 import ../translator/translation { Translation }
 import ./audit { Audit }
 import ./drawing { Drawing, Point }

@@ -34,44 +34,84 @@ pub data Instruction {
 }
 
 // An effect is something that mustn't be done again after a stop.
-pub table Kind  | may_stop: Bool | has_effect: Bool {
-  charge        | true           | false  // Takes k steps from the allowance of `run_for`.
-  move          | false          | false  // a
-  constant      | false          | false  // k
-  add           | false          | false  // a + b, and so on
-  subtract      | false          | false
-  multiply      | false          | false
-  divide        | true           | false
-  remainder     | true           | false
-  bit_and       | false          | false
-  bit_or        | false          | false
-  bit_xor       | false          | false
-  shift_left    | false          | false
-  shift_right   | false          | false
-  equal         | false          | false
-  less          | false          | false
-  get_global    | false          | false  // global k
-  set_global    | false          | true   // global k = a
-  get_global_at | true           | false  // global k + a
-  set_global_at | true           | true   // global k + a = b
-  allocate      | true           | true   // a zeros
-  pack_two      | true           | true   // [a, b]
-  load          | true           | false  // a[k]
-  load_at       | true           | false  // a[b + k]
-  store         | true           | true   // a[k] = b
-  store_at      | true           | true   // a[b + k] = c
-  move_to       | false          | true   // a, b
-  line_to       | false          | true   // a, b
-  select_pen    | false          | true   // a
+pub table Kind        | may_stop: Bool | has_effect: Bool {
+  charge              | true           | false  // Takes k steps from the allowance of `run_for`.
+  move                | false          | false  // a
+  constant            | false          | false  // k
+  add                 | false          | false  // a + b, and so on
+  subtract            | false          | false
+  multiply            | false          | false
+  divide              | true           | false
+  remainder           | true           | false
+  bit_and             | false          | false
+  bit_or              | false          | false
+  bit_xor             | false          | false
+  shift_left          | false          | false
+  shift_right         | false          | false
+  equal               | false          | false
+  less                | false          | false
+  // A divisor that's written (k, m) or (m, n) is given by its reciprocal, as in divisor.stet.
+  add_k               | false          | false  // a + k
+  multiply_k          | false          | false  // a * k
+  divide_k            | false          | false  // a / (k, m)
+  remainder_k         | false          | false  // a % n, where n is also (k, m)
+  bit_and_k           | false          | false  // a & k
+  shift_right_k       | false          | false  // a >> k
+  equal_k             | false          | false  // a == k
+  less_k              | false          | false  // a < k
+  greater_k           | false          | false  // a > k
+  add_add             | false          | false  // a + b + c
+  add_subtract        | false          | false  // a + b - c
+  subtract_add        | false          | false  // a - b + c
+  multiply_add        | false          | false  // a * b + c
+  multiply_k_add      | false          | false  // a * k + b
+  multiply_k_add_k    | false          | false  // a * k + m
+  bit_field           | false          | false  // (a >> k) & m
+  difference_times    | false          | false  // (a - b) * c
+  scale               | true           | false  // a * b / c
+  scale_difference    | true           | false  // (a - b) * c / d
+  interpolate         | true           | false  // (a - b) * c / d + e
+  difference_times_k  | false          | false  // (a - b) * k
+  difference_over_k   | false          | false  // (a - b) / (k, m)
+  scale_k             | false          | false  // a * k / (m, n)
+  scale_difference_k  | false          | false  // (a - b) * k / (m, n)
+  interpolate_k       | false          | false  // (a - b) * k / (m, n) + c
+  add_quotient_k      | false          | false  // a / (k, m) + b
+  subtract_quotient_k | false          | false  // a - b / (k, m)
+  add_scaled_k        | false          | false  // a * k / (m, n) + b
+  subtract_scaled_k   | false          | false  // a - b * k / (m, n)
+  get_global          | false          | false  // global k
+  set_global          | false          | true   // global k = a
+  get_global_at       | true           | false  // global k + a
+  set_global_at       | true           | true   // global k + a = b
+  allocate            | true           | true   // a zeros
+  allocate_k          | true           | true   // k zeros
+  pack_two            | true           | true   // [a, b]
+  load                | true           | false  // a[k]
+  load_at             | true           | false  // a[b]
+  load_at_k           | true           | false  // a[b + k]
+  load_pair           | true           | false  // a[k] and a[k + 1]
+  load_pair_at        | true           | false  // a[b + k] and a[b + k + 1]
+  store               | true           | true   // a[k] = b
+  store_at            | true           | true   // a[b] = c
+  move_to             | false          | true   // a, b
+  line_to             | false          | true   // a, b
+  line_to_point       | true           | true   // a[k], a[k + 1]
+  select_pen          | false          | true   // a
   // Each trace ends with one of the rest.
-  stop          | true           | false
-  jump          | false          | false  // Goes to m.
-  branch        | false          | false  // Goes to m if a isn't 0, and otherwise to n.
+  stop                | true           | false
+  jump                | false          | false  // Goes to m.
+  branch              | false          | false  // Goes to m if a isn't 0, and otherwise to n.
+  branch_equal        | false          | false  // Likewise, if a == b
+  branch_equal_k      | false          | false  // a == k
+  branch_less         | false          | false  // a < b
+  branch_less_k       | false          | false  // a < k
+  branch_greater_k    | false          | false  // a > k
   // Makes call k of the translation, which starts at m and returns to n. The callee's frame begins
   // at register d. Its last arguments are a, b and c, which go to `out` and on, and its e other
   // locals begin at `second_out`.
-  call          | true           | true
-  leave         | true           | true
+  call                | true           | true
+  leave               | true           | true
 }
 
 // The most arguments that a call copies by itself.

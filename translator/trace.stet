@@ -254,7 +254,7 @@ fn Tracer.get_global(edit self, global: Global) -> Value {
 }
 
 fn Tracer.load(edit self, address: Value, index: Value) -> Value {
-  :constant(k) = index else return @compute(:load_at, [address, index], [0])
+  :constant(k) = index else return @compute(:load_at, [address, index])
   if @known_words.get((address, k)) is some(value) { return value }
   value = @compute(:load, [address], [k])
   @known_words[(address, k)] = value
@@ -264,7 +264,7 @@ fn Tracer.load(edit self, address: Value, index: Value) -> Value {
 // Any two addresses might be the same, so a store forgets every other word.
 fn Tracer.store(edit self, address: Value, index: Value, word: Value) {
   @known_words.clear()
-  :constant(k) = index else return @add(:store_at, [address, index, word], [0])
+  :constant(k) = index else return @add(:store_at, [address, index, word])
   @add(:store, [address, word], [k])
   @known_words[(address, k)] = word
 }

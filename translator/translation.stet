@@ -3,6 +3,7 @@
 import ../collector/layout { Word }
 import ../machine/program { Program }
 import ./code { Call, Checkpoint, Instruction, Label, Register, max_frame }
+import ./fusion { fuse }
 import ./registers { assign_registers }
 import ./trace { Trace, stop_at, trace_from }
 
@@ -76,7 +77,8 @@ fn Translation.translate(
   start
 }
 
-fn Translation.add(edit self, program: Program, trace: Trace, edit links: List<Link>) {
+fn Translation.add(edit self, program: Program, take trace: Trace, edit links: List<Link>) {
+  fuse(edit trace)
   for placed in take assign_registers(trace) {
     @code.push(placed.instruction)
     @checkpoints.push(placed.checkpoint)

@@ -1,0 +1,164 @@
+// Rewrites a trace to have fewer steps, since choosing the next costs more than most of them do.
+
+import ../collector/layout { Word }
+import ./code { Kind }
+import ./divisor { reciprocal_of }
+import ./trace { Step, Trace, Variable, variables_in }
+
+pub fn fuse(edit trace: Trace) {
+  embed_constants(edit trace)
+  absorb_operands(edit trace)
+  pair_loads(edit trace)
+  absorb_operands(edit trace)
+}
+
+// Returns how many times each variable is needed.
+fn count_uses(trace: Trace) -> List<Int> {
+  var uses = List.filled(trace.variables, 0)
+  for step in trace.steps {
+    for variable in trace.needs_of(step) { uses[variable] += 1 }
+  }
+
+  for variable in variables_in(trace.frame) { uses[variable] += 1 }
+  uses
+}
+
+// Puts a constant operand in its instruction, where there's a kind for that.
+fn embed_constants(edit trace: Trace) {
+  var constants = List.filled<Word?>(trace.variables, none)
+  for edit step in trace.steps {
+    if step.kind == :constant { constants[step.outputs[0]] = step.constants[0] }
+    for operand in reverse 0..step.inputs.size {
+      k = constants[step.inputs[operand]] else continue
+      (step.kind, step.constants) = with_constant(step.kind, operand, k) else continue
+      step.inputs.remove(operand)
+      break
+    }
+  }
+
+  uses = count_uses(trace)
+  trace.steps.retain(step => step.kind != :constant or uses[step.outputs[0]] > 0)
+}
+
+fn with_constant(kind: Kind, operand: Size, k: Word) -> (Kind, List<Word>)? {
+  match (kind, operand) {
+    (:add, _) => (:add_k, [k])
+    (:subtract, 1) => (:add_k, [0 -% k])
+    (:multiply, _) => (:multiply_k, [k])
+    (:divide, 1) if k >= 1 => (:divide_k, reciprocal_of(k).list())
+    (:remainder, 1) if k >= 1 => (:remainder_k, reciprocal_of(k).list() + [k])
+    (:bit_and, _) => (:bit_and_k, [k])
+    (:shift_left, 1) => (:multiply_k, [Word(1) <<% (k & 31)])
+    (:shift_right, 1) => (:shift_right_k, [k])
+    (:equal, _) => (:equal_k, [k])
+    (:less, 1) => (:less_k, [k])
+    (:less, 0) => (:greater_k, [k])
+    (:allocate, _) => (:allocate_k, [k])
+    else => none
+  }
+}
+
+// The kind that does an inner step and then an outer one, where the inner's outputs are the outer's
+// inputs from `operand` on. The inner's inputs take their place, and its constants come first.
+table fused_kind(inner: Kind, outer: Kind, operand: Size) -> Kind? {
+  :add                | :add        | 0 => :add_add
+  :add                | :subtract   | 0 => :add_subtract
+  :subtract           | :add        | 0 => :subtract_add
+  :multiply           | :add        | 0 => :multiply_add
+  :multiply_k         | :add        | 0 => :multiply_k_add
+  :multiply_k         | :add_k      | 0 => :multiply_k_add_k
+  :shift_right_k      | :bit_and_k  | 0 => :bit_field
+  :multiply           | :divide     | 0 => :scale
+  :subtract           | :multiply   | 0 => :difference_times
+  :difference_times   | :divide     | 0 => :scale_difference
+  :scale_difference   | :add        | 0 => :interpolate
+  :multiply_k         | :divide_k   | 0 => :scale_k
+  :subtract           | :multiply_k | 0 => :difference_times_k
+  :subtract           | :divide_k   | 0 => :difference_over_k
+  :difference_times_k | :divide_k   | 0 => :scale_difference_k
+  :scale_difference_k | :add        | 0 => :interpolate_k
+  :divide_k           | :add        | 0 => :add_quotient_k
+  :divide_k           | :subtract   | 1 => :subtract_quotient_k
+  :scale_k            | :add        | 0 => :add_scaled_k
+  :scale_k            | :subtract   | 1 => :subtract_scaled_k
+  :add_k              | :load_at    | 1 => :load_at_k
+  :load_pair          | :line_to    | 0 => :line_to_point
+  :equal              | :branch     | 0 => :branch_equal
+  :equal_k            | :branch     | 0 => :branch_equal_k
+  :less               | :branch     | 0 => :branch_less
+  :less_k             | :branch     | 0 => :branch_less_k
+  :greater_k          | :branch     | 0 => :branch_greater_k
+  _                   | _           | _ => none
+}
+
+// Merges each step with one whose outputs nothing else needs.
+fn absorb_operands(edit trace: Trace) {
+  uses = count_uses(trace)
+  var steps = List<Step>()
+  for outer in trace.steps {
+    var merged = absorb(edit steps, outer, uses)
+    if merged is none and outer.kind is :add | :multiply {
+      merged = absorb(edit steps, Step { ..outer, inputs: outer.inputs.reversed() }, uses)
+    }
+
+    steps.push(merged else outer)
+  }
+
+  trace.steps = steps
+}
+
+// Takes one of the earlier steps into the outer one, if any will go.
+fn absorb(edit earlier: List<Step>, outer: Step, uses: [Int]) -> Step? {
+  for operand, variable in outer.inputs {
+    at = earlier.find_last_where(step => step.outputs.first() == variable) else continue
+    inner = earlier[at]
+    kind = fused_kind(inner.kind, outer.kind, operand) else continue
+    if not outer.inputs[operand..].starts_with(inner.outputs) { continue }
+    if inner.outputs.any(output => uses[output] > 1) { continue }
+
+    // A step that may stop can't be put off until after an effect.
+    if inner.kind.may_stop and inner.snapshot != outer.snapshot { continue }
+
+    rest = outer.inputs[operand + inner.outputs.size..]
+    inputs = outer.inputs[..operand] + inner.inputs + rest
+    merged = Step { ..outer, kind, inputs, constants: inner.constants + outer.constants }
+    earlier.remove(at)
+    return merged
+  }
+
+  none
+}
+
+// Reads two neighboring words, such as a point's x and y, when the first of them is wanted.
+fn pair_loads(edit trace: Trace) {
+  var steps = List<Step>(), after_store = 0
+  for step in trace.steps {
+    if step.kind is :store | :store_at { after_store = steps.size }
+    if edit steps[after_store..].first_where(earlier => are_neighbors(earlier, step))
+        is some(pair) {
+      (low, high) = if index_of(pair) < index_of(step) {
+        (copy pair, step)
+      } else {
+        (step, copy pair)
+      }
+
+      pair.kind = if pair.kind == :load { :load_pair } else { :load_pair_at }
+      (pair.constants, pair.outputs) = ([Word(index_of(low))], low.outputs + high.outputs)
+    } else {
+      steps.push(step)
+    }
+  }
+
+  trace.steps = steps
+}
+
+fn are_neighbors(a: Step, b: Step) -> Bool {
+  is_load(a) and is_load(b) and a.inputs == b.inputs and (index_of(a) - index_of(b)).abs() == 1
+}
+
+fn is_load(step: Step) -> Bool { step.kind is :load | :load_at | :load_at_k }
+
+// Returns the constant part of a load's index.
+fn index_of(load: Step) -> Int {
+  if load.kind == :load_at { 0 } else { load.constants[0] }
+}

@@ -1,0 +1,30 @@
+import ../instructions { Op }
+import ../machine/program { Builder }
+import ./code { Label }
+import ./trace { trace_from }
+
+// Returns the steps for code that has three locals, without the stop at its end.
+fn fused(code: [Op]) -> List<Kind> {
+  program = Builder().finish(code + [:get(2), :drop])
+  is_join = List.filled(program.code.size, false)
+  var trace = trace_from(program, is_join, Label { position: 0, depth: 3 }, is_metered: false)
+  fuse(edit trace)
+  trace.steps[..trace.steps.size - 1].map(step => step.kind)
+}
+
+test fused {
+  [:get(0), :get(1), :push(9), :divide, :add]                => [:add_quotient_k]
+  [:get(0), :push(0), :divide]                               => [:constant, :divide]
+  [:get(0), :get(1), :multiply, :get(2), :divide]            => [:scale]
+  [:get(0), :get(1), :add, :duplicate, :get(2), :add]        => [:add, :add]
+  [:get(0), :load(1), :get(0), :load(0)]                     => [:load_pair]
+  [:get(0), :duplicate, :load(0), :swap, :load(1), :line_to] => [:line_to_point]
+}
+
+test "a load isn't moved past a store, or a fault past a line" {
+  expect fused([:get(0), :load(0), :get(1), :get(2), :store(0), :get(0), :load(1)])
+    == [:load, :store, :load]
+  scale: List<Op> = [:get(0), :get(1), :subtract, :get(2), :multiply, :get(1), :divide]
+  expect fused(scale + [:get(0), :get(0), :line_to, :get(0), :add])
+    == [:scale_difference, :line_to, :add]
+}
