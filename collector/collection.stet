@@ -29,39 +29,92 @@ pub fn Heap.reachable_words(take self, roots: Roots<C>) -> Size {
 }
 
 // Returns how many words the marked blocks have.
-inline fn Heap.mark_from(edit self, roots: Roots<C>, is_followed: fn(C) -> Bool) -> Size {
+simd fn Heap.mark_from(edit self, roots: Roots<C>, is_followed: fn(C) -> Bool) -> Size {
   for edit page in @pages { page.slots = 0 }
-  for cell in roots.stack {
-    if is_followed(cell) { @mark(cell.word()) }
+  var pending = @pending.take(), retained = 0
+  push_plausible(edit pending, roots.stack, @words.size, is_followed)
+  push_plausible(edit pending, roots.globals, @words.size, is_followed)
+  loop {
+    retained += 2 * @mark_pairs(edit pending, is_followed)
+    block = @mark(pending.pop() else break) else continue
+    retained += block.size
+    push_plausible(edit pending, @words_of(block), @words.size, is_followed)
   }
 
-  for cell in roots.globals {
-    if is_followed(cell) { @mark(cell.word()) }
-  }
-
-  var retained = 0
-  while @unscanned.pop() is some(span) {
-    retained += span.end - span.start
-    for offset in span.start..span.end {
-      if is_followed(@words[offset]) { @mark(@words[offset].word()) }
-    }
-  }
-
+  @pending = pending
   retained
 }
 
-inline fn Heap.mark(edit self, word: Word) {
-  offset = heap_offset(word, @words.size) else return
-  block = @block_at(word) else {
-    @pages[offset / page_words].is_suspect = true
-    return
+// Most blocks are points and links, so this takes pending offsets until one lands in a block of
+// another size. It returns how many pairs it marked.
+fn Heap.mark_pairs(edit self, edit pending: List<u32>, is_followed: fn(C) -> Bool) -> Int {
+  hint.no_inline()
+  var count = 0, offset: Size = pending.pop() else return 0
+  loop {
+    edit page = @pages[offset / page_words]
+    slot = offset % page_words / 2
+    if @ordinals[offset] == 0 {
+      page.is_suspect = true
+    } else if not (page.contents is :small_blocks(class) and class.size == 2) {
+      pending.push(u32(offset))
+      return count
+    } else if not has_slot(page.slots, slot) {
+      page.slots |= slot_bit(slot)
+      count += 1
+      (first, second) = (@words[offset & ~1], @words[offset | 1])
+      if plausible(first, @words.size, is_followed) is some(next) {
+        if plausible(second, @words.size, is_followed) is some(later) { pending.push(u32(later)) }
+        offset = next
+        continue
+      }
+
+      if plausible(second, @words.size, is_followed) is some(next) {
+        offset = next
+        continue
+      }
+    }
+
+    offset = pending.pop() else return count
+  }
+}
+
+// Returns the offset that a cell lands on, if that's in the heap.
+inline fn plausible<C: Cell>(cell: C, heap_words: HeapWords, is_followed: fn(C) -> Bool) -> Size? {
+  if is_followed(cell) { heap_offset(cell.word(), heap_words) } else { none }
+}
+
+inline fn push_plausible<C: Cell>(
+  edit pending: List<u32>,
+  cells: [C],
+  heap_words: HeapWords,
+  is_followed: fn(C) -> Bool,
+) {
+  // A table of numbers would make a branch on each unpredictable, so they're tested 32 at a time.
+  var at: Size = 0
+  while at + 32 <= cells.size {
+    group = cells[at..at + 32]
+    var hits: u64 = masks.bitmask_x32(i => plausible(group[i], heap_words, is_followed) is not none)
+    while hits != 0 {
+      pending.push(u32.wrap(group[masks.first_set_bit(hits)].word()) -% first_address)
+      hits = masks.clear_first_set_bit(hits)
+    }
+
+    at += 32
   }
 
+  for cell in cells[at..] {
+    if plausible(cell, heap_words, is_followed) is some(offset) { pending.push(u32(offset)) }
+  }
+}
+
+// Marks the block that an offset lands in, and returns it unless it was marked already.
+inline fn Heap.mark(edit self, offset: Size) -> Block? {
+  block = try @block_around(offset)
   edit page = @pages[block.page]
   slot = if page.contents is :small_blocks(class) { class.slot_at(offset % page_words) } else { 0 }
-  if has_slot(page.slots, slot) { return }
+  if has_slot(page.slots, slot) { return none }
   page.slots |= slot_bit(slot)
-  @unscanned.push(Span { start: u32(block.start), end: u32(block.start + block.size) })
+  block
 }
 
 // Frees the blocks that aren't marked, a page at a time.

@@ -4,10 +4,11 @@
 part allocation, collection
 
 import hint
+import masks
 import ./cell { Cell }
 import ./layout {
-  PageCount, SizeClass, SmallSize, Word, first_address, has_slot, heap_offset, lowest_run,
-  max_small_size, page_words, slot_bit,
+  HeapWords, PageCount, SizeClass, SmallSize, Word, first_address, has_slot, heap_offset,
+  lowest_run, max_pages, max_small_size, page_words, slot_bit,
 }
 import ./pool { Choice, Pool }
 
@@ -66,12 +67,15 @@ pub type Heap<C: Cell = Word> {
   spent: Int = 0,
   allowance: Size = 0,
 
-  // The blocks that are marked and not yet scanned. It's kept only to reuse its memory.
-  unscanned: List<Span> = [],
+  // The offsets that a collection has still to look at. It's kept only to reuse its memory.
+  pending: List<u32> = [],
 
   // This counts reserved slots as allocated, so that taking one has nothing to count.
   totals: Statistics = Statistics {},
-} where ordinals.size == words.size
+}
+  where ordinals.size == words.size
+    and words.size == pages.size * page_words
+    and 1 <= pages.size <= max_pages
 
 pub fn Heap.new(pages: PageCount, is_blacklisting: Bool = true) -> Heap<C> {
   Heap {
@@ -99,7 +103,10 @@ fn Span.size(self) -> Int { Int(@end) - @start }
 
 // Returns the allocated block that a word lands in, wherever in the block that is.
 pub inline fn Heap.block_at(self, word: Word) -> Block? {
-  offset = try heap_offset(word, @words.size)
+  @block_around(try heap_offset(word, @words.size))
+}
+
+inline fn Heap.block_around(self, offset: Size) -> Block? {
   if @ordinals[offset] == 0 { return none }
   page = offset / page_words
   match @pages[page].contents {

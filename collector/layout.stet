@@ -18,16 +18,18 @@ pub const max_small_size = page_words / 2
 pub const max_pages = ((1 << 31) - 1 - first_address) / page_words
 
 pub type PageCount = Int where 1 <= it <= max_pages
+pub type HeapWords = Int where 0 <= it <= max_pages * page_words
 pub type SmallSize = Int where 1 <= it <= max_small_size
 pub type Slot = Int where 0 <= it < max_slots
 
 // Returns how far into the heap a word lands, or none if it misses. Most numbers get no further.
-pub fn heap_offset(word: Word, heap_words: Size) -> Size? {
-  claim (result is not none) == (first_address <= word < first_address + heap_words)
-  claim if result is some(offset) { first_address + offset == word }
+pub fn heap_offset(word: Word, heap_words: HeapWords) -> Size? {
+  tested claim (result is not none) == (first_address <= word < first_address + heap_words)
+  tested claim if result is some(offset) { first_address + offset == word }
 
-  offset = Int(word) - first_address
-  if 0 <= offset < heap_words { offset } else { none }
+  // A word that's below the heap wraps around to above it, so one comparison is enough.
+  offset = u32.wrap(word) -% first_address
+  if offset < u32(heap_words) { offset } else { none }
 }
 
 // The blocks of one size. Slot n of a page holds its words from n * size up to (n + 1) * size.
