@@ -58,6 +58,14 @@ inline fn Heap.has_reserved(self, size: SmallSize) -> Bool {
 inline fn Heap.take_reserved(edit self, size: SmallSize) -> Size {
   start = Int(@reserved[size].start)
   @reserved[size].start = u32(start + size)
+
+  // If the next few words are all reserved, it's quicker to clear them than to count.
+  if size <= 8 and start + 8 <= @reserved[size].end {
+    @words[start..start + 8].fill(C.of_number(0))
+    @ordinals.store_le64(start, 0x0807_0605_0403_0201 & (u64.max_value() >> (64 - 8 * size)))
+    return start
+  }
+
   for i in 0..size {
     (@words[start + i], @ordinals[start + i]) = (C.of_number(0), u8(i + 1))
   }

@@ -122,8 +122,7 @@ inline fn Heap.block_around(self, offset: Size) -> Block? {
 
 // Returns the offset of the word that's `index` words on from an address, if they're in one block.
 pub inline fn Heap.offset_of(self, address: Word, index: Word) -> Size? {
-  offset = Int(address) - first_address + index
-  if not 0 <= offset < @words.size { return none }
+  offset = try heap_offset(address +% index, @words.size)
   if u32.wrap(index) < @ordinals[offset] { return offset }
 
   hint.cold_path()
@@ -132,8 +131,7 @@ pub inline fn Heap.offset_of(self, address: Word, index: Word) -> Size? {
 
 // Returns that word and the next, if they're both in the address's block.
 pub inline fn Heap.pair_at(self, address: Word, index: Word) -> (C, C)? {
-  offset = Int(address) - first_address + index
-  if not 0 <= offset < @words.size - 1 { return none }
+  offset = try heap_offset(address +% index, @words.size - 1)
   if Int(u32.wrap(index)) + 1 >= @ordinals[offset + 1] {
     hint.cold_path()
     if @ordinals[offset + 1] <= 1 or not @is_in_block_of(address, offset) { return none }

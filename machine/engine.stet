@@ -53,7 +53,7 @@ fn Machine.run_translated(edit self, translation: Translation, start: Size, step
 }
 
 // Returns the position of the instruction that stopped.
-fn Machine.run_until_stop(edit self, code: [Instruction], start: Size) -> Size {
+simd fn Machine.run_until_stop(edit self, code: [Instruction], start: Size) -> Size {
   hint.no_inline()
   var at: Int = start
   loop {
@@ -127,14 +127,22 @@ inline fn Machine.perform(edit self, code: [Instruction], at: Int) -> Int fails 
     :load_at_k => @set(op.out, @heap.word_at(@offset(op.a, @number(op.b) +% op.k)))
     :load_pair => @set_both(op, @pair(op.a, op.k))
     :load_pair_at => @set_both(op, @pair(op.a, @number(op.b) +% op.k))
+    :add_points => @combine_points(op, (a, b) => a +% b)
+    :subtract_points => @combine_points(op, (a, b) => a -% b)
+    :between => {
+      (part, whole) = (@number(op.c), @number(op.d))
+      @combine_points(op, (a, b) => quotient((a -% b) *% part, whole) +% b)
+    }
+    :between_k => @combine_points(op, (a, b) => scaled(a -% b, op) +% b)
     :store => @store(@offset(op.a, op.k), @cell(op.b))
     :store_at => @store(@offset(op.a, @number(op.b)), @cell(op.c))
+    :store_new_pair => {
+      offset = @offset(op.a, @number(op.b))
+      @store(offset, @new_pair(@cell(op.c), @cell(op.d)))
+    }
     :move_to => @drawing.move_to(Point { x: @number(op.a), y: @number(op.b) })
     :line_to => @line_to(Point { x: @number(op.a), y: @number(op.b) })
-    :line_to_point => {
-      (x, y) = @pair(op.a, op.k)
-      @line_to(Point { x: @audit.number(x), y: @audit.number(y) })
-    }
+    :line_to_point => @line_to(@point(op.a, op.k))
     :select_pen => @drawing.select_pen(@number(op.a))
     :stop => fail Stop {}
     :jump => return op.m
@@ -144,6 +152,8 @@ inline fn Machine.perform(edit self, code: [Instruction], at: Int) -> Int fails 
     :branch_less => return target(op, @is_less(op.a, @cell(op.b)))
     :branch_less_k => return target(op, @is_less(op.a, C.of_number(op.k)))
     :branch_greater_k => return target(op, @audit.is_less(C.of_number(op.k), @cell(op.a)))
+    :count_to => return target(op, @audit.is_less(@count(op.a), @cell(op.b)))
+    :count_to_k => return target(op, @count(op.a).word() < op.k)
     :call => {
       @call(op, at)
       return op.m
@@ -187,6 +197,12 @@ inline fn Machine.is_less(edit self, register: Register, other: C) -> Bool {
   @audit.is_less(@cell(register), other)
 }
 
+inline fn Machine.count(edit self, counter: Register) -> C {
+  cell = C.of_number(@number(counter) +% 1)
+  @set(counter, cell)
+  cell
+}
+
 inline fn target(branch: Instruction, condition: Bool) -> Int {
   if condition { branch.m } else { branch.n }
 }
@@ -210,6 +226,20 @@ inline fn Machine.offset(edit self, address: Register, index: Word) -> Size fail
 
 inline fn Machine.pair(edit self, address: Register, index: Word) -> (C, C) fails Stop {
   @heap.pair_at(@audit.address(@cell(address)), index) else fail Stop {}
+}
+
+inline fn Machine.point(edit self, address: Register, index: Word) -> Point fails Stop {
+  (x, y) = @pair(address, index)
+  Point { x: @audit.number(x), y: @audit.number(y) }
+}
+
+inline fn Machine.combine_points(
+  edit self,
+  op: Instruction,
+  operation: fn(Word, Word) -> Word fails Stop,
+) fails Stop {
+  (a, b) = (@point(op.a, 0), @point(op.b, 0))
+  @set_both(op, (C.of_number(operation(a.x, b.x)), C.of_number(operation(a.y, b.y))))
 }
 
 inline fn Machine.store(edit self, offset: Size, cell: C) { @heap.word_at(offset) = cell }

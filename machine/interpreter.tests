@@ -1,7 +1,9 @@
 import random
 import ../collector/cell { Tagged }
+import ../collector/layout { page_words }
 import ../instructions { Code, Op, count_up, sequence, when }
 import ../samples
+import ../translator/code { Kind }
 import ./program { Builder, Place }
 import ./random_programs { random_program }
 
@@ -116,10 +118,14 @@ test "a program can be run a little at a time, even if it never ends" {
 }
 
 // The rest of these tests hold the engine to the stack machine, in all that a caller can see and
-// down to each word of the heap.
+// down to each word of each block.
+
+const max_test_pages = 88
 
 // Returns a machine that never translates, and one that does from the start.
 fn plain_and_fast<C: Cell>(program: Program, options: Options) -> (Machine<C>, Machine<C>) {
+  require options.heap_pages <= max_test_pages
+
   machine = Machine<C>.new(program, options)
   (
     Machine { ..machine, steps_before_translating: 1 << 50 },
@@ -127,12 +133,28 @@ fn plain_and_fast<C: Cell>(program: Program, options: Options) -> (Machine<C>, M
   )
 }
 
+// No program can read a vacant word, so those may differ.
+fn blocks_in<C: Cell>(heap: Heap<C>) -> List<(Block, List<C>)> {
+  var blocks = List<(Block, List<C>)>(), offset = 0
+  while offset < max_test_pages * page_words {
+    block = heap.block_at(Word(first_address + offset)) else {
+      offset += 1
+      continue
+    }
+
+    blocks.push((block, copy heap.words_of(block)))
+    offset += block.size
+  }
+
+  blocks
+}
+
 fn expect_same<C: Cell>(plain: Machine<C>, fast: Machine<C>) {
   expect fast.status == plain.status and fast.next == plain.next
   expect fast.stack == plain.stack and fast.globals == plain.globals
   expect fast.frame == plain.frame and fast.callers == plain.callers
   expect fast.drawing == plain.drawing and fast.statistics() == plain.statistics()
-  expect fast.heap == plain.heap
+  expect blocks_in(fast.heap) == blocks_in(plain.heap)
   expect fast.audit == plain.audit or plain.status is :stopped(_)
 }
 
@@ -181,6 +203,19 @@ test "most random programs run to their end, through many collections" {
   expect finished >= 10
 }
 
+test "random programs use every kind of instruction" {
+  var kinds = Set<Kind>()
+  for seed in 0..60 {
+    var (_, fast) = plain_and_fast<Word>(random_program(seed), Options { heap_pages: 32 })
+    _ = fast.run_for(1000) catch _ { continue }
+    if fast.translation is some(translation) {
+      for instruction in translation.code { kinds.add(instruction.kind) }
+    }
+  }
+
+  expect Kind.all.filter(kind => not kinds.has(kind)) == []
+}
+
 test "the engine runs the samples as the stack machine does" {
   program = each(samples.dragon(9), samples.rosette(3, 300), samples.star_trails(100))
   expect_same_run<Word>(program, Options { heap_pages: each(4, 24) })
@@ -205,5 +240,5 @@ test "the engine takes over again after code that it can't run" {
   growing = count_up(1, [:push(150)], [:get(1)]) + count_up(1, [:push(150)], [:select_pen])
   draw = count_up(1, [:push(5)], [:get(0), :get(1), :line_to])
   main = count_up(0, [:push(3)], each<Code>(big_pack, growing) + draw)
-  expect_same_run<Word>(Builder().finish(main), Options {})
+  expect_same_run<Word>(Builder().finish(main), Options { heap_pages: 8 })
 }

@@ -75,6 +75,10 @@ fn Writer.number(edit self, depth: Int) -> Code {
     5 => @index(3) + [:get_global_at(0)]
     6..=7 => [:get(@block_slot()), :load(Word(@rng.below(if @is_rare() { 5 } else { 2 })))]
     8 => @element() + [:load_at]
+    10 if @rng.chance(0.3) => {
+      element: Code = [:get(@block_slot()), :get(first_counter + 3)]
+      element + [:load_at] + element + [:push(1), :add, :load_at, :subtract]
+    }
     9 if not @is_tidy => @block()
     else => [:get(@number_slot())]
   }
@@ -82,6 +86,7 @@ fn Writer.number(edit self, depth: Int) -> Code {
 
 fn Writer.calculation(edit self, depth: Int) -> Code {
   op = @pick(operators)
+  if @rng.chance(0.15) { return @scaling(depth - 1) }
   left = @number(depth - 1)
   if op is :divide | :remainder and not @is_rare() {
     divisor = if @rng.chance(0.5) { @constant() } else { @number(0) + [:push(1), :bit_or] }
@@ -92,9 +97,27 @@ fn Writer.calculation(edit self, depth: Int) -> Code {
   match @rng.below(8) {
     0 => left + [:duplicate, op]
     1 => left + right + [:swap, op]
+    3 if op == :bit_and => left + @constant() + [:shift_right] + right + [op]
     2 => right + left + [op]
     else => left + right + [op]
   }
+}
+
+// Returns some of the parts of (a - b) * c / d + e.
+fn Writer.scaling(edit self, depth: Int) -> Code {
+  var code = @number(depth)
+  is_constant = @rng.chance(0.5)
+  if @rng.chance(0.6) { code += @number(0) + [:subtract] }
+  if @rng.chance(0.8) {
+    code += (if is_constant { @constant() } else { @number(0) }) + [:multiply]
+  }
+
+  code += (if is_constant { @constant() } else { @number(0) + [:push(1), :bit_or] }) + [:divide]
+  if @rng.chance(0.7) {
+    code += @number(0) + @pick<Code>([[:add], [:swap, :subtract]])
+  }
+
+  code
 }
 
 // Returns a number below the limit, or rarely any number.
@@ -122,10 +145,39 @@ fn Writer.block(edit self) -> Code {
       size = u16(2 + @rng.below(5))
       sequence(List.filled_by(size, _ => @number(0))) + [:pack(size)]
     }
-    3..=4 => @number(2) + @number(2) + [:pack(2)]
+    3..=4 => @point() + [:pack(2)]
     5 => [:get_global(@block_slot())]
     else => [:get(@block_slot())]
   }
+}
+
+// Returns an x and a y, which are often the same calculation on two points, or very nearly.
+fn Writer.point(edit self) -> Code {
+  if @rng.chance(0.5) { return @number(2) + @number(2) }
+  (a, b, shape) = (@block_slot(), @block_slot(), @rng.below(5))
+  fraction = if @rng.chance(0.5) {
+    @constant() + [:multiply] + @constant() + [:divide]
+  } else {
+    [:get(0), :multiply, :get(2), :divide]
+  }
+
+  var code: Code = if @is_rare() { [] } else { [:get(2), :push(1), :bit_or, :set(2)] }
+  first_axis = Word(@rng.below(2))
+  for axis in [first_axis, 1 - first_axis] {
+    code += [:get(a), :load(axis), :get(b), :load(if @rng.chance(0.1) { 0 } else { axis })]
+    code += match shape {
+      0 => [:add]
+      1 => [:subtract]
+      else =>
+        [:subtract] + fraction + [:get(if @rng.chance(0.1) { a } else { b }), :load(axis), :add]
+    }
+
+    if @rng.chance(0.2) {
+      code += @pick<Code>([[:duplicate, :select_pen], [:duplicate, :set(1)], [:push(1), :add]])
+    }
+  }
+
+  code
 }
 
 fn Writer.condition(edit self) -> Code {
@@ -146,7 +198,7 @@ fn Writer.statement(edit self, nesting: Int) -> Code {
   match @rng.below(if nesting > 0 { 20 } else { 15 }) {
     0..=1 => @number(4) + [:set(@number_slot())]
     2 => @block() + [:set(@block_slot())]
-    3 => @number(3) + @number(3) + pen
+    3 => @point() + pen
     4 => @block() + [:duplicate, :load(0), :swap, :load(1)] + pen
     5 => @number(2) + [@pick<Op>([:select_pen, :drop, :set_global(@number_slot())])]
     6 => @index(3) + @block() + [:set_global_at(first_block)]

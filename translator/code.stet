@@ -92,8 +92,14 @@ pub table Kind        | may_stop: Bool | has_effect: Bool {
   load_at_k           | true           | false  // a[b + k]
   load_pair           | true           | false  // a[k] and a[k + 1]
   load_pair_at        | true           | false  // a[b + k] and a[b + k + 1]
+  // These do the same to the x and the y of the points at a and b.
+  add_points          | true           | false  // a + b
+  subtract_points     | true           | false  // a - b
+  between             | true           | false  // (a - b) * c / d + b
+  between_k           | true           | false  // (a - b) * k / (m, n) + b
   store               | true           | true   // a[k] = b
   store_at            | true           | true   // a[b] = c
+  store_new_pair      | true           | true   // a[b] = [c, d]
   move_to             | false          | true   // a, b
   line_to             | false          | true   // a, b
   line_to_point       | true           | true   // a[k], a[k + 1]
@@ -107,6 +113,8 @@ pub table Kind        | may_stop: Bool | has_effect: Bool {
   branch_less         | false          | false  // a < b
   branch_less_k       | false          | false  // a < k
   branch_greater_k    | false          | false  // a > k
+  count_to            | false          | false  // Adds 1 to a, and then branches if a < b.
+  count_to_k          | false          | false  // The same, if a < k.
   // Makes call k of the translation, which starts at m and returns to n. The callee's frame begins
   // at register d. Its last arguments are a, b and c, which go to `out` and on, and its e other
   // locals begin at `second_out`.

@@ -9,6 +9,7 @@ pub fn fuse(edit trace: Trace) {
   embed_constants(edit trace)
   absorb_operands(edit trace)
   pair_loads(edit trace)
+  combine_axes(edit trace)
   absorb_operands(edit trace)
 }
 
@@ -82,6 +83,7 @@ table fused_kind(inner: Kind, outer: Kind, operand: Size) -> Kind? {
   :scale_k            | :add        | 0 => :add_scaled_k
   :scale_k            | :subtract   | 1 => :subtract_scaled_k
   :add_k              | :load_at    | 1 => :load_at_k
+  :pack_two           | :store_at   | 2 => :store_new_pair
   :load_pair          | :line_to    | 0 => :line_to_point
   :equal              | :branch     | 0 => :branch_equal
   :equal_k            | :branch     | 0 => :branch_equal_k
@@ -95,38 +97,50 @@ table fused_kind(inner: Kind, outer: Kind, operand: Size) -> Kind? {
 fn absorb_operands(edit trace: Trace) {
   uses = count_uses(trace)
   var steps = List<Step>()
-  for outer in trace.steps {
-    var merged = absorb(edit steps, outer, uses)
-    if merged is none and outer.kind is :add | :multiply {
-      merged = absorb(edit steps, Step { ..outer, inputs: outer.inputs.reversed() }, uses)
+  for step in take trace.steps.take() {
+    var outer = step
+    if not absorb(edit steps, edit outer, uses) and outer.kind is :add | :multiply {
+      outer.inputs.reverse()
+      _ = absorb(edit steps, edit outer, uses)
     }
 
-    steps.push(merged else outer)
+    steps.push(outer)
   }
 
   trace.steps = steps
 }
 
-// Takes one of the earlier steps into the outer one, if any will go.
-fn absorb(edit earlier: List<Step>, outer: Step, uses: [Int]) -> Step? {
-  for operand, variable in outer.inputs {
+// Takes one of the earlier steps into the outer one, and says whether any would go.
+fn absorb(edit earlier: List<Step>, edit outer: Step, uses: [Int]) -> Bool {
+  for operand in 0..outer.inputs.size {
+    variable = outer.inputs[operand]
     at = earlier.find_last_where(step => step.outputs.first() == variable) else continue
     inner = earlier[at]
     kind = fused_kind(inner.kind, outer.kind, operand) else continue
     if not outer.inputs[operand..].starts_with(inner.outputs) { continue }
-    if inner.outputs.any(output => uses[output] > 1) { continue }
+    if not can_absorb(inner, outer, uses, is_adjacent: at == earlier.size - 1) { continue }
 
-    // A step that may stop can't be put off until after an effect.
-    if inner.kind.may_stop and inner.snapshot != outer.snapshot { continue }
-
-    rest = outer.inputs[operand + inner.outputs.size..]
-    inputs = outer.inputs[..operand] + inner.inputs + rest
-    merged = Step { ..outer, kind, inputs, constants: inner.constants + outer.constants }
+    if inner.kind.has_effect { outer.snapshot = inner.snapshot }
+    outer.kind = kind
+    outer.inputs.replace_range(operand, operand + inner.outputs.size, inner.inputs)
+    outer.constants = inner.constants + outer.constants
     earlier.remove(at)
-    return merged
+    return true
   }
 
-  none
+  false
+}
+
+fn can_absorb(inner: Step, outer: Step, uses: [Int], is_adjacent: Bool) -> Bool {
+  // The merged step goes back to before the effect if it stops, so the snapshot that followed that
+  // is dropped, along with its use of the output.
+  if inner.kind.has_effect {
+    return is_adjacent and outer.kind.has_effect and uses[inner.outputs[0]] == 2
+  }
+
+  // A step that may stop can't be put off until after an effect.
+  inner.outputs.all(output => uses[output] == 1)
+    and (not inner.kind.may_stop or inner.snapshot == outer.snapshot)
 }
 
 // Reads two neighboring words, such as a point's x and y, when the first of them is wanted.
@@ -161,4 +175,81 @@ fn is_load(step: Step) -> Bool { step.kind is :load | :load_at | :load_at_k }
 // Returns the constant part of a load's index.
 fn index_of(load: Step) -> Int {
   if load.kind == :load_at { 0 } else { load.constants[0] }
+}
+
+table point_kind(kind: Kind) -> Kind? {
+  :add           => :add_points
+  :subtract      => :subtract_points
+  :interpolate   => :between
+  :interpolate_k => :between_k
+  else           => none
+}
+
+// Finds where two points are read only to do the same to their xs as to their ys.
+fn combine_axes(edit trace: Trace) {
+  var at = 0
+  while at < trace.steps.size {
+    (positions, combined) = axes_from(trace, at) else {
+      at += 1
+      continue
+    }
+
+    // The last of the four steps has all that the others need.
+    [first, second, third, last] = positions.sorted() else panic("there are four")
+    trace.steps[last] = combined
+    for position in [third, second, first] { trace.steps.remove(position) }
+    at = first
+  }
+}
+
+// If the step at a position works on the xs of two points, returns the positions of the steps that
+// read those and work on both axes, and one step that does all of it.
+fn axes_from(trace: Trace, x_at: Size) -> (List<Int>, Step)? {
+  x = trace.steps[x_at]
+  kind = try point_kind(x.kind)
+  a_at = try trace.steps.find_where(step => reads_point(step, x: x.inputs[0]))
+  b_at = try trace.steps.find_where(step => reads_point(step, x: x.inputs[1]))
+  (a, b) = (trace.steps[a_at], trace.steps[b_at])
+
+  // An interpolation's last input is where it starts from, which has to be b.
+  is_between = kind is :between | :between_k
+  shared = if is_between { x.inputs[2..x.inputs.size - 1] } else { x.inputs[2..] }
+  y_at = try trace.steps.find_where(step => {
+    step.kind == x.kind
+      and step.constants == x.constants
+      and step.inputs == axis_inputs(a, b, 1, shared, is_between)
+  })
+
+  if a_at == b_at or x.inputs != axis_inputs(a, b, 0, shared, is_between) { return none }
+  positions: List<Int> = [a_at, b_at, x_at, y_at]
+  if positions.any(position => trace.steps[position].snapshot != x.snapshot) { return none }
+
+  uses = count_uses(trace)
+  if a.outputs.any(output => uses[output] != 1) { return none }
+  if b.outputs.any(output => uses[output] != 1 + Int(is_between)) { return none }
+
+  // The earlier axis is put off until the later one, so nothing between may need it.
+  (earlier, later) = (min(x_at, y_at), max(x_at, y_at))
+  early_output = trace.steps[earlier].outputs[0]
+  if trace.steps[earlier..later].any(step => step.inputs.has(early_output)) { return none }
+
+  outputs = x.outputs + trace.steps[y_at].outputs
+  (positions, Step { ..x, kind, inputs: a.inputs + b.inputs + shared, outputs })
+}
+
+fn reads_point(step: Step, x: Variable) -> Bool {
+  step.kind == :load_pair and step.constants == [0] and step.outputs[0] == x
+}
+
+fn axis_inputs(
+  a: Step,
+  b: Step,
+  axis: Size,
+  shared: [Variable],
+  is_between: Bool,
+) -> List<Variable> {
+  var inputs: List<Variable> = [a.outputs[axis], b.outputs[axis]]
+  inputs.extend(shared)
+  if is_between { inputs.push(b.outputs[axis]) }
+  inputs
 }

@@ -28,3 +28,19 @@ test "a load isn't moved past a store, or a fault past a line" {
   expect fused(scale + [:get(0), :get(0), :line_to, :get(0), :add])
     == [:scale_difference, :line_to, :add]
 }
+
+fn both_axes(op: Op, second_x: Word = 0) -> List<Op> {
+  [:get(0), :load(0), :get(1), :load(second_x), op, :get(0), :load(1), :get(1), :load(1), op]
+}
+
+test "the same sum on both axes of two points is one step" {
+  expect fused(both_axes(:add)) == [:add_points]
+  expect fused(both_axes(:subtract)) == [:subtract_points]
+  expect fused(both_axes(:add, second_x: 2)) == [:load_pair, :load_pair, :add, :add]
+}
+
+test "a new pair is stored in one step, unless something else needs it" {
+  pair: List<Op> = [:get(0), :get(1), :get(2), :get(2), :pack(2)]
+  expect fused(pair + [:store_at]) == [:store_new_pair]
+  expect fused(pair + [:duplicate, :set(2), :store_at]) == [:pack_two, :store_at]
+}

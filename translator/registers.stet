@@ -1,7 +1,7 @@
 // Gives each of a trace's variables a register, and puts the frame in order at the trace's end.
 
 import ../collector/layout { Word }
-import ./code { Checkpoint, Instruction, Register, Source }
+import ./code { Checkpoint, Instruction, Kind, Register, Source }
 import ./trace { Snapshot, Step, Trace, Value, Variable, variables_in }
 
 // Each instruction that may stop has a checkpoint.
@@ -32,7 +32,32 @@ pub fn assign_registers(trace: Trace) -> List<Placed> {
     assignment.emit(step)
   }
 
+  assignment.merge_count()
   assignment.code
+}
+
+// Merges the step that ends a counted loop with the branch that follows it.
+fn Assignment.merge_count(edit self) {
+  branch = @code[@code.size - 1].instruction
+  kind: Kind = match branch.kind {
+    :branch_less if branch.a != branch.b => :count_to
+    :branch_less_k => :count_to_k
+    else => return
+  }
+
+  count = Instruction { kind: :add_k, out: branch.a, a: branch.a, k: 1 }
+  for at in reverse 0..@code.size - 1 {
+    instruction = @code[at].instruction
+    if instruction == count {
+      @code.remove(at)
+      @code[@code.size - 1].instruction.kind = kind
+      return
+    }
+
+    if instruction.kind != :move or branch.a == instruction.a or branch.a == instruction.out {
+      return
+    }
+  }
 }
 
 fn last_uses(trace: Trace) -> List<Int> {

@@ -104,6 +104,8 @@ fn straight_length(program: Program, procedure: Procedure, limit: Int) -> Size? 
   for op in program.code[program.procedures[procedure].entry..] {
     length += 1
     if length > limit or op is :jump(_) | :jump_if_zero(_) { return none }
+
+    // allow(may-not-terminate): each level takes at least one from a limit of `max_inlined_length`.
     if op is :call(callee) {
       length += try straight_length(program, callee, limit - length)
     }
@@ -328,38 +330,15 @@ fn Tracer.stop(edit self) {
 fn Tracer.add_with_own_snapshot(edit self, kind: Kind, inputs: [Value]) {
   variables = inputs.map(value => @variable_of(value))
   @needs_snapshot = true
-  @add(kind, variables.map(variable => Value.variable(variable)))
+  @push_step(kind, variables, [], outputs: [])
 }
 
-// The steps since the last effect can all be done again, so they share a snapshot.
 fn Tracer.add(edit self, kind: Kind, inputs: [Value], constants: [Word] = []) {
-  variables = inputs.map(value => @variable_of(value))
-  if @needs_snapshot {
-    snapshot = Snapshot {
-      position: @position,
-      calls: @inlined,
-      frame: @trace.frame,
-      length: @trace.length,
-    }
-
-    @trace.snapshots.push(snapshot)
-  }
-
-  snapshot = @trace.snapshots.size - 1
-  @trace.steps.push(Step { kind, inputs: variables, constants, outputs: [], snapshot })
-  @needs_snapshot = kind.has_effect
+  @push_step(kind, inputs.map(value => @variable_of(value)), constants, outputs: [])
 }
 
 fn Tracer.compute(edit self, kind: Kind, inputs: [Value], constants: [Word] = []) -> Value {
-  :variable(@add_with_output(kind, inputs, constants))
-}
-
-fn Tracer.add_with_output(edit self, kind: Kind, inputs: [Value], constants: [Word]) -> Variable {
-  @add(kind, inputs, constants)
-  variable = @trace.variables
-  @trace.variables += 1
-  @trace.steps[@trace.steps.size - 1].outputs = [variable]
-  variable
+  :variable(@push_step_with_output(kind, inputs.map(value => @variable_of(value)), constants))
 }
 
 fn Tracer.variable_of(edit self, value: Value) -> Variable {
@@ -367,11 +346,44 @@ fn Tracer.variable_of(edit self, value: Value) -> Variable {
     :variable(variable) => variable
     :constant(word) => {
       if @constants.get(word) is some(variable) { return variable }
-      variable = @add_with_output(:constant, [], [word])
+      variable = @push_step_with_output(:constant, [], [word])
       @constants[word] = variable
       variable
     }
   }
+}
+
+fn Tracer.push_step_with_output(
+  edit self,
+  kind: Kind,
+  inputs: [Variable],
+  constants: [Word],
+) -> Variable {
+  variable = @trace.variables
+  @trace.variables += 1
+  @push_step(kind, inputs, constants, outputs: [variable])
+  variable
+}
+
+// The steps since the last effect can all be done again, so they share a snapshot.
+fn Tracer.push_step(
+  edit self,
+  kind: Kind,
+  inputs: [Variable],
+  constants: [Word],
+  outputs: [Variable],
+) {
+  if @needs_snapshot {
+    @trace.snapshots.push(Snapshot {
+      position: @position,
+      calls: @inlined,
+      frame: @trace.frame,
+      length: @trace.length,
+    })
+  }
+
+  @trace.steps.push(Step { kind, inputs, constants, outputs, snapshot: @trace.snapshots.size - 1 })
+  @needs_snapshot = kind.has_effect
 }
 
 // Returns the variables that a step needs, to do its work or to stop.
