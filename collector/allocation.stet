@@ -1,9 +1,12 @@
 // Finding room for new blocks. A small one takes the lowest vacant slot of the first open page for
-// its size. Slots that lie side by side are reserved together, so that's usually just an addition.
+// its size. All of that page's vacant slots are reserved at once, so that's usually just a bit
+// scan.
 
 part of heap
 
-const full_page: List<u64> = List.filled_by(max_small_size, i => SizeClass(i + 1).all_slots())
+const size_classes: List<SizeClass> = List.filled_by(max_small_size, i => SizeClass(i + 1))
+const full_page: List<u64> = size_classes.map(class => class.all_slots())
+const pair_ordinals = 0x02_01
 const first_ordinals: List<u8> = List.filled_by(max_ordinal, i => u8(i + 1))
 
 // Returns a block of zeros, or none if there's no room for it even after a collection.
@@ -33,10 +36,10 @@ pub inline fn Heap.pair_before_collection(edit self, first: C, second: C) -> Siz
     if not @reserve_before_collection(2) { return none }
   }
 
-  start = @reserved[2].start
-  @reserved[2].start = start + 2
-  (@words[start], @words[start + 1]) = (first, second)
-  @ordinals.store_le16(start, 0x02_01)
+  start = @take_slot(2)
+  edit words = @words[start..start + 2]
+  (words[0], words[1]) = (first, second)
+  @ordinals.store_le16(start, pair_ordinals)
   start
 }
 
@@ -51,26 +54,49 @@ fn Heap.collect_and_allocate(edit self, size: Size, roots: Roots<C>) -> Size? {
   @take_reserved(size)
 }
 
-inline fn Heap.has_reserved(self, size: SmallSize) -> Bool {
-  @reserved[size].start != @reserved[size].end
+inline fn Heap.has_reserved(self, size: SmallSize) -> Bool { @reserved[size].slots != 0 }
+
+inline fn Heap.take_slot(edit self, size: SmallSize) -> Size {
+  edit reserve = @reserved[size]
+  slot = reserve.slots.trailing_zeros()
+  reserve.slots = masks.clear_first_set_bit(reserve.slots)
+  reserve.page_start + slot * size
 }
 
 inline fn Heap.take_reserved(edit self, size: SmallSize) -> Size {
-  start = Int(@reserved[size].start)
-  @reserved[size].start = u32(start + size)
-
-  // If the next few words are all reserved, it's quicker to clear them than to count.
-  if size <= 8 and start + 8 <= @reserved[size].end {
-    @words[start..start + 8].fill(C.of_number(0))
-    @ordinals.store_le64(start, 0x0807_0605_0403_0201 & (u64.max_value() >> (64 - 8 * size)))
-    return start
-  }
-
-  for i in 0..size {
-    (@words[start + i], @ordinals[start + i]) = (C.of_number(0), u8(i + 1))
+  start = @take_slot(size)
+  edit words = @words[start..start + size]
+  edit ordinals = @ordinals[start..start + size]
+  if size > 8 {
+    start_block(edit words, edit ordinals)
+  } else if size >= 4 {
+    start_short_block<C, 4>(edit words, edit ordinals)
+  } else if size >= 2 {
+    start_short_block<C, 2>(edit words, edit ordinals)
+  } else {
+    start_short_block<C, 1>(edit words, edit ordinals)
   }
 
   start
+}
+
+fn start_block<C: Cell>(edit words: [C], edit ordinals: [u8]) {
+  hint.no_inline()
+  counted = min(ordinals.size, max_ordinal)
+  words.fill(C.of_number(0))
+  ordinals[..counted].copy_from(first_ordinals[..counted])
+  ordinals[counted..].fill(max_ordinal)
+}
+
+// Writes the first n words and the last n, which is quicker than a loop.
+inline fn start_short_block<C: Cell, n>(edit words: [C], edit ordinals: [u8]) {
+  require n <= words.size <= 2 * n and ordinals.size == words.size
+
+  last = words.size - n
+  words[..n].fill(C.of_number(0))
+  words[last..last + n].fill(C.of_number(0))
+  ordinals[..n].copy_from(first_ordinals[..n])
+  ordinals[last..last + n].copy_from(first_ordinals[last..last + n])
 }
 
 fn Heap.reserve_before_collection(edit self, size: SmallSize) -> Bool {
@@ -81,32 +107,21 @@ fn Heap.reserve_before_collection(edit self, size: SmallSize) -> Bool {
 }
 
 fn Heap.reserve_on_open_page(edit self, size: SmallSize) -> Bool {
-  number = @first_open[size] else return false
-  edit page = @pages[number]
-  vacant = lowest_run(full_page[size - 1] & ~page.slots)
-  page.slots |= vacant
-  if page.slots == full_page[size - 1] { @first_open[size] = page.next_open }
-  @reserve(size, number, vacant)
+  page = @first_open[size] else return false
+  @first_open[size] = @pages[page].next_open
+  @reserve(size, page)
   true
 }
 
-fn Heap.reserve_new_page(edit self, size: SmallSize, number: Size) {
-  @pages[number] = Page { contents: :small_blocks(SizeClass(size)), slots: full_page[size - 1] }
-  @reserve(size, number, full_page[size - 1])
+fn Heap.reserve_new_page(edit self, size: SmallSize, page: Size) {
+  @pages[page] = Page { contents: :small_blocks(size_classes[size - 1]) }
+  @reserve(size, page)
 }
 
-fn Heap.reserve(edit self, size: SmallSize, page: Size, slots: u64) {
-  @reserved[size] = span_of(page, slots, size)
-  @count(blocks: slots.bit_width() - slots.trailing_zeros(), words: @reserved[size].size())
-}
-
-// Returns the words of some slots that lie side by side.
-fn span_of(page: Size, slots: u64, size: Size) -> Span {
-  start = page * page_words
-  Span {
-    start: u32(start + slots.trailing_zeros() * size),
-    end: u32(start + slots.bit_width() * size),
-  }
+fn Heap.reserve(edit self, size: SmallSize, page: Size) {
+  slots = full_page[size - 1] & ~@pages[page].marked
+  @reserved[size] = Reserve { slots, page_start: u32(page * page_words) }
+  @count(blocks: slots.count_ones(), words: slots.count_ones() * size)
 }
 
 fn Heap.allocate_large(edit self, size: Size, first_page: Size) -> Size {
@@ -115,10 +130,8 @@ fn Heap.allocate_large(edit self, size: Size, first_page: Size) -> Size {
   @pages[first_page..end_page].fill(Page { contents: :large_block(run) })
   @count(blocks: 1, words: size)
 
-  (start, counted) = (first_page * page_words, min(size, max_ordinal))
-  @words[start..start + size].fill(C.of_number(0))
-  @ordinals[start..start + counted].copy_from(first_ordinals[..counted])
-  @ordinals[start + counted..start + size].fill(max_ordinal)
+  start = first_page * page_words
+  start_block(edit @words[start..start + size], edit @ordinals[start..start + size])
   start
 }
 
@@ -142,7 +155,7 @@ fn Heap.take_pages_before_collection(edit self, size: Size) -> Size? {
 
 // Says whether at least this many words have been allocated since the last collection.
 fn Heap.has_allocated(self, words: Size) -> Bool {
-  @spent >= words and @spent - @reserved.sum(span => span.size()) >= words
+  @spent >= words and @spent - @reserved_words() >= words
 }
 
 fn Heap.take_pages(edit self, size: Size, choice: Choice) -> Size? {

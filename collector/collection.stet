@@ -6,7 +6,7 @@ part of heap
 // a reference to it. A page that's left unused is blacklisted if one of those words landed on it.
 pub fn Heap.collect(edit self, roots: Roots<C>) {
   @totals = @statistics()
-  @reserved.fill(Span {})
+  @reserved.fill(Reserve {})
   retained = @mark_from(roots, _ => true)
   @sweep()
 
@@ -30,7 +30,7 @@ pub fn Heap.reachable_words(take self, roots: Roots<C>) -> Size {
 
 // Returns how many words the marked blocks have.
 simd fn Heap.mark_from(edit self, roots: Roots<C>, is_followed: fn(C) -> Bool) -> Size {
-  for edit page in @pages { page.slots = 0 }
+  for edit page in @pages { page.marked = 0 }
   var pending = @pending.take(), retained = 0
   push_plausible(edit pending, roots.stack, @words.size, is_followed)
   push_plausible(edit pending, roots.globals, @words.size, is_followed)
@@ -58,8 +58,8 @@ fn Heap.mark_pairs(edit self, edit pending: List<u32>, is_followed: fn(C) -> Boo
     } else if not (page.contents is :small_blocks(class) and class.size == 2) {
       pending.push(u32(offset))
       return count
-    } else if not has_slot(page.slots, slot) {
-      page.slots |= slot_bit(slot)
+    } else if not has_slot(page.marked, slot) {
+      page.marked |= slot_bit(slot)
       count += 1
       (first, second) = (@words[offset & ~1], @words[offset | 1])
       if plausible(first, @words.size, is_followed) is some(next) {
@@ -112,13 +112,13 @@ inline fn Heap.mark(edit self, offset: Size) -> Block? {
   block = try @block_around(offset)
   edit page = @pages[block.page]
   slot = if page.contents is :small_blocks(class) { class.slot_at(offset % page_words) } else { 0 }
-  if has_slot(page.slots, slot) { return none }
-  page.slots |= slot_bit(slot)
+  if has_slot(page.marked, slot) { return none }
+  page.marked |= slot_bit(slot)
   block
 }
 
 // Frees the blocks that aren't marked, a page at a time.
-fn Heap.sweep(edit self) {
+simd fn Heap.sweep(edit self) {
   @first_open.fill(none)
 
   // Going down leaves each list of open pages lowest first, and reaches a large block's first page,
@@ -138,23 +138,40 @@ fn Heap.sweep(edit self) {
 fn Heap.has_marked_block(self, number: Size) -> Bool {
   match @pages[number].contents {
     :nothing => false
-    :small_blocks(_) => @pages[number].slots != 0
-    :large_block(run) => @pages[run.first_page].slots != 0
+    :small_blocks(_) => @pages[number].marked != 0
+    :large_block(run) => @pages[run.first_page].marked != 0
   }
 }
+
+// The ordinals of four pairs' slots, for each choice of which of them are kept.
+const ordinals_of_pairs: List<u64> = List.filled_by(16, kept => {
+  var ordinals: u64 = 0
+  for slot in 0..4 {
+    if has_slot(u64(kept), slot) { ordinals |= u64(pair_ordinals) << (16 * slot) }
+  }
+
+  ordinals
+})
 
 fn Heap.keep_marked_blocks(edit self, number: Size) {
   edit page = @pages[number]
   :small_blocks(class) = page.contents else return
-  var vacant = full_page[class.size - 1] & ~page.slots
-  if vacant != 0 {
-    page.next_open = replace(edit @first_open[class.size], u32(number))
+  var vacant = full_page[class.size - 1] & ~page.marked
+  if vacant == 0 { return }
+  page.next_open = replace(edit @first_open[class.size], u32(number))
+
+  edit ordinals = @ordinals.chunk(number, page_words)
+  if class.size == 2 {
+    for i in 0..16 {
+      ordinals.store_le64(8 * i, ordinals_of_pairs[Int((page.marked >> (4 * i)) & 15)])
+    }
+
+    return
   }
 
   while vacant != 0 {
     run = lowest_run(vacant)
-    span = span_of(number, run, class.size)
-    @ordinals[span.start..span.end].fill(0)
+    ordinals[run.trailing_zeros() * class.size..run.bit_width() * class.size].fill(0)
     vacant ^= run
   }
 }

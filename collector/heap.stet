@@ -19,13 +19,13 @@ type Run { first_page: u32, size: u32 }
 
 type Page {
   contents: Contents = :nothing,
-  slots: u64 = 0,  // A bit for each slot that's allocated or reserved, or in a collection, marked.
+  marked: u64 = 0,           // A bit for each slot that the latest collection kept.
   is_suspect: Bool = false,  // Whether this collection has met a word that lands here, in no block.
   next_open: u32? = none,
 }
 
-// A stretch of the heap's words.
-type Span { start: u32 = 0, end: u32 = 0 }
+// The vacant slots of one page, which is given by the offset of its first word.
+type Reserve { slots: u64 = 0, page_start: u32 = 0 }
 
 // `start` is an offset into the heap's words.
 pub data Block { start: Size, size: Size, page: Size }
@@ -58,7 +58,7 @@ pub type Heap<C: Cell = Word> {
 
   // For each small size, the slots that its next blocks will take, and the first of a linked list
   // of the pages that have other vacant slots.
-  reserved: [Span; max_small_size + 1] = [Span {}; max_small_size + 1],
+  reserved: [Reserve; max_small_size + 1] = [Reserve {}; max_small_size + 1],
   first_open: [u32?; max_small_size + 1] = [none; max_small_size + 1],
 
   // How many words have been allocated or reserved since the last collection, and how many may be
@@ -89,17 +89,16 @@ pub fn Heap.new(pages: PageCount, is_blacklisting: Bool = true) -> Heap<C> {
 
 pub fn Heap.statistics(self) -> Statistics {
   var statistics = @totals
-  for size in 1..=max_small_size {
-    unused = @reserved[size].size()
-    if unused == 0 { continue }
-    statistics.allocations -= unused / size
-    statistics.allocated_words -= unused
-  }
-
+  statistics.allocations -= @reserved.sum(reserve => reserve.slots.count_ones())
+  statistics.allocated_words -= @reserved_words()
   statistics
 }
 
-fn Span.size(self) -> Int { Int(@end) - @start }
+fn Heap.reserved_words(self) -> Int {
+  var words = 0
+  for size, reserve in @reserved { words += size * reserve.slots.count_ones() }
+  words
+}
 
 // Returns the allocated block that a word lands in, wherever in the block that is.
 pub inline fn Heap.block_at(self, word: Word) -> Block? {

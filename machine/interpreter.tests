@@ -1,6 +1,5 @@
 import random
 import ../collector/cell { Tagged }
-import ../collector/layout { page_words }
 import ../instructions { Code, Op, count_up, sequence, when }
 import ../samples
 import ../translator/code { Kind }
@@ -118,14 +117,10 @@ test "a program can be run a little at a time, even if it never ends" {
 }
 
 // The rest of these tests hold the engine to the stack machine, in all that a caller can see and
-// down to each word of each block.
-
-const max_test_pages = 88
+// down to each word of the heap.
 
 // Returns a machine that never translates, and one that does from the start.
 fn plain_and_fast<C: Cell>(program: Program, options: Options) -> (Machine<C>, Machine<C>) {
-  require options.heap_pages <= max_test_pages
-
   machine = Machine<C>.new(program, options)
   (
     Machine { ..machine, steps_before_translating: 1 << 50 },
@@ -133,28 +128,12 @@ fn plain_and_fast<C: Cell>(program: Program, options: Options) -> (Machine<C>, M
   )
 }
 
-// No program can read a vacant word, so those may differ.
-fn blocks_in<C: Cell>(heap: Heap<C>) -> List<(Block, List<C>)> {
-  var blocks = List<(Block, List<C>)>(), offset = 0
-  while offset < max_test_pages * page_words {
-    block = heap.block_at(Word(first_address + offset)) else {
-      offset += 1
-      continue
-    }
-
-    blocks.push((block, copy heap.words_of(block)))
-    offset += block.size
-  }
-
-  blocks
-}
-
 fn expect_same<C: Cell>(plain: Machine<C>, fast: Machine<C>) {
   expect fast.status == plain.status and fast.next == plain.next
   expect fast.stack == plain.stack and fast.globals == plain.globals
   expect fast.frame == plain.frame and fast.callers == plain.callers
   expect fast.drawing == plain.drawing and fast.statistics() == plain.statistics()
-  expect blocks_in(fast.heap) == blocks_in(plain.heap)
+  expect fast.heap == plain.heap
   expect fast.audit == plain.audit or plain.status is :stopped(_)
 }
 
