@@ -114,6 +114,10 @@ fn Heap.reserve_on_open_page(edit self, size: SmallSize) -> Bool {
 }
 
 fn Heap.reserve_new_page(edit self, size: SmallSize, page: Size) {
+  // The page above is likely to be next, and in a large heap it's in no cache.
+  above = (page + 1) * page_words
+  for i in 0..page_words by 16 { @words.prefetch(above + i) }
+  for i in 0..page_words by 64 { @ordinals.prefetch(above + i) }
   @pages[page] = Page { contents: :small_blocks(size_classes[size - 1]) }
   @reserve(size, page)
 }

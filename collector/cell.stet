@@ -22,14 +22,14 @@ pub Word is Cell {
 }
 
 // The word is the low half, so that a cell is copied and tested in one register.
-pub data Tagged { bits: u64 }
+pub data Tagged { bits: Int }
 
-const address_tag = u64(1) << 63
+const address_tag = Int.min_value()
 
 pub Tagged is Cell {
   is_tagged = true
   inline fn of_number(word: Word) -> Tagged { Tagged { bits: u32.wrap(word) } }
-  inline fn of_address(word: Word) -> Tagged { Tagged { bits: u64(u32.wrap(word)) | address_tag } }
+  inline fn of_address(word: Word) -> Tagged { Tagged { bits: Int(u32.wrap(word)) | address_tag } }
   inline fn word(self) -> Word { Word.wrap(@bits) }
-  inline fn has_address_tag(self) -> Bool { @bits >= address_tag }
+  inline fn has_address_tag(self) -> Bool { @bits < 0 }
 }

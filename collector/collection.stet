@@ -13,7 +13,7 @@ pub fn Heap.collect(edit self, roots: Roots<C>) {
   // A collection reads the roots and what's kept, and visits every page. Waiting for about that
   // many new words keeps its cost for each allocation constant. Counting pages instead would let a
   // few survivors on each page double the allowance every time, and spread over the whole heap.
-  @allowance = max(retained + roots.stack.size + roots.globals.size, @words.size / 8)
+  @allowance = max(retained + roots.stack.size + roots.globals.size, @size / 8)
   @spent = 0
 
   @totals.collections += 1
@@ -32,13 +32,13 @@ pub fn Heap.reachable_words(take self, roots: Roots<C>) -> Size {
 simd fn Heap.mark_from(edit self, roots: Roots<C>, is_followed: fn(C) -> Bool) -> Size {
   for edit page in @pages { page.marked = 0 }
   var pending = @pending.take(), retained = 0
-  push_plausible(edit pending, roots.stack, @words.size, is_followed)
-  push_plausible(edit pending, roots.globals, @words.size, is_followed)
+  push_plausible(edit pending, roots.stack, @size, is_followed)
+  push_plausible(edit pending, roots.globals, @size, is_followed)
   loop {
     retained += 2 * @mark_pairs(edit pending, is_followed)
     block = @mark(pending.pop() else break) else continue
     retained += block.size
-    push_plausible(edit pending, @words_of(block), @words.size, is_followed)
+    push_plausible(edit pending, @words_of(block), @size, is_followed)
   }
 
   @pending = pending
@@ -62,13 +62,13 @@ fn Heap.mark_pairs(edit self, edit pending: List<u32>, is_followed: fn(C) -> Boo
       page.marked |= slot_bit(slot)
       count += 1
       (first, second) = (@words[offset & ~1], @words[offset | 1])
-      if plausible(first, @words.size, is_followed) is some(next) {
-        if plausible(second, @words.size, is_followed) is some(later) { pending.push(u32(later)) }
+      if plausible(first, @size, is_followed) is some(next) {
+        if plausible(second, @size, is_followed) is some(later) { pending.push(u32(later)) }
         offset = next
         continue
       }
 
-      if plausible(second, @words.size, is_followed) is some(next) {
+      if plausible(second, @size, is_followed) is some(next) {
         offset = next
         continue
       }

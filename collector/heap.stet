@@ -47,6 +47,9 @@ pub data Statistics {
 const max_ordinal = 255
 
 pub type Heap<C: Cell = Word> {
+  size: u32,
+
+  // These go one past the end, so that any word has a next.
   words: List<C>,
 
   // Each word's ordinal, or 0 if it's in no block. One of these is enough to check most loads.
@@ -73,14 +76,16 @@ pub type Heap<C: Cell = Word> {
   // This counts reserved slots as allocated, so that taking one has nothing to count.
   totals: Statistics = Statistics {},
 }
-  where ordinals.size == words.size
-    and words.size == pages.size * page_words
-    and 1 <= pages.size <= max_pages
+  where 1 <= pages.size <= max_pages
+    and Int(size) == pages.size * page_words
+    and words.size == Int(size) + 1
+    and ordinals.size == words.size
 
 pub fn Heap.new(pages: PageCount, is_blacklisting: Bool = true) -> Heap<C> {
   Heap {
-    words: List.filled(pages * page_words, C.of_number(0)),
-    ordinals: List.filled(pages * page_words, u8(0)),
+    size: u32(pages * page_words),
+    words: List.filled(pages * page_words + 1, C.of_number(0)),
+    ordinals: List.filled(pages * page_words + 1, u8(0)),
     pages: List.filled(pages, Page {}),
     pool: Pool(pages),
     is_blacklisting,
@@ -102,7 +107,7 @@ fn Heap.reserved_words(self) -> Int {
 
 // Returns the allocated block that a word lands in, wherever in the block that is.
 pub inline fn Heap.block_at(self, word: Word) -> Block? {
-  @block_around(try heap_offset(word, @words.size))
+  @block_around(try heap_offset(word, @size))
 }
 
 inline fn Heap.block_around(self, offset: Size) -> Block? {
@@ -121,7 +126,7 @@ inline fn Heap.block_around(self, offset: Size) -> Block? {
 
 // Returns the offset of the word that's `index` words on from an address, if they're in one block.
 pub inline fn Heap.offset_of(self, address: Word, index: Word) -> Size? {
-  offset = try heap_offset(address +% index, @words.size)
+  offset = try heap_offset(address +% index, @size)
   if u32.wrap(index) < @ordinals[offset] { return offset }
 
   hint.cold_path()
@@ -130,7 +135,7 @@ pub inline fn Heap.offset_of(self, address: Word, index: Word) -> Size? {
 
 // Returns that word and the next, if they're both in the address's block.
 pub inline fn Heap.pair_at(self, address: Word, index: Word) -> (C, C)? {
-  offset = try heap_offset(address +% index, @words.size - 1)
+  offset = try heap_offset(address +% index, @size)
   if Int(u32.wrap(index)) + 1 >= @ordinals[offset + 1] {
     hint.cold_path()
     if @ordinals[offset + 1] <= 1 or not @is_in_block_of(address, offset) { return none }

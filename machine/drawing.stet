@@ -21,6 +21,7 @@ internal fn Drawing.select_pen(edit self, pen: Word) { @pen = pen }
 internal fn Drawing.move_to(edit self, point: Point) { @position = point }
 
 internal fn Drawing.line_to(edit self, point: Point) {
+  @lines.prefetch(@lines.size + 64)  // A long drawing's next lines are in no cache.
   @lines.push(Line { from: @position, to: point, pen: @pen })
   @position = point
 }

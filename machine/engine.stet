@@ -22,7 +22,8 @@ type Engine<C> {
   // The call instructions that haven't returned, of those run since the engine last took over.
   calls: [u32; max_nesting] = [0; max_nesting],
   nesting: Nesting = 0,
-  steps: Int = 0,  // How many more the stack machine would be allowed.
+  steps: Int = 0,                 // How many more the stack machine would be allowed.
+  divisor: Divisor = Divisor(1),  // The latest that a point was divided by, which seldom changes.
 }
 
 type Stop {}
@@ -57,12 +58,12 @@ simd fn Machine.run_until_stop(edit self, code: [Instruction], start: Size) -> S
   hint.no_inline()
   var at: Int = start
   loop {
-    at = @perform(code, at) catch _ { return at }
+    at = @perform(code, at) catch Stop(_) { return at }
   }
 }
 
 // Returns the position of the next instruction.
-inline fn Machine.perform(edit self, code: [Instruction], at: Int) -> Int fails Stop {
+inline fn Machine.perform(edit self, code: [Instruction], at: Int) -> Int {
   op = code[at]
   match op.kind {
     :charge => {
@@ -91,7 +92,7 @@ inline fn Machine.perform(edit self, code: [Instruction], at: Int) -> Int fails 
     :shift_right_k => @put(op.out, @number(op.a) >> (op.k & 31))
     :equal_k => @put(op.out, Word(@is_equal(op.a, C.of_number(op.k))))
     :less_k => @put(op.out, Word(@is_less(op.a, C.of_number(op.k))))
-    :greater_k => @put(op.out, Word(@audit.is_less(C.of_number(op.k), @cell(op.a))))
+    :greater_k => @put(op.out, Word(audit.is_less(C.of_number(op.k), @cell(op.a))))
     :add_add => @put(op.out, @number(op.a) +% @number(op.b) +% @number(op.c))
     :add_subtract => @put(op.out, @number(op.a) +% @number(op.b) -% @number(op.c))
     :subtract_add => @put(op.out, @difference(op) +% @number(op.c))
@@ -125,13 +126,20 @@ inline fn Machine.perform(edit self, code: [Instruction], at: Int) -> Int fails 
     :load => @set(op.out, @heap.word_at(@offset(op.a, op.k)))
     :load_at => @set(op.out, @heap.word_at(@offset(op.a, @number(op.b))))
     :load_at_k => @set(op.out, @heap.word_at(@offset(op.a, @number(op.b) +% op.k)))
+    :load_point => @set_both(op, @pair(op.a, 0))
     :load_pair => @set_both(op, @pair(op.a, op.k))
     :load_pair_at => @set_both(op, @pair(op.a, @number(op.b) +% op.k))
     :add_points => @combine_points(op, (a, b) => a +% b)
     :subtract_points => @combine_points(op, (a, b) => a -% b)
     :between => {
       (part, whole) = (@number(op.c), @number(op.d))
-      @combine_points(op, (a, b) => quotient((a -% b) *% part, whole) +% b)
+      if whole != @engine.divisor.word and whole < 1 {
+        @combine_points(op, (a, b) => quotient((a -% b) *% part, whole) +% b)
+      } else {
+        if whole != @engine.divisor.word { @engine.divisor = Divisor(whole) }
+        divisor = @engine.divisor
+        @combine_points(op, (a, b) => divisor.divide((a -% b) *% part) +% b)
+      }
     }
     :between_k => @combine_points(op, (a, b) => scaled(a -% b, op) +% b)
     :store => @store(@offset(op.a, op.k), @cell(op.b))
@@ -142,7 +150,7 @@ inline fn Machine.perform(edit self, code: [Instruction], at: Int) -> Int fails 
     }
     :move_to => @drawing.move_to(Point { x: @number(op.a), y: @number(op.b) })
     :line_to => @line_to(Point { x: @number(op.a), y: @number(op.b) })
-    :line_to_point => @line_to(@point(op.a, op.k))
+    :line_to_point => @line_to(@point(op.a))
     :select_pen => @drawing.select_pen(@number(op.a))
     :stop => fail Stop {}
     :jump => return op.m
@@ -151,8 +159,8 @@ inline fn Machine.perform(edit self, code: [Instruction], at: Int) -> Int fails 
     :branch_equal_k => return target(op, @is_equal(op.a, C.of_number(op.k)))
     :branch_less => return target(op, @is_less(op.a, @cell(op.b)))
     :branch_less_k => return target(op, @is_less(op.a, C.of_number(op.k)))
-    :branch_greater_k => return target(op, @audit.is_less(C.of_number(op.k), @cell(op.a)))
-    :count_to => return target(op, @audit.is_less(@count(op.a), @cell(op.b)))
+    :branch_greater_k => return target(op, audit.is_less(C.of_number(op.k), @cell(op.a)))
+    :count_to => return target(op, audit.is_less(@count(op.a), @cell(op.b)))
     :count_to_k => return target(op, @count(op.a).word() < op.k)
     :call => {
       @call(op, at)
@@ -174,7 +182,7 @@ inline fn Machine.cell(self, register: Register) -> C {
   @engine.registers[@engine.window + register]
 }
 
-inline fn Machine.number(edit self, register: Register) -> Word { @audit.number(@cell(register)) }
+inline fn Machine.number(self, register: Register) -> Word { audit.number(@cell(register)) }
 
 inline fn Machine.set(edit self, register: Register, cell: C) {
   @engine.registers[@engine.window + register] = cell
@@ -189,12 +197,12 @@ inline fn Machine.set_both(edit self, op: Instruction, cells: (C, C)) {
   @set(op.second_out, cells.1)
 }
 
-inline fn Machine.is_equal(edit self, register: Register, other: C) -> Bool {
-  @audit.is_equal(@cell(register), other)
+inline fn Machine.is_equal(self, register: Register, other: C) -> Bool {
+  audit.is_equal(@cell(register), other)
 }
 
-inline fn Machine.is_less(edit self, register: Register, other: C) -> Bool {
-  @audit.is_less(@cell(register), other)
+inline fn Machine.is_less(self, register: Register, other: C) -> Bool {
+  audit.is_less(@cell(register), other)
 }
 
 inline fn Machine.count(edit self, counter: Register) -> C {
@@ -207,56 +215,56 @@ inline fn target(branch: Instruction, condition: Bool) -> Int {
   if condition { branch.m } else { branch.n }
 }
 
-inline fn Machine.difference(edit self, op: Instruction) -> Word { @number(op.a) -% @number(op.b) }
+inline fn Machine.difference(self, op: Instruction) -> Word { @number(op.a) -% @number(op.b) }
 
-inline fn Machine.scaled_difference(edit self, op: Instruction) -> Word fails Stop {
+inline fn Machine.scaled_difference(self, op: Instruction) -> Word {
   quotient(@difference(op) *% @number(op.c), @number(op.d))
 }
 
 inline fn scaled(word: Word, op: Instruction) -> Word { divide_by(word *% op.k, op.m, op.n) }
 
-inline fn Machine.global_index(edit self, op: Instruction) -> Size fails Stop {
+inline fn Machine.global_index(self, op: Instruction) -> Size {
   index = Int(u32.wrap(op.k)) + @number(op.a)
   if 0 <= index < @globals.size { index } else { fail Stop {} }
 }
 
-inline fn Machine.offset(edit self, address: Register, index: Word) -> Size fails Stop {
-  @heap.offset_of(@audit.address(@cell(address)), index) else fail Stop {}
+inline fn Machine.offset(self, address: Register, index: Word) -> Size {
+  @heap.offset_of(audit.address(@cell(address)), index) else fail Stop {}
 }
 
-inline fn Machine.pair(edit self, address: Register, index: Word) -> (C, C) fails Stop {
-  @heap.pair_at(@audit.address(@cell(address)), index) else fail Stop {}
+inline fn Machine.pair(self, address: Register, index: Word) -> (C, C) {
+  @heap.pair_at(audit.address(@cell(address)), index) else fail Stop {}
 }
 
-inline fn Machine.point(edit self, address: Register, index: Word) -> Point fails Stop {
-  (x, y) = @pair(address, index)
-  Point { x: @audit.number(x), y: @audit.number(y) }
+inline fn Machine.point(self, address: Register) -> Point {
+  (x, y) = @pair(address, 0)
+  Point { x: audit.number(x), y: audit.number(y) }
 }
 
 inline fn Machine.combine_points(
   edit self,
   op: Instruction,
-  operation: fn(Word, Word) -> Word fails Stop,
-) fails Stop {
-  (a, b) = (@point(op.a, 0), @point(op.b, 0))
+  operation: fn(Word, Word) -> Word fails Stop | Doubt,
+) {
+  (a, b) = (@point(op.a), @point(op.b))
   @set_both(op, (C.of_number(operation(a.x, b.x)), C.of_number(operation(a.y, b.y))))
 }
 
 inline fn Machine.store(edit self, offset: Size, cell: C) { @heap.word_at(offset) = cell }
 
-inline fn Machine.new_block(edit self, size: Word) -> C fails Stop {
+inline fn Machine.new_block(edit self, size: Word) -> C {
   if size < 0 { fail Stop {} }
   if size == 0 { return C.of_number(0) }
   address_at<C>(@heap.allocate_before_collection(size) else fail Stop {})
 }
 
-inline fn Machine.new_pair(edit self, first: C, second: C) -> C fails Stop {
+inline fn Machine.new_pair(edit self, first: C, second: C) -> C {
   address_at<C>(@heap.pair_before_collection(first, second) else fail Stop {})
 }
 
 inline fn address_at<C: Cell>(offset: Size) -> C { C.of_address(Word(first_address + offset)) }
 
-inline fn Machine.call(edit self, op: Instruction, at: Size) fails Stop {
+inline fn Machine.call(edit self, op: Instruction, at: Size) {
   window = @engine.window + op.d
   if window > max_window or @engine.nesting == max_nesting { fail Stop {} }
   @engine.calls[@engine.nesting] = u32(at)
@@ -272,13 +280,13 @@ inline fn Machine.call(edit self, op: Instruction, at: Size) fails Stop {
   @engine.window = window
 }
 
-inline fn quotient(a: Word, b: Word) -> Word fails Stop {
+inline fn quotient(a: Word, b: Word) -> Word {
   if b > 0 { return a / b }
   if b == 0 { fail Stop {} }
   Word.wrap(Int(a) / b)
 }
 
-inline fn remainder(a: Word, b: Word) -> Word fails Stop {
+inline fn remainder(a: Word, b: Word) -> Word {
   if b > 0 { return a % b }
   if b == 0 { fail Stop {} }
   Word(Int(a) % b)

@@ -7,9 +7,9 @@ import ../collector/cell { Cell }
 import ../collector/heap { Block, Heap, Roots, Statistics }
 import ../collector/layout { PageCount, Word, first_address }
 import ../translator/code { Call, Instruction, Label, Register, max_trace_length }
-import ../translator/divisor { divide_by }
+import ../translator/divisor { Divisor, divide_by }
 import ../translator/translation { Translation }
-import ./audit { Audit }
+import ./audit { Doubt }
 import ./drawing { Drawing, Point }
 import ./faults { Fault, Reason }
 import ./program { Program }
@@ -25,7 +25,8 @@ type Frame { base: Size, floor: Size, results: Size }
 // These are kept off the stack, so a program can't damage them and the collector needn't read them.
 type Caller { frame: Frame, resume_at: Size }
 
-type Status = running | finished | stopped(Fault)
+// Only a machine with tags can be in doubt, and it's no use after that.
+type Status = running | finished | stopped(Fault) | in_doubt
 
 pub type Machine<C: Cell = Word> {
   program: Program,
@@ -33,7 +34,6 @@ pub type Machine<C: Cell = Word> {
   pub readonly globals: List<C>,
   pub readonly stack: List<C>,
   pub readonly drawing: Drawing = Drawing(),  // A machine with tags leaves this blank.
-  audit: Audit = Audit(),
   frame: Frame,
   callers: List<Caller> = [],
   next: Size,
@@ -73,13 +73,16 @@ pub fn Machine.run_for(edit self, steps: Size) -> Bool fails Fault {
 // Unless it's metered, the engine's steps aren't counted.
 fn Machine.advance(edit self, steps: Size, is_metered: Bool) -> Bool fails Fault {
   if @status is :running {
-    @execute(steps, is_metered) catch reason {
-      @status = :stopped(Fault { reason, place: @program.place_of(@next - 1) })
+    @execute(steps, is_metered) catch failure {
+      @status = match failure {
+        Reason(reason) => :stopped(Fault { reason, place: @program.place_of(@next - 1) })
+        Doubt(_) => :in_doubt
+      }
     }
   }
 
   if @status is :stopped(fault) { fail fault }
-  @status is :finished
+  @status is not :running
 }
 
 // Collects now. Allocation does that by itself, so this is only needed to bring the statistics up
@@ -90,13 +93,15 @@ pub fn Machine.statistics(self) -> Statistics { @heap.statistics() }
 
 internal fn Machine.has_ever_blacklisted(self) -> Bool { @heap.has_ever_blacklisted }
 
-// Returns how many words the program can really reach, or none if the tags can't vouch for it.
+internal fn Machine.is_in_doubt(self) -> Bool { @status is :in_doubt }
+
+// Returns how many words the program can really reach, if there are tags to say.
 internal fn Machine.reachable_words(take self) -> Size? {
-  if not C.is_tagged or not @audit.is_clean { return none }
+  if not C.is_tagged { return none }
   (take @heap).reachable_words(Roots { stack: @stack, globals: @globals })
 }
 
-fn Machine.execute(edit self, steps: Size, is_metered: Bool) fails Reason {
+fn Machine.execute(edit self, steps: Size, is_metered: Bool) fails Reason | Doubt {
   warm_up = min(steps, @steps_before_translating)
   @steps_before_translating -= warm_up
   var left = warm_up
@@ -121,7 +126,7 @@ fn Machine.execute(edit self, steps: Size, is_metered: Bool) fails Reason {
 }
 
 // Returns how many of the steps are left, which is 0 if the program has ended.
-fn Machine.interpret_until_jump(edit self, steps: Size) -> Size fails Reason {
+fn Machine.interpret_until_jump(edit self, steps: Size) -> Size fails Reason | Doubt {
   for left in reverse 0..steps {
     op = @program.code[@next]
     @next += 1
@@ -165,11 +170,11 @@ fn Machine.interpret_until_jump(edit self, steps: Size) -> Size fails Reason {
       :shift_right => @combine((a, b) => a >> (b & 31))
       :equal => {
         (a, b) = @pop_two()
-        @stack.push(C.of_number(Word(@audit.is_equal(a, b))))
+        @stack.push(C.of_number(Word(audit.is_equal(a, b))))
       }
       :less => {
         (a, b) = @pop_two()
-        @stack.push(C.of_number(Word(@audit.is_less(a, b))))
+        @stack.push(C.of_number(Word(audit.is_less(a, b))))
       }
       :jump(distance) => {
         @next += distance
@@ -268,16 +273,17 @@ inline fn Machine.pop_two(edit self) -> (C, C) fails Reason {
   (@pop(), b)
 }
 
-inline fn Machine.pop_number(edit self) -> Word fails Reason { @audit.number(@pop()) }
+inline fn Machine.pop_number(edit self) -> Word fails Reason | Doubt { audit.number(@pop()) }
 
-inline fn Machine.pop_address(edit self) -> Word fails Reason { @audit.address(@pop()) }
+inline fn Machine.pop_address(edit self) -> Word fails Reason | Doubt { audit.address(@pop()) }
 
-inline fn Machine.pop_point(edit self) -> Point fails Reason {
+inline fn Machine.pop_point(edit self) -> Point fails Reason | Doubt {
   y = @pop_number()
   Point { x: @pop_number(), y }
 }
 
-inline fn Machine.combine(edit self, operation: fn(Word, Word) -> Word fails Reason) fails Reason {
+inline fn Machine.combine(edit self, operation: fn(Word, Word) -> Word fails Reason)
+    fails Reason | Doubt {
   b = @pop_number()
   a = @pop_number()
   @stack.push(C.of_number(operation(a, b)))

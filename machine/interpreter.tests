@@ -134,14 +134,19 @@ fn expect_same<C: Cell>(plain: Machine<C>, fast: Machine<C>) {
   expect fast.frame == plain.frame and fast.callers == plain.callers
   expect fast.drawing == plain.drawing and fast.statistics() == plain.statistics()
   expect fast.heap == plain.heap
-  expect fast.audit == plain.audit or plain.status is :stopped(_)
 }
 
 fn expect_same_run<C: Cell>(program: Program, options: Options) {
   var (plain, fast) = plain_and_fast<C>(program, options)
   plain.run() catch _ {}
   fast.run() catch _ {}
-  expect_same(plain, fast)
+
+  // The engine may check a few steps out of order, and so come to a doubt just ahead of a fault.
+  if fast.is_in_doubt() {
+    expect plain.status is :in_doubt | :stopped(_)
+  } else {
+    expect_same(plain, fast)
+  }
 }
 
 type SmallHeap = Int where 1 <= it <= 64

@@ -75,6 +75,8 @@ fn Writer.number(edit self, depth: Int) -> Code {
     5 => @index(3) + [:get_global_at(0)]
     6..=7 => [:get(@block_slot()), :load(Word(@rng.below(if @is_rare() { 5 } else { 2 })))]
     8 => @element() + [:load_at]
+    11 if @rng.chance(0.2) => [:get(0), :get(1), :get(2), :pack(3), :duplicate, :get(0), :store(0)]
+      + [:duplicate, :load(2), :swap, :load(1), :subtract]
     10 if @rng.chance(0.3) => {
       element: Code = [:get(@block_slot()), :get(first_counter + 3)]
       element + [:load_at] + element + [:push(1), :add, :load_at, :subtract]

@@ -90,6 +90,7 @@ pub table Kind        | may_stop: Bool | has_effect: Bool {
   load                | true           | false  // a[k]
   load_at             | true           | false  // a[b]
   load_at_k           | true           | false  // a[b + k]
+  load_point          | true           | false  // a[0] and a[1]
   load_pair           | true           | false  // a[k] and a[k + 1]
   load_pair_at        | true           | false  // a[b + k] and a[b + k + 1]
   // These do the same to the x and the y of the points at a and b.
@@ -102,7 +103,7 @@ pub table Kind        | may_stop: Bool | has_effect: Bool {
   store_new_pair      | true           | true   // a[b] = [c, d]
   move_to             | false          | true   // a, b
   line_to             | false          | true   // a, b
-  line_to_point       | true           | true   // a[k], a[k + 1]
+  line_to_point       | true           | true   // a[0], a[1]
   select_pen          | false          | true   // a
   // Each trace ends with one of the rest.
   stop                | true           | false

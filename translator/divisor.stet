@@ -16,3 +16,16 @@ pub inline fn divide_by(word: Word, multiplier: Word, shift: Word) -> Word {
   floor = (Int(word) * Int(u32.wrap(multiplier))) >> (shift & 63)
   Word.wrap(floor - (word >> 31))
 }
+
+// A divisor that's only known as the program runs, with its reciprocal.
+pub type Divisor { pub readonly word: Word, reciprocal: [Word; 2] }
+
+pub fn Divisor.new(word: Word) -> Divisor {
+  require word >= 1
+
+  Divisor { word, reciprocal: reciprocal_of(word) }
+}
+
+pub inline fn Divisor.divide(self, word: Word) -> Word {
+  divide_by(word, @reciprocal[0], @reciprocal[1])
+}

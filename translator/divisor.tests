@@ -1,11 +1,13 @@
-type Divisor = Word where it >= 1
+type Positive = Word where it >= 1
 
-fn expect_exact(word: Word, divisor: Divisor) {
+fn expect_exact(word: Word, divisor: Positive) {
   [multiplier, shift] = reciprocal_of(divisor)
   expect divide_by(word, multiplier, shift) == word / divisor
 }
 
-test "it divides as the machine does" (word: Word, divisor: Divisor) { expect_exact(word, divisor) }
+test "it divides as the machine does" (word: Word, divisor: Positive) {
+  expect_exact(word, divisor)
+}
 
 // The multiplier's error grows with the word, and shows first beside a multiple of the divisor.
 test "it's exact beside the largest multiples, and at the ends of the range" {

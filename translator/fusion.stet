@@ -84,7 +84,7 @@ table fused_kind(inner: Kind, outer: Kind, operand: Size) -> Kind? {
   :scale_k            | :subtract   | 1 => :subtract_scaled_k
   :add_k              | :load_at    | 1 => :load_at_k
   :pack_two           | :store_at   | 2 => :store_new_pair
-  :load_pair          | :line_to    | 0 => :line_to_point
+  :load_point         | :line_to    | 0 => :line_to_point
   :equal              | :branch     | 0 => :branch_equal
   :equal_k            | :branch     | 0 => :branch_equal_k
   :less               | :branch     | 0 => :branch_less
@@ -156,7 +156,14 @@ fn pair_loads(edit trace: Trace) {
         (step, copy pair)
       }
 
-      pair.kind = if pair.kind == :load { :load_pair } else { :load_pair_at }
+      pair.kind = if pair.kind != :load {
+        :load_pair_at
+      } else if index_of(low) == 0 {
+        :load_point
+      } else {
+        :load_pair
+      }
+
       (pair.constants, pair.outputs) = ([Word(index_of(low))], low.outputs + high.outputs)
     } else {
       steps.push(step)
@@ -238,7 +245,7 @@ fn axes_from(trace: Trace, x_at: Size) -> (List<Int>, Step)? {
 }
 
 fn reads_point(step: Step, x: Variable) -> Bool {
-  step.kind == :load_pair and step.constants == [0] and step.outputs[0] == x
+  step.kind == :load_point and step.outputs[0] == x
 }
 
 fn axis_inputs(

@@ -17,7 +17,7 @@ test fused {
   [:get(0), :push(0), :divide]                               => [:constant, :divide]
   [:get(0), :get(1), :multiply, :get(2), :divide]            => [:scale]
   [:get(0), :get(1), :add, :duplicate, :get(2), :add]        => [:add, :add]
-  [:get(0), :load(1), :get(0), :load(0)]                     => [:load_pair]
+  [:get(0), :load(1), :get(0), :load(0)]                     => [:load_point]
   [:get(0), :duplicate, :load(0), :swap, :load(1), :line_to] => [:line_to_point]
 }
 
@@ -36,7 +36,7 @@ fn both_axes(op: Op, second_x: Word = 0) -> List<Op> {
 test "the same sum on both axes of two points is one step" {
   expect fused(both_axes(:add)) == [:add_points]
   expect fused(both_axes(:subtract)) == [:subtract_points]
-  expect fused(both_axes(:add, second_x: 2)) == [:load_pair, :load_pair, :add, :add]
+  expect fused(both_axes(:add, second_x: 2)) == [:load_point, :load_pair, :add, :add]
 }
 
 test "a new pair is stored in one step, unless something else needs it" {
