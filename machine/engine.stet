@@ -28,8 +28,14 @@ type Engine<C> {
 
 type Stop {}
 
-// Runs register code from `start` until it stops, and returns how many of the steps are left.
-fn Machine.run_translated(edit self, translation: Translation, start: Size, steps: Size) -> Size {
+// Runs register code from `start` until it stops. Returns how many of the steps are left, and how
+// many of those would reach the end of the trace that it stopped in.
+fn Machine.run_translated(
+  edit self,
+  translation: Translation,
+  start: Size,
+  steps: Size,
+) -> (Size, Size) {
   frame = @stack[@frame.base..]
   @engine.registers[..frame.size].copy_from(frame)
   @stack.truncate(@frame.base)
@@ -50,7 +56,8 @@ fn Machine.run_translated(edit self, translation: Translation, start: Size, step
   }
 
   @next = checkpoint.position
-  if translation.is_metered { @engine.steps + checkpoint.steps_undone } else { steps }
+  left = if translation.is_metered { @engine.steps + checkpoint.steps_undone } else { steps }
+  (left, checkpoint.steps_undone)
 }
 
 // Returns the position of the instruction that stopped.

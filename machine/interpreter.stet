@@ -39,7 +39,7 @@ pub type Machine<C: Cell = Word> {
   next: Size,
   status: Status = :running,
   steps_before_translating: Size,
-  translation: Translation? = none,
+  translation: Box<Translation>? = none,
   engine: Engine<C>,
 }
 
@@ -101,32 +101,57 @@ internal fn Machine.reachable_words(take self) -> Size? {
   (take @heap).reachable_words(Roots { stack: @stack, globals: @globals })
 }
 
-fn Machine.execute(edit self, steps: Size, is_metered: Bool) fails Reason | Doubt {
-  warm_up = min(steps, @steps_before_translating)
-  @steps_before_translating -= warm_up
-  var left = warm_up
-  while left > 0 { left = @interpret_until_jump(left) }
-  if warm_up == steps or @status is :finished { return }
-
-  var translation = match @translation.take() {
-    some(earlier) if earlier.is_metered == is_metered => earlier
-    else => Translation(@program, is_metered)
+inline fn Machine.execute(edit self, steps: Size, is_metered: Bool) fails Reason | Doubt {
+  if steps > max_trace_length {
+    @execute_with_engine(steps, is_metered)
+  } else {
+    _ = @interpret(steps)
   }
-
-  left = steps - warm_up
-  while left > 0 {
-    left = @interpret_until_jump(left)
-    if left < max_trace_length { continue }
-    label = Label { position: @next, depth: @stack.size - @frame.base }
-    start = translation.start_of(@program, label) else continue
-    left = @run_translated(translation, start, left)
-  }
-
-  @translation = translation
 }
 
-// Returns how many of the steps are left, which is 0 if the program has ended.
-fn Machine.interpret_until_jump(edit self, steps: Size) -> Size fails Reason | Doubt {
+fn Machine.execute_with_engine(edit self, steps: Size, is_metered: Bool) fails Reason | Doubt {
+  warm_up = min(steps, @steps_before_translating)
+  @steps_before_translating -= warm_up
+  _ = @interpret(warm_up)
+  if warm_up == steps or @status is :finished { return }
+
+  if @translation?.is_metered != is_metered {
+    @translation = Box.of(Translation(@program, is_metered))
+  }
+
+  var left = steps - warm_up
+  while left > 0 and @status is :running {
+    left = @interpret(left)
+    while @status is :running and @can_hand_over(left) { left = @hand_over(left) }
+  }
+}
+
+inline fn Machine.label(self) -> Label {
+  Label { position: @next, depth: @stack.size - @frame.base }
+}
+
+inline fn Machine.can_hand_over(self, steps: Size) -> Bool {
+  steps > max_trace_length
+    and @translation is some(translation)
+    and translation.may_start_at(@label())
+}
+
+// Runs the engine until it stops, and then the rest of that trace. Returns how many steps are left.
+fn Machine.hand_over(edit self, steps: Size) -> Size fails Reason | Doubt {
+  var translation = @translation.take() else panic("there's a translation to hand over to")
+  start = translation.start_of(@program, @label()) else {
+    @translation = translation
+    return steps
+  }
+
+  (left, unfinished) = @run_translated(translation, start, steps)
+  @translation = translation
+  rest_of_trace = min(left, max(unfinished, 1))
+  left - rest_of_trace + @interpret(rest_of_trace)
+}
+
+// Returns how many of the steps are left. It pauses after a jump if the engine can take over there.
+fn Machine.interpret(edit self, steps: Size) -> Size fails Reason | Doubt {
   for left in reverse 0..steps {
     op = @program.code[@next]
     @next += 1
@@ -178,11 +203,11 @@ fn Machine.interpret_until_jump(edit self, steps: Size) -> Size fails Reason | D
       }
       :jump(distance) => {
         @next += distance
-        return left
+        if @can_hand_over(left) { return left }
       }
       :jump_if_zero(distance) => {
         if @pop().word() == 0 { @next += distance }
-        return left
+        if @can_hand_over(left) { return left }
       }
       :call(procedure) => {
         callee = @program.procedures[procedure]
@@ -195,7 +220,7 @@ fn Machine.interpret_until_jump(edit self, steps: Size) -> Size fails Reason | D
         from = @start_of_top(@frame.results)
         caller = @callers.pop() else {
           @status = :finished
-          return 0
+          return left
         }
 
         @stack.remove_range(@frame.base, from)

@@ -219,6 +219,14 @@ test "the engine recurses past its own room, with frames of any size" {
   expect_same_run<Word>(builder.finish(main), Options { heap_pages: 16 })
 }
 
+test "the engine runs long code in several traces, and collects in the middle of them" {
+  stroke =
+    sequence(List.filled_by(200, n => [:get(0), :push(Word(n)), :pack(2), :load(1), :select_pen]))
+  expect_same_run<Word>(Builder().finish(count_up(0, [:push(4)], stroke)), Options {
+    heap_pages: 2,
+  })
+}
+
 test "the engine takes over again after code that it can't run" {
   big_pack = List.filled(200, Op.push(3)) + [:pack(200), :load(199), :select_pen]
   growing = count_up(1, [:push(150)], [:get(1)]) + count_up(1, [:push(150)], [:select_pen])

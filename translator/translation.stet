@@ -9,7 +9,11 @@ import ./trace { Trace, stop_at, trace_from }
 
 // A position is translated for the first depth that it's reached with. If a loop makes the stack
 // grow, its other passes are left to the stack machine.
-type Entry { depth: u8, start: u32 }
+type Entry { depth: u8, start: u32, is_worth_entering: Bool }
+
+// Handing over to the engine and back takes about as long as this many of the stack machine's
+// steps.
+const handover_steps = 16
 
 // A field of an instruction that still has to be given the start of its target.
 type Link { instruction: Size, is_second: Bool, target: Label }
@@ -32,29 +36,31 @@ pub fn Translation.new(program: Program, is_metered: Bool) -> Translation {
   Translation { is_metered, is_join, entries: List.filled(program.code.size, none) }
 }
 
-// Returns where a label's register code starts, if it can have any.
-pub inline fn Translation.start_of(edit self, program: Program, label: Label) -> Size? {
-  if @entries[label.position] is some(entry) {
-    return if entry.depth == label.depth { entry.start } else { none }
-  }
+// Says whether a label has register code that's worth running, or is still to be translated.
+pub inline fn Translation.may_start_at(self, label: Label) -> Bool {
+  entry = @entries[label.position] else return label.depth <= max_frame
+  entry.is_worth_entering and entry.depth == label.depth
+}
 
-  if label.depth > max_frame { none } else { @translate_all_from(program, label) }
+// Returns where a label's register code starts, if it has any that's worth running.
+pub fn Translation.start_of(edit self, program: Program, label: Label) -> Size? {
+  if not @may_start_at(label) { return none }
+  if @entries[label.position] is none { @translate_all_from(program, label) }
+  if @may_start_at(label) { Int(try @entries[label.position]?.start) } else { none }
 }
 
 pub fn Translation.checkpoint_of(self, instruction: Size) -> read Checkpoint {
   @checkpoints[instruction] else panic("an instruction that stops has a checkpoint")
 }
 
-fn Translation.translate_all_from(edit self, program: Program, label: Label) -> Size {
+fn Translation.translate_all_from(edit self, program: Program, label: Label) {
   var links = List<Link>()
-  first = @translate(program, label, edit links)
+  _ = @translate(program, label, edit links)
   while links.pop() is some(link) {
     start = Word(@translate(program, link.target, edit links))
     edit instruction = @code[link.instruction]
     if link.is_second { instruction.n = start } else { instruction.m = start }
   }
-
-  first
 }
 
 // Returns where a label's trace starts, and adds the trace if it's new.
@@ -69,8 +75,15 @@ fn Translation.translate(
     some(entry) if entry.depth == label.depth => return entry.start
     some(_) => @add(program, stop_at(program, label), edit links)
     none => {
-      @entries[label.position] = Entry { depth: u8(label.depth), start: u32(start) }
-      @add(program, trace_from(program, @is_join, label, @is_metered), edit links)
+      trace = trace_from(program, @is_join, label, @is_metered)
+      is_worth_entering = not trace.targets.is_empty() or trace.length > handover_steps
+      @entries[label.position] = Entry {
+        depth: u8(label.depth),
+        start: u32(start),
+        is_worth_entering,
+      }
+
+      @add(program, trace, edit links)
     }
   }
 
