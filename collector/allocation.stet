@@ -43,6 +43,17 @@ pub inline fn Heap.pair_before_collection(edit self, first: C, second: C) -> Siz
   start
 }
 
+// Makes a point, and then a pair of that and `next`. It makes both or neither.
+pub inline fn Heap.link_before_collection(edit self, x: C, y: C, next: C) -> Size? {
+  point = try @pair_before_collection(x, y)
+  if @pair_before_collection(address_at<C>(point), next) is some(link) { return link }
+
+  hint.cold_path()
+  @reserved[2].slots = slot_bit(point % page_words / 2)
+  @ordinals.store_le16(point, 0)
+  none
+}
+
 fn Heap.collect_and_allocate(edit self, size: Size, roots: Roots<C>) -> Size? {
   require size >= 1
 

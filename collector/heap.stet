@@ -156,3 +156,5 @@ pub inline fn Heap.words_of(self, block: Block) -> edit [C] {
 }
 
 pub fn Block.address(self) -> Word { Word(first_address + @start) }
+
+pub inline fn address_at<C: Cell>(offset: Size) -> C { C.of_address(Word(first_address + offset)) }

@@ -130,6 +130,10 @@ inline fn Machine.perform(edit self, code: [Instruction], at: Int) -> Int {
     :allocate => @set(op.out, @new_block(@number(op.a)))
     :allocate_k => @set(op.out, @new_block(op.k))
     :pack_two => @set(op.out, @new_pair(@cell(op.a), @cell(op.b)))
+    :pack_link => {
+      link = @heap.link_before_collection(@cell(op.a), @cell(op.b), next: @cell(op.c))
+      @set(op.out, address_at<C>(link else fail Stop {}))
+    }
     :load => @set(op.out, @heap.word_at(@offset(op.a, op.k)))
     :load_at => @set(op.out, @heap.word_at(@offset(op.a, @number(op.b))))
     :load_at_k => @set(op.out, @heap.word_at(@offset(op.a, @number(op.b) +% op.k)))
@@ -268,8 +272,6 @@ inline fn Machine.new_block(edit self, size: Word) -> C {
 inline fn Machine.new_pair(edit self, first: C, second: C) -> C {
   address_at<C>(@heap.pair_before_collection(first, second) else fail Stop {})
 }
-
-inline fn address_at<C: Cell>(offset: Size) -> C { C.of_address(Word(first_address + offset)) }
 
 inline fn Machine.call(edit self, op: Instruction, at: Size) {
   window = @engine.window + op.d

@@ -4,8 +4,8 @@
 part engine
 
 import ../collector/cell { Cell }
-import ../collector/heap { Block, Heap, Roots, Statistics }
-import ../collector/layout { PageCount, Word, first_address }
+import ../collector/heap { Block, Heap, Roots, Statistics, address_at }
+import ../collector/layout { PageCount, Word }
 import ../translator/code { Call, Instruction, Label, Register, max_trace_length }
 import ../translator/divisor { Divisor, divide_by }
 import ../translator/translation { Translation }

@@ -22,7 +22,7 @@ type Writer {
 
 pub fn random_program(seed: Int) -> Program {
   var builder = Builder(), writer = Writer { rng: random.new(seed), is_tidy: seed % 3 != 0 }
-  _ = builder.globals([5, -7, 70_000, 0, 0, 0])
+  _ = builder.globals([5, -7, 70_000, 0, 0, 0, 0])
   for _ in 0..4 {
     (arguments, results) = (u16(writer.rng.below(7)), u16(writer.rng.below(3)))
     var body = writer.new_blocks(from: max(Int(arguments), first_block))
@@ -208,8 +208,9 @@ fn Writer.statement(edit self, nesting: Int) -> Code {
     8 => @block() + @number(1) + [:store(Word(@rng.below(2)))]
     9 => [:get(0), :get(1), :get(2), :set(@number_slot()), :set(0), :set(@number_slot())]
     10 => @through_array()
+    12 => @point() + [:pack(2)] + @block() + [:pack(2), :set_global(first_counter)]
     11 => @index(2) + [:allocate, :pack(0), :pack(1), :pack(2), :drop]
-    12..=14 => @call()
+    13..=14 => @call()
     15..=16 => when(@condition(), @statements(2, nesting - 1), @statements(@rng.below(2), 0))
     17 => when(@condition(), @number(1), @number(1)) + [:select_pen]
     else => {

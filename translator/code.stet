@@ -87,6 +87,7 @@ pub table Kind        | may_stop: Bool | has_effect: Bool {
   allocate            | true           | true   // a zeros
   allocate_k          | true           | true   // k zeros
   pack_two            | true           | true   // [a, b]
+  pack_link           | true           | true   // [[a, b], c]
   load                | true           | false  // a[k]
   load_at             | true           | false  // a[b]
   load_at_k           | true           | false  // a[b + k]

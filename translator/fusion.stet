@@ -83,6 +83,7 @@ table fused_kind(inner: Kind, outer: Kind, operand: Size) -> Kind? {
   :scale_k            | :add        | 0 => :add_scaled_k
   :scale_k            | :subtract   | 1 => :subtract_scaled_k
   :add_k              | :load_at    | 1 => :load_at_k
+  :pack_two           | :pack_two   | 0 => :pack_link
   :pack_two           | :store_at   | 2 => :store_new_pair
   :load_point         | :line_to    | 0 => :line_to_point
   :equal              | :branch     | 0 => :branch_equal
