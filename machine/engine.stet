@@ -142,16 +142,7 @@ inline fn Machine.perform(edit self, code: [Instruction], at: Int) -> Int {
     :load_pair_at => @set_both(op, @pair(op.a, @number(op.b) +% op.k))
     :add_points => @combine_points(op, (a, b) => a +% b)
     :subtract_points => @combine_points(op, (a, b) => a -% b)
-    :between => {
-      (part, whole) = (@number(op.c), @number(op.d))
-      if whole != @engine.divisor.word and whole < 1 {
-        @combine_points(op, (a, b) => quotient((a -% b) *% part, whole) +% b)
-      } else {
-        if whole != @engine.divisor.word { @engine.divisor = Divisor(whole) }
-        divisor = @engine.divisor
-        @combine_points(op, (a, b) => divisor.divide((a -% b) *% part) +% b)
-      }
-    }
+    :between => @between(op, part: @number(op.c), whole: @number(op.d))
     :between_k => @combine_points(op, (a, b) => scaled(a -% b, op) +% b)
     :store => @store(@offset(op.a, op.k), @cell(op.b))
     :store_at => @store(@offset(op.a, @number(op.b)), @cell(op.c))
@@ -259,6 +250,19 @@ inline fn Machine.combine_points(
 ) {
   (a, b) = (@point(op.a), @point(op.b))
   @set_both(op, (C.of_number(operation(a.x, b.x)), C.of_number(operation(a.y, b.y))))
+}
+
+inline fn Machine.between(edit self, op: Instruction, part: Word, whole: Word) {
+  if whole != @engine.divisor.word {
+    if whole < 1 {
+      return @combine_points(op, (a, b) => quotient((a -% b) *% part, whole) +% b)
+    }
+
+    @engine.divisor = Divisor(whole)
+  }
+
+  divisor = @engine.divisor
+  @combine_points(op, (a, b) => divisor.divide((a -% b) *% part) +% b)
 }
 
 inline fn Machine.store(edit self, offset: Size, cell: C) { @heap.word_at(offset) = cell }

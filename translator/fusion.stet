@@ -149,29 +149,33 @@ fn pair_loads(edit trace: Trace) {
   var steps = List<Step>(), after_store = 0
   for step in trace.steps {
     if step.kind is :store | :store_at { after_store = steps.size }
-    if edit steps[after_store..].first_where(earlier => are_neighbors(earlier, step))
-        is some(pair) {
-      (low, high) = if index_of(pair) < index_of(step) {
-        (copy pair, step)
-      } else {
-        (step, copy pair)
-      }
-
-      pair.kind = if pair.kind != :load {
-        :load_pair_at
-      } else if index_of(low) == 0 {
-        :load_point
-      } else {
-        :load_pair
-      }
-
-      (pair.constants, pair.outputs) = ([Word(index_of(low))], low.outputs + high.outputs)
-    } else {
-      steps.push(step)
+    match steps[after_store..].find_where(earlier => are_neighbors(earlier, step)) {
+      some(at) => steps[after_store + at] = paired(steps[after_store + at], step)
+      none => steps.push(step)
     }
   }
 
   trace.steps = steps
+}
+
+fn paired(first: Step, second: Step) -> Step {
+  index = min(index_of(first), index_of(second))
+  Step {
+    ..first,
+    kind: if first.kind != :load {
+      :load_pair_at
+    } else if index == 0 {
+      :load_point
+    } else {
+      :load_pair
+    },
+    constants: [Word(index)],
+    outputs: if index == index_of(first) {
+      first.outputs + second.outputs
+    } else {
+      second.outputs + first.outputs
+    },
+  }
 }
 
 fn are_neighbors(a: Step, b: Step) -> Bool {
