@@ -24,8 +24,8 @@ pub type Slot = Int where 0 <= it < max_slots
 
 // Returns how far into the heap a word lands, or none if it misses. Most numbers get no further.
 pub fn heap_offset(word: Word, heap_words: HeapWords) -> Size? {
-  tested claim (result is not none) == (first_address <= word < first_address + heap_words)
-  tested claim if result is some(offset) { first_address + offset == word }
+  claim (result is not none) == (first_address <= word < first_address + heap_words)
+  claim if result is some(offset) { first_address + offset == word }
 
   // A word that's below the heap wraps around to above it, so one comparison is enough.
   offset = u32.wrap(word) -% first_address
