@@ -32,7 +32,6 @@ pub inline fn Heap.allocate_before_collection(edit self, size: Size) -> Size? {
 // Does the same for a block of two words, which most blocks are, and fills it.
 pub inline fn Heap.pair_before_collection(edit self, first: C, second: C) -> Size? {
   if not @has_reserved(2) {
-    hint.cold_path()
     if not @reserve_before_collection(2) { return none }
   }
 
@@ -48,7 +47,6 @@ pub inline fn Heap.link_before_collection(edit self, x: C, y: C, next: C) -> Siz
   point = try @pair_before_collection(x, y)
   if @pair_before_collection(address_at<C>(point), next) is some(link) { return link }
 
-  hint.cold_path()
   @reserved[2].slots = slot_bit(point % page_words / 2)
   @ordinals.store_le16(point, 0)
   none
@@ -92,7 +90,6 @@ inline fn Heap.take_reserved(edit self, size: SmallSize) -> Size {
 }
 
 fn start_block<C: Cell>(edit words: [C], edit ordinals: [u8]) {
-  hint.no_inline()
   counted = min(ordinals.size, max_ordinal)
   words.fill(C.of_number(0))
   ordinals[..counted].copy_from(first_ordinals[..counted])
@@ -111,7 +108,6 @@ inline fn start_short_block<C: Cell, n>(edit words: [C], edit ordinals: [u8]) {
 }
 
 fn Heap.reserve_before_collection(edit self, size: SmallSize) -> Bool {
-  hint.no_inline()
   if @reserve_on_open_page(size) { return true }
   @reserve_new_page(size, @take_pages_before_collection(size) else return false)
   true

@@ -48,7 +48,6 @@ simd fn Heap.mark_from(edit self, roots: Roots<C>, is_followed: fn(C) -> Bool) -
 // Most blocks are points and links, so this takes pending offsets until one lands in a block of
 // another size. It returns how many pairs it marked.
 fn Heap.mark_pairs(edit self, edit pending: List<u32>, is_followed: fn(C) -> Bool) -> Int {
-  hint.no_inline()
   var count = 0, offset: Size = pending.pop() else return 0
   loop {
     edit page = @pages[offset / page_words]

@@ -3,7 +3,6 @@
 
 part allocation, collection
 
-import hint
 import masks
 import ./cell { Cell }
 import ./layout {
@@ -129,7 +128,6 @@ pub inline fn Heap.offset_of(self, address: Word, index: Word) -> Size? {
   offset = try heap_offset(address +% index, @size)
   if u32.wrap(index) < @ordinals[offset] { return offset }
 
-  hint.cold_path()
   if @is_in_block_of(address, offset) { offset } else { none }
 }
 
@@ -137,7 +135,6 @@ pub inline fn Heap.offset_of(self, address: Word, index: Word) -> Size? {
 pub inline fn Heap.pair_at(self, address: Word, index: Word) -> (C, C)? {
   offset = try heap_offset(address +% index, @size)
   if Int(u32.wrap(index)) + 1 >= @ordinals[offset + 1] {
-    hint.cold_path()
     if @ordinals[offset + 1] <= 1 or not @is_in_block_of(address, offset) { return none }
   }
 

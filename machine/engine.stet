@@ -2,8 +2,6 @@
 
 part of interpreter
 
-import hint
-
 // The frames that register code works on are in a fixed array, so that using a register needs no
 // check. A call that doesn't fit stops, which moves those frames to the real stack.
 const max_window = 1024
@@ -62,7 +60,6 @@ fn Machine.run_translated(
 
 // Returns the position of the instruction that stopped.
 simd fn Machine.run_until_stop(edit self, code: [Instruction], start: Size) -> Size {
-  hint.no_inline()
   var at: Int = start
   loop {
     at = @perform(code, at) catch Stop(_) { return at }

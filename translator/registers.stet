@@ -145,8 +145,8 @@ fn Assignment.emit_plain(edit self, instruction: Instruction) {
 }
 
 fn Assignment.emit(edit self, step: Step) {
-  [out, second_out] = @registers<2>(step.outputs)
-  [a, b, c, d, e] = @registers<5>(step.inputs)
+  [out, second_out, ..] = @registers(step.outputs)
+  [a, b, c, d, e] = @registers(step.inputs)
   var constants = [Word(0); 3]
   constants[..step.constants.size].copy_from(step.constants)
   [k, m, n] = constants
@@ -162,8 +162,8 @@ fn Assignment.emit(edit self, step: Step) {
 }
 
 // The fields that a step doesn't use are 0.
-fn Assignment.registers<count>(self, variables: [Variable]) -> [Register; count] {
-  var registers = [Register(0); count]
+fn Assignment.registers(self, variables: [Variable]) -> [Register; 5] {
+  var registers = [Register(0); 5]
   for i, variable in variables { registers[i] = @register_of[variable] }
   registers
 }
