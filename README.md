@@ -47,7 +47,7 @@ does it. If the heap is too small, `run` fails with an `:out_of_memory` fault.
     tmp/demo                          # times the samples, and reports their garbage
     tmp/demo rosette > rosette.svg    # or dragon, or stars
 
-In the default heap of 256 KiB, the rosette makes 2.4 million allocations in under half a second.
+In the default heap of 256 KiB, the rosette makes 2.4 million allocations in under a tenth of a second.
 The star trails pack each star into one word, and many of those look like addresses:
 
     blacklisting                      with     without
@@ -61,20 +61,45 @@ Blacklisting can't help if a number only appears once its page is in use, or if 
 is hit. With 6,000 stars in that heap, it still saves all 41,402 words of garbage. With 10,000, the
 blacklisted pages have to be used, and about 50,000 words are retained either way.
 
+## Speed
+
+    stet build bench/main.stet -o tmp/bench && tmp/bench
+    stet build bench/unusual.stet -o tmp/unusual && tmp/unusual
+
+The first runs a batch of large drawings, in about 1.6 s on one core. The rosette's 20 million
+allocations take under 0.4 s of that, and its report about as long again. The peak of 182 MB is the
+dragon's heap and its 4 million lines.
+
+The second times tiny programs, and those that miss the fast paths. These run several times slower:
+- A loop that changes the depth of the stack, or a procedure with over 96 words of locals and stack.
+- `run_for` with 150 steps or fewer at a time.
+- The report on a program that adds to, subtracts or orders its addresses. It takes another run, on
+  a reference machine that frees nothing.
+
 ## How it works
 
+The collector, in collector/:
 - A word has 32 bits, addresses count words from 65,536, and a page has 128 words.
 - Each size from 1 to 64 words is a class with pages of its own. A larger block takes a run of pages.
-- One range test rejects most numbers. For the rest, the page's record, a multiplication and one
-  bit say which block the word is in. Loads and stores check their bounds in the same way.
-- Marking sets a bit for each block, and sweeping copies those bits a page at a time. Nothing moves.
+- One range test rejects most numbers. For the rest, a byte that's kept beside the heap says where
+  the word is in its block, if it's in one. Loads and stores check their bounds by that byte too.
+  Those bytes add a quarter to the heap's memory.
+- Marking sets a bit for each block, and a page's other slots are then vacant. Nothing moves.
+
+The machine, in machine/ and translator/:
+- A plain stack machine runs a program at first, and makes every collection and every fault.
+- After a while, the program's loops are translated into register code, with short procedures
+  inlined and common steps fused. When that code needs a collection or would fault, it rebuilds the
+  exact stack and hands back, so the collector sees the same words as it would have.
+- The report runs the same machine with a tag on each word, which tells addresses from numbers.
 
 ## What's proved, and what's tested
 
 Proved:
 - The range test passes exactly the words that are addresses in the heap.
-- The multiplication finds the slot that covers a word, for every size class, and a page is given
-  exactly the slots that fit in it, up to 64.
+- The multiplication that marking uses finds the slot that covers a word, for every size class, and
+  a page is given exactly the slots that fit in it, up to 64. Marking has a shortcut for two-word
+  blocks, which is only tested, as is the byte that says which block a word is in.
 - A run that the page pool hands out has no page that's in use, and no blacklisted page if it was
   asked for clean ones. Taking it changes no other page's state. That it finds a run whenever there
   is one is only tested.
@@ -82,10 +107,13 @@ Proved:
 Only tested:
 - A collection keeps exactly the blocks that words lead to, live blocks don't overlap, and the right
   pages are blacklisted and avoided. The heap is compared with a plain list of blocks, over random
-  steps.
+  steps, and its addresses and statistics with those of a heap that takes one slot at a time.
 - Programs draw what they would with unlimited memory. The samples and random programs are compared
   with a reference machine that has typed values and never collects.
-- The builder, the retention report, the SVG, and the samples at millions of allocations.
+- Register code does just what the stack machine would, down to each word of the heap and the step
+  where `run_for` pauses. The two are compared on the samples and on random programs.
+- The report's tags find what the reference machine does, and miss no misuse of an address.
+- The builder, the SVG, and the samples at millions of allocations.
 
 Checked as a program runs: each load and store stays in the block that its address lands in, and no
 procedure takes its caller's words from the stack.
