@@ -3,8 +3,10 @@ import ../collector/cell { Tagged }
 import ../instructions { Code, Op, count_up, sequence, when }
 import ../samples
 import ../translator/code { Kind }
+import ./nested_programs { nested_program }
 import ./program { Builder, Place }
 import ./random_programs { random_program }
+import ./reference
 
 // Returns the words that a program leaves above its locals.
 fn results(builder: Builder, main: [Op], heap_pages: PageCount = 8) -> List<Word> {
@@ -173,6 +175,30 @@ test "the engine pauses on the very step that the stack machine does" (seed: u32
   plain.run() catch _ {}
   fast.run() catch _ {}
   expect_same(plain, fast)
+}
+
+// The reference machine makes each load and store in turn, and never collects.
+fn expect_reads_what_it_stored(program: Program, steps: Size) {
+  expected = reference.run(program) else panic("it has no endless loop")
+  expect expected.fault is none and not expected.drawing.lines.is_empty()
+
+  options = Options { heap_pages: 8 }
+  var (_, in_one_go) = plain_and_fast<Word>(program, options)
+  var in_steps = copy in_one_go
+  in_one_go.run()
+  while not in_steps.run_for(steps) {}
+  expect in_one_go.drawing.lines == expected.drawing.lines
+  expect in_steps.drawing.lines == expected.drawing.lines
+
+  // This also sees a wrong word that was kept and never drawn, as the report would.
+  expect_same_run<Tagged>(program, options)
+}
+
+test "a program reads what it last stored, whatever that is and however it gets there" (seed: u32) {
+  var rng = random.new(seed)
+  for _ in 0..4 {
+    expect_reads_what_it_stored(nested_program(rng.below(1 << 32)), steps: 1 + rng.below(800))
+  }
 }
 
 // The tests above would pass if every program faulted at once.
