@@ -148,7 +148,7 @@ fn can_absorb(inner: Step, outer: Step, uses: [Int], is_adjacent: Bool) -> Bool 
 fn pair_loads(edit trace: Trace) {
   var steps = List<Step>(), after_store = 0
   for step in trace.steps {
-    if step.kind is :store | :store_at { after_store = steps.size }
+    if may_change_a_block(step.kind) { after_store = steps.size }
     match steps[after_store..].find_where(earlier => are_neighbors(earlier, step)) {
       some(at) => steps[after_store + at] = paired(steps[after_store + at], step)
       none => steps.push(step)
@@ -156,6 +156,17 @@ fn pair_loads(edit trace: Trace) {
   }
 
   trace.steps = steps
+}
+
+// A load can't be moved ahead of such a step, since any two addresses might be in the same block.
+// Every effect counts, unless it's listed here as leaving the existing blocks alone.
+fn may_change_a_block(kind: Kind) -> Bool {
+  match kind {
+    :set_global | :set_global_at => false
+    :allocate | :allocate_k | :pack_two | :pack_link => false
+    :move_to | :line_to | :line_to_point | :select_pen => false
+    else => kind.has_effect
+  }
 }
 
 fn paired(first: Step, second: Step) -> Step {

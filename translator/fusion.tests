@@ -29,6 +29,15 @@ test "a load isn't moved past a store, or a fault past a line" {
     == [:scale_difference, :line_to, :add]
 }
 
+test "two loads are paired across a new block or a line, unless the block is stored" {
+  (first, second) = ([Op.get(0), :load(0)], [Op.get(0), :load(1)])
+  pair: List<Op> = [:get(2), :get(2), :pack(2)]
+  expect fused(first + pair + second) == [:load_point, :pack_two]
+  expect fused(first + [:get(2), :get(2), :line_to] + second) == [:load_point, :line_to]
+  expect fused(first + [:get(0), :get(1)] + pair + [:store_at] + second)
+    == [:load, :store_new_pair, :load]
+}
+
 fn both_axes(op: Op, second_x: Word = 0) -> List<Op> {
   [:get(0), :load(0), :get(1), :load(second_x), op, :get(0), :load(1), :get(1), :load(1), op]
 }
