@@ -110,6 +110,8 @@ Only tested:
   steps, and its addresses and statistics with those of a heap that takes one slot at a time.
 - Programs draw what they would with unlimited memory. The samples and random programs are compared
   with a reference machine that has typed values and never collects.
+- A program reads from a block what it last stored there. Random programs that store and read back
+  points and paths are compared with the reference, in one go and a few steps at a time.
 - Register code does just what the stack machine would, down to each word of the heap and the step
   where `run_for` pauses. The two are compared on the samples and on random programs.
 - The report's tags find what the reference machine does, and miss no misuse of an address.
