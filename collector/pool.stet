@@ -21,8 +21,24 @@ pub type Pool {
   // holes.
   resume_at: List<[Size; 2]> = [],
 }
+  claim every count, resume_at in @resume_at {
+    every choice: Choice {
+      every first in 0..resume_at[Int(choice)] { not has_run(@states, first, count, choice) }
+    }
+  }
 
-pub fn Pool.new(pages: PageCount) -> Pool { Pool { states: List.filled(pages, State.clean) } }
+// Says whether there are `count` pages from `first` on, which all suit the choice.
+pub spec fn has_run(states: [State], first: Int, count: Int, choice: Choice) -> Bool {
+  count >= 1
+    and 0 <= first <= states.size - count
+    and every page in first..first + count { choice.accepts(states[page]) }
+}
+
+pub fn Pool.new(pages: PageCount) -> Pool {
+  claim result.states.size == pages and every state in result.states { state == :clean }
+
+  Pool { states: List.filled(pages, State.clean) }
+}
 
 // Takes the lowest run of `count` pages that suit the choice, and returns the first of them.
 pub fn Pool.take_run(edit self, count: Size, choice: Choice) -> Size? {
@@ -35,6 +51,11 @@ pub fn Pool.take_run(edit self, count: Size, choice: Choice) -> Size? {
     } else {
       @states[page] == state
     }
+  }
+
+  // It passes over no run that would do.
+  claim every first in 0..(result else @states.size) {
+    not has_run(old @states, first, count, choice)
   }
 
   if count > @states.size { return none }
@@ -50,6 +71,8 @@ pub fn Pool.take_run(edit self, count: Size, choice: Choice) -> Size? {
 
 // Says that a page is unused, and whether it's under suspicion.
 pub fn Pool.release(edit self, page: Size, is_suspect: Bool) {
+  claim @states == (old @states).with_item_at(page, if is_suspect { :blacklisted } else { :clean })
+
   @states[page] = if is_suspect { :blacklisted } else { :clean }
   @resume_at.clear()
 }
@@ -61,8 +84,13 @@ fn find_run(states: [State], from: Size, count: Size, choice: Choice) -> Size? {
       and every page in first..first + count { choice.accepts(states[page]) }
   }
 
+  claim every first in from..(result else states.size) { not has_run(states, first, count, choice) }
+
   var first = from
   for page in from..states.size {
+    invariant from <= first <= page < first + count
+    invariant every earlier in from..first { not has_run(states, earlier, count, choice) }
+
     if not choice.accepts(states[page]) {
       first = page + 1
     } else if page + 1 - first == count {
