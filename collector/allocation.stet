@@ -9,16 +9,7 @@ const full_page: List<u64> = size_classes.map(class => class.all_slots())
 const pair_ordinals = 0x02_01
 const first_ordinals: List<u8> = List.filled_by(max_ordinal, i => u8(i + 1))
 
-// Returns a block of zeros, or none if there's no room for it even after a collection.
-pub inline fn Heap.allocate(edit self, size: Size, roots: Roots<C>) -> Block? {
-  require size >= 1
-
-  start = try (@allocate_before_collection(size) else @collect_and_allocate(size, roots))
-  Block { start, size, page: start / page_words }
-}
-
-// Returns the offset of a block of zeros, or none if it's time for a collection.
-pub inline fn Heap.allocate_before_collection(edit self, size: Size) -> Size? {
+inline fn Space.allocate_before_collection(edit self, size: Size) -> Size? {
   require size >= 1
 
   if size > max_small_size {
@@ -29,8 +20,7 @@ pub inline fn Heap.allocate_before_collection(edit self, size: Size) -> Size? {
   @take_reserved(size)
 }
 
-// Does the same for a block of two words, which most blocks are, and fills it.
-pub inline fn Heap.pair_before_collection(edit self, first: C, second: C) -> Size? {
+inline fn Space.pair_before_collection(edit self, first: C, second: C) -> Size? {
   if not @has_reserved(2) {
     if not @reserve_before_collection(2) { return none }
   }
@@ -42,8 +32,7 @@ pub inline fn Heap.pair_before_collection(edit self, first: C, second: C) -> Siz
   start
 }
 
-// Makes a point, and then a pair of that and `next`. It makes both or neither.
-pub inline fn Heap.link_before_collection(edit self, x: C, y: C, next: C) -> Size? {
+inline fn Space.link_before_collection(edit self, x: C, y: C, next: C) -> Size? {
   point = try @pair_before_collection(x, y)
   if @pair_before_collection(address_at<C>(point), next) is some(link) { return link }
 
@@ -52,7 +41,7 @@ pub inline fn Heap.link_before_collection(edit self, x: C, y: C, next: C) -> Siz
   none
 }
 
-fn Heap.collect_and_allocate(edit self, size: Size, roots: Roots<C>) -> Size? {
+fn Space.collect_and_allocate(edit self, size: Size, roots: Roots<C>) -> Size? {
   require size >= 1
 
   @collect(roots)
@@ -63,16 +52,16 @@ fn Heap.collect_and_allocate(edit self, size: Size, roots: Roots<C>) -> Size? {
   @take_reserved(size)
 }
 
-inline fn Heap.has_reserved(self, size: SmallSize) -> Bool { @reserved[size].slots != 0 }
+inline fn Space.has_reserved(self, size: SmallSize) -> Bool { @reserved[size].slots != 0 }
 
-inline fn Heap.take_slot(edit self, size: SmallSize) -> Size {
+inline fn Space.take_slot(edit self, size: SmallSize) -> Size {
   edit reserve = @reserved[size]
   slot = reserve.slots.trailing_zeros()
   reserve.slots = masks.clear_first_set_bit(reserve.slots)
   reserve.page_start + slot * size
 }
 
-inline fn Heap.take_reserved(edit self, size: SmallSize) -> Size {
+inline fn Space.take_reserved(edit self, size: SmallSize) -> Size {
   start = @take_slot(size)
   edit words = @words[start..start + size]
   edit ordinals = @ordinals[start..start + size]
@@ -107,20 +96,20 @@ inline fn start_short_block<C: Cell, n>(edit words: [C], edit ordinals: [u8]) {
   ordinals[last..last + n].copy_from(first_ordinals[last..last + n])
 }
 
-fn Heap.reserve_before_collection(edit self, size: SmallSize) -> Bool {
+fn Space.reserve_before_collection(edit self, size: SmallSize) -> Bool {
   if @reserve_on_open_page(size) { return true }
   @reserve_new_page(size, @take_pages_before_collection(size) else return false)
   true
 }
 
-fn Heap.reserve_on_open_page(edit self, size: SmallSize) -> Bool {
+fn Space.reserve_on_open_page(edit self, size: SmallSize) -> Bool {
   page = @first_open[size] else return false
   @first_open[size] = @pages[page].next_open
   @reserve(size, page)
   true
 }
 
-fn Heap.reserve_new_page(edit self, size: SmallSize, page: Size) {
+fn Space.reserve_new_page(edit self, size: SmallSize, page: Size) {
   // The page above is likely to be next, and in a large heap it's in no cache.
   above = (page + 1) * page_words
   for i in 0..page_words by 16 { @words.prefetch(above + i) }
@@ -129,13 +118,13 @@ fn Heap.reserve_new_page(edit self, size: SmallSize, page: Size) {
   @reserve(size, page)
 }
 
-fn Heap.reserve(edit self, size: SmallSize, page: Size) {
+fn Space.reserve(edit self, size: SmallSize, page: Size) {
   slots = full_page[size - 1] & ~@pages[page].marked
   @reserved[size] = Reserve { slots, page_start: u32(page * page_words) }
   @count(blocks: slots.count_ones(), words: slots.count_ones() * size)
 }
 
-fn Heap.allocate_large(edit self, size: Size, first_page: Size) -> Size {
+fn Space.allocate_large(edit self, size: Size, first_page: Size) -> Size {
   run = Run { first_page: u32(first_page), size: u32(size) }
   end_page = first_page + size.ceil_div(page_words)
   @pages[first_page..end_page].fill(Page { contents: :large_block(run) })
@@ -146,14 +135,14 @@ fn Heap.allocate_large(edit self, size: Size, first_page: Size) -> Size {
   start
 }
 
-fn Heap.count(edit self, blocks: Int, words: Int) {
+fn Space.count(edit self, blocks: Int, words: Int) {
   @spent += words
   @totals.allocations += blocks
   @totals.allocated_words += words
 }
 
 // Takes the pages for a block and returns the first, or returns none if it's time for a collection.
-fn Heap.take_pages_before_collection(edit self, size: Size) -> Size? {
+fn Space.take_pages_before_collection(edit self, size: Size) -> Size? {
   require size >= 1
 
   if @has_allocated(@allowance) { return none }
@@ -165,11 +154,11 @@ fn Heap.take_pages_before_collection(edit self, size: Size) -> Size? {
 }
 
 // Says whether at least this many words have been allocated since the last collection.
-fn Heap.has_allocated(self, words: Size) -> Bool {
+fn Space.has_allocated(self, words: Size) -> Bool {
   @spent >= words and @spent - @reserved_words() >= words
 }
 
-fn Heap.take_pages(edit self, size: Size, choice: Choice) -> Size? {
+fn Space.take_pages(edit self, size: Size, choice: Choice) -> Size? {
   require size >= 1
 
   first = try @pool.take_run(size.ceil_div(page_words), choice)

@@ -2,9 +2,7 @@
 
 part of heap
 
-// Frees every block that can't be reached from the roots, taking any word that lands in a block for
-// a reference to it. A page that's left unused is blacklisted if one of those words landed on it.
-pub fn Heap.collect(edit self, roots: Roots<C>) {
+fn Space.collect(edit self, roots: Roots<C>) {
   @totals = @statistics()
   @reserved.fill(Reserve {})
   retained = @mark_from(roots, _ => true)
@@ -23,13 +21,8 @@ pub fn Heap.collect(edit self, roots: Roots<C>) {
   @totals.peak_retained_words = max(@totals.peak_retained_words, retained)
 }
 
-// Returns how many words are in the blocks that cells with an address's tag lead to.
-pub fn Heap.reachable_words(take self, roots: Roots<C>) -> Size {
-  @mark_from(roots, cell => cell.has_address_tag())
-}
-
 // Returns how many words the marked blocks have.
-simd fn Heap.mark_from(edit self, roots: Roots<C>, is_followed: fn(C) -> Bool) -> Size {
+simd fn Space.mark_from(edit self, roots: Roots<C>, is_followed: fn(C) -> Bool) -> Size {
   for edit page in @pages { page.marked = 0 }
   var pending = @pending.take(), retained = 0
   push_plausible(edit pending, roots.stack, @size, is_followed)
@@ -47,7 +40,7 @@ simd fn Heap.mark_from(edit self, roots: Roots<C>, is_followed: fn(C) -> Bool) -
 
 // Most blocks are points and links, so this takes pending offsets until one lands in a block of
 // another size. It returns how many pairs it marked.
-fn Heap.mark_pairs(edit self, edit pending: List<u32>, is_followed: fn(C) -> Bool) -> Int {
+fn Space.mark_pairs(edit self, edit pending: List<u32>, is_followed: fn(C) -> Bool) -> Int {
   var count = 0, offset: Size = pending.pop() else return 0
   loop {
     edit page = @pages[offset / page_words]
@@ -107,7 +100,7 @@ inline fn push_plausible<C: Cell>(
 }
 
 // Marks the block that an offset lands in, and returns it unless it was marked already.
-inline fn Heap.mark(edit self, offset: Size) -> Block? {
+inline fn Space.mark(edit self, offset: Size) -> Block? {
   block = try @block_around(offset)
   edit page = @pages[block.page]
   slot = if page.contents is :small_blocks(class) { class.slot_at(offset % page_words) } else { 0 }
@@ -117,7 +110,7 @@ inline fn Heap.mark(edit self, offset: Size) -> Block? {
 }
 
 // Frees the blocks that aren't marked, a page at a time.
-simd fn Heap.sweep(edit self) {
+simd fn Space.sweep(edit self) {
   @first_open.fill(none)
 
   // Going down leaves each list of open pages lowest first, and reaches a large block's first page,
@@ -134,7 +127,7 @@ simd fn Heap.sweep(edit self) {
   }
 }
 
-fn Heap.has_marked_block(self, number: Size) -> Bool {
+fn Space.has_marked_block(self, number: Size) -> Bool {
   match @pages[number].contents {
     :nothing => false
     :small_blocks(_) => @pages[number].marked != 0
@@ -152,7 +145,7 @@ const ordinals_of_pairs: List<u64> = List.filled_by(16, kept => {
   ordinals
 })
 
-fn Heap.keep_marked_blocks(edit self, number: Size) {
+fn Space.keep_marked_blocks(edit self, number: Size) {
   edit page = @pages[number]
   :small_blocks(class) = page.contents else return
   var vacant = full_page[class.size - 1] & ~page.marked

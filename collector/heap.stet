@@ -1,7 +1,7 @@
 // A heap of untyped blocks, which never move. All that's known about a block is kept apart from its
 // words, so nothing that a program stores can damage it.
 
-part allocation, collection
+part space, allocation, collection
 
 import masks
 import ./cell { Cell }
@@ -10,21 +10,6 @@ import ./layout {
   lowest_run, max_pages, max_small_size, page_words, slot_bit,
 }
 import ./pool { Choice, Pool }
-
-type Contents = nothing | small_blocks(SizeClass) | large_block(Run)
-
-// Every page of a large block has this, and the block counts as slot 0 of the first one.
-type Run { first_page: u32, size: u32 }
-
-type Page {
-  contents: Contents = :nothing,
-  marked: u64 = 0,           // A bit for each slot that the latest collection kept.
-  is_suspect: Bool = false,  // Whether this collection has met a word that lands here, in no block.
-  next_open: u32? = none,
-}
-
-// The vacant slots of one page, which is given by the offset of its first word.
-type Reserve { slots: u64 = 0, page_start: u32 = 0 }
 
 // `start` is an offset into the heap's words.
 pub data Block { start: Size, size: Size, page: Size }
@@ -42,114 +27,69 @@ pub data Statistics {
   blacklist_overrides: Int = 0,  // How often such pages were used, for want of clean ones.
 }
 
-// A word's ordinal is its position in its block, counting from 1 and stopping at this.
-const max_ordinal = 255
-
-pub type Heap<C: Cell = Word> {
-  size: u32,
-
-  // These go one past the end, so that any word has a next.
-  words: List<C>,
-
-  // Each word's ordinal, or 0 if it's in no block. One of these is enough to check most loads.
-  ordinals: List<u8>,
-  pages: List<Page>,
-  pool: Pool,
-  is_blacklisting: Bool,
-  pub readonly has_ever_blacklisted: Bool = false,
-
-  // For each small size, the slots that its next blocks will take, and the first of a linked list
-  // of the pages that have other vacant slots.
-  reserved: [Reserve; max_small_size + 1] = [Reserve {}; max_small_size + 1],
-  first_open: [u32?; max_small_size + 1] = [none; max_small_size + 1],
-
-  // How many words have been allocated or reserved since the last collection, and how many may be
-  // allocated before the next. The allowance starts at 0, so that the numbers that a program begins
-  // with are seen, and their pages blacklisted, before anything is put there.
-  spent: Int = 0,
-  allowance: Size = 0,
-
-  // The offsets that a collection has still to look at. It's kept only to reuse its memory.
-  pending: List<u32> = [],
-
-  // This counts reserved slots as allocated, so that taking one has nothing to count.
-  totals: Statistics = Statistics {},
-}
-  where 1 <= pages.size <= max_pages
-    and Int(size) == pages.size * page_words
-    and words.size == Int(size) + 1
-    and ordinals.size == words.size
+// A space is only in order between these methods, and not while one of them is at work on it.
+pub type Heap<C: Cell = Word> { space: Space<C> }
 
 pub fn Heap.new(pages: PageCount, is_blacklisting: Bool = true) -> Heap<C> {
-  Heap {
-    size: u32(pages * page_words),
-    words: List.filled(pages * page_words + 1, C.of_number(0)),
-    ordinals: List.filled(pages * page_words + 1, u8(0)),
-    pages: List.filled(pages, Page {}),
-    pool: Pool(pages),
-    is_blacklisting,
-  }
+  Heap { space: Space(pages, is_blacklisting) }
 }
 
-pub fn Heap.statistics(self) -> Statistics {
-  var statistics = @totals
-  statistics.allocations -= @reserved.sum(reserve => reserve.slots.count_ones())
-  statistics.allocated_words -= @reserved_words()
-  statistics
-}
+pub fn Heap.statistics(self) -> Statistics { @space.statistics() }
 
-fn Heap.reserved_words(self) -> Int {
-  var words = 0
-  for size, reserve in @reserved { words += size * reserve.slots.count_ones() }
-  words
-}
+pub fn Heap.has_ever_blacklisted(self) -> Bool { @space.has_ever_blacklisted }
 
 // Returns the allocated block that a word lands in, wherever in the block that is.
-pub inline fn Heap.block_at(self, word: Word) -> Block? {
-  @block_around(try heap_offset(word, @size))
-}
-
-inline fn Heap.block_around(self, offset: Size) -> Block? {
-  if @ordinals[offset] == 0 { return none }
-  page = offset / page_words
-  match @pages[page].contents {
-    :nothing => panic("an unused page has no ordinals")
-    :small_blocks(class) => Block { start: offset + 1 - @ordinals[offset], size: class.size, page }
-    :large_block(run) => Block {
-      start: Int(run.first_page) * page_words,
-      size: run.size,
-      page: run.first_page,
-    }
-  }
-}
+pub inline fn Heap.block_at(self, word: Word) -> Block? { @space.block_at(word) }
 
 // Returns the offset of the word that's `index` words on from an address, if they're in one block.
 pub inline fn Heap.offset_of(self, address: Word, index: Word) -> Size? {
-  offset = try heap_offset(address +% index, @size)
-  if u32.wrap(index) < @ordinals[offset] { return offset }
-
-  if @is_in_block_of(address, offset) { offset } else { none }
+  @space.offset_of(address, index)
 }
 
 // Returns that word and the next, if they're both in the address's block.
 pub inline fn Heap.pair_at(self, address: Word, index: Word) -> (C, C)? {
-  offset = try heap_offset(address +% index, @size)
-  if Int(u32.wrap(index)) + 1 >= @ordinals[offset + 1] {
-    if @ordinals[offset + 1] <= 1 or not @is_in_block_of(address, offset) { return none }
-  }
-
-  (@words[offset], @words[offset + 1])
+  @space.pair_at(address, index)
 }
 
-fn Heap.is_in_block_of(self, address: Word, offset: Size) -> Bool {
-  @block_at(address) is some(block) and block.start <= offset < block.start + block.size
-}
-
-pub inline fn Heap.word_at(self, offset: Size) -> edit C { @words[offset] }
+pub inline fn Heap.word_at(self, offset: Size) -> edit C { @space.words[offset] }
 
 // Returns the words of a block, which the caller may change.
-pub inline fn Heap.words_of(self, block: Block) -> edit [C] {
-  @words[block.start..block.start + block.size]
+pub inline fn Heap.words_of(self, block: Block) -> edit [C] { @space.words_of(block) }
+
+// Returns a block of zeros, or none if there's no room for it even after a collection.
+pub inline fn Heap.allocate(edit self, size: Size, roots: Roots<C>) -> Block? {
+  require size >= 1
+
+  start =
+    try (@space.allocate_before_collection(size) else @space.collect_and_allocate(size, roots))
+  Block { start, size, page: start / page_words }
+}
+
+// Returns the offset of a block of zeros, or none if it's time for a collection.
+pub inline fn Heap.allocate_before_collection(edit self, size: Size) -> Size? {
+  require size >= 1
+
+  @space.allocate_before_collection(size)
+}
+
+// Does the same for a block of two words, which most blocks are, and fills it.
+pub inline fn Heap.pair_before_collection(edit self, first: C, second: C) -> Size? {
+  @space.pair_before_collection(first, second)
+}
+
+// Makes a point, and then a pair of that and `next`. It makes both or neither.
+pub inline fn Heap.link_before_collection(edit self, x: C, y: C, next: C) -> Size? {
+  @space.link_before_collection(x, y, next)
+}
+
+// Frees every block that can't be reached from the roots, taking any word that lands in a block for
+// a reference to it. A page that's left unused is blacklisted if one of those words landed on it.
+pub fn Heap.collect(edit self, roots: Roots<C>) { @space.collect(roots) }
+
+// Returns how many words are in the blocks that cells with an address's tag lead to.
+pub fn Heap.reachable_words(take self, roots: Roots<C>) -> Size {
+  var space = take @space
+  space.mark_from(roots, cell => cell.has_address_tag())
 }
 
 pub fn Block.address(self) -> Word { Word(first_address + @start) }

@@ -91,7 +91,7 @@ pub fn Machine.collect(edit self) { @heap.collect(Roots { stack: @stack, globals
 
 pub fn Machine.statistics(self) -> Statistics { @heap.statistics() }
 
-internal fn Machine.has_ever_blacklisted(self) -> Bool { @heap.has_ever_blacklisted }
+internal fn Machine.has_ever_blacklisted(self) -> Bool { @heap.has_ever_blacklisted() }
 
 internal fn Machine.is_in_doubt(self) -> Bool { @status is :in_doubt }
 

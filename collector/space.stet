@@ -1,0 +1,120 @@
+// What a heap is made of, and how a word's block is found.
+
+part of heap
+
+type Contents = nothing | small_blocks(SizeClass) | large_block(Run)
+
+// Every page of a large block has this, and the block counts as slot 0 of the first one.
+type Run { first_page: u32, size: u32 }
+
+type Page {
+  contents: Contents = :nothing,
+  marked: u64 = 0,           // A bit for each slot that the latest collection kept.
+  is_suspect: Bool = false,  // Whether this collection has met a word that lands here, in no block.
+  next_open: u32? = none,
+}
+
+// The vacant slots of one page, which is given by the offset of its first word.
+type Reserve { slots: u64 = 0, page_start: u32 = 0 }
+
+// A word's ordinal is its position in its block, counting from 1 and stopping at this.
+const max_ordinal = 255
+
+type Space<C: Cell> {
+  size: u32,
+
+  // These go one past the end, so that any word has a next.
+  words: List<C>,
+
+  // Each word's ordinal, or 0 if it's in no block. One of these is enough to check most loads.
+  ordinals: List<u8>,
+  pages: List<Page>,
+  pool: Pool,
+  is_blacklisting: Bool,
+  has_ever_blacklisted: Bool = false,
+
+  // For each small size, the slots that its next blocks will take, and the first of a linked list
+  // of the pages that have other vacant slots.
+  reserved: [Reserve; max_small_size + 1] = [Reserve {}; max_small_size + 1],
+  first_open: [u32?; max_small_size + 1] = [none; max_small_size + 1],
+
+  // How many words have been allocated or reserved since the last collection, and how many may be
+  // allocated before the next. The allowance starts at 0, so that the numbers that a program begins
+  // with are seen, and their pages blacklisted, before anything is put there.
+  spent: Int = 0,
+  allowance: Size = 0,
+
+  // The offsets that a collection has still to look at. It's kept only to reuse its memory.
+  pending: List<u32> = [],
+
+  // This counts reserved slots as allocated, so that taking one has nothing to count.
+  totals: Statistics = Statistics {},
+}
+  where 1 <= pages.size <= max_pages
+    and Int(size) == pages.size * page_words
+    and words.size == Int(size) + 1
+    and ordinals.size == words.size
+
+fn Space.new(pages: PageCount, is_blacklisting: Bool) -> Space<C> {
+  Space {
+    size: u32(pages * page_words),
+    words: List.filled(pages * page_words + 1, C.of_number(0)),
+    ordinals: List.filled(pages * page_words + 1, u8(0)),
+    pages: List.filled(pages, Page {}),
+    pool: Pool(pages),
+    is_blacklisting,
+  }
+}
+
+fn Space.statistics(self) -> Statistics {
+  var statistics = @totals
+  statistics.allocations -= @reserved.sum(reserve => reserve.slots.count_ones())
+  statistics.allocated_words -= @reserved_words()
+  statistics
+}
+
+fn Space.reserved_words(self) -> Int {
+  var words = 0
+  for size, reserve in @reserved { words += size * reserve.slots.count_ones() }
+  words
+}
+
+inline fn Space.block_at(self, word: Word) -> Block? { @block_around(try heap_offset(word, @size)) }
+
+inline fn Space.block_around(self, offset: Size) -> Block? {
+  if @ordinals[offset] == 0 { return none }
+  page = offset / page_words
+  match @pages[page].contents {
+    :nothing => panic("an unused page has no ordinals")
+    :small_blocks(class) => Block { start: offset + 1 - @ordinals[offset], size: class.size, page }
+    :large_block(run) => Block {
+      start: Int(run.first_page) * page_words,
+      size: run.size,
+      page: run.first_page,
+    }
+  }
+}
+
+inline fn Space.offset_of(self, address: Word, index: Word) -> Size? {
+  offset = try heap_offset(address +% index, @size)
+  if u32.wrap(index) < @ordinals[offset] { return offset }
+
+  if @is_in_block_of(address, offset) { offset } else { none }
+}
+
+inline fn Space.pair_at(self, address: Word, index: Word) -> (C, C)? {
+  offset = try heap_offset(address +% index, @size)
+  if Int(u32.wrap(index)) + 1 >= @ordinals[offset + 1] {
+    if @ordinals[offset + 1] <= 1 or not @is_in_block_of(address, offset) { return none }
+  }
+
+  (@words[offset], @words[offset + 1])
+}
+
+fn Space.is_in_block_of(self, address: Word, offset: Size) -> Bool {
+  @block_at(address) is some(block) and block.start <= offset < block.start + block.size
+}
+
+inline fn Space.words_of(self, block: Block) -> edit [C] {
+  @words[block.start..block.start + block.size]
+}
