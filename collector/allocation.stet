@@ -11,6 +11,9 @@ const first_ordinals: List<u8> = List.filled_by(max_ordinal, i => u8(i + 1))
 
 inline fn Space.allocate_before_collection(edit self, size: Size) -> Size? {
   require size >= 1
+  proved require @is_in_order()
+  claim @is_in_order() and @has_made(old self, result, size)
+  claim if result is some(start) { @has_zeros(start, size) }
 
   if size > max_small_size {
     return @allocate_large(size, try @take_pages_before_collection(size))
@@ -21,6 +24,20 @@ inline fn Space.allocate_before_collection(edit self, size: Size) -> Size? {
 }
 
 inline fn Space.pair_before_collection(edit self, first: C, second: C) -> Size? {
+  proved require @is_in_order()
+  claim @is_in_order() and @has_made(old self, result, 2)
+  claim if result is some(start) { @has_pair(start, first, second) }
+
+  // This is what it takes to give the slot back.
+  claim if result is some(start) {
+    page_start = @reserved[2].page_start
+    is_current(page_start, 2, @first_open[2], @pages)
+      and start % 2 == 0
+      and page_start <= start < page_start + page_words
+  } else {
+    @reserved == old @reserved and @first_open == old @first_open and identical(@pages, old @pages)
+  }
+
   if not @has_reserved(2) {
     if not @reserve_before_collection(2) { return none }
   }
@@ -29,20 +46,30 @@ inline fn Space.pair_before_collection(edit self, first: C, second: C) -> Size? 
   edit words = @words[start..start + 2]
   (words[0], words[1]) = (first, second)
   @ordinals.store_le16(start, pair_ordinals)
+  @blocks = proof_only(with_block(@blocks, start, 2))
   start
 }
 
 inline fn Space.link_before_collection(edit self, x: C, y: C, next: C) -> Size? {
+  proved require @is_in_order()
+  claim @is_in_order() and @has_made_link(old self, result, x, y, next)
+
   point = try @pair_before_collection(x, y)
   if @pair_before_collection(address_at<C>(point), next) is some(link) { return link }
 
   @reserved[2].slots = slot_bit(point % page_words / 2)
   @ordinals.store_le16(point, 0)
+  @blocks = proof_only(assigned(@blocks, point, 2, none))
+  prove @blocks == old @blocks
+  prove are_vacant(@reserved[2].slots, @reserved[2].page_start, 2, @blocks)
+  prove are_reserves_vacant(@reserved, @first_open, @pages, @blocks)
   none
 }
 
 fn Space.collect_and_allocate(edit self, size: Size, roots: Roots<C>) -> Size? {
   require size >= 1
+  proved require @is_in_order()
+  claim @is_in_order()
 
   @collect(roots)
   if size <= max_small_size and @reserve_on_open_page(size) { return @take_reserved(size) }
@@ -55,14 +82,25 @@ fn Space.collect_and_allocate(edit self, size: Size, roots: Roots<C>) -> Size? {
 inline fn Space.has_reserved(self, size: SmallSize) -> Bool { @reserved[size].slots != 0 }
 
 inline fn Space.take_slot(edit self, size: SmallSize) -> Size {
+  proved require @is_in_order() and @has_reserved(size)
+  claim @is_in_order() and @is_claimed(result, size)
+  claim identical(self, Space { ..old self, reserved: @reserved })
+
   edit reserve = @reserved[size]
-  slot = reserve.slots.trailing_zeros()
+  slot = masks.first_set_bit(reserve.slots)
+  prove has_bit(reserve.slots, slot)
+  prove slot * size == slot_start(slot, size) by { unfold slot_start(slot, size) }
+  proof slot_has_its_words(reserve.page_start / page_words, slot, size)
   reserve.slots = masks.clear_first_set_bit(reserve.slots)
   reserve.page_start + slot * size
 }
 
 inline fn Space.take_reserved(edit self, size: SmallSize) -> Size {
+  proved require @is_in_order() and @has_reserved(size)
+  claim @is_in_order() and @has_made(old self, result, size) and @has_zeros(result, size)
+
   start = @take_slot(size)
+  proof slot_has_its_words(start / page_words, slot_of(start, size), size)
   edit words = @words[start..start + size]
   edit ordinals = @ordinals[start..start + size]
   if size > 8 {
@@ -75,10 +113,18 @@ inline fn Space.take_reserved(edit self, size: SmallSize) -> Size {
     start_short_block<C, 1>(edit words, edit ordinals)
   }
 
+  @blocks = proof_only(with_block(@blocks, start, size))
   start
 }
 
+spec fn is_new_block<C: Cell>(words: [C], ordinals: [u8]) -> Bool {
+  (every word in words { identical(word, C.of_number(0)) })
+    and every i, ordinal in ordinals { ordinal == min(i + 1, max_ordinal) }
+}
+
 fn start_block<C: Cell>(edit words: [C], edit ordinals: [u8]) {
+  claim is_new_block(words, ordinals)
+
   counted = min(ordinals.size, max_ordinal)
   words.fill(C.of_number(0))
   ordinals[..counted].copy_from(first_ordinals[..counted])
@@ -88,6 +134,7 @@ fn start_block<C: Cell>(edit words: [C], edit ordinals: [u8]) {
 // Writes the first n words and the last n, which is quicker than a loop.
 inline fn start_short_block<C: Cell, n>(edit words: [C], edit ordinals: [u8]) {
   require n <= words.size <= 2 * n and ordinals.size == words.size
+  claim is_new_block(words, ordinals)
 
   last = words.size - n
   words[..n].fill(C.of_number(0))
@@ -97,12 +144,22 @@ inline fn start_short_block<C: Cell, n>(edit words: [C], edit ordinals: [u8]) {
 }
 
 fn Space.reserve_before_collection(edit self, size: SmallSize) -> Bool {
+  proved require @is_in_order() and not @has_reserved(size)
+  claim @is_in_order() and result == @has_reserved(size)
+  claim if not result {
+    @reserved == old @reserved and @first_open == old @first_open and identical(@pages, old @pages)
+  }
+
   if @reserve_on_open_page(size) { return true }
   @reserve_new_page(size, @take_pages_before_collection(size) else return false)
   true
 }
 
 fn Space.reserve_on_open_page(edit self, size: SmallSize) -> Bool {
+  proved require @is_in_order()
+  claim @is_in_order() and result == (old @first_open[size] is not none)
+  claim if result { @has_reserved(size) } else { identical(self, old self) }
+
   page = @first_open[size] else return false
   @first_open[size] = @pages[page].next_open
   @reserve(size, page)
@@ -110,21 +167,46 @@ fn Space.reserve_on_open_page(edit self, size: SmallSize) -> Bool {
 }
 
 fn Space.reserve_new_page(edit self, size: SmallSize, page: Size) {
+  proved require @is_in_order() and @are_claimed(page, 1) and @first_open[size] is none
+  claim @is_in_order() and @has_reserved(size)
+
   // The page above is likely to be next, and in a large heap it's in no cache.
   above = (page + 1) * page_words
   for i in 0..page_words by 16 { @words.prefetch(above + i) }
   for i in 0..page_words by 64 { @ordinals.prefetch(above + i) }
+  proof {
+    tables_suit(size)
+    bits_combine(full_page[size - 1], 0)
+  }
+
   @pages[page] = Page { contents: :small_blocks(size_classes[size - 1]) }
   @reserve(size, page)
 }
 
 fn Space.reserve(edit self, size: SmallSize, page: Size) {
+  proved require @is_in_order() and is_open(@pages, page, size)
+  proved require is_current(page * page_words, size, @first_open[size], @pages)
+  proved require every offset in page * page_words..(page + 1) * page_words {
+    @blocks[offset] is none or is_marked(@blocks[offset], @pages)
+  }
+
+  claim @is_in_order() and @has_reserved(size)
+
+  proof {
+    tables_suit(size)
+    bits_combine(full_page[size - 1], @pages[page].marked)
+  }
+
   slots = full_page[size - 1] & ~@pages[page].marked
   @reserved[size] = Reserve { slots, page_start: u32(page * page_words) }
   @count(blocks: slots.count_ones(), words: slots.count_ones() * size)
 }
 
 fn Space.allocate_large(edit self, size: Size, first_page: Size) -> Size {
+  proved require @is_in_order() and size > max_small_size
+  proved require @are_claimed(first_page, size.ceil_div(page_words))
+  claim @is_in_order() and @has_made(old self, result, size) and @has_zeros(result, size)
+
   run = Run { first_page: u32(first_page), size: u32(size) }
   end_page = first_page + size.ceil_div(page_words)
   @pages[first_page..end_page].fill(Page { contents: :large_block(run) })
@@ -132,6 +214,7 @@ fn Space.allocate_large(edit self, size: Size, first_page: Size) -> Size {
 
   start = first_page * page_words
   start_block(edit @words[start..start + size], edit @ordinals[start..start + size])
+  @blocks = proof_only(with_block(@blocks, start, size))
   start
 }
 
@@ -144,6 +227,9 @@ fn Space.count(edit self, blocks: Int, words: Int) {
 // Takes the pages for a block and returns the first, or returns none if it's time for a collection.
 fn Space.take_pages_before_collection(edit self, size: Size) -> Size? {
   require size >= 1
+  proved require @is_in_order()
+  claim @is_in_order()
+    and if result is some(first) { @are_claimed(first, size.ceil_div(page_words)) }
 
   if @has_allocated(@allowance) { return none }
   if @take_pages(size, :clean_only) is some(first) { return first }
@@ -160,6 +246,9 @@ fn Space.has_allocated(self, words: Size) -> Bool {
 
 fn Space.take_pages(edit self, size: Size, choice: Choice) -> Size? {
   require size >= 1
+  proved require @is_in_order()
+  claim @is_in_order()
+    and if result is some(first) { @are_claimed(first, size.ceil_div(page_words)) }
 
   first = try @pool.take_run(size.ceil_div(page_words), choice)
   if choice == :any_unused { @totals.blacklist_overrides += 1 }

@@ -3,6 +3,9 @@
 part of heap
 
 fn Space.collect(edit self, roots: Roots<C>) {
+  proved require @is_in_order()
+  claim @is_in_order()
+
   @totals = @statistics()
   @reserved.fill(Reserve {})
   retained = @mark_from(roots, _ => true)
@@ -23,11 +26,16 @@ fn Space.collect(edit self, roots: Roots<C>) {
 
 // Returns how many words the marked blocks have.
 simd fn Space.mark_from(edit self, roots: Roots<C>, is_followed: fn(C) -> Bool) -> Size {
+  proved require @is_laid_out() and @pending.is_empty()
+  claim @is_marking() and @pending.is_empty()
+
   for edit page in @pages { page.marked = 0 }
   var pending = @pending.take(), retained = 0
   push_plausible(edit pending, roots.stack, @size, is_followed)
   push_plausible(edit pending, roots.globals, @size, is_followed)
   loop {
+    invariant @is_marking() and every offset in pending { offset < @size }
+
     retained += 2 * @mark_pairs(edit pending, is_followed)
     block = @mark(pending.pop() else break) else continue
     retained += block.size
@@ -41,8 +49,15 @@ simd fn Space.mark_from(edit self, roots: Roots<C>, is_followed: fn(C) -> Bool) 
 // Most blocks are points and links, so this takes pending offsets until one lands in a block of
 // another size. It returns how many pairs it marked.
 fn Space.mark_pairs(edit self, edit pending: List<u32>, is_followed: fn(C) -> Bool) -> Int {
+  proved require @is_marking() and every offset in pending { offset < @size }
+  claim @is_marking() and every offset in pending { offset < @size }
+
   var count = 0, offset: Size = pending.pop() else return 0
   loop {
+    invariant @is_marking() and offset < @size and every later in pending { later < @size }
+
+    spec before = @pages
+    proof slot_of_block(@pages, @blocks, offset)
     edit page = @pages[offset / page_words]
     slot = offset % page_words / 2
     if @ordinals[offset] == 0 {
@@ -52,6 +67,7 @@ fn Space.mark_pairs(edit self, edit pending: List<u32>, is_followed: fn(C) -> Bo
       return count
     } else if not has_slot(page.marked, slot) {
       page.marked |= slot_bit(slot)
+      proof marking_keeps_order(before, @pages, @blocks, offset)
       count += 1
       (first, second) = (@words[offset & ~1], @words[offset | 1])
       if plausible(first, @size, is_followed) is some(next) {
@@ -81,6 +97,10 @@ inline fn push_plausible<C: Cell>(
   heap_words: HeapWords,
   is_followed: fn(C) -> Bool,
 ) {
+  claim if (every offset in old pending { offset < heap_words }) {
+    every offset in pending { offset < heap_words }
+  }
+
   // A table of numbers would make a branch on each unpredictable, so they're tested 32 at a time.
   var at: Size = 0
   while at + 32 <= cells.size {
@@ -101,21 +121,57 @@ inline fn push_plausible<C: Cell>(
 
 // Marks the block that an offset lands in, and returns it unless it was marked already.
 inline fn Space.mark(edit self, offset: Size) -> Block? {
+  proved require @is_marking() and offset < @size
+  claim @is_marking()
+
   block = try @block_around(offset)
+  proof slot_of_block(@pages, @blocks, offset)
   edit page = @pages[block.page]
   slot = if page.contents is :small_blocks(class) { class.slot_at(offset % page_words) } else { 0 }
+  prove slot == slot_of(block.start, block.size) by { unfold slot_start(slot, block.size) }
   if has_slot(page.marked, slot) { return none }
   page.marked |= slot_bit(slot)
+  proof marking_keeps_order(old @pages, @pages, @blocks, offset)
   block
 }
 
 // Frees the blocks that aren't marked, a page at a time.
 simd fn Space.sweep(edit self) {
+  proved require @is_marking()
+    and @pending.is_empty()
+    and every reserve in @reserved { reserve.slots == 0 }
+  claim @is_in_order() and @blocks == marked_blocks(old @blocks, old @pages)
+
+  spec before = self
+  spec kept = marked_blocks(@blocks, @pages)
   @first_open.fill(none)
 
   // Going down leaves each list of open pages lowest first, and reaches a large block's first page,
   // which has its mark, after the others.
   for number in reverse 0..@pages.size {
+    invariant @pages.size == before.pages.size and @pool.states.size == @pages.size
+    invariant every other in 0..number {
+      identical(@pages[other], before.pages[other])
+        and @pool.states[other] == before.pool.states[other]
+    }
+
+    invariant every other in number..@pages.size { @is_swept(before, other) }
+    invariant every offset in 0..@ordinals.size {
+      @ordinals[offset] == ordinal_in(
+        if offset < number * page_words { @blocks[offset] } else { kept[offset] },
+        offset,
+      )
+    }
+
+    invariant are_open_pages_linked(@first_open, @pages)
+    invariant every first in @first_open {
+      if first is some(open) { open >= number }
+    }
+
+    invariant are_listed_from(number, @first_open, @pages)
+
+    proof page_is_kept_for_its_blocks(before.pages, @blocks, number)
+    spec (earlier_pages, earlier_open) = (@pages, @first_open)
     is_suspect = replace(edit @pages[number].is_suspect, false)
     if @has_marked_block(number) {
       @keep_marked_blocks(number)
@@ -124,10 +180,17 @@ simd fn Space.sweep(edit self) {
       @pages[number] = Page {}
       @pool.release(number, is_suspect and @is_blacklisting)
     }
+
+    proof lists_grow_downward(earlier_open, @first_open, earlier_pages, @pages, number)
   }
+
+  proof sweeping_keeps_layout(before.pages, @pages, @blocks)
+  @blocks = proof_only(kept)
 }
 
 fn Space.has_marked_block(self, number: Size) -> Bool {
+  claim result == is_page_kept(@pages, number)
+
   match @pages[number].contents {
     :nothing => false
     :small_blocks(_) => @pages[number].marked != 0
@@ -146,24 +209,99 @@ const ordinals_of_pairs: List<u64> = List.filled_by(16, kept => {
 })
 
 fn Space.keep_marked_blocks(edit self, number: Size) {
+  proved require number < @pages.size
+  spec was = (old @pages)[number]
+  spec size = small_size(was)
+  spec has_vacancy = is_open(old @pages, number, size)
+  claim if has_vacancy {
+    identical(@pages, (old @pages).with_item_at(number, Page {
+      ..was,
+      next_open: (old @first_open)[size],
+    })) and @first_open == (old @first_open).with_item_at(size, u32(number))
+  } else {
+    identical(@pages, old @pages) and @first_open == old @first_open
+  }
+
+  claim every offset, ordinal in old @ordinals {
+    slot = slot_of(offset, size)
+    @ordinals[offset]
+      == if size == 0 or offset / page_words != number or not is_slot(slot, size) {
+        ordinal
+      } else if not has_bit(was.marked, slot) {
+        0
+      } else if size == 2 and has_vacancy {
+        offset % 2 + 1
+      } else {
+        ordinal
+      }
+  }
+
   edit page = @pages[number]
   :small_blocks(class) = page.contents else return
   var vacant = full_page[class.size - 1] & ~page.marked
+  proof {
+    tables_suit(class.size)
+    bits_combine(full_page[class.size - 1], page.marked)
+    has_lowest_bit(vacant)
+  }
+
   if vacant == 0 { return }
   page.next_open = replace(edit @first_open[class.size], u32(number))
 
+  proof slots_repeat(number, class.size)
   edit ordinals = @ordinals.chunk(number, page_words)
   if class.size == 2 {
-    for i in 0..16 {
-      ordinals.store_le64(8 * i, ordinals_of_pairs[Int((page.marked >> (4 * i)) & 15)])
-    }
+    keep_pairs(edit ordinals, page.marked)
+  } else {
+    clear_slots(edit ordinals, vacant, class.size)
+  }
+}
 
-    return
+inline fn keep_pairs(edit ordinals: [u8], kept: u64) {
+  proved require ordinals.size == page_words
+  claim every at in 0..page_words {
+    ordinals[at] == if has_bit(kept, at / 2) { at % 2 + 1 } else { 0 }
   }
 
-  while vacant != 0 {
-    run = lowest_run(vacant)
-    ordinals[run.trailing_zeros() * class.size..run.bit_width() * class.size].fill(0)
-    vacant ^= run
+  for i in 0..16 {
+    invariant every at in 0..8 * i {
+      ordinals[at] == if has_bit(kept, at / 2) { at % 2 + 1 } else { 0 }
+    }
+
+    ordinals.store_le64(8 * i, ordinals_of_pairs[Int((kept >> (4 * i)) & 15)])
+  }
+}
+
+inline fn clear_slots(edit ordinals: [u8], slots: u64, size: SmallSize) {
+  proved require ordinals.size == page_words
+  claim every at in 0..page_words {
+    ordinals[at] == if has_bit(slots, slot_of(at, size)) { 0 } else { (old ordinals)[at] }
+  }
+
+  var left = slots
+  while left != 0 {
+    invariant every slot in 0..max_slots {
+      if has_bit(left, slot) { has_bit(slots, slot) }
+    }
+
+    invariant every at in 0..page_words {
+      slot = slot_of(at, size)
+      ordinals[at]
+        == if has_bit(slots, slot) and not has_bit(left, slot) { 0 } else { (old ordinals)[at] }
+    }
+
+    run = lowest_run(left)
+    proof {
+      bits_combine(left, run)
+      unfold slot_start(run.trailing_zeros(), size)
+      unfold slot_start(run.bit_width(), size)
+      prove every at in 0..page_words {
+        has_bit(run, slot_of(at, size))
+          == (slot_start(run.trailing_zeros(), size) <= at < slot_start(run.bit_width(), size))
+      }
+    }
+
+    ordinals[run.trailing_zeros() * size..run.bit_width() * size].fill(0)
+    left ^= run
   }
 }

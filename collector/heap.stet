@@ -1,18 +1,17 @@
 // A heap of untyped blocks, which never move. All that's known about a block is kept apart from its
 // words, so nothing that a program stores can damage it.
 
-part space, allocation, collection
+part space, order, allocation, collection, lemmas
 
 import masks
+import ./blocks { Block, are_apart, assigned, block_of, is_added, keeps_words }
 import ./cell { Cell }
 import ./layout {
-  HeapWords, PageCount, SizeClass, SmallSize, Word, first_address, has_slot, heap_offset,
-  lowest_run, max_pages, max_small_size, page_words, slot_bit,
+  bits_combine, has_lowest_bit, slot_has_its_words, slots_repeat, HeapWords, PageCount, SizeClass,
+  SmallSize, Word, first_address, has_slot, heap_offset, is_slot, lowest_run, max_pages, max_slots,
+  max_small_size, page_words, slot_bit, slot_of, slot_start,
 }
-import ./pool { Choice, Pool }
-
-// `start` is an offset into the heap's words.
-pub data Block { start: Size, size: Size, page: Size }
+import ./pool { Choice, Pool, State }
 
 // The words outside the heap that a program can read.
 pub data Roots<C = Word> { stack: [C], globals: [C] }
@@ -29,8 +28,13 @@ pub data Statistics {
 
 // A space is only in order between these methods, and not while one of them is at work on it.
 pub type Heap<C: Cell = Word> { space: Space<C> }
+  // No two blocks overlap.
+  claim are_apart(@space.blocks)
+  claim @space.is_in_order()
 
 pub fn Heap.new(pages: PageCount, is_blacklisting: Bool = true) -> Heap<C> {
+  claim every word: Word { result.block_at(word) is none }
+
   Heap { space: Space(pages, is_blacklisting) }
 }
 
@@ -39,19 +43,51 @@ pub fn Heap.statistics(self) -> Statistics { @space.statistics() }
 pub fn Heap.has_ever_blacklisted(self) -> Bool { @space.has_ever_blacklisted }
 
 // Returns the allocated block that a word lands in, wherever in the block that is.
-pub inline fn Heap.block_at(self, word: Word) -> Block? { @space.block_at(word) }
+pub inline fn Heap.block_at(self, word: Word) -> Block? {
+  claim result == block_of(@space.blocks, word - first_address)
+
+  @space.block_at(word)
+}
 
 // Returns the offset of the word that's `index` words on from an address, if they're in one block.
 pub inline fn Heap.offset_of(self, address: Word, index: Word) -> Size? {
+  spec offset = address - first_address + index
+  claim (result is not none) == (@block_at(address) is some(block) and block.has(offset))
+  claim if result is some(found) { found == offset }
+
   @space.offset_of(address, index)
 }
 
 // Returns that word and the next, if they're both in the address's block.
 pub inline fn Heap.pair_at(self, address: Word, index: Word) -> (C, C)? {
+  spec offset = address - first_address + index
+  claim (result is not none)
+    == (@block_at(address) is some(block) and block.has(offset) and block.has(offset + 1))
+  claim if result is some(pair) { identical(pair, (@word_at(offset), @word_at(offset + 1))) }
+
   @space.pair_at(address, index)
 }
 
-pub inline fn Heap.word_at(self, offset: Size) -> edit C { @space.words[offset] }
+pub inline fn Heap.word_at(self, offset: Size) -> C { @space.words[offset] }
+
+pub inline fn Heap.store(edit self, offset: Size, cell: C) {
+  claim @space.blocks == old @space.blocks
+  claim identical(@space.words, (old @space.words).with_item_at(offset, cell))
+
+  @space.words[offset] = cell
+}
+
+pub inline fn Heap.fill(edit self, block: Block, cells: [C]) {
+  claim @space.blocks == old @space.blocks
+  claim every offset, word in old @space.words {
+    identical(
+      @space.words[offset],
+      if block.has(offset) { cells[offset - block.start] } else { word },
+    )
+  }
+
+  @space.words_of(block).copy_from(cells)
+}
 
 // Returns the words of a block, which the caller may change.
 pub inline fn Heap.words_of(self, block: Block) -> edit [C] { @space.words_of(block) }
@@ -68,17 +104,24 @@ pub inline fn Heap.allocate(edit self, size: Size, roots: Roots<C>) -> Block? {
 // Returns the offset of a block of zeros, or none if it's time for a collection.
 pub inline fn Heap.allocate_before_collection(edit self, size: Size) -> Size? {
   require size >= 1
+  claim @space.has_made(old @space, result, size)
+  claim if result is some(start) { @space.has_zeros(start, size) }
 
   @space.allocate_before_collection(size)
 }
 
 // Does the same for a block of two words, which most blocks are, and fills it.
 pub inline fn Heap.pair_before_collection(edit self, first: C, second: C) -> Size? {
+  claim @space.has_made(old @space, result, 2)
+  claim if result is some(start) { @space.has_pair(start, first, second) }
+
   @space.pair_before_collection(first, second)
 }
 
 // Makes a point, and then a pair of that and `next`. It makes both or neither.
 pub inline fn Heap.link_before_collection(edit self, x: C, y: C, next: C) -> Size? {
+  claim @space.has_made_link(old @space, result, x, y, next)
+
   @space.link_before_collection(x, y, next)
 }
 
@@ -91,7 +134,5 @@ pub fn Heap.reachable_words(take self, roots: Roots<C>) -> Size {
   var space = take @space
   space.mark_from(roots, cell => cell.has_address_tag())
 }
-
-pub fn Block.address(self) -> Word { Word(first_address + @start) }
 
 pub inline fn address_at<C: Cell>(offset: Size) -> C { C.of_address(Word(first_address + offset)) }

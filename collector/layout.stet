@@ -57,9 +57,121 @@ pub fn SizeClass.all_slots(self) -> u64 {
   u64.max_value() >> (max_slots - min(page_words / Int(@size), max_slots))
 }
 
-pub fn slot_bit(slot: Slot) -> u64 { u64(1) << slot }
+pub fn slot_bit(slot: Slot) -> u64 {
+  claim every other in 0..64 { has_bit(result, other) == (other == slot) }
 
-pub fn has_slot(slots: u64, slot: Size) -> Bool { slot < max_slots and ((slots >> slot) & 1) == 1 }
+  u64(1) << slot
+}
+
+pub fn has_slot(slots: u64, slot: Size) -> Bool {
+  claim result == has_bit(slots, slot)
+
+  slot < max_slots and ((slots >> slot) & 1) == 1
+}
 
 // Returns the lowest of some slots, and those that follow it with no gap.
-pub fn lowest_run(slots: u64) -> u64 { slots & ~(slots +% (slots & (~slots +% 1))) }
+pub fn lowest_run(slots: u64) -> u64 {
+  claim every slot in 0..64 {
+    has_bit(result, slot) == (result.trailing_zeros() <= slot < result.bit_width())
+  } by bits
+
+  claim every slot in 0..64 {
+    if has_bit(result, slot) { has_bit(slots, slot) }
+  } by bits
+
+  claim if slots != 0 { result.trailing_zeros() < result.bit_width() } by bits
+
+  slots & ~(slots +% (slots & (~slots +% 1)))
+}
+
+// Returns where a slot starts in its page.
+pub spec fn slot_start(slot: Int, size: Int) -> Int {
+  opaque
+
+  claim if slot >= 0 and size >= 0 { result >= 0 }
+  claim if slot == 0 { result == 0 }
+
+  slot * size
+}
+
+// Returns the slot of its page that covers an offset. A large block starts in slot 0.
+pub spec fn slot_of(offset: Int, size: Int) -> Int {
+  opaque
+
+  claim result >= 0
+  claim if offset >= 0 and size >= 1 {
+    slot_start(result, size) <= offset % page_words < slot_start(result, size) + size
+  }
+
+  claim if offset % page_words == 0 { result == 0 }
+
+  if offset >= 0 and size >= 1 { offset % page_words / size } else { 0 }
+}
+
+// Says that a page of blocks of this size has this slot.
+pub spec fn is_slot(slot: Int, size: Int) -> Bool {
+  0 <= slot < max_slots and 0 <= slot_start(slot, size) <= page_words - size
+}
+
+pub proof fn slots_are_in_order(a: Int, b: Int, size: Int) {
+  about slot_start(a, size), slot_start(b, size)
+  claim if a < b and size >= 1 { slot_start(a, size) + size <= slot_start(b, size) }
+
+  unfold slot_start(a, size)
+  unfold slot_start(b, size)
+}
+
+pub proof fn pairs_are_halves(offset: Int) {
+  about slot_of(offset, 2)
+  claim if offset >= 0 { slot_of(offset, 2) == offset % page_words / 2 }
+
+  unfold slot_of(offset, 2)
+}
+
+pub proof fn pairs_start_evenly(slot: Int) {
+  about slot_start(slot, 2)
+  claim slot_start(slot, 2) == 2 * slot
+
+  unfold slot_start(slot, 2)
+}
+
+// The words of a slot are those whose slot it is.
+pub proof fn slot_has_its_words(page: Int, slot: Int, size: Int) {
+  require page >= 0, size >= 1, is_slot(slot, size)
+
+  spec start = page * page_words + slot_start(slot, size)
+  claim every offset in page * page_words..(page + 1) * page_words {
+    (slot_of(offset, size) == slot) == (start <= offset < start + size)
+  }
+}
+
+pub proof fn bits_combine(a: u64, b: u64) {
+  claim every slot in 0..64 {
+    has_bit(a | b, slot) == (has_bit(a, slot) or has_bit(b, slot))
+  } by bits
+
+  claim every slot in 0..64 {
+    has_bit(a & ~b, slot) == (has_bit(a, slot) and not has_bit(b, slot))
+  } by bits
+
+  claim every slot in 0..64 {
+    has_bit(a ^ b, slot) == (has_bit(a, slot) != has_bit(b, slot))
+  } by bits
+}
+
+pub proof fn has_lowest_bit(slots: u64) {
+  claim if slots != 0 { has_bit(slots, slots.trailing_zeros()) } by bits
+  claim if slots == 0 {
+    every slot in 0..64 { not has_bit(slots, slot) }
+  } by bits
+}
+
+// Every page is cut in the same way.
+pub proof fn slots_repeat(page: Size, size: Int) {
+  claim every offset in page * page_words..(page + 1) * page_words {
+    slot_of(offset, size) == slot_of(offset - page * page_words, size)
+  } by {
+    unfold slot_of(offset, size)
+    unfold slot_of(offset - page * page_words, size)
+  }
+}

@@ -28,6 +28,7 @@ type Space<C: Cell> {
 
   // Each word's ordinal, or 0 if it's in no block. One of these is enough to check most loads.
   ordinals: List<u8>,
+  blocks: ProofOnly<List<Block?>>,
   pages: List<Page>,
   pool: Pool,
   is_blacklisting: Bool,
@@ -55,11 +56,50 @@ type Space<C: Cell> {
     and words.size == Int(size) + 1
     and ordinals.size == words.size
 
+// This compares every field but `blocks`, which only proofs have.
+Space<C: Cell> is Equal {
+  fn equals(self, other: Space<C>) -> Bool {
+    Space {
+      size,
+      words,
+      ordinals,
+      blocks: _,
+      pages,
+      pool,
+      is_blacklisting,
+      has_ever_blacklisted,
+      reserved,
+      first_open,
+      spent,
+      allowance,
+      pending,
+      totals,
+    } = other
+
+    @size == size
+      and @words == words
+      and @ordinals == ordinals
+      and @pages == pages
+      and @pool == pool
+      and @is_blacklisting == is_blacklisting
+      and @has_ever_blacklisted == has_ever_blacklisted
+      and @reserved == reserved
+      and @first_open == first_open
+      and @spent == spent
+      and @allowance == allowance
+      and @pending == pending
+      and @totals == totals
+  }
+}
+
 fn Space.new(pages: PageCount, is_blacklisting: Bool) -> Space<C> {
+  claim result.is_in_order() and every block in result.blocks { block is none }
+
   Space {
     size: u32(pages * page_words),
     words: List.filled(pages * page_words + 1, C.of_number(0)),
     ordinals: List.filled(pages * page_words + 1, u8(0)),
+    blocks: proof_only(range_list(0, pages * page_words + 1).map<Block?>(_ => none)),
     pages: List.filled(pages, Page {}),
     pool: Pool(pages),
     is_blacklisting,
@@ -79,9 +119,17 @@ fn Space.reserved_words(self) -> Int {
   words
 }
 
-inline fn Space.block_at(self, word: Word) -> Block? { @block_around(try heap_offset(word, @size)) }
+inline fn Space.block_at(self, word: Word) -> Block? {
+  proved require @is_laid_out()
+  claim result == block_of(@blocks, word - first_address)
+
+  @block_around(try heap_offset(word, @size))
+}
 
 inline fn Space.block_around(self, offset: Size) -> Block? {
+  proved require @is_laid_out() and offset < @size
+  claim result == @blocks[offset]
+
   if @ordinals[offset] == 0 { return none }
   page = offset / page_words
   match @pages[page].contents {
@@ -96,6 +144,11 @@ inline fn Space.block_around(self, offset: Size) -> Block? {
 }
 
 inline fn Space.offset_of(self, address: Word, index: Word) -> Size? {
+  proved require @is_laid_out()
+  spec from = address - first_address
+  claim (result is not none) == (block_of(@blocks, from) is some(block) and block.has(from + index))
+  claim if result is some(offset) { offset == from + index }
+
   offset = try heap_offset(address +% index, @size)
   if u32.wrap(index) < @ordinals[offset] { return offset }
 
@@ -103,6 +156,16 @@ inline fn Space.offset_of(self, address: Word, index: Word) -> Size? {
 }
 
 inline fn Space.pair_at(self, address: Word, index: Word) -> (C, C)? {
+  proved require @is_laid_out()
+  spec from = address - first_address
+  claim (result is not none)
+    == (block_of(@blocks, from) is some(block)
+      and block.has(from + index)
+      and block.has(from + index + 1))
+  claim if result is some(pair) {
+    identical(pair, (@words[from + index], @words[from + index + 1]))
+  }
+
   offset = try heap_offset(address +% index, @size)
   if Int(u32.wrap(index)) + 1 >= @ordinals[offset + 1] {
     if @ordinals[offset + 1] <= 1 or not @is_in_block_of(address, offset) { return none }
@@ -112,6 +175,9 @@ inline fn Space.pair_at(self, address: Word, index: Word) -> (C, C)? {
 }
 
 fn Space.is_in_block_of(self, address: Word, offset: Size) -> Bool {
+  proved require @is_laid_out()
+  claim result == (block_of(@blocks, address - first_address) is some(block) and block.has(offset))
+
   @block_at(address) is some(block) and block.start <= offset < block.start + block.size
 }
 

@@ -262,7 +262,7 @@ inline fn Machine.between(edit self, op: Instruction, part: Word, whole: Word) {
   @combine_points(op, (a, b) => divisor.divide((a -% b) *% part) +% b)
 }
 
-inline fn Machine.store(edit self, offset: Size, cell: C) { @heap.word_at(offset) = cell }
+inline fn Machine.store(edit self, offset: Size, cell: C) { @heap.store(offset, cell) }
 
 inline fn Machine.new_block(edit self, size: Word) -> C {
   if size < 0 { fail Stop {} }

@@ -3,8 +3,9 @@
 
 part engine
 
+import ../collector/blocks { Block }
 import ../collector/cell { Cell }
-import ../collector/heap { Block, Heap, Roots, Statistics, address_at }
+import ../collector/heap { Heap, Roots, Statistics, address_at }
 import ../collector/layout { PageCount, Word }
 import ../translator/code { Call, Instruction, Label, Register, max_trace_length }
 import ../translator/divisor { Divisor, divide_by }
@@ -236,29 +237,29 @@ fn Machine.interpret(edit self, steps: Size) -> Size fails Reason | Doubt {
         // The words stay on the stack until there's a block, as they may be the only references.
         from = @start_of_top(size)
         block = @allocate(size)
-        @heap.words_of(block).copy_from(@stack[from..])
+        @heap.fill(block, @stack[from..])
         @stack.truncate(from)
         @stack.push(C.of_address(block.address()))
       }
       :load(index) => {
         address = @pop_address()
-        @stack.push(word_at(@heap, address, index))
+        @stack.push(@heap.word_at(offset_in(@heap, address, index)))
       }
       :store(index) => {
         word = @pop()
         address = @pop_address()
-        word_at(edit @heap, address, index) = word
+        @heap.store(offset_in(@heap, address, index), word)
       }
       :load_at => {
         index = @pop_number()
         address = @pop_address()
-        @stack.push(word_at(@heap, address, index))
+        @stack.push(@heap.word_at(offset_in(@heap, address, index)))
       }
       :store_at => {
         word = @pop()
         index = @pop_number()
         address = @pop_address()
-        word_at(edit @heap, address, index) = word
+        @heap.store(offset_in(@heap, address, index), word)
       }
       :move_to => @drawing.move_to(@pop_point())
       :line_to => @line_to(@pop_point())
@@ -324,10 +325,8 @@ fn divisor(word: Word) -> Int fails Reason {
 }
 
 // What lies beside a block depends on the collector, so a program mustn't be let near it.
-inline fn word_at<C: Cell>(heap: Heap<C>, address: Word, index: Word) -> edit C fails Reason {
-  offset = heap.offset_of(address, index) else {
+inline fn offset_in<C: Cell>(heap: Heap<C>, address: Word, index: Word) -> Size fails Reason {
+  heap.offset_of(address, index) else {
     fail if heap.block_at(address) is none { :not_an_address } else { :outside_block }
   }
-
-  heap.word_at(offset)
 }

@@ -1,0 +1,61 @@
+// The blocks in a heap, as the claims see them: a list that gives, for each word's offset, the
+// block that it's in. Nothing here depends on how the heap keeps track of that.
+
+import ./layout { Word, first_address }
+
+// `start` is an offset into the heap's words.
+pub data Block { start: Size, size: Size, page: Size }
+
+pub fn Block.address(self) -> Word { Word(first_address + @start) }
+
+pub spec fn Block.has(self, offset: Int) -> Bool { @start <= offset < @start + @size }
+
+pub spec fn block_of(blocks: [Block?], offset: Int) -> Block? {
+  if 0 <= offset < blocks.size { blocks[offset] } else { none }
+}
+
+// Each block has all of its own words, so no two overlap.
+pub spec fn are_apart(blocks: [Block?]) -> Bool {
+  every offset in 0..blocks.size {
+    if blocks[offset] is some(block) {
+      block.has(offset)
+        and block.start + block.size < blocks.size
+        and every other in block.start..block.start + block.size { blocks[other] == block }
+    }
+  }
+}
+
+// Returns the list with these words given to a block, or to none.
+pub spec fn assigned(blocks: [Block?], start: Int, size: Int, block: Block?) -> [Block?] {
+  opaque
+
+  claim result.size == blocks.size
+  claim every offset in 0..blocks.size {
+    result[offset] == if start <= offset < start + size { block } else { blocks[offset] }
+  }
+
+  range_list(0, blocks.size).map(at => if start <= at < start + size { block } else { blocks[at] })
+}
+
+// Says that there's one more block, on words that were in no other.
+pub spec fn is_added(before: [Block?], after: [Block?], start: Int, size: Int) -> Bool {
+  after.size == before.size
+    and 0 <= start < start + size < after.size
+    and every offset in 0..after.size {
+      if start <= offset < start + size {
+        before[offset] is none
+          and after[offset] is some(block)
+          and block.start == start
+          and block.size == size
+      } else {
+        after[offset] == before[offset]
+      }
+    }
+}
+
+// Says that no word of any of these blocks has changed.
+pub spec fn keeps_words<C: Exact>(blocks: [Block?], before: [C], after: [C]) -> Bool {
+  before.size == blocks.size and after.size == blocks.size and every offset in 0..blocks.size {
+    if blocks[offset] is not none { identical(after[offset], before[offset]) }
+  }
+}

@@ -1,0 +1,175 @@
+// The reasoning behind the heap's claims. None of it is compiled, or needed to understand them.
+
+part of heap
+
+// The tables have what their names say.
+proof fn tables_suit(size: Int) {
+  require 1 <= size <= max_small_size
+  claim size_classes[size - 1].size == size by { cases size }
+  claim every slot in 0..max_slots {
+    has_bit(full_page[size - 1], slot) == is_slot(slot, size)
+  } by {
+    prove has_bit(full_page[size - 1], slot) == (slot * size <= page_words - size) by bits
+    unfold slot_start(slot, size)
+  }
+}
+
+// All of a block's words lead to the same mark.
+proof fn slot_of_block(pages: [Page], blocks: [Block?], offset: Int) {
+  require are_apart(blocks), are_placed(blocks, pages), 0 <= offset < blocks.size
+  claim if blocks[offset] is some(block) {
+    block.page == block.start / page_words
+      and block.page < pages.size
+      and pages[block.page].contents == pages[offset / page_words].contents
+      and slot_of(block.start, block.size)
+        == if block.size <= max_small_size { slot_of(offset, block.size) } else { 0 }
+  }
+
+  if blocks[offset] is some(block) { prove blocks[block.start] == block }
+}
+
+spec fn with_mark(pages: [Page], block: Block) -> [Page] {
+  require block.page < pages.size, slot_of(block.start, block.size) < max_slots
+
+  page = pages[block.page]
+  pages.with_item_at(block.page, Page {
+    ..page,
+    marked: page.marked | slot_bit(slot_of(block.start, block.size)),
+  })
+}
+
+// Setting a block's mark marks no other block.
+proof fn marking_keeps_order(before: [Page], after: [Page], blocks: [Block?], offset: Int) {
+  require are_apart(blocks), are_placed(blocks, before), are_marks_on_blocks(before, blocks)
+  require block_of(blocks, offset) is some(block)
+    and block.page < before.size
+    and slot_of(block.start, block.size) < max_slots
+    and identical(after, with_mark(before, block))
+  claim are_placed(blocks, after) and are_marks_on_blocks(after, blocks)
+  claim every other in 0..blocks.size {
+    is_marked(blocks[other], after)
+      == (is_marked(blocks[other], before) or blocks[other] == blocks[offset])
+  }
+
+  slot_of_block(before, blocks, offset)
+  if blocks[offset] is some(block) {
+    slot = slot_of(block.start, block.size)
+    bits_combine(before[block.page].marked, slot_bit(slot))
+    if block.size <= max_small_size {
+      slot_has_its_words(block.page, slot, block.size)
+      prove are_filled(after[block.page].marked, block.page * page_words, block.size, blocks)
+    }
+
+    prove every other in 0..blocks.size {
+      if blocks[other] is some(rival)
+          and rival.page == block.page
+          and slot_of(rival.start, rival.size) == slot {
+        rival == block
+      }
+    } by {
+      slot_of_block(before, blocks, other)
+    }
+  }
+}
+
+spec fn Space.is_swept(self, before: Space<C>, number: Int) -> Bool {
+  require 0 <= number < @pages.size,
+    @pages.size == before.pages.size,
+    @pool.states.size == @pages.size
+
+  (page, earlier) = (@pages[number], before.pages[number])
+  not page.is_suspect
+    and if is_page_kept(before.pages, number) {
+      page.contents == earlier.contents
+        and page.marked == earlier.marked
+        and @pool.states[number] == :in_use
+    } else {
+      page.contents is :nothing
+    }
+}
+
+// What the sweep reads of a page says which of its blocks are marked.
+proof fn page_is_kept_for_its_blocks(pages: [Page], blocks: [Block?], number: Int) {
+  require are_apart(blocks), are_placed(blocks, pages), are_marks_on_blocks(pages, blocks)
+  require 0 <= number < pages.size
+  claim if pages[number].contents is :large_block(run) { run.first_page <= number }
+  claim every offset in number * page_words..(number + 1) * page_words {
+    if blocks[offset] is some(block) {
+      is_marked(block, pages)
+        == if small_size(pages[number]) == 0 {
+          is_page_kept(pages, number)
+        } else {
+          has_bit(pages[number].marked, slot_of(offset, block.size))
+        }
+    }
+  }
+}
+
+// A page that's below all the listed ones can go at the front of its list.
+proof fn lists_grow_downward(
+  first_before: [u32?],
+  first_after: [u32?],
+  before: [Page],
+  after: [Page],
+  number: Int,
+) {
+  require are_open_pages_linked(first_before, before),
+    0 <= number < before.size,
+    after.size == before.size
+  require first_before.size == max_small_size + 1, first_after.size == first_before.size
+  require every first in first_before {
+    if first is some(open) { open > number }
+  }
+
+  require every other in 0..before.size {
+    other == number or identical(after[other], before[other])
+  }
+
+  spec size = small_size(after[number])
+
+  require every other in 0..first_after.size {
+    if other == size and is_open(after, number, size) {
+      first_after[other] is some(first)
+        and first == number
+        and after[number].next_open == first_before[other]
+    } else {
+      first_after[other] == first_before[other]
+    }
+  }
+
+  require are_listed_from(number + 1, first_before, before)
+
+  claim are_open_pages_linked(first_after, after) and are_listed_from(number, first_after, after)
+}
+
+// The marked blocks are all on pages that are kept.
+proof fn sweeping_keeps_layout(before: [Page], after: [Page], blocks: [Block?]) {
+  require are_apart(blocks), are_placed(blocks, before), are_marks_on_blocks(before, blocks)
+  require after.size == before.size
+  require every number in 0..after.size {
+    if is_page_kept(before, number) {
+      after[number].contents == before[number].contents
+        and after[number].marked == before[number].marked
+    } else {
+      after[number].contents is :nothing
+    }
+  }
+
+  spec kept = marked_blocks(blocks, before)
+  claim are_apart(kept) and are_placed(kept, after)
+  claim every offset in 0..kept.size { kept[offset] is none or is_marked(kept[offset], after) }
+
+  prove every offset in 0..kept.size {
+    if kept[offset] is some(block) {
+      is_page_kept(before, offset / page_words) and is_page_kept(before, block.page)
+    }
+  } by {
+    slot_of_block(before, blocks, offset)
+  }
+
+  prove every number in 0..after.size {
+    if after[number].contents is :large_block(_) { kept[number * page_words] is not none }
+  } by {
+    page_is_kept_for_its_blocks(before, blocks, number)
+  }
+}
