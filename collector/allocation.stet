@@ -69,7 +69,9 @@ inline fn Space.link_before_collection(edit self, x: C, y: C, next: C) -> Size? 
 fn Space.collect_and_allocate(edit self, size: Size, roots: Roots<C>) -> Size? {
   require size >= 1
   proved require @is_in_order()
-  claim @is_in_order()
+  spec kept = Space { ..old self, blocks: proof_only((old self).graph(roots).reachable_blocks()) }
+  claim @is_in_order() and @has_made(kept, result, size)
+  claim if result is some(start) { @has_zeros(start, size) }
 
   @collect(roots)
   if size <= max_small_size and @reserve_on_open_page(size) { return @take_reserved(size) }

@@ -59,3 +59,16 @@ pub spec fn keeps_words<C: Exact>(blocks: [Block?], before: [C], after: [C]) -> 
     if blocks[offset] is not none { identical(after[offset], before[offset]) }
   }
 }
+
+pub spec fn words_in(blocks: [Block?]) -> Int { blocks.count(block => block is not none) }
+
+pub proof fn adding_counts(before: [Block?], after: [Block?], start: Int, size: Int) {
+  require is_added(before, after, start, size)
+  claim words_in(after) == words_in(before) + size
+
+  end = start + size
+  prove before[..start] == after[..start] and before[end..] == after[end..]
+  prove words_in(before[start..end]) == 0 and words_in(after[start..end]) == size
+  prove before == before[..start] + before[start..end] + before[end..]
+  prove after == after[..start] + after[start..end] + after[end..]
+}

@@ -4,11 +4,13 @@ part of heap
 
 fn Space.collect(edit self, roots: Roots<C>) {
   proved require @is_in_order()
-  claim @is_in_order()
+  spec graph = (old self).graph(roots)
+  claim @is_in_order() and @blocks == graph.reachable_blocks()
+  claim @totals.retained_words == words_in(@blocks)
 
   @totals = @statistics()
   @reserved.fill(Reserve {})
-  retained = @mark_from(roots, _ => true)
+  retained = @mark_from(roots, _ => true, proof_only(graph))
   @sweep()
 
   // A collection reads the roots and what's kept, and visits every page. Waiting for about that
@@ -25,64 +27,123 @@ fn Space.collect(edit self, roots: Roots<C>) {
 }
 
 // Returns how many words the marked blocks have.
-simd fn Space.mark_from(edit self, roots: Roots<C>, is_followed: fn(C) -> Bool) -> Size {
-  proved require @is_laid_out() and @pending.is_empty()
-  claim @is_marking() and @pending.is_empty()
+simd fn Space.mark_from(
+  edit self,
+  roots: Roots<C>,
+  is_followed: fn(C) -> Bool,
+  graph: ProofOnly<Graph>,
+) -> Size {
+  proved require @is_laid_out()
+    and @pending.is_empty()
+    and every page in @pages { not page.is_suspect }
+  proved require graph.blocks == @blocks and are_targets(graph.words, @words, is_followed)
+  proved require are_targets(graph.roots, roots.stack + roots.globals, is_followed)
+  claim @is_marking() and @pending.is_empty() and is_traced(graph, @pages)
+  claim marked_blocks(@blocks, @pages) == graph.reachable_blocks()
+  claim result == words_in(graph.reachable_blocks())
 
   for edit page in @pages { page.marked = 0 }
   var pending = @pending.take(), retained = 0
-  push_plausible(edit pending, roots.stack, @size, is_followed)
-  push_plausible(edit pending, roots.globals, @size, is_followed)
+  spec (on_stack, in_globals) = (graph.roots[..roots.stack.size], graph.roots[roots.stack.size..])
+  push_plausible(edit pending, roots.stack, @size, is_followed, proof_only(on_stack))
+  push_plausible(edit pending, roots.globals, @size, is_followed, proof_only(in_globals))
+  prove graph.roots == on_stack + in_globals
+  proof tracing_starts(graph, @pages, pending)
   loop {
-    invariant @is_marking() and every offset in pending { offset < @size }
+    invariant @is_marking() and is_tracing(graph, @pages, pending)
+    invariant retained == marked_words(@blocks, @pages)
 
-    retained += 2 * @mark_pairs(edit pending, is_followed)
-    block = @mark(pending.pop() else break) else continue
+    retained += 2 * @mark_pairs(edit pending, is_followed, graph)
+    spec (before, waiting) = (@pages, pending)
+    offset = pending.pop() else break
+    spec rest = pending
+    prove waiting == rest + [offset]
+    block = @mark(offset) else {
+      proof tracing_drops(graph, before, @pages, rest, offset)
+      continue
+    }
+
     retained += block.size
-    push_plausible(edit pending, @words_of(block), @size, is_followed)
+    spec targets = graph.words[block.start..block.start + block.size]
+    push_plausible(edit pending, @words_of(block), @size, is_followed, proof_only(targets))
+    proof tracing_marks(graph, before, @pages, rest, offset, block, pending)
   }
 
+  prove pending == []
+  proof {
+    tracing_ends(graph, @pages)
+    unfold marked_words(@blocks, @pages)
+  }
+
+  prove marked_blocks(@blocks, @pages) == graph.reachable_blocks()
   @pending = pending
   retained
 }
 
 // Most blocks are points and links, so this takes pending offsets until one lands in a block of
 // another size. It returns how many pairs it marked.
-fn Space.mark_pairs(edit self, edit pending: List<u32>, is_followed: fn(C) -> Bool) -> Int {
-  proved require @is_marking() and every offset in pending { offset < @size }
-  claim @is_marking() and every offset in pending { offset < @size }
+fn Space.mark_pairs(
+  edit self,
+  edit pending: List<u32>,
+  is_followed: fn(C) -> Bool,
+  graph: ProofOnly<Graph>,
+) -> Int {
+  proved require @is_marking() and is_tracing(graph, @pages, pending)
+  proved require graph.blocks == @blocks and are_targets(graph.words, @words, is_followed)
+  claim @is_marking() and is_tracing(graph, @pages, pending)
+  claim marked_words(@blocks, @pages) == marked_words(@blocks, old @pages) + 2 * result
+  claim if pending.last() is some(last) { block_of(@blocks, last) is not none }
 
   var count = 0, offset: Size = pending.pop() else return 0
+  prove old pending == pending + [u32(offset)]
   loop {
-    invariant @is_marking() and offset < @size and every later in pending { later < @size }
+    invariant @is_marking()
+      and offset < @size
+      and is_tracing(graph, @pages, pending + [u32(offset)])
+    invariant marked_words(@blocks, @pages) == marked_words(@blocks, old @pages) + 2 * count
 
-    spec before = @pages
+    spec (before, rest, here) = (@pages, pending, u32(offset))
     proof slot_of_block(@pages, @blocks, offset)
     edit page = @pages[offset / page_words]
     slot = offset % page_words / 2
     if @ordinals[offset] == 0 {
       page.is_suspect = true
+      proof suspecting_keeps_order(before, @pages, @blocks)
+      proof tracing_drops(graph, before, @pages, rest, here)
     } else if not (page.contents is :small_blocks(class) and class.size == 2) {
       pending.push(u32(offset))
       return count
     } else if not has_slot(page.marked, slot) {
+      spec pair = Block { start: offset - offset % 2, size: 2, page: offset / page_words }
+      prove @blocks[offset] == pair
       page.marked |= slot_bit(slot)
       proof marking_keeps_order(before, @pages, @blocks, offset)
       count += 1
       (first, second) = (@words[offset & ~1], @words[offset | 1])
+      prove offset & ~1 == pair.start and offset | 1 == pair.start + 1
+      prove graph.words[pair.start..pair.start + 2]
+        == [target(first, is_followed), target(second, is_followed)]
       if plausible(first, @size, is_followed) is some(next) {
         if plausible(second, @size, is_followed) is some(later) { pending.push(u32(later)) }
+        proof tracing_marks(graph, before, @pages, rest, here, pair, pending + [u32(next)])
         offset = next
         continue
       }
 
       if plausible(second, @size, is_followed) is some(next) {
+        proof tracing_marks(graph, before, @pages, rest, here, pair, pending + [u32(next)])
         offset = next
         continue
       }
+
+      proof tracing_marks(graph, before, @pages, rest, here, pair, pending)
+    } else {
+      proof tracing_drops(graph, before, @pages, rest, here)
     }
 
+    spec waiting = pending
     offset = pending.pop() else return count
+    prove waiting == pending + [u32(offset)]
   }
 }
 
@@ -96,25 +157,43 @@ inline fn push_plausible<C: Cell>(
   cells: [C],
   heap_words: HeapWords,
   is_followed: fn(C) -> Bool,
+  targets: ProofOnly<List<Int>>,
 ) {
-  claim if (every offset in old pending { offset < heap_words }) {
-    every offset in pending { offset < heap_words }
-  }
+  proved require are_targets(targets, cells, is_followed)
+  claim pending == old pending + in_heap(targets, heap_words)
 
   // A table of numbers would make a branch on each unpredictable, so they're tested 32 at a time.
   var at: Size = 0
   while at + 32 <= cells.size {
+    invariant at <= cells.size and pending == old pending + in_heap(targets[..at], heap_words)
+
     group = cells[at..at + 32]
     var hits: u64 = masks.bitmask_x32(i => plausible(group[i], heap_words, is_followed) is not none)
+    spec var from = 0
     while hits != 0 {
+      invariant 0 <= from <= 32
+        and pending == old pending + in_heap(targets[..at + from], heap_words)
+      invariant every i in 0..64 {
+        has_bit(hits, i) == (from <= i < 32 and 0 <= targets[at + i] < heap_words)
+      }
+
+      spec hit = masks.first_set_bit(hits)
+      prove has_bit(hits, hit)
+      prove every i in from..hit { not has_bit(hits, i) }
+      proof misses_add_nothing(targets, at + from, at + hit, heap_words)
       pending.push(u32.wrap(group[masks.first_set_bit(hits)].word()) -% first_address)
       hits = masks.clear_first_set_bit(hits)
+      spec from = hit + 1
     }
 
+    prove every i in from..32 { not has_bit(hits, i) }
+    proof misses_add_nothing(targets, at + from, at + 32, heap_words)
     at += 32
   }
 
-  for cell in cells[at..] {
+  for i, cell in cells[at..] {
+    invariant pending == old pending + in_heap(targets[..at + i], heap_words)
+
     if plausible(cell, heap_words, is_followed) is some(offset) { pending.push(u32(offset)) }
   }
 }
@@ -123,6 +202,12 @@ inline fn push_plausible<C: Cell>(
 inline fn Space.mark(edit self, offset: Size) -> Block? {
   proved require @is_marking() and offset < @size
   claim @is_marking()
+  claim result == if is_marked(@blocks[offset], old @pages) { none } else { @blocks[offset] }
+  claim if result is some(block) {
+    has_marked(old @pages, @pages, @blocks, block)
+  } else {
+    identical(@pages, old @pages)
+  }
 
   block = try @block_around(offset)
   proof slot_of_block(@pages, @blocks, offset)

@@ -1,10 +1,12 @@
 // A heap of untyped blocks, which never move. All that's known about a block is kept apart from its
 // words, so nothing that a program stores can damage it.
 
-part space, order, allocation, collection, lemmas
+part space, order, allocation, collection, lemmas, tracing
 
 import masks
-import ./blocks { Block, are_apart, assigned, block_of, is_added, keeps_words }
+import ./blocks {
+  Block, adding_counts, words_in, are_apart, assigned, block_of, is_added, keeps_words,
+}
 import ./cell { Cell }
 import ./layout {
   bits_combine, has_lowest_bit, slot_has_its_words, slots_repeat, HeapWords, PageCount, SizeClass,
@@ -12,6 +14,7 @@ import ./layout {
   max_small_size, page_words, slot_bit, slot_of, slot_start,
 }
 import ./pool { Choice, Pool, State }
+import ./reachability { Graph, closed_has_all, roots_land, words_land }
 
 // The words outside the heap that a program can read.
 pub data Roots<C = Word> { stack: [C], globals: [C] }
@@ -96,6 +99,21 @@ pub inline fn Heap.words_of(self, block: Block) -> edit [C] { @space.words_of(bl
 pub inline fn Heap.allocate(edit self, size: Size, roots: Roots<C>) -> Block? {
   require size >= 1
 
+  // No reachable block is freed or changed, and the new one overlaps none of them.
+  spec reachable = (old @space).graph(roots).reachable_blocks()
+  claim keeps_words(reachable, old @space.words, @space.words)
+  claim every offset, kept in reachable {
+    if kept is not none {
+      @space.blocks[offset] == kept and if result is some(block) { not block.has(offset) }
+    }
+  }
+
+  claim if result is some(block) {
+    block.size == size
+      and block_of(@space.blocks, block.start) == block
+      and @space.has_zeros(block.start, size)
+  }
+
   start =
     try (@space.allocate_before_collection(size) else @space.collect_and_allocate(size, roots))
   Block { start, size, page: start / page_words }
@@ -127,12 +145,43 @@ pub inline fn Heap.link_before_collection(edit self, x: C, y: C, next: C) -> Siz
 
 // Frees every block that can't be reached from the roots, taking any word that lands in a block for
 // a reference to it. A page that's left unused is blacklisted if one of those words landed on it.
-pub fn Heap.collect(edit self, roots: Roots<C>) { @space.collect(roots) }
+pub fn Heap.collect(edit self, roots: Roots<C>) {
+  // It keeps exactly the reachable blocks, changes no word, and truly says how many it kept.
+  claim @space.blocks == (old @space).graph(roots).reachable_blocks()
+  claim identical(@space.words, old @space.words)
+  claim @space.totals.retained_words == words_in(@space.blocks)
+
+  @space.collect(roots)
+}
 
 // Returns how many words are in the blocks that cells with an address's tag lead to.
 pub fn Heap.reachable_words(take self, roots: Roots<C>) -> Size {
+  spec graph = (old @space).graph_of_addresses(roots)
+  claim result == words_in(graph.reachable_blocks())
+
   var space = take @space
-  space.mark_from(roots, cell => cell.has_address_tag())
+  space.mark_from(roots, cell => cell.has_address_tag(), proof_only(graph))
 }
 
 pub inline fn address_at<C: Cell>(offset: Size) -> C { C.of_address(Word(first_address + offset)) }
+
+// Any word may be a reference.
+spec fn Space.graph(self, roots: Roots<C>) -> Graph {
+  Graph {
+    blocks: @blocks,
+    words: @words.map(cell => cell.word() - first_address),
+    roots: (roots.stack + roots.globals).map(cell => cell.word() - first_address),
+  }
+}
+
+spec fn Space.graph_of_addresses(self, roots: Roots<C>) -> Graph {
+  Graph {
+    blocks: @blocks,
+    words: @words.map(cell => address_offset(cell)),
+    roots: (roots.stack + roots.globals).map(cell => address_offset(cell)),
+  }
+}
+
+spec fn address_offset<C: Cell>(cell: C) -> Int {
+  if cell.has_address_tag() { cell.word() - first_address } else { -1 }
+}

@@ -173,3 +173,13 @@ proof fn sweeping_keeps_layout(before: [Page], after: [Page], blocks: [Block?]) 
     page_is_kept_for_its_blocks(before, blocks, number)
   }
 }
+
+proof fn suspecting_keeps_order(before: [Page], after: [Page], blocks: [Block?]) {
+  require are_placed(blocks, before), are_marks_on_blocks(before, blocks), after.size == before.size
+  require every number in 0..after.size {
+    after[number].contents == before[number].contents
+      and after[number].marked == before[number].marked
+  }
+
+  claim are_placed(blocks, after) and are_marks_on_blocks(after, blocks)
+}
