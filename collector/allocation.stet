@@ -72,8 +72,10 @@ fn Space.collect_and_allocate(edit self, size: Size, roots: Roots<C>) -> Size? {
   spec kept = Space { ..old self, blocks: proof_only((old self).graph(roots).reachable_blocks()) }
   claim @is_in_order() and @has_made(kept, result, size)
   claim if result is some(start) { @has_zeros(start, size) }
+  claim if result is none { not has_room(@blocks, size) }
 
   @collect(roots)
+  proof room_is_found(@blocks, @pages, @pool.states, @first_open, size)
   if size <= max_small_size and @reserve_on_open_page(size) { return @take_reserved(size) }
   first = try (@take_pages(size, :clean_only) else @take_pages(size, :any_unused))
   if size > max_small_size { return @allocate_large(size, first) }
@@ -248,6 +250,13 @@ fn Space.has_allocated(self, words: Size) -> Bool {
 
 fn Space.take_pages(edit self, size: Size, choice: Choice) -> Size? {
   require size >= 1
+
+  // A blacklisted page is only on offer when no clean ones will do.
+  proved require choice == :clean_only or not can_take(@pool.states, size, :clean_only)
+  claim if result is none {
+    @pool.states == old @pool.states and not can_take(@pool.states, size, choice)
+  }
+
   proved require @is_in_order()
   claim @is_in_order()
     and if result is some(first) { @are_claimed(first, size.ceil_div(page_words)) }

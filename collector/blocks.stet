@@ -1,7 +1,7 @@
 // The blocks in a heap, as the claims see them: a list that gives, for each word's offset, the
 // block that it's in. Nothing here depends on how the heap keeps track of that.
 
-import ./layout { Word, first_address }
+import ./layout { Word, first_address, is_slot, max_small_size, page_words, slot_of }
 
 // `start` is an offset into the heap's words.
 pub data Block { start: Size, size: Size, page: Size }
@@ -71,4 +71,29 @@ pub proof fn adding_counts(before: [Block?], after: [Block?], start: Int, size: 
   prove words_in(before[start..end]) == 0 and words_in(after[start..end]) == size
   prove before == before[..start] + before[start..end] + before[end..]
   prove after == after[..start] + after[start..end] + after[end..]
+}
+
+pub spec fn is_page_empty(blocks: [Block?], number: Int) -> Bool {
+  every offset in number * page_words..(number + 1) * page_words {
+    block_of(blocks, offset) is none
+  }
+}
+
+// Says that a block would fit, on a run of empty pages or else beside others of its size.
+pub spec fn has_room(blocks: [Block?], size: Int) -> Bool {
+  (pages, count) = (blocks.size / page_words, size.ceil_div(page_words))
+  (any first in 0..pages - count + 1 {
+    every number in first..first + count { is_page_empty(blocks, number) }
+  }) or any offset in 0..blocks.size { is_vacant_slot(blocks, offset, size) }
+}
+
+pub spec fn is_vacant_slot(blocks: [Block?], offset: Int, size: Int) -> Bool {
+  size <= max_small_size
+    and block_of(blocks, offset) is none
+    and is_slot(slot_of(offset, size), size)
+    and any other in 0..blocks.size {
+      other / page_words == offset / page_words
+        and blocks[other] is some(block)
+        and block.size == size
+    }
 }

@@ -7,11 +7,17 @@ fn Space.collect(edit self, roots: Roots<C>) {
   spec graph = (old self).graph(roots)
   claim @is_in_order() and @blocks == graph.reachable_blocks()
   claim @totals.retained_words == words_in(@blocks)
+  claim @totals.blacklisted_pages == @pool.states.count(state => state == :blacklisted)
+  claim is_all_on_offer(@blocks, @pages, @pool.states, @first_open)
+  claim every number, state in @pool.states {
+    state == state_after(graph, number, @is_blacklisting)
+  }
 
   @totals = @statistics()
   @reserved.fill(Reserve {})
   retained = @mark_from(roots, _ => true, proof_only(graph))
   @sweep()
+  proof misses_are_hits(graph)
 
   // A collection reads the roots and what's kept, and visits every page. Waiting for about that
   // many new words keeps its cost for each allocation constant. Counting pages instead would let a
@@ -226,6 +232,11 @@ simd fn Space.sweep(edit self) {
     and @pending.is_empty()
     and every reserve in @reserved { reserve.slots == 0 }
   claim @is_in_order() and @blocks == marked_blocks(old @blocks, old @pages)
+  claim is_all_on_offer(@blocks, @pages, @pool.states, @first_open)
+  claim every number, page in old @pages {
+    (@pool.states[number] == :blacklisted)
+      == (is_page_empty(@blocks, number) and page.is_suspect and @is_blacklisting)
+  }
 
   spec before = self
   spec kept = marked_blocks(@blocks, @pages)
@@ -270,6 +281,7 @@ simd fn Space.sweep(edit self) {
   }
 
   proof sweeping_keeps_layout(before.pages, @pages, @blocks)
+  proof kept_pages_have_blocks(before.pages, @blocks)
   @blocks = proof_only(kept)
 }
 

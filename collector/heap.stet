@@ -5,7 +5,8 @@ part space, order, allocation, collection, lemmas, tracing
 
 import masks
 import ./blocks {
-  Block, adding_counts, words_in, are_apart, assigned, block_of, is_added, keeps_words,
+  Block, has_room, is_page_empty, is_vacant_slot, adding_counts, words_in, are_apart, assigned,
+  block_of, is_added, keeps_words,
 }
 import ./cell { Cell }
 import ./layout {
@@ -13,7 +14,7 @@ import ./layout {
   SmallSize, Word, first_address, has_slot, heap_offset, is_slot, lowest_run, max_pages, max_slots,
   max_small_size, page_words, slot_bit, slot_of, slot_start,
 }
-import ./pool { Choice, Pool, State }
+import ./pool { Choice, Pool, State, has_run }
 import ./reachability { Graph, closed_has_all, roots_land, words_land }
 
 // The words outside the heap that a program can read.
@@ -114,6 +115,9 @@ pub inline fn Heap.allocate(edit self, size: Size, roots: Roots<C>) -> Block? {
       and @space.has_zeros(block.start, size)
   }
 
+  // It only gives up if the reachable blocks leave no room.
+  claim if result is none { not has_room(reachable, size) }
+
   start =
     try (@space.allocate_before_collection(size) else @space.collect_and_allocate(size, roots))
   Block { start, size, page: start / page_words }
@@ -151,6 +155,14 @@ pub fn Heap.collect(edit self, roots: Roots<C>) {
   claim identical(@space.words, old @space.words)
   claim @space.totals.retained_words == words_in(@space.blocks)
 
+  // An empty page is blacklisted if a word landed on it this time, and otherwise it's clean.
+  claim every number in 0..@space.pages.size {
+    @space.pool.states.get(number)
+      == state_after((old @space).graph(roots), number, @space.is_blacklisting)
+  }
+
+  claim @space.totals.blacklisted_pages == @space.pool.states.count(state => state == :blacklisted)
+
   @space.collect(roots)
 }
 
@@ -164,6 +176,15 @@ pub fn Heap.reachable_words(take self, roots: Roots<C>) -> Size {
 }
 
 pub inline fn address_at<C: Cell>(offset: Size) -> C { C.of_address(Word(first_address + offset)) }
+
+spec fn state_after(graph: Graph, number: Int, is_blacklisting: Bool) -> State {
+  if not is_page_empty(graph.reachable_blocks(), number) { return :in_use }
+  is_hit = any offset in number * page_words..(number + 1) * page_words {
+    graph.is_landed_on(offset)
+  }
+
+  if is_blacklisting and is_hit { :blacklisted } else { :clean }
+}
 
 // Any word may be a reference.
 spec fn Space.graph(self, roots: Roots<C>) -> Graph {

@@ -85,6 +85,8 @@ spec fn Space.is_swept(self, before: Space<C>, number: Int) -> Bool {
         and @pool.states[number] == :in_use
     } else {
       page.contents is :nothing
+        and @pool.states[number]
+          == if earlier.is_suspect and @is_blacklisting { :blacklisted } else { :clean }
     }
 }
 
@@ -157,6 +159,7 @@ proof fn sweeping_keeps_layout(before: [Page], after: [Page], blocks: [Block?]) 
 
   spec kept = marked_blocks(blocks, before)
   claim are_apart(kept) and are_placed(kept, after)
+  claim are_marks_on_blocks(after, kept)
   claim every offset in 0..kept.size { kept[offset] is none or is_marked(kept[offset], after) }
 
   prove every offset in 0..kept.size {
@@ -172,6 +175,14 @@ proof fn sweeping_keeps_layout(before: [Page], after: [Page], blocks: [Block?]) 
   } by {
     page_is_kept_for_its_blocks(before, blocks, number)
   }
+
+  prove every number in 0..after.size {
+    if after[number].contents is :small_blocks(class) {
+      are_filled(after[number].marked, number * page_words, class.size, kept)
+    }
+  } by {
+    page_is_kept_for_its_blocks(before, blocks, number)
+  }
 }
 
 proof fn suspecting_keeps_order(before: [Page], after: [Page], blocks: [Block?]) {
@@ -182,4 +193,58 @@ proof fn suspecting_keeps_order(before: [Page], after: [Page], blocks: [Block?])
   }
 
   claim are_placed(blocks, after) and are_marks_on_blocks(after, blocks)
+}
+
+proof fn kept_pages_have_blocks(pages: [Page], blocks: [Block?]) {
+  require are_apart(blocks), are_placed(blocks, pages), are_marks_on_blocks(pages, blocks)
+
+  spec kept = marked_blocks(blocks, pages)
+  claim every number in 0..pages.size {
+    is_page_kept(pages, number) == not is_page_empty(kept, number)
+  } by {
+    page_is_kept_for_its_blocks(pages, blocks, number)
+    has_lowest_bit(pages[number].marked)
+    if is_page_kept(pages, number) {
+      if pages[number].contents is :small_blocks(class) {
+        slot = pages[number].marked.trailing_zeros()
+        slot_has_its_words(number, slot, class.size)
+        prove kept[number * page_words + slot_start(slot, class.size)] is not none
+      } else {
+        prove kept[number * page_words] is not none
+      }
+    }
+  }
+}
+
+// If there's room after a collection, it's in an open page or in the pool.
+proof fn room_is_found(
+  blocks: [Block?],
+  pages: [Page],
+  states: [State],
+  first_open: [u32?],
+  size: Int,
+) {
+  require size >= 1, are_placed(blocks, pages), states.size == pages.size
+  require is_all_on_offer(blocks, pages, states, first_open)
+
+  spec is_listed = size < first_open.size and first_open[size] is not none
+  claim if has_room(blocks, size) { is_listed or can_take(states, size, :any_unused) }
+
+  count = size.ceil_div(page_words)
+  prove every first in 0..pages.size - count + 1 {
+    if (every number in first..first + count { is_page_empty(blocks, number) }) {
+      has_run(states, first, count, :any_unused)
+    }
+  }
+
+  prove every offset in 0..blocks.size {
+    if is_vacant_slot(blocks, offset, size) { is_listed }
+  } by {
+    number = offset / page_words
+    prove number < pages.size and small_size(pages[number]) == size
+    tables_suit(size)
+    bits_combine(full_page[size - 1], pages[number].marked)
+    prove has_bit(full_page[size - 1] & ~pages[number].marked, slot_of(offset, size))
+    prove is_open(pages, number, size)
+  }
 }

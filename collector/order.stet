@@ -250,3 +250,19 @@ spec fn Space.has_made_link(self, before: Space<C>, link: Size?, x: C, y: C, nex
       and @has_pair(start, address_at<C>(point), next)
   }
 }
+
+spec fn can_take(states: [State], size: Int, choice: Choice) -> Bool {
+  any first in 0..states.size { has_run(states, first, size.ceil_div(page_words), choice) }
+}
+
+// Just after a collection, all of the heap's room is on offer.
+spec fn is_all_on_offer(
+  blocks: [Block?],
+  pages: [Page],
+  states: [State],
+  first_open: [u32?],
+) -> Bool {
+  are_marks_on_blocks(pages, blocks)
+    and are_listed_from(0, first_open, pages)
+    and every number, state in states { (state == :in_use) == not is_page_empty(blocks, number) }
+}

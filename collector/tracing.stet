@@ -201,3 +201,12 @@ proof fn misses_add_nothing(targets: [Int], from: Int, to: Int, heap_words: Heap
 
   if from < to { misses_add_nothing(targets, from, to - 1, heap_words) }
 }
+
+// A word that lands on a page which is left empty can't have landed in a block.
+proof fn misses_are_hits(graph: Graph) {
+  claim every offset in 0..graph.blocks.size {
+    if graph.is_landed_on(offset) and graph.reachable_blocks()[offset] is none {
+      graph.blocks[offset] is none
+    }
+  }
+}
