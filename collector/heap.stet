@@ -48,6 +48,7 @@ pub fn Heap.has_ever_blacklisted(self) -> Bool { @space.has_ever_blacklisted }
 
 // Returns the allocated block that a word lands in, wherever in the block that is.
 pub inline fn Heap.block_at(self, word: Word) -> Block? {
+  claim never panics
   claim result == block_of(@space.blocks, word - first_address)
 
   @space.block_at(word)
@@ -55,6 +56,7 @@ pub inline fn Heap.block_at(self, word: Word) -> Block? {
 
 // Returns the offset of the word that's `index` words on from an address, if they're in one block.
 pub inline fn Heap.offset_of(self, address: Word, index: Word) -> Size? {
+  claim never panics
   spec offset = address - first_address + index
   claim (result is not none) == (@block_at(address) is some(block) and block.has(offset))
   claim if result is some(found) { found == offset }
@@ -64,6 +66,7 @@ pub inline fn Heap.offset_of(self, address: Word, index: Word) -> Size? {
 
 // Returns that word and the next, if they're both in the address's block.
 pub inline fn Heap.pair_at(self, address: Word, index: Word) -> (C, C)? {
+  claim never panics
   spec offset = address - first_address + index
   claim (result is not none)
     == (@block_at(address) is some(block) and block.has(offset) and block.has(offset + 1))
