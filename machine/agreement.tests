@@ -1,12 +1,13 @@
 // Runs random programs on both the real machine and the reference machine.
 
 import random
+import ../collector/blocks { Block }
 import ../collector/heap { Statistics }
-import ../collector/layout { PageCount, Word, first_address }
+import ../collector/layout { PageCount, Word, first_address, page_words }
 import ../instructions { Code, Local, Op, Procedure, count_up, sequence, when }
 import ../retention { Report, Trial }
 import ./faults { Fault }
-import ./interpreter { Machine, Options }
+import ./interpreter { Machine, Options, eager_machine, plausible_blocks }
 import ./program { Builder, Program }
 import ./reference
 
@@ -68,17 +69,51 @@ fn graph_program(seed: u32, moves_addresses: Bool = true) -> Program {
   builder.finish(count_up(4, [:push(8)], steps))
 }
 
+// Says whether a block would fit among these, on empty pages or on one with others of its size.
+fn has_room(blocks: [Block], pages: PageCount, size: Size) -> Bool {
+  var empty_run = 0
+  for page in 0..pages {
+    (start, end) = (page * page_words, (page + 1) * page_words)
+    here = blocks.filter(block => block.start < end and start < block.start + block.size)
+    empty_run = if here.is_empty() { empty_run + 1 } else { 0 }
+    if empty_run * page_words >= size { return true }
+    if here.any(block => block.size == size) and here.size < min(page_words / size, 64) {
+      return true
+    }
+  }
+
+  false
+}
+
+// A graph program can only fault by asking for a block that its live ones leave no room for.
+fn expect_full(machine: Machine, program: Program, pages: PageCount, fault: Fault) {
+  expect fault.reason == :out_of_memory
+  at = program.procedures[fault.place.procedure].entry + fault.place.instruction
+  size = match (program.code[at - 1], program.code[at]) {
+    (:push(size), :allocate) => Size(size)
+    (_, :pack(size)) => Size(size)
+    else => panic("only those allocate")
+  }
+
+  expect not has_room(plausible_blocks(machine), pages, size)
+}
+
 type SmallHeap = Int where 1 <= it <= 64
 
-test "a program that rewires a graph draws the same in any heap" (seed: u32, pages: SmallHeap) {
+test "a program that rewires a graph draws the same in any heap that has room" (
+  seed: u32,
+  pages: SmallHeap,
+  is_eager: Bool,
+) {
   program = graph_program(seed)
   expected = reference.run(program) else panic("it has no endless loop")
   expect expected.fault is none
 
   for is_blacklisting in [true, false] {
-    var machine = Machine(program, Options { heap_pages: pages, is_blacklisting })
+    options = Options { heap_pages: pages, is_blacklisting }
+    var machine = if is_eager { eager_machine(program, options) } else { Machine(program, options) }
     if run_to_end(edit machine) is some(fault) {
-      expect fault.reason == :out_of_memory
+      expect_full(machine, program, pages, fault)
       expect expected.drawing.lines.starts_with(machine.drawing.lines)
     } else {
       expect machine.drawing.lines == expected.drawing.lines
@@ -88,7 +123,13 @@ test "a program that rewires a graph draws the same in any heap" (seed: u32, pag
   }
 }
 
-// The test above would pass if every run were short of memory, or never collected.
+test "those programs run out of memory only when the heap is full, however small it is" {
+  (program, pages) = (graph_program(u32(each(0..6))), each(1..=12))
+  var machine = eager_machine(program, Options { heap_pages: pages })
+  if run_to_end(edit machine) is some(fault) { expect_full(machine, program, pages, fault) }
+}
+
+// The tests above would pass if every heap were full, or none were ever collected.
 test "those programs do finish in a small heap, after many collections" {
   program = graph_program(u32(each(0..10)))
   var machine = Machine(program, Options { heap_pages: 64 })

@@ -1,0 +1,20 @@
+// What tests in other modules need to see of a machine.
+
+// Returns a machine that hands its loops to the engine from the start.
+pub fn eager_machine(program: Program, options: Options) -> Machine {
+  Machine { ..Machine<Word>.new(program, options), steps_before_translating: 0 }
+}
+
+// Returns the blocks that the stack and the globals lead to, by a plain search that takes any word
+// for an address.
+pub fn plausible_blocks(machine: Machine) -> List<Block> {
+  var blocks = List<Block>(), words = machine.stack + machine.globals
+  while words.pop() is some(word) {
+    block = machine.heap.block_at(word) else continue
+    if blocks.has(block) { continue }
+    blocks.push(block)
+    words.extend(machine.heap.words_of(block))
+  }
+
+  blocks
+}
