@@ -8,8 +8,9 @@ import ../instructions { Code, Local, Op, Procedure, count_up, sequence, when }
 import ../retention { Report, Trial }
 import ./faults { Fault }
 import ./interpreter { Machine, Options, eager_machine, plausible_blocks }
+import ./nested_programs { nested_program }
 import ./program { Builder, Program }
-import ./reference
+import ./reference { Stepper }
 
 fn run_to_end(edit machine: Machine) -> Fault? {
   machine.run() catch fault { return fault }
@@ -22,13 +23,14 @@ fn graph_step(
   edit rng: random.Rng,
   keep_through_garbage: Procedure,
   moves_addresses: Bool,
+  has_noise: Bool,
 ) -> Code {
   (a, b) = (Local(rng.below(4)), Local(rng.below(4)))
   link = i32(rng.below(2))
   match rng.below(10) {
     0..=2 => {
       size = Word(4 + rng.below([2, 2, 2, 8, 200][rng.below(5)]))
-      noise = Word(first_address + rng.below(8192))
+      noise = Word(rng.below(8192) + if has_noise { first_address } else { 0 })
       sequence([
         [:push(size), :allocate],
         [:duplicate, :get(b), :store(link)],
@@ -53,7 +55,7 @@ fn graph_step(
   }
 }
 
-fn graph_program(seed: u32, moves_addresses: Bool = true) -> Program {
+fn graph_program(seed: u32, moves_addresses: Bool = true, has_noise: Bool = true) -> Program {
   var rng = random.new(seed), builder = Builder(), steps = Code()
   _ = builder.globals([0; 4])
   garbage = sequence([
@@ -63,7 +65,7 @@ fn graph_program(seed: u32, moves_addresses: Bool = true) -> Program {
 
   keep_through_garbage = builder.procedure(arguments: 1, results: 1, garbage + [:get(0)])
   for _ in 0..80 {
-    steps += graph_step(edit rng, keep_through_garbage, moves_addresses)
+    steps += graph_step(edit rng, keep_through_garbage, moves_addresses, has_noise)
   }
 
   builder.finish(count_up(4, [:push(8)], steps))
@@ -136,6 +138,41 @@ test "those programs do finish in a small heap, after many collections" {
   machine.run()
   expect machine.drawing.lines == reference.run(program)?.drawing.lines
   expect machine.drawing.lines.size >= 10 and machine.statistics().collections >= 5
+}
+
+// Pauses a program at random steps, and usually collects there. If none of its numbers looks like
+// an address, that has to keep just what the program can reach.
+fn expect_same_through_pauses(program: Program, seed: u32, has_noise: Bool) {
+  var rng = random.new(seed), exact = Stepper(program), has_ended = false
+  var machine =
+    eager_machine(program, Options { heap_pages: 256, is_blacklisting: rng.chance(0.5) })
+  while not has_ended {
+    // The engine only takes the longer stretches.
+    steps = rng.below(if rng.chance(0.7) { 20 } else { 600 })
+    has_ended = exact.run_for(steps)
+    expect machine.run_for(steps) == has_ended
+    if rng.chance(0.2) { continue }
+
+    machine.collect()
+    (expected, retained) = (exact.so_far(), machine.statistics().retained_words)
+    expect machine.drawing == expected.drawing
+    expect retained == plausible_blocks(machine).sum(block => block.size)
+    expect if has_noise {
+      retained >= expected.reachable_words
+    } else {
+      retained == expected.reachable_words
+    }
+  }
+
+  expect machine.drawing == exact.so_far().drawing
+}
+
+test "a graph program can be paused and collected at any step" (seed: u32, has_noise: Bool) {
+  expect_same_through_pauses(graph_program(seed, has_noise: has_noise), seed, has_noise)
+}
+
+test "so can one that stores and reads back points and paths" (seed: u32) {
+  expect_same_through_pauses(nested_program(seed), seed, has_noise: false)
 }
 
 const loose_ops: Code = sequence([

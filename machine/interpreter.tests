@@ -177,6 +177,26 @@ test "the engine pauses on the very step that the stack machine does" (seed: u32
   expect_same(plain, fast)
 }
 
+test "the engine goes on from a pause and a collection as the stack machine does" (
+  seed: u32,
+  pages: SmallHeap,
+) {
+  var rng = random.new(seed)
+  var (plain, fast) = plain_and_fast<Word>(random_program(seed), Options { heap_pages: pages + 8 })
+  for _ in 0..rng.below(20) {
+    steps = rng.below(800)
+    _ = plain.run_for(steps) catch _ { true }
+    _ = fast.run_for(steps) catch _ { true }
+    plain.collect()
+    fast.collect()
+    expect_same(plain, fast)
+  }
+
+  plain.run() catch _ {}
+  fast.run() catch _ {}
+  expect_same(plain, fast)
+}
+
 // The reference machine makes each load and store in turn, and never collects.
 fn expect_reads_what_it_stored(program: Program, steps: Size) {
   expected = reference.run(program) else panic("it has no endless loop")
