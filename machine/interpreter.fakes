@@ -18,3 +18,20 @@ pub fn plausible_blocks(machine: Machine) -> List<Block> {
 
   blocks
 }
+
+// Returns a machine that never translates, and one that does from the start.
+pub fn plain_and_fast<C: Cell>(program: Program, options: Options) -> (Machine<C>, Machine<C>) {
+  machine = Machine<C>.new(program, options)
+  (
+    Machine { ..machine, steps_before_translating: 1 << 50 },
+    Machine { ..machine, steps_before_translating: 0 },
+  )
+}
+
+pub fn expect_same<C: Cell>(plain: Machine<C>, fast: Machine<C>) {
+  expect fast.status == plain.status and fast.next == plain.next
+  expect fast.stack == plain.stack and fast.globals == plain.globals
+  expect fast.frame == plain.frame and fast.callers == plain.callers
+  expect fast.drawing == plain.drawing and fast.statistics() == plain.statistics()
+  expect fast.heap == plain.heap
+}

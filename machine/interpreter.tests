@@ -121,23 +121,6 @@ test "a program can be run a little at a time, even if it never ends" {
 // The rest of these tests hold the engine to the stack machine, in all that a caller can see and
 // down to each word of the heap.
 
-// Returns a machine that never translates, and one that does from the start.
-fn plain_and_fast<C: Cell>(program: Program, options: Options) -> (Machine<C>, Machine<C>) {
-  machine = Machine<C>.new(program, options)
-  (
-    Machine { ..machine, steps_before_translating: 1 << 50 },
-    Machine { ..machine, steps_before_translating: 0 },
-  )
-}
-
-fn expect_same<C: Cell>(plain: Machine<C>, fast: Machine<C>) {
-  expect fast.status == plain.status and fast.next == plain.next
-  expect fast.stack == plain.stack and fast.globals == plain.globals
-  expect fast.frame == plain.frame and fast.callers == plain.callers
-  expect fast.drawing == plain.drawing and fast.statistics() == plain.statistics()
-  expect fast.heap == plain.heap
-}
-
 fn expect_same_run<C: Cell>(program: Program, options: Options) {
   var (plain, fast) = plain_and_fast<C>(program, options)
   plain.run() catch _ {}
