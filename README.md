@@ -95,27 +95,49 @@ The machine, in machine/ and translator/:
 
 ## What's proved, and what's tested
 
-Proved:
-- The range test passes exactly the words that are addresses in the heap.
-- The multiplication that marking uses finds the slot that covers a word, for every size class, and
-  a page is given exactly the slots that fit in it, up to 64. Marking has a shortcut for two-word
-  blocks, which is only tested, as is the byte that says which block a word is in.
-- A run that the page pool hands out has no page that's in use, and no blacklisted page if it was
-  asked for clean ones. Taking it changes no other page's state. That it finds a run whenever there
-  is one is only tested.
+### Proved
 
-Only tested:
-- A collection keeps exactly the blocks that words lead to, live blocks don't overlap, and the right
-  pages are blacklisted and avoided. The heap is compared with a plain list of blocks, over random
-  steps, and its addresses and statistics with those of a heap that takes one slot at a time.
+These hold for a heap of any size, after any calls on it. The claims are in collector/heap.stet, and
+"reachable" is defined in collector/reachability.stet.
+- No two blocks overlap. A new block has the size asked for, and holds zeros or the words given.
+- A collection keeps exactly the blocks that the roots lead to, and changes no word. That covers
+  marking's shortcuts, for two-word blocks and for 32 words at a time.
+- An allocation never frees, changes or overlaps a reachable block, whether or not it collects.
+- An allocation fails only if the reachable blocks leave no room: no run of empty pages that's long
+  enough, and no vacant slot of that size.
+- The bounds check for a load or a store, by the byte beside each word, passes exactly the words of
+  the block that the address lands in, and can't panic. A store changes just its own word.
+- With blacklisting on, a collection blacklists exactly the empty pages that a root or a reachable
+  word landed on. The allocator asks the page pool for those only when no run of clean pages will
+  do, and the pool passes over no run that would.
+- A collection truly counts the words that it kept and the pages that it blacklisted. The report's
+  count of the words that tagged addresses lead to is exact too.
+- Dividing by a reciprocal gives the machine's quotient, for every word and every positive divisor.
+
+Where the proofs stop:
+- They're about the heap. That the machine gives it the right roots, and loads and stores only where
+  the bounds check said, is only tested. So is the translator's handling of each reciprocal.
+- They cover calls that return. That allocating and collecting end, and don't panic, is only tested.
+
+### Only tested
+
+- When collections come, where blocks go, and the other statistics. They're compared with a heap
+  that takes one slot at a time. The heap is also compared with a plain list of blocks.
 - Programs draw what they would with unlimited memory. The samples and random programs are compared
-  with a reference machine that has typed values and never collects.
+  with a reference machine that has typed values and never collects. A program that rewires a graph
+  may run out of memory only if a plain search finds that there's no room.
+- A program can be paused at any step, collected, and run on. If none of its numbers looks like an
+  address, that keeps just as many words as the reference can reach there.
 - A program reads from a block what it last stored there. Random programs that store and read back
   points and paths are compared with the reference, in one go and a few steps at a time.
 - Register code does just what the stack machine would, down to each word of the heap and the step
-  where `run_for` pauses. The two are compared on the samples and on random programs.
+  where `run_for` pauses. None of the translator's rewrites is proved. The two are compared on the
+  samples, on random programs, and on each idiom in machine/idioms.tests with each small change
+  that's listed there, through a collection and into faults. A new rewrite needs an idiom.
 - The report's tags find what the reference machine does, and miss no misuse of an address.
 - The builder, the SVG, and the samples at millions of allocations.
 
-Checked as a program runs: each load and store stays in the block that its address lands in, and no
-procedure takes its caller's words from the stack.
+### Checked as a program runs
+
+Each load and store stays in the block that its address lands in, and no procedure takes its
+caller's words from the stack.

@@ -5,14 +5,14 @@ part space, order, allocation, collection, lemmas, tracing
 
 import masks
 import ./blocks {
-  Block, has_room, is_page_empty, is_vacant_slot, adding_counts, words_in, are_apart, assigned,
-  block_of, is_added, keeps_words,
+  Block, adding_counts, are_apart, assigned, block_of, has_room, is_added, is_page_empty,
+  is_vacant_slot, keeps_words, words_in,
 }
 import ./cell { Cell }
 import ./layout {
-  bits_combine, has_lowest_bit, slot_has_its_words, slots_repeat, HeapWords, PageCount, SizeClass,
-  SmallSize, Word, first_address, has_slot, heap_offset, is_slot, lowest_run, max_pages, max_slots,
-  max_small_size, page_words, slot_bit, slot_of, slot_start,
+  HeapWords, PageCount, SizeClass, SmallSize, Word, bits_combine, first_address, has_lowest_bit,
+  has_slot, heap_offset, is_slot, lowest_run, max_pages, max_slots, max_small_size, page_words,
+  slot_bit, slot_has_its_words, slot_of, slot_start, slots_repeat,
 }
 import ./pool { Choice, Pool, State, has_run }
 import ./reachability { Graph, closed_has_all, roots_land, words_land }

@@ -84,6 +84,8 @@ pub fn lowest_run(slots: u64) -> u64 {
   slots & ~(slots +% (slots & (~slots +% 1)))
 }
 
+// The rest of this file is only for proofs.
+
 // Returns where a slot starts in its page.
 pub spec fn slot_start(slot: Int, size: Int) -> Int {
   opaque

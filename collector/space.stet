@@ -28,6 +28,8 @@ type Space<C: Cell> {
 
   // Each word's ordinal, or 0 if it's in no block. One of these is enough to check most loads.
   ordinals: List<u8>,
+
+  // The block that each word is in. Only proofs have this, and order.stet ties the rest to it.
   blocks: ProofOnly<List<Block?>>,
   pages: List<Page>,
   pool: Pool,
@@ -56,7 +58,7 @@ type Space<C: Cell> {
     and words.size == Int(size) + 1
     and ordinals.size == words.size
 
-// This compares every field but `blocks`, which only proofs have.
+// Tests compare heaps. The pattern names every field, so that a new one can't be left out.
 Space<C: Cell> is Equal {
   fn equals(self, other: Space<C>) -> Bool {
     Space {
