@@ -93,7 +93,7 @@ inline fn Space.take_slot(edit self, size: SmallSize) -> Size {
   edit reserve = @reserved[size]
   slot = masks.first_set_bit(reserve.slots)
   prove has_bit(reserve.slots, slot)
-  prove slot * size == slot_start(slot, size) by { unfold slot_start(slot, size) }
+  prove slot * size == slot_start(slot, size)
   proof slot_has_its_words(reserve.page_start / page_words, slot, size)
   reserve.slots = masks.clear_first_set_bit(reserve.slots)
   reserve.page_start + slot * size
@@ -178,10 +178,7 @@ fn Space.reserve_new_page(edit self, size: SmallSize, page: Size) {
   above = (page + 1) * page_words
   for i in 0..page_words by 16 { @words.prefetch(above + i) }
   for i in 0..page_words by 64 { @ordinals.prefetch(above + i) }
-  proof {
-    tables_suit(size)
-    bits_combine(full_page[size - 1], 0)
-  }
+  proof { tables_suit(size) }
 
   @pages[page] = Page { contents: :small_blocks(size_classes[size - 1]) }
   @reserve(size, page)
@@ -196,10 +193,7 @@ fn Space.reserve(edit self, size: SmallSize, page: Size) {
 
   claim @is_in_order() and @has_reserved(size)
 
-  proof {
-    tables_suit(size)
-    bits_combine(full_page[size - 1], @pages[page].marked)
-  }
+  proof { tables_suit(size) }
 
   slots = full_page[size - 1] & ~@pages[page].marked
   @reserved[size] = Reserve { slots, page_start: u32(page * page_words) }

@@ -68,9 +68,6 @@ pub proof fn adding_counts(before: [Block?], after: [Block?], start: Int, size: 
 
   end = start + size
   prove before[..start] == after[..start] and before[end..] == after[end..]
-  prove words_in(before[start..end]) == 0 and words_in(after[start..end]) == size
-  prove before == before[..start] + before[start..end] + before[end..]
-  prove after == after[..start] + after[start..end] + after[end..]
 }
 
 pub spec fn is_page_empty(blocks: [Block?], number: Int) -> Bool {

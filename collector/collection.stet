@@ -53,9 +53,9 @@ simd fn Space.mark_from(
   spec (on_stack, in_globals) = (graph.roots[..roots.stack.size], graph.roots[roots.stack.size..])
   push_plausible(edit pending, roots.stack, @size, is_followed, proof_only(on_stack))
   push_plausible(edit pending, roots.globals, @size, is_followed, proof_only(in_globals))
-  prove graph.roots == on_stack + in_globals
   proof tracing_starts(graph, @pages, pending)
   loop {
+    // Nothing needless is marked, and every word that has been met is dealt with or pending.
     invariant @is_marking() and is_tracing(graph, @pages, pending)
     invariant retained == marked_words(@blocks, @pages)
 
@@ -75,13 +75,8 @@ simd fn Space.mark_from(
     proof tracing_marks(graph, before, @pages, rest, offset, block, pending)
   }
 
-  prove pending == []
-  proof {
-    tracing_ends(graph, @pages)
-    unfold marked_words(@blocks, @pages)
-  }
+  proof { tracing_ends(graph, @pages) }
 
-  prove marked_blocks(@blocks, @pages) == graph.reachable_blocks()
   @pending = pending
   retained
 }
@@ -101,7 +96,6 @@ fn Space.mark_pairs(
   claim if pending.last() is some(last) { block_of(@blocks, last) is not none }
 
   var count = 0, offset: Size = pending.pop() else return 0
-  prove old pending == pending + [u32(offset)]
   loop {
     invariant @is_marking()
       and offset < @size
@@ -114,7 +108,6 @@ fn Space.mark_pairs(
     slot = offset % page_words / 2
     if @ordinals[offset] == 0 {
       page.is_suspect = true
-      proof suspecting_keeps_order(before, @pages, @blocks)
       proof tracing_drops(graph, before, @pages, rest, here)
     } else if not (page.contents is :small_blocks(class) and class.size == 2) {
       pending.push(u32(offset))
@@ -147,9 +140,7 @@ fn Space.mark_pairs(
       proof tracing_drops(graph, before, @pages, rest, here)
     }
 
-    spec waiting = pending
     offset = pending.pop() else return count
-    prove waiting == pending + [u32(offset)]
   }
 }
 
@@ -184,15 +175,12 @@ inline fn push_plausible<C: Cell>(
       }
 
       spec hit = masks.first_set_bit(hits)
-      prove has_bit(hits, hit)
-      prove every i in from..hit { not has_bit(hits, i) }
       proof misses_add_nothing(targets, at + from, at + hit, heap_words)
       pending.push(u32.wrap(group[masks.first_set_bit(hits)].word()) -% first_address)
       hits = masks.clear_first_set_bit(hits)
       spec from = hit + 1
     }
 
-    prove every i in from..32 { not has_bit(hits, i) }
     proof misses_add_nothing(targets, at + from, at + 32, heap_words)
     at += 32
   }
@@ -219,7 +207,7 @@ inline fn Space.mark(edit self, offset: Size) -> Block? {
   proof slot_of_block(@pages, @blocks, offset)
   edit page = @pages[block.page]
   slot = if page.contents is :small_blocks(class) { class.slot_at(offset % page_words) } else { 0 }
-  prove slot == slot_of(block.start, block.size) by { unfold slot_start(slot, block.size) }
+  prove slot == slot_of(block.start, block.size)
   if has_slot(page.marked, slot) { return none }
   page.marked |= slot_bit(slot)
   proof marking_keeps_order(old @pages, @pages, @blocks, offset)
@@ -267,7 +255,6 @@ simd fn Space.sweep(edit self) {
     invariant are_listed_from(number, @first_open, @pages)
 
     proof page_is_kept_for_its_blocks(before.pages, @blocks, number)
-    spec (earlier_pages, earlier_open) = (@pages, @first_open)
     is_suspect = replace(edit @pages[number].is_suspect, false)
     if @has_marked_block(number) {
       @keep_marked_blocks(number)
@@ -276,8 +263,6 @@ simd fn Space.sweep(edit self) {
       @pages[number] = Page {}
       @pool.release(number, is_suspect and @is_blacklisting)
     }
-
-    proof lists_grow_downward(earlier_open, @first_open, earlier_pages, @pages, number)
   }
 
   proof sweeping_keeps_layout(before.pages, @pages, @blocks)
@@ -336,16 +321,11 @@ fn Space.keep_marked_blocks(edit self, number: Size) {
   edit page = @pages[number]
   :small_blocks(class) = page.contents else return
   var vacant = full_page[class.size - 1] & ~page.marked
-  proof {
-    tables_suit(class.size)
-    bits_combine(full_page[class.size - 1], page.marked)
-    has_lowest_bit(vacant)
-  }
+  proof { tables_suit(class.size) }
 
   if vacant == 0 { return }
   page.next_open = replace(edit @first_open[class.size], u32(number))
 
-  proof slots_repeat(number, class.size)
   edit ordinals = @ordinals.chunk(number, page_words)
   if class.size == 2 {
     keep_pairs(edit ordinals, page.marked)
@@ -361,10 +341,6 @@ inline fn keep_pairs(edit ordinals: [u8], kept: u64) {
   }
 
   for i in 0..16 {
-    invariant every at in 0..8 * i {
-      ordinals[at] == if has_bit(kept, at / 2) { at % 2 + 1 } else { 0 }
-    }
-
     ordinals.store_le64(8 * i, ordinals_of_pairs[Int((kept >> (4 * i)) & 15)])
   }
 }
@@ -392,10 +368,6 @@ inline fn clear_slots(edit ordinals: [u8], slots: u64, size: SmallSize) {
       bits_combine(left, run)
       unfold slot_start(run.trailing_zeros(), size)
       unfold slot_start(run.bit_width(), size)
-      prove every at in 0..page_words {
-        has_bit(run, slot_of(at, size))
-          == (slot_start(run.trailing_zeros(), size) <= at < slot_start(run.bit_width(), size))
-      }
     }
 
     ordinals[run.trailing_zeros() * size..run.bit_width() * size].fill(0)

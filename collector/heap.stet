@@ -12,10 +12,10 @@ import ./cell { Cell }
 import ./layout {
   HeapWords, PageCount, SizeClass, SmallSize, Word, bits_combine, first_address, has_lowest_bit,
   has_slot, heap_offset, is_slot, lowest_run, max_pages, max_slots, max_small_size, page_words,
-  slot_bit, slot_has_its_words, slot_of, slot_start, slots_repeat,
+  slot_bit, slot_has_its_words, slot_of, slot_start,
 }
 import ./pool { Choice, Pool, State, has_run }
-import ./reachability { Graph, closed_has_all, roots_land, words_land }
+import ./reachability { Graph, closed_has_all, words_land }
 
 // The words outside the heap that a program can read.
 pub data Roots<C = Word> { stack: [C], globals: [C] }

@@ -118,23 +118,16 @@ pub spec fn is_slot(slot: Int, size: Int) -> Bool {
 pub proof fn slots_are_in_order(a: Int, b: Int, size: Int) {
   about slot_start(a, size), slot_start(b, size)
   claim if a < b and size >= 1 { slot_start(a, size) + size <= slot_start(b, size) }
-
-  unfold slot_start(a, size)
-  unfold slot_start(b, size)
 }
 
 pub proof fn pairs_are_halves(offset: Int) {
   about slot_of(offset, 2)
   claim if offset >= 0 { slot_of(offset, 2) == offset % page_words / 2 }
-
-  unfold slot_of(offset, 2)
 }
 
 pub proof fn pairs_start_evenly(slot: Int) {
   about slot_start(slot, 2)
   claim slot_start(slot, 2) == 2 * slot
-
-  unfold slot_start(slot, 2)
 }
 
 // The words of a slot are those whose slot it is.
@@ -166,14 +159,4 @@ pub proof fn has_lowest_bit(slots: u64) {
   claim if slots == 0 {
     every slot in 0..64 { not has_bit(slots, slot) }
   } by bits
-}
-
-// Every page is cut in the same way.
-pub proof fn slots_repeat(page: Size, size: Int) {
-  claim every offset in page * page_words..(page + 1) * page_words {
-    slot_of(offset, size) == slot_of(offset - page * page_words, size)
-  } by {
-    unfold slot_of(offset, size)
-    unfold slot_of(offset - page * page_words, size)
-  }
 }

@@ -5,13 +5,8 @@ part of heap
 // The tables have what their names say.
 proof fn tables_suit(size: Int) {
   require 1 <= size <= max_small_size
-  claim size_classes[size - 1].size == size by { cases size }
-  claim every slot in 0..max_slots {
-    has_bit(full_page[size - 1], slot) == is_slot(slot, size)
-  } by {
-    prove has_bit(full_page[size - 1], slot) == (slot * size <= page_words - size) by bits
-    unfold slot_start(slot, size)
-  }
+  claim size_classes[size - 1].size == size
+  claim every slot in 0..max_slots { has_bit(full_page[size - 1], slot) == is_slot(slot, size) }
 }
 
 // All of a block's words lead to the same mark.
@@ -24,8 +19,6 @@ proof fn slot_of_block(pages: [Page], blocks: [Block?], offset: Int) {
       and slot_of(block.start, block.size)
         == if block.size <= max_small_size { slot_of(offset, block.size) } else { 0 }
   }
-
-  if blocks[offset] is some(block) { prove blocks[block.start] == block }
 }
 
 spec fn with_mark(pages: [Page], block: Block) -> [Page] {
@@ -54,7 +47,6 @@ proof fn marking_keeps_order(before: [Page], after: [Page], blocks: [Block?], of
   slot_of_block(before, blocks, offset)
   if blocks[offset] is some(block) {
     slot = slot_of(block.start, block.size)
-    bits_combine(before[block.page].marked, slot_bit(slot))
     if block.size <= max_small_size {
       slot_has_its_words(block.page, slot, block.size)
       prove are_filled(after[block.page].marked, block.page * page_words, block.size, blocks)
@@ -66,8 +58,6 @@ proof fn marking_keeps_order(before: [Page], after: [Page], blocks: [Block?], of
           and slot_of(rival.start, rival.size) == slot {
         rival == block
       }
-    } by {
-      slot_of_block(before, blocks, other)
     }
   }
 }
@@ -107,43 +97,6 @@ proof fn page_is_kept_for_its_blocks(pages: [Page], blocks: [Block?], number: In
   }
 }
 
-// A page that's below all the listed ones can go at the front of its list.
-proof fn lists_grow_downward(
-  first_before: [u32?],
-  first_after: [u32?],
-  before: [Page],
-  after: [Page],
-  number: Int,
-) {
-  require are_open_pages_linked(first_before, before),
-    0 <= number < before.size,
-    after.size == before.size
-  require first_before.size == max_small_size + 1, first_after.size == first_before.size
-  require every first in first_before {
-    if first is some(open) { open > number }
-  }
-
-  require every other in 0..before.size {
-    other == number or identical(after[other], before[other])
-  }
-
-  spec size = small_size(after[number])
-
-  require every other in 0..first_after.size {
-    if other == size and is_open(after, number, size) {
-      first_after[other] is some(first)
-        and first == number
-        and after[number].next_open == first_before[other]
-    } else {
-      first_after[other] == first_before[other]
-    }
-  }
-
-  require are_listed_from(number + 1, first_before, before)
-
-  claim are_open_pages_linked(first_after, after) and are_listed_from(number, first_after, after)
-}
-
 // The marked blocks are all on pages that are kept.
 proof fn sweeping_keeps_layout(before: [Page], after: [Page], blocks: [Block?]) {
   require are_apart(blocks), are_placed(blocks, before), are_marks_on_blocks(before, blocks)
@@ -166,33 +119,11 @@ proof fn sweeping_keeps_layout(before: [Page], after: [Page], blocks: [Block?]) 
     if kept[offset] is some(block) {
       is_page_kept(before, offset / page_words) and is_page_kept(before, block.page)
     }
-  } by {
-    slot_of_block(before, blocks, offset)
   }
 
   prove every number in 0..after.size {
     if after[number].contents is :large_block(_) { kept[number * page_words] is not none }
-  } by {
-    page_is_kept_for_its_blocks(before, blocks, number)
   }
-
-  prove every number in 0..after.size {
-    if after[number].contents is :small_blocks(class) {
-      are_filled(after[number].marked, number * page_words, class.size, kept)
-    }
-  } by {
-    page_is_kept_for_its_blocks(before, blocks, number)
-  }
-}
-
-proof fn suspecting_keeps_order(before: [Page], after: [Page], blocks: [Block?]) {
-  require are_placed(blocks, before), are_marks_on_blocks(before, blocks), after.size == before.size
-  require every number in 0..after.size {
-    after[number].contents == before[number].contents
-      and after[number].marked == before[number].marked
-  }
-
-  claim are_placed(blocks, after) and are_marks_on_blocks(after, blocks)
 }
 
 proof fn kept_pages_have_blocks(pages: [Page], blocks: [Block?]) {
@@ -202,15 +133,12 @@ proof fn kept_pages_have_blocks(pages: [Page], blocks: [Block?]) {
   claim every number in 0..pages.size {
     is_page_kept(pages, number) == not is_page_empty(kept, number)
   } by {
-    page_is_kept_for_its_blocks(pages, blocks, number)
     has_lowest_bit(pages[number].marked)
     if is_page_kept(pages, number) {
       if pages[number].contents is :small_blocks(class) {
         slot = pages[number].marked.trailing_zeros()
         slot_has_its_words(number, slot, class.size)
         prove kept[number * page_words + slot_start(slot, class.size)] is not none
-      } else {
-        prove kept[number * page_words] is not none
       }
     }
   }

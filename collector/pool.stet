@@ -88,9 +88,6 @@ fn find_run(states: [State], from: Size, count: Size, choice: Choice) -> Size? {
 
   var first = from
   for page in from..states.size {
-    invariant from <= first <= page < first + count
-    invariant every earlier in from..first { not has_run(states, earlier, count, choice) }
-
     if not choice.accepts(states[page]) {
       first = page + 1
     } else if page + 1 - first == count {

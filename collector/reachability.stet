@@ -46,12 +46,6 @@ spec fn Graph.is_landed_on_within(self, offset: Int, hops: Int) -> Bool {
 
 // The rest of this file is lemmas.
 
-pub proof fn roots_land(graph: Graph) {
-  claim every root in graph.roots { graph.is_landed_on(root) } by {
-    lands_after(graph, root, Hops { count: 0 })
-  }
-}
-
 pub proof fn words_land(graph: Graph, at: Int) {
   require block_of(graph.blocks, at) is not none, graph.is_landed_on(at)
   require graph.words.size == graph.blocks.size
@@ -71,8 +65,6 @@ pub proof fn words_land(graph: Graph, at: Int) {
 proof fn lands_after(graph: Graph, offset: Int, hops: Hops) {
   require graph.is_landed_on_within(offset, hops.count)
   claim graph.is_landed_on(offset)
-
-  unfold graph.is_landed_on(offset)
 }
 
 // Says that an offset is among those seen, if it's one that they cover.
@@ -96,7 +88,6 @@ pub proof fn closed_has_all(graph: Graph, seen: [Bool]) {
   claim every offset in 0..seen.size {
     if graph.is_landed_on(offset) { seen[offset] }
   } by {
-    unfold graph.is_landed_on(offset)
     prove every hops: Hops {
       if graph.is_landed_on_within(offset, hops.count) { seen[offset] }
     } by {

@@ -80,10 +80,6 @@ proof fn tracing_starts(graph: Graph, pages: [Page], pending: [u32]) {
   require every page in pages { page.marked == 0 and not page.is_suspect }
   require has_pushed([], pending, graph.roots, pages.size * page_words)
   claim is_tracing(graph, pages, pending) and marked_words(graph.blocks, pages) == 0
-
-  roots_land(graph)
-  unfold is_tracing(graph, pages, pending)
-  unfold marked_words(graph.blocks, pages)
 }
 
 // The last pending offset can be dropped once it has been seen, which may take suspecting its page.
@@ -100,14 +96,6 @@ proof fn tracing_drops(graph: Graph, before: [Page], after: [Page], rest: [u32],
 
   claim is_tracing(graph, after, rest)
   claim marked_words(graph.blocks, after) == marked_words(graph.blocks, before)
-
-  unfold is_tracing(graph, before, rest + [offset])
-  unfold is_tracing(graph, after, rest)
-  prove (rest + [offset])[rest.size] == offset
-  prove every i in 0..rest.size { rest[i] == (rest + [offset])[i] }
-  prove marked_blocks(graph.blocks, after) == marked_blocks(graph.blocks, before)
-  unfold marked_words(graph.blocks, after)
-  unfold marked_words(graph.blocks, before)
 }
 
 // Or its block is marked, and the block's words take its place.
@@ -134,15 +122,8 @@ proof fn tracing_marks(
   claim marked_words(graph.blocks, after) == marked_words(graph.blocks, before) + block.size
 
   words = graph.words[block.start..block.start + block.size]
-  unfold is_tracing(graph, before, rest + [offset])
-  unfold is_tracing(graph, after, pending)
-  prove (rest + [offset])[rest.size] == offset
-  prove every i in 0..rest.size { rest[i] == (rest + [offset])[i] }
   words_land(graph, offset)
   prove every word in words { graph.is_landed_on(word) }
-  prove every at in block.start..block.start + block.size {
-    graph.words[at] == words[at - block.start]
-  }
 
   adding_counts(
     marked_blocks(graph.blocks, before),
@@ -150,8 +131,6 @@ proof fn tracing_marks(
     block.start,
     block.size,
   )
-  unfold marked_words(graph.blocks, after)
-  unfold marked_words(graph.blocks, before)
 }
 
 // Says that one more block is marked, and that no other page is suspected.
@@ -176,7 +155,6 @@ proof fn tracing_ends(graph: Graph, pages: [Page]) {
     graph.blocks.size == pages.size * page_words + 1
   claim is_traced(graph, pages)
 
-  unfold is_tracing(graph, pages, [])
   seen = range_list(0, graph.blocks.size).map(offset => is_seen(offset, graph.blocks, pages))
   closed_has_all(graph, seen)
 }

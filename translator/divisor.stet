@@ -55,10 +55,7 @@ proof fn divides_exactly(word: Word, divisor: Word, multiplier: Word, shift: Wor
   claim divide_by(word, multiplier, shift) == word / divisor
 
   m = Int(u32.wrap(multiplier))
-  prove (1 << shift) == (1 << 31) * (1 << (shift - 31)) by { cases shift }
   product_is_near(Int(word).abs(), divisor, m, 1 << (shift - 31), 1 << shift)
-  prove shift & 63 == shift
-  prove word >> 31 == if word < 0 { -1 } else { 0 }
   prove (word * m) >> shift == (word * m).floor_div(1 << shift)
   prove (word * m) >> shift == word / divisor + if word < 0 { -1 } else { 0 }
 }
@@ -75,6 +72,4 @@ proof fn product_is_near(n: Int, divisor: Int, multiplier: Int, most_error: Int,
   excess = n * multiplier - n / divisor * scale
   prove excess * divisor == n % divisor * scale + n * error
   prove 0 <= n * error <= n * most_error
-  prove 0 <= n % divisor * scale <= (divisor - 1) * scale
-  prove 0 <= excess * divisor <= scale * divisor
 }
