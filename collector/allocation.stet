@@ -247,6 +247,10 @@ fn Space.take_pages(edit self, size: Size, choice: Choice) -> Size? {
 
   // A blacklisted page is only on offer when no clean ones will do.
   proved require choice == :clean_only or not can_take(@pool.states, size, :clean_only)
+  claim if result is some(first) {
+    has_run(old @pool.states, first, size.ceil_div(page_words), choice)
+  }
+
   claim if result is none {
     @pool.states == old @pool.states and not can_take(@pool.states, size, choice)
   }
