@@ -1,5 +1,5 @@
-import ./instructions { Op }
-import ./plotter { Builder, Word }
+import ./instructions { Code, Op, count_up, repeat_while, sequence }
+import ./plotter { Builder, Place, Word }
 import ./samples
 
 fn with_globals(globals: [Word], main: [Op]) -> Program {
@@ -46,6 +46,36 @@ test "there's no report on a program that faults, misuses an address or never fi
     reason: :out_of_memory,
     ..,
   }
+}
+
+fn misuse_at(instruction: Size) -> Fault {
+  Fault { reason: :misused_address, place: Place { procedure: 0, instruction } }
+}
+
+// Hides the address of the point (0, 0), makes garbage, and leaves that point's x. That's 0 with
+// unlimited memory, but 1 once the collector has given its slot to another point.
+const read_hidden_point: Code = sequence([
+  [:push(0), :push(0), :pack(2), :push(-1), :bit_xor, :set(0)],
+  count_up(1, [:push(10_000)], [:push(1), :push(1), :pack(2), :drop]),
+  [:get(0), :push(-1), :bit_xor, :load(0)],
+])
+
+test "the report blames a disguised address, and not the fault that follows from it" {
+  with_x = each<Code>(
+    [:push(1), :subtract, :push(5), :swap, :divide],
+    [:push(1_000_000), :multiply, :allocate],
+  )
+
+  expect measure(with_globals([], read_hidden_point + with_x)) fails misuse_at(4)
+}
+
+test "the report ends, though a disguised address would keep the real machine going forever" {
+  until_x_is_zero = read_hidden_point + repeat_while([:duplicate], [])
+  expect measure(with_globals([], until_x_is_zero)) fails misuse_at(4)
+}
+
+test "an address that's used as a size is a misuse, and not a full heap" {
+  expect measure(with_globals([], [:push(1), :allocate, :duplicate, :allocate])) fails misuse_at(3)
 }
 
 test "blacklisting rids the star trails of the garbage that their catalog keeps" {
