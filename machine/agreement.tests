@@ -220,19 +220,34 @@ test "any code that doesn't misuse addresses draws and faults the same" (seed: u
   }
 }
 
-// The report as its definition has it: two runs on the real machine, and one on the reference.
+// Counts the instructions that a program runs with unlimited memory, but not one that faults.
+fn faultless_steps(program: Program) -> Size {
+  var exact = Stepper(program), steps = 0, has_ended = false
+  while not has_ended {
+    has_ended = exact.run_for(1) catch _ { break }
+    steps += 1
+  }
+
+  steps
+}
+
+// The report as its definition has it: two runs on the real machine, and one on the reference. What
+// the real machine does once the reference has stopped means nothing, so it's run no further.
 fn plain_report(program: Program, heap_pages: PageCount) -> Report fails Fault {
   exact = reference.run(program) else panic("it has no endless loop")
+  steps = faultless_steps(program)
   var trials = List<Statistics?>()
   for is_blacklisting in [true, false] {
     var machine = Machine(program, Options { heap_pages, is_blacklisting })
-    if run_to_end(edit machine) is some(fault) {
-      if fault.reason != :out_of_memory or trials == [none] { fail fault }
+    _ = machine.run_for(steps) catch fault {
+      expect fault.reason == :out_of_memory
+      if trials == [none] { fail fault }
       trials.push(none)
-    } else {
-      machine.collect()
-      trials.push(machine.statistics())
+      continue
     }
+
+    machine.collect()
+    trials.push(machine.statistics())
   }
 
   if exact.fault is some(fault) { fail fault }
@@ -271,6 +286,28 @@ test "tags miss no misuse of an address" {
   for a in operands {
     for b in operands {
       expect_plain_report((copy builder).finish(start + [a, b, op]), 8)
+    }
+  }
+}
+
+// Ways to lose hold of a block of three words, and then to come by its address again.
+const disguises: List<(Code, Code)> = [
+  ([:push(-1), :bit_xor], [:push(-1), :bit_xor]),
+  ([:push(1000), :subtract], [:push(1000), :add]),
+  ([:push(3), :add], [:push(3), :subtract]),
+  ([:drop, :push(0)], [:push(first_address), :add]),
+]
+
+test "the report fails at a program's first fault, whatever the real machine goes on to do" {
+  (hide, recover) = each(disguises)
+  garbage = count_up(1, [:push(50)], [:push(each(2, 3, 100, 600)), :allocate, :push(-1), :store(0)])
+  stale = sequence([[:push(3), :allocate], hide, garbage, recover, [:set(0), :get(0), :get(0)]])
+  var builder = Builder()
+  _ = builder.globals([5, 6, 7])
+  _ = builder.procedure(arguments: 2, results: 2, [:get(1), :get(0)])
+  for op in loose_ops + [:allocate] {
+    for use in [[op, :load(0)], [:load(0), op]] {
+      expect_plain_report((copy builder).finish(stale + use), 4)
     }
   }
 }
