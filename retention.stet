@@ -2,7 +2,6 @@
 
 pub module
 
-import ./machine/reference
 import ./machine/tagged_run { Run, run }
 import ./plotter { Fault, Options, PageCount, Program, Statistics }
 
@@ -12,46 +11,45 @@ pub data Trial { garbage_words: Size, statistics: Statistics }
 // A trial is none if it ran out of memory.
 pub data Report { reachable_words: Size, with_blacklisting: Trial?, without_blacklisting: Trial? }
 
-// Runs a program with blacklisting and without it, with a tag on each word that tells addresses
-// from numbers, and so finds what's really reachable at the end. If the program calculates with
-// addresses, that takes another run, on a slow machine that checks each use of one. That machine
-// frees nothing, so it needs memory for all that the program allocates.
+// Runs a program with blacklisting and without it. A tag on each word tells addresses from numbers,
+// and so finds what's really reachable at the end. If the program calculates with addresses, it's
+// run beside a slow machine that checks each use of one. That machine frees nothing, so it needs
+// memory for all that the program allocates.
 //
-// It fails if the program has a fault, misuses an address, or runs out of memory both ways.
+// It fails with the program's first fault or misuse of an address, unless the program runs out of
+// memory both ways before that.
 pub fn measure(program: Program, heap_pages: PageCount = Options {}.heap_pages) -> Report
     fails Fault {
-  with_blacklisting = run(program, Options { heap_pages, is_blacklisting: true }) catch fault {
+  first = run(program, Options { heap_pages, is_blacklisting: true }) catch fault {
     if fault.reason != :out_of_memory { fail fault }
     none
   }
 
-  without_blacklisting = if with_blacklisting?.has_ever_blacklisted == false {
-    with_blacklisting  // Blacklisting did nothing, so a second run would be just the same.
-  } else {
-    run(program, Options { heap_pages, is_blacklisting: false }) catch fault {
-      if fault.reason != :out_of_memory or with_blacklisting is none { fail fault }
-      none
-    }
+  second = run_without_blacklisting(program, heap_pages, first) catch fault {
+    if fault.reason != :out_of_memory or first is none { fail fault }
+    none
   }
 
-  finished = with_blacklisting else without_blacklisting
-  reachable_words = finished?.reachable_words else reachable_on_reference(program)
+  finished = first else second else panic("one of the runs had room")
   Report {
-    reachable_words,
-    with_blacklisting: with_blacklisting.map(run => trial(run, reachable_words)),
-    without_blacklisting: without_blacklisting.map(run => trial(run, reachable_words)),
+    reachable_words: finished.reachable_words,
+    with_blacklisting: first.map(trial),
+    without_blacklisting: second.map(trial),
   }
 }
 
-fn reachable_on_reference(program: Program) -> Size fails Fault {
-  exact = reference.run(program) else panic("no program runs for 2^63 steps")
-  if exact.fault is some(fault) { fail fault }
-  exact.reachable_words
+fn run_without_blacklisting(program: Program, heap_pages: PageCount, with_blacklisting: Run?) -> Run
+    fails Fault {
+  options = Options { heap_pages, is_blacklisting: false }
+  first = with_blacklisting else return run(program, options)
+
+  // If blacklisting did nothing, a second run would be just the same.
+  if first.has_ever_blacklisted { first.again(program, options) } else { first }
 }
 
-fn trial(run: Run, reachable_words: Size) -> Trial {
+fn trial(run: Run) -> Trial {
   Trial {
-    garbage_words: run.statistics.retained_words - reachable_words,
+    garbage_words: run.statistics.retained_words - run.reachable_words,
     statistics: run.statistics,
   }
 }

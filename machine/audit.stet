@@ -16,9 +16,10 @@ pub inline fn number<C: Cell>(cell: C) -> Word fails Doubt {
   cell.word()
 }
 
-// Returns the word of a cell that's used as an address.
+// Returns the word of a cell that's used as an address. A number that's below every address is
+// left for the heap to refuse.
 pub inline fn address<C: Cell>(cell: C) -> Word fails Doubt {
-  if C.is_tagged and not cell.has_address_tag() { fail Doubt {} }
+  if C.is_tagged and not cell.has_address_tag() and cell.word() >= first_address { fail Doubt {} }
   cell.word()
 }
 

@@ -96,9 +96,10 @@ internal fn Machine.has_ever_blacklisted(self) -> Bool { @heap.has_ever_blacklis
 
 internal fn Machine.is_in_doubt(self) -> Bool { @status is :in_doubt }
 
-// Returns how many words the program can really reach, if there are tags to say.
-internal fn Machine.reachable_words(take self) -> Size? {
-  if not C.is_tagged { return none }
+// Returns how many words the program can really reach.
+internal fn Machine.reachable_words(take self) -> Size {
+  require C.is_tagged
+
   (take @heap).reachable_words(Roots { stack: @stack, globals: @globals })
 }
 

@@ -1,25 +1,32 @@
-// A reference machine that tests can pause, to see what a program can reach at that step.
+// Whole runs of the reference machine, and pauses in one, for tests to compare with.
 
-pub type Stepper { program: Program, machine: Reference }
+// `reachable_words` is counted where the program has ended, faulted or paused.
+pub data Outcome { drawing: Drawing, reachable_words: Size, fault: Fault? = none }
 
-pub fn Stepper.new(take program: Program) -> Stepper {
-  globals = program.globals.map(word => Value.number(word))
-  Stepper {
-    machine: Reference { globals, current: activation(program, program.main, []) },
-    program,
+// Runs a program, and returns none if it's still going after `max_steps` instructions. It keeps
+// every word that the program ever allocates.
+pub fn run(program: Program, max_steps: Int = Int.max_value()) -> Outcome? {
+  var stepper = Stepper(program)
+  has_ended = stepper.run_for(max_steps) catch fault {
+    return Outcome { ..stepper.so_far(), fault }
   }
+
+  if has_ended { stepper.so_far() } else { none }
 }
 
+pub type Stepper { machine: Reference }
+
+pub fn Stepper.new(take program: Program) -> Stepper { Stepper { machine: Reference(program) } }
+
 // Runs at most this many more instructions, and says whether the program has ended.
-pub fn Stepper.run_for(edit self, steps: Size) -> Bool fails Reason {
+pub fn Stepper.run_for(edit self, steps: Int) -> Bool fails Fault {
   for _ in 0..steps {
-    op = @program.code[@machine.current.next]
-    if op == :leave and @machine.callers.is_empty() { return true }
-    @machine.current.next += 1
-    @machine.perform(op, @program)
+    if @machine.step() { return true }
   }
 
   false
 }
 
-pub fn Stepper.so_far(self) -> Outcome { (copy @machine).outcome(none) }
+pub fn Stepper.so_far(self) -> Outcome {
+  Outcome { drawing: @machine.drawing, reachable_words: @machine.reachable_words() }
+}

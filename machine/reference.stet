@@ -20,7 +20,9 @@ type Extent { start: Size, size: Size }
 // A call that hasn't returned.
 type Activation { locals: List<Value>, stack: List<Value>, results: Size, next: Size }
 
-type Reference {
+pub type Reference {
+  program: Program,
+  largest_block: Int,
   globals: List<Value>,
   current: Activation,
   callers: List<Activation> = [],
@@ -29,28 +31,24 @@ type Reference {
   drawing: Drawing = Drawing(),
 }
 
-// `reachable_words` counts the blocks that real addresses lead to, when the program ends or faults.
-pub data Outcome { drawing: Drawing, reachable_words: Size, fault: Fault? }
-
-// Runs a program, and returns none if it's still going after `max_steps` instructions. It keeps
-// every word that the program ever allocates.
-pub fn run(program: Program, max_steps: Int = Int.max_value()) -> Outcome? {
-  var machine = Reference {
+// A program that asks for more words than `largest_block` at once runs out of memory.
+pub fn Reference.new(take program: Program, largest_block: Int = Word.max_value()) -> Reference {
+  Reference {
+    largest_block,
     globals: program.globals.map(word => Value.number(word)),
     current: activation(program, program.main, []),
+    program,
   }
+}
 
-  for _ in 0..max_steps {
-    position = machine.current.next
-    machine.current.next += 1
-    op = program.code[position]
-    if op == :leave and machine.callers.is_empty() { return machine.outcome(none) }
-    machine.perform(op, program) catch reason {
-      return machine.outcome(Fault { reason, place: program.place_of(position) })
-    }
-  }
-
-  none
+// Runs one instruction, and says whether the program has ended.
+pub fn Reference.step(edit self) -> Bool fails Fault {
+  position = @current.next
+  op = @program.code[position]
+  if op == :leave and @callers.is_empty() { return true }
+  @current.next += 1
+  @perform(op) catch reason { fail Fault { reason, place: @program.place_of(position) } }
+  false
 }
 
 fn activation(program: Program, procedure: Procedure, take locals: List<Value>) -> Activation {
@@ -59,8 +57,8 @@ fn activation(program: Program, procedure: Procedure, take locals: List<Value>) 
   Activation { locals, stack: [], results: definition.results, next: definition.entry }
 }
 
-fn Reference.perform(edit self, op: Op, program: Program) fails Reason {
-  operands = @pop(operand_count(op, program, @current.results))
+fn Reference.perform(edit self, op: Op) fails Reason {
+  operands = @pop(operand_count(op, @program, @current.results))
   match op {
     :push(word) => @push(:number(word))
     :drop => {}
@@ -80,13 +78,14 @@ fn Reference.perform(edit self, op: Op, program: Program) fails Reason {
     :jump(distance) => @current.next += distance
     :jump_if_zero(distance) => if operands[0] == :number(0) { @current.next += distance }
     :call(procedure) =>
-      @callers.push(replace(edit @current, activation(program, procedure, operands)))
+      @callers.push(replace(edit @current, activation(@program, procedure, operands)))
     :leave => {
       @current = @callers.pop() else panic("run ends the main procedure itself")
       @current.stack.extend(operands)
     }
     :allocate => {
       size = Size.of(number(operands[0])) else fail :negative_size
+      if size > @largest_block { fail :out_of_memory }
       @push_block(List.filled(size, Value.number(0)))
     }
     :pack(_) => @push_block(operands)
@@ -208,7 +207,8 @@ fn Reference.cell(self, value: Value, index: Value) -> Size fails Reason {
   }
 }
 
-fn Reference.outcome(take self, fault: Fault?) -> Outcome {
+// Counts the words of the blocks that real addresses lead to.
+pub fn Reference.reachable_words(self) -> Size {
   var values = @globals + @current.locals + @current.stack
   for caller in @callers { values.extend(caller.locals + caller.stack) }
 
@@ -222,5 +222,5 @@ fn Reference.outcome(take self, fault: Fault?) -> Outcome {
     }
   }
 
-  Outcome { drawing: @drawing, reachable_words, fault }
+  reachable_words
 }

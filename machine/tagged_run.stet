@@ -2,30 +2,50 @@
 
 import ../collector/cell { Cell, Tagged }
 import ../collector/heap { Statistics }
-import ../collector/layout { Word }
+import ../collector/layout { Word, page_words }
 import ./faults { Fault }
 import ./interpreter { Machine, Options }
 import ./program { Program }
+import ./reference { Reference }
 
-// `reachable_words` is none if the program did something with an address that tags can't follow.
-pub data Run { statistics: Statistics, has_ever_blacklisted: Bool, reachable_words: Size? }
+pub data Run { statistics: Statistics, has_ever_blacklisted: Bool, reachable_words: Size }
 
-// Runs the program to its end, and then collects once more.
+// Runs the program to its end, and then collects once more. It fails at the first misuse of an
+// address, or any other fault.
 pub fn run(program: Program, options: Options) -> Run fails Fault {
-  var machine = Machine<Tagged>.new(program, options)
-  machine.run()
-  if not machine.is_in_doubt() { return finish(machine) }
-
-  var untagged = Machine<Word>.new(program, options)
-  untagged.run()
-  finish(untagged)
+  run_with_tags(program, options) else run_beside_reference(program, options)
 }
 
-fn finish<C: Cell>(take machine: Machine<C>) -> Run {
+// Runs a program again with other options. It's known by now to misuse no address.
+pub fn Run.again(self, program: Program, options: Options) -> Run fails Fault {
+  var machine = Machine<Word>.new(program, options)
+  machine.run()
+  finish(machine, _ => @reachable_words)
+}
+
+// Returns none if the program does something with an address that tags can't follow.
+fn run_with_tags(program: Program, options: Options) -> Run? fails Fault {
+  var machine = Machine<Tagged>.new(program, options)
+  machine.run()
+  if machine.is_in_doubt() { none } else { finish(machine, ended => ended.reachable_words()) }
+}
+
+// The reference takes each step first. After a misuse the real machine might do anything, such as
+// fault somewhere else or never end.
+fn run_beside_reference(program: Program, options: Options) -> Run fails Fault {
+  var exact = Reference(program, largest_block: options.heap_pages * page_words)
+  var machine = Machine<Word>.new(program, options)
+  loop {
+    _ = exact.step()
+    if machine.run_for(1) { return finish(machine, _ => exact.reachable_words()) }
+  }
+}
+
+fn finish<C: Cell>(take machine: Machine<C>, count_reachable: fn(take Machine<C>) -> Size) -> Run {
   machine.collect()
   Run {
     statistics: machine.statistics(),
     has_ever_blacklisted: machine.has_ever_blacklisted(),
-    reachable_words: machine.reachable_words(),
+    reachable_words: count_reachable(machine),
   }
 }
