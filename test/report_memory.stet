@@ -1,13 +1,38 @@
 // Makes the report on programs that allocate far more than they keep, within a limit on memory.
 
-import plotter { Builder }
+import plotter { Builder, Word }
 import tasks
-import plotter/instructions { Code, count_up }
+import plotter/instructions { Code, Local, count_up }
 import plotter/retention
 
-const memory_limit = 32 << 20
+const memory_limit = 16 << 20
 
-fn fits(name: Str, main: Code, reachable_words: Size) -> Bool {
+const pass: Local = 0
+const block: Local = 1
+const ends: Local = 2
+
+// Each pass leaves a new block of this size, which replaces the last.
+data Garbage { name: Text, passes: Word, size: Word, code: Code }
+
+const kinds_of_garbage: List<Garbage> = [
+  Garbage { name: "long paths", passes: 200_000, size: 1000, code: [:push(1000), :allocate] },
+  Garbage { name: "single words", passes: 1_500_000, size: 1, code: [:push(0), :pack(1)] },
+  Garbage {
+    name: "cycles",
+    passes: 100_000,
+    size: 50,
+    code: [:push(50), :allocate, :duplicate, :duplicate, :store(0)],
+  },
+]
+
+// Tags can follow only the first of these.
+const uses_of_block: List<(Text, Code)> = [
+  ("read", [:load(0)]),
+  ("moved", [:push(1), :add]),
+  ("ordered", [:duplicate, :less]),
+]
+
+fn fits(name: Str, main: Code, reachable_words: Int) -> Bool {
   program = Builder().finish(main)
   limits = tasks.Limits { memory: memory_limit }
   report = tasks.isolated(limits, () => retention.measure(program)) catch tasks.StopReport(stop) {
@@ -20,6 +45,17 @@ fn fits(name: Str, main: Code, reachable_words: Size) -> Bool {
 }
 
 fn main() -> u8 {
-  read_second_word: Code = [:push(1000), :allocate, :push(1), :add, :load(0), :select_pen]
-  if fits("second words", count_up(0, [:push(200_000)], read_second_word), 0) { 0 } else { 1 }
+  var results = List<Bool>()
+  for garbage in kinds_of_garbage {
+    for (how, use) in uses_of_block {
+      body = garbage.code + [:duplicate, :set(block)] + use + [:drop]
+      main = count_up(pass, [:push(garbage.passes)], body)
+      results.push(fits("{garbage.name} that are {how}", main, garbage.size))
+    }
+  }
+
+  // An address just past a block's end keeps none of its words.
+  list_an_end: Code = [:push(1000), :allocate, :push(1000), :add, :get(ends), :pack(2), :set(ends)]
+  results.push(fits("a list of ends", count_up(pass, [:push(10_000)], list_an_end), 20_000))
+  if results.has(false) { 1 } else { 0 }
 }
