@@ -38,8 +38,8 @@ fn main() {
 | samples | Three drawings: `dragon`, `rosette` and `star_trails` |
 
 A program draws what it would with unlimited memory, provided that it never disguises addresses or
-draws with them. NOTES.md says what counts as that, and `retention.measure` fails on a program that
-does it. If the heap is too small, `run` fails with an `:out_of_memory` fault.
+draws with them. NOTES.md says what counts as that, and `retention.measure` fails at the first
+instruction that does it. If the heap is too small, `run` fails with an `:out_of_memory` fault.
 
 ## The demo
 
@@ -73,8 +73,8 @@ dragon's heap and its 4 million lines.
 The second times tiny programs, and those that miss the fast paths. These run several times slower:
 - A loop that changes the depth of the stack, or a procedure with over 96 words of locals and stack.
 - `run_for` with 150 steps or fewer at a time.
-- The report on a program that adds to, subtracts or orders its addresses. It takes another run, on
-  a reference machine that frees nothing.
+- The report on a program that adds to, subtracts or orders its addresses. It's run a step at a
+  time beside a slow reference machine, which can take some fifteen times the heap's memory.
 
 ## How it works
 

@@ -13,8 +13,7 @@ pub data Report { reachable_words: Size, with_blacklisting: Trial?, without_blac
 
 // Runs a program with blacklisting and without it. A tag on each word tells addresses from numbers,
 // and so finds what's really reachable at the end. If the program calculates with addresses, it's
-// run beside a slow machine that checks each use of one. That machine frees nothing, so it needs
-// memory for all that the program allocates.
+// run beside a slow machine that checks each use of one.
 //
 // It fails with the program's first fault or misuse of an address, unless the program runs out of
 // memory both ways before that.

@@ -175,6 +175,20 @@ test "so can one that stores and reads back points and paths" (seed: u32) {
   expect_same_through_pauses(nested_program(seed), seed, has_noise: false)
 }
 
+test "the reference draws and reaches the same, whenever it forgets its garbage" (seed: u32) {
+  var rng = random.new(seed)
+  for program in [graph_program(seed), nested_program(seed)] {
+    var keeping = Stepper(program), forgetting = Stepper(program), has_ended = false
+    while not has_ended {
+      steps = rng.below(200)
+      has_ended = keeping.run_for(steps)
+      expect forgetting.run_for(steps) == has_ended
+      forgetting.forget_garbage()
+      expect forgetting.so_far() == keeping.so_far()
+    }
+  }
+}
+
 const loose_ops: Code = sequence([
   [:drop, :duplicate, :swap, :get(0), :get(1), :set(0), :set(1), :call(0), :leave],
   [:get_global(0), :set_global(1), :get_global_at(1), :set_global_at(1)],

@@ -30,3 +30,5 @@ pub fn Stepper.run_for(edit self, steps: Int) -> Bool fails Fault {
 pub fn Stepper.so_far(self) -> Outcome {
   Outcome { drawing: @machine.drawing, reachable_words: @machine.reachable_words() }
 }
+
+pub fn Stepper.forget_garbage(edit self) { @machine.forget_garbage() }

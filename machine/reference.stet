@@ -1,6 +1,6 @@
-// A plain, slow machine with unlimited memory and no collector, whose values say whether they're
-// numbers or addresses. It defines what a program should draw and what it can really reach, and it
-// stops one that disguises an address or draws with it.
+// A plain, slow machine with unlimited memory, whose values say whether they're numbers or
+// addresses. It defines what a program should draw and what it can really reach, and it stops one
+// that disguises an address or draws with it. It frees nothing unless it's told to.
 //
 // The real machine is tested against this one, so the two must not share their logic.
 
@@ -209,18 +209,59 @@ fn Reference.cell(self, value: Value, index: Value) -> Size fails Reason {
 
 // Counts the words of the blocks that real addresses lead to.
 pub fn Reference.reachable_words(self) -> Size {
+  @reachable_blocks().sum(block => @blocks[block].size)
+}
+
+// Counts the words of all of its blocks, including the garbage.
+pub fn Reference.held_words(self) -> Size { @memory.size }
+
+fn Reference.reachable_blocks(self) -> List<u32> {
   var values = @globals + @current.locals + @current.stack
   for caller in @callers { values.extend(caller.locals + caller.stack) }
 
-  var reached = Set<u32>(), reachable_words = 0
+  var reached = Set<u32>()
   while values.pop() is some(value) {
     if value is :address(address) and @is_inside(address) and not reached.has(address.block) {
       reached.add(address.block)
       extent = @blocks[address.block]
-      reachable_words += extent.size
       values.extend(@memory[extent.start..extent.start + extent.size])
     }
   }
 
-  reachable_words
+  reached.keys()
+}
+
+// Frees the blocks that can't be reached. A program can't tell, as it never sees a block's number.
+pub fn Reference.forget_garbage(edit self) {
+  var kept = List<Value>()
+  for block in @reachable_blocks() {
+    Extent { start, size } = @blocks[block]
+    @blocks[block].start = kept.size
+    kept.extend(@memory[start..start + size])
+  }
+
+  @memory = kept
+
+  // An address just past a block's end can still be compared, so that block keeps a number and a
+  // size, though it may have no words.
+  var numbers = Map<u32, u32>()
+  renumber(edit @memory, edit numbers)
+  renumber(edit @globals, edit numbers)
+  @current.renumber(edit numbers)
+  for edit caller in @callers { caller.renumber(edit numbers) }
+  @blocks = numbers.map((block, _) => @blocks[block])
+}
+
+fn Activation.renumber(edit self, edit numbers: Map<u32, u32>) {
+  renumber(edit @locals, edit numbers)
+  renumber(edit @stack, edit numbers)
+}
+
+// Numbers the blocks again, in the order that their addresses are met.
+fn renumber(edit values: [Value], edit numbers: Map<u32, u32>) {
+  for edit value in values {
+    if edit value is :address(address) {
+      address.block = numbers.get_or_insert(address.block, u32(numbers.size))
+    }
+  }
 }

@@ -47,3 +47,26 @@ test "a fault inside a procedure leaves its caller's blocks reachable" {
   program = builder.finish([:push(3), :allocate, :set(0), :push(5), :allocate, :call(faulty)])
   expect run(program)?.reachable_words == 8
 }
+
+test "an address just past a forgotten block means what it did" {
+  // Locals 0 and 1 hold the ends of two dead blocks, and 2 and 3 the start and end of a live one.
+  start: List<Op> = [:push(9), :allocate, :drop]
+    + [:push(3), :allocate, :push(3), :add, :set(0)]
+    + [:push(3), :allocate, :push(3), :add, :set(1)]
+    + [:push(5), :allocate, :duplicate, :set(2), :push(5), :add, :set(3)]
+  use: List<Op> = [
+    :get(u16(each(0..4))),
+    :get(u16(each(0..4))),
+    each<Op>(:equal, :subtract, :load(-1)),
+  ]
+  program = Builder().finish(start + use + [:push(0), :line_to])
+
+  var stepper = Stepper(program)
+  expect not stepper.run_for(start.size)
+  stepper.forget_garbage()
+  expect stepper.machine.held_words() == 5
+
+  var fault: Fault? = none
+  _ = stepper.run_for(10) catch found { fault = found }
+  expect Outcome { ..stepper.so_far(), fault } == run(program)
+}

@@ -33,11 +33,17 @@ fn run_with_tags(program: Program, options: Options) -> Run? fails Fault {
 // The reference takes each step first. After a misuse the real machine might do anything, such as
 // fault somewhere else or never end.
 fn run_beside_reference(program: Program, options: Options) -> Run fails Fault {
-  var exact = Reference(program, largest_block: options.heap_pages * page_words)
+  heap_words = options.heap_pages * page_words
+  var exact = Reference(program, largest_block: heap_words)
   var machine = Machine<Word>.new(program, options)
   loop {
     _ = exact.step()
     if machine.run_for(1) { return finish(machine, _ => exact.reachable_words()) }
+
+    // What's reachable fits in the heap, so by now there's enough garbage to pay for finding it.
+    if exact.held_words() > 2 * heap_words + machine.stack.size + machine.globals.size {
+      exact.forget_garbage()
+    }
   }
 }
 

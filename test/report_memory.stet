@@ -54,8 +54,9 @@ fn main() -> u8 {
     }
   }
 
-  // An address just past a block's end keeps none of its words.
-  list_an_end: Code = [:push(1000), :allocate, :push(1000), :add, :get(ends), :pack(2), :set(ends)]
-  results.push(fits("a list of ends", count_up(pass, [:push(10_000)], list_an_end), 20_000))
+  // An address just past a block's end keeps none of its words. Each of these is the spare word of
+  // a page, so it can't land in a later one of these blocks, and fill the heap by keeping that.
+  list_an_end: Code = [:push(127), :allocate, :push(127), :add, :get(ends), :pack(2), :set(ends)]
+  results.push(fits("a list of ends", count_up(pass, [:push(20_000)], list_an_end), 40_000))
   if results.has(false) { 1 } else { 0 }
 }
