@@ -33,3 +33,10 @@ pub Tagged is Cell {
   inline fn word(self) -> Word { Word.wrap(@bits) }
   inline fn has_address_tag(self) -> Bool { @bits < 0 }
 }
+
+// The heap's claims read cells just as its code does, so they take this for granted.
+pub proof fn cells_keep_their_words_and_tags(word: Word) {
+  claim Word.of_number(word).word() == word and Word.of_address(word).word() == word
+  claim Tagged.of_number(word).word() == word and not Tagged.of_number(word).has_address_tag()
+  claim Tagged.of_address(word).word() == word and Tagged.of_address(word).has_address_tag() by bits
+}

@@ -8,7 +8,7 @@ import ./blocks {
   Block, adding_counts, are_apart, assigned, block_of, has_room, is_added, is_page_empty,
   is_vacant_slot, keeps_words, words_in,
 }
-import ./cell { Cell }
+import ./cell { Cell, Tagged }
 import ./layout {
   HeapWords, PageCount, SizeClass, SmallSize, Word, bits_combine, first_address, has_lowest_bit,
   has_slot, heap_offset, is_slot, lowest_run, max_pages, max_slots, max_small_size, page_words,
@@ -36,13 +36,26 @@ pub type Heap<C: Cell = Word> { space: Space<C> }
   claim are_apart(@space.blocks)
   claim @space.is_in_order()
 
+  // It stays as it was asked for, and doesn't forget having blacklisted a page.
+  claim every method except [words_of] {
+    @space.size == old @space.size
+      and @space.is_blacklisting == old @space.is_blacklisting
+      and (@space.has_ever_blacklisted or not old @space.has_ever_blacklisted)
+  }
+
 pub fn Heap.new(pages: PageCount, is_blacklisting: Bool = true) -> Heap<C> {
   claim every word: Word { result.block_at(word) is none }
+  claim result.space.pages.size == pages and result.space.is_blacklisting == is_blacklisting
 
   Heap { space: Space(pages, is_blacklisting) }
 }
 
-pub fn Heap.statistics(self) -> Statistics { @space.statistics() }
+pub fn Heap.statistics(self) -> Statistics {
+  claim result.retained_words == @space.totals.retained_words
+  claim result.blacklisted_pages == @space.totals.blacklisted_pages
+
+  @space.statistics()
+}
 
 pub fn Heap.has_ever_blacklisted(self) -> Bool { @space.has_ever_blacklisted }
 
@@ -166,6 +179,9 @@ pub fn Heap.collect(edit self, roots: Roots<C>) {
 
   claim @space.totals.blacklisted_pages == @space.pool.states.count(state => state == :blacklisted)
 
+  // The report skips its second run if this is false.
+  claim if @space.totals.blacklisted_pages > 0 { @has_ever_blacklisted() }
+
   @space.collect(roots)
 }
 
@@ -179,6 +195,14 @@ pub fn Heap.reachable_words(take self, roots: Roots<C>) -> Size {
 }
 
 pub inline fn address_at<C: Cell>(offset: Size) -> C { C.of_address(Word(first_address + offset)) }
+
+// The address that a program is given for a block lands on that block's first word.
+pub proof fn addresses_land_on_their_blocks(block: Block) {
+  require block.start < max_pages * page_words
+  claim heap_offset(block.address(), max_pages * page_words) == block.start
+  claim address_at<Word>(block.start) == block.address()
+  claim address_at<Tagged>(block.start) == Tagged.of_address(block.address())
+}
 
 spec fn state_after(graph: Graph, number: Int, is_blacklisting: Bool) -> State {
   if not is_page_empty(graph.reachable_blocks(), number) { return :in_use }
