@@ -108,8 +108,8 @@ These hold for a heap of any size, after any calls on it. The claims are in coll
 - The bounds check for a load or a store, by the byte beside each word, passes exactly the words of
   the block that the address lands in, and can't panic. A store changes just its own word.
 - With blacklisting on, a collection blacklists exactly the empty pages that a root or a reachable
-  word landed on. The allocator asks the page pool for those only when no run of clean pages will
-  do, and the pool passes over no run that would.
+  word landed on. Making a block leaves each of those blacklisted, unless no run of clean pages is
+  long enough for it.
 - A collection truly counts the words that it kept and the pages that it blacklisted. The report's
   count of the words that tagged addresses lead to is exact too.
 - Dividing by a reciprocal gives the machine's quotient, for every word and every positive divisor.

@@ -14,6 +14,7 @@ inline fn Space.allocate_before_collection(edit self, size: Size) -> Size? {
   proved require @is_in_order()
   claim @is_in_order() and @has_made(old self, result, size)
   claim if result is some(start) { @has_zeros(start, size) }
+  claim keeps_blacklist(old @pool.states, @pool.states, size)
 
   if size > max_small_size {
     return @allocate_large(size, try @take_pages_before_collection(size))
@@ -27,6 +28,7 @@ inline fn Space.pair_before_collection(edit self, first: C, second: C) -> Size? 
   proved require @is_in_order()
   claim @is_in_order() and @has_made(old self, result, 2)
   claim if result is some(start) { @has_pair(start, first, second) }
+  claim keeps_blacklist(old @pool.states, @pool.states, 2)
 
   // This is what it takes to give the slot back.
   claim if result is some(start) {
@@ -74,7 +76,12 @@ fn Space.collect_and_allocate(edit self, size: Size, roots: Roots<C>) -> Size? {
   claim if result is some(start) { @has_zeros(start, size) }
   claim if result is none { not has_room(@blocks, size) }
 
+  // It goes by the blacklist that its collection made.
+  spec swept = (old self).states_after_collection(roots)
+  claim keeps_blacklist(swept, @pool.states, size)
+
   @collect(roots)
+  prove @pool.states == swept
   proof room_is_found(@blocks, @pages, @pool.states, @first_open, size)
   if size <= max_small_size and @reserve_on_open_page(size) { return @take_reserved(size) }
   first = try (@take_pages(size, :clean_only) else @take_pages(size, :any_unused))
@@ -150,6 +157,7 @@ inline fn start_short_block<C: Cell, n>(edit words: [C], edit ordinals: [u8]) {
 fn Space.reserve_before_collection(edit self, size: SmallSize) -> Bool {
   proved require @is_in_order() and not @has_reserved(size)
   claim @is_in_order() and result == @has_reserved(size)
+  claim keeps_blacklist(old @pool.states, @pool.states, size)
   claim if not result {
     @reserved == old @reserved and @first_open == old @first_open and identical(@pages, old @pages)
   }
@@ -228,6 +236,7 @@ fn Space.take_pages_before_collection(edit self, size: Size) -> Size? {
   proved require @is_in_order()
   claim @is_in_order()
     and if result is some(first) { @are_claimed(first, size.ceil_div(page_words)) }
+  claim keeps_blacklist(old @pool.states, @pool.states, size)
 
   if @has_allocated(@allowance) { return none }
   if @take_pages(size, :clean_only) is some(first) { return first }

@@ -134,6 +134,11 @@ pub inline fn Heap.allocate(edit self, size: Size, roots: Roots<C>) -> Block? {
   // It only gives up if the reachable blocks leave no room.
   claim if result is none { not has_room(reachable, size) }
 
+  // It avoids the blacklisted pages, which are those that its own collection found, if it made one.
+  spec swept = (old @space).states_after_collection(roots)
+  claim keeps_blacklist(old @space.pool.states, @space.pool.states, size)
+    or keeps_blacklist(swept, @space.pool.states, size)
+
   start =
     try (@space.allocate_before_collection(size) else @space.collect_and_allocate(size, roots))
   Block { start, size, page: start / page_words }
@@ -144,6 +149,7 @@ pub inline fn Heap.allocate_before_collection(edit self, size: Size) -> Size? {
   require size >= 1
   claim @space.has_made(old @space, result, size)
   claim if result is some(start) { @space.has_zeros(start, size) }
+  claim keeps_blacklist(old @space.pool.states, @space.pool.states, size)
 
   @space.allocate_before_collection(size)
 }
@@ -152,6 +158,7 @@ pub inline fn Heap.allocate_before_collection(edit self, size: Size) -> Size? {
 pub inline fn Heap.pair_before_collection(edit self, first: C, second: C) -> Size? {
   claim @space.has_made(old @space, result, 2)
   claim if result is some(start) { @space.has_pair(start, first, second) }
+  claim keeps_blacklist(old @space.pool.states, @space.pool.states, 2)
 
   @space.pair_before_collection(first, second)
 }
@@ -211,6 +218,17 @@ spec fn state_after(graph: Graph, number: Int, is_blacklisting: Bool) -> State {
   }
 
   if is_blacklisting and is_hit { :blacklisted } else { :clean }
+}
+
+spec fn Space.states_after_collection(self, roots: Roots<C>) -> [State] {
+  opaque
+
+  claim result.size == @pages.size
+  claim every number in 0..@pages.size {
+    result[number] == state_after(@graph(roots), number, @is_blacklisting)
+  }
+
+  range_list(0, @pages.size).map(number => state_after(@graph(roots), number, @is_blacklisting))
 }
 
 // Any word may be a reference.

@@ -255,6 +255,21 @@ spec fn can_take(states: [State], size: Int, choice: Choice) -> Bool {
   any first in 0..states.size { has_run(states, first, size.ceil_div(page_words), choice) }
 }
 
+spec fn has_clean_run(states: [State], count: Int) -> Bool {
+  any first in 0..states.size - count + 1 {
+    every number in first..first + count { states.get(number) == :clean }
+  }
+}
+
+// Says that each blacklisted page still is, unless it had to be used for a block of this size.
+spec fn keeps_blacklist(before: [State], after: [State], size: Int) -> Bool {
+  after.size == before.size and every number in 0..before.size {
+    if before[number] == :blacklisted and after[number] != :blacklisted {
+      after[number] == :in_use and not has_clean_run(before, size.ceil_div(page_words))
+    }
+  }
+}
+
 // Just after a collection, all of the heap's room is on offer.
 spec fn is_all_on_offer(
   blocks: [Block?],
