@@ -112,12 +112,13 @@ These hold for a heap of any size, after any calls on it. The claims are in coll
   long enough for it.
 - A collection truly counts the words that it kept and the pages that it blacklisted. The report's
   count of the words that tagged addresses lead to is exact too.
+- Allocating and collecting always end, and can't panic unless a running count passes 2^63.
 - Dividing by a reciprocal gives the machine's quotient, for every word and every positive divisor.
 
 Where the proofs stop:
 - They're about the heap. That the machine gives it the right roots, and loads and stores only where
   the bounds check said, is only tested. So is the translator's handling of each reciprocal.
-- They cover calls that return. That allocating and collecting end, and don't panic, is only tested.
+- They don't say how long a call takes, or that the computer has the memory for it.
 
 ### Only tested
 

@@ -225,9 +225,9 @@ fn Space.allocate_large(edit self, size: Size, first_page: Size) -> Size {
 }
 
 fn Space.count(edit self, blocks: Int, words: Int) {
-  @spent += words
-  @totals.allocations += blocks
-  @totals.allocated_words += words
+  add_to_count(edit @spent, words)
+  add_to_count(edit @totals.allocations, blocks)
+  add_to_count(edit @totals.allocated_words, words)
 }
 
 // Takes the pages for a block and returns the first, or returns none if it's time for a collection.
@@ -269,6 +269,6 @@ fn Space.take_pages(edit self, size: Size, choice: Choice) -> Size? {
     and if result is some(first) { @are_claimed(first, size.ceil_div(page_words)) }
 
   first = try @pool.take_run(size.ceil_div(page_words), choice)
-  if choice == :any_unused { @totals.blacklist_overrides += 1 }
+  if choice == :any_unused { add_to_count(edit @totals.blacklist_overrides, 1) }
   first
 }

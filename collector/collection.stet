@@ -25,7 +25,7 @@ fn Space.collect(edit self, roots: Roots<C>) {
   @allowance = max(retained + roots.stack.size + roots.globals.size, @size / 8)
   @spent = 0
 
-  @totals.collections += 1
+  add_to_count(edit @totals.collections, 1)
   @totals.blacklisted_pages = @pool.states.count(state => state == :blacklisted)
   if @totals.blacklisted_pages > 0 { @has_ever_blacklisted = true }
   @totals.retained_words = retained
@@ -58,6 +58,7 @@ simd fn Space.mark_from(
     // Nothing needless is marked, and every word that has been met is dealt with or pending.
     invariant @is_marking() and is_tracing(graph, @pages, pending)
     invariant retained == marked_words(@blocks, @pages)
+    decreases (@words.size - retained, pending.size)
 
     retained += 2 * @mark_pairs(edit pending, is_followed, graph)
     spec (before, waiting) = (@pages, pending)
@@ -94,6 +95,7 @@ fn Space.mark_pairs(
   claim @is_marking() and is_tracing(graph, @pages, pending)
   claim marked_words(@blocks, @pages) == marked_words(@blocks, old @pages) + 2 * result
   claim if pending.last() is some(last) { block_of(@blocks, last) is not none }
+  claim result > 0 or (result == 0 and pending.size <= old pending.size)
 
   var count = 0, offset: Size = pending.pop() else return 0
   loop {
@@ -101,6 +103,8 @@ fn Space.mark_pairs(
       and offset < @size
       and is_tracing(graph, @pages, pending + [u32(offset)])
     invariant marked_words(@blocks, @pages) == marked_words(@blocks, old @pages) + 2 * count
+    invariant count > 0 or (count == 0 and pending.size < old pending.size)
+    decreases (@words.size - 2 * count, pending.size)
 
     spec (before, rest, here) = (@pages, pending, u32(offset))
     proof slot_of_block(@pages, @blocks, offset)
@@ -271,6 +275,8 @@ simd fn Space.sweep(edit self) {
 }
 
 fn Space.has_marked_block(self, number: Size) -> Bool {
+  proved require number < @pages.size
+  proved require if @pages[number].contents is :large_block(run) { run.first_page < @pages.size }
   claim result == is_page_kept(@pages, number)
 
   match @pages[number].contents {
@@ -347,6 +353,10 @@ inline fn keep_pairs(edit ordinals: [u8], kept: u64) {
 
 inline fn clear_slots(edit ordinals: [u8], slots: u64, size: SmallSize) {
   proved require ordinals.size == page_words
+  proved require every slot in 0..max_slots {
+    if has_bit(slots, slot) { is_slot(slot, size) }
+  }
+
   claim every at in 0..page_words {
     ordinals[at] == if has_bit(slots, slot_of(at, size)) { 0 } else { (old ordinals)[at] }
   }
@@ -368,6 +378,8 @@ inline fn clear_slots(edit ordinals: [u8], slots: u64, size: SmallSize) {
       bits_combine(left, run)
       unfold slot_start(run.trailing_zeros(), size)
       unfold slot_start(run.bit_width(), size)
+      prove has_bit(run, run.bit_width() - 1)
+      unfold slot_start(run.bit_width() - 1, size)
     }
 
     ordinals[run.trailing_zeros() * size..run.bit_width() * size].fill(0)

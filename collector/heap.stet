@@ -115,6 +115,8 @@ pub inline fn Heap.words_of(self, block: Block) -> edit [C] { @space.words_of(bl
 // Returns a block of zeros, or none if there's no room for it even after a collection.
 pub inline fn Heap.allocate(edit self, size: Size, roots: Roots<C>) -> Block? {
   require size >= 1
+  claim never panics except [add_to_count]
+  claim terminates
 
   // No reachable block is freed or changed, and the new one overlaps none of them.
   spec reachable = (old @space).graph(roots).reachable_blocks()
@@ -147,6 +149,8 @@ pub inline fn Heap.allocate(edit self, size: Size, roots: Roots<C>) -> Block? {
 // Returns the offset of a block of zeros, or none if it's time for a collection.
 pub inline fn Heap.allocate_before_collection(edit self, size: Size) -> Size? {
   require size >= 1
+  claim never panics except [add_to_count]
+  claim terminates
   claim @space.has_made(old @space, result, size)
   claim if result is some(start) { @space.has_zeros(start, size) }
   claim keeps_blacklist(old @space.pool.states, @space.pool.states, size)
@@ -156,6 +160,8 @@ pub inline fn Heap.allocate_before_collection(edit self, size: Size) -> Size? {
 
 // Does the same for a block of two words, which most blocks are, and fills it.
 pub inline fn Heap.pair_before_collection(edit self, first: C, second: C) -> Size? {
+  claim never panics except [add_to_count]
+  claim terminates
   claim @space.has_made(old @space, result, 2)
   claim if result is some(start) { @space.has_pair(start, first, second) }
   claim keeps_blacklist(old @space.pool.states, @space.pool.states, 2)
@@ -165,6 +171,8 @@ pub inline fn Heap.pair_before_collection(edit self, first: C, second: C) -> Siz
 
 // Makes a point, and then a pair of that and `next`. It makes both or neither.
 pub inline fn Heap.link_before_collection(edit self, x: C, y: C, next: C) -> Size? {
+  claim never panics except [add_to_count]
+  claim terminates
   claim @space.has_made_link(old @space, result, x, y, next)
 
   @space.link_before_collection(x, y, next)
@@ -173,6 +181,9 @@ pub inline fn Heap.link_before_collection(edit self, x: C, y: C, next: C) -> Siz
 // Frees every block that can't be reached from the roots, taking any word that lands in a block for
 // a reference to it. A page that's left unused is blacklisted if one of those words landed on it.
 pub fn Heap.collect(edit self, roots: Roots<C>) {
+  claim never panics except [add_to_count]
+  claim terminates
+
   // It keeps exactly the reachable blocks, changes no word, and truly says how many it kept.
   claim @space.blocks == (old @space).graph(roots).reachable_blocks()
   claim identical(@space.words, old @space.words)

@@ -71,6 +71,7 @@ pub fn Pool.take_run(edit self, count: Size, choice: Choice) -> Size? {
 
 // Says that a page is unused, and whether it's under suspicion.
 pub fn Pool.release(edit self, page: Size, is_suspect: Bool) {
+  require page < @states.size
   claim @states == (old @states).with_item_at(page, if is_suspect { :blacklisted } else { :clean })
 
   @states[page] = if is_suspect { :blacklisted } else { :clean }

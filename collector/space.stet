@@ -110,12 +110,16 @@ fn Space.new(pages: PageCount, is_blacklisting: Bool) -> Space<C> {
 
 fn Space.statistics(self) -> Statistics {
   var statistics = @totals
-  statistics.allocations -= @reserved.sum(reserve => reserve.slots.count_ones())
-  statistics.allocated_words -= @reserved_words()
+  reserved_slots = @reserved.sum(reserve => reserve.slots.count_ones())
+  add_to_count(edit statistics.allocations, -reserved_slots)
+  add_to_count(edit statistics.allocated_words, -@reserved_words())
   statistics
 }
 
-fn Space.reserved_words(self) -> Int {
+// A count that passes 2^63 is the one panic that allocating and collecting are allowed.
+inline fn add_to_count(edit count: Int, more: Int) { count += more }
+
+fn Space.reserved_words(self) -> Size {
   var words = 0
   for size, reserve in @reserved { words += size * reserve.slots.count_ones() }
   words

@@ -72,6 +72,8 @@ spec fn has_pushed(before: [u32], after: [u32], targets: [Int], heap_words: Int)
 spec fn marked_words(blocks: [Block?], pages: [Page]) -> Int {
   opaque
 
+  claim 0 <= result <= blocks.size
+
   words_in(marked_blocks(blocks, pages))
 }
 
