@@ -39,12 +39,13 @@ fn run_beside_reference(program: Program, options: Options) -> Run fails Fault {
   loop {
     _ = exact.step()
     if machine.run_for(1) { return finish(machine, _ => exact.reachable_words()) }
-
-    // What's reachable fits in the heap, so by now there's enough garbage to pay for finding it.
-    if exact.held_words() > 2 * heap_words + machine.stack.size + machine.globals.size {
-      exact.forget_garbage()
-    }
+    if is_time_to_forget(exact, machine, heap_words) { exact.forget_garbage() }
   }
+}
+
+// What's reachable fits in the heap, so by then there's enough garbage to pay for finding it.
+fn is_time_to_forget(exact: Reference, machine: Machine, heap_words: Size) -> Bool {
+  exact.held_words() > 2 * heap_words + machine.stack.size + machine.globals.size
 }
 
 fn finish<C: Cell>(take machine: Machine<C>, count_reachable: fn(take Machine<C>) -> Size) -> Run {
