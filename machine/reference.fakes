@@ -36,8 +36,17 @@ pub fn Stepper.forget_garbage(edit self) { @machine.forget_garbage() }
 // Counts all that forgetting has to go through. The pattern names every field, so that a new one
 // can't be left out.
 pub fn cost_of_forgetting(machine: Reference) -> Int {
-  Reference { program: _, largest_block: _, drawing: _, globals, current, callers, memory, blocks } =
-    machine
+  Reference {
+    program: _,
+    largest_block: _,
+    drawing: _,
+    globals,
+    current,
+    callers,
+    memory,
+    blocks,
+  } = machine
+
   calls = (callers + [current]).sum(call => 1 + call.locals.size + call.stack.size)
   globals.size + calls + memory.size + blocks.size
 }

@@ -215,6 +215,8 @@ pub fn Reference.reachable_words(self) -> Size {
 // Counts the words of all of its blocks, including the garbage.
 pub fn Reference.held_words(self) -> Size { @memory.size }
 
+pub fn Reference.call_depth(self) -> Size { @callers.size }
+
 fn Reference.reachable_blocks(self) -> List<u32> {
   var values = @globals + @current.locals + @current.stack
   for caller in @callers { values.extend(caller.locals + caller.stack) }

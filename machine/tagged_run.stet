@@ -45,7 +45,8 @@ fn run_beside_reference(program: Program, options: Options) -> Run fails Fault {
 
 // What's reachable fits in the heap, so by then there's enough garbage to pay for finding it.
 fn is_time_to_forget(exact: Reference, machine: Machine, heap_words: Size) -> Bool {
-  exact.held_words() > 2 * heap_words + machine.stack.size + machine.globals.size
+  outside_heap = machine.stack.size + machine.globals.size + exact.call_depth()
+  exact.held_words() > 2 * heap_words + outside_heap
 }
 
 fn finish<C: Cell>(take machine: Machine<C>, count_reachable: fn(take Machine<C>) -> Size) -> Run {

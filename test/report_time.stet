@@ -5,7 +5,7 @@ import tasks
 import plotter/instructions { sequence, when }
 import plotter/retention
 
-// It takes under a second, so only a change in how the work grows should reach this.
+// It takes a second or two, so only a change in how the work grows should reach this.
 const time_limit = 20s
 
 fn main() {
