@@ -73,8 +73,10 @@ dragon's heap and its 4 million lines.
 The second times tiny programs, and those that miss the fast paths. These run several times slower:
 - A loop that changes the depth of the stack, or a procedure with over 96 words of locals and stack.
 - `run_for` with 150 steps or fewer at a time.
+- Long code that's repeated only a few times, as all of it is translated at once. A loop of 100,000
+  calls of a short procedure takes about 0.7 s and 130 MB to translate, and 30 ms a pass without.
 - The report on a program that adds to, subtracts or orders its addresses. It's run a step at a
-  time beside a slow reference machine, which can take some fifteen times the heap's memory.
+  time beside a slow reference machine, which can take some 25 times the heap's memory.
 
 ## How it works
 
@@ -133,9 +135,11 @@ Where the proofs stop:
   points and paths are compared with the reference, in one go and a few steps at a time.
 - Register code does just what the stack machine would, down to each word of the heap and the step
   where `run_for` pauses. None of the translator's rewrites is proved. The two are compared on the
-  samples, on random programs, and on each idiom in machine/idioms.tests with each small change
-  that's listed there, through a collection and into faults. A new rewrite needs an idiom.
-- The report's tags find what the reference machine does, and miss no misuse of an address.
+  samples, on random programs, some of which jump anywhere, and on each idiom in
+  machine/idioms.tests with each small change that's listed there, through a collection and into
+  faults. A new rewrite needs an idiom.
+- The report's tags find what the reference machine does, and miss no misuse of an address. It fails
+  at a program's first fault or misuse, and its memory doesn't grow with the program's garbage.
 - The builder, the SVG, and the samples at millions of allocations.
 
 ### Checked as a program runs

@@ -52,6 +52,15 @@ fn long_code(passes: Word) -> Program {
   Builder().finish(count_up(0, [:push(passes)], sequence(stroke)))
 }
 
+// Makes a call for each of 100,000 shapes, and the translator inlines every one.
+fn many_calls(passes: Word) -> Program {
+  var builder = Builder()
+  corner: Code = [:get(0), :get(1), :pack(2), :duplicate, :load(0), :swap, :load(1), :move_to]
+  shape = builder.procedure(arguments: 2, results: 0, sequence(List.filled(9, corner)))
+  calls = List.filled_by<Code>(100_000, n => [:push(Word(n % 1000)), :get(0), :call(shape)])
+  builder.finish(count_up(0, [:push(passes)], sequence(calls)))
+}
+
 // Reads backward from addresses inside a long block.
 fn inner_addresses() -> Program {
   step: Code = [:get(2), :get(1), :add, :push(1), :add, :load(-1), :select_pen]
@@ -78,6 +87,10 @@ fn main() {
   time("many_locals", () => figures(many_locals()))
   for passes in [1, 52, 500] {
     time("long_code_{passes}", () => figures(long_code(Word(passes))))
+  }
+
+  for passes in [1, 3, 100] {
+    time("many_calls_{passes}", () => figures(many_calls(Word(passes))))
   }
 
   time("inner_addresses", () => figures(inner_addresses()))
