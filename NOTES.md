@@ -1,7 +1,15 @@
 # Notes
 
 ## Open questions about the spec
-None.
+1. Should the stack, or the report, have a limit? Neither has, so a program that recurses forever
+   uses up the computer's memory, and the report on one that never ends never returns. An option
+   for each would make those faults, but a default would refuse some long, correct programs.
+2. Do programs of 100,000 calls or more have to stay small outside the heap too? Once one has run
+   for a while, all the code ahead of it is translated, even if it's never run. That takes over a
+   kilobyte for each call of a short procedure, and stalls one `run_for`. Translating only the code
+   that has run many times would avoid most of that, but it means reworking the translator.
+3. Is it all right that some sizes can fill only half of the heap? Blocks of 1, 65 or 129 words do.
+   Smaller pages, or a second word of marks on each, would waste less and cost some speed.
 
 ## Rules that must always hold
 1. Nothing that my program can reach is ever freed, or changed behind its back.
@@ -35,6 +43,7 @@ None.
   after a collection isn't blacklisted, even if a word landed on one of its vacant slots.
 - A heap can be too fragmented for a block though it has enough free words, as each small size needs
   a page of its own and a large block needs a run.
+- A page of 128 words holds at most 64 blocks, and a block of over 64 words shares none of its pages.
 - A new block is all zeros, and has exactly the size asked for. An empty one has the address 0.
 - The stack, the calls and the drawing are outside the heap, and have no limit. `run_for` is the way
   to bound a program that may never end.
@@ -42,3 +51,4 @@ None.
 - When a program ends, its globals and the main procedure's locals and stack still count as
   reachable. The report's garbage is measured then, after one more collection.
 - The report shows "heap full" for a run that ran out of memory, and fails if both did.
+- The report fails at a program's first misuse of an address, even if the drawing would be right.
