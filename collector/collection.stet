@@ -103,6 +103,8 @@ fn Space.mark_pairs(
       and offset < @size
       and is_tracing(graph, @pages, pending + [u32(offset)])
     invariant marked_words(@blocks, @pages) == marked_words(@blocks, old @pages) + 2 * count
+
+    // Until it marks a pair, it only takes offsets away, which is why its caller's loop ends.
     invariant count > 0 or (count == 0 and pending.size < old pending.size)
     decreases (@words.size - 2 * count, pending.size)
 

@@ -123,9 +123,7 @@ proof fn tracing_marks(
   claim is_tracing(graph, after, pending)
   claim marked_words(graph.blocks, after) == marked_words(graph.blocks, before) + block.size
 
-  words = graph.words[block.start..block.start + block.size]
   words_land(graph, offset)
-  prove every word in words { graph.is_landed_on(word) }
 
   adding_counts(
     marked_blocks(graph.blocks, before),
