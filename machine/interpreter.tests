@@ -263,3 +263,13 @@ test "the engine takes over again after code that it can't run" {
   main = count_up(0, [:push(3)], each<Code>(big_pack, growing) + draw)
   expect_same_run<Word>(Builder().finish(main), Options { heap_pages: 8 })
 }
+
+test "a call is inlined into an inlined call, or stops there if its frame doesn't fit" {
+  var builder = Builder()
+  last_local = u16(each(80..100))
+  double: Code = [:get(0), :get(0), :pack(2), :set(last_local), :get(0), :get(0), :add]
+  inner = builder.procedure(arguments: 1, results: 1, double)
+  outer = builder.procedure(arguments: 1, results: 1, [:get(0), :call(inner), :get(0), :add])
+  main = count_up(0, [:push(200)], [:get(0), :get(0), :call(outer), :line_to])
+  expect_same_run<Word>(builder.finish(main), Options { heap_pages: 2 })
+}
