@@ -43,7 +43,7 @@
   after a collection isn't blacklisted, even if a word landed on one of its vacant slots.
 - A heap can be too fragmented for a block though it has enough free words, as each small size needs
   a page of its own and a large block needs a run.
-- A page of 128 words holds at most 64 blocks, and a block of over 64 words shares none of its pages.
+- A page of 128 words holds at most 64 blocks, and a block of over 64 words shares no page.
 - A new block is all zeros, and has exactly the size asked for. An empty one has the address 0.
 - The stack, the calls and the drawing are outside the heap, and have no limit. `run_for` is the way
   to bound a program that may never end.
