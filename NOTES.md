@@ -1,15 +1,7 @@
 # Notes
 
 ## Open questions about the spec
-1. Should the stack, or the report, have a limit? Neither has, so a program that recurses forever
-   uses up the computer's memory, and the report on one that never ends never returns. An option
-   for each would make those faults, but a default would refuse some long, correct programs.
-2. Do programs of 100,000 calls or more have to stay small outside the heap too? Once one has run
-   for a while, all the code ahead of it is translated, even if it's never run. That takes over a
-   kilobyte for each call of a short procedure, and stalls one `run_for`. Translating only the code
-   that has run many times would avoid most of that, but it means reworking the translator.
-3. Is it all right that some sizes can fill only half of the heap? Blocks of 1, 65 or 129 words do.
-   Smaller pages, or a second word of marks on each, would waste less and cost some speed.
+None.
 
 ## Rules that must always hold
 1. Nothing that my program can reach is ever freed, or changed behind its back.
@@ -24,6 +16,13 @@
 6. The report tells me truly how much garbage was kept, with and without blacklisting.
 7. What my program reads from a block is what it last stored there, however it reached the block,
    whatever it stored, and however long it has been running.
+8. My program's stack never passes its limit, and a program that stays within it is never stopped by
+   it.
+9. A limit stops my program at the same instruction, with the same drawing, whether I run it in one
+   go or a few steps at a time, and however long it has been running.
+10. A report that succeeds within `max_steps` is the one that I'd get without it.
+11. The report fails at my program's first misuse of an address, however long it has run, and even
+    if the drawing would be right.
 
 ## Other rules
 - A blacklisted page is used when no other unused page will do.
@@ -45,10 +44,19 @@
   a page of its own and a large block needs a run.
 - A page of 128 words holds at most 64 blocks, and a block of over 64 words shares no page.
 - A new block is all zeros, and has exactly the size asked for. An empty one has the address 0.
-- The stack, the calls and the drawing are outside the heap, and have no limit. `run_for` is the way
-  to bound a program that may never end.
+- The stack, the calls and the drawing are outside the heap. The drawing has no limit, so `run_for`
+  is the way to bound a program that may never end.
+- The stack's size is the locals and working words of the main procedure and of each unfinished
+  call, and 8 more for each such call. Arguments count once, as the callee's locals.
+- An instruction that would take that above `stack_words` does nothing, and is a `:stack_overflow`.
+  If it has another fault too, that one is given.
+- If the main procedure's locals alone don't fit, the machine starts with an empty stack, stopped at
+  instruction 0. That's its fault even for `run_for(0)`, or a report with `max_steps` 0.
+- Each of the report's runs may take `max_steps` steps, as `run_for` counts them. If it hasn't ended
+  or faulted by then, that's `:too_many_steps`, at the instruction that would have come next.
+- The report fails if either of its runs overflows the stack or has too many steps, even if the
+  other ran out of memory.
 - After a fault, the machine keeps its drawing, and every later `run` fails with the same fault.
 - When a program ends, its globals and the main procedure's locals and stack still count as
   reachable. The report's garbage is measured then, after one more collection.
 - The report shows "heap full" for a run that ran out of memory, and fails if both did.
-- The report fails at a program's first misuse of an address, even if the drawing would be right.
