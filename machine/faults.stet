@@ -4,6 +4,7 @@ import ./program { Place }
 
 pub table Reason   | description: Str {
   stack_underflow  | "took more from the stack than its procedure had put there"
+  stack_overflow   | "needed a larger stack than stack_words allows"
   division_by_zero | "divided by zero"
   no_such_global   | "used an index outside the globals"
   negative_size    | "asked for a block of negative size"

@@ -5,8 +5,12 @@ pub data Outcome { drawing: Drawing, reachable_words: Size, fault: Fault? = none
 
 // Runs a program, and returns none if it's still going after `max_steps` instructions. It keeps
 // every word that the program ever allocates.
-pub fn run(program: Program, max_steps: Int = Int.max_value()) -> Outcome? {
-  var stepper = Stepper(program)
+pub fn run(
+  program: Program,
+  max_steps: Int = Int.max_value(),
+  stack_words: Int = Int.max_value(),
+) -> Outcome? {
+  var stepper = Stepper { machine: Reference(program, stack_words: stack_words) }
   has_ended = stepper.run_for(max_steps) catch fault {
     return Outcome { ..stepper.so_far(), fault }
   }
@@ -39,6 +43,7 @@ pub fn cost_of_forgetting(machine: Reference) -> Int {
   Reference {
     program: _,
     largest_block: _,
+    stack_words: _,
     drawing: _,
     globals,
     current,

@@ -17,12 +17,19 @@ type Value = number(Word) | address(Address)
 // Where a block's words are in `memory`.
 type Extent { start: Size, size: Size }
 
-// A call that hasn't returned.
-type Activation { locals: List<Value>, stack: List<Value>, results: Size, next: Size }
+// A call that hasn't returned. `words_below` is what the stack's size counts besides its own words.
+type Activation {
+  locals: List<Value>,
+  stack: List<Value>,
+  results: Size,
+  next: Size,
+  words_below: Size,
+}
 
 pub type Reference {
   program: Program,
   largest_block: Int,
+  stack_words: Int,
   globals: List<Value>,
   current: Activation,
   callers: List<Activation> = [],
@@ -32,11 +39,16 @@ pub type Reference {
 }
 
 // A program that asks for more words than `largest_block` at once runs out of memory.
-pub fn Reference.new(take program: Program, largest_block: Int = Word.max_value()) -> Reference {
+pub fn Reference.new(
+  take program: Program,
+  largest_block: Int = Word.max_value(),
+  stack_words: Int = Int.max_value(),
+) -> Reference {
   Reference {
     largest_block,
+    stack_words,
     globals: program.globals.map(word => Value.number(word)),
-    current: activation(program, program.main, []),
+    current: activation(program, program.main, [], words_below: 0),
     program,
   }
 }
@@ -45,16 +57,36 @@ pub fn Reference.new(take program: Program, largest_block: Int = Word.max_value(
 pub fn Reference.step(edit self) -> Bool fails Fault {
   position = @current.next
   op = @program.code[position]
-  if op == :leave and @callers.is_empty() { return true }
-  @current.next += 1
-  @perform(op) catch reason { fail Fault { reason, place: @program.place_of(position) } }
+  {
+    @check_stack()  // The main procedure's locals may not fit.
+    if op == :leave and @callers.is_empty() { return true }
+    @current.next += 1
+    @perform(op)
+    @check_stack()
+  } catch reason {
+    fail Fault { reason, place: @program.place_of(position) }
+  }
+
   false
 }
 
-fn activation(program: Program, procedure: Procedure, take locals: List<Value>) -> Activation {
+pub fn Reference.stack_size(self) -> Size {
+  @current.words_below + @current.locals.size + @current.stack.size
+}
+
+fn Reference.check_stack(self) fails Reason {
+  if @stack_size() > @stack_words { fail :stack_overflow }
+}
+
+fn activation(
+  program: Program,
+  procedure: Procedure,
+  take locals: List<Value>,
+  words_below: Size,
+) -> Activation {
   definition = program.procedures[procedure]
   locals.grow_to(definition.locals, :number(0))
-  Activation { locals, stack: [], results: definition.results, next: definition.entry }
+  Activation { locals, stack: [], results: definition.results, next: definition.entry, words_below }
 }
 
 fn Reference.perform(edit self, op: Op) fails Reason {
@@ -77,8 +109,10 @@ fn Reference.perform(edit self, op: Op) fails Reason {
     }
     :jump(distance) => @current.next += distance
     :jump_if_zero(distance) => if operands[0] == :number(0) { @current.next += distance }
-    :call(procedure) =>
-      @callers.push(replace(edit @current, activation(@program, procedure, operands)))
+    :call(procedure) => {
+      callee = activation(@program, procedure, operands, words_below: @stack_size() + 8)
+      @callers.push(replace(edit @current, callee))
+    }
     :leave => {
       @current = @callers.pop() else panic("run ends the main procedure itself")
       @current.stack.extend(operands)

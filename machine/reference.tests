@@ -1,4 +1,4 @@
-import ./program { Builder }
+import ./program { Builder, Place }
 
 fn outcome_of(main: [Op]) -> Outcome { run(Builder().finish(main)) else panic("it has no loop") }
 
@@ -69,4 +69,30 @@ test "an address just past a forgotten block means what it did" {
   var fault: Fault? = none
   _ = stepper.run_for(10) catch found { fault = found }
   expect Outcome { ..stepper.so_far(), fault } == run(program)
+}
+
+fn overflow_at(procedure: Procedure, instruction: Size) -> Fault {
+  Fault { reason: :stack_overflow, place: Place { procedure, instruction } }
+}
+
+// The callee has three locals, of which two are arguments, and at most one working word.
+fn fault_with_stack(stack_words: Size) -> Fault? {
+  var builder = Builder()
+  callee = builder.procedure(arguments: 2, results: 1, [:get(2)])
+  main: List<Op> = [:get(1), :get(1), :get(1), :call(callee), :get(1), :call(callee)]
+  run(builder.finish(main), stack_words: stack_words)?.fault
+}
+
+test fault_with_stack {
+  1  => overflow_at(1, 0)
+  2  => overflow_at(1, 0)
+  4  => overflow_at(1, 2)
+  13 => overflow_at(1, 3)
+  14 => overflow_at(0, 0)
+  15 => none
+}
+
+test "nothing runs if the main procedure's locals don't fit" {
+  program = Builder().finish([each<Op>(:leave, :drop, :jump(0)), :get(4)])
+  expect run(program, stack_words: 4)?.fault == overflow_at(0, 0)
 }
