@@ -93,3 +93,69 @@ test "a fan that keeps the end that it read can reach only its path and two poin
   expect report.without_blacklisting?.garbage_words == 0
   expect_fan(drawing_of(program))
 }
+
+// Returns the fault that stops a program, and how many lines it drew. With `steps`, it's run that
+// many at a time.
+fn stop_of(program: Program, options: Options, steps: Size?) -> (Fault, Size)? {
+  var machine = Machine(program, options)
+  {
+    if steps is some(count) {
+      while not machine.run_for(count) {}
+    } else {
+      machine.run()
+    }
+  } catch fault {
+    expect machine.run() fails fault
+    expect machine.stack.size <= options.stack_words
+    return (fault, machine.drawing.lines.size)
+  }
+
+  none
+}
+
+fn overflow_at(instruction: Size) -> Fault {
+  Fault { reason: :stack_overflow, place: Place { procedure: 0, instruction } }
+}
+
+fn runaway() -> Program {
+  var builder = Builder()
+  body: Code = [:get(0), :get(0), :line_to, :get(0), :push(1), :add, :call(0)]
+  draw = builder.procedure(arguments: 1, results: 0, body)
+  builder.finish([:push(1), :call(draw)])
+}
+
+test "a recursion without a base case stops with a fault, and keeps its drawing" {
+  set_time_limit(120s)
+  expect stop_of(runaway(), Options {}, each<Size?>(none, 1, 1000)) == (overflow_at(1), 1_864_134)
+}
+
+test "it stops at the very instruction that would pass the limit" {
+  steps = each<Size?>(none, 1, 1000)
+  expect stop_of(runaway(), Options { stack_words: 100 }, steps) == (overflow_at(1), 10)
+  expect stop_of(runaway(), Options { stack_words: 101 }, steps) == (overflow_at(6), 11)
+}
+
+test "a loop may fill the stack, and no more" {
+  var machine = Machine(Builder().finish([:push(7), :jump(-2)]), Options { stack_words: 1000 })
+  expect not machine.run_for(2000)
+  expect machine.run_for(1) fails overflow_at(0)
+  expect machine.stack.size == 1000
+}
+
+test "the main procedure's locals count, and nothing runs if they don't fit" {
+  program = Builder().finish([:push(3), :set(4)])
+  expect stop_of(program, Options { stack_words: 6 }, none) is none
+  expect stop_of(program, Options { stack_words: each(5, 4, 0) }, none) == (overflow_at(0), 0)
+
+  var machine = Machine(Builder().finish([:leave, :set(4)]), Options { stack_words: 4 })
+  expect machine.run_for(0) fails overflow_at(0)
+  expect stop_of(Builder().finish([]), Options { stack_words: 0 }, none) is none
+}
+
+test "an instruction that has another fault too gives that one" {
+  var builder = Builder()
+  callee = builder.procedure(arguments: 1, results: 0, [])
+  program = builder.finish([each<Op>(:duplicate, :call(callee))])
+  var machine = Machine(program, Options { stack_words: 0 })
+  expect machine.run() fails Fault { reason: :stack_underflow, .. }
+}

@@ -20,7 +20,8 @@ type Engine<C> {
   // The call instructions that haven't returned, of those run since the engine last took over.
   calls: [u32; max_nesting] = [0; max_nesting],
   nesting: Nesting = 0,
-  steps: Int = 0,                 // How many more the stack machine would be allowed.
+  steps: Int = 0,  // How many more the stack machine would be allowed.
+  room: Int = 0,  // How large the stack may grow from the first register, less any headroom.
   divisor: Divisor = Divisor(1),  // The latest that a point was divided by, which seldom changes.
 }
 
@@ -38,6 +39,7 @@ fn Machine.run_translated(
   @engine.registers[..frame.size].copy_from(frame)
   @stack.truncate(@frame.base)
   (@engine.window, @engine.nesting, @engine.steps) = (0, 0, steps)
+  @engine.room = @stack_words - @stack_size_below_frame() - translation.headroom()
 
   checkpoint = translation.checkpoint_of(@run_until_stop(translation.code, start))
   @stack.extend(@engine.registers[..@engine.window])
@@ -72,7 +74,7 @@ inline fn Machine.perform(edit self, code: [Instruction], at: Int) -> Int {
   match op.kind {
     :charge => {
       @engine.steps -= op.k
-      if @engine.steps < 0 { fail Stop {} }
+      if @engine.steps < 0 or not @has_room(op.m) { fail Stop {} }
     }
     :move => @set(op.out, @cell(op.a))
     :constant => @put(op.out, op.k)
@@ -274,9 +276,15 @@ inline fn Machine.new_pair(edit self, first: C, second: C) -> C {
   address_at<C>(@heap.pair_before_collection(first, second) else fail Stop {})
 }
 
+// Says whether the stack may be this large, counting from the start of the running frame.
+inline fn Machine.has_room(self, words: Int) -> Bool {
+  @engine.window + words_per_call * @engine.nesting + words <= @engine.room
+}
+
 inline fn Machine.call(edit self, op: Instruction, at: Size) {
   window = @engine.window + op.d
   if window > max_window or @engine.nesting == max_nesting { fail Stop {} }
+  if not @has_room(Int(op.d) + words_per_call) { fail Stop {} }
   @engine.calls[@engine.nesting] = u32(at)
   @engine.nesting += 1
 

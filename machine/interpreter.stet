@@ -13,11 +13,14 @@ import ../translator/translation { Translation }
 import ./audit { Doubt }
 import ./drawing { Drawing, Point }
 import ./faults { Fault, Reason }
-import ./program { Program }
+import ./program { Program, words_per_call }
 
 pub data Options {
   heap_pages: PageCount = 512,  // A page is 128 words, so this is 256 KiB.
   is_blacklisting: Bool = true,
+
+  // The most locals and working words that there may be, counting 8 more for each unfinished call.
+  stack_words: Size = 16_777_216,
 }
 
 // A procedure's locals are the stack's words from `base` up to `floor`, and it works above them.
@@ -35,10 +38,11 @@ pub type Machine<C: Cell = Word> {
   pub readonly globals: List<C>,
   pub readonly stack: List<C>,
   pub readonly drawing: Drawing = Drawing(),  // A machine with tags leaves this blank.
+  stack_words: Size,
   frame: Frame,
   callers: List<Caller> = [],
   next: Size,
-  status: Status = :running,
+  status: Status,
   steps_before_translating: Size,
   translation: Box<Translation>? = none,
   engine: Engine<C>,
@@ -46,12 +50,16 @@ pub type Machine<C: Cell = Word> {
 
 pub fn Machine.new(take program: Program, options: Options = Options {}) -> Machine<C> {
   main = program.procedures[program.main]
+  fits = main.locals <= options.stack_words
+  overflow = Fault { reason: :stack_overflow, place: program.place_of(main.entry) }
   Machine {
     heap: Heap(options.heap_pages, options.is_blacklisting),
     globals: program.globals.map(word => C.of_number(word)),
-    stack: List.filled(main.locals, C.of_number(0)),
+    stack: List.filled(if fits { main.locals } else { 0 }, C.of_number(0)),
+    stack_words: options.stack_words,
     frame: Frame { base: 0, floor: main.locals, results: 0 },
     next: main.entry,
+    status: if fits { :running } else { :stopped(overflow) },
 
     // Translating takes about this long, so a short program doesn't pay for it.
     steps_before_translating: 2000 + 50 * program.code.size,
@@ -71,7 +79,7 @@ pub fn Machine.run_for(edit self, steps: Size) -> Bool fails Fault {
   @advance(steps, is_metered: true)
 }
 
-// Unless it's metered, the engine's steps aren't counted.
+// Unless it's metered, the engine's steps needn't be counted.
 fn Machine.advance(edit self, steps: Size, is_metered: Bool) -> Bool fails Fault {
   if @status is :running {
     @execute(steps, is_metered) catch failure {
@@ -146,6 +154,12 @@ fn Machine.hand_over(edit self, steps: Size) -> Size fails Reason | Doubt {
     return steps
   }
 
+  // Near the stack's limit each trace has to be checked, which only metered code does.
+  if @stack_size_below_frame() + translation.headroom() > @stack_words {
+    @translation = Box.of(Translation(@program, is_metered: true))
+    return steps
+  }
+
   (left, unfinished) = @run_translated(translation, start, steps)
   @translation = translation
   rest_of_trace = min(left, max(unfinished, 1))
@@ -158,22 +172,19 @@ fn Machine.interpret(edit self, steps: Size) -> Size fails Reason | Doubt {
     op = @program.code[@next]
     @next += 1
     match op {
-      :push(word) => @stack.push(C.of_number(word))
+      :push(word) => @grow_stack(C.of_number(word))
       :drop => _ = @pop()
-      :duplicate => {
-        word = @pop()
-        @stack.extend([word, word])
-      }
+      :duplicate => @grow_stack(@stack[@start_of_top(1)])
       :swap => {
         (a, b) = @pop_two()
         @stack.extend([b, a])
       }
-      :get(local) => @stack.push(@stack[@frame.base + local])
+      :get(local) => @grow_stack(@stack[@frame.base + local])
       :set(local) => {
         word = @pop()
         @stack[@frame.base + local] = word
       }
-      :get_global(global) => @stack.push(@globals[global])
+      :get_global(global) => @grow_stack(@globals[global])
       :set_global(global) => @globals[global] = @pop()
       :get_global_at(first) => {
         index = @pop_number()
@@ -214,6 +225,7 @@ fn Machine.interpret(edit self, steps: Size) -> Size fails Reason | Doubt {
       :call(procedure) => {
         callee = @program.procedures[procedure]
         shift = @start_of_top(callee.arguments) - @frame.base
+        @expect_room(callee.locals - callee.arguments + words_per_call)
         @enter(Call { procedure, shift, resume_at: @next })
         @stack.grow_to(@frame.floor, C.of_number(0))
         @next = callee.entry
@@ -233,7 +245,7 @@ fn Machine.interpret(edit self, steps: Size) -> Size fails Reason | Doubt {
         address = if size == 0 { C.of_number(0) } else { C.of_address(@allocate(size).address()) }
         @stack.push(address)
       }
-      :pack(0) => @stack.push(C.of_number(0))
+      :pack(0) => @grow_stack(C.of_number(0))
       :pack(size) => {
         // The words stay on the stack until there's a block, as they may be the only references.
         from = @start_of_top(size)
@@ -269,6 +281,22 @@ fn Machine.interpret(edit self, steps: Size) -> Size fails Reason | Doubt {
   }
 
   0
+}
+
+inline fn Machine.stack_size(self) -> Int { @stack.size + words_per_call * @callers.size }
+
+inline fn Machine.stack_size_below_frame(self) -> Int {
+  @frame.base + words_per_call * @callers.size
+}
+
+inline fn Machine.expect_room(self, words: Int) fails Reason {
+  if @stack_size() + words > @stack_words { fail :stack_overflow }
+}
+
+// An instruction that has popped a word has room for its result, and needn't use this.
+inline fn Machine.grow_stack(edit self, cell: C) fails Reason {
+  @expect_room(1)
+  @stack.push(cell)
 }
 
 inline fn Machine.enter(edit self, call: Call) {

@@ -3,6 +3,9 @@
 import ../collector/layout { Word }
 import ../instructions { Global, Op, Procedure }
 
+// What each unfinished call adds to the stack's size, besides its locals and working words.
+pub const words_per_call = 8
+
 // `locals` includes the arguments, and `entry` is a position in the program's code.
 pub data Definition { entry: Size, arguments: Size, locals: Size, results: Size }
 

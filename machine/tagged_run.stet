@@ -34,7 +34,7 @@ fn run_with_tags(program: Program, options: Options) -> Run? fails Fault {
 // fault somewhere else or never end.
 fn run_beside_reference(program: Program, options: Options) -> Run fails Fault {
   heap_words = options.heap_pages * page_words
-  var exact = Reference(program, largest_block: heap_words)
+  var exact = Reference(program, largest_block: heap_words, stack_words: options.stack_words)
   var machine = Machine<Word>.new(program, options)
   loop {
     _ = exact.step()

@@ -35,7 +35,8 @@ pub data Instruction {
 
 // An effect is something that mustn't be done again after a stop.
 pub table Kind        | may_stop: Bool | has_effect: Bool {
-  charge              | true           | false  // Takes k steps from the allowance of `run_for`.
+  // Starts a metered trace. It takes k steps from the allowance, and needs m words of the stack.
+  charge              | true           | false
   move                | false          | false  // a
   constant            | false          | false  // k
   add                 | false          | false  // a + b, and so on

@@ -4,7 +4,7 @@
 
 import ../collector/layout { Word }
 import ../instructions { Global, Op, Procedure }
-import ../machine/program { Definition, Program }
+import ../machine/program { Definition, Program, words_per_call }
 import ./code { Call, Kind, Label, call_arguments, max_frame, max_trace_length }
 
 // The first variables are the words of the starting frame, and each later one is a step's output.
@@ -24,6 +24,7 @@ pub data Step {
 pub data Snapshot { position: Size, calls: List<Call>, frame: List<Value>, length: Size }
 
 // `frame` is what has to be in its own registers before the last step, which goes to `targets`.
+// `peak` is the largest size that the stack reaches, counting from the start of the frame.
 pub data Trace {
   depth: Size,
   variables: Size,
@@ -31,6 +32,7 @@ pub data Trace {
   steps: List<Step> = [],
   snapshots: List<Snapshot> = [],
   length: Size = 0,
+  peak: Size = 0,
   targets: List<Label> = [],
   call: Call? = none,
 }
@@ -60,7 +62,7 @@ fn Tracer.new(program: Program, label: Label, is_metered: Bool) -> Tracer {
     procedure: program.place_of(label.position).procedure,
   }
 
-  if is_metered { tracer.add(:charge, [], [0]) }
+  if is_metered { tracer.add(:charge, [], [0, 0]) }
   tracer
 }
 
@@ -78,7 +80,7 @@ pub fn trace_from(program: Program, is_join: [Bool], label: Label, is_metered: B
   }
 
   if is_metered {
-    tracer.trace.steps[0].constants = [Word(tracer.trace.length)]
+    tracer.trace.steps[0].constants = [Word(tracer.trace.length), Word(tracer.trace.peak)]
   }
 
   tracer.trace
@@ -156,6 +158,7 @@ fn Tracer.follow(edit self) -> Bool {
   }
 
   @trace.frame.replace_range(rest, @trace.frame.size, results)
+  @trace.peak = max(@trace.peak, @trace.frame.size + words_per_call * @inlined.size)
   @position = next
   @trace.length += 1
   true
@@ -294,6 +297,7 @@ fn Tracer.call(edit self, procedure: Procedure, base: Size) -> Bool {
   placed = max(base, @trace.frame.size - call_arguments)
   @add_with_own_snapshot(:call, copy @trace.frame[placed..])
   @trace.call = Call { procedure, shift: base, resume_at: @position + 1 }
+  @trace.peak = max(@trace.peak, base + callee.locals + words_per_call)
   @end(placed, [
     Label { position: callee.entry, depth: callee.locals },
     Label { position: @position + 1, depth: base + callee.results },

@@ -24,7 +24,7 @@ test "a step that stops goes back to just after the last effect" {
 
 test "an instruction that would underflow is left to the stack machine" {
   trace = trace_of([:push(1), :add], is_metered: true)
-  expect kinds(trace) == [:charge, :stop] and trace.steps[0].constants == [1]
+  expect kinds(trace) == [:charge, :stop] and trace.steps[0].constants == [1, 3]
   expect trace.snapshots[1].position == 1
 }
 
@@ -41,6 +41,7 @@ test "a short procedure is inlined, and a stop inside it knows the call" {
   label = Label { position: program.procedures[program.main].entry, depth: 1 }
   trace = trace_from(program, List.filled(program.code.size, false), label, is_metered: false)
   expect kinds(trace) == [:divide, :branch] and trace.length == 8
+  expect trace.peak == 1 + 8 + 2 + 2
   expect trace.snapshots[0].calls == [Call { procedure: ratio, shift: 1, resume_at: 7 }]
 }
 

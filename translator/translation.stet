@@ -19,10 +19,12 @@ const handover_steps = 16
 type Link { instruction: Size, is_second: Bool, target: Label }
 
 pub type Translation {
-  pub readonly is_metered: Bool,  // Whether it counts its steps, as `run_for` has to.
+  // Whether each trace first checks that there are steps left for it, and room on the stack.
+  pub readonly is_metered: Bool,
   pub readonly code: List<Instruction> = [],
   pub readonly calls: List<Call> = [],
   checkpoints: List<Checkpoint?> = [],
+  peak: Size = 0,  // The highest of its traces' peaks.
   is_join: List<Bool>,
   entries: List<Entry?>,
 }
@@ -47,6 +49,12 @@ pub fn Translation.start_of(edit self, program: Program, label: Label) -> Size? 
   if not @may_start_at(label) { return none }
   if @entries[label.position] is none { @translate_all_from(program, label) }
   if @may_start_at(label) { Int(try @entries[label.position]?.start) } else { none }
+}
+
+// Returns how much of the stack has to be free from the start of a frame, before any of this code
+// is run in it. Metered code checks for itself.
+pub inline fn Translation.headroom(self) -> Size {
+  if @is_metered { 0 } else { @peak }
 }
 
 pub fn Translation.checkpoint_of(self, instruction: Size) -> read Checkpoint {
@@ -91,6 +99,7 @@ fn Translation.translate(
 }
 
 fn Translation.add(edit self, program: Program, take trace: Trace, edit links: List<Link>) {
+  @peak = max(@peak, trace.peak)
   fuse(edit trace)
   for placed in take assign_registers(trace) {
     @code.push(placed.instruction)
