@@ -35,3 +35,15 @@ pub fn expect_same<C: Cell>(plain: Machine<C>, fast: Machine<C>) {
   expect fast.drawing == plain.drawing and fast.statistics() == plain.statistics()
   expect fast.heap == plain.heap
 }
+
+// Says whether the engine runs a program from its start to its end, without handing back.
+pub fn engine_runs_all_of(program: Program, options: Options, is_metered: Bool) -> Bool {
+  var machine = Machine<Word>.new(program, options)
+  machine.translation = Box.of(Translation(program, is_metered))
+  start = machine.label()
+  while machine.label() == start {
+    _ = machine.hand_over(1 << 40) catch _ { return false }
+  }
+
+  machine.status is :finished
+}

@@ -22,7 +22,7 @@ const tick: Code = sequence([
 // Global 1 always holds a block of two words.
 type Tangler { rng: random.Rng, signatures: List<Signature>, locals: Size = 1 }
 
-fn tangled_program(seed: Int) -> Program {
+pub fn tangled_program(seed: Int) -> Program {
   var builder = Builder(), rng = random.new(seed)
   _ = builder.globals([300, 0])
   signatures = List.filled_by(4, _ => Signature {

@@ -1,0 +1,102 @@
+// Tries limits on the stack that are at, just under and well under what a program needs.
+
+import random
+import ../collector/layout { Word }
+import ../instructions { Op, count_up, sequence, when }
+import ./faults { Fault }
+import ./interpreter { Options, expect_same, plain_and_fast }
+import ./nested_programs { nested_program }
+import ./program { Builder, Program }
+import ./random_programs { random_program }
+import ./reference { Reference }
+import ./tangled_programs { tangled_program }
+
+// Returns the largest size that a program's stack reaches before it ends or faults.
+fn peak_of(program: Program) -> Size {
+  var exact = Reference(program), peak = exact.stack_size()
+  while not (exact.step() catch _ { true }) { peak = max(peak, exact.stack_size()) }
+  peak
+}
+
+fn fault_of(run: fn() fails Fault) -> Fault? {
+  run() catch fault { return fault }
+  none
+}
+
+fn expect_same_stop(program: Program, stack_words: Size, steps: Size) {
+  var (plain, in_one_go) = plain_and_fast<Word>(program, Options { stack_words })
+  var in_steps = copy in_one_go
+  fault = fault_of(() => plain.run())
+  expect fault_of(() => in_one_go.run()) == fault
+  expect fault_of(() => {
+    while not in_steps.run_for(steps) {}
+  }) == fault
+
+  expect_same(plain, in_one_go)
+  expect_same(plain, in_steps)
+
+  // The reference goes no further than a misuse.
+  expected = reference.run(program, stack_words: stack_words) else panic("it has no endless loop")
+  if expected.fault?.reason != :misused_address {
+    expect fault == expected.fault and plain.drawing == expected.drawing
+  }
+}
+
+test "a limit stops a random program just where it stops the reference" (seed: u32) {
+  var rng = random.new(seed)
+  for program in [random_program(seed), nested_program(seed), tangled_program(seed)] {
+    peak = peak_of(program)
+    for stack_words in [peak, peak - 1, rng.below(peak), peak + rng.below(100)] {
+      expect_same_stop(program, stack_words, steps: 1 + rng.below(800))
+    }
+  }
+}
+
+// Each makes the stack larger in its own way. Procedures 0 and 1 are inlined, and 2 isn't.
+const climbs: List<Op> = [
+  :push(1),
+  :duplicate,
+  :get(0),
+  :get_global(0),
+  :pack(0),
+  :call(0),
+  :call(1),
+  :call(2),
+]
+
+// Draws and climbs at each level of a recursion, which has this many locals besides its argument.
+fn descent(climb: Op, levels: Word, locals: u16) -> Program {
+  var builder = Builder()
+  _ = builder.globals([0])
+  _ = builder.procedure(arguments: 0, results: 1, [:get(2)])
+  _ = builder.procedure(arguments: 0, results: 1, [:push(1), :call(0), :add])
+  _ = builder.procedure(arguments: 0, results: 1, [:jump(0), :get(2)])
+  descend = builder.declare(arguments: 1, results: 0)
+  builder.define(descend, sequence([
+    [:get(locals), :get(0), :line_to, :get(0), :get(0), climb, :line_to, :drop],
+    when([:get(0)], [:get(0), :push(1), :subtract, :call(descend)]),
+  ]))
+
+  builder.finish(count_up(0, [:push(2)], [:push(levels), :call(descend)]))
+}
+
+test "every limit stops a short recursion in the right place" {
+  program = descent(each(climbs), levels: 4, locals: each<u16>(0, 3))
+  for stack_words in 0..=peak_of(program) { expect_same_stop(program, stack_words, steps: 200) }
+}
+
+test "so does each limit near the bottom of one that's deeper than the engine's own room" {
+  program = descent(each(climbs), levels: 270, locals: each<u16>(0, 3))
+  peak = peak_of(program)
+  for stack_words in peak - 12..=peak { expect_same_stop(program, stack_words, steps: 1000) }
+}
+
+test "a program that only just fits stays on the engine, though it has code that wouldn't fit" {
+  var builder = Builder()
+  sign = builder.procedure(arguments: 1, results: 1, when([:get(0)], [:push(1)], [:push(0)]))
+  unused = when([:get(1)], List.filled(50, Op.push(0)) + List.filled(50, Op.drop))
+  program = builder.finish(count_up(0, [:push(1000)], unused + [:get(0), :call(sign), :drop]))
+
+  options = Options { stack_words: peak_of(program) }
+  expect interpreter.engine_runs_all_of(program, options, is_metered: each(false, true))
+}
