@@ -135,6 +135,13 @@ test "it stops at the very instruction that would pass the limit" {
   expect stop_of(runaway(), Options { stack_words: 101 }, steps) == (overflow_at(6), 11)
 }
 
+test "the report on it fails with the same fault" {
+  set_time_limit(120s)
+  expect retention.measure(runaway()) fails overflow_at(1)
+  expect retention.measure(runaway(), stack_words: 100) fails overflow_at(1)
+  expect retention.measure(runaway(), stack_words: 101) fails overflow_at(6)
+}
+
 test "a loop may fill the stack, and no more" {
   var machine = Machine(Builder().finish([:push(7), :jump(-2)]), Options { stack_words: 1000 })
   expect not machine.run_for(2000)

@@ -17,14 +17,18 @@ pub data Report { reachable_words: Size, with_blacklisting: Trial?, without_blac
 //
 // It fails with the program's first fault or misuse of an address, unless the program runs out of
 // memory both ways before that.
-pub fn measure(program: Program, heap_pages: PageCount = Options {}.heap_pages) -> Report
-    fails Fault {
-  first = run(program, Options { heap_pages, is_blacklisting: true }) catch fault {
+pub fn measure(
+  program: Program,
+  heap_pages: PageCount = Options {}.heap_pages,
+  stack_words: Size = Options {}.stack_words,
+) -> Report fails Fault {
+  options = Options { heap_pages, stack_words }
+  first = run(program, Options { ..options, is_blacklisting: true }) catch fault {
     if fault.reason != :out_of_memory { fail fault }
     none
   }
 
-  second = run_without_blacklisting(program, heap_pages, first) catch fault {
+  second = run_second(program, Options { ..options, is_blacklisting: false }, first) catch fault {
     if fault.reason != :out_of_memory or first is none { fail fault }
     none
   }
@@ -37,9 +41,7 @@ pub fn measure(program: Program, heap_pages: PageCount = Options {}.heap_pages) 
   }
 }
 
-fn run_without_blacklisting(program: Program, heap_pages: PageCount, with_blacklisting: Run?) -> Run
-    fails Fault {
-  options = Options { heap_pages, is_blacklisting: false }
+fn run_second(program: Program, options: Options, with_blacklisting: Run?) -> Run fails Fault {
   first = with_blacklisting else return run(program, options)
 
   // If blacklisting did nothing, a second run would be just the same.

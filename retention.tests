@@ -83,3 +83,16 @@ test "blacklisting rids the star trails of the garbage that their catalog keeps"
   expect report.with_blacklisting?.garbage_words == 0
   expect report.without_blacklisting is some(trial) and trial.garbage_words > 100
 }
+
+fn overflow_at(instruction: Size) -> Fault {
+  Fault { reason: :stack_overflow, place: Place { procedure: 0, instruction } }
+}
+
+test "the report has the stack that it's given, whether or not tags can follow the program" {
+  // The global has a page blacklisted, so that there's a second run.
+  start: Code = [:push(2), :allocate] + each<Code>([:push(1), :add], [:jump(0), :jump(0)])
+  program = with_globals([65_540], start + [:get(1), :duplicate])
+  expect measure(program, stack_words: 5) == measure(program)
+  expect measure(program, stack_words: 4) fails overflow_at(5)
+  expect measure(program, stack_words: 1) fails overflow_at(0)
+}
