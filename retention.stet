@@ -16,19 +16,26 @@ pub data Report { reachable_words: Size, with_blacklisting: Trial?, without_blac
 // run beside a slow machine that checks each use of one.
 //
 // It fails with the program's first fault or misuse of an address, unless the program runs out of
-// memory both ways before that.
+// memory both ways before that. Each run may take `max_steps` steps, as `run_for` counts them, and
+// it's a fault to need more.
 pub fn measure(
   program: Program,
   heap_pages: PageCount = Options {}.heap_pages,
   stack_words: Size = Options {}.stack_words,
+  max_steps: Size? = none,
 ) -> Report fails Fault {
-  options = Options { heap_pages, stack_words }
-  first = run(program, Options { ..options, is_blacklisting: true }) catch fault {
+  options = Options { heap_pages, is_blacklisting: true, stack_words }
+  first = run(program, options, max_steps) catch fault {
     if fault.reason != :out_of_memory { fail fault }
     none
   }
 
-  second = run_second(program, Options { ..options, is_blacklisting: false }, first) catch fault {
+  second = run_second(
+    program,
+    Options { ..options, is_blacklisting: false },
+    max_steps,
+    first,
+  ) catch fault {
     if fault.reason != :out_of_memory or first is none { fail fault }
     none
   }
@@ -41,8 +48,9 @@ pub fn measure(
   }
 }
 
-fn run_second(program: Program, options: Options, with_blacklisting: Run?) -> Run fails Fault {
-  first = with_blacklisting else return run(program, options)
+fn run_second(program: Program, options: Options, max_steps: Size?, with_blacklisting: Run?) -> Run
+    fails Fault {
+  first = with_blacklisting else return run(program, options, max_steps)
 
   // If blacklisting did nothing, a second run would be just the same.
   if first.has_ever_blacklisted { first.again(program, options) } else { first }

@@ -96,3 +96,46 @@ test "the report has the stack that it's given, whether or not tags can follow t
   expect measure(program, stack_words: 4) fails overflow_at(5)
   expect measure(program, stack_words: 1) fails overflow_at(0)
 }
+
+fn too_many_steps_at(instruction: Size) -> Fault {
+  Fault { reason: :too_many_steps, place: Place { procedure: 0, instruction } }
+}
+
+test "the report allows just so many steps, and the main procedure's return is one" {
+  program = with_globals([], [:push(1), :push(2), :line_to])
+  expect measure(program, max_steps: 4) == measure(program)
+  expect measure(program, max_steps: 3) fails too_many_steps_at(3)
+  expect measure(program, max_steps: 0) fails too_many_steps_at(0)
+}
+
+fn fault_within(main: Code, max_steps: Size) -> Fault? {
+  _ = measure(with_globals([], main), max_steps: max_steps) catch fault { return fault }
+  none
+}
+
+test "the report on an endless loop fails where its steps run out, unless there's a misuse" {
+  set_time_limit(120s)
+  expect fault_within([:push(7), :push(8), :pack(2), :drop, :jump(-5)], 1_000_003)
+    == too_many_steps_at(3)
+  expect fault_within([:push(2), :allocate, :push(1), :add, :drop, :jump(-6)], 1_000_003)
+    == too_many_steps_at(1)
+  expect fault_within([:push(2), :allocate, :select_pen, :jump(-4)], 1_000_003) == misuse_at(2)
+}
+
+test "a fault is seen only if it comes within the steps" {
+  misuse: Code = [:push(2), :allocate, :select_pen]
+  expect fault_within(misuse, 3) == misuse_at(2)
+  expect fault_within(misuse, 2) == too_many_steps_at(2)
+  expect measure(with_globals([], [:get(4)]), stack_words: 4, max_steps: 0) fails overflow_at(0)
+}
+
+test "a run that's left after the other ran out of memory has the same limits" {
+  // With blacklisting, a small block goes on the middle page, which leaves no two pages together.
+  start: Code = [:push(1), :allocate, :push(200), :allocate]
+  fits_without = with_globals([65_540], start)
+  expect measure(fits_without, heap_pages: 3).with_blacklisting is none
+  expect measure(fits_without, heap_pages: 3, max_steps: 4) fails too_many_steps_at(4)
+
+  runaway = with_globals([65_540], start + [:push(7), :jump(-2)])
+  expect measure(runaway, heap_pages: 3, stack_words: 9, max_steps: 100) fails overflow_at(4)
+}

@@ -6,6 +6,7 @@ import ../collector/heap { Statistics }
 import ../collector/layout { PageCount, Word, first_address, page_words }
 import ../instructions { Code, Local, Op, Procedure, count_up, sequence, when }
 import ../retention { Report, Trial }
+import ../samples
 import ./faults { Fault }
 import ./interpreter { Machine, Options, eager_machine, plausible_blocks }
 import ./nested_programs { nested_program }
@@ -287,6 +288,34 @@ fn expect_plain_report(program: Program, heap_pages: PageCount) {
 
 test "tags give a graph the report that the reference does" (seed: u32, pages: SmallHeap) {
   expect_plain_report(graph_program(seed, moves_addresses: seed % 4 == 0), pages)
+}
+
+test "a report within its steps is unchanged, and any other fails at the next one" (seed: u32) {
+  var rng = random.new(seed)
+  for program in [graph_program(seed, moves_addresses: seed % 2 == 0), nested_program(seed)] {
+    needed = faultless_steps(program)
+    for max_steps in [needed, needed + rng.below(200)] {
+      expect retention.measure(program, max_steps: max_steps) == retention.measure(program)
+    }
+
+    for max_steps in [needed - 1, rng.below(needed)] {
+      var exact = Stepper(program)
+      expect not exact.run_for(max_steps)
+      fault = Fault { reason: :too_many_steps, place: exact.next_place() }
+      expect retention.measure(program, max_steps: max_steps) fails fault
+    }
+  }
+}
+
+// Those programs are too short for the report to translate them.
+test "so it is once the engine has taken over, whichever step is the last" {
+  (program, max_steps) = (samples.rosette(2, 20), 30_000 + each(0..60))
+  var exact = Stepper(program)
+  expect not exact.run_for(max_steps)
+  fault = Fault { reason: :too_many_steps, place: exact.next_place() }
+  expect retention.measure(program, max_steps: max_steps) fails fault
+  expect retention.measure(program, max_steps: faultless_steps(program))
+    == retention.measure(program)
 }
 
 test "tags miss no misuse of an address" {

@@ -11,6 +11,8 @@ pub table Reason   | description: Str {
   out_of_memory    | "asked for a block that the heap has no room for"
   not_an_address   | "used a word that isn't in any block as an address"
   outside_block    | "reached outside its block"
+  // Only the report has a limit on its steps.
+  too_many_steps   | "was still to come after max_steps"
   // Only the reference machine can tell this, as the real one's words have no types.
   misused_address  | "disguised an address, made one up, or depended on its value"
 }

@@ -13,7 +13,7 @@ import ../translator/translation { Translation }
 import ./audit { Doubt }
 import ./drawing { Drawing, Point }
 import ./faults { Fault, Reason }
-import ./program { Program, words_per_call }
+import ./program { Place, Program, words_per_call }
 
 pub data Options {
   heap_pages: PageCount = 512,  // A page is 128 words, so this is 256 KiB.
@@ -103,6 +103,9 @@ pub fn Machine.statistics(self) -> Statistics { @heap.statistics() }
 internal fn Machine.has_ever_blacklisted(self) -> Bool { @heap.has_ever_blacklisted() }
 
 internal fn Machine.is_in_doubt(self) -> Bool { @status is :in_doubt }
+
+// Returns the instruction that a paused machine would run next.
+internal fn Machine.next_place(self) -> Place { @program.place_of(@next) }
 
 // Returns how many words the program can really reach.
 internal fn Machine.reachable_words(take self) -> Size {

@@ -1,5 +1,7 @@
 // Whole runs of the reference machine, and pauses in one, for tests to compare with.
 
+import ./program { Place }
+
 // `reachable_words` is counted where the program has ended, faulted or paused.
 pub data Outcome { drawing: Drawing, reachable_words: Size, fault: Fault? = none }
 
@@ -34,6 +36,8 @@ pub fn Stepper.run_for(edit self, steps: Int) -> Bool fails Fault {
 pub fn Stepper.so_far(self) -> Outcome {
   Outcome { drawing: @machine.drawing, reachable_words: @machine.reachable_words() }
 }
+
+pub fn Stepper.next_place(self) -> Place { @machine.program.place_of(@machine.current.next) }
 
 pub fn Stepper.forget_garbage(edit self) { @machine.forget_garbage() }
 

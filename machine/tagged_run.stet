@@ -11,12 +11,13 @@ import ./reference { Reference }
 pub data Run { statistics: Statistics, has_ever_blacklisted: Bool, reachable_words: Size }
 
 // Runs the program to its end, and then collects once more. It fails at the first misuse of an
-// address, or any other fault.
-pub fn run(program: Program, options: Options) -> Run fails Fault {
-  run_with_tags(program, options) else run_beside_reference(program, options)
+// address, or any other fault, or if it's still going after `max_steps`.
+pub fn run(program: Program, options: Options, max_steps: Size?) -> Run fails Fault {
+  run_with_tags(program, options, max_steps) else run_beside_reference(program, options, max_steps)
 }
 
-// Runs a program again with other options. It's known by now to misuse no address.
+// Runs a program again with other options. It's known by now to misuse no address, so it takes
+// the same steps as before, and they needn't be counted.
 pub fn Run.again(self, program: Program, options: Options) -> Run fails Fault {
   var machine = Machine<Word>.new(program, options)
   machine.run()
@@ -24,23 +25,35 @@ pub fn Run.again(self, program: Program, options: Options) -> Run fails Fault {
 }
 
 // Returns none if the program does something with an address that tags can't follow.
-fn run_with_tags(program: Program, options: Options) -> Run? fails Fault {
+fn run_with_tags(program: Program, options: Options, max_steps: Size? = none) -> Run? fails Fault {
   var machine = Machine<Tagged>.new(program, options)
-  machine.run()
+  match max_steps {
+    none => machine.run()
+    some(steps) => if not machine.run_for(steps) { fail too_many_steps(machine) }
+  }
+
   if machine.is_in_doubt() { none } else { finish(machine, ended => ended.reachable_words()) }
 }
 
 // The reference takes each step first. After a misuse the real machine might do anything, such as
 // fault somewhere else or never end.
-fn run_beside_reference(program: Program, options: Options) -> Run fails Fault {
+fn run_beside_reference(program: Program, options: Options, max_steps: Size? = none) -> Run
+    fails Fault {
   heap_words = options.heap_pages * page_words
   var exact = Reference(program, largest_block: heap_words, stack_words: options.stack_words)
-  var machine = Machine<Word>.new(program, options)
-  loop {
+  var machine = Machine<Word>.new(program, options), steps = 0
+  while max_steps != steps {
+    steps += 1
     _ = exact.step()
     if machine.run_for(1) { return finish(machine, _ => exact.reachable_words()) }
     if is_time_to_forget(exact, machine, heap_words) { exact.forget_garbage() }
   }
+
+  fail too_many_steps(machine)
+}
+
+fn too_many_steps<C: Cell>(machine: Machine<C>) -> Fault {
+  Fault { reason: :too_many_steps, place: machine.next_place() }
 }
 
 // What's reachable fits in the heap, so by then there's enough garbage to pay for finding it.
