@@ -222,6 +222,22 @@ pub proof fn addresses_land_on_their_blocks(block: Block) {
   claim address_at<Tagged>(block.start) == Tagged.of_address(block.address())
 }
 
+// These three let a caller's claims say which roots it gave.
+pub spec fn Heap.has_kept(self, earlier: Heap<C>, roots: Roots<C>) -> Bool {
+  reachable = earlier.space.graph(roots).reachable_blocks()
+  keeps_words(reachable, earlier.space.words, @space.words)
+    and every offset, kept in reachable { kept is none or @space.blocks[offset] == kept }
+}
+
+pub spec fn Heap.has_collected(self, earlier: Heap<C>, roots: Roots<C>) -> Bool {
+  @space.blocks == earlier.space.graph(roots).reachable_blocks()
+    and identical(@space.words, earlier.space.words)
+}
+
+pub spec fn Heap.words_reached_from(self, roots: Roots<C>) -> Int {
+  words_in(@space.graph_of_addresses(roots).reachable_blocks())
+}
+
 spec fn state_after(graph: Graph, number: Int, is_blacklisting: Bool) -> State {
   if not is_page_empty(graph.reachable_blocks(), number) { return :in_use }
   is_hit = any offset in number * page_words..(number + 1) * page_words {

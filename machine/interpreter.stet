@@ -96,7 +96,11 @@ fn Machine.advance(edit self, steps: Size, is_metered: Bool) -> Bool fails Fault
 
 // Collects now. Allocation does that by itself, so this is only needed to bring the statistics up
 // to date.
-pub fn Machine.collect(edit self) { @heap.collect(Roots { stack: @stack, globals: @globals }) }
+pub fn Machine.collect(edit self) {
+  claim @heap.has_collected(old @heap, Roots { stack: old @stack, globals: old @globals })
+
+  @heap.collect(Roots { stack: @stack, globals: @globals })
+}
 
 pub fn Machine.statistics(self) -> Statistics { @heap.statistics() }
 
@@ -110,6 +114,7 @@ internal fn Machine.next_place(self) -> Place { @program.place_of(@next) }
 // Returns how many words the program can really reach.
 internal fn Machine.reachable_words(take self) -> Size {
   require C.is_tagged
+  claim result == (old @heap).words_reached_from(Roots { stack: old @stack, globals: old @globals })
 
   (take @heap).reachable_words(Roots { stack: @stack, globals: @globals })
 }
@@ -348,6 +353,9 @@ inline fn Machine.combine(edit self, operation: fn(Word, Word) -> Word fails Rea
 }
 
 inline fn Machine.allocate(edit self, size: Size) -> Block fails Reason {
+  // Whatever any word of the stack or any global leads to is kept.
+  claim @heap.has_kept(old @heap, Roots { stack: old @stack, globals: old @globals })
+
   @heap.allocate(size, Roots { stack: @stack, globals: @globals }) else fail :out_of_memory
 }
 
