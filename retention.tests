@@ -139,3 +139,30 @@ test "a run that's left after the other ran out of memory has the same limits" {
   runaway = with_globals([65_540], start + [:push(7), :jump(-2)])
   expect measure(runaway, heap_pages: 3, stack_words: 9, max_steps: 100) fails overflow_at(4)
 }
+
+// Fills 10,000 globals in a loop, replaces global 9,000, and then uses each in a second loop. The
+// report has to fail at the instruction of `use` that's given.
+fn expect_late_misuse(usual: Code, odd_one: Code, use: Code, at: Size) {
+  fill = count_up(0, [:push(10_000)], [:get(0)] + usual + [:set_global_at(0)])
+  start = fill + odd_one + [:set_global(9000)]
+  uses = count_up(0, [:push(10_000)], [:get(0), :get_global_at(0)] + use)
+  use_start = start.size + 1 + (uses.find(:get_global_at(0)) else panic("it's there"))
+  globals = List.filled(10_000, Word(0))
+  expect measure(with_globals(globals, start + uses)) fails misuse_at(use_start + at)
+  expect measure(with_globals(globals, fill + uses)) succeeds
+}
+
+const new_point: Code = [:push(1), :push(2), :pack(2)]
+const draw_point: Code = [:set(1), :get(1), :load(0), :get(1), :load(1), :line_to]
+
+test "the report finds an address that's used as a pen, late in a loop" {
+  expect_late_misuse([:push(1)], new_point, [:select_pen], at: 0)
+}
+
+test "and one that's drawn as a point's y" {
+  expect_late_misuse(new_point, [:push(1)] + new_point + [:pack(2)], draw_point, at: 5)
+}
+
+test "and a number that's read as a point" {
+  expect_late_misuse(new_point, [:push(65_536)], draw_point, at: 2)
+}

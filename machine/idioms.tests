@@ -113,6 +113,18 @@ pub const interruptions: List<Code> = [
   [:get(b), :load(2), :set(spare)],
 ]
 
+// Returns how many more words an instruction leaves on the stack than it found.
+pub fn growth(op: Op) -> Int {
+  match op {
+    :push(_) | :get(_) | :get_global(_) | :duplicate => 1
+    :swap | :allocate | :load(_) | :get_global_at(_) => 0
+    :pack(size) => 1 - Int(size)
+    :store(_) | :set_global_at(_) | :move_to | :line_to => -2
+    :store_at => -3
+    else => -1
+  }
+}
+
 // Returns what an instruction could be mistaken for.
 pub fn lookalikes(op: Op) -> Code {
   others: Code = match op {

@@ -6,7 +6,7 @@ import ../collector/layout { Word }
 import ../instructions { Code, Local, Op, count_up, repeat_while, sequence, when }
 import ../translator/code { Kind, Label }
 import ../translator/translation { Translation }
-import ./idioms { a, b, by, idioms, index, m, n, spare, variations }
+import ./idioms { a, b, by, growth, idioms, index, m, n, spare, variations }
 import ./interpreter { Options, expect_same, plain_and_fast }
 import ./program { Builder, Program }
 
@@ -41,18 +41,6 @@ fn start(vacant_pairs: Word) -> Code {
     [:push(100), :push(-210), :push(330), :pack(3), :set(a)],
     [:push(17), :push(41), :push(-73), :pack(3), :set(b)],
   ])
-}
-
-// Returns how many more words an instruction leaves on the stack than it found.
-fn growth(op: Op) -> Int {
-  match op {
-    :push(_) | :get(_) | :get_global(_) | :duplicate => 1
-    :swap | :load(_) | :get_global_at(_) => 0
-    :pack(size) => 1 - Int(size)
-    :store(_) | :set_global_at(_) | :move_to | :line_to => -2
-    :store_at => -3
-    else => -1
-  }
 }
 
 // The two words below the code are for an interruption to take. All that's left is drawn with, and
