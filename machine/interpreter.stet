@@ -49,6 +49,8 @@ pub type Machine<C: Cell = Word> {
 }
 
 pub fn Machine.new(take program: Program, options: Options = Options {}) -> Machine<C> {
+  claim result.is_within_limit() and result.stack_words == options.stack_words
+
   main = program.procedures[program.main]
   fits = main.locals <= options.stack_words
   overflow = Fault { reason: :stack_overflow, place: program.place_of(main.entry) }
@@ -176,7 +178,14 @@ fn Machine.hand_over(edit self, steps: Size) -> Size fails Reason | Doubt {
 
 // Returns how many of the steps are left. It pauses after a jump if the engine can take over there.
 fn Machine.interpret(edit self, steps: Size) -> Size fails Reason | Doubt {
+  // No instruction takes the stack past its limit, even if it faults.
+  claim if (old self).is_within_limit() { @is_within_limit() }
+  claim @stack_words == old @stack_words
+
   for left in reverse 0..steps {
+    invariant @stack_words == old @stack_words
+    invariant if (old self).is_within_limit() { @is_within_limit() }
+
     op = @program.code[@next]
     @next += 1
     match op {
@@ -290,6 +299,8 @@ fn Machine.interpret(edit self, steps: Size) -> Size fails Reason | Doubt {
 
   0
 }
+
+spec fn Machine.is_within_limit(self) -> Bool { @stack.size + 8 * @callers.size <= @stack_words }
 
 inline fn Machine.stack_size(self) -> Int { @stack.size + words_per_call * @callers.size }
 

@@ -8,6 +8,7 @@ pub const words_per_call = 8
 
 // `locals` includes the arguments, and `entry` is a position in the program's code.
 pub data Definition { entry: Size, arguments: Size, locals: Size, results: Size }
+  where arguments <= locals
 
 // Every jump in it stays inside its procedure, and every procedure and global that it names exists.
 pub type Program {
