@@ -6,8 +6,12 @@ import plotter/instructions { Code, Op, count_up, sequence, when }
 import plotter/retention
 import plotter/samples
 
-fn figures(program: Program, heap_pages: Int = 512) -> Text {
-  var machine = Machine(program, Options { heap_pages })
+fn figures(
+  program: Program,
+  heap_pages: Int = 512,
+  stack_words: Size = Options {}.stack_words,
+) -> Text {
+  var machine = Machine(program, Options { heap_pages, stack_words })
   machine.run()
   "{machine.drawing.lines.size} lines, {machine.statistics()}"
 }
@@ -80,6 +84,12 @@ fn main() {
   time("short", () => repeated(samples.dragon(8), times: 1000, heap_pages: 512))
   time("huge_heap", () => figures(samples.dragon(2), heap_pages: 2_000_000))
   time("cramped", () => figures(samples.rosette(1000, 70), heap_pages: 12))
+  time("roomy_stack", () => figures(samples.rosette(200, 1000)))
+  time("tightest_stack", () => figures(samples.rosette(200, 1000), stack_words: 37))
+  time(
+    "bounded_report",
+    () => "{retention.measure(samples.rosette(200, 1000), max_steps: 1 << 40)}",
+  )
   time("single_steps", () => in_slices(1))
   time("slices", () => in_slices(1000))
   time("growing_stack", () => figures(growing_stack()))
