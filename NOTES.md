@@ -42,18 +42,12 @@ None.
   after a collection isn't blacklisted, even if a word landed on one of its vacant slots.
 - A heap can be too fragmented for a block though it has enough free words, as each small size needs
   a page of its own and a large block needs a run.
-- A page of 128 words holds at most 64 blocks, and a block of over 64 words shares no page.
 - A new block is all zeros, and has exactly the size asked for. An empty one has the address 0.
-- The stack, the calls and the drawing are outside the heap. The drawing has no limit, so `run_for`
-  is the way to bound a program that may never end.
-- The stack's size is the locals and working words of the main procedure and of each unfinished
-  call, and 8 more for each such call. Arguments count once, as the callee's locals.
-- An instruction that would take that above `stack_words` does nothing, and is a `:stack_overflow`.
-  If it has another fault too, that one is given.
+- The stack, the calls and the drawing are outside the heap.
+- An instruction that would overflow the stack does nothing. If it has another fault too, that one
+  is given.
 - If the main procedure's locals alone don't fit, the machine starts with an empty stack, stopped at
   instruction 0. That's its fault even for `run_for(0)`, or a report with `max_steps` 0.
-- Each of the report's runs may take `max_steps` steps, as `run_for` counts them. If it hasn't ended
-  or faulted by then, that's `:too_many_steps`, at the instruction that would have come next.
 - The report fails if either of its runs overflows the stack or has too many steps, even if the
   other ran out of memory.
 - After a fault, the machine keeps its drawing, and every later `run` fails with the same fault.

@@ -41,6 +41,30 @@ A program draws what it would with unlimited memory, provided that it never disg
 draws with them. NOTES.md says what counts as that, and `retention.measure` fails at the first
 instruction that does it. If the heap is too small, `run` fails with an `:out_of_memory` fault.
 
+## Limits
+
+| Limit | Given to | Default | Fault |
+|-|-|-|-|
+| `heap_pages`, of 128 words | `Options`, `measure` | 512 | `:out_of_memory` |
+| `stack_words` | `Options`, `measure` | 16,777,216 | `:stack_overflow` |
+| `max_steps` | `measure` | none | `:too_many_steps` |
+
+- The stack's size counts the locals and working words of the main procedure and of every unfinished
+  call, and 8 more for each such call. Arguments count once, as the callee's locals. The instruction
+  that would leave it above `stack_words` faults, and the drawing so far is kept. If the main
+  procedure's locals alone don't fit, the fault is at its instruction 0.
+- Each of the report's runs may take `max_steps` steps, counted as `run_for` counts them, so the
+  main procedure's return is one. If it hasn't ended or faulted by then, the report fails at the
+  instruction that would have come next. With no limit, an endless loop's report never returns.
+- The drawing has no limit. To bound a run that may never end, use `run_for`.
+
+Two costs are accepted:
+- Once a program has run for a while, all the code ahead of it is translated, even if it's never
+  run. That stalls one `run_for`, and takes memory outside the heap. A loop of 100,000 calls of a
+  short procedure takes about 0.7 s and 130 MB, or 350 MB with 80 locals.
+- Blocks of 1, 65 or 129 words can fill only half of the heap. A page of 128 words holds at most 64
+  blocks, and a block of over 64 words shares no page.
+
 ## The demo
 
     stet build demo/main.stet -o tmp/demo
@@ -73,10 +97,14 @@ dragon's heap and its 4 million lines.
 The second times tiny programs, and those that miss the fast paths. These run several times slower:
 - A loop that changes the depth of the stack, or a procedure with over 96 words of locals and stack.
 - `run_for` with 150 steps or fewer at a time.
-- Long code that's repeated only a few times, as all of it is translated at once. A loop of 100,000
-  calls of a short procedure takes about 0.7 s and 130 MB to translate, and 30 ms a pass without.
+- Long code that's repeated only a few times, as all of it is translated at once. A pass of that
+  loop of 100,000 calls takes only 30 ms without.
 - The report on a program that adds to, subtracts or orders its addresses. It's run a step at a
-  time beside a slow reference machine, which can take some 25 times the heap's memory.
+  time beside a slow reference machine, which can take some 25 times the heap's memory, and
+  about 450 MB if calls fill the default stack.
+
+A program that comes closer to `stack_words` than its largest frame, and a report with `max_steps`,
+run the same register code as `run_for`. Its checks add about 5% to 20%.
 
 ## How it works
 
@@ -93,6 +121,8 @@ The machine, in machine/ and translator/:
 - After a while, the program's loops are translated into register code, with short procedures
   inlined and common steps fused. When that code needs a collection or would fault, it rebuilds the
   exact stack and hands back, so the collector sees the same words as it would have.
+- Register code knows how much of the stack it can need, and checks at each call that there's that
+  much. Nearer to the limit, it checks each straight stretch, and hands back one that wouldn't fit.
 - The report runs the same machine with a tag on each word, which tells addresses from numbers.
 
 ## What's proved, and what's tested
@@ -117,9 +147,18 @@ These hold for a heap of any size, after any calls on it. The claims are in coll
 - Allocating and collecting always end, and can't panic unless a running count passes 2^63.
 - Dividing by a reciprocal gives the machine's quotient, for every word and every positive divisor.
 
+These are about the stack machine, and the claims are in machine/interpreter.stet.
+- When it allocates or collects, it keeps all that any word of the stack or any global leads to,
+  however many there are. The report's count of reachable words starts from all of them too.
+- A new machine's stack is within `stack_words`, and no instruction that the stack machine runs
+  takes it past that.
+
 Where the proofs stop:
-- They're about the heap. That the machine gives it the right roots, and loads and stores only where
-  the bounds check said, is only tested. So is the translator's handling of each reciprocal.
+- That the stack holds the right words when the heap is called, and that the machine loads and
+  stores only where the bounds check said, is only tested. So is the translator's handling of each
+  reciprocal.
+- That register code keeps to the stack's limit, and that a program which fits is never stopped, are
+  only tested.
 - They don't say how long a call takes, or that the computer has the memory for it.
 
 ### Only tested
@@ -138,8 +177,12 @@ Where the proofs stop:
   samples, on random programs, some of which jump anywhere, and on each idiom in
   machine/idioms.tests with each small change that's listed there, through a collection and into
   faults. A new rewrite needs an idiom.
-- The report's tags find what the reference machine does, and miss no misuse of an address. It fails
-  at a program's first fault or misuse, and its memory doesn't grow with the program's garbage.
+- The stack's limit stops a program where the reference does, with the same drawing, in one go or in
+  steps. Random programs and recursions are tried with limits at, near and well under their needs.
+- A report that's within `max_steps` is unchanged, and any other fails where the reference would be.
+- The report's tags find what the reference machine does, and miss no misuse of an address. Each
+  operand of each kind of step is given the wrong tag in machine/misuses.tests. The report fails at
+  a program's first fault or misuse, and its memory doesn't grow with the program's garbage.
 - The builder, the SVG, and the samples at millions of allocations.
 
 ### Checked as a program runs
