@@ -1,19 +1,21 @@
 // Tries limits on the stack that are at, just under and well under what a program needs.
 
 import random
-import ../collector/layout { Word }
+import ../collector/layout { Word, page_words }
 import ../instructions { Op, count_up, sequence, when }
 import ./faults { Fault }
-import ./interpreter { Options, expect_same, plain_and_fast }
+import ./interpreter { Machine, Options, expect_same, plain_and_fast }
 import ./nested_programs { nested_program }
 import ./program { Builder, Program }
 import ./random_programs { random_program }
 import ./reference { Reference }
 import ./tangled_programs { tangled_program }
 
+const heap_words = Options {}.heap_pages * page_words
+
 // Returns the largest size that a program's stack reaches before it ends or faults.
 fn peak_of(program: Program) -> Size {
-  var exact = Reference(program), peak = exact.stack_size()
+  var exact = Reference(program, largest_block: heap_words), peak = exact.stack_size()
   while not (exact.step() catch _ { true }) { peak = max(peak, exact.stack_size()) }
   peak
 }
@@ -34,15 +36,32 @@ fn expect_same_stop(program: Program, stack_words: Size, steps: Size) {
 
   expect_same(plain, in_one_go)
   expect_same(plain, in_steps)
-
-  // The reference goes no further than a misuse.
-  expected = reference.run(program, stack_words: stack_words) else panic("it has no endless loop")
-  if expected.fault?.reason != :misused_address {
-    expect fault == expected.fault and plain.drawing == expected.drawing
-  }
+  expect_as_the_reference(program, stack_words)
 }
 
-test "a limit stops a random program just where it stops the reference" (seed: u32) {
+// The two can be compared up to a misuse, or until the real machine's heap is full.
+fn expect_as_the_reference(program: Program, stack_words: Size) {
+  var exact = Reference(program, largest_block: heap_words, stack_words: stack_words)
+  var machine = Machine<Word>.new(program, Options { stack_words }), has_ended = false
+  while not has_ended {
+    expected = fault_of(() => { has_ended = exact.step() })
+    if expected?.reason == :misused_address { return }
+
+    fault = fault_of(() => { _ = machine.run_for(1) })
+    if expected is none and fault?.reason == :out_of_memory {
+      var unlimited = Machine<Word>.new(program)
+      expect fault_of(() => unlimited.run()) == fault
+      break
+    }
+
+    expect fault == expected
+    if fault is not none { break }
+  }
+
+  expect machine.drawing == reference.drawing_of(exact)
+}
+
+fn expect_same_stops(seed: u32) {
   var rng = random.new(seed)
   for program in [random_program(seed), nested_program(seed), tangled_program(seed)] {
     peak = peak_of(program)
@@ -50,6 +69,23 @@ test "a limit stops a random program just where it stops the reference" (seed: u
       expect_same_stop(program, stack_words, steps: 1 + rng.below(800))
     }
   }
+}
+
+test "a limit stops a random program just where it stops the reference" (seed: u32) {
+  expect_same_stops(seed)
+}
+
+test "and one that asks for more than the heap runs out of memory, as it does in the reference" {
+  seed: u32 = 3_913_906_837
+  var exact = Reference(random_program(seed), largest_block: heap_words)
+  var machine = Machine<Word>.new(random_program(seed))
+  fault = fault_of(() => machine.run())
+  expect fault?.reason == :out_of_memory
+    and fault == fault_of(() => {
+      while not exact.step() {}
+    })
+
+  expect_same_stops(seed)
 }
 
 // Each makes the stack larger in its own way. Procedures 0 and 1 are inlined, and 2 isn't.
