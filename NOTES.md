@@ -11,8 +11,8 @@ None.
    them.
 4. A block that no word on the stack, in a global or in a kept block lands in is freed by the next
    collection.
-5. An unused page that a word landed on isn't given out while any other unused page will do, and
-   it's trusted again once no word lands on it.
+5. An unused page that a word landed on isn't given out while any other unused page will do, or
+   while the heap can still grow. It's trusted again once no word lands on it.
 6. The report tells me truly how much garbage was kept, with and without blacklisting.
 7. What my program reads from a block is what it last stored there, however it reached the block,
    whatever it stored, and however long it has been running.
@@ -23,11 +23,26 @@ None.
 10. A report that succeeds within `max_steps` is the one that I'd get without it.
 11. The report fails at my program's first misuse of an address, however long it has run, and even
     if the drawing would be right.
+12. A program that the report passes draws the same, wherever its heap starts and however it grows.
+13. My heap never passes its limit, and I run out of memory only if the kept blocks leave no room at
+    that limit.
+14. My heap's sizes and statistics are the same, whether I run in one go or a few steps at a time.
 
 ## Other rules
-- A blacklisted page is used when no other unused page will do.
-- Blocks never move and the heap never grows, so a heap that's too small stops the program with a
-  fault. What it has drawn is the start of the right drawing.
+- In a heap that's at its limit, a blacklisted page is used when no other unused page will do.
+- Blocks never move, so a heap whose limit is too small stops the program with a fault. What it has
+  drawn is the start of the right drawing.
+- The heap grows only just after a collection that an allocation made, and never shrinks. It doubles,
+  or goes to its limit if that's less, for as long as over half of its pages are in use or
+  blacklisted, or the block has neither a vacant slot nor a run of clean pages.
+- New pages are blacklisted as if they'd been there for that collection, and count toward the next
+  doubling. The wait for the next collection goes by the new size. It all counts as one collection.
+- If a block would have no room even at the limit, the heap doesn't grow.
+- A limit that isn't reached costs no time and no memory.
+- Settings are refused before anything runs if `heap_start` is under 65,536, if the limit is under
+  `heap_pages`, or if `heap_start` plus 128 times the limit is over 2,147,483,647.
+- Wherever the heap starts, it's a misuse to compare an address with a number of 65,536 or more, or
+  to load or store through such a number.
 - Disguising an address is any arithmetic on one, other than moving it within its block, or making
   one up from a number. An address just past a block's end may be compared or subtracted, but it
   keeps nothing alive, so it can't be moved back in. A branch on where a block happens to lie counts
@@ -36,8 +51,9 @@ None.
 - After that, a collection comes when a new page is needed and the program has allocated as many
   words as were last kept and in the roots, or an eighth of the heap if that's more. It also comes
   when there's no room.
-- If the clean pages run out in the first quarter of that wait, blacklisted ones are used without
-  collecting first. Otherwise a nearly blacklisted heap would be collected for every few blocks.
+- Under the heap's limit, running out of clean pages always brings a collection. At the limit, if
+  they run out in the first quarter of that wait, blacklisted ones are used without collecting
+  first. Otherwise a nearly blacklisted heap would be collected for every few blocks.
 - Suspicion lasts until a collection in which no word lands on the page. A page that's still in use
   after a collection isn't blacklisted, even if a word landed on one of its vacant slots.
 - A heap can be too fragmented for a block though it has enough free words, as each small size needs
@@ -52,5 +68,6 @@ None.
   other ran out of memory.
 - After a fault, the machine keeps its drawing, and every later `run` fails with the same fault.
 - When a program ends, its globals and the main procedure's locals and stack still count as
-  reachable. The report's garbage is measured then, after one more collection.
+  reachable. The report's garbage is measured then, after one more collection, which never grows
+  the heap.
 - The report shows "heap full" for a run that ran out of memory, and fails if both did.
