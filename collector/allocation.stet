@@ -57,7 +57,7 @@ inline fn Space.link_before_collection(edit self, x: C, y: C, next: C) -> Size? 
   claim @is_in_order() and @has_made_link(old self, result, x, y, next)
 
   point = try @pair_before_collection(x, y)
-  if @pair_before_collection(address_at<C>(point), next) is some(link) { return link }
+  if @pair_before_collection(@address_at(point), next) is some(link) { return link }
 
   @reserved[2].slots = slot_bit(point % page_words / 2)
   @ordinals.store_le16(point, 0)

@@ -1,12 +1,10 @@
 // The blocks in a heap, as the claims see them: a list that gives, for each word's offset, the
 // block that it's in. Nothing here depends on how the heap keeps track of that.
 
-import ./layout { Word, first_address, is_slot, max_small_size, page_words, slot_of }
+import ./layout { is_slot, max_small_size, page_words, slot_of }
 
 // `start` is an offset into the heap's words.
 pub data Block { start: Size, size: Size, page: Size }
-
-pub fn Block.address(self) -> Word { Word(first_address + @start) }
 
 pub spec fn Block.has(self, offset: Int) -> Bool { @start <= offset < @start + @size }
 

@@ -42,8 +42,9 @@ simd fn Space.mark_from(
   proved require @is_laid_out()
     and @pending.is_empty()
     and every page in @pages { not page.is_suspect }
-  proved require graph.blocks == @blocks and are_targets(graph.words, @words, is_followed)
-  proved require are_targets(graph.roots, roots.stack + roots.globals, is_followed)
+  proved require graph.blocks == @blocks
+    and are_targets(graph.words, @words, @heap_start, is_followed)
+  proved require are_targets(graph.roots, roots.stack + roots.globals, @heap_start, is_followed)
   claim @is_marking() and @pending.is_empty() and is_traced(graph, @pages)
   claim marked_blocks(@blocks, @pages) == graph.reachable_blocks()
   claim result == words_in(graph.reachable_blocks())
@@ -51,8 +52,15 @@ simd fn Space.mark_from(
   for edit page in @pages { page.marked = 0 }
   var pending = @pending.take(), retained = 0
   spec (on_stack, in_globals) = (graph.roots[..roots.stack.size], graph.roots[roots.stack.size..])
-  push_plausible(edit pending, roots.stack, @size, is_followed, proof_only(on_stack))
-  push_plausible(edit pending, roots.globals, @size, is_followed, proof_only(in_globals))
+  push_plausible(edit pending, roots.stack, @heap_start, @size, is_followed, proof_only(on_stack))
+  push_plausible(
+    edit pending,
+    roots.globals,
+    @heap_start,
+    @size,
+    is_followed,
+    proof_only(in_globals),
+  )
   proof tracing_starts(graph, @pages, pending)
   loop {
     // Nothing needless is marked, and every word that has been met is dealt with or pending.
@@ -72,7 +80,14 @@ simd fn Space.mark_from(
 
     retained += block.size
     spec targets = graph.words[block.start..block.start + block.size]
-    push_plausible(edit pending, @words_of(block), @size, is_followed, proof_only(targets))
+    push_plausible(
+      edit pending,
+      @words_of(block),
+      @heap_start,
+      @size,
+      is_followed,
+      proof_only(targets),
+    )
     proof tracing_marks(graph, before, @pages, rest, offset, block, pending)
   }
 
@@ -91,7 +106,8 @@ fn Space.mark_pairs(
   graph: ProofOnly<Graph>,
 ) -> Int {
   proved require @is_marking() and is_tracing(graph, @pages, pending)
-  proved require graph.blocks == @blocks and are_targets(graph.words, @words, is_followed)
+  proved require graph.blocks == @blocks
+    and are_targets(graph.words, @words, @heap_start, is_followed)
   claim @is_marking() and is_tracing(graph, @pages, pending)
   claim marked_words(@blocks, @pages) == marked_words(@blocks, old @pages) + 2 * result
   claim if pending.last() is some(last) { block_of(@blocks, last) is not none }
@@ -127,15 +143,18 @@ fn Space.mark_pairs(
       (first, second) = (@words[offset & ~1], @words[offset | 1])
       prove offset & ~1 == pair.start and offset | 1 == pair.start + 1
       prove graph.words[pair.start..pair.start + 2]
-        == [target(first, is_followed), target(second, is_followed)]
-      if plausible(first, @size, is_followed) is some(next) {
-        if plausible(second, @size, is_followed) is some(later) { pending.push(u32(later)) }
+        == [target(first, @heap_start, is_followed), target(second, @heap_start, is_followed)]
+      if plausible(first, @heap_start, @size, is_followed) is some(next) {
+        if plausible(second, @heap_start, @size, is_followed) is some(later) {
+          pending.push(u32(later))
+        }
+
         proof tracing_marks(graph, before, @pages, rest, here, pair, pending + [u32(next)])
         offset = next
         continue
       }
 
-      if plausible(second, @size, is_followed) is some(next) {
+      if plausible(second, @heap_start, @size, is_followed) is some(next) {
         proof tracing_marks(graph, before, @pages, rest, here, pair, pending + [u32(next)])
         offset = next
         continue
@@ -151,18 +170,27 @@ fn Space.mark_pairs(
 }
 
 // Returns the offset that a cell lands on, if that's in the heap.
-inline fn plausible<C: Cell>(cell: C, heap_words: HeapWords, is_followed: fn(C) -> Bool) -> Size? {
-  if is_followed(cell) { heap_offset(cell.word(), heap_words) } else { none }
+inline fn plausible<C: Cell>(
+  cell: C,
+  heap_start: HeapStart,
+  heap_words: HeapWords,
+  is_followed: fn(C) -> Bool,
+) -> Size? {
+  proved require heap_start + heap_words <= last_address
+
+  if is_followed(cell) { heap_offset(cell.word(), heap_start, heap_words) } else { none }
 }
 
 inline fn push_plausible<C: Cell>(
   edit pending: List<u32>,
   cells: [C],
+  heap_start: HeapStart,
   heap_words: HeapWords,
   is_followed: fn(C) -> Bool,
   targets: ProofOnly<List<Int>>,
 ) {
-  proved require are_targets(targets, cells, is_followed)
+  proved require heap_start + heap_words <= last_address
+  proved require are_targets(targets, cells, heap_start, is_followed)
   claim pending == old pending + in_heap(targets, heap_words)
 
   // A table of numbers would make a branch on each unpredictable, so they're tested 32 at a time.
@@ -171,7 +199,8 @@ inline fn push_plausible<C: Cell>(
     invariant at <= cells.size and pending == old pending + in_heap(targets[..at], heap_words)
 
     group = cells[at..at + 32]
-    var hits: u64 = masks.bitmask_x32(i => plausible(group[i], heap_words, is_followed) is not none)
+    var hits: u64 =
+      masks.bitmask_x32(i => plausible(group[i], heap_start, heap_words, is_followed) is not none)
     spec var from = 0
     while hits != 0 {
       invariant 0 <= from <= 32
@@ -182,7 +211,7 @@ inline fn push_plausible<C: Cell>(
 
       spec hit = masks.first_set_bit(hits)
       proof misses_add_nothing(targets, at + from, at + hit, heap_words)
-      pending.push(u32.wrap(group[masks.first_set_bit(hits)].word()) -% first_address)
+      pending.push(u32.wrap(group[masks.first_set_bit(hits)].word()) -% u32(heap_start))
       hits = masks.clear_first_set_bit(hits)
       spec from = hit + 1
     }
@@ -194,7 +223,9 @@ inline fn push_plausible<C: Cell>(
   for i, cell in cells[at..] {
     invariant pending == old pending + in_heap(targets[..at + i], heap_words)
 
-    if plausible(cell, heap_words, is_followed) is some(offset) { pending.push(u32(offset)) }
+    if plausible(cell, heap_start, heap_words, is_followed) is some(offset) {
+      pending.push(u32(offset))
+    }
   }
 }
 

@@ -10,9 +10,10 @@ import ./blocks {
 }
 import ./cell { Cell, Tagged }
 import ./layout {
-  HeapWords, PageCount, SizeClass, SmallSize, Word, bits_combine, first_address, has_lowest_bit,
-  has_slot, heap_offset, is_slot, lowest_run, max_pages, max_slots, max_small_size, page_words,
-  slot_bit, slot_has_its_words, slot_of, slot_start,
+  HeapStart, HeapWords, PageCount, SizeClass, SmallSize, Word, bits_combine, first_address,
+  has_lowest_bit, has_slot, heap_offset, is_addressable, is_slot, last_address, lowest_run,
+  max_pages, max_slots, max_small_size, page_words, slot_bit, slot_has_its_words, slot_of,
+  slot_start,
 }
 import ./pool { Choice, Pool, State, has_run }
 import ./reachability { Graph, closed_has_all, words_land }
@@ -38,16 +39,23 @@ pub type Heap<C: Cell = Word> { space: Space<C> }
 
   // It stays as it was asked for, and doesn't forget having blacklisted a page.
   claim every method except [words_of] {
-    @space.size == old @space.size
+    @space.heap_start == old @space.heap_start
+      and @space.size == old @space.size
       and @space.is_blacklisting == old @space.is_blacklisting
       and (@space.has_ever_blacklisted or not old @space.has_ever_blacklisted)
   }
 
-pub fn Heap.new(pages: PageCount, is_blacklisting: Bool = true) -> Heap<C> {
+pub fn Heap.new(
+  pages: PageCount,
+  is_blacklisting: Bool = true,
+  heap_start: HeapStart = first_address,
+) -> Heap<C> {
+  require is_addressable(heap_start, pages)
   claim every word: Word { result.block_at(word) is none }
   claim result.space.pages.size == pages and result.space.is_blacklisting == is_blacklisting
+  claim result.space.heap_start == heap_start
 
-  Heap { space: Space(pages, is_blacklisting) }
+  Heap { space: Space(pages, is_blacklisting, heap_start) }
 }
 
 pub fn Heap.statistics(self) -> Statistics {
@@ -62,7 +70,7 @@ pub fn Heap.has_ever_blacklisted(self) -> Bool { @space.has_ever_blacklisted }
 // Returns the allocated block that a word lands in, wherever in the block that is.
 pub inline fn Heap.block_at(self, word: Word) -> Block? {
   claim never panics
-  claim result == block_of(@space.blocks, word - first_address)
+  claim result == block_of(@space.blocks, word - @space.heap_start)
 
   @space.block_at(word)
 }
@@ -70,7 +78,7 @@ pub inline fn Heap.block_at(self, word: Word) -> Block? {
 // Returns the offset of the word that's `index` words on from an address, if they're in one block.
 pub inline fn Heap.offset_of(self, address: Word, index: Word) -> Size? {
   claim never panics
-  spec offset = address - first_address + index
+  spec offset = address - @space.heap_start + index
   claim (result is not none) == (@block_at(address) is some(block) and block.has(offset))
   claim if result is some(found) { found == offset }
 
@@ -80,7 +88,7 @@ pub inline fn Heap.offset_of(self, address: Word, index: Word) -> Size? {
 // Returns that word and the next, if they're both in the address's block.
 pub inline fn Heap.pair_at(self, address: Word, index: Word) -> (C, C)? {
   claim never panics
-  spec offset = address - first_address + index
+  spec offset = address - @space.heap_start + index
   claim (result is not none)
     == (@block_at(address) is some(block) and block.has(offset) and block.has(offset + 1))
   claim if result is some(pair) { identical(pair, (@word_at(offset), @word_at(offset + 1))) }
@@ -212,14 +220,15 @@ pub fn Heap.reachable_words(take self, roots: Roots<C>) -> Size {
   space.mark_from(roots, cell => cell.has_address_tag(), proof_only(graph))
 }
 
-pub inline fn address_at<C: Cell>(offset: Size) -> C { C.of_address(Word(first_address + offset)) }
+pub inline fn Heap.address_at(self, offset: Size) -> C { @space.address_at(offset) }
 
 // The address that a program is given for a block lands on that block's first word.
-pub proof fn addresses_land_on_their_blocks(block: Block) {
-  require block.start < max_pages * page_words
-  claim heap_offset(block.address(), max_pages * page_words) == block.start
-  claim address_at<Word>(block.start) == block.address()
-  claim address_at<Tagged>(block.start) == Tagged.of_address(block.address())
+pub proof fn addresses_land_on_their_blocks(plain: Heap<Word>, tagged: Heap<Tagged>, block: Block) {
+  require block.start < plain.space.size and tagged.space.heap_start == plain.space.heap_start
+
+  spec address = plain.address_at(block.start)
+  claim heap_offset(address, plain.space.heap_start, plain.space.size) == block.start
+  claim tagged.address_at(block.start) == Tagged.of_address(address)
 }
 
 // These three let a caller's claims say which roots it gave.
@@ -262,19 +271,19 @@ spec fn Space.states_after_collection(self, roots: Roots<C>) -> [State] {
 spec fn Space.graph(self, roots: Roots<C>) -> Graph {
   Graph {
     blocks: @blocks,
-    words: @words.map(cell => cell.word() - first_address),
-    roots: (roots.stack + roots.globals).map(cell => cell.word() - first_address),
+    words: @words.map(cell => cell.word() - @heap_start),
+    roots: (roots.stack + roots.globals).map(cell => cell.word() - @heap_start),
   }
 }
 
 spec fn Space.graph_of_addresses(self, roots: Roots<C>) -> Graph {
   Graph {
     blocks: @blocks,
-    words: @words.map(cell => address_offset(cell)),
-    roots: (roots.stack + roots.globals).map(cell => address_offset(cell)),
+    words: @words.map(cell => address_offset(cell, @heap_start)),
+    roots: (roots.stack + roots.globals).map(cell => address_offset(cell, @heap_start)),
   }
 }
 
-spec fn address_offset<C: Cell>(cell: C) -> Int {
-  if cell.has_address_tag() { cell.word() - first_address } else { -1 }
+spec fn address_offset<C: Cell>(cell: C, heap_start: Int) -> Int {
+  if cell.has_address_tag() { cell.word() - heap_start } else { -1 }
 }

@@ -1,5 +1,8 @@
 fn on_stack(stack: [Word]) -> Roots { Roots { stack, globals: [] } }
 
+// A block's address, in a heap that starts at the default one.
+fn Block.address(self) -> Word { Word(first_address + @start) }
+
 fn Heap.must_allocate(edit self, size: Size, stack: [Word] = []) -> Block {
   roots = Roots { stack: stack.map(word => C.of_number(word)), globals: [] }
   @allocate(size, roots) else panic("the test's heap has room")

@@ -7,28 +7,37 @@
 // The machine's only kind of value. Nothing says whether it's a number or an address.
 pub type Word = i32
 
-// Addresses count words, and start high enough that counters and most coordinates aren't suspects.
+// Addresses count words. No heap starts below this, so counters and small coordinates are never
+// suspects, and a program may compare an address with them.
 pub const first_address = 1 << 16
+pub const last_address = (1 << 31) - 1
 
 pub const page_words = 128
 pub const max_slots = 64
 pub const max_small_size = page_words / 2
 
 // The most pages whose addresses, and the one just past them, all fit in a Word.
-pub const max_pages = ((1 << 31) - 1 - first_address) / page_words
+pub const max_pages = (last_address - first_address) / page_words
 
+pub type HeapStart = Int where first_address <= it <= last_address - page_words
 pub type PageCount = Int where 1 <= it <= max_pages
 pub type HeapWords = Int where 0 <= it <= max_pages * page_words
 pub type SmallSize = Int where 1 <= it <= max_small_size
 pub type Slot = Int where 0 <= it < max_slots
 
+// Says whether a heap's addresses, and the one just past them, all fit in a Word.
+pub fn is_addressable(heap_start: HeapStart, pages: PageCount) -> Bool {
+  heap_start + pages * page_words <= last_address
+}
+
 // Returns how far into the heap a word lands, or none if it misses. Most numbers get no further.
-pub fn heap_offset(word: Word, heap_words: HeapWords) -> Size? {
-  claim (result is not none) == (first_address <= word < first_address + heap_words)
-  claim if result is some(offset) { first_address + offset == word }
+pub fn heap_offset(word: Word, heap_start: HeapStart, heap_words: HeapWords) -> Size? {
+  proved require heap_start + heap_words <= last_address
+  claim (result is not none) == (heap_start <= word < heap_start + heap_words)
+  claim if result is some(offset) { heap_start + offset == word }
 
   // A word that's below the heap wraps around to above it, so one comparison is enough.
-  offset = u32.wrap(word) -% first_address
+  offset = u32.wrap(word) -% u32(heap_start)
   if offset < u32(heap_words) { offset } else { none }
 }
 

@@ -1,11 +1,17 @@
 test heap_offset {
-  0, 256              => none
-  -65_536, 256        => none
-  65_535, 256         => none
-  65_536, 256         => 0
-  65_791, 256         => 255
-  65_792, 256         => none
-  -2_147_483_648, 256 => none
+  0, 65_536, 256                     => none
+  -65_536, 65_536, 256               => none
+  65_535, 65_536, 256                => none
+  65_536, 65_536, 256                => 0
+  65_791, 65_536, 256                => 255
+  65_792, 65_536, 256                => none
+  -2_147_483_648, 65_536, 256        => none
+  65_536, 2_147_483_519, 128         => none
+  2_147_483_518, 2_147_483_519, 128  => none
+  2_147_483_519, 2_147_483_519, 128  => 0
+  2_147_483_646, 2_147_483_519, 128  => 127
+  2_147_483_647, 2_147_483_519, 128  => none
+  -2_147_483_648, 2_147_483_519, 128 => none
 }
 
 test "every word of a page falls in the slot that division gives" {

@@ -2,7 +2,8 @@
 
 import random
 import ./heap { Heap, Roots }
-import ./layout { Word, first_address, page_words }
+import ./layout { Word, page_words }
+import ./starts { any_start }
 
 data ModelBlock { address: Int, words: List<Word> }
 
@@ -21,6 +22,7 @@ fn reachable(blocks: [ModelBlock], roots: [Word]) -> List<ModelBlock> {
 
 type World {
   heap: Heap,
+  start: Int,
   pages: Size,
   rng: random.Rng,
   roots: List<Word> = List.filled(12, Word(0)),
@@ -35,7 +37,7 @@ fn split(roots: [Word]) -> Roots { Roots { stack: roots[..6], globals: roots[6..
 fn World.any_word(edit self) -> Word {
   if @rng.chance(0.2) { return 0 }
   if @blocks.is_empty() or @rng.chance(0.3) {
-    return Word(first_address - 8 + @rng.below(@pages * page_words + 16))
+    return Word.wrap(@start - 8 + @rng.below(@pages * page_words + 16))
   }
 
   block = @blocks[@rng.below(@blocks.size)]
@@ -54,11 +56,11 @@ fn World.allocate(edit self) {
     return
   }
 
-  address = Int(block.address())
+  address = @start + block.start
   expect @blocks.all(
     other => not other.covers(address) and not address <= other.address < address + size
   )
-  pages = List.filled_by(size.ceil_div(page_words), i => page_of(address) + i)
+  pages = List.filled_by(size.ceil_div(page_words), i => @page_of(address) + i)
   if pages.any(page => @blacklist.has(page)) {
     expect not @has_empty_run(pages.size, avoiding: @blacklist)
     for page in pages { _ = @blacklist.swap_remove(page) }
@@ -66,7 +68,9 @@ fn World.allocate(edit self) {
 
   @blocks.push(ModelBlock { address, words: List.filled(size, Word(0)) })
   @expect_intact(@blocks[@blocks.size - 1])
-  if @rng.chance(0.5) { @roots[@rng.below(@roots.size)] = block.address() }
+  if @rng.chance(0.5) {
+    @roots[@rng.below(@roots.size)] = @heap.address_at(block.start)
+  }
 }
 
 fn World.store(edit self) {
@@ -87,7 +91,7 @@ fn World.follow_collection(edit self) {
 
   @blacklist = Set()
   for word in @roots + @blocks.flat_map(block => block.words) {
-    page = page_of(word)
+    page = @page_of(word)
     if @is_blacklisting and 0 <= page < @pages and @is_empty_page(page) { @blacklist.add(page) }
   }
 
@@ -96,24 +100,24 @@ fn World.follow_collection(edit self) {
 
 fn World.expect_intact(self, model: ModelBlock) {
   expect @heap.block_at(Word(model.address)) is some(block)
-    and block.address() == model.address
+    and @heap.address_at(block.start) == model.address
     and @heap.words_of(block) == model.words
 }
 
 fn World.expect_no_other_blocks(self) {
   var allocated = 0
   for offset in 0..@pages * page_words {
-    if @heap.block_at(Word(first_address + offset)) is not none { allocated += 1 }
+    if @heap.block_at(Word(@start + offset)) is not none { allocated += 1 }
   }
 
   expect allocated == @blocks.sum(block => block.words.size)
 }
 
-fn page_of(word: Int) -> Int { (word - first_address).floor_div(page_words) }
+fn World.page_of(self, word: Int) -> Int { (word - @start).floor_div(page_words) }
 
 fn World.is_empty_page(self, page: Size) -> Bool {
   not @blocks.any(
-    block => page_of(block.address) <= page <= page_of(block.address + block.words.size - 1)
+    block => @page_of(block.address) <= page <= @page_of(block.address + block.words.size - 1)
   )
 }
 
@@ -131,8 +135,10 @@ type HeapPages = Int where 1 <= it <= 48
 
 test "it keeps and blacklists what the model does" (seed: u32, pages: HeapPages) {
   is_blacklisting = seed % 4 != 3
+  start = any_start(seed, pages)
   var world = World {
-    heap: Heap(pages, is_blacklisting),
+    heap: Heap(pages, is_blacklisting, start),
+    start,
     pages,
     rng: random.new(seed),
     is_blacklisting,

@@ -247,7 +247,7 @@ spec fn Space.has_made_link(self, before: Space<C>, link: Size?, x: C, y: C, nex
     is_added(before.blocks, with_point, point, 2)
       and @has_pair(point, x, y)
       and is_added(with_point, @blocks, start, 2)
-      and @has_pair(start, address_at<C>(point), next)
+      and @has_pair(start, @address_at(point), next)
   }
 }
 

@@ -3,12 +3,14 @@
 
 import random
 import ./heap { Heap, Roots, Statistics }
-import ./layout { Word, first_address, page_words }
+import ./layout { Word, page_words }
+import ./starts { any_start }
 
 data PlainBlock { start: Size, size: Size }
 
 // Its blocks hold only zeros, so just the roots keep anything.
 type PlainHeap {
+  start: Int,
   pages: Size,
   is_blacklisting: Bool,
   blocks: List<PlainBlock> = [],
@@ -69,7 +71,7 @@ fn PlainHeap.new_pages(edit self, size: Size, only_clean: Bool) -> Size? {
 }
 
 fn PlainHeap.collect(edit self, roots: [Word]) {
-  offsets = roots.map(word => Int(word) - first_address)
+  offsets = roots.map(word => Int(word) - @start)
   @blocks.retain(block => offsets.any(offset => block.start <= offset < block.start + block.size))
   is_used = @used_pages()
   hit = offsets.map(offset => offset.floor_div(page_words))
@@ -88,13 +90,17 @@ type HeapPages = Int where 1 <= it <= 150
 test "blocks go where a plain heap puts them" (seed: u32, pages: HeapPages) {
   is_blacklisting = seed % 4 != 3
   var rng = random.new(seed), roots = List.filled(1 + rng.below(3 * pages), Word(0))
-  var heap = Heap(pages, is_blacklisting), plain = PlainHeap { pages, is_blacklisting }
-  for edit root in roots { root = Word(first_address + rng.below(pages * page_words)) }
+  start = any_start(seed, pages)
+  var heap = Heap(pages, is_blacklisting, start)
+  var plain = PlainHeap { start, pages, is_blacklisting }
+  for edit root in roots { root = Word(start + rng.below(pages * page_words)) }
   for _ in 0..300 {
     size = 1 + rng.below([3, 3, 3, 70, 400][rng.below(5)])
     block = heap.allocate(size, Roots { stack: roots, globals: [] })
     expect block?.start == plain.allocate(size, roots)
     expect heap.statistics() == plain.statistics
-    if rng.chance(0.3) { roots[rng.below(roots.size)] = block?.address() else 0 }
+    if rng.chance(0.3) {
+      roots[rng.below(roots.size)] = block.map(made => heap.address_at(made.start)) else 0
+    }
   }
 }

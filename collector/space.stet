@@ -21,6 +21,7 @@ type Reserve { slots: u64 = 0, page_start: u32 = 0 }
 const max_ordinal = 255
 
 type Space<C: Cell> {
+  heap_start: HeapStart,
   size: u32,
 
   // These go one past the end, so that any word has a next.
@@ -54,6 +55,7 @@ type Space<C: Cell> {
   totals: Statistics = Statistics {},
 }
   where 1 <= pages.size <= max_pages
+    and heap_start + pages.size * page_words <= last_address
     and Int(size) == pages.size * page_words
     and words.size == Int(size) + 1
     and ordinals.size == words.size
@@ -62,6 +64,7 @@ type Space<C: Cell> {
 Space<C: Cell> is Equal {
   fn equals(self, other: Space<C>) -> Bool {
     Space {
+      heap_start,
       size,
       words,
       ordinals,
@@ -78,7 +81,8 @@ Space<C: Cell> is Equal {
       totals,
     } = other
 
-    @size == size
+    @heap_start == heap_start
+      and @size == size
       and @words == words
       and @ordinals == ordinals
       and @pages == pages
@@ -94,10 +98,12 @@ Space<C: Cell> is Equal {
   }
 }
 
-fn Space.new(pages: PageCount, is_blacklisting: Bool) -> Space<C> {
+fn Space.new(pages: PageCount, is_blacklisting: Bool, heap_start: HeapStart) -> Space<C> {
+  require is_addressable(heap_start, pages)
   claim result.is_in_order() and every block in result.blocks { block is none }
 
   Space {
+    heap_start,
     size: u32(pages * page_words),
     words: List.filled(pages * page_words + 1, C.of_number(0)),
     ordinals: List.filled(pages * page_words + 1, u8(0)),
@@ -125,11 +131,13 @@ fn Space.reserved_words(self) -> Size {
   words
 }
 
+inline fn Space.address_at(self, offset: Size) -> C { C.of_address(Word(@heap_start + offset)) }
+
 inline fn Space.block_at(self, word: Word) -> Block? {
   proved require @is_laid_out()
-  claim result == block_of(@blocks, word - first_address)
+  claim result == block_of(@blocks, word - @heap_start)
 
-  @block_around(try heap_offset(word, @size))
+  @block_around(try heap_offset(word, @heap_start, @size))
 }
 
 inline fn Space.block_around(self, offset: Size) -> Block? {
@@ -151,11 +159,11 @@ inline fn Space.block_around(self, offset: Size) -> Block? {
 
 inline fn Space.offset_of(self, address: Word, index: Word) -> Size? {
   proved require @is_laid_out()
-  spec from = address - first_address
+  spec from = address - @heap_start
   claim (result is not none) == (block_of(@blocks, from) is some(block) and block.has(from + index))
   claim if result is some(offset) { offset == from + index }
 
-  offset = try heap_offset(address +% index, @size)
+  offset = try heap_offset(address +% index, @heap_start, @size)
   if u32.wrap(index) < @ordinals[offset] { return offset }
 
   if @is_in_block_of(address, offset) { offset } else { none }
@@ -163,7 +171,7 @@ inline fn Space.offset_of(self, address: Word, index: Word) -> Size? {
 
 inline fn Space.pair_at(self, address: Word, index: Word) -> (C, C)? {
   proved require @is_laid_out()
-  spec from = address - first_address
+  spec from = address - @heap_start
   claim (result is not none)
     == (block_of(@blocks, from) is some(block)
       and block.has(from + index)
@@ -172,7 +180,7 @@ inline fn Space.pair_at(self, address: Word, index: Word) -> (C, C)? {
     identical(pair, (@words[from + index], @words[from + index + 1]))
   }
 
-  offset = try heap_offset(address +% index, @size)
+  offset = try heap_offset(address +% index, @heap_start, @size)
   if Int(u32.wrap(index)) + 1 >= @ordinals[offset + 1] {
     if @ordinals[offset + 1] <= 1 or not @is_in_block_of(address, offset) { return none }
   }
@@ -182,7 +190,7 @@ inline fn Space.pair_at(self, address: Word, index: Word) -> (C, C)? {
 
 fn Space.is_in_block_of(self, address: Word, offset: Size) -> Bool {
   proved require @is_laid_out()
-  claim result == (block_of(@blocks, address - first_address) is some(block) and block.has(offset))
+  claim result == (block_of(@blocks, address - @heap_start) is some(block) and block.has(offset))
 
   @block_at(address) is some(block) and block.start <= offset < block.start + block.size
 }

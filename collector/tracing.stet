@@ -3,13 +3,18 @@
 part of heap
 
 // Returns the offset that a cell lands on, or one outside the heap if it isn't followed.
-spec fn target<C: Cell>(cell: C, is_followed: fn(C) -> Bool) -> Int {
-  if is_followed(cell) { cell.word() - first_address } else { -1 }
+spec fn target<C: Cell>(cell: C, heap_start: Int, is_followed: fn(C) -> Bool) -> Int {
+  if is_followed(cell) { cell.word() - heap_start } else { -1 }
 }
 
-spec fn are_targets<C: Cell>(targets: [Int], cells: [C], is_followed: fn(C) -> Bool) -> Bool {
+spec fn are_targets<C: Cell>(
+  targets: [Int],
+  cells: [C],
+  heap_start: Int,
+  is_followed: fn(C) -> Bool,
+) -> Bool {
   targets.size == cells.size
-    and every i in 0..cells.size { targets[i] == target(cells[i], is_followed) }
+    and every i in 0..cells.size { targets[i] == target(cells[i], heap_start, is_followed) }
 }
 
 // Says that a word which lands on an offset would have nothing left to do.

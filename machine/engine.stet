@@ -131,7 +131,7 @@ inline fn Machine.perform(edit self, code: [Instruction], at: Int) -> Int {
     :pack_two => @set(op.out, @new_pair(@cell(op.a), @cell(op.b)))
     :pack_link => {
       link = @heap.link_before_collection(@cell(op.a), @cell(op.b), next: @cell(op.c))
-      @set(op.out, address_at<C>(link else fail Stop {}))
+      @set(op.out, @heap.address_at(link else fail Stop {}))
     }
     :load => @set(op.out, @heap.word_at(@offset(op.a, op.k)))
     :load_at => @set(op.out, @heap.word_at(@offset(op.a, @number(op.b))))
@@ -269,11 +269,13 @@ inline fn Machine.store(edit self, offset: Size, cell: C) { @heap.store(offset, 
 inline fn Machine.new_block(edit self, size: Word) -> C {
   if size < 0 { fail Stop {} }
   if size == 0 { return C.of_number(0) }
-  address_at<C>(@heap.allocate_before_collection(size) else fail Stop {})
+  start = @heap.allocate_before_collection(size) else fail Stop {}
+  @heap.address_at(start)
 }
 
 inline fn Machine.new_pair(edit self, first: C, second: C) -> C {
-  address_at<C>(@heap.pair_before_collection(first, second) else fail Stop {})
+  start = @heap.pair_before_collection(first, second) else fail Stop {}
+  @heap.address_at(start)
 }
 
 // Says whether the stack may be this large, counting from the start of the running frame.

@@ -5,7 +5,7 @@ part engine
 
 import ../collector/blocks { Block }
 import ../collector/cell { Cell }
-import ../collector/heap { Heap, Roots, Statistics, address_at }
+import ../collector/heap { Heap, Roots, Statistics }
 import ../collector/layout { PageCount, Word }
 import ../translator/code { Call, Instruction, Label, Register, max_trace_length }
 import ../translator/divisor { Divisor, divide_by }
@@ -259,8 +259,12 @@ fn Machine.interpret(edit self, steps: Size) -> Size fails Reason | Doubt {
       }
       :allocate => {
         size = Size.of(@pop_number()) else fail :negative_size
-        address = if size == 0 { C.of_number(0) } else { C.of_address(@allocate(size).address()) }
-        @stack.push(address)
+        if size == 0 {
+          @stack.push(C.of_number(0))
+        } else {
+          block = @allocate(size)
+          @stack.push(@heap.address_at(block.start))
+        }
       }
       :pack(0) => @grow_stack(C.of_number(0))
       :pack(size) => {
@@ -269,7 +273,7 @@ fn Machine.interpret(edit self, steps: Size) -> Size fails Reason | Doubt {
         block = @allocate(size)
         @heap.fill(block, @stack[from..])
         @stack.truncate(from)
-        @stack.push(C.of_address(block.address()))
+        @stack.push(@heap.address_at(block.start))
       }
       :load(index) => {
         address = @pop_address()
