@@ -22,6 +22,7 @@ pub type Definition = program.Definition
 // Running one.
 pub type Machine = interpreter.Machine<Word>
 pub type Options = interpreter.Options
+pub type HeapStart = layout.HeapStart
 pub type PageCount = layout.PageCount
 pub type Statistics = heap.Statistics
 pub type Fault = faults.Fault

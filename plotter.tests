@@ -1,3 +1,5 @@
+import sim
+import tasks
 import ./instructions { Code, Local, Op, count_up, sequence }
 import ./retention
 
@@ -165,4 +167,95 @@ test "an instruction that has another fault too gives that one" {
   program = builder.finish([each<Op>(:duplicate, :call(callee))])
   var machine = Machine(program, Options { stack_words: 0 })
   expect machine.run() fails Fault { reason: :stack_underflow, .. }
+}
+
+// Draws to 100,000 new points, whose x coordinates run through the default heap's addresses.
+fn wide_drawing() -> Program {
+  (i, point) = (Local(0), Local(1))
+  Builder().finish(count_up(i, [:push(100_000)], sequence([
+    [:push(65_534), :get(i), :push(2), :multiply, :add, :push(0), :pack(2), :set(point)],
+    [:get(point)] + coordinates + [:line_to],
+  ])))
+}
+
+test "large coordinates fill a heap that starts among them" {
+  expect stop_of(wide_drawing(), Options { heap_pages: 4 }, none) is some((fault, 256))
+    and fault.reason == :out_of_memory
+}
+
+test "they keep nothing in a heap that starts above them" {
+  lines = drawing_of(wide_drawing(), Options { heap_pages: 4, heap_start: 1 << 30 }).lines
+  expect lines.size == 100_000 and lines[99_999].to == Point { x: 265_532, y: 0 }
+
+  report = retention.measure(wide_drawing(), heap_pages: 4, heap_start: 1 << 30)
+  expect report.reachable_words == 2
+  for trial in [report.with_blacklisting, report.without_blacklisting] {
+    expect trial?.garbage_words == 0
+  }
+}
+
+const highest_page = Options { heap_pages: 1, heap_start: 2_147_483_519 }
+
+fn program_of(main: [Op]) -> Program {
+  Builder().finish(main) catch error { panic("it's well formed, but {error}") }
+}
+
+fn report_on_highest_page(main: [Op]) -> retention.Report {
+  retention.measure(program_of(main), heap_pages: 1, heap_start: highest_page.heap_start)
+}
+
+fn fault_at(reason: Reason, instruction: Size) -> Fault {
+  Fault { reason, place: Place { procedure: 0, instruction } }
+}
+
+test "the address just past the highest heap is still a word" {
+  main = sequence([
+    [:push(128), :allocate, :duplicate, :push(128), :add, :swap, :subtract],
+    [:push(0), :line_to],
+  ])
+
+  expect drawing_of(Builder().finish(main), highest_page).lines.map(line => line.to)
+    == [Point { x: 128, y: 0 }]
+  expect report_on_highest_page(main) succeeds
+}
+
+test "what counts as a misuse doesn't move with the heap" {
+  compare = each<Op>(:less, :equal)
+  expect report_on_highest_page([:push(1), :allocate, :push(65_535), compare]) succeeds
+  expect report_on_highest_page([:push(1), :allocate, :push(65_536), compare]) fails fault_at(
+    :misused_address,
+    3,
+  )
+
+  load: Code = [:push(65_536), :load(0)]
+  expect stop_of(Builder().finish(load), highest_page, none) == (fault_at(:not_an_address, 1), 0)
+  expect report_on_highest_page(load) fails fault_at(:misused_address, 1)
+  expect report_on_highest_page([:push(65_536), :push(7), :store(0)]) fails fault_at(
+    :misused_address,
+    2,
+  )
+}
+
+fn panics(action: fn()) -> Bool {
+  tasks.isolated(() => action()) catch tasks.StopReport(_) { return true }
+  false
+}
+
+// Says whether a machine's options refuse these settings. The report has to do the same.
+fn is_refused(heap_start: Int, heap_pages: Int) -> Bool {
+  by_options = panics(() => { _ = Options { heap_start, heap_pages } })
+  by_report = panics(() => {
+    _ = retention.measure(program_of([]), heap_pages, heap_start: heap_start) catch _ { return }
+  })
+
+  expect by_report == by_options
+  by_options
+}
+
+test "settings are refused if an address would be too low or too high" {
+  sim.allow_panics(8)
+  expect is_refused(65_536, 0) and not is_refused(65_536, 1)
+  expect is_refused(65_535, 1)
+  expect is_refused(2_147_483_520, 1) and not is_refused(2_147_483_519, 1)
+  expect is_refused(2_147_483_392, 2) and not is_refused(2_147_483_391, 2)
 }

@@ -3,7 +3,7 @@
 pub module
 
 import ./machine/tagged_run { Run, run }
-import ./plotter { Fault, Options, PageCount, Program, Statistics }
+import ./plotter { Fault, HeapStart, Options, PageCount, Program, Statistics }
 
 // One run, followed by a collection. `garbage_words` is what that kept and the program can't reach.
 pub data Trial { garbage_words: Size, statistics: Statistics }
@@ -17,14 +17,16 @@ pub data Report { reachable_words: Size, with_blacklisting: Trial?, without_blac
 //
 // It fails with the program's first fault or misuse of an address, unless the program runs out of
 // memory both ways before that. Each run may take `max_steps` steps, as `run_for` counts them, and
-// it's a fault to need more.
+// it's a fault to need more. The other settings are those of `Options`, and are refused as they
+// are.
 pub fn measure(
   program: Program,
   heap_pages: PageCount = Options {}.heap_pages,
   stack_words: Size = Options {}.stack_words,
   max_steps: Size? = none,
+  heap_start: HeapStart = Options {}.heap_start,
 ) -> Report fails Fault {
-  options = Options { heap_pages, is_blacklisting: true, stack_words }
+  options = Options { heap_pages, is_blacklisting: true, stack_words, heap_start }
   first = run(program, options, max_steps) catch fault {
     if fault.reason != :out_of_memory { fail fault }
     none

@@ -6,7 +6,7 @@ part engine
 import ../collector/blocks { Block }
 import ../collector/cell { Cell }
 import ../collector/heap { Heap, Roots, Statistics }
-import ../collector/layout { PageCount, Word }
+import ../collector/layout { HeapStart, PageCount, Word, first_address, is_addressable }
 import ../translator/code { Call, Instruction, Label, Register, max_trace_length }
 import ../translator/divisor { Divisor, divide_by }
 import ../translator/translation { Translation }
@@ -21,7 +21,10 @@ pub data Options {
 
   // The most locals and working words that there may be, counting 8 more for each unfinished call.
   stack_words: Size = 16_777_216,
-}
+
+  // The address of the heap's first word. A number that's below it never keeps garbage alive.
+  heap_start: HeapStart = first_address,
+} where is_addressable(heap_start, heap_pages)
 
 // A procedure's locals are the stack's words from `base` up to `floor`, and it works above them.
 type Frame { base: Size, floor: Size, results: Size }
@@ -55,7 +58,7 @@ pub fn Machine.new(take program: Program, options: Options = Options {}) -> Mach
   fits = main.locals <= options.stack_words
   overflow = Fault { reason: :stack_overflow, place: program.place_of(main.entry) }
   Machine {
-    heap: Heap(options.heap_pages, options.is_blacklisting),
+    heap: Heap(options.heap_pages, options.is_blacklisting, options.heap_start),
     globals: program.globals.map(word => C.of_number(word)),
     stack: List.filled(if fits { main.locals } else { 0 }, C.of_number(0)),
     stack_words: options.stack_words,
