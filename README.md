@@ -80,6 +80,7 @@ The star trails pack each star into one word, and many of those look like addres
     most words ever retained           156       1,852
     pages blacklisted                  230           0
     collections                         21          21
+    heap pages at the end              512         512
 
 Blacklisting can't help if a number only appears once its page is in use, or if nearly every page
 is hit. With 6,000 stars in that heap, it still saves all 41,402 words of garbage. With 10,000, the

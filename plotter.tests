@@ -190,7 +190,7 @@ test "they keep nothing in a heap that starts above them" {
   report = retention.measure(wide_drawing(), heap_pages: 4, heap_start: 1 << 30)
   expect report.reachable_words == 2
   for trial in [report.with_blacklisting, report.without_blacklisting] {
-    expect trial?.garbage_words == 0
+    expect trial?.garbage_words == 0 and trial?.statistics.heap_pages == 4
   }
 }
 

@@ -74,6 +74,7 @@ Report is Shown {
       @row("most words ever retained", trial => trial.statistics.peak_retained_words),
       @row("pages blacklisted", trial => trial.statistics.blacklisted_pages),
       @row("collections", trial => trial.statistics.collections),
+      @row("heap pages at the end", trial => trial.statistics.heap_pages),
     ]
 
     lines.join("\n")

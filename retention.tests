@@ -18,6 +18,7 @@ test "garbage is what's kept beyond the blocks that the program can reach" {
     most words ever retained             7         107
     pages blacklisted                    1           0
     collections                          2           2
+    heap pages at the end              512         512
     """
 }
 

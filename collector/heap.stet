@@ -29,6 +29,7 @@ pub data Statistics {
   peak_retained_words: Size = 0,
   blacklisted_pages: Size = 0,   // The pages that the latest collection blacklisted.
   blacklist_overrides: Int = 0,  // How often such pages were used, for want of clean ones.
+  heap_pages: Size = 0,          // The heap's present size.
 }
 
 // A space is only in order between these methods, and not while one of them is at work on it.
@@ -61,6 +62,7 @@ pub fn Heap.new(
 pub fn Heap.statistics(self) -> Statistics {
   claim result.retained_words == @space.totals.retained_words
   claim result.blacklisted_pages == @space.totals.blacklisted_pages
+  claim result.heap_pages == @space.pages.size
 
   @space.statistics()
 }

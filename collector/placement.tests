@@ -98,7 +98,7 @@ test "blocks go where a plain heap puts them" (seed: u32, pages: HeapPages) {
     size = 1 + rng.below([3, 3, 3, 70, 400][rng.below(5)])
     block = heap.allocate(size, Roots { stack: roots, globals: [] })
     expect block?.start == plain.allocate(size, roots)
-    expect heap.statistics() == plain.statistics
+    expect heap.statistics() == Statistics { ..plain.statistics, heap_pages: plain.pages }
     if rng.chance(0.3) {
       roots[rng.below(roots.size)] = block.map(made => heap.address_at(made.start)) else 0
     }

@@ -115,7 +115,7 @@ fn Space.new(pages: PageCount, is_blacklisting: Bool, heap_start: HeapStart) -> 
 }
 
 fn Space.statistics(self) -> Statistics {
-  var statistics = @totals
+  var statistics = Statistics { ..@totals, heap_pages: @pages.size }
   reserved_slots = @reserved.sum(reserve => reserve.slots.count_ones())
   add_to_count(edit statistics.allocations, -reserved_slots)
   add_to_count(edit statistics.allocated_words, -@reserved_words())
