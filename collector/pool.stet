@@ -34,6 +34,13 @@ pub spec fn has_run(states: [State], first: Int, count: Int, choice: Choice) -> 
     and every page in first..first + count { choice.accepts(states[page]) }
 }
 
+// Says whether there would be `count` unused pages together, if the pool had this many in all.
+pub spec fn would_have_run(states: [State], count: Int, pages: Int) -> Bool {
+  any first in 0..pages - count + 1 {
+    every page in first..first + count { states.get(page) != :in_use }
+  }
+}
+
 pub fn Pool.new(pages: PageCount) -> Pool {
   claim result.states.size == pages and every state in result.states { state == :clean }
 
@@ -76,6 +83,36 @@ pub fn Pool.release(edit self, page: Size, is_suspect: Bool) {
 
   @states[page] = if is_suspect { :blacklisted } else { :clean }
   @resume_at.clear()
+}
+
+// Adds clean pages, until there are this many.
+pub fn Pool.grow_to(edit self, pages: PageCount) {
+  require pages >= @states.size
+  claim @states.size == pages
+  claim every page, state in @states { state == ((old @states).get(page) else :clean) }
+
+  @states.grow_to(pages, :clean)
+  @resume_at.clear()
+}
+
+// Says whether over half of the pages are in use or blacklisted.
+pub fn Pool.is_crowded(self) -> Bool { 2 * @states.count(state => state != :clean) > @states.size }
+
+pub fn Pool.has_clean_run(self, count: Size) -> Bool {
+  require count >= 1
+  claim result == any first in 0..@states.size { has_run(@states, first, count, :clean_only) }
+
+  find_run(@states, 0, count, :clean_only) is not none
+}
+
+// Says whether there would be `count` unused pages together, once it had grown to this many.
+pub fn Pool.could_fit(self, count: Size, pages: PageCount) -> Bool {
+  require count >= 1 and pages >= @states.size
+  claim result == would_have_run(@states, count, pages)
+
+  last_used = @states.find_last_where(state => state == :in_use)
+  unused_from = if last_used is some(page) { page + 1 } else { 0 }
+  unused_from + count <= pages or find_run(@states, 0, count, :any_unused) is not none
 }
 
 fn find_run(states: [State], from: Size, count: Size, choice: Choice) -> Size? {
