@@ -81,6 +81,7 @@ fn Space.collect_and_allocate(edit self, size: Size, roots: Roots<C>) -> Size? {
   claim keeps_blacklist(swept, @pool.states, size)
 
   @collect(roots)
+  @grow_for(size, roots)
   prove @pool.states == swept
   proof room_is_found(@blocks, @pages, @pool.states, @first_open, size)
   if size <= max_small_size and @reserve_on_open_page(size) { return @take_reserved(size) }
@@ -240,6 +241,7 @@ fn Space.take_pages_before_collection(edit self, size: Size) -> Size? {
 
   if @has_allocated(@allowance) { return none }
   if @take_pages(size, :clean_only) is some(first) { return first }
+  if @can_grow() { return none }
 
   // If nearly every page is blacklisted, collecting whenever the clean ones ran out would take a
   // whole collection for every few blocks.

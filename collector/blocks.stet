@@ -35,6 +35,16 @@ pub spec fn assigned(blocks: [Block?], start: Int, size: Int, block: Block?) -> 
   range_list(0, blocks.size).map(at => if start <= at < start + size { block } else { blocks[at] })
 }
 
+// Returns the list for a larger heap, which has the same blocks.
+pub spec fn padded(blocks: [Block?], size: Size) -> [Block?] {
+  opaque
+
+  claim result.size == size
+  claim every offset in 0..size { result[offset] == block_of(blocks, offset) }
+
+  range_list(0, size).map(offset => block_of(blocks, offset))
+}
+
 // Says that there's one more block, on words that were in no other.
 pub spec fn is_added(before: [Block?], after: [Block?], start: Int, size: Int) -> Bool {
   after.size == before.size

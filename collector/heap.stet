@@ -1,17 +1,17 @@
 // A heap of untyped blocks, which never move. All that's known about a block is kept apart from its
 // words, so nothing that a program stores can damage it.
 
-part space, order, allocation, collection, lemmas, tracing
+part space, order, allocation, collection, growth, lemmas, tracing
 
 import masks
 import ./blocks {
   Block, adding_counts, are_apart, assigned, block_of, has_room, is_added, is_page_empty,
-  is_vacant_slot, keeps_words, words_in,
+  is_vacant_slot, keeps_words, padded, words_in,
 }
 import ./cell { Cell, Tagged }
 import ./layout {
   HeapStart, HeapWords, PageCount, SizeClass, SmallSize, Word, bits_combine, first_address,
-  has_lowest_bit, has_slot, heap_offset, is_addressable, is_slot, last_address, lowest_run,
+  has_lowest_bit, has_slot, heap_offset, is_possible_heap, is_slot, last_address, lowest_run,
   max_pages, max_slots, max_small_size, page_words, slot_bit, slot_has_its_words, slot_of,
   slot_start,
 }
@@ -46,17 +46,19 @@ pub type Heap<C: Cell = Word> { space: Space<C> }
       and (@space.has_ever_blacklisted or not old @space.has_ever_blacklisted)
   }
 
+// With no `page_limit`, it never grows.
 pub fn Heap.new(
   pages: PageCount,
   is_blacklisting: Bool = true,
   heap_start: HeapStart = first_address,
+  page_limit: PageCount? = none,
 ) -> Heap<C> {
-  require is_addressable(heap_start, pages)
+  require is_possible_heap(heap_start, pages, page_limit else pages)
   claim every word: Word { result.block_at(word) is none }
   claim result.space.pages.size == pages and result.space.is_blacklisting == is_blacklisting
-  claim result.space.heap_start == heap_start
+  claim result.space.heap_start == heap_start and result.space.page_limit == (page_limit else pages)
 
-  Heap { space: Space(pages, is_blacklisting, heap_start) }
+  Heap { space: Space(pages, is_blacklisting, heap_start, page_limit else pages) }
 }
 
 pub fn Heap.statistics(self) -> Statistics {
@@ -122,7 +124,8 @@ pub inline fn Heap.fill(edit self, block: Block, cells: [C]) {
 // Returns the words of a block, which the caller may change.
 pub inline fn Heap.words_of(self, block: Block) -> edit [C] { @space.words_of(block) }
 
-// Returns a block of zeros, or none if there's no room for it even after a collection.
+// Returns a block of zeros, or none if there's no room for it even after a collection. The heap may
+// grow after that collection, and at no other time.
 pub inline fn Heap.allocate(edit self, size: Size, roots: Roots<C>) -> Block? {
   require size >= 1
   claim never panics except [add_to_count]

@@ -25,9 +25,10 @@ pub type HeapWords = Int where 0 <= it <= max_pages * page_words
 pub type SmallSize = Int where 1 <= it <= max_small_size
 pub type Slot = Int where 0 <= it < max_slots
 
-// Says whether a heap's addresses, and the one just past them, all fit in a Word.
-pub fn is_addressable(heap_start: HeapStart, pages: PageCount) -> Bool {
-  heap_start + pages * page_words <= last_address
+// Says whether a heap is within its limit, and whether every address that it may come to have, and
+// the one just past them, fits in a Word.
+pub fn is_possible_heap(heap_start: HeapStart, pages: PageCount, page_limit: PageCount) -> Bool {
+  pages <= page_limit and heap_start + page_limit * page_words <= last_address
 }
 
 // Returns how far into the heap a word lands, or none if it misses. Most numbers get no further.

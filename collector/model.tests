@@ -24,6 +24,7 @@ type World {
   heap: Heap,
   start: Int,
   pages: Size,
+  limit: Size,
   rng: random.Rng,
   roots: List<Word> = List.filled(12, Word(0)),
   is_blacklisting: Bool,
@@ -37,7 +38,7 @@ fn split(roots: [Word]) -> Roots { Roots { stack: roots[..6], globals: roots[6..
 fn World.any_word(edit self) -> Word {
   if @rng.chance(0.2) { return 0 }
   if @blocks.is_empty() or @rng.chance(0.3) {
-    return Word.wrap(@start - 8 + @rng.below(@pages * page_words + 16))
+    return Word.wrap(@start - 8 + @rng.below(min(4 * @pages, @limit) * page_words + 16))
   }
 
   block = @blocks[@rng.below(@blocks.size)]
@@ -48,11 +49,12 @@ fn World.allocate(edit self) {
   size = 1 + @rng.below([3, 3, 3, 70, 400][@rng.below(5)])
   collections = @heap.statistics().collections
   found = @heap.allocate(size, split(@roots))
-  if @heap.statistics().collections > collections { @follow_collection() }
+  if @heap.statistics().collections > collections { @follow_collection(growing_for: size) }
+  expect @heap.statistics().heap_pages == @pages
 
   block = found else {
     expect @heap.statistics().collections == collections + 1
-    expect not @has_empty_run(size.ceil_div(page_words), avoiding: Set())
+    expect not @has_room(size, @limit, avoiding: Set())
     return
   }
 
@@ -62,7 +64,7 @@ fn World.allocate(edit self) {
   )
   pages = List.filled_by(size.ceil_div(page_words), i => @page_of(address) + i)
   if pages.any(page => @blacklist.has(page)) {
-    expect not @has_empty_run(pages.size, avoiding: @blacklist)
+    expect @pages == @limit and not @has_empty_run(pages.size, @pages, avoiding: @blacklist)
     for page in pages { _ = @blacklist.swap_remove(page) }
   }
 
@@ -84,18 +86,29 @@ fn World.store(edit self) {
 }
 
 // Collects in the model too, and expects the heap to have kept exactly the same blocks.
-fn World.follow_collection(edit self) {
+fn World.follow_collection(edit self, growing_for: Size? = none) {
   @blocks = reachable(@blocks, @roots)
   for block in @blocks { @expect_intact(block) }
   expect @heap.statistics().retained_words == @blocks.sum(block => block.words.size)
 
+  @make_blacklist()
+  if growing_for is some(size) and @has_room(size, @limit, avoiding: Set()) {
+    while @pages < @limit and (@is_over_half_full() or not @has_room(size, @pages, @blacklist)) {
+      @pages = min(2 * @pages, @limit)
+      @make_blacklist()
+    }
+  }
+
+  expect @heap.statistics().heap_pages == @pages
+  expect @heap.statistics().blacklisted_pages == @blacklist.size
+}
+
+fn World.make_blacklist(edit self) {
   @blacklist = Set()
   for word in @roots + @blocks.flat_map(block => block.words) {
     page = @page_of(word)
     if @is_blacklisting and 0 <= page < @pages and @is_empty_page(page) { @blacklist.add(page) }
   }
-
-  expect @heap.statistics().blacklisted_pages == @blacklist.size
 }
 
 fn World.expect_intact(self, model: ModelBlock) {
@@ -106,7 +119,7 @@ fn World.expect_intact(self, model: ModelBlock) {
 
 fn World.expect_no_other_blocks(self) {
   var allocated = 0
-  for offset in 0..@pages * page_words {
+  for offset in 0..@limit * page_words {
     if @heap.block_at(Word(@start + offset)) is not none { allocated += 1 }
   }
 
@@ -121,9 +134,25 @@ fn World.is_empty_page(self, page: Size) -> Bool {
   )
 }
 
-fn World.has_empty_run(self, count: Size, avoiding: Set<Int>) -> Bool {
-  var run = 0
+fn World.is_over_half_full(self) -> Bool {
+  var clean = 0
   for page in 0..@pages {
+    if @is_empty_page(page) and not @blacklist.has(page) { clean += 1 }
+  }
+
+  clean < @pages - clean
+}
+
+// Says whether a block would fit in a heap of this many pages.
+fn World.has_room(self, size: Size, pages: Size, avoiding: Set<Int>) -> Bool {
+  alike = @blocks.filter(block => block.words.size == size).map(block => @page_of(block.address))
+  alike.any(page => alike.count(other => other == page) < min(page_words / size, 64))
+    or @has_empty_run(size.ceil_div(page_words), pages, avoiding)
+}
+
+fn World.has_empty_run(self, count: Size, pages: Size, avoiding: Set<Int>) -> Bool {
+  var run = 0
+  for page in 0..pages {
     run = if @is_empty_page(page) and not avoiding.has(page) { run + 1 } else { 0 }
     if run == count { return true }
   }
@@ -133,13 +162,14 @@ fn World.has_empty_run(self, count: Size, avoiding: Set<Int>) -> Bool {
 
 type HeapPages = Int where 1 <= it <= 48
 
-test "it keeps and blacklists what the model does" (seed: u32, pages: HeapPages) {
+fn expect_as_the_model(seed: u32, pages: HeapPages, limit: HeapPages) {
   is_blacklisting = seed % 4 != 3
-  start = any_start(seed, pages)
+  start = any_start(seed, limit)
   var world = World {
-    heap: Heap(pages, is_blacklisting, start),
+    heap: Heap(pages, is_blacklisting, start, limit),
     start,
     pages,
+    limit,
     rng: random.new(seed),
     is_blacklisting,
   }
@@ -161,4 +191,12 @@ test "it keeps and blacklists what the model does" (seed: u32, pages: HeapPages)
 
   for block in world.blocks { world.expect_intact(block) }
   world.expect_no_other_blocks()
+}
+
+test "it keeps and blacklists what the model does" (seed: u32, pages: HeapPages) {
+  expect_as_the_model(seed, pages, limit: pages)
+}
+
+test "so it does as it grows, which it does when the model does" (seed: u32, limit: HeapPages) {
+  expect_as_the_model(seed, pages: 1 + random.new(seed).below(min(limit, 5)), limit: limit)
 }

@@ -12,6 +12,7 @@ data PlainBlock { start: Size, size: Size }
 type PlainHeap {
   start: Int,
   pages: Size,
+  limit: Size,
   is_blacklisting: Bool,
   blocks: List<PlainBlock> = [],
   blacklist: Set<Int> = Set(),
@@ -23,9 +24,13 @@ type PlainHeap {
 fn PlainHeap.allocate(edit self, size: Size, roots: [Word]) -> Size? {
   var start = @vacant_slot(size)
   if start is none and @spent < @allowance { start = @new_pages(size, only_clean: true) }
-  if start is none and @spent < @allowance / 4 { start = @new_pages(size, only_clean: false) }
+  if start is none and @pages == @limit and @spent < @allowance / 4 {
+    start = @new_pages(size, only_clean: false)
+  }
+
   if start is none {
     @collect(roots)
+    @grow(size, roots)
     start = @vacant_slot(size) else @new_pages(size, true) else @new_pages(size, false)
   }
 
@@ -59,15 +64,36 @@ fn PlainHeap.used_pages(self) -> List<Bool> {
 }
 
 fn PlainHeap.new_pages(edit self, size: Size, only_clean: Bool) -> Size? {
+  start = try @unused_run(size, only_clean)
+  if not only_clean { @statistics.blacklist_overrides += 1 }
+  start
+}
+
+fn PlainHeap.unused_run(self, size: Size, only_clean: Bool) -> Size? {
   (count, is_used) = (size.ceil_div(page_words), @used_pages())
   for first in 0..=@pages - count {
     run = List.filled_by(count, i => first + i)
     if run.any(page => is_used[page] or (only_clean and @blacklist.has(page))) { continue }
-    if not only_clean { @statistics.blacklist_overrides += 1 }
     return first * page_words
   }
 
   none
+}
+
+fn PlainHeap.has_room(self, size: Size, only_clean: Bool) -> Bool {
+  (@vacant_slot(size) else @unused_run(size, only_clean)) is not none
+}
+
+// Each doubling makes the collection again in the larger heap, in place of the one before.
+fn PlainHeap.grow(edit self, size: Size, roots: [Word]) {
+  if not PlainHeap { ..self, pages: @limit }.has_room(size, only_clean: false) { return }
+  while @pages < @limit {
+    taken = @used_pages().count(is_used => is_used) + @blacklist.size
+    if taken <= @pages - taken and @has_room(size, only_clean: true) { return }
+    @pages = min(2 * @pages, @limit)
+    @statistics.collections -= 1
+    @collect(roots)
+  }
 }
 
 fn PlainHeap.collect(edit self, roots: [Word]) {
@@ -87,13 +113,12 @@ fn PlainHeap.collect(edit self, roots: [Word]) {
 
 type HeapPages = Int where 1 <= it <= 150
 
-test "blocks go where a plain heap puts them" (seed: u32, pages: HeapPages) {
-  is_blacklisting = seed % 4 != 3
+fn expect_plain_placement(seed: u32, pages: HeapPages, limit: HeapPages) {
+  (is_blacklisting, start) = (seed % 4 != 3, any_start(seed, limit))
   var rng = random.new(seed), roots = List.filled(1 + rng.below(3 * pages), Word(0))
-  start = any_start(seed, pages)
-  var heap = Heap(pages, is_blacklisting, start)
-  var plain = PlainHeap { start, pages, is_blacklisting }
-  for edit root in roots { root = Word(start + rng.below(pages * page_words)) }
+  var heap = Heap(pages, is_blacklisting, start, limit)
+  var plain = PlainHeap { start, pages, limit, is_blacklisting }
+  for edit root in roots { root = Word(start + rng.below(limit * page_words)) }
   for _ in 0..300 {
     size = 1 + rng.below([3, 3, 3, 70, 400][rng.below(5)])
     block = heap.allocate(size, Roots { stack: roots, globals: [] })
@@ -103,4 +128,13 @@ test "blocks go where a plain heap puts them" (seed: u32, pages: HeapPages) {
       roots[rng.below(roots.size)] = block.map(made => heap.address_at(made.start)) else 0
     }
   }
+}
+
+test "blocks go where a plain heap puts them" (seed: u32, pages: HeapPages) {
+  expect_plain_placement(seed, pages, limit: pages)
+}
+
+test "a heap grows when a plain one does, and as far" (seed: u32, limit: HeapPages) {
+  pages = 1 + random.new(seed).below(limit.ceil_div(2))
+  expect_plain_placement(seed, pages, limit)
 }

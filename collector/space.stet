@@ -23,6 +23,7 @@ const max_ordinal = 255
 type Space<C: Cell> {
   heap_start: HeapStart,
   size: u32,
+  page_limit: PageCount,  // How many pages it may grow to.
 
   // These go one past the end, so that any word has a next.
   words: List<C>,
@@ -54,8 +55,8 @@ type Space<C: Cell> {
   // This counts reserved slots as allocated, so that taking one has nothing to count.
   totals: Statistics = Statistics {},
 }
-  where 1 <= pages.size <= max_pages
-    and heap_start + pages.size * page_words <= last_address
+  where 1 <= pages.size <= page_limit
+    and heap_start + page_limit * page_words <= last_address
     and Int(size) == pages.size * page_words
     and words.size == Int(size) + 1
     and ordinals.size == words.size
@@ -66,6 +67,7 @@ Space<C: Cell> is Equal {
     Space {
       heap_start,
       size,
+      page_limit,
       words,
       ordinals,
       blocks: _,
@@ -83,6 +85,7 @@ Space<C: Cell> is Equal {
 
     @heap_start == heap_start
       and @size == size
+      and @page_limit == page_limit
       and @words == words
       and @ordinals == ordinals
       and @pages == pages
@@ -98,13 +101,19 @@ Space<C: Cell> is Equal {
   }
 }
 
-fn Space.new(pages: PageCount, is_blacklisting: Bool, heap_start: HeapStart) -> Space<C> {
-  require is_addressable(heap_start, pages)
+fn Space.new(
+  pages: PageCount,
+  is_blacklisting: Bool,
+  heap_start: HeapStart,
+  page_limit: PageCount,
+) -> Space<C> {
+  require is_possible_heap(heap_start, pages, page_limit)
   claim result.is_in_order() and every block in result.blocks { block is none }
 
   Space {
     heap_start,
     size: u32(pages * page_words),
+    page_limit,
     words: List.filled(pages * page_words + 1, C.of_number(0)),
     ordinals: List.filled(pages * page_words + 1, u8(0)),
     blocks: proof_only(range_list(0, pages * page_words + 1).map<Block?>(_ => none)),

@@ -6,7 +6,7 @@ part engine
 import ../collector/blocks { Block }
 import ../collector/cell { Cell }
 import ../collector/heap { Heap, Roots, Statistics }
-import ../collector/layout { HeapStart, PageCount, Word, first_address, is_addressable }
+import ../collector/layout { HeapStart, PageCount, Word, first_address, is_possible_heap }
 import ../translator/code { Call, Instruction, Label, Register, max_trace_length }
 import ../translator/divisor { Divisor, divide_by }
 import ../translator/translation { Translation }
@@ -24,7 +24,7 @@ pub data Options {
 
   // The address of the heap's first word. A number that's below it never keeps garbage alive.
   heap_start: HeapStart = first_address,
-} where is_addressable(heap_start, heap_pages)
+} where is_possible_heap(heap_start, heap_pages, heap_pages)
 
 // A procedure's locals are the stack's words from `base` up to `floor`, and it works above them.
 type Frame { base: Size, floor: Size, results: Size }
