@@ -24,7 +24,10 @@ pub data Options {
 
   // The address of the heap's first word. A number that's below it never keeps garbage alive.
   heap_start: HeapStart = first_address,
-} where is_possible_heap(heap_start, heap_pages, heap_pages)
+
+  // The heap starts with `heap_pages`, and may grow to this many. If it's none, it never grows.
+  max_heap_pages: PageCount? = none,
+} where is_possible_heap(heap_start, heap_pages, max_heap_pages else heap_pages)
 
 // A procedure's locals are the stack's words from `base` up to `floor`, and it works above them.
 type Frame { base: Size, floor: Size, results: Size }
@@ -58,7 +61,9 @@ pub fn Machine.new(take program: Program, options: Options = Options {}) -> Mach
   fits = main.locals <= options.stack_words
   overflow = Fault { reason: :stack_overflow, place: program.place_of(main.entry) }
   Machine {
-    heap: Heap(options.heap_pages, options.is_blacklisting, options.heap_start),
+    heap: Heap(
+      options.heap_pages, options.is_blacklisting, options.heap_start, options.max_heap_pages,
+    ),
     globals: program.globals.map(word => C.of_number(word)),
     stack: List.filled(if fits { main.locals } else { 0 }, C.of_number(0)),
     stack_words: options.stack_words,
