@@ -2,6 +2,7 @@
 
 import ./instructions { Code, Local, Op, count_up, sequence }
 import ./plotter { Builder, Machine, Options, PageCount, Program, Word }
+import ./retention { Report, Trial }
 import ./samples
 
 const highest_limit = 16_776_703
@@ -35,7 +36,9 @@ fn ending(program: Program, from: PageCount, to: PageCount) -> Ending {
   if has_room { :finished(pages) } else { :out_of_memory(pages) }
 }
 
-fn chain(links: Word) -> Program { repeated(links, [:push(0), :get(1), :pack(2), :set(1)]) }
+const link: Code = [:push(0), :get(1), :pack(2), :set(1)]
+
+fn chain(links: Word) -> Program { repeated(links, link) }
 
 test "a heap doubles as a chain fills it, up to its limit" {
   expect ending(chain(1024), 1, 1000) == :finished(16)
@@ -89,4 +92,75 @@ test "the star trails draw the same in a heap that outgrows its blacklist" {
   growing.run()
   expect growing.drawing.lines.size == 400_000 and growing.drawing == fixed.drawing
   expect growing.statistics().heap_pages == 4096 and growing.statistics().blacklist_overrides == 0
+}
+
+fn report(program: Program, from: PageCount, to: PageCount) -> Report {
+  retention.measure(program, heap_pages: from, max_heap_pages: to)
+}
+
+data Figures { pages: Size, blacklisted: Size = 0, garbage: Size = 0, overrides: Int = 0 }
+
+fn figures(trial: Trial) -> Figures {
+  Figures {
+    pages: trial.statistics.heap_pages,
+    blacklisted: trial.statistics.blacklisted_pages,
+    garbage: trial.garbage_words,
+    overrides: trial.statistics.blacklist_overrides,
+  }
+}
+
+// Tags can follow only the first of these, so the second has the report use its reference machine.
+const openings: List<Code> = [[], [:push(1), :allocate, :push(1), :add, :drop]]
+
+test "the report's heaps grow as a machine's does, but not for its last collection" {
+  program = program_of(each(openings) + count_up(0, [:push(960)], link))
+  expect ending(program, 1, 1000) == :finished(16)
+  measured = report(program, 1, 1000)
+  expect measured.reachable_words == 1920
+  expect measured.with_blacklisting.map(figures) == Figures { pages: 16 }
+  expect measured.without_blacklisting.map(figures) == Figures { pages: 16 }
+}
+
+test "the report has room for a block that's larger than its heap at first" {
+  program = program_of(each(openings) + [:push(1025), :allocate])
+  expect report(program, 4, 100).with_blacklisting.map(figures) == Figures { pages: 16 }
+  expect report(program, 4, 8) fails plotter.Fault { reason: :out_of_memory, .. }
+}
+
+const dropped_block: Code = [:push(100), :allocate, :drop]
+
+test "a new page that a global lands on is blacklisted, and counts toward the next doubling" {
+  program = program_of(dropped_block, globals: [65_536, 65_664, 65_792])
+  expect "{report(program, 2, 100)}" == """
+    blacklisting                      with     without
+    words reachable at the end           0           0
+    words of garbage retained            0         100
+    most words ever retained             0         100
+    pages blacklisted                    3           0
+    collections                          2           2
+    heap pages at the end                8           2
+    """
+
+  expect report(program, 2, 3).with_blacklisting.map(figures)
+    == Figures { pages: 3, blacklisted: 2, garbage: 100, overrides: 1 }
+}
+
+test "so is one that a kept word lands on" {
+  measured = report(program_of([:push(65_664), :pack(1), :set(0)] + dropped_block), 1, 100)
+  expect measured.reachable_words == 1
+  expect measured.with_blacklisting.map(figures) == Figures { pages: 4, blacklisted: 1 }
+  expect measured.without_blacklisting.map(figures) == Figures { pages: 2, garbage: 100 }
+}
+
+test "a run whose only blacklisted page was new isn't taken for the one without blacklisting" {
+  forget: Code = [:push(0), :set(0)]
+  measured = report(program_of([:push(65_664), :pack(1), :set(0)] + dropped_block + forget), 1, 100)
+  expect measured.with_blacklisting.map(figures) == Figures { pages: 4 }
+  expect measured.without_blacklisting.map(figures) == Figures { pages: 2 }
+}
+
+test "blacklisting rids 10,000 star trails of their garbage, once the heap can grow" {
+  set_time_limit(120s)
+  expect report(samples.star_trails(10_000), 512, 100_000).with_blacklisting.map(figures)
+    == Figures { pages: 4096, blacklisted: 1434 }
 }

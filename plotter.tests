@@ -242,10 +242,17 @@ fn panics(action: fn()) -> Bool {
 }
 
 // Says whether a machine's options refuse these settings. The report has to do the same.
-fn is_refused(heap_start: Int, heap_pages: Int) -> Bool {
-  by_options = panics(() => { _ = Options { heap_start, heap_pages } })
+fn is_refused(heap_start: Int, heap_pages: Int, max_heap_pages: PageCount? = none) -> Bool {
+  by_options = panics(() => { _ = Options { heap_start, heap_pages, max_heap_pages } })
   by_report = panics(() => {
-    _ = retention.measure(program_of([]), heap_pages, heap_start: heap_start) catch _ { return }
+    _ = retention.measure(
+      program_of([]),
+      heap_pages,
+      heap_start: heap_start,
+      max_heap_pages: max_heap_pages,
+    ) catch _ {
+      return
+    }
   })
 
   expect by_report == by_options
@@ -258,4 +265,11 @@ test "settings are refused if an address would be too low or too high" {
   expect is_refused(65_535, 1)
   expect is_refused(2_147_483_520, 1) and not is_refused(2_147_483_519, 1)
   expect is_refused(2_147_483_392, 2) and not is_refused(2_147_483_391, 2)
+}
+
+test "so is a limit that's under the first size, or would pass the highest address" {
+  sim.allow_panics(6)
+  expect is_refused(65_536, 2, 1) and not is_refused(65_536, 2, 2)
+  expect is_refused(2_147_483_392, 1, 2) and not is_refused(2_147_483_391, 1, 2)
+  expect is_refused(65_664, 1, 16_776_703) and not is_refused(65_663, 1, 16_776_703)
 }

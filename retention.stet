@@ -25,8 +25,9 @@ pub fn measure(
   stack_words: Size = Options {}.stack_words,
   max_steps: Size? = none,
   heap_start: HeapStart = Options {}.heap_start,
+  max_heap_pages: PageCount? = none,
 ) -> Report fails Fault {
-  options = Options { heap_pages, is_blacklisting: true, stack_words, heap_start }
+  options = Options { heap_pages, is_blacklisting: true, stack_words, heap_start, max_heap_pages }
   first = run(program, options, max_steps) catch fault {
     if fault.reason != :out_of_memory { fail fault }
     none

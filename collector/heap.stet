@@ -69,6 +69,8 @@ pub fn Heap.statistics(self) -> Statistics {
   @space.statistics()
 }
 
+pub fn Heap.size_in_words(self) -> Size { @space.size }
+
 pub fn Heap.has_ever_blacklisted(self) -> Bool { @space.has_ever_blacklisted }
 
 // Returns the allocated block that a word lands in, wherever in the block that is.

@@ -114,6 +114,8 @@ pub fn Machine.collect(edit self) {
 
 pub fn Machine.statistics(self) -> Statistics { @heap.statistics() }
 
+internal fn Machine.heap_words(self) -> Size { @heap.size_in_words() }
+
 internal fn Machine.has_ever_blacklisted(self) -> Bool { @heap.has_ever_blacklisted() }
 
 internal fn Machine.is_in_doubt(self) -> Bool { @status is :in_doubt }

@@ -39,14 +39,14 @@ fn run_with_tags(program: Program, options: Options, max_steps: Size? = none) ->
 // fault somewhere else or never end.
 fn run_beside_reference(program: Program, options: Options, max_steps: Size? = none) -> Run
     fails Fault {
-  heap_words = options.heap_pages * page_words
-  var exact = Reference(program, largest_block: heap_words, stack_words: options.stack_words)
+  largest_block = (options.max_heap_pages else options.heap_pages) * page_words
+  var exact = Reference(program, largest_block, options.stack_words)
   var machine = Machine<Word>.new(program, options), steps = 0
   while max_steps != steps {
     steps += 1
     _ = exact.step()
     if machine.run_for(1) { return finish(machine, _ => exact.reachable_words()) }
-    if is_time_to_forget(exact, machine, heap_words) { exact.forget_garbage() }
+    if is_time_to_forget(exact, machine) { exact.forget_garbage() }
   }
 
   fail too_many_steps(machine)
@@ -57,9 +57,9 @@ fn too_many_steps<C: Cell>(machine: Machine<C>) -> Fault {
 }
 
 // What's reachable fits in the heap, so by then there's enough garbage to pay for finding it.
-fn is_time_to_forget(exact: Reference, machine: Machine, heap_words: Size) -> Bool {
+fn is_time_to_forget(exact: Reference, machine: Machine) -> Bool {
   outside_heap = machine.stack.size + machine.globals.size + exact.call_depth()
-  exact.held_words() > 2 * heap_words + outside_heap
+  exact.held_words() > 2 * machine.heap_words() + outside_heap
 }
 
 fn finish<C: Cell>(take machine: Machine<C>, count_reachable: fn(take Machine<C>) -> Size) -> Run {

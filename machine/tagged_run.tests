@@ -56,7 +56,7 @@ test "forgetting costs a few steps for each word allocated, whatever a program h
   var exact = Reference(program), machine = Machine(program, Options { heap_pages: 4 }), cost = 0
   while not exact.step() {
     _ = machine.run_for(1)
-    if not is_time_to_forget(exact, machine, heap_words: 4 * page_words) { continue }
+    if not is_time_to_forget(exact, machine) { continue }
     cost += reference.cost_of_forgetting(exact)
     exact.forget_garbage()
   }
