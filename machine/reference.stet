@@ -70,6 +70,11 @@ pub fn Reference.step(edit self) -> Bool fails Fault {
   false
 }
 
+// Says whether the next instruction asks for a block, with a number as its size.
+pub fn Reference.is_asking_for_block(self) -> Bool {
+  @program.code[@current.next] is :allocate and @current.stack.last() is some(:number(_))
+}
+
 pub fn Reference.stack_size(self) -> Size {
   @current.words_below + @current.locals.size + @current.stack.size
 }

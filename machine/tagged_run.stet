@@ -2,7 +2,7 @@
 
 import ../collector/cell { Cell, Tagged }
 import ../collector/heap { Statistics }
-import ../collector/layout { Word, page_words }
+import ../collector/layout { Word }
 import ./faults { Fault }
 import ./interpreter { Machine, Options }
 import ./program { Program }
@@ -35,21 +35,32 @@ fn run_with_tags(program: Program, options: Options, max_steps: Size? = none) ->
   if machine.is_in_doubt() { none } else { finish(machine, ended => ended.reachable_words()) }
 }
 
-// The reference takes each step first. After a misuse the real machine might do anything, such as
-// fault somewhere else or never end.
 fn run_beside_reference(program: Program, options: Options, max_steps: Size? = none) -> Run
     fails Fault {
-  largest_block = (options.max_heap_pages else options.heap_pages) * page_words
-  var exact = Reference(program, largest_block, options.stack_words)
+  var exact = Reference(program, stack_words: options.stack_words)
   var machine = Machine<Word>.new(program, options), steps = 0
   while max_steps != steps {
     steps += 1
-    _ = exact.step()
-    if machine.run_for(1) { return finish(machine, _ => exact.reachable_words()) }
+    if step_both(edit exact, edit machine) { return finish(machine, _ => exact.reachable_words()) }
     if is_time_to_forget(exact, machine) { exact.forget_garbage() }
   }
 
   fail too_many_steps(machine)
+}
+
+// Says whether the program has ended.
+inline fn step_both(edit exact: Reference, edit machine: Machine) -> Bool fails Fault {
+  // Asking for a block is no misuse, and the reference mustn't make one that the heap would refuse,
+  // which may be as large as the heap's limit.
+  if exact.is_asking_for_block() {
+    _ = machine.run_for(1)
+    return exact.step()
+  }
+
+  // The reference takes any other step first. After a misuse the real machine might do anything,
+  // such as fault somewhere else or never end.
+  _ = exact.step()
+  machine.run_for(1)
 }
 
 fn too_many_steps<C: Cell>(machine: Machine<C>) -> Fault {

@@ -63,3 +63,9 @@ test "forgetting costs a few steps for each word allocated, whatever a program h
 
   expect 0 < cost <= 3 * machine.statistics().allocated_words
 }
+
+test "the real machine isn't asked for a block whose size is an address" {
+  program = Builder().finish([:push(1), :allocate, :allocate])
+  options = Options { heap_pages: 1, heap_start: 1 << 30 }
+  expect run_beside_reference(program, options) fails Fault { reason: :misused_address, .. }
+}
