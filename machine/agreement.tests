@@ -8,9 +8,11 @@ import ../instructions { Code, Local, Op, Procedure, count_up, sequence, when }
 import ../retention { Report, Trial }
 import ../samples
 import ./faults { Fault }
+import ./heaps { growing_heap }
 import ./interpreter { Machine, Options, eager_machine, plausible_blocks }
 import ./nested_programs { nested_program }
 import ./program { Builder, Program }
+import ./random_programs { random_program }
 import ./reference { Stepper }
 
 fn run_to_end(edit machine: Machine) -> Fault? {
@@ -141,6 +143,36 @@ test "those programs do finish in a small heap, after many collections" {
   expect machine.drawing.lines.size >= 10 and machine.statistics().collections >= 5
 }
 
+test "a graph program draws the same in a heap that moves and grows, if its limit has room" (
+  seed: u32,
+  limit: SmallHeap,
+) {
+  (program, options) = (graph_program(seed), growing_heap(seed, limit))
+  expected = reference.run(program) else panic("it has no endless loop")
+  var machine = eager_machine(program, options)
+  if run_to_end(edit machine) is some(fault) {
+    expect_full(machine, program, limit, fault)
+    expect expected.drawing.lines.starts_with(machine.drawing.lines)
+  } else {
+    expect machine.drawing.lines == expected.drawing.lines
+  }
+
+  statistics = machine.statistics()
+  expect options.heap_pages <= statistics.heap_pages <= limit
+  expect statistics.heap_pages == limit or statistics.blacklist_overrides == 0
+}
+
+test "any program that the report passes draws the same in a heap that starts anywhere and grows" (
+  seed: u32,
+) {
+  for program in [random_program(seed), nested_program(seed), graph_program(seed)] {
+    _ = retention.measure(program) catch _ { continue }
+    var machine = eager_machine(program, growing_heap(seed, limit: 100_000))
+    machine.run()
+    expect machine.drawing == reference.run(program)?.drawing
+  }
+}
+
 // Pauses a program at random steps, and usually collects there. If none of its numbers looks like
 // an address, that has to keep just what the program can reach.
 fn expect_same_through_pauses(program: Program, seed: u32, has_noise: Bool) {
@@ -248,12 +280,12 @@ fn faultless_steps(program: Program) -> Size {
 
 // The report as its definition has it: two runs on the real machine, and one on the reference. What
 // the real machine does once the reference has stopped means nothing, so it's run no further.
-fn plain_report(program: Program, heap_pages: PageCount) -> Report fails Fault {
+fn plain_report(program: Program, options: Options) -> Report fails Fault {
   exact = reference.run(program) else panic("it has no endless loop")
   steps = faultless_steps(program)
   var trials = List<Statistics?>()
   for is_blacklisting in [true, false] {
-    var machine = Machine(program, Options { heap_pages, is_blacklisting })
+    var machine = Machine(program, Options { ..options, is_blacklisting })
     _ = machine.run_for(steps) catch fault {
       expect fault.reason == :out_of_memory
       if trials == [none] { fail fault }
@@ -277,17 +309,31 @@ fn trial(statistics: Statistics, reachable_words: Size) -> Trial {
   Trial { garbage_words: statistics.retained_words - reachable_words, statistics }
 }
 
-fn expect_plain_report(program: Program, heap_pages: PageCount) {
-  expected = plain_report(program, heap_pages) catch fault {
-    expect retention.measure(program, heap_pages) fails fault
+fn measure(program: Program, options: Options) -> Report fails Fault {
+  Options { heap_pages, heap_start, max_heap_pages, .. } = options
+  retention.measure(program, heap_pages, heap_start: heap_start, max_heap_pages: max_heap_pages)
+}
+
+fn expect_plain_report(program: Program, options: Options) {
+  expected = plain_report(program, options) catch fault {
+    expect measure(program, options) fails fault
     return
   }
 
-  expect retention.measure(program, heap_pages) == expected
+  expect measure(program, options) == expected
 }
 
 test "tags give a graph the report that the reference does" (seed: u32, pages: SmallHeap) {
-  expect_plain_report(graph_program(seed, moves_addresses: seed % 4 == 0), pages)
+  expect_plain_report(graph_program(seed, moves_addresses: seed % 4 == 0), Options {
+    heap_pages: pages,
+  })
+}
+
+test "so they do in a heap that starts anywhere and grows" (seed: u32, limit: SmallHeap) {
+  expect_plain_report(
+    graph_program(seed, moves_addresses: seed % 2 == 0),
+    growing_heap(seed, limit),
+  )
 }
 
 test "a report within its steps is unchanged, and any other fails at the next one" (seed: u32) {
@@ -319,16 +365,17 @@ test "so it is once the engine has taken over, whichever step is the last" {
 }
 
 test "tags miss no misuse of an address" {
-  // The last of these is a number that lands in the first block.
+  // The last of these is a number that lands in the first block, unless the heap has moved.
   operands: List<Op> = [:get(0), :get(1), :push(0), :push(1), :push(65_536)]
   start: Code = [:push(3), :allocate, :set(0), :push(3), :allocate, :set(1), :get(1)]
   var builder = Builder()
   _ = builder.globals([5, 6, 7])
   _ = builder.procedure(arguments: 2, results: 2, [:get(1), :get(0)])
   op = each(loose_ops + [:allocate, :jump_if_zero(0)])
+  options = Options { heap_pages: 8, heap_start: each(first_address, 1 << 30) }
   for a in operands {
     for b in operands {
-      expect_plain_report((copy builder).finish(start + [a, b, op]), 8)
+      expect_plain_report((copy builder).finish(start + [a, b, op]), options)
     }
   }
 }
@@ -350,7 +397,7 @@ test "the report fails at a program's first fault, whatever the real machine goe
   _ = builder.procedure(arguments: 2, results: 2, [:get(1), :get(0)])
   for op in loose_ops + [:allocate] {
     for use in [[op, :load(0)], [:load(0), op]] {
-      expect_plain_report((copy builder).finish(stale + use), 4)
+      expect_plain_report((copy builder).finish(stale + use), Options { heap_pages: 4 })
     }
   }
 }

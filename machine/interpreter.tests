@@ -3,6 +3,7 @@ import ../collector/cell { Tagged }
 import ../instructions { Code, Op, count_up, sequence, when }
 import ../samples
 import ../translator/code { Kind }
+import ./heaps { growing_heap }
 import ./nested_programs { nested_program }
 import ./program { Builder, Place }
 import ./random_programs { random_program }
@@ -178,6 +179,20 @@ test "the engine goes on from a pause and a collection as the stack machine does
   plain.run() catch _ {}
   fast.run() catch _ {}
   expect_same(plain, fast)
+}
+
+test "the engine keeps to the stack machine in a heap that starts anywhere and grows" (
+  seed: u32,
+  limit: SmallHeap,
+) {
+  (program, options) = (random_program(seed), growing_heap(seed, limit))
+  expect_same_run<Word>(program, options)
+  expect_same_run<Tagged>(program, options)
+
+  var (plain, in_steps) = plain_and_fast<Word>(program, options)
+  plain.run() catch _ {}
+  while not (in_steps.run_for(1 + seed % 800) catch _ { true }) {}
+  expect_same(plain, in_steps)
 }
 
 // The reference machine makes each load and store in turn, and never collects.
