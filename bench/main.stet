@@ -6,7 +6,17 @@ import plotter/retention
 import plotter/samples
 import ./programs
 
-type Job = rosette | dragon | stars | many_stars | koch | paths | rosette_report | stars_report
+type Job =
+  | rosette
+  | dragon
+  | stars
+  | many_stars
+  | koch
+  | paths
+  | rosette_report
+  | stars_report
+  | moved_rosette
+  | grown_dragon
 
 fn Job.run(self) {
   match self {
@@ -18,6 +28,8 @@ fn Job.run(self) {
     :paths => draw(programs.recent_paths(count: 50_000, kept: 40))
     :rosette_report => report(samples.rosette(curves: 1000, steps: 1000))
     :stars_report => report(samples.star_trails(stars: 5000))
+    :moved_rosette => draw(samples.rosette(1000, 1000), Options { heap_start: 1 << 30 })
+    :grown_dragon => draw(samples.dragon(22), Options { heap_pages: 1, max_heap_pages: 150_000 })
   }
 }
 
