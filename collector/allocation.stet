@@ -14,7 +14,7 @@ inline fn Space.allocate_before_collection(edit self, size: Size) -> Size? {
   proved require @is_in_order()
   claim @is_in_order() and @has_made(old self, result, size)
   claim if result is some(start) { @has_zeros(start, size) }
-  claim keeps_blacklist(old @pool.states, @pool.states, size)
+  claim keeps_blacklist(old @pool.states, @pool.states, size, @page_limit)
 
   if size > max_small_size {
     return @allocate_large(size, try @take_pages_before_collection(size))
@@ -28,7 +28,7 @@ inline fn Space.pair_before_collection(edit self, first: C, second: C) -> Size? 
   proved require @is_in_order()
   claim @is_in_order() and @has_made(old self, result, 2)
   claim if result is some(start) { @has_pair(start, first, second) }
-  claim keeps_blacklist(old @pool.states, @pool.states, 2)
+  claim keeps_blacklist(old @pool.states, @pool.states, 2, @page_limit)
 
   // This is what it takes to give the slot back.
   claim if result is some(start) {
@@ -71,19 +71,45 @@ inline fn Space.link_before_collection(edit self, x: C, y: C, next: C) -> Size? 
 fn Space.collect_and_allocate(edit self, size: Size, roots: Roots<C>) -> Size? {
   require size >= 1
   proved require @is_in_order()
-  spec kept = Space { ..old self, blocks: proof_only((old self).graph(roots).reachable_blocks()) }
-  claim @is_in_order() and @has_made(kept, result, size)
-  claim if result is some(start) { @has_zeros(start, size) }
-  claim if result is none { not has_room(@blocks, size) }
+  spec graph = (old self).graph(roots)
+  spec kept = graph.reachable_blocks()
+  claim @is_in_order() and @pages.size >= old @pages.size and keeps_words(kept, old @words, @words)
+  claim if result is some(start) {
+    is_added(padded(kept, @words.size), @blocks, start, size) and @has_zeros(start, size)
+  } else {
+    @blocks == kept and not has_room(kept, size, @page_limit)
+  }
 
   // It goes by the blacklist that its collection made.
-  spec swept = (old self).states_after_collection(roots)
-  claim keeps_blacklist(swept, @pool.states, size)
+  claim {
+    swept = (old self).states_after_collection(roots, @pages.size)
+    keeps_blacklist(swept, @pool.states, size, @page_limit)
+  }
 
   @collect(roots)
-  @grow_for(size, roots)
-  prove @pool.states == swept
-  proof room_is_found(@blocks, @pages, @pool.states, @first_open, size)
+  proof room_is_found(@blocks, @pages, @pool.states, @first_open, size, @page_limit)
+  @grow_for(size, roots, proof_only(graph))
+  prove @pool.states == (old self).states_after_collection(roots, @pages.size)
+  @allocate_after_collection(size)
+}
+
+fn Space.allocate_after_collection(edit self, size: Size) -> Size? {
+  require size >= 1
+  proved require @is_in_order()
+  proved require if @can_grow() and can_take(@pool.states, size, :any_unused) {
+    @has_open_page(size) or can_take(@pool.states, size, :clean_only)
+  }
+
+  claim @is_in_order() and @has_made(old self, result, size)
+  claim keeps_blacklist(old @pool.states, @pool.states, size, @page_limit)
+  claim if result is some(start) {
+    @has_zeros(start, size)
+  } else {
+    not (old self).has_open_page(size)
+      and not can_take(old @pool.states, size, :clean_only)
+      and not can_take(old @pool.states, size, :any_unused)
+  }
+
   if size <= max_small_size and @reserve_on_open_page(size) { return @take_reserved(size) }
   first = try (@take_pages(size, :clean_only) else @take_pages(size, :any_unused))
   if size > max_small_size { return @allocate_large(size, first) }
@@ -158,7 +184,7 @@ inline fn start_short_block<C: Cell, n>(edit words: [C], edit ordinals: [u8]) {
 fn Space.reserve_before_collection(edit self, size: SmallSize) -> Bool {
   proved require @is_in_order() and not @has_reserved(size)
   claim @is_in_order() and result == @has_reserved(size)
-  claim keeps_blacklist(old @pool.states, @pool.states, size)
+  claim keeps_blacklist(old @pool.states, @pool.states, size, @page_limit)
   claim if not result {
     @reserved == old @reserved and @first_open == old @first_open and identical(@pages, old @pages)
   }
@@ -237,7 +263,7 @@ fn Space.take_pages_before_collection(edit self, size: Size) -> Size? {
   proved require @is_in_order()
   claim @is_in_order()
     and if result is some(first) { @are_claimed(first, size.ceil_div(page_words)) }
-  claim keeps_blacklist(old @pool.states, @pool.states, size)
+  claim keeps_blacklist(old @pool.states, @pool.states, size, @page_limit)
 
   if @has_allocated(@allowance) { return none }
   if @take_pages(size, :clean_only) is some(first) { return first }

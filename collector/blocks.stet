@@ -63,7 +63,7 @@ pub spec fn is_added(before: [Block?], after: [Block?], start: Int, size: Int) -
 
 // Says that no word of any of these blocks has changed.
 pub spec fn keeps_words<C: Exact>(blocks: [Block?], before: [C], after: [C]) -> Bool {
-  before.size == blocks.size and after.size == blocks.size and every offset in 0..blocks.size {
+  before.size == blocks.size and after.size >= blocks.size and every offset in 0..blocks.size {
     if blocks[offset] is not none { identical(after[offset], before[offset]) }
   }
 }
@@ -84,9 +84,10 @@ pub spec fn is_page_empty(blocks: [Block?], number: Int) -> Bool {
   }
 }
 
-// Says that a block would fit, on a run of empty pages or else beside others of its size.
-pub spec fn has_room(blocks: [Block?], size: Int) -> Bool {
-  (pages, count) = (blocks.size / page_words, size.ceil_div(page_words))
+// Says that a block would fit in a heap of this many pages, on a run of empty ones or else beside
+// others of its size.
+pub spec fn has_room(blocks: [Block?], size: Int, pages: Int) -> Bool {
+  count = size.ceil_div(page_words)
   (any first in 0..pages - count + 1 {
     every number in first..first + count { is_page_empty(blocks, number) }
   }) or any offset in 0..blocks.size { is_vacant_slot(blocks, offset, size) }

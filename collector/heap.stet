@@ -15,8 +15,8 @@ import ./layout {
   max_pages, max_slots, max_small_size, page_words, slot_bit, slot_has_its_words, slot_of,
   slot_start,
 }
-import ./pool { Choice, Pool, State, has_run }
-import ./reachability { Graph, closed_has_all, words_land }
+import ./pool { Choice, Pool, State, has_run, would_have_run }
+import ./reachability { Graph, closed_has_all, landings_are_kept_words, words_land }
 
 // The words outside the heap that a program can read.
 pub data Roots<C = Word> { stack: [C], globals: [C] }
@@ -41,10 +41,13 @@ pub type Heap<C: Cell = Word> { space: Space<C> }
   // It stays as it was asked for, and doesn't forget having blacklisted a page.
   claim every method except [words_of] {
     @space.heap_start == old @space.heap_start
-      and @space.size == old @space.size
+      and @space.page_limit == old @space.page_limit
       and @space.is_blacklisting == old @space.is_blacklisting
       and (@space.has_ever_blacklisted or not old @space.has_ever_blacklisted)
   }
+
+  // Only `allocate` changes its size, which Space's `where` keeps within the limit.
+  claim every method except [words_of, allocate] { @space.size == old @space.size }
 
 // With no `page_limit`, it never grows.
 pub fn Heap.new(
@@ -148,13 +151,19 @@ pub inline fn Heap.allocate(edit self, size: Size, roots: Roots<C>) -> Block? {
       and @space.has_zeros(block.start, size)
   }
 
-  // It only gives up if the reachable blocks leave no room.
-  claim if result is none { not has_room(reachable, size) }
+  // It only gives up if the reachable blocks leave no room at the limit, and then it hasn't grown.
+  claim if result is none { not has_room(reachable, size, @space.page_limit) }
+  claim if result is none { @space.size == old @space.size } else { @space.size >= old @space.size }
 
   // It avoids the blacklisted pages, which are those that its own collection found, if it made one.
-  spec swept = (old @space).states_after_collection(roots)
-  claim keeps_blacklist(old @space.pool.states, @space.pool.states, size)
-    or keeps_blacklist(swept, @space.pool.states, size)
+  // That covers new pages, as if they'd been there. It uses none of them while it can still grow.
+  claim keeps_blacklist(old @space.pool.states, @space.pool.states, size, @space.page_limit)
+    or keeps_blacklist(
+      (old @space).states_after_collection(roots, @space.pages.size),
+      @space.pool.states,
+      size,
+      @space.page_limit,
+    )
 
   start =
     try (@space.allocate_before_collection(size) else @space.collect_and_allocate(size, roots))
@@ -168,7 +177,7 @@ pub inline fn Heap.allocate_before_collection(edit self, size: Size) -> Size? {
   claim terminates
   claim @space.has_made(old @space, result, size)
   claim if result is some(start) { @space.has_zeros(start, size) }
-  claim keeps_blacklist(old @space.pool.states, @space.pool.states, size)
+  claim keeps_blacklist(old @space.pool.states, @space.pool.states, size, @space.page_limit)
 
   @space.allocate_before_collection(size)
 }
@@ -179,7 +188,7 @@ pub inline fn Heap.pair_before_collection(edit self, first: C, second: C) -> Siz
   claim terminates
   claim @space.has_made(old @space, result, 2)
   claim if result is some(start) { @space.has_pair(start, first, second) }
-  claim keeps_blacklist(old @space.pool.states, @space.pool.states, 2)
+  claim keeps_blacklist(old @space.pool.states, @space.pool.states, 2, @space.page_limit)
 
   @space.pair_before_collection(first, second)
 }
@@ -227,11 +236,17 @@ pub fn Heap.reachable_words(take self, roots: Roots<C>) -> Size {
   space.mark_from(roots, cell => cell.has_address_tag(), proof_only(graph))
 }
 
-pub inline fn Heap.address_at(self, offset: Size) -> C { @space.address_at(offset) }
+pub inline fn Heap.address_at(self, offset: Size) -> C {
+  require offset < @space.size
+  claim never panics
+
+  @space.address_at(offset)
+}
 
 // The address that a program is given for a block lands on that block's first word.
 pub proof fn addresses_land_on_their_blocks(plain: Heap<Word>, tagged: Heap<Tagged>, block: Block) {
-  require block.start < plain.space.size and tagged.space.heap_start == plain.space.heap_start
+  require tagged.space.heap_start == plain.space.heap_start
+  require block.start < plain.space.size and block.start < tagged.space.size
 
   spec address = plain.address_at(block.start)
   claim heap_offset(address, plain.space.heap_start, plain.space.size) == block.start
@@ -263,15 +278,15 @@ spec fn state_after(graph: Graph, number: Int, is_blacklisting: Bool) -> State {
   if is_blacklisting and is_hit { :blacklisted } else { :clean }
 }
 
-spec fn Space.states_after_collection(self, roots: Roots<C>) -> [State] {
+spec fn Space.states_after_collection(self, roots: Roots<C>, pages: Size) -> [State] {
   opaque
 
-  claim result.size == @pages.size
-  claim every number in 0..@pages.size {
+  claim result.size == pages
+  claim every number in 0..pages {
     result[number] == state_after(@graph(roots), number, @is_blacklisting)
   }
 
-  range_list(0, @pages.size).map(number => state_after(@graph(roots), number, @is_blacklisting))
+  range_list(0, pages).map(number => state_after(@graph(roots), number, @is_blacklisting))
 }
 
 // Any word may be a reference.

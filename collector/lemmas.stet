@@ -144,24 +144,27 @@ proof fn kept_pages_have_blocks(pages: [Page], blocks: [Block?]) {
   }
 }
 
-// If there's room after a collection, it's in an open page or in the pool.
+// If there's room after a collection, it's in an open page, or in the pool once that has grown.
 proof fn room_is_found(
   blocks: [Block?],
   pages: [Page],
   states: [State],
   first_open: [u32?],
   size: Int,
+  page_limit: Int,
 ) {
   require size >= 1, are_placed(blocks, pages), states.size == pages.size
   require is_all_on_offer(blocks, pages, states, first_open)
 
   spec is_listed = size < first_open.size and first_open[size] is not none
-  claim if has_room(blocks, size) { is_listed or can_take(states, size, :any_unused) }
+  spec count = size.ceil_div(page_words)
+  claim if has_room(blocks, size, page_limit) {
+    is_listed or would_have_run(states, count, page_limit)
+  }
 
-  count = size.ceil_div(page_words)
-  prove every first in 0..pages.size - count + 1 {
+  prove every first in 0..page_limit - count + 1 {
     if (every number in first..first + count { is_page_empty(blocks, number) }) {
-      has_run(states, first, count, :any_unused)
+      every page in first..first + count { states.get(page) != :in_use }
     }
   }
 

@@ -261,11 +261,14 @@ spec fn has_clean_run(states: [State], count: Int) -> Bool {
   }
 }
 
-// Says that each blacklisted page still is, unless it had to be used for a block of this size.
-spec fn keeps_blacklist(before: [State], after: [State], size: Int) -> Bool {
+// Says that each blacklisted page still is, unless the heap is at its limit and the page had to be
+// used for a block of this size.
+spec fn keeps_blacklist(before: [State], after: [State], size: Int, page_limit: Int) -> Bool {
   after.size == before.size and every number in 0..before.size {
     if before[number] == :blacklisted and after[number] != :blacklisted {
-      after[number] == :in_use and not has_clean_run(before, size.ceil_div(page_words))
+      after[number] == :in_use
+        and after.size == page_limit
+        and not has_clean_run(before, size.ceil_div(page_words))
     }
   }
 }

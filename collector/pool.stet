@@ -102,7 +102,9 @@ pub fn Pool.has_clean_run(self, count: Size) -> Bool {
   require count >= 1
   claim result == any first in 0..@states.size { has_run(@states, first, count, :clean_only) }
 
-  find_run(@states, 0, count, :clean_only) is not none
+  first = find_run(@states, 0, count, :clean_only) else return false
+  prove has_run(@states, first, count, :clean_only)
+  true
 }
 
 // Says whether there would be `count` unused pages together, once it had grown to this many.

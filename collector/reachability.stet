@@ -44,7 +44,56 @@ spec fn Graph.is_landed_on_within(self, offset: Int, hops: Int) -> Bool {
   }
 }
 
+// Returns the words, with -1 for each that's in no reachable block.
+pub spec fn Graph.kept_words(self) -> [Int] {
+  opaque
+
+  claim result.size == @words.size
+  claim every at in 0..@words.size {
+    result[at] == if @is_reachable(at) { @words[at] } else { -1 }
+  }
+
+  range_list(0, @words.size).map(at => if @is_reachable(at) { @words.get(at) else -1 } else { -1 })
+}
+
 // The rest of this file is lemmas.
+
+// Once the reachable blocks are known, finding where words land takes no more tracing.
+pub proof fn landings_are_kept_words(graph: Graph) {
+  require graph.words.size == graph.blocks.size
+  claim every offset in graph.roots { graph.is_landed_on(offset) } by {
+    lands_after(graph, offset, Hops { count: 0 })
+  }
+
+  claim every from, offset in graph.kept_words() {
+    if offset >= 0 { graph.is_landed_on(offset) }
+  } by {
+    prove every at in 0..graph.blocks.size {
+      if graph.blocks[at] == graph.blocks[from] and graph.is_landed_on(at) {
+        graph.is_landed_on(offset)
+      }
+    } by {
+      words_land(graph, at)
+    }
+  }
+
+  claim every offset: Int {
+    if graph.is_landed_on(offset) { graph.roots.has(offset) or graph.kept_words().has(offset) }
+  } by {
+    unfold graph.is_landed_on(offset)
+    prove every hops: Hops {
+      if graph.is_landed_on_within(offset, hops.count) {
+        graph.roots.has(offset) or graph.kept_words().has(offset)
+      }
+    } by {
+      prove every at in 0..graph.blocks.size {
+        if graph.is_landed_on_within(at, hops.count - 1) { graph.is_landed_on(at) }
+      } by {
+        lands_after(graph, at, Hops { count: hops.count - 1 })
+      }
+    }
+  }
+}
 
 pub proof fn words_land(graph: Graph, at: Int) {
   require block_of(graph.blocks, at) is not none, graph.is_landed_on(at)
