@@ -61,9 +61,7 @@ pub spec fn Graph.kept_words(self) -> [Int] {
 // Once the reachable blocks are known, finding where words land takes no more tracing.
 pub proof fn landings_are_kept_words(graph: Graph) {
   require graph.words.size == graph.blocks.size
-  claim every offset in graph.roots { graph.is_landed_on(offset) } by {
-    lands_after(graph, offset, Hops { count: 0 })
-  }
+  claim every offset in graph.roots { graph.is_landed_on(offset) }
 
   claim every from, offset in graph.kept_words() {
     if offset >= 0 { graph.is_landed_on(offset) }
@@ -79,19 +77,6 @@ pub proof fn landings_are_kept_words(graph: Graph) {
 
   claim every offset: Int {
     if graph.is_landed_on(offset) { graph.roots.has(offset) or graph.kept_words().has(offset) }
-  } by {
-    unfold graph.is_landed_on(offset)
-    prove every hops: Hops {
-      if graph.is_landed_on_within(offset, hops.count) {
-        graph.roots.has(offset) or graph.kept_words().has(offset)
-      }
-    } by {
-      prove every at in 0..graph.blocks.size {
-        if graph.is_landed_on_within(at, hops.count - 1) { graph.is_landed_on(at) }
-      } by {
-        lands_after(graph, at, Hops { count: hops.count - 1 })
-      }
-    }
   }
 }
 
