@@ -32,15 +32,12 @@ None.
 - In a heap that's at its limit, a blacklisted page is used when no other unused page will do.
 - Blocks never move, so a heap whose limit is too small stops the program with a fault. What it has
   drawn is the start of the right drawing.
-- The heap grows only just after a collection that an allocation made, and never shrinks. It doubles,
-  or goes to its limit if that's less, for as long as over half of its pages are in use or
+- The heap grows only just after a collection that an allocation made, and never shrinks. It
+  doubles, or goes to its limit if that's less, for as long as over half of its pages are in use or
   blacklisted, or the block has neither a vacant slot nor a run of clean pages.
 - New pages are blacklisted as if they'd been there for that collection, and count toward the next
   doubling. The wait for the next collection goes by the new size. It all counts as one collection.
 - If a block would have no room even at the limit, the heap doesn't grow.
-- A limit that isn't reached costs no time and no memory.
-- Settings are refused before anything runs if `heap_start` is under 65,536, if the limit is under
-  `heap_pages`, or if `heap_start` plus 128 times the limit is over 2,147,483,647.
 - Wherever the heap starts, it's a misuse to compare an address with a number of 65,536 or more, or
   to load or store through such a number.
 - Disguising an address is any arithmetic on one, other than moving it within its block, or making

@@ -39,13 +39,40 @@ fn main() {
 
 A program draws what it would with unlimited memory, provided that it never disguises addresses or
 draws with them. NOTES.md says what counts as that, and `retention.measure` fails at the first
-instruction that does it. If the heap is too small, `run` fails with an `:out_of_memory` fault.
+instruction that does it. If the heap's limit is too small, `run` fails with an `:out_of_memory`
+fault.
+
+## Choosing a heap
+
+`Options` and `measure` both take these. A program that the report passes draws the same with any
+of them, if it has room.
+
+| Setting | What it is | Default |
+|-|-|-|
+| `heap_start` | The address of the heap's first word. Pages count from there. | 65,536 |
+| `heap_pages` | The heap's size at first, in pages of 128 words | 512 |
+| `max_heap_pages` | The limit that it may grow to | `heap_pages`, so it doesn't grow |
+
+- **For large coordinates,** put `heap_start` above every number that the program keeps. A number
+  that lands in the heap keeps garbage alive, and an A4 sheet in microns goes up to 297,000.
+  `heap_start: 1 << 30` suits any sheet, and costs nothing.
+- **For a drawing of unknown size,** leave `heap_pages` alone, and set `max_heap_pages` to the most
+  that you can spare. A page takes about 670 bytes, or 1,200 in the report. A limit that isn't
+  reached costs no time or memory. The heap doubles when a collection leaves it over half full, or
+  without room for the block, and `statistics().heap_pages` is its present size.
+- **For both,** use `Options { heap_start: 1 << 30, max_heap_pages: 1_000_000 }`, which allows about
+  670 MB. Growing alone is a poor cure for large coordinates, as the heap has to outgrow them.
+
+Settings are refused if `heap_start` is under 65,536, if the limit is under `heap_pages`, or if
+`heap_start` plus 128 times the limit is over 2,147,483,647. So the highest limit is 16,776,703 from
+the default start, and 8,388,607 from `1 << 30`. As with a heap of 0 pages, that's an error when you
+compile, or else a panic before anything runs.
 
 ## Limits
 
 | Limit | Given to | Default | Fault |
 |-|-|-|-|
-| `heap_pages`, of 128 words | `Options`, `measure` | 512 | `:out_of_memory` |
+| `max_heap_pages` | `Options`, `measure` | `heap_pages` | `:out_of_memory` |
 | `stack_words` | `Options`, `measure` | 16,777,216 | `:stack_overflow` |
 | `max_steps` | `measure` | none | `:too_many_steps` |
 
@@ -71,8 +98,8 @@ Two costs are accepted:
     tmp/demo                          # times the samples, and reports their garbage
     tmp/demo rosette > rosette.svg    # or dragon, or stars
 
-In the default heap of 256 KiB, the rosette makes 2.4 million allocations in under a tenth of a second.
-The star trails pack each star into one word, and many of those look like addresses:
+In the default heap of 256 KiB, the rosette makes 2.4 million allocations in under a tenth of a
+second. The star trails pack each star into one word, and many of those look like addresses:
 
     blacklisting                      with     without
     words reachable at the end           0           0
@@ -84,16 +111,18 @@ The star trails pack each star into one word, and many of those look like addres
 
 Blacklisting can't help if a number only appears once its page is in use, or if nearly every page
 is hit. With 6,000 stars in that heap, it still saves all 41,402 words of garbage. With 10,000, the
-blacklisted pages have to be used, and about 50,000 words are retained either way.
+blacklisted pages have to be used, and about 50,000 words are retained either way. If the heap may
+grow, it ends with 4,096 pages, of which 1,434 are blacklisted, and no garbage.
 
 ## Speed
 
     stet build bench/main.stet -o tmp/bench && tmp/bench
     stet build bench/unusual.stet -o tmp/unusual && tmp/unusual
 
-The first runs a batch of large drawings, in about 1.6 s on one core. The rosette's 20 million
-allocations take under 0.4 s of that, and its report about as long again. The peak of 182 MB is the
-dragon's heap and its 4 million lines.
+The first runs a batch of large drawings, in about 2.4 s on one core. The rosette's 20 million
+allocations take under 0.4 s of that, and its report about as long again. The peak of 208 MB is the
+dragon's heap and its 4 million lines. A heap that has moved is as fast as any other. The dragon
+takes about a third longer if its heap has to grow from 1 page to 150,000.
 
 The second times tiny programs, and those that miss the fast paths. These run several times slower:
 - A loop that changes the depth of the stack, or a procedure with over 96 words of locals and stack.
@@ -110,12 +139,15 @@ run the same register code as `run_for`. Its checks add about 5% to 20%.
 ## How it works
 
 The collector, in collector/:
-- A word has 32 bits, addresses count words from 65,536, and a page has 128 words.
-- Each size from 1 to 64 words is a class with pages of its own. A larger block takes a run of pages.
+- A word has 32 bits, addresses count words from `heap_start`, and a page has 128 words.
+- Each size from 1 to 64 words is a class with pages of its own. A larger block takes a run of
+  pages.
 - One range test rejects most numbers. For the rest, a byte that's kept beside the heap says where
   the word is in its block, if it's in one. Loads and stores check their bounds by that byte too.
   Those bytes add a quarter to the heap's memory.
 - Marking sets a bit for each block, and a page's other slots are then vacant. Nothing moves.
+- New pages are added at the heap's end. One pass over the roots and the kept words finds which of
+  them to blacklist.
 
 The machine, in machine/ and translator/:
 - A plain stack machine runs a program at first, and makes every collection and every fault.
@@ -130,19 +162,21 @@ The machine, in machine/ and translator/:
 
 ### Proved
 
-These hold for a heap of any size, after any calls on it. The claims are in collector/heap.stet, and
-"reachable" is defined in collector/reachability.stet.
+These hold for a heap of any start, size and limit, after any calls on it. The claims are in
+collector/heap.stet and growth.stet, and "reachable" is defined in collector/reachability.stet.
 - No two blocks overlap. A new block has the size asked for, and holds zeros or the words given.
 - A collection keeps exactly the blocks that the roots lead to, and changes no word. That covers
   marking's shortcuts, for two-word blocks and for 32 words at a time.
-- An allocation never frees, changes or overlaps a reachable block, whether or not it collects.
-- An allocation fails only if the reachable blocks leave no room: no run of empty pages that's long
-  enough, and no vacant slot of that size.
+- An allocation never frees, changes or overlaps a reachable block, whether or not it collects or
+  grows the heap.
+- The heap never shrinks or passes its limit. Only an allocation that succeeds can grow it.
+- An allocation fails only if the reachable blocks leave no room at that limit: no run of empty
+  pages that's long enough, and no vacant slot of that size.
 - The bounds check for a load or a store, by the byte beside each word, passes exactly the words of
   the block that the address lands in, and can't panic. A store changes just its own word.
 - With blacklisting on, a collection blacklists exactly the empty pages that a root or a reachable
-  word landed on. Making a block leaves each of those blacklisted, unless no run of clean pages is
-  long enough for it.
+  word landed on, including those that the heap then grows by. Making a block leaves each of those
+  blacklisted, unless the heap is at its limit and no run of clean pages is long enough for it.
 - A collection truly counts the words that it kept and the pages that it blacklisted. The report's
   count of the words that tagged addresses lead to is exact too.
 - Allocating and collecting always end, and can't panic unless a running count passes 2^63.
@@ -160,15 +194,19 @@ Where the proofs stop:
   reciprocal.
 - That register code keeps to the stack's limit, and that a program which fits is never stopped, are
   only tested.
+- That a machine's heap has the start and the limit in its options is only tested.
 - They don't say how long a call takes, or that the computer has the memory for it.
 
 ### Only tested
 
-- When collections come, where blocks go, and the other statistics. They're compared with a heap
-  that takes one slot at a time. The heap is also compared with a plain list of blocks.
+- When collections come, when the heap grows and how far, where blocks go, and the other statistics.
+  They're compared with a heap that takes one slot at a time. The heap is also compared with a plain
+  list of blocks.
 - Programs draw what they would with unlimited memory. The samples and random programs are compared
   with a reference machine that has typed values and never collects. A program that rewires a graph
   may run out of memory only if a plain search finds that there's no room.
+- Programs draw the same wherever the heap starts and however it grows, and it grows alike in one go
+  or in steps. Small programs and their reports fit in 4 MB with the highest limit.
 - A program can be paused at any step, collected, and run on. If none of its numbers looks like an
   address, that keeps just as many words as the reference can reach there.
 - A program reads from a block what it last stored there. Random programs that store and read back

@@ -273,3 +273,9 @@ test "so is a limit that's under the first size, or would pass the highest addre
   expect is_refused(2_147_483_392, 1, 2) and not is_refused(2_147_483_391, 1, 2)
   expect is_refused(65_664, 1, 16_776_703) and not is_refused(65_663, 1, 16_776_703)
 }
+
+test "the README's settings suit a drawing of unknown size with large coordinates" {
+  var machine = Machine(wide_drawing(), Options { heap_start: 1 << 30, max_heap_pages: 1_000_000 })
+  machine.run()
+  expect machine.statistics().heap_pages == 512 and machine.statistics().peak_retained_words == 2
+}
