@@ -1,7 +1,9 @@
 # Notes
 
 ## Open questions about the spec
-None.
+- What should `shrink_heap` do if a kept block lies past the pages that I ask for? Its ticket says
+  to cut the heap down to that many, but that would free the block (rule 1), and blocks can't move.
+  So it stops just after the last page that has a kept block, and returns that larger size.
 
 ## Rules that must always hold
 1. Nothing that my program can reach is ever freed, or changed behind its back.
@@ -27,24 +29,37 @@ None.
 13. My heap never passes its limit, and I run out of memory only if the kept blocks leave no room at
     that limit.
 14. My heap's sizes and statistics are the same, whether I run in one go or a few steps at a time.
+15. Once I've shrunk it, a heap takes about the memory of a new one of its size, however large it
+    was before.
+16. A heap that I've shrunk can always grow back to its limit.
+17. A machine that I never shrink has the drawing, statistics and speed that it would have if there
+    were no `shrink_heap`.
 
 ## Other rules
 - In a heap that's at its limit, a blacklisted page is used when no other unused page will do.
 - Blocks never move, so a heap whose limit is too small stops the program with a fault. What it has
   drawn is the start of the right drawing.
-- The heap grows only just after a collection that an allocation made, and never shrinks. It
-  doubles, or goes to its limit if that's less, for as long as over half of its pages are in use or
-  blacklisted, or the block has neither a vacant slot nor a run of clean pages.
+- The heap grows only just after a collection that an allocation made. It doubles, or goes to its
+  limit if that's less, for as long as over half of its pages are in use or blacklisted, or the
+  block has neither a vacant slot nor a run of clean pages.
 - New pages are blacklisted as if they'd been there for that collection, and count toward the next
   doubling. The wait for the next collection goes by the new size. It all counts as one collection.
 - If a block would have no room even at the limit, the heap doesn't grow.
+- Only `shrink_heap` shrinks a heap, and the report never does. It makes one collection, and then
+  takes pages off the end, whether they're clean or blacklisted. The count of blacklisted pages and
+  the wait for the next collection go by the pages that are left.
+- `shrink_heap` takes any number from 1 up, even one that no heap could have. If the heap has no
+  more pages than that, it only collects.
+- Shrinking leaves the heap's start and limit as they were. With no `max_heap_pages`, the limit is
+  the `heap_pages` that the machine was made with.
 - Wherever the heap starts, it's a misuse to compare an address with a number of 65,536 or more, or
   to load or store through such a number.
 - Disguising an address is any arithmetic on one, other than moving it within its block, or making
   one up from a number. An address just past a block's end may be compared or subtracted, but it
   keeps nothing alive, so it can't be moved back in. A branch on where a block happens to lie counts
   as drawing with its address.
-- The first allocation starts with a collection, so a program's starting globals blacklist pages.
+- The first allocation starts with a collection, so a program's starting globals blacklist pages. If
+  I've already collected or shrunk the heap, that was the first collection.
 - After that, a collection comes when a new page is needed and the program has allocated as many
   words as were last kept and in the roots, or an eighth of the heap if that's more. It also comes
   when there's no room.
