@@ -95,6 +95,18 @@ pub fn Pool.grow_to(edit self, pages: PageCount) {
   @resume_at.clear()
 }
 
+// Takes pages off the end, until there are this many or the last is in use, and frees their memory.
+pub fn Pool.shrink_toward(edit self, pages: PageCount) {
+  require pages <= @states.size
+  claim pages <= @states.size and @states.is_prefix_of(old @states)
+  claim every page in @states.size..old @states.size { (old @states)[page] != :in_use }
+  claim @states.size == pages or @states[@states.size - 1] == :in_use
+
+  @states.truncate(max(pages, @unused_from()))
+  @states.shrink_to_fit()
+  @resume_at = []
+}
+
 // Says whether over half of the pages are in use or blacklisted.
 pub fn Pool.is_crowded(self) -> Bool { 2 * @states.count(state => state != :clean) > @states.size }
 
@@ -112,9 +124,12 @@ pub fn Pool.could_fit(self, count: Size, pages: PageCount) -> Bool {
   require count >= 1 and pages >= @states.size
   claim result == would_have_run(@states, count, pages)
 
-  last_used = @states.find_last_where(state => state == :in_use)
-  unused_from = if last_used is some(page) { page + 1 } else { 0 }
-  unused_from + count <= pages or find_run(@states, 0, count, :any_unused) is not none
+  @unused_from() + count <= pages or find_run(@states, 0, count, :any_unused) is not none
+}
+
+// Returns the page after the last one that's in use, or 0 if none is.
+fn Pool.unused_from(self) -> Size {
+  if @states.find_last_where(state => state == :in_use) is some(page) { page + 1 } else { 0 }
 }
 
 fn find_run(states: [State], from: Size, count: Size, choice: Choice) -> Size? {

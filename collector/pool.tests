@@ -2,7 +2,7 @@ const pages = 12
 
 type Page = Int where 0 <= it < pages
 type RunLength = Int where 1 <= it <= 4
-type Step = take_run(RunLength, Choice) | release(Page, Bool) | add_page
+type Step = take_run(RunLength, Choice) | release(Page, Bool) | add_page | shrink(Page)
 
 test "it gives the run that a search from the start would" (steps: List<Step>) {
   var pool = Pool(pages), model = List.filled(pages, State.clean)
@@ -11,6 +11,10 @@ test "it gives the run that a search from the start would" (steps: List<Step>) {
       :add_page => {
         model.push(:clean)
         pool.grow_to(model.size)
+      }
+      :shrink(last_page) => {
+        pool.shrink_toward(min(last_page + 1, model.size))
+        while model.size > last_page + 1 and model.last() != :in_use { model.pop() }
       }
       :take_run(count, choice) => {
         expect pool.has_clean_run(count) == (lowest_run(model, count, :clean_only) is not none)
@@ -24,6 +28,7 @@ test "it gives the run that a search from the start would" (steps: List<Step>) {
         if lowest is some(first) { model[first..first + count].fill(:in_use) }
       }
       :release(page, is_suspect) => {
+        if page >= model.size { continue }
         pool.release(page, is_suspect)
         model[page] = if is_suspect { :blacklisted } else { :clean }
       }
@@ -66,4 +71,13 @@ test "a pool is crowded once over half of it is in use or blacklisted" {
   expect not pool.is_crowded()
   pool.release(pages - 1, is_suspect: true)
   expect pool.is_crowded()
+}
+
+test "shrinking takes clean and blacklisted pages, and stops at one that's in use" {
+  var pool = Pool(pages)
+  _ = pool.take_run(5, :clean_only)
+  pool.release(3, is_suspect: false)
+  pool.release(8, is_suspect: true)
+  pool.shrink_toward(1)
+  expect pool.states == [:in_use, :in_use, :in_use, :clean, :in_use]
 }
