@@ -47,7 +47,7 @@ fn Space.grow_for(edit self, size: Size, roots: Roots<C>, graph: ProofOnly<Graph
 
   if pool.states.size > @pages.size {
     @add_pages(pool)
-    @take_stock()
+    @take_stock(roots)
   }
 }
 

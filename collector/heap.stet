@@ -1,7 +1,7 @@
 // A heap of untyped blocks, which never move. All that's known about a block is kept apart from its
 // words, so nothing that a program stores can damage it.
 
-part space, order, allocation, collection, growth, lemmas, tracing
+part space, order, allocation, collection, growth, shrinking, lemmas, tracing
 
 import masks
 import ./blocks {
@@ -46,10 +46,10 @@ pub type Heap<C: Cell = Word> { space: Space<C> }
       and (@space.has_ever_blacklisted or not old @space.has_ever_blacklisted)
   }
 
-  // Only `allocate` changes its size, which Space's `where` keeps within the limit.
-  claim every method except [words_of, allocate] { @space.size == old @space.size }
+  // Only `allocate` and `shrink` change its size, which Space's `where` keeps within the limit.
+  claim every method except [words_of, allocate, shrink] { @space.size == old @space.size }
 
-// With no `page_limit`, it never grows.
+// With no `page_limit`, it never has more pages than it starts with.
 pub fn Heap.new(
   pages: PageCount,
   is_blacklisting: Bool = true,
@@ -225,6 +225,14 @@ pub fn Heap.collect(edit self, roots: Roots<C>) {
   claim if @space.totals.blacklisted_pages > 0 { @has_ever_blacklisted() }
 
   @space.collect(roots)
+}
+
+// Collects, and then cuts the heap down to this many pages, if it has more. Blocks never move, so
+// the cut stops short at the last page that has one.
+pub fn Heap.shrink(edit self, pages: Int, roots: Roots<C>) {
+  require pages >= 1
+
+  @space.shrink(pages, roots)
 }
 
 // Returns how many words are in the blocks that cells with an address's tag lead to.

@@ -171,3 +171,17 @@ test "a few survivors among much garbage don't spread over the whole heap" {
   // The survivors would fill an eighth of the heap.
   expect heap.allocate(128 * page_words, on_stack([head])) is not none
 }
+
+test "shrinking stops at the last page of a kept block, until that's dropped" {
+  var heap = Heap(16)
+  size = each(1, 2, 64, 65, 128, 129, 300)
+  garbage = heap.must_allocate(5 * page_words)
+  block = heap.must_allocate(size, [garbage.address()])
+  heap.words_of(block).fill(7)
+  heap.shrink(each(1, 5, 6), on_stack([block.address()]))
+  expect heap.statistics().heap_pages == 5 + size.ceil_div(page_words)
+  expect heap.block_at(block.address()) == block and heap.words_of(block).all(word => word == 7)
+
+  heap.shrink(1, on_stack([]))
+  expect heap.statistics().heap_pages == 1 and heap.block_at(block.address()) is none
+}

@@ -85,6 +85,15 @@ fn World.store(edit self) {
   @heap.words_of(block)[index] = word
 }
 
+// Asks for any number of pages up to the limit, or just over it.
+fn World.shrink(edit self) {
+  pages = 1 + @rng.below([2, @pages, @limit + 1][@rng.below(3)])
+  @heap.shrink(pages, split(@roots))
+  @blocks = reachable(@blocks, @roots)
+  while @pages > pages and @is_empty_page(@pages - 1) { @pages -= 1 }
+  @follow_collection()
+}
+
 // Collects in the model too, and expects the heap to have kept exactly the same blocks.
 fn World.follow_collection(edit self, growing_for: Size? = none) {
   @blocks = reachable(@blocks, @roots)
@@ -162,7 +171,7 @@ fn World.has_empty_run(self, count: Size, pages: Size, avoiding: Set<Int>) -> Bo
 
 type HeapPages = Int where 1 <= it <= 48
 
-fn expect_as_the_model(seed: u32, pages: HeapPages, limit: HeapPages) {
+fn expect_as_the_model(seed: u32, pages: HeapPages, limit: HeapPages, is_shrunk: Bool = false) {
   is_blacklisting = seed % 4 != 3
   start = any_start(seed, limit)
   var world = World {
@@ -175,17 +184,18 @@ fn expect_as_the_model(seed: u32, pages: HeapPages, limit: HeapPages) {
   }
 
   for _ in 0..400 {
-    match world.rng.below(20) {
+    match world.rng.below(if is_shrunk { 22 } else { 20 }) {
       0..=9 => world.allocate()
       10..=15 => world.store()
       16..=18 => {
         word = world.any_word()
         world.roots[world.rng.below(world.roots.size)] = word
       }
-      else => {
+      19 => {
         world.heap.collect(split(world.roots))
         world.follow_collection()
       }
+      else => world.shrink()
     }
   }
 
@@ -199,4 +209,8 @@ test "it keeps and blacklists what the model does" (seed: u32, pages: HeapPages)
 
 test "so it does as it grows, which it does when the model does" (seed: u32, limit: HeapPages) {
   expect_as_the_model(seed, pages: 1 + random.new(seed).below(min(limit, 5)), limit: limit)
+}
+
+test "and as it's shrunk, and grows again" (seed: u32, limit: HeapPages) {
+  expect_as_the_model(seed, 1 + random.new(seed).below(limit), limit, is_shrunk: true)
 }

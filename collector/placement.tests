@@ -96,6 +96,15 @@ fn PlainHeap.grow(edit self, size: Size, roots: [Word]) {
   }
 }
 
+// This too makes the collection again, in the smaller heap.
+fn PlainHeap.shrink(edit self, pages: Size, roots: [Word]) {
+  @collect(roots)
+  is_used = @used_pages()
+  while @pages > pages and not is_used[@pages - 1] { @pages -= 1 }
+  @statistics.collections -= 1
+  @collect(roots)
+}
+
 fn PlainHeap.collect(edit self, roots: [Word]) {
   offsets = roots.map(word => Int(word) - @start)
   @blocks.retain(block => offsets.any(offset => block.start <= offset < block.start + block.size))
@@ -113,13 +122,22 @@ fn PlainHeap.collect(edit self, roots: [Word]) {
 
 type HeapPages = Int where 1 <= it <= 150
 
-fn expect_plain_placement(seed: u32, pages: HeapPages, limit: HeapPages) {
+fn expect_plain_placement(seed: u32, pages: HeapPages, limit: HeapPages, is_shrunk: Bool = false) {
   (is_blacklisting, start) = (seed % 4 != 3, any_start(seed, limit))
   var rng = random.new(seed), roots = List.filled(1 + rng.below(3 * pages), Word(0))
   var heap = Heap(pages, is_blacklisting, start, limit)
   var plain = PlainHeap { start, pages, limit, is_blacklisting }
   for edit root in roots { root = Word(start + rng.below(limit * page_words)) }
   for _ in 0..300 {
+    if is_shrunk and rng.chance(0.03) {
+      // With fewer roots, there's more to take.
+      roots[rng.below(roots.size)..].fill(0)
+      asked = 1 + rng.below([2, plain.pages, limit + 1][rng.below(3)])
+      heap.shrink(asked, Roots { stack: roots, globals: [] })
+      plain.shrink(asked, roots)
+      expect heap.statistics() == Statistics { ..plain.statistics, heap_pages: plain.pages }
+    }
+
     size = 1 + rng.below([3, 3, 3, 70, 400][rng.below(5)])
     block = heap.allocate(size, Roots { stack: roots, globals: [] })
     expect block?.start == plain.allocate(size, roots)
@@ -137,4 +155,8 @@ test "blocks go where a plain heap puts them" (seed: u32, pages: HeapPages) {
 test "a heap grows when a plain one does, and as far" (seed: u32, limit: HeapPages) {
   pages = 1 + random.new(seed).below(limit.ceil_div(2))
   expect_plain_placement(seed, pages, limit)
+}
+
+test "a heap that's shrunk goes on as a plain one does" (seed: u32, limit: HeapPages) {
+  expect_plain_placement(seed, 1 + random.new(seed).below(limit), limit, is_shrunk: true)
 }
