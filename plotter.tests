@@ -274,6 +274,18 @@ test "so is a limit that's under the first size, or would pass the highest addre
   expect is_refused(65_664, 1, 16_776_703) and not is_refused(65_663, 1, 16_776_703)
 }
 
+fn is_shrinking_refused(pages: Int) -> Bool {
+  panics(() => {
+    var machine = Machine(program_of([]))
+    _ = machine.shrink_heap(pages)
+  })
+}
+
+test "so is shrinking a heap to no pages" {
+  sim.allow_panics(2)
+  expect is_shrinking_refused(0) and is_shrinking_refused(-1) and not is_shrinking_refused(1)
+}
+
 test "the README's settings suit a drawing of unknown size with large coordinates" {
   var machine = Machine(wide_drawing(), Options { heap_start: 1 << 30, max_heap_pages: 1_000_000 })
   machine.run()

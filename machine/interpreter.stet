@@ -25,7 +25,7 @@ pub data Options {
   // The address of the heap's first word. A number that's below it never keeps garbage alive.
   heap_start: HeapStart = first_address,
 
-  // The heap starts with `heap_pages`, and may grow to this many. If it's none, it never grows.
+  // The heap starts with `heap_pages`, and may grow to this many. None means `heap_pages`.
   max_heap_pages: PageCount? = none,
 } where is_possible_heap(heap_start, heap_pages, max_heap_pages else heap_pages)
 
@@ -110,6 +110,16 @@ pub fn Machine.collect(edit self) {
   claim @heap.has_collected(old @heap, Roots { stack: old @stack, globals: old @globals })
 
   @heap.collect(Roots { stack: @stack, globals: @globals })
+}
+
+// Collects, and then cuts the heap down to this many pages, if it has more, and frees their memory.
+// Blocks never move, so the cut stops short at the last page that has a kept one. Returns how many
+// pages are left. The heap can still grow to its limit.
+pub fn Machine.shrink_heap(edit self, pages: Int) -> Size {
+  require pages >= 1
+
+  @heap.shrink(pages, Roots { stack: @stack, globals: @globals })
+  @statistics().heap_pages
 }
 
 pub fn Machine.statistics(self) -> Statistics { @heap.statistics() }

@@ -1,0 +1,126 @@
+// Shrinks machines' heaps, before, during and after their runs.
+
+import ./instructions { Code, Op, count_up, sequence }
+import ./plotter { Builder, Fault, Machine, Options, Point, Program, Word }
+
+const from_1_to_1000 = Options { heap_pages: 1, max_heap_pages: 1000 }
+
+fn program_of(main: [Op], globals: [Word] = []) -> Program {
+  var builder = Builder()
+  _ = builder.globals(globals)
+  builder.finish(main) catch error { panic("it's well formed, but {error}") }
+}
+
+// This takes 13 steps for each link, and 6 more.
+fn chain(links: Word) -> Code {
+  count_up(0, [:push(links)], [:push(0), :get(1), :pack(2), :set(1)])
+}
+
+const drop_chain: Code = [:push(0), :set(1)]
+const keep_point: Code = [:push(3), :push(4), :pack(2), :set(2)]
+const line_to_point: Code = [:get(2), :load(0), :get(2), :load(1), :line_to]
+
+fn paused(main: [Op], steps: Size) -> Machine {
+  var machine = Machine(program_of(main), from_1_to_1000)
+  expect not machine.run_for(steps)
+  machine
+}
+
+fn ends_of_lines(machine: Machine) -> List<Point> { machine.drawing.lines.map(line => line.to) }
+
+test "shrinking collects once, and never grows a heap" {
+  var machine = Machine(program_of(chain(1025) + drop_chain), from_1_to_1000)
+  machine.run()
+  expect machine.statistics().heap_pages == 32 and machine.statistics().collections == 6
+  expect machine.shrink_heap(32) == 32
+  expect machine.shrink_heap(5) == 5
+  expect machine.shrink_heap(100) == 5
+
+  statistics = machine.statistics()
+  expect statistics.heap_pages == 5 and statistics.collections == 9
+  expect statistics.retained_words == 0 and statistics.peak_retained_words == 2048
+  expect machine.run_for(0)
+}
+
+test "it only collects if the heap has no more pages than that, however many it is" {
+  var collected = paused(chain(1025) + drop_chain + chain(100), 13_500), shrunk = copy collected
+  collected.collect()
+  expect shrunk.shrink_heap(each(32, 33, 1001, 16_776_704, Int.max_value())) == 32
+  expect shrunk.statistics() == collected.statistics()
+  collected.run()
+  shrunk.run()
+  expect shrunk.statistics() == collected.statistics() and shrunk.stack == collected.stack
+}
+
+test "a point on a page that's left is kept" {
+  var machine = paused(sequence([keep_point, chain(1025), drop_chain, line_to_point]), 13_337)
+  expect machine.shrink_heap(1) == 1 and machine.statistics().retained_words == 2
+  machine.run()
+  expect ends_of_lines(machine) == [Point { x: 3, y: 4 }]
+}
+
+test "a point on a later page is kept too, and the cut stops there" {
+  var machine = paused(sequence([chain(1025), keep_point, drop_chain, line_to_point]), 13_337)
+  expect machine.shrink_heap(each(1, 16, 17)) == 17 and machine.statistics().retained_words == 2
+  machine.run()
+  expect ends_of_lines(machine) == [Point { x: 3, y: 4 }]
+}
+
+test "it stops too at garbage that a number keeps" {
+  last_link: Word = 65_536 + 2 * 1024
+  main = chain(1025) + drop_chain + [:push(last_link), :set_global(0)]
+  var machine = Machine(program_of(main, globals: [0]), from_1_to_1000)
+  machine.run()
+  expect machine.shrink_heap(1) == 17 and machine.statistics().retained_words == 2050
+}
+
+test "a heap doubles from its new size, in one go or in steps" {
+  var machine = paused(chain(1025) + drop_chain + chain(1025), 13_333)
+  expect machine.shrink_heap(3) == 3
+  var stepped = copy machine
+  steps = each(1, 1000)
+  machine.run()
+  while not stepped.run_for(steps) {}
+  expect machine.statistics().heap_pages == 24 and stepped.statistics() == machine.statistics()
+}
+
+test "with no max_heap_pages, it grows back to heap_pages and no further" {
+  (links, pages) = each<(Word, Size)>((1025, 32), (32_768, 512), (32_769, 512))
+  var machine = Machine(program_of(chain(links)))
+  expect machine.shrink_heap(1) == 1
+  if links <= 32_768 {
+    machine.run()
+  } else {
+    expect machine.run() fails Fault { reason: :out_of_memory, .. }
+  }
+
+  expect machine.statistics().heap_pages == pages
+}
+
+test "only the pages that are left count as blacklisted, and the others are again if they return" {
+  program = program_of([:push(100), :allocate, :drop], globals: [65_536, 65_664, 65_792])
+  var machine = Machine(program, Options { heap_pages: 8, max_heap_pages: 100 })
+  expect machine.shrink_heap(2) == 2 and machine.statistics().blacklisted_pages == 2
+  machine.run()
+  statistics = machine.statistics()
+  expect statistics.heap_pages == 8 and statistics.blacklisted_pages == 3
+  expect statistics.blacklist_overrides == 0
+}
+
+test "the wait for the next collection goes by the new size" {
+  var machine =
+    Machine(program_of(count_up(0, [:push(6400)], [:push(7), :push(7), :pack(2), :drop])))
+  expect machine.shrink_heap(8) == 8
+  machine.run()
+  expect machine.statistics().heap_pages == 8 and machine.statistics().collections == 100
+}
+
+test "a machine that has faulted keeps its fault and its drawing" {
+  program = program_of([:push(3), :push(4), :line_to, :push(1), :push(0), :divide])
+  fault = Fault { reason: :division_by_zero, place: program.place_of(5) }
+  var machine = Machine(program)
+  expect machine.run() fails fault
+  expect machine.shrink_heap(1) == 1
+  expect ends_of_lines(machine) == [Point { x: 3, y: 4 }]
+  expect machine.run() fails fault
+}
