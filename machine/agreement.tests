@@ -208,6 +208,53 @@ test "so can one that stores and reads back points and paths" (seed: u32) {
   expect_same_through_pauses(nested_program(seed), seed, has_noise: false)
 }
 
+// Runs a program to its end or a fault, and shrinks its heap at random steps. Returns how many
+// pages that took off.
+fn run_with_shrinking(edit machine: Machine, seed: u32) -> Int fails Fault {
+  var rng = random.new(seed), pages_cut = 0
+  loop {
+    (before, pages) = (machine.statistics().heap_pages, 1 + rng.below(8))
+    blocks = plausible_blocks(machine)
+    needed = blocks.map(block => (block.start + block.size).ceil_div(page_words)).max() else 0
+    expect machine.shrink_heap(pages) == min(before, max(pages, needed))
+    expect plausible_blocks(machine) == blocks
+    pages_cut += before - machine.statistics().heap_pages
+    if machine.run_for(rng.below(if rng.chance(0.5) { 20 } else { 600 })) { return pages_cut }
+  }
+}
+
+test "a graph program draws the same however its heap is shrunk, if its limit has room" (
+  seed: u32,
+  limit: SmallHeap,
+) {
+  program = graph_program(seed)
+  expected = reference.run(program) else panic("it has no endless loop")
+  var machine = eager_machine(program, growing_heap(seed, limit))
+  _ = run_with_shrinking(edit machine, seed) catch fault {
+    expect_full(machine, program, limit, fault)
+    expect expected.drawing.lines.starts_with(machine.drawing.lines)
+    return
+  }
+
+  expect machine.drawing == expected.drawing
+}
+
+test "so does any program that the report passes" (seed: u32) {
+  for program in [random_program(seed), nested_program(seed)] {
+    _ = retention.measure(program) catch _ { continue }
+    var machine = eager_machine(program, growing_heap(seed, limit: 100_000))
+    _ = run_with_shrinking(edit machine, seed)
+    expect machine.drawing == reference.run(program)?.drawing
+  }
+}
+
+// The tests above would pass if those heaps never had a page to spare.
+test "those heaps do shrink and grow again" {
+  seed = u32(each(0..10))
+  var machine = eager_machine(graph_program(seed), Options { heap_pages: 1, max_heap_pages: 64 })
+  expect run_with_shrinking(edit machine, seed) > 64
+}
+
 test "the reference draws and reaches the same, whenever it forgets its garbage" (seed: u32) {
   var rng = random.new(seed)
   for program in [graph_program(seed), nested_program(seed)] {

@@ -195,6 +195,22 @@ test "the engine keeps to the stack machine in a heap that starts anywhere and g
   expect_same(plain, in_steps)
 }
 
+test "and in one that's shrunk at each pause" (seed: u32, limit: SmallHeap) {
+  var rng = random.new(seed)
+  var (plain, fast) = plain_and_fast<Word>(random_program(seed), growing_heap(seed, limit + 8))
+  for _ in 0..rng.below(20) {
+    (steps, pages) = (rng.below(800), 1 + rng.below(limit))
+    _ = plain.run_for(steps) catch _ { true }
+    _ = fast.run_for(steps) catch _ { true }
+    expect plain.shrink_heap(pages) == fast.shrink_heap(pages)
+    expect_same(plain, fast)
+  }
+
+  plain.run() catch _ {}
+  fast.run() catch _ {}
+  expect_same(plain, fast)
+}
+
 // The reference machine makes each load and store in turn, and never collects.
 fn expect_reads_what_it_stored(program: Program, steps: Size) {
   expected = reference.run(program) else panic("it has no endless loop")
