@@ -10,25 +10,23 @@ fn Space.shrink(edit self, pages: Int, roots: Roots<C>) {
   @pending = []  // It's empty, but has room for the most that any collection has needed.
   if pages >= @pages.size { return }
 
-  var pool = copy @pool
-  pool.shrink_toward(pages)
-  @remove_pages(pool)
+  @remove_pages(pages)
   @take_stock(roots)
 }
 
-// Takes on a smaller pool, and frees the memory of the pages that it doesn't have.
-fn Space.remove_pages(edit self, take pool: Pool) {
-  words = pool.states.size * page_words
+// Takes off the pages that the pool gives up, and frees their memory.
+fn Space.remove_pages(edit self, pages: PageCount) {
+  @pool.shrink_toward(pages)
+  words = @pool.states.size * page_words
   @size = u32(words)
-  @words = copy_used_pages(@words, pool.states, C.of_number(0))
-  @ordinals = copy_used_pages(@ordinals, pool.states, u8(0))
+  @words = copy_used_pages(@words, @pool.states, C.of_number(0))
+  @ordinals = copy_used_pages(@ordinals, @pool.states, u8(0))
   @blocks = proof_only(padded(@blocks, words + 1))
-  @pages.truncate(pool.states.size)
+  @pages.truncate(@pool.states.size)
   @pages.shrink_to_fit()
-  @pool = pool
 }
 
-// Leaves the unused pages untouched, so that they take no memory, just as a new heap's don't.
+// Leaves the unused pages untouched, as a new heap does, so they needn't take memory yet.
 fn copy_used_pages<T: Plain>(items: [T], states: [State], zero: T) -> List<T> {
   var copied = List.filled(states.size * page_words + 1, zero)
   for number, state in states {
