@@ -231,6 +231,21 @@ pub fn Heap.collect(edit self, roots: Roots<C>) {
 // the cut stops short at the last page that has one.
 pub fn Heap.shrink(edit self, pages: Int, roots: Roots<C>) {
   require pages >= 1
+  claim never panics except [add_to_count]
+  claim terminates
+
+  // It keeps exactly the reachable blocks, wherever they are, and changes none of their words.
+  spec graph = (old @space).graph(roots)
+  claim @space.has_only(graph.reachable_blocks(), old @space.words)
+
+  // It never grows, and stops only at the size asked for or at a page that has one of those blocks.
+  claim @space.pages.size <= old @space.pages.size
+  claim @space.is_cut_toward(min(pages, old @space.pages.size))
+
+  // The pages that are left are blacklisted as by any collection, and only those are counted.
+  claim are_as_collected(@space.pool.states, graph, @space.is_blacklisting)
+  claim @space.totals.blacklisted_pages == @space.pool.states.count(state => state == :blacklisted)
+  claim @space.totals.retained_words == words_in(graph.reachable_blocks())
 
   @space.shrink(pages, roots)
 }
@@ -261,7 +276,7 @@ pub proof fn addresses_land_on_their_blocks(plain: Heap<Word>, tagged: Heap<Tagg
   claim tagged.address_at(block.start) == Tagged.of_address(address)
 }
 
-// These three let a caller's claims say which roots it gave.
+// These four let a caller's claims say which roots it gave.
 pub spec fn Heap.has_kept(self, earlier: Heap<C>, roots: Roots<C>) -> Bool {
   reachable = earlier.space.graph(roots).reachable_blocks()
   keeps_words(reachable, earlier.space.words, @space.words)
@@ -271,6 +286,12 @@ pub spec fn Heap.has_kept(self, earlier: Heap<C>, roots: Roots<C>) -> Bool {
 pub spec fn Heap.has_collected(self, earlier: Heap<C>, roots: Roots<C>) -> Bool {
   @space.blocks == earlier.space.graph(roots).reachable_blocks()
     and identical(@space.words, earlier.space.words)
+}
+
+pub spec fn Heap.has_shrunk(self, earlier: Heap<C>, pages: Int, roots: Roots<C>) -> Bool {
+  @space.has_only(earlier.space.graph(roots).reachable_blocks(), earlier.space.words)
+    and @space.pages.size <= earlier.space.pages.size
+    and @space.is_cut_toward(min(pages, earlier.space.pages.size))
 }
 
 pub spec fn Heap.words_reached_from(self, roots: Roots<C>) -> Int {

@@ -6,7 +6,9 @@ part engine
 import ../collector/blocks { Block }
 import ../collector/cell { Cell }
 import ../collector/heap { Heap, Roots, Statistics }
-import ../collector/layout { HeapStart, PageCount, Word, first_address, is_possible_heap }
+import ../collector/layout {
+  HeapStart, PageCount, Word, first_address, is_possible_heap, page_words,
+}
 import ../translator/code { Call, Instruction, Label, Register, max_trace_length }
 import ../translator/divisor { Divisor, divide_by }
 import ../translator/translation { Translation }
@@ -117,6 +119,11 @@ pub fn Machine.collect(edit self) {
 // pages are left. The heap can still grow to its limit.
 pub fn Machine.shrink_heap(edit self, pages: Int) -> Size {
   require pages >= 1
+  claim @heap.has_shrunk(old @heap, pages, Roots { stack: old @stack, globals: old @globals })
+  claim result * page_words == @heap.size_in_words()
+
+  // Nothing else changes, such as its drawing, or whether it has ended or faulted.
+  claim identical(self, Machine { ..old self, heap: @heap })
 
   @heap.shrink(pages, Roots { stack: @stack, globals: @globals })
   @statistics().heap_pages
