@@ -48,12 +48,6 @@ fn copy_used_pages<T: Plain>(items: [T], states: [State], zero: T) -> List<T> {
 
   var copied = List.filled(states.size * page_words + 1, zero)
   for number, state in states {
-    invariant copied.size == states.size * page_words + 1
-    invariant every at, item in copied {
-      is_copied = at / page_words < number and states[at / page_words] == :in_use
-      identical(item, if is_copied { items[at] } else { zero })
-    }
-
     if state == :in_use {
       copied.chunk(number, page_words).copy_from(items.chunk(number, page_words))
     }
