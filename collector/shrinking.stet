@@ -29,6 +29,8 @@ fn Space.remove_pages(edit self, pages: PageCount) {
   claim @is_cut_toward(pages) and @pool.states.is_prefix_of(old @pool.states)
 
   @pool.shrink_toward(pages)
+  if @pool.states.size == @pages.size { return }
+
   words = @pool.states.size * page_words
   @size = u32(words)
   @words = copy_used_pages(@words, @pool.states, C.of_number(0))
