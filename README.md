@@ -32,7 +32,7 @@ fn main() {
 
 | Module | What it has |
 |-|-|
-| plotter | `Builder`, for procedures and globals, and `Machine`, with `run`, `run_for`, `drawing` and `statistics` |
+| plotter | `Builder`, for procedures and globals, and `Machine`, with `run`, `run_for`, `drawing`, `statistics` and `shrink_heap` |
 | instructions | Every instruction, and `sequence`, `when`, `repeat_while` and `count_up` to join them |
 | retention | `measure`, which reports the garbage that's retained with and without blacklisting |
 | samples | Three drawings: `dragon`, `rosette` and `star_trails` |
@@ -51,7 +51,7 @@ of them, if it has room.
 |-|-|-|
 | `heap_start` | The address of the heap's first word. Pages count from there. | 65,536 |
 | `heap_pages` | The heap's size at first, in pages of 128 words | 512 |
-| `max_heap_pages` | The limit that it may grow to | `heap_pages`, so it doesn't grow |
+| `max_heap_pages` | The limit that it may grow to | `heap_pages`, so it's never larger |
 
 - **For large coordinates,** put `heap_start` above every number that the program keeps. A number
   that lands in the heap keeps garbage alive, and an A4 sheet in microns goes up to 297,000.
@@ -67,6 +67,28 @@ Settings are refused if `heap_start` is under 65,536, if the limit is under `hea
 `heap_start` plus 128 times the limit is over 2,147,483,647. So the highest limit is 16,776,703 from
 the default start, and 8,388,607 from `1 << 30`. As with a heap of 0 pages, that's an error when you
 compile, or else a panic before anything runs.
+
+## Taking memory back
+
+A heap never shrinks by itself, and `collect` doesn't free its pages. `machine.shrink_heap(pages)`
+collects once, cuts the heap down to that many pages if it has more, and returns the size that's
+left. You can call it before the first step, at any pause, or after the end or a fault. The start
+and the limit stay, and the heap doubles again from its new size. Asking for 0 pages is refused, as
+a heap of 0 pages is.
+
+- **It's worth calling** on a machine that you'll keep, paused or ended, once its program has
+  dropped most of what it built: when `retained_words` is far below 128 times `heap_pages` after a
+  collection. Fifty machines that each built and dropped a chain of a million pairs take about
+  650 MB, but never more than 14 MB if each is then shrunk to 1 page.
+- **It isn't** if the program will soon need the room again, as the heap would only have to grow
+  back. A small heap is also collected more often, so ask for a few hundred pages if the machine
+  has much more to run.
+- **It may leave more pages than you asked for,** so look at the result. Blocks never move, and the
+  cut stops at the last page that has a kept block. One point that was made while the heap was
+  large can hold all the pages before it, so make long-lived blocks first. A number that lands in a
+  block does the same, which a high `heap_start` avoids.
+- **It copies the pages in use,** if any others come off, and for that moment needs memory for both
+  copies. The stack, the drawing and the translated code are outside the heap, and keep theirs.
 
 ## Limits
 
@@ -147,7 +169,7 @@ The collector, in collector/:
   Those bytes add a quarter to the heap's memory.
 - Marking sets a bit for each block, and a page's other slots are then vacant. Nothing moves.
 - New pages are added at the heap's end. One pass over the roots and the kept words finds which of
-  them to blacklist.
+  them to blacklist. Shrinking takes unused pages off that end.
 
 The machine, in machine/ and translator/:
 - A plain stack machine runs a program at first, and makes every collection and every fault.
@@ -169,7 +191,11 @@ collector/heap.stet and growth.stet, and "reachable" is defined in collector/rea
   marking's shortcuts, for two-word blocks and for 32 words at a time.
 - An allocation never frees, changes or overlaps a reachable block, whether or not it collects or
   grows the heap.
-- The heap never shrinks or passes its limit. Only an allocation that succeeds can grow it.
+- The heap never passes its limit, and that limit and its start never change. Only an allocation
+  that succeeds can grow it, and nothing but a request to shrink it makes it smaller.
+- Shrinking keeps exactly the reachable blocks, where they are, and changes none of their words. It
+  leaves the pages asked for, or all that there were if that's fewer, and more only if the last one
+  has a reachable block. The pages that are left are blacklisted and counted as by any collection.
 - An allocation fails only if the reachable blocks leave no room at that limit: no run of empty
   pages that's long enough, and no vacant slot of that size.
 - The bounds check for a load or a store, by the byte beside each word, passes exactly the words of
@@ -179,12 +205,14 @@ collector/heap.stet and growth.stet, and "reachable" is defined in collector/rea
   blacklisted, unless the heap is at its limit and no run of clean pages is long enough for it.
 - A collection truly counts the words that it kept and the pages that it blacklisted. The report's
   count of the words that tagged addresses lead to is exact too.
-- Allocating and collecting always end, and can't panic unless a running count passes 2^63.
+- Allocating, collecting and shrinking always end, and can't panic unless a running count passes 2^63.
 - Dividing by a reciprocal gives the machine's quotient, for every word and every positive divisor.
 
 These are about the stack machine, and the claims are in machine/interpreter.stet.
-- When it allocates or collects, it keeps all that any word of the stack or any global leads to,
-  however many there are. The report's count of reachable words starts from all of them too.
+- When it allocates, collects or shrinks its heap, it keeps all that any word of the stack or any
+  global leads to, however many there are. The report's count of reachable words starts from all of
+  them too.
+- `shrink_heap` returns the heap's new size, and changes nothing in the machine but its heap.
 - A new machine's stack is within `stack_words`, and no instruction that the stack machine runs
   takes it past that.
 
@@ -207,6 +235,9 @@ Where the proofs stop:
   may run out of memory only if a plain search finds that there's no room.
 - Programs draw the same wherever the heap starts and however it grows, and it grows alike in one go
   or in steps. Small programs and their reports fit in 4 MB with the highest limit.
+- Programs draw the same when their heaps are shrunk at random steps. That shrinking makes one
+  collection, the wait for the next, and the doubling afterward are compared with the plain heaps.
+- A shrunk heap gives its memory back. Fifty machines that each dropped a million pairs fit in 50 MB.
 - A program can be paused at any step, collected, and run on. If none of its numbers looks like an
   address, that keeps just as many words as the reference can reach there.
 - A program reads from a block what it last stored there. Random programs that store and read back
