@@ -79,7 +79,7 @@ a heap of 0 pages is.
 - **It's worth calling** on a machine that you'll keep, paused or ended, once its program has
   dropped most of what it built: when `retained_words` is far below 128 times `heap_pages` after a
   collection. Fifty machines that each built and dropped a chain of a million pairs take about
-  650 MB, but never more than 14 MB if each is then shrunk to 1 page.
+  650 MB. With a high `heap_start`, they peak at about 14 MB if each in turn is shrunk to 1 page.
 - **It isn't** if the program will soon need the room again, as the heap would only have to grow
   back. A small heap is also collected more often, so ask for a few hundred pages if the machine
   has much more to run.
@@ -205,7 +205,8 @@ collector/heap.stet and growth.stet, and "reachable" is defined in collector/rea
   blacklisted, unless the heap is at its limit and no run of clean pages is long enough for it.
 - A collection truly counts the words that it kept and the pages that it blacklisted. The report's
   count of the words that tagged addresses lead to is exact too.
-- Allocating, collecting and shrinking always end, and can't panic unless a running count passes 2^63.
+- Allocating, collecting and shrinking to 1 page or more always end, and can't panic unless a
+  running count passes 2^63.
 - Dividing by a reciprocal gives the machine's quotient, for every word and every positive divisor.
 
 These are about the stack machine, and the claims are in machine/interpreter.stet.
@@ -237,7 +238,7 @@ Where the proofs stop:
   or in steps. Small programs and their reports fit in 4 MB with the highest limit.
 - Programs draw the same when their heaps are shrunk at random steps. That shrinking makes one
   collection, the wait for the next, and the doubling afterward are compared with the plain heaps.
-- A shrunk heap gives its memory back. Fifty machines that each dropped a million pairs fit in 50 MB.
+- Shrinking gives memory back. Fifty machines that each dropped a million pairs fit in 50 MB.
 - A program can be paused at any step, collected, and run on. If none of its numbers looks like an
   address, that keeps just as many words as the reference can reach there.
 - A program reads from a block what it last stored there. Random programs that store and read back
