@@ -184,47 +184,55 @@ The machine, in machine/ and translator/:
 
 ### Proved
 
+Here a block is *kept* if a word on the stack or in a global leads to it, directly or through other
+blocks. Any of those words may be just a number, so kept blocks can include any amount of garbage.
+The claims call them "reachable", as collector/reachability.stet defines it. The report's "words
+reachable" means less, as it follows only real addresses.
+
 These hold for a heap of any start, size and limit, after any calls on it. The claims are in
-collector/heap.stet and growth.stet, and "reachable" is defined in collector/reachability.stet.
+collector/heap.stet and growth.stet.
 - No two blocks overlap. A new block has the size asked for, and holds zeros or the words given.
-- A collection keeps exactly the blocks that the roots lead to, and changes no word. That covers
-  marking's shortcuts, for two-word blocks and for 32 words at a time.
-- An allocation never frees, changes or overlaps a reachable block, whether or not it collects or
-  grows the heap.
-- The heap never passes its limit, and that limit and its start never change. Only an allocation
-  that succeeds can grow it, and nothing but a request to shrink it makes it smaller.
-- Shrinking keeps exactly the reachable blocks, where they are, and changes none of their words. It
-  leaves the pages asked for, or all that there were if that's fewer, and more only if the last one
-  has a reachable block. The pages that are left are blacklisted and counted as by any collection.
-- An allocation fails only if the reachable blocks leave no room at that limit: no run of empty
+- A collection frees every block but the kept ones, and changes no word.
+- An allocation never frees, changes or overlaps a kept block, even if it collects or grows the
+  heap.
+- The heap refuses an allocation only if the kept blocks leave no room at its limit: no run of empty
   pages that's long enough, and no vacant slot of that size.
-- The bounds check for a load or a store, by the byte beside each word, passes exactly the words of
-  the block that the address lands in, and can't panic. A store changes just its own word.
-- With blacklisting on, a collection blacklists exactly the empty pages that a root or a reachable
-  word landed on, including those that the heap then grows by. Making a block leaves each of those
-  blacklisted, unless the heap is at its limit and no run of clean pages is long enough for it.
-- A collection truly counts the words that it kept and the pages that it blacklisted. The report's
-  count of the words that tagged addresses lead to is exact too.
+- The heap never passes its limit, and that limit and its start never change. Only an allocation
+  that succeeds can grow it, and only a request to shrink it makes it smaller.
+- Shrinking frees every block but the kept ones, and doesn't move or change those. It never grows
+  the heap, and never cuts it to fewer pages than you asked for. It leaves more only if the last
+  page left has a kept block.
+- The bounds check for a load or a store passes exactly the words of the block that the address
+  lands in, and can't panic. A store changes just its own word.
+- With blacklisting on, a collection blacklists exactly the empty pages that a word on the stack, in
+  a global or in a kept block lands on. That still holds if the heap then grows or shrinks.
+- An allocation uses a blacklisted page only if the heap is at its limit, and no run of clean pages
+  is long enough.
+- A collection's counts of kept words and of blacklisted pages are right.
 - Allocating, collecting and shrinking to 1 page or more always end, and can't panic unless a
   running count passes 2^63.
-- Dividing by a reciprocal gives the machine's quotient, for every word and every positive divisor.
 
-These are about the stack machine, and the claims are in machine/interpreter.stet.
-- When it allocates, collects or shrinks its heap, it keeps all that any word of the stack or any
-  global leads to, however many there are. The report's count of reachable words starts from all of
-  them too.
+These are about the plain stack machine, and the claims are in machine/interpreter.stet.
+- When it allocates, collects or shrinks its heap, every word of the stack and every global counts
+  toward what's kept, however many there are.
 - `shrink_heap` returns the heap's new size, and changes nothing in the machine but its heap.
-- A new machine's stack is within `stack_words`, and no instruction that the stack machine runs
-  takes it past that.
+- A new machine's stack is within `stack_words`, and no instruction takes it past that.
+
+One thing is proved for register code, in translator/divisor.stet: dividing by a reciprocal gives
+the machine's quotient, for every word and every positive divisor.
 
 Where the proofs stop:
-- That the stack holds the right words when the heap is called, and that the machine loads and
-  stores only where the bounds check said, is only tested. So is the translator's handling of each
-  reciprocal.
-- That register code keeps to the stack's limit, and that a program which fits is never stopped, are
-  only tested.
-- That a machine's heap has the start and the limit in its options is only tested.
-- They don't say how long a call takes, or that the computer has the memory for it.
+- That a program draws what it would with unlimited memory is only tested. The proofs don't say that
+  the stack holds the right words, or that the machine loads and stores only where the check said.
+- Register code, which runs most of a long program, is otherwise only tested. That includes keeping
+  to the stack's limit, and using the right reciprocal.
+- That a program which fits its stack and its heap is never stopped by a limit is only tested.
+- The report is only tested, but for one part: its count of the words that tagged addresses lead to
+  is exact. The tags themselves aren't proved right. If a program adds to, subtracts or orders its
+  addresses, the count comes from the reference machine instead, and isn't proved.
+- That a machine's heap has the start, the limit and the blacklisting in its options is only tested.
+- The proofs say nothing of time or memory, such as how often collections come, or whether shrinking
+  gives memory back.
 
 ### Only tested
 
