@@ -1,9 +1,7 @@
 # Notes
 
 ## Open questions about the spec
-- What should `shrink_heap` do if a kept block lies past the pages that I ask for? Its ticket says
-  to cut the heap down to that many, but that would free the block (rule 1), and blocks can't move.
-  So it stops just after the last page that has a kept block, and returns that larger size.
+None.
 
 ## Rules that must always hold
 1. Nothing that my program can reach is ever freed, or changed behind its back.
@@ -48,6 +46,8 @@
 - Only `shrink_heap` shrinks a heap, and the report never does. It makes one collection, and then
   takes pages off the end, whether they're clean or blacklisted. The count of blacklisted pages and
   the wait for the next collection go by the pages that are left.
+- If a kept block lies past the pages that I ask for, `shrink_heap` stops just after the last page
+  that has one, and returns that size.
 - `shrink_heap` takes any number from 1 up, even one that no heap could have. If the heap has no
   more pages than that, it only collects.
 - Shrinking leaves the heap's start and limit as they were. With no `max_heap_pages`, the limit is
