@@ -54,6 +54,25 @@ test "garbage doesn't grow a heap, and a kept point only does until it's half fu
   expect ending(points(:set(1)), 1, highest_limit) == :finished(2)
 }
 
+fn points_under(globals: Size) -> Program {
+  main = count_up(0, [:push(6400)], [:push(7), :push(7), :pack(2), :drop])
+  program_of(main, List.filled(globals, Word(0)))
+}
+
+fn collections(program: Program, from: PageCount, to: PageCount) -> Int {
+  var machine = Machine(program, Options { heap_pages: from, max_heap_pages: to })
+  machine.run()
+  machine.statistics().collections
+}
+
+// The counter and a point's two words are on the stack, and a page holds 128 words of points.
+test "a heap doubles if it fills before a quarter of what the last collection read" {
+  (globals, limit, pages, count) =
+    each<(Size, PageCount, Size, Int)>((512, 1000, 1, 100), (513, 1000, 2, 51), (100_000, 3, 3, 35))
+  expect ending(points_under(globals), 1, limit) == :finished(pages)
+  expect collections(points_under(globals), 1, limit) == count
+}
+
 fn one_block(size: Word) -> Program { program_of([:push(size), :allocate]) }
 
 test "a heap doubles until a large block fits" {

@@ -1,0 +1,101 @@
+// Runs programs whose heaps have holes, or are small beside their globals, within a time limit.
+
+import plotter { Builder, Machine, Options, PageCount, Word }
+import tasks
+import plotter/instructions { Code, count_up, sequence, when }
+
+// Each takes about 0.1 s, so only a change in how the work grows should reach this.
+const limits = tasks.Limits { cpu: :total(5s) }
+
+// `shrunk_to` is what `shrink_heap` returns, if it's called.
+data Figures { pages: Size, collections: Int, shrunk_to: Size? = none }
+
+data Case {
+  name: Text,
+  main: Code,
+  globals: Size = 0,
+  heap_pages: PageCount = 512,
+  shrink_after: Size? = none,
+  expected: Figures,
+}
+
+fn repeated(times: Word, body: Code) -> Code { count_up(0, [:push(times)], body) }
+
+// Keeps every third of some strokes, and then uses paths that are too long for the holes.
+fn strokes(count: Word, before_strokes: Code = [], before_paths: Code = []) -> Code {
+  forget_stroke: Code = [:get(1), :get(0), :push(0), :store_at]
+  sequence([
+    [:push(count), :allocate, :set(1)],
+    before_strokes,
+    repeated(count, [:get(1), :get(0), :push(100), :allocate, :store_at]),
+    repeated(count, when([:get(0), :push(3), :remainder], forget_stroke)),
+    before_paths,
+    repeated(100_000, [:push(300), :allocate, :drop]),
+  ])
+}
+
+const strokes_after_a_gap: Code =
+  strokes(50_000, [:push(300), :allocate, :set(2)], [:push(0), :set(2)])
+
+const cases: List<Case> = [
+  Case {
+    name: "65,020 strokes",
+    main: strokes(65_020),
+    expected: Figures { pages: 131_072, collections: 23 },
+  },
+  Case {
+    name: "65,000 strokes",
+    main: strokes(65_000),
+    expected: Figures { pages: 131_072, collections: 23 },
+  },
+  Case {
+    name: "strokes after a gap",
+    main: strokes_after_a_gap,
+    expected: Figures { pages: 65_536, collections: 27 },
+  },
+  Case {
+    name: "strokes after a gap, in a heap that's shrunk",
+    main: strokes_after_a_gap,
+    shrink_after: 1_500_000,
+    expected: Figures { pages: 100_786, collections: 27, shrunk_to: 50_393 },
+  },
+  Case {
+    name: "points under a million globals",
+    main: repeated(10_000_000, [:push(7), :push(7), :pack(2), :drop]),
+    globals: 1_000_000,
+    heap_pages: 1,
+    expected: Figures { pages: 2048, collections: 87 },
+  },
+]
+
+fn Case.figures(self) -> Figures {
+  var builder = Builder()
+  _ = builder.globals(List.filled(@globals, Word(0)))
+  options = Options { heap_pages: @heap_pages, heap_start: 1 << 30, max_heap_pages: 1_000_000 }
+  var machine = Machine(builder.finish(@main), options), shrunk_to: Size? = none
+  if @shrink_after is some(steps) {
+    _ = machine.run_for(steps)
+    shrunk_to = machine.shrink_heap(1)
+  }
+
+  machine.run()
+  statistics = machine.statistics()
+  Figures { pages: statistics.heap_pages, collections: statistics.collections, shrunk_to }
+}
+
+fn Case.is_right(self) -> Bool {
+  start = Clock.monotonic()
+  figures = tasks.isolated(limits, () => @figures()) catch tasks.StopReport(stop) {
+    Log.line("{@name}: {stop}")
+    return false
+  }
+
+  elapsed = Clock.monotonic() - start
+  Console.print("{@name}: {figures.pages} pages, {figures.collections} collections, {elapsed}")
+  figures == @expected
+}
+
+fn main() -> u8 {
+  results = cases.map(case => case.is_right())
+  if results.has(false) { 1 } else { 0 }
+}
