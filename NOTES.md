@@ -32,14 +32,21 @@ None.
 16. A heap that I've shrunk can always grow back to its limit.
 17. A machine that I never shrink has the drawing, statistics and speed that it would have if there
     were no `shrink_heap`.
+18. While my heap can still grow, the collections that it makes cost in proportion to what I
+    allocate.
 
 ## Other rules
 - In a heap that's at its limit, a blacklisted page is used when no other unused page will do.
 - Blocks never move, so a heap whose limit is too small stops the program with a fault. What it has
   drawn is the start of the right drawing.
-- The heap grows only just after a collection that an allocation made. It doubles, or goes to its
-  limit if that's less, for as long as over half of its pages are in use or blacklisted, or the
-  block has neither a vacant slot nor a run of clean pages.
+- The heap grows only just after a collection that an allocation made. Each time, it doubles, or
+  goes to its limit if that's less. It does so once if that collection came early, and then for as
+  long as over half of its pages are in use or blacklisted, or the block has neither a vacant slot
+  nor a run of clean pages.
+- Add the words that the last collection kept to those that were then on the stack and in the
+  globals, and divide by 4, rounding down. A collection is early if fewer words than that have been
+  allocated since, not counting the block that brings it. The last collection may be one that I
+  asked for, or a shrink's. A machine's first is never early.
 - New pages are blacklisted as if they'd been there for that collection, and count toward the next
   doubling. The wait for the next collection goes by the new size. It all counts as one collection.
 - If a block would have no room even at the limit, the heap doesn't grow.

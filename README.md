@@ -58,10 +58,16 @@ of them, if it has room.
   `heap_start: 1 << 30` suits any sheet, and costs nothing.
 - **For a drawing of unknown size,** leave `heap_pages` alone, and set `max_heap_pages` to the most
   that you can spare. A page takes about 670 bytes, or 1,200 in the report. A limit that isn't
-  reached costs no time or memory. The heap doubles when a collection leaves it over half full, or
-  without room for the block, and `statistics().heap_pages` is its present size.
+  reached costs no time or memory. The heap doubles when a collection leaves it over half full or
+  without room for the block, or comes too soon after the last. `statistics().heap_pages` is its
+  present size.
 - **For both,** use `Options { heap_start: 1 << 30, max_heap_pages: 1_000_000 }`, which allows about
   670 MB. Growing alone is a poor cure for large coordinates, as the heap has to outgrow them.
+
+While a heap can grow, its collections cost in proportion to what the program allocates. **A heap at
+its limit can be collected for every block or two,** if its holes are too small for them. A small one
+is also slow under many globals or unfinished calls, which each collection reads. Either can turn
+0.1 s into minutes, so if `statistics().collections` is very high, raise `max_heap_pages`.
 
 Settings are refused if `heap_start` is under 65,536, if the limit is under `heap_pages`, or if
 `heap_start` plus 128 times the limit is over 2,147,483,647. So the highest limit is 16,776,703 from
@@ -239,6 +245,8 @@ Where the proofs stop:
 - When collections come, when the heap grows and how far, where blocks go, and the other statistics.
   They're compared with a heap that takes one slot at a time. The heap is also compared with a plain
   list of blocks.
+- While a heap can grow, its collections cost in proportion to what's allocated. That's added up for
+  random heaps with holes, many globals and false references.
 - Programs draw what they would with unlimited memory. The samples and random programs are compared
   with a reference machine that has typed values and never collects. A program that rewires a graph
   may run out of memory only if a plain search finds that there's no room.

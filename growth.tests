@@ -73,6 +73,40 @@ test "a heap doubles if it fills before a quarter of what the last collection re
   expect collections(points_under(globals), 1, limit) == count
 }
 
+// A page of 128 words is used up long before a quarter of these globals.
+fn under_many_globals(main: [Op]) -> Program { program_of(main, List.filled(10_000, Word(0))) }
+
+const dropped_page: Code = [:push(128), :allocate, :drop]
+
+test "that doesn't apply to the first collection, but does after one that's asked for" {
+  expect ending(under_many_globals(dropped_page), 1, 100) == :finished(1)
+  expect ending(under_many_globals(dropped_page + dropped_page), 1, 100) == :finished(2)
+
+  main = dropped_page + dropped_page
+  var machine = Machine(under_many_globals(main), Options { heap_pages: 1, max_heap_pages: 100 })
+  for _ in 0..2 {
+    if each(true, false) { machine.collect() } else { _ = machine.shrink_heap(1) }
+  }
+
+  expect machine.statistics().heap_pages == 1
+  machine.run()
+  expect machine.statistics().heap_pages == 2 and machine.statistics().collections == 3
+}
+
+test "the block that brings an early collection doesn't count, and may double the heap further" {
+  large_block: Code = [:push(3000), :allocate]
+  expect ending(under_many_globals([:push(2900), :allocate, :drop] + large_block), 32, 100)
+    == :finished(32)
+  expect ending(under_many_globals([:push(2400), :allocate, :drop] + large_block), 32, 100)
+    == :finished(64)
+  expect ending(under_many_globals(dropped_page + large_block), 1, 100) == :finished(32)
+}
+
+test "an early collection doesn't grow a heap for a block that wouldn't fit at its limit" {
+  expect ending(under_many_globals(dropped_page + [:push(1000), :allocate]), 1, 7)
+    == :out_of_memory(1)
+}
+
 fn one_block(size: Word) -> Program { program_of([:push(size), :allocate]) }
 
 test "a heap doubles until a large block fits" {

@@ -86,9 +86,10 @@ fn Space.collect_and_allocate(edit self, size: Size, roots: Roots<C>) -> Size? {
     keeps_blacklist(swept, @pool.states, size, @page_limit)
   }
 
+  must_double = @can_grow() and @is_too_soon_to_collect()
   @collect(roots)
   proof room_is_found(@blocks, @pages, @pool.states, @first_open, size, @page_limit)
-  @grow_for(size, roots, proof_only(graph))
+  @grow_for(size, must_double, roots, proof_only(graph))
   prove @pool.states == (old self).states_after_collection(roots, @pages.size)
   @allocate_after_collection(size)
 }

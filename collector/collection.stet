@@ -32,7 +32,8 @@ fn Space.take_stock(edit self, roots: Roots<C>) {
   // A collection reads the roots and what's kept, and visits every page. Waiting for about that
   // many new words keeps its cost for each allocation constant. Counting pages instead would let a
   // few survivors on each page double the allowance every time, and spread over the whole heap.
-  @allowance = max(@totals.retained_words + roots.stack.size + roots.globals.size, @size / 8)
+  @words_read = @totals.retained_words + roots.stack.size + roots.globals.size
+  @allowance = max(@words_read, @size / 8)
   @totals.blacklisted_pages = @pool.states.count(state => state == :blacklisted)
   if @totals.blacklisted_pages > 0 { @has_ever_blacklisted = true }
 }

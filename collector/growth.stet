@@ -8,8 +8,19 @@ inline fn Space.has_open_page(self, size: Size) -> Bool {
   size <= max_small_size and @first_open[size] is not none
 }
 
-// Doubles the heap until it's at most half full and has clean room for a block, or is at its limit.
-fn Space.grow_for(edit self, size: Size, roots: Roots<C>, graph: ProofOnly<Graph>) {
+// Says that too little has been allocated to pay for the last collection. That can happen in a heap
+// that's under half full, if its holes are too small, or if it's small beside the roots.
+fn Space.is_too_soon_to_collect(self) -> Bool { not @has_allocated(@words_read / 4) }
+
+// Doubles the heap once if it must, and then until it's at most half full and has clean room for a
+// block. It stops at its limit.
+fn Space.grow_for(
+  edit self,
+  size: Size,
+  must_double: Bool,
+  roots: Roots<C>,
+  graph: ProofOnly<Graph>,
+) {
   require size >= 1
   proved require @is_in_order() and @is_left_of(graph, roots)
   proved require are_as_collected(@pool.states, graph, @is_blacklisting)
@@ -36,6 +47,7 @@ fn Space.grow_for(edit self, size: Size, roots: Roots<C>, graph: ProofOnly<Graph
 
   // Only the pool doubles, so that the words are made just once, at their final size.
   var pool = copy @pool
+  if must_double { @double(edit pool, roots, graph) }
   while pool.states.size < @page_limit {
     invariant @pages.size <= pool.states.size <= @page_limit
     invariant are_as_collected(pool.states, graph, @is_blacklisting)

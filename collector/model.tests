@@ -30,6 +30,7 @@ type World {
   is_blacklisting: Bool,
   blocks: List<ModelBlock> = [],
   blacklist: Set<Int> = Set(),
+  words_due: Int = 0,  // How many more have to be allocated for a collection not to be early.
 }
 
 fn split(roots: [Word]) -> Roots { Roots { stack: roots[..6], globals: roots[6..] } }
@@ -68,6 +69,7 @@ fn World.allocate(edit self) {
     for page in pages { _ = @blacklist.swap_remove(page) }
   }
 
+  @words_due -= size
   @blocks.push(ModelBlock { address, words: List.filled(size, Word(0)) })
   @expect_intact(@blocks[@blocks.size - 1])
   if @rng.chance(0.5) {
@@ -102,14 +104,20 @@ fn World.follow_collection(edit self, growing_for: Size? = none) {
 
   @make_blacklist()
   if growing_for is some(size) and @has_room(size, @limit, avoiding: Set()) {
+    if @words_due > 0 { @double() }
     while @pages < @limit and (@is_over_half_full() or not @has_room(size, @pages, @blacklist)) {
-      @pages = min(2 * @pages, @limit)
-      @make_blacklist()
+      @double()
     }
   }
 
+  @words_due = (@blocks.sum(block => block.words.size) + @roots.size) / 4
   expect @heap.statistics().heap_pages == @pages
   expect @heap.statistics().blacklisted_pages == @blacklist.size
+}
+
+fn World.double(edit self) {
+  @pages = min(2 * @pages, @limit)
+  @make_blacklist()
 }
 
 fn World.make_blacklist(edit self) {

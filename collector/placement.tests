@@ -18,6 +18,7 @@ type PlainHeap {
   blacklist: Set<Int> = Set(),
   spent: Int = 0,
   allowance: Int = 0,
+  kept_and_roots: Int? = none,  // As they were at the last collection.
   statistics: Statistics = Statistics {},
 }
 
@@ -29,8 +30,9 @@ fn PlainHeap.allocate(edit self, size: Size, roots: [Word]) -> Size? {
   }
 
   if start is none {
+    is_early = @kept_and_roots is some(words) and @spent < words / 4
     @collect(roots)
-    @grow(size, roots)
+    @grow(size, is_early, roots)
     start = @vacant_slot(size) else @new_pages(size, true) else @new_pages(size, false)
   }
 
@@ -84,16 +86,21 @@ fn PlainHeap.has_room(self, size: Size, only_clean: Bool) -> Bool {
   (@vacant_slot(size) else @unused_run(size, only_clean)) is not none
 }
 
-// Each doubling makes the collection again in the larger heap, in place of the one before.
-fn PlainHeap.grow(edit self, size: Size, roots: [Word]) {
+fn PlainHeap.grow(edit self, size: Size, is_early: Bool, roots: [Word]) {
   if not PlainHeap { ..self, pages: @limit }.has_room(size, only_clean: false) { return }
+  if is_early { @double(roots) }
   while @pages < @limit {
     taken = @used_pages().count(is_used => is_used) + @blacklist.size
     if taken <= @pages - taken and @has_room(size, only_clean: true) { return }
-    @pages = min(2 * @pages, @limit)
-    @statistics.collections -= 1
-    @collect(roots)
+    @double(roots)
   }
+}
+
+// It makes the collection again in the larger heap, in place of the one before.
+fn PlainHeap.double(edit self, roots: [Word]) {
+  @pages = min(2 * @pages, @limit)
+  @statistics.collections -= 1
+  @collect(roots)
 }
 
 // This too makes the collection again, in the smaller heap.
@@ -114,6 +121,7 @@ fn PlainHeap.collect(edit self, roots: [Word]) {
 
   retained = @blocks.sum(block => Int(block.size))
   (@spent, @allowance) = (0, max(retained + roots.size, @pages * page_words / 8))
+  @kept_and_roots = retained + roots.size
   @statistics.collections += 1
   @statistics.blacklisted_pages = @blacklist.size
   @statistics.retained_words = retained
@@ -128,6 +136,9 @@ fn expect_plain_placement(seed: u32, pages: HeapPages, limit: HeapPages, is_shru
   var heap = Heap(pages, is_blacklisting, start, limit)
   var plain = PlainHeap { start, pages, limit, is_blacklisting }
   for edit root in roots { root = Word(start + rng.below(limit * page_words)) }
+
+  // With many roots, collections come early.
+  if rng.chance(0.3) { roots.grow_by(rng.below(2000), 0) }
   for _ in 0..300 {
     if is_shrunk and rng.chance(0.03) {
       // With fewer roots, there's more to take.

@@ -49,6 +49,9 @@ type Space<C: Cell> {
   spent: Int = 0,
   allowance: Size = 0,
 
+  // How many words the last collection read, in the roots and in the blocks that it kept.
+  words_read: Size = 0,
+
   // The offsets that a collection has still to look at. It's kept only to reuse its memory.
   pending: List<u32> = [],
 
@@ -79,6 +82,7 @@ Space<C: Cell> is Equal {
       first_open,
       spent,
       allowance,
+      words_read,
       pending,
       totals,
     } = other
@@ -96,6 +100,7 @@ Space<C: Cell> is Equal {
       and @first_open == first_open
       and @spent == spent
       and @allowance == allowance
+      and @words_read == words_read
       and @pending == pending
       and @totals == totals
   }
