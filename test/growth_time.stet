@@ -37,6 +37,19 @@ fn strokes(count: Word, before_strokes: Code = [], before_paths: Code = []) -> C
 const strokes_after_a_gap: Code =
   strokes(50_000, [:push(300), :allocate, :set(2)], [:push(0), :set(2)])
 
+// Keeps one word on every 18th page, and then uses paths of 18 pages, which fit in only one gap.
+// Local 1 holds the chain of those words, and local 2 a chain that fills the rest for a while.
+const paths_among_few_words: Code = sequence([
+  [:push(18 * 128), :allocate, :set(2)],
+  repeated(3400, sequence([
+    [:get(1), :pack(1), :set(1)],
+    sequence(List.filled<Code>(63, [:get(2), :pack(1), :set(2)])),
+    [:push(17 * 128), :allocate, :duplicate, :get(2), :store(0), :set(2)],
+  ])),
+  [:push(0), :set(2)],
+  repeated(100_000, [:push(18 * 128), :allocate, :drop]),
+])
+
 const cases: List<Case> = [
   Case {
     name: "65,020 strokes",
@@ -58,6 +71,12 @@ const cases: List<Case> = [
     main: strokes_after_a_gap,
     shrink_after: 1_500_000,
     expected: Figures { pages: 100_786, collections: 27, shrunk_to: 50_393 },
+  },
+  Case {
+    name: "paths among few words, in a heap that's shrunk",
+    main: paths_among_few_words,
+    shrink_after: 703_811,
+    expected: Figures { pages: 122_402, collections: 130, shrunk_to: 61_201 },
   },
   Case {
     name: "points under a million globals",
