@@ -1,5 +1,5 @@
-// Adds up the words that a growing heap's collections read. This knows no rule for growing, and
-// only asks that the work be in proportion to what's allocated.
+// Adds up the words that a growing heap's collections read, and the pages that they visit. This
+// knows no rule for growing, and only asks that the work be in proportion to what's allocated.
 
 import random
 import ./heap { Heap, Roots }
@@ -7,8 +7,14 @@ import ./layout { Word, first_address, page_words }
 
 const page_limit = 1 << 14
 
-// The first root holds a table of blocks. `words_read` leaves out collections that are asked for.
-type Meter { heap: Heap, roots: List<Word>, words_read: Int = 0, most_read: Int = 0 }
+// The first root holds a table of blocks. The counts leave out collections that are asked for.
+type Meter {
+  heap: Heap,
+  roots: List<Word>,
+  words_read: Int = 0,
+  most_read: Int = 0,
+  pages_visited: Int = 0,
+}
 
 fn Meter.allocate(edit self, size: Size) -> Word {
   before = @heap.statistics()
@@ -16,6 +22,7 @@ fn Meter.allocate(edit self, size: Size) -> Word {
   if @heap.statistics().collections > before.collections {
     words = @heap.statistics().retained_words + @roots.size
     (@words_read, @most_read) = (@words_read + words, max(@most_read, words))
+    @pages_visited += before.heap_pages
   }
 
   @heap.address_at(block?.start else panic("the limit is far off"))
@@ -33,6 +40,13 @@ fn Meter.make_holes(edit self, edit rng: random.Rng) {
   for index in 0..count {
     if index % spacing != 0 { @set(index, 0) }
   }
+}
+
+// Besides the collections that allocation pays for, it may take a few to find the heap's size.
+fn Meter.expect_in_proportion(self) {
+  statistics = @heap.statistics()
+  expect @words_read <= 5 * statistics.allocated_words + 10 * @most_read
+  expect @pages_visited <= 8 * statistics.allocated_words + 3 * statistics.heap_pages
 }
 
 // What a program may have beside its short-lived blocks.
@@ -61,11 +75,8 @@ fn expect_cost_in_proportion(seed: u32, burdens: [Burden]) {
   }
 
   for _ in 0..500 { _ = meter.allocate(size) }
-
-  // Besides those that allocation pays for, it may take a few to find the heap's size.
-  statistics = meter.heap.statistics()
-  expect meter.words_read <= 5 * statistics.allocated_words + 10 * meter.most_read
-  expect statistics.heap_pages < page_limit
+  meter.expect_in_proportion()
+  expect meter.heap.statistics().heap_pages < page_limit
 }
 
 test "collections cost in proportion to what's allocated, in a heap with holes" (seed: u32) {
@@ -76,4 +87,18 @@ test "and under many globals" (seed: u32) { expect_cost_in_proportion(seed, [:gl
 
 test "and with both, among false references" (seed: u32) {
   expect_cost_in_proportion(seed, Burden.all)
+}
+
+test "and in a large heap that a few words cut into short runs" (seed: u32) {
+  var rng = random.new(seed)
+  (pages, run) = (1 + rng.below(20_000), 2 + rng.below(15))
+  var meter = Meter { heap: Heap(pages, page_limit: 1 << 20), roots: [0] }
+
+  // Only the pages before the first of these words make a run that's long enough.
+  for number in 1..=pages / run {
+    meter.roots.push(Word(first_address + number * run * page_words))
+  }
+
+  for _ in 0..100 { _ = meter.allocate(run * page_words) }
+  meter.expect_in_proportion()
 }
