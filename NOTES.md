@@ -1,7 +1,11 @@
 # Notes
 
 ## Open questions about the spec
-None.
+- Should a large heap that keeps very little also double? My rule for an early collection counts
+  words, but a collection visits every page too. By that rule alone, a heap of 61,201 pages with one
+  word on every 18th never grew, and took 50 s in place of 0.6 s (test/growth_time.stet). That
+  breaks rule 18, so for now such a collection is early too, as the second rule on that says below.
+  It changes no case of the ticket.
 
 ## Rules that must always hold
 1. Nothing that my program can reach is ever freed, or changed behind its back.
@@ -47,6 +51,8 @@ None.
   globals, and divide by 4, rounding down. A collection is early if fewer words than that have been
   allocated since, not counting the block that brings it. The last collection may be one that I
   asked for, or a shrink's. A machine's first is never early.
+- A later collection is also early if the words allocated since the last, now counting that block,
+  are fewer than the heap's pages divided by 4, rounding down.
 - New pages are blacklisted as if they'd been there for that collection, and count toward the next
   doubling. The wait for the next collection goes by the new size. It all counts as one collection.
 - If a block would have no room even at the limit, the heap doesn't grow.

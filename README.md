@@ -245,8 +245,9 @@ Where the proofs stop:
 - When collections come, when the heap grows and how far, where blocks go, and the other statistics.
   They're compared with a heap that takes one slot at a time. The heap is also compared with a plain
   list of blocks.
-- While a heap can grow, its collections cost in proportion to what's allocated. That's added up for
-  random heaps with holes, many globals and false references.
+- While a heap can grow, its collections cost in proportion to what's allocated. The words that they
+  read and the pages that they visit are added up, for random heaps with holes, many globals and
+  false references.
 - Programs draw what they would with unlimited memory. The samples and random programs are compared
   with a reference machine that has typed values and never collects. A program that rewires a graph
   may run out of memory only if a plain search finds that there's no room.

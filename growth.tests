@@ -107,6 +107,18 @@ test "an early collection doesn't grow a heap for a block that wouldn't fit at i
     == :out_of_memory(1)
 }
 
+// The globals blacklist every fourth page, so only the first four can hold one of these paths.
+fn paths_in_one_gap(paths: Word) -> Program {
+  globals = List.filled_by(1024, n => Word(65_536 + (n + 1) * 512))
+  program_of(count_up(0, [:push(paths)], [:push(512), :allocate, :drop]), globals)
+}
+
+test "a heap also doubles if its blocks come to under a quarter of a word for each page" {
+  expect ending(paths_in_one_gap(2), 4099, 10_000) == :finished(4099)
+  expect ending(paths_in_one_gap(2), 4100, 10_000) == :finished(8200)
+  expect ending(paths_in_one_gap(1), 4100, 10_000) == :finished(4100)
+}
+
 fn one_block(size: Word) -> Program { program_of([:push(size), :allocate]) }
 
 test "a heap doubles until a large block fits" {

@@ -86,7 +86,7 @@ fn Space.collect_and_allocate(edit self, size: Size, roots: Roots<C>) -> Size? {
     keeps_blacklist(swept, @pool.states, size, @page_limit)
   }
 
-  must_double = @can_grow() and @is_too_soon_to_collect()
+  must_double = @can_grow() and @is_too_soon_to_collect(size)
   @collect(roots)
   proof room_is_found(@blocks, @pages, @pool.states, @first_open, size, @page_limit)
   @grow_for(size, must_double, roots, proof_only(graph))

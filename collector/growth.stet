@@ -8,9 +8,14 @@ inline fn Space.has_open_page(self, size: Size) -> Bool {
   size <= max_small_size and @first_open[size] is not none
 }
 
-// Says that too little has been allocated to pay for the last collection. That can happen in a heap
-// that's under half full, if its holes are too small, or if it's small beside the roots.
-fn Space.is_too_soon_to_collect(self) -> Bool { not @has_allocated(@words_read / 4) }
+// Says that too little has been allocated to pay for a collection. That can happen in a heap that's
+// under half full, if its holes are too small for a block, or if it's small beside the roots.
+fn Space.is_too_soon_to_collect(self, size: Size) -> Bool {
+  // A collection visits every page too, which is most of its work if few words are kept. The new
+  // block helps to pay for that.
+  words_due = max(@words_read / 4, @pages.size / 4 - size)
+  @totals.collections > 0 and not @has_allocated(words_due)
+}
 
 // Doubles the heap once if it must, and then until it's at most half full and has clean room for a
 // block. It stops at its limit.

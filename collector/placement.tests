@@ -30,7 +30,7 @@ fn PlainHeap.allocate(edit self, size: Size, roots: [Word]) -> Size? {
   }
 
   if start is none {
-    is_early = @kept_and_roots is some(words) and @spent < words / 4
+    is_early = @kept_and_roots is some(words) and (@spent < words / 4 or @spent + size < @pages / 4)
     @collect(roots)
     @grow(size, is_early, roots)
     start = @vacant_slot(size) else @new_pages(size, true) else @new_pages(size, false)

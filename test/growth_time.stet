@@ -4,7 +4,7 @@ import plotter { Builder, Machine, Options, PageCount, Word }
 import tasks
 import plotter/instructions { Code, count_up, sequence, when }
 
-// Each takes about 0.1 s, so only a change in how the work grows should reach this.
+// Each takes under a second, so only a change in how the work grows should reach this.
 const limits = tasks.Limits { cpu: :total(5s) }
 
 // `shrunk_to` is what `shrink_heap` returns, if it's called.
