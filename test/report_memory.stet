@@ -58,5 +58,9 @@ fn main() -> u8 {
   // a page, so it can't land in a later one of these blocks, and fill the heap by keeping that.
   list_an_end: Code = [:push(127), :allocate, :push(127), :add, :get(ends), :pack(2), :set(ends)]
   results.push(fits("a list of ends", count_up(pass, [:push(20_000)], list_an_end), 40_000))
+
+  // Nor does it need the drawing, which would take 40 MB.
+  draw = count_up(pass, [:push(2_000_000)], [:get(pass), :get(pass), :line_to])
+  results.push(fits("a long drawing", [:push(2), :allocate, :push(1), :add, :drop] + draw, 0))
   if results.has(false) { 1 } else { 0 }
 }
