@@ -52,12 +52,13 @@ pub fn cost_of_forgetting(machine: Reference) -> Int {
     stack_words: _,
     drawing: _,
     globals,
-    current,
+    stack,
+    current: _,
     callers,
     memory,
     blocks,
   } = machine
 
-  calls = (callers + [current]).sum(call => 1 + call.locals.size + call.stack.size)
-  globals.size + calls + memory.size + blocks.size
+  calls = callers.size + 1
+  globals.size + stack.size + calls + memory.size + blocks.size
 }

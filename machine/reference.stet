@@ -17,20 +17,16 @@ type Value = number(Word) | address(Address)
 // Where a block's words are in `memory`.
 type Extent { start: Size, size: Size }
 
-// A call that hasn't returned. `words_below` is what the stack's size counts besides its own words.
-type Activation {
-  locals: List<Value>,
-  stack: List<Value>,
-  results: Size,
-  next: Size,
-  words_below: Size,
-}
+// A call that hasn't returned. Its locals, and then its working words, are on the one stack that
+// all calls share. A list of its own would keep room for the most that it had ever held.
+type Activation { first_local: Size, first_working: Size, results: Size, next: Size }
 
 pub type Reference {
   program: Program,
   largest_block: Int,
   stack_words: Int,
   globals: List<Value>,
+  stack: List<Value>,
   current: Activation,
   callers: List<Activation> = [],
   memory: List<Value> = [],
@@ -44,11 +40,13 @@ pub fn Reference.new(
   largest_block: Int = Word.max_value(),
   stack_words: Int = Int.max_value(),
 ) -> Reference {
+  main = activation(program, program.main, first_local: 0)
   Reference {
     largest_block,
     stack_words,
     globals: program.globals.map(word => Value.number(word)),
-    current: activation(program, program.main, [], words_below: 0),
+    stack: List.filled(main.first_working, Value.number(0)),
+    current: main,
     program,
   }
 }
@@ -72,26 +70,20 @@ pub fn Reference.step(edit self) -> Bool fails Fault {
 
 // Says whether the next instruction asks for a block, with a number as its size.
 pub fn Reference.is_asking_for_block(self) -> Bool {
-  @program.code[@current.next] is :allocate and @current.stack.last() is some(:number(_))
+  @program.code[@current.next] is :allocate
+    and @stack[@current.first_working..].last() is some(:number(_))
 }
 
-pub fn Reference.stack_size(self) -> Size {
-  @current.words_below + @current.locals.size + @current.stack.size
-}
+pub fn Reference.stack_size(self) -> Size { @stack.size + 8 * @callers.size }
 
 fn Reference.check_stack(self) fails Reason {
   if @stack_size() > @stack_words { fail :stack_overflow }
 }
 
-fn activation(
-  program: Program,
-  procedure: Procedure,
-  take locals: List<Value>,
-  words_below: Size,
-) -> Activation {
+fn activation(program: Program, procedure: Procedure, first_local: Size) -> Activation {
   definition = program.procedures[procedure]
-  locals.grow_to(definition.locals, :number(0))
-  Activation { locals, stack: [], results: definition.results, next: definition.entry, words_below }
+  first_working = first_local + definition.locals
+  Activation { first_local, first_working, results: definition.results, next: definition.entry }
 }
 
 fn Reference.perform(edit self, op: Op) fails Reason {
@@ -99,10 +91,10 @@ fn Reference.perform(edit self, op: Op) fails Reason {
   match op {
     :push(word) => @push(:number(word))
     :drop => {}
-    :duplicate => @current.stack.extend(operands + operands)
-    :swap => @current.stack.extend(operands.reversed())
-    :get(local) => @push(@current.locals[local])
-    :set(local) => @current.locals[local] = operands[0]
+    :duplicate => @stack.extend(operands + operands)
+    :swap => @stack.extend(operands.reversed())
+    :get(local) => @push(@stack[@current.first_local + local])
+    :set(local) => @stack[@current.first_local + local] = operands[0]
     :get_global(global) => @push(@globals[global])
     :set_global(global) => @globals[global] = operands[0]
     :get_global_at(first) => @push(@globals[@global_index(first, operands[0])])
@@ -115,12 +107,15 @@ fn Reference.perform(edit self, op: Op) fails Reason {
     :jump(distance) => @current.next += distance
     :jump_if_zero(distance) => if operands[0] == :number(0) { @current.next += distance }
     :call(procedure) => {
-      callee = activation(@program, procedure, operands, words_below: @stack_size() + 8)
+      callee = activation(@program, procedure, first_local: @stack.size)
+      @stack.extend(operands)
+      @stack.grow_to(callee.first_working, :number(0))
       @callers.push(replace(edit @current, callee))
     }
     :leave => {
+      @stack.truncate(@current.first_local)
+      @stack.extend(operands)
       @current = @callers.pop() else panic("run ends the main procedure itself")
-      @current.stack.extend(operands)
     }
     :allocate => {
       size = Size.of(number(operands[0])) else fail :negative_size
@@ -153,11 +148,11 @@ fn operand_count(op: Op, program: Program, results: Size) -> Size {
   }
 }
 
-fn Reference.push(edit self, value: Value) { @current.stack.push(value) }
+fn Reference.push(edit self, value: Value) { @stack.push(value) }
 
 fn Reference.pop(edit self, count: Size) -> List<Value> fails Reason {
-  if count > @current.stack.size { fail :stack_underflow }
-  @current.stack.split_off(@current.stack.size - count)
+  if count > @stack.size - @current.first_working { fail :stack_underflow }
+  @stack.split_off(@stack.size - count)
 }
 
 fn Reference.push_block(edit self, values: [Value]) {
@@ -257,19 +252,25 @@ pub fn Reference.held_words(self) -> Size { @memory.size }
 pub fn Reference.call_depth(self) -> Size { @callers.size }
 
 fn Reference.reachable_blocks(self) -> List<u32> {
-  var values = @globals + @current.locals + @current.stack
-  for caller in @callers { values.extend(caller.locals + caller.stack) }
-
-  var reached = Set<u32>()
-  while values.pop() is some(value) {
-    if value is :address(address) and @is_inside(address) and not reached.has(address.block) {
-      reached.add(address.block)
-      extent = @blocks[address.block]
-      values.extend(@memory[extent.start..extent.start + extent.size])
-    }
+  var reached = Set<u32>(), unread = List<u32>()
+  @reach(@globals, edit reached, edit unread)
+  @reach(@stack, edit reached, edit unread)
+  while unread.pop() is some(block) {
+    Extent { start, size } = @blocks[block]
+    @reach(@memory[start..start + size], edit reached, edit unread)
   }
 
   reached.keys()
+}
+
+// Adds each new block that these values land in to both collections.
+fn Reference.reach(self, values: [Value], edit reached: Set<u32>, edit unread: List<u32>) {
+  for value in values {
+    if value is :address(address) and @is_inside(address) and not reached.has(address.block) {
+      reached.add(address.block)
+      unread.push(address.block)
+    }
+  }
 }
 
 // Frees the blocks that can't be reached. A program can't tell, as it never sees a block's number.
@@ -288,14 +289,8 @@ pub fn Reference.forget_garbage(edit self) {
   var numbers = Map<u32, u32>()
   renumber(edit @memory, edit numbers)
   renumber(edit @globals, edit numbers)
-  @current.renumber(edit numbers)
-  for edit caller in @callers { caller.renumber(edit numbers) }
-  @blocks = numbers.map((block, _) => @blocks[block])
-}
-
-fn Activation.renumber(edit self, edit numbers: Map<u32, u32>) {
-  renumber(edit @locals, edit numbers)
   renumber(edit @stack, edit numbers)
+  @blocks = numbers.map((block, _) => @blocks[block])
 }
 
 // Numbers the blocks again, in the order that their addresses are met.
