@@ -38,6 +38,8 @@
     were no `shrink_heap`.
 18. While my heap can still grow, the collections that it makes cost in proportion to what I
     allocate.
+19. The report's memory goes by the size of my heap and the most that my stack holds at once, however
+    many words have passed through them.
 
 ## Other rules
 - In a heap that's at its limit, a blacklisted page is used when no other unused page will do.

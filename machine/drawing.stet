@@ -12,15 +12,20 @@ pub type Drawing {
   pub readonly lines: List<Line> = [],
   position: Point = Point { x: 0, y: 0 },
   pen: Word = 0,
+  keeps_lines: Bool = true,
 }
 
 pub fn Drawing.new() -> Drawing { Drawing {} }
+
+// Makes it ignore any more lines, so that they take no memory.
+internal fn Drawing.stop(edit self) { @keeps_lines = false }
 
 internal fn Drawing.select_pen(edit self, pen: Word) { @pen = pen }
 
 internal fn Drawing.move_to(edit self, point: Point) { @position = point }
 
 internal fn Drawing.line_to(edit self, point: Point) {
+  if not @keeps_lines { return }
   @lines.prefetch(@lines.size + 64)  // A long drawing's next lines are in no cache.
   @lines.push(Line { from: @position, to: point, pen: @pen })
   @position = point

@@ -131,6 +131,8 @@ pub fn Machine.shrink_heap(edit self, pages: Int) -> Size {
 
 pub fn Machine.statistics(self) -> Statistics { @heap.statistics() }
 
+internal fn Machine.stop_drawing(edit self) { @drawing.stop() }
+
 internal fn Machine.heap_words(self) -> Size { @heap.size_in_words() }
 
 internal fn Machine.has_ever_blacklisted(self) -> Bool { @heap.has_ever_blacklisted() }

@@ -51,6 +51,8 @@ pub fn Reference.new(
   }
 }
 
+pub fn Reference.stop_drawing(edit self) { @drawing.stop() }
+
 // Runs one instruction, and says whether the program has ended.
 pub fn Reference.step(edit self) -> Bool fails Fault {
   position = @current.next

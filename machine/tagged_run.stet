@@ -1,4 +1,5 @@
-// Runs a program just as the real machine would, but with a tag on each word.
+// Runs a program just as the real machine would, but with a tag on each word. The report has no
+// use for the drawing, so none of these runs keeps it.
 
 import ../collector/cell { Cell, Tagged }
 import ../collector/heap { Statistics }
@@ -20,6 +21,7 @@ pub fn run(program: Program, options: Options, max_steps: Size?) -> Run fails Fa
 // the same steps as before, and they needn't be counted.
 pub fn Run.again(self, program: Program, options: Options) -> Run fails Fault {
   var machine = Machine<Word>.new(program, options)
+  machine.stop_drawing()
   machine.run()
   finish(machine, _ => @reachable_words)
 }
@@ -39,6 +41,8 @@ fn run_beside_reference(program: Program, options: Options, max_steps: Size? = n
     fails Fault {
   var exact = Reference(program, stack_words: options.stack_words)
   var machine = Machine<Word>.new(program, options), steps = 0
+  exact.stop_drawing()
+  machine.stop_drawing()
   while max_steps != steps {
     steps += 1
     if step_both(edit exact, edit machine) { return finish(machine, _ => exact.reachable_words()) }
