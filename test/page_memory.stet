@@ -1,22 +1,33 @@
 // Fills heaps to their limits, and holds the resident memory to the most that README.md gives.
 
-import plotter { Builder, Machine, Options, Program, Word }
+import exec
+import plotter { Builder, Machine, Options, PageCount, Word }
 import unix { Process }
-import plotter/instructions { Code, count_up, sequence }
+import plotter/instructions { Code, Op, count_up, sequence }
 import plotter/retention
 
 // These are README.md's figures.
-const bytes_per_page = 670
-const bytes_per_page_in_report = 1200
+table Use     | bytes_per_page: Int {
+  run         | 670
+  report      | 1200
+  slow_report | 25 * 670
+}
 
 const heap_start = 1 << 30
-const pages = 250_000
 
 // The program ends with this many words reachable, in a heap that's at its limit.
-data Filling { name: Text, main: Code, words: Size }
+data Filling {
+  name: Text,
+  main: Code,
+  words: Size,
+  first_pages: PageCount = 512,
+  pages: PageCount = 250_000,
+  uses: List<Use> = [:run, :report],
+}
 
 fn repeated(times: Word, body: Code) -> Code { count_up(0, [:push(times)], body) }
 
+// A collection lists the addresses that it has still to follow, so most of these are full of them.
 const fillings: List<Filling> = [
   Filling {
     name: "a table of one point's address",
@@ -26,38 +37,75 @@ const fillings: List<Filling> = [
     ]),
     words: 30_000_002,
   },
+  Filling {
+    name: "a chain of points",
+    main: repeated(16_000_000, [:push(7), :get(1), :pack(2), :set(1)]),
+    words: 32_000_000,
+  },
+  Filling {
+    name: "a chain of small blocks that are all addresses",
+    main: repeated(500_000, List.filled(64, Op.get(1)) + [:pack(64), :set(1)]),
+    words: 32_000_000,
+  },
+  // This grows by a few pages while its list is at its longest.
+  Filling {
+    name: "a table of its own address, and then another block",
+    main: sequence([
+      [:push(31_990_000), :allocate, :set(1)],
+      repeated(31_990_000, [:get(1), :get(0), :get(1), :store_at]),
+      [:push(9000), :allocate],
+    ]),
+    words: 31_999_000,
+    first_pages: 249_950,
+  },
+  // The reference machine has a record for each of these blocks, and for each word of garbage.
+  Filling {
+    name: "a table of the ends of dead blocks, and then garbage",
+    main: sequence([
+      [:push(300_000), :allocate, :set(1)],
+      repeated(300_000, [:get(1), :get(0), :push(65), :allocate, :push(65), :add, :store_at]),
+      repeated(1_400_000, [:push(1), :allocate, :drop]),
+    ]),
+    words: 300_000,
+    pages: 2500,
+    uses: [:slow_report],
+  },
 ]
 
 fn Filling.is_run(self) -> Bool {
-  var machine = Machine(Builder().finish(@main), Options { heap_start, max_heap_pages: pages })
+  options = Options { heap_pages: @first_pages, heap_start, max_heap_pages: @pages }
+  var machine = Machine(Builder().finish(@main), options)
   machine.run()
   machine.collect()
-  machine.statistics().retained_words == @words and machine.statistics().heap_pages == pages
+  machine.statistics().retained_words == @words and machine.statistics().heap_pages == @pages
 }
 
 fn Filling.is_reported(self) -> Bool {
   program = Builder().finish(@main)
-  report = retention.measure(program, heap_start: heap_start, max_heap_pages: pages)
-  report.reachable_words == @words and report.with_blacklisting?.statistics.heap_pages == pages
+  report = retention.measure(program, @first_pages, heap_start: heap_start, max_heap_pages: @pages)
+  report.reachable_words == @words and report.with_blacklisting?.statistics.heap_pages == @pages
 }
 
-fn has_stayed_within(bytes: Int, name: Str) -> Bool {
+fn Filling.fits(self, use: Use) -> Bool {
+  is_right = if use == :run { @is_run() } else { @is_reported() }
   :ok(_, _, peak) = Process.resource_usage() else panic("the peak is known")
-  Console.print("{name}: {peak / 1_000_000} MB so far, of {bytes / 1_000_000}")
-  peak <= bytes
+  allowed = @pages * use.bytes_per_page
+  Console.print("{use.name} of {@name}: {peak / 1_000_000} MB, of {allowed / 1_000_000}")
+  is_right and peak <= allowed
 }
 
-// The peak never goes down, so the lowest limit comes first.
+// A process's peak never goes down, so each case is measured by a new copy of this script.
 fn main() -> u8 {
-  var results = List<Bool>()
-  for filling in fillings {
-    results.push(filling.is_run() and has_stayed_within(pages * bytes_per_page, filling.name))
+  cases = fillings.flat_map(filling => filling.uses.map(use => (filling, use)))
+  if Env.args() is [number] {
+    (filling, use) = cases[number.to_int() else panic("it's a case's number")]
+    return if filling.fits(use) { 0 } else { 1 }
   }
 
-  for filling in fillings {
-    bytes = pages * bytes_per_page_in_report
-    results.push(filling.is_reported() and has_stayed_within(bytes, "a report on {filling.name}"))
+  var code: u8 = 0
+  for number in 0..cases.size {
+    if exec.run("/proc/self/exe {number}", exec.Start { output: :inherit }).code() != 0 { code = 1 }
   }
 
-  if results.has(false) { 1 } else { 0 }
+  code
 }
