@@ -57,12 +57,23 @@ of them, if it has room.
   that lands in the heap keeps garbage alive, and an A4 sheet in microns goes up to 297,000.
   `heap_start: 1 << 30` suits any sheet, and costs nothing.
 - **For a drawing of unknown size,** leave `heap_pages` alone, and set `max_heap_pages` to the most
-  that you can spare. A page takes about 670 bytes, or 1,200 in the report. A limit that isn't
-  reached costs no time or memory. The heap doubles when a collection leaves it over half full or
-  without room for the block, or comes too soon after the last. `statistics().heap_pages` is its
-  present size.
+  that you can spare, at the figures below. A limit that isn't reached costs no time or memory. The
+  heap doubles when a collection leaves it over half full or without room for the block, or comes
+  too soon after the last. `statistics().heap_pages` is its present size.
 - **For both,** use `Options { heap_start: 1 << 30, max_heap_pages: 1_000_000 }`, which allows about
-  670 MB. Growing alone is a poor cure for large coordinates, as the heap has to outgrow them.
+  670 MB, and 1,270 MB at most. Growing alone is a poor cure for large coordinates, as the heap has
+  to outgrow them.
+
+| Bytes for each page | Usually about | At most |
+|-|-|-|
+| In a run | 670 | 1,250 |
+| In the report | 1,200 | 1,750 |
+| In the report on a program that adds to, subtracts or orders its addresses | 2,000 to 9,000 | 20,000 |
+
+A page takes the most if its blocks are full of addresses, as a collection lists each one that it has
+still to follow. If you can't go over a figure, use the last column, and allow 20 MB more for memory
+that's rounded up or not yet given back. The stack, the globals and the drawing are outside the heap,
+and `shrink_heap` needs more for a moment.
 
 While a heap can grow, its collections cost in proportion to what the program allocates. **A heap at
 its limit can be collected for every block or two,** if its holes are too small for them. A small one
@@ -158,8 +169,13 @@ The second times tiny programs, and those that miss the fast paths. These run se
 - Long code that's repeated only a few times, as all of it is translated at once. A pass of that
   loop of 100,000 calls takes only 30 ms without.
 - The report on a program that adds to, subtracts or orders its addresses. It's run a step at a
-  time beside a slow reference machine, which can take some 25 times the heap's memory, and
-  about 450 MB if calls fill the default stack.
+  time beside a slow reference machine, which can take over 50 times as long.
+
+The report keeps no drawing. Its memory goes by the size of the heap, the globals and the most that
+the stack holds at once, however many words pass through them. Beside the reference machine, calls
+that fill the default stack take up to about 450 MB, whatever the size of the path that each makes.
+Large frames among a great many tiny blocks can take more, up to 100 bytes for each word of the
+stack and the globals.
 
 A program that comes closer to `stack_words` than its largest frame, and a report with `max_steps`,
 run the same register code as `run_for`. Its checks add about 5% to 20%.
@@ -270,7 +286,9 @@ Where the proofs stop:
 - A report that's within `max_steps` is unchanged, and any other fails where the reference would be.
 - The report's tags find what the reference machine does, and miss no misuse of an address. Each
   operand of each kind of step is given the wrong tag in machine/misuses.tests. The report fails at
-  a program's first fault or misuse, and its memory doesn't grow with the program's garbage.
+  a program's first fault or misuse, and its memory doesn't grow with the program's garbage, its
+  drawing or the words that pass through its stack.
+- The most that a page takes is measured, in heaps that are filled in the worst ways that we know.
 - The builder, the SVG, and the samples at millions of allocations.
 
 ### Checked as a program runs

@@ -8,10 +8,12 @@ import plotter/retention
 
 // These are README.md's figures.
 table Use     | bytes_per_page: Int {
-  run         | 670
-  report      | 1200
-  slow_report | 25 * 670
+  run         | 1250
+  report      | 1750
+  slow_report | 20_000
 }
+
+const bytes_besides = 20_000_000
 
 const heap_start = 1 << 30
 
@@ -89,7 +91,7 @@ fn Filling.is_reported(self) -> Bool {
 fn Filling.fits(self, use: Use) -> Bool {
   is_right = if use == :run { @is_run() } else { @is_reported() }
   :ok(_, _, peak) = Process.resource_usage() else panic("the peak is known")
-  allowed = @pages * use.bytes_per_page
+  allowed = @pages * use.bytes_per_page + bytes_besides
   Console.print("{use.name} of {@name}: {peak / 1_000_000} MB, of {allowed / 1_000_000}")
   is_right and peak <= allowed
 }
