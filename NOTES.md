@@ -70,9 +70,10 @@
 - Wherever the heap starts, it's a misuse to compare an address with a number of 65,536 or more, or
   to load or store through such a number.
 - Disguising an address is any arithmetic on one, other than moving it within its block, or making
-  one up from a number. An address just past a block's end may be compared or subtracted, but it
-  keeps nothing alive, so it can't be moved back in. A branch on where a block happens to lie counts
-  as drawing with its address.
+  one up from a number. A branch on where a block happens to lie counts as drawing with its address.
+- An address just past a block's end may be compared or subtracted, but it doesn't keep that block
+  alive, so it can't be moved back in. Like any word, it keeps whatever block it lands in, which may
+  be the next one. The report counts what only it keeps as garbage.
 - The first allocation starts with a collection, so a program's starting globals blacklist pages. If
   I've already collected or shrunk the heap, that was the first collection.
 - After that, a collection comes when a new page is needed and the program has allocated as many

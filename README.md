@@ -42,6 +42,12 @@ draws with them. NOTES.md says what counts as that, and `retention.measure` fail
 instruction that does it. If the heap's limit is too small, `run` fails with an `:out_of_memory`
 fault.
 
+**Don't keep the address just past a block's end.** It doesn't keep its own block, but it may land in
+the next one, and then keeps that and all that it leads to, whatever `heap_start` is. If that's the
+first link of a trail, the whole trail stays, and can fill any heap. The report passes such a
+program, and counts those words as garbage. Keep the address of the block's last word instead, or
+its first address and its size.
+
 ## Choosing a heap
 
 `Options` and `measure` both take these. A program that the report passes draws the same with any
@@ -174,8 +180,8 @@ The second times tiny programs, and those that miss the fast paths. These run se
 The report keeps no drawing. Its memory goes by the size of the heap, the globals and the most that
 the stack holds at once, however many words pass through them. Beside the reference machine, calls
 that fill the default stack take up to about 450 MB, whatever the size of the path that each makes.
-Large frames among a great many tiny blocks can take more, up to 100 bytes for each word of the
-stack and the globals.
+Large frames among a great many tiny blocks can take more, up to about 100 bytes for each word of
+the stack and the globals.
 
 A program that comes closer to `stack_words` than its largest frame, and a report with `max_steps`,
 run the same register code as `run_for`. Its checks add about 5% to 20%.

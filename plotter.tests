@@ -291,3 +291,26 @@ test "the README's settings suit a drawing of unknown size with large coordinate
   machine.run()
   expect machine.statistics().heap_pages == 512 and machine.statistics().peak_retained_words == 2
 }
+
+// Keeps a table of 256 words and an address this far into it, and then extends a trail, of which it
+// holds only the latest link.
+fn trail_after_table(distance: Word) -> Program {
+  program_of(sequence([
+    [:push(256), :allocate, :duplicate, :set(1), :push(distance), :add, :set(2)],
+    [:push(2), :allocate, :set(3)],
+    count_up(0, [:push(100_000)], [:get(3), :push(2), :allocate, :duplicate, :set(3), :store(1)]),
+  ]))
+}
+
+test "the address just past a block's end keeps the next block, and all that it leads to" {
+  var machine = Machine(trail_after_table(256), Options { heap_start: 1 << 30 })
+  expect machine.run() fails Fault { reason: :out_of_memory, .. }
+  expect machine.statistics().allocations == 32_641
+}
+
+test "the address of its last word doesn't, as the README advises" {
+  var machine = Machine(trail_after_table(255), Options { heap_start: 1 << 30 })
+  machine.run()
+  machine.collect()
+  expect machine.statistics().retained_words == 258
+}
