@@ -38,8 +38,8 @@
     were no `shrink_heap`.
 18. While my heap can still grow, the collections that it makes cost in proportion to what I
     allocate.
-19. The report's memory goes by the size of my heap and the most that my stack holds at once, however
-    many words have passed through them.
+19. The report's memory goes by the size of my heap and the most that my stack holds at once,
+    however many words have passed through them.
 
 ## Other rules
 - In a heap that's at its limit, a blacklisted page is used when no other unused page will do.
@@ -52,7 +52,8 @@
 - Add the words that the last collection kept to those that were then on the stack and in the
   globals, and divide by 4, rounding down. A collection is early if fewer words than that have been
   allocated since, not counting the block that brings it. The last collection may be one that I
-  asked for, or a shrink's. A machine's first is never early.
+  asked for, or a shrink's. A machine's first is never early. The 8 that each call adds to the
+  stack's size aren't words on it.
 - A later collection is also early if the words allocated since the last, now counting that block,
   are fewer than the heap's pages divided by 4, rounding down.
 - New pages are blacklisted as if they'd been there for that collection, and count toward the next

@@ -42,9 +42,9 @@ draws with them. NOTES.md says what counts as that, and `retention.measure` fail
 instruction that does it. If the heap's limit is too small, `run` fails with an `:out_of_memory`
 fault.
 
-**Don't keep the address just past a block's end.** It doesn't keep its own block, but it may land in
-the next one, and then keeps that and all that it leads to, whatever `heap_start` is. If that's the
-first link of a trail, the whole trail stays, and can fill any heap. The report passes such a
+**Don't keep the address just past a block's end.** It doesn't keep its own block, but it may land
+in the next one, and then keeps that and all that it leads to, whatever `heap_start` is. If that's
+the first link of a trail, the whole trail stays, and can fill any heap. The report passes such a
 program, and counts those words as garbage. Keep the address of the block's last word instead, or
 its first address and its size.
 
@@ -76,15 +76,15 @@ of them, if it has room.
 | In the report | 1,200 | 1,750 |
 | In the report on a program that adds to, subtracts or orders its addresses | 2,000 to 9,000 | 20,000 |
 
-A page takes the most if its blocks are full of addresses, as a collection lists each one that it has
-still to follow. If you can't go over a figure, use the last column, and allow 20 MB more for memory
-that's rounded up or not yet given back. The stack, the globals and the drawing are outside the heap,
-and `shrink_heap` needs more for a moment.
+A page takes the most if its blocks are full of addresses, as a collection lists each one that it
+has still to follow. If you can't go over a figure, use the last column, and allow 20 MB more for
+memory that's rounded up or not yet given back. The stack, the globals and the drawing are outside
+the heap, and `shrink_heap` needs more for a moment.
 
 While a heap can grow, its collections cost in proportion to what the program allocates. **A heap at
-its limit can be collected for every block or two,** if its holes are too small for them. A small one
-is also slow under many globals or unfinished calls, which each collection reads. Either can turn
-0.1 s into minutes, so if `statistics().collections` is very high, raise `max_heap_pages`.
+its limit can be collected for every block or two,** if its holes are too small for them. A small
+one is also slow under many globals or unfinished calls, which each collection reads. Either can
+turn 0.1 s into minutes, so if `statistics().collections` is very high, raise `max_heap_pages`.
 
 Settings are refused if `heap_start` is under 65,536, if the limit is under `heap_pages`, or if
 `heap_start` plus 128 times the limit is over 2,147,483,647. So the highest limit is 16,776,703 from
