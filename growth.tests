@@ -4,16 +4,9 @@ import ./instructions { Code, Local, Op, count_up, sequence }
 import ./plotter { Builder, Machine, Options, PageCount, Program, Word }
 import ./retention { Report, Trial }
 import ./samples
+import ./test/helpers { chain, move_address, new_point, program_of, repeated, zeros }
 
 const highest_limit = 16_776_703
-
-fn program_of(main: [Op], globals: [Word] = []) -> Program {
-  var builder = Builder()
-  _ = builder.globals(globals)
-  builder.finish(main) catch error { panic("it's well formed, but {error}") }
-}
-
-fn repeated(times: Word, body: [Op]) -> Program { program_of(count_up(0, [:push(times)], body)) }
 
 type Ending = finished(Size) | out_of_memory(Size)
 
@@ -36,18 +29,14 @@ fn ending(program: Program, from: PageCount, to: PageCount) -> Ending {
   if has_room { :finished(pages) } else { :out_of_memory(pages) }
 }
 
-const link: Code = [:push(0), :get(1), :pack(2), :set(1)]
-
-fn chain(links: Word) -> Program { repeated(links, link) }
-
 test "a heap doubles as a chain fills it, up to its limit" {
-  expect ending(chain(1024), 1, 1000) == :finished(16)
-  expect ending(chain(1025), 1, 1000) == :finished(32)
-  expect ending(chain(1025), 1, 20) == :finished(20)
-  expect ending(chain(1025), 1, 16) == :out_of_memory(16)
+  expect ending(program_of(chain(1024)), 1, 1000) == :finished(16)
+  expect ending(program_of(chain(1025)), 1, 1000) == :finished(32)
+  expect ending(program_of(chain(1025)), 1, 20) == :finished(20)
+  expect ending(program_of(chain(1025)), 1, 16) == :out_of_memory(16)
 }
 
-fn points(last: Op) -> Program { repeated(60_000, [:push(7), :push(7), :pack(2), last]) }
+fn points(last: Op) -> Program { program_of(repeated(60_000, new_point + [last])) }
 
 test "garbage doesn't grow a heap, and a kept point only does until it's half full" {
   expect ending(points(:drop), 1, highest_limit) == :finished(1)
@@ -55,8 +44,7 @@ test "garbage doesn't grow a heap, and a kept point only does until it's half fu
 }
 
 fn points_under(globals: Size) -> Program {
-  main = count_up(0, [:push(6400)], [:push(7), :push(7), :pack(2), :drop])
-  program_of(main, List.filled(globals, Word(0)))
+  program_of(repeated(6400, new_point + [:drop]), zeros(globals))
 }
 
 fn collections(program: Program, from: PageCount, to: PageCount) -> Int {
@@ -74,7 +62,7 @@ test "a heap doubles if it fills before a quarter of what the last collection re
 }
 
 // A page of 128 words is used up long before a quarter of these globals.
-fn under_many_globals(main: [Op]) -> Program { program_of(main, List.filled(10_000, Word(0))) }
+fn under_many_globals(main: [Op]) -> Program { program_of(main, zeros(10_000)) }
 
 const dropped_page: Code = [:push(128), :allocate, :drop]
 
@@ -110,7 +98,7 @@ test "an early collection doesn't grow a heap for a block that wouldn't fit at i
 // The globals blacklist every fourth page, so only the first four can hold one of these paths.
 fn paths_in_one_gap(paths: Word) -> Program {
   globals = List.filled_by(1024, n => Word(65_536 + (n + 1) * 512))
-  program_of(count_up(0, [:push(paths)], [:push(512), :allocate, :drop]), globals)
+  program_of(repeated(paths, [:push(512), :allocate, :drop]), globals)
 }
 
 test "a heap also doubles if its blocks come to under a quarter of a word for each page" {
@@ -138,14 +126,14 @@ test "a block may start in the old pages and end in the new, but not cross a kep
 }
 
 test "a collection that's asked for never grows a heap" {
-  var machine = Machine(chain(1024), Options { heap_pages: 1, max_heap_pages: 1000 })
+  var machine = Machine(program_of(chain(1024)), Options { heap_pages: 1, max_heap_pages: 1000 })
   machine.run()
   machine.collect()
   expect machine.statistics().retained_words == 16 * 128 and machine.statistics().heap_pages == 16
 }
 
 test "a heap has no more than heap_pages unless it's given a limit" {
-  var machine = Machine(chain(1025), Options { ..Options {}, heap_pages: 16 })
+  var machine = Machine(program_of(chain(1025)), Options { ..Options {}, heap_pages: 16 })
   expect machine.run() fails plotter.Fault { reason: :out_of_memory, .. }
 }
 
@@ -174,11 +162,10 @@ fn figures(trial: Trial) -> Figures {
   }
 }
 
-// Tags can follow only the first of these, so the second has the report use its reference machine.
-const openings: List<Code> = [[], [:push(1), :allocate, :push(1), :add, :drop]]
+const openings: List<Code> = [[], sequence([[:push(1), :allocate], move_address, [:drop]])]
 
 test "the report's heaps grow as a machine's does, but not for its last collection" {
-  program = program_of(each(openings) + count_up(0, [:push(960)], link))
+  program = program_of(each(openings) + chain(960))
   expect ending(program, 1, 1000) == :finished(16)
   measured = report(program, 1, 1000)
   expect measured.reachable_words == 1920

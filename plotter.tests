@@ -2,6 +2,7 @@ import sim
 import tasks
 import ./instructions { Code, Local, Op, count_up, sequence }
 import ./retention
+import ./test/helpers { coordinates, drawing_of, ends_of_lines, fault_at, program_of }
 
 test "the README's zigzag makes 10,000 points in a heap of 512 words" {
   (i, point) = (Local(0), Local(1))
@@ -13,7 +14,7 @@ test "the README's zigzag makes 10,000 points in a heap of 512 words" {
   zigzag = Builder().finish(count_up(i, [:push(10_000)], corner))
   var machine = Machine(zigzag, Options { heap_pages: 4 })
   machine.run()
-  expect machine.drawing.lines.map(line => line.to)
+  expect ends_of_lines(machine.drawing)
     == List.filled_by(10_000, n => Point { x: Word(n), y: Word(n % 2) })
   expect machine.statistics().allocated_words == 20_000
   expect machine.statistics().peak_retained_words == 2
@@ -29,7 +30,6 @@ const new_path: Code =
   sequence([[:push(0), :push(0), :pack(2), :push(0), :push(0), :pack(2)], [:pack(2), :set(path)]])
 
 const replace_end: Code = [:get(path), :get(end_index), :get(pass), :get(pass), :pack(2), :store_at]
-const coordinates: Code = [:duplicate, :load(0), :swap, :load(1)]
 
 fn fan_loop(end: Word, replacing: [Op], with_end: [Op] = []) -> Code {
   stroke = sequence([
@@ -55,12 +55,6 @@ fn expect_fan(drawing: Drawing) {
   expect drawing.lines.size == 1000
   wrong_lines = right.count(line => drawing.lines[line.to.x] != line)
   expect wrong_lines == 0
-}
-
-fn drawing_of(program: Program, options: Options = Options {}) -> Drawing {
-  var machine = Machine(program, options)
-  machine.run()
-  machine.drawing
 }
 
 test "the fan goes to each point that it has just stored" { expect_fan(drawing_of(fan())) }
@@ -115,10 +109,6 @@ fn stop_of(program: Program, options: Options, steps: Size?) -> (Fault, Size)? {
   none
 }
 
-fn overflow_at(instruction: Size) -> Fault {
-  Fault { reason: :stack_overflow, place: Place { procedure: 0, instruction } }
-}
-
 fn runaway() -> Program {
   var builder = Builder()
   body: Code = [:get(0), :get(0), :line_to, :get(0), :push(1), :add, :call(0)]
@@ -128,36 +118,40 @@ fn runaway() -> Program {
 
 test "a recursion without a base case stops with a fault, and keeps its drawing" {
   set_time_limit(120s)
-  expect stop_of(runaway(), Options {}, each<Size?>(none, 1, 1000)) == (overflow_at(1), 1_864_134)
+  expect stop_of(runaway(), Options {}, each<Size?>(none, 1, 1000))
+    == (fault_at(:stack_overflow, 1), 1_864_134)
 }
 
 test "it stops at the very instruction that would pass the limit" {
   steps = each<Size?>(none, 1, 1000)
-  expect stop_of(runaway(), Options { stack_words: 100 }, steps) == (overflow_at(1), 10)
-  expect stop_of(runaway(), Options { stack_words: 101 }, steps) == (overflow_at(6), 11)
+  expect stop_of(runaway(), Options { stack_words: 100 }, steps)
+    == (fault_at(:stack_overflow, 1), 10)
+  expect stop_of(runaway(), Options { stack_words: 101 }, steps)
+    == (fault_at(:stack_overflow, 6), 11)
 }
 
 test "the report on it fails with the same fault" {
   set_time_limit(120s)
-  expect retention.measure(runaway()) fails overflow_at(1)
-  expect retention.measure(runaway(), stack_words: 100) fails overflow_at(1)
-  expect retention.measure(runaway(), stack_words: 101) fails overflow_at(6)
+  expect retention.measure(runaway()) fails fault_at(:stack_overflow, 1)
+  expect retention.measure(runaway(), stack_words: 100) fails fault_at(:stack_overflow, 1)
+  expect retention.measure(runaway(), stack_words: 101) fails fault_at(:stack_overflow, 6)
 }
 
 test "a loop may fill the stack, and no more" {
   var machine = Machine(Builder().finish([:push(7), :jump(-2)]), Options { stack_words: 1000 })
   expect not machine.run_for(2000)
-  expect machine.run_for(1) fails overflow_at(0)
+  expect machine.run_for(1) fails fault_at(:stack_overflow, 0)
   expect machine.stack.size == 1000
 }
 
 test "the main procedure's locals count, and nothing runs if they don't fit" {
   program = Builder().finish([:push(3), :set(4)])
   expect stop_of(program, Options { stack_words: 6 }, none) is none
-  expect stop_of(program, Options { stack_words: each(5, 4, 0) }, none) == (overflow_at(0), 0)
+  expect stop_of(program, Options { stack_words: each(5, 4, 0) }, none)
+    == (fault_at(:stack_overflow, 0), 0)
 
   var machine = Machine(Builder().finish([:leave, :set(4)]), Options { stack_words: 4 })
-  expect machine.run_for(0) fails overflow_at(0)
+  expect machine.run_for(0) fails fault_at(:stack_overflow, 0)
   expect stop_of(Builder().finish([]), Options { stack_words: 0 }, none) is none
 }
 
@@ -196,16 +190,8 @@ test "they keep nothing in a heap that starts above them" {
 
 const highest_page = Options { heap_pages: 1, heap_start: 2_147_483_519 }
 
-fn program_of(main: [Op]) -> Program {
-  Builder().finish(main) catch error { panic("it's well formed, but {error}") }
-}
-
 fn report_on_highest_page(main: [Op]) -> retention.Report {
   retention.measure(program_of(main), heap_pages: 1, heap_start: highest_page.heap_start)
-}
-
-fn fault_at(reason: Reason, instruction: Size) -> Fault {
-  Fault { reason, place: Place { procedure: 0, instruction } }
 }
 
 test "the address just past the highest heap is still a word" {
@@ -214,8 +200,7 @@ test "the address just past the highest heap is still a word" {
     [:push(0), :line_to],
   ])
 
-  expect drawing_of(Builder().finish(main), highest_page).lines.map(line => line.to)
-    == [Point { x: 128, y: 0 }]
+  expect ends_of_lines(drawing_of(program_of(main), highest_page)) == [Point { x: 128, y: 0 }]
   expect report_on_highest_page(main) succeeds
 }
 

@@ -1,16 +1,12 @@
 import ./instructions { Code, Op, count_up, repeat_while, sequence }
 import ./plotter { Builder, Place, Word }
 import ./samples
-
-fn with_globals(globals: [Word], main: [Op]) -> Program {
-  var builder = Builder()
-  _ = builder.globals(globals)
-  builder.finish(main) catch _ { panic("the test's program is well formed") }
-}
+import ./test/helpers { fault_at, fault_of, move_address, new_point, program_of, zeros }
 
 test "garbage is what's kept beyond the blocks that the program can reach" {
   // The global lands on the first page, where the dropped block goes unless it's blacklisted.
-  program = with_globals([65_540], [:push(100), :allocate, :drop, :push(7), :allocate, :set(0)])
+  main: Code = [:push(100), :allocate, :drop, :push(7), :allocate, :set(0)]
+  program = program_of(main, globals: [65_540])
   expect "{measure(program)}" == """
     blacklisting                      with     without
     words reachable at the end           7           7
@@ -23,7 +19,7 @@ test "garbage is what's kept beyond the blocks that the program can reach" {
 }
 
 test "a number that comes after its page is in use keeps garbage either way" {
-  report = measure(with_globals([], [:push(100), :allocate, :drop, :push(65_540), :set(0)]))
+  report = measure(program_of([:push(100), :allocate, :drop, :push(65_540), :set(0)]))
   expect report.reachable_words == 0 and report.with_blacklisting?.garbage_words == 100
   expect report.without_blacklisting?.garbage_words == 100
 }
@@ -31,26 +27,22 @@ test "a number that comes after its page is in use keeps garbage either way" {
 test "a run that the garbage crowds out is reported, if the other one fits" {
   // The dropped block and the one that it refers to take both pages, if the first is on page 0.
   link_two: List<Op> = [:push(100), :allocate, :push(100), :allocate, :store(0)]
-  report = measure(with_globals([65_540], link_two + [:push(100), :allocate]), heap_pages: 2)
+  report = measure(program_of(link_two + [:push(100), :allocate], globals: [65_540]), heap_pages: 2)
   expect report.with_blacklisting is not none and report.without_blacklisting is none
   expect "{report}".contains("heap full")
 }
 
 test "there's no report on a program that faults, misuses an address or never fits" {
-  expect measure(with_globals([], [:drop])) fails Fault { reason: :stack_underflow, .. }
-  expect measure(with_globals([], [:push(1), :allocate, :select_pen])) fails Fault {
+  expect measure(program_of([:drop])) fails Fault { reason: :stack_underflow, .. }
+  expect measure(program_of([:push(1), :allocate, :select_pen])) fails Fault {
     reason: :misused_address,
     ..,
   }
 
-  expect measure(with_globals([], [:push(0x7fff_ffff), :allocate])) fails Fault {
+  expect measure(program_of([:push(0x7fff_ffff), :allocate])) fails Fault {
     reason: :out_of_memory,
     ..,
   }
-}
-
-fn misuse_at(instruction: Size) -> Fault {
-  Fault { reason: :misused_address, place: Place { procedure: 0, instruction } }
 }
 
 // Hides the address of the point (0, 0), makes garbage, and leaves that point's x. That's 0 with
@@ -67,16 +59,17 @@ test "the report blames a disguised address, and not the fault that follows from
     [:push(1_000_000), :multiply, :allocate],
   )
 
-  expect measure(with_globals([], read_hidden_point + with_x)) fails misuse_at(4)
+  expect measure(program_of(read_hidden_point + with_x)) fails fault_at(:misused_address, 4)
 }
 
 test "the report ends, though a disguised address would keep the real machine going forever" {
   until_x_is_zero = read_hidden_point + repeat_while([:duplicate], [])
-  expect measure(with_globals([], until_x_is_zero)) fails misuse_at(4)
+  expect measure(program_of(until_x_is_zero)) fails fault_at(:misused_address, 4)
 }
 
 test "an address that's used as a size is a misuse, and not a full heap" {
-  expect measure(with_globals([], [:push(1), :allocate, :duplicate, :allocate])) fails misuse_at(3)
+  program = program_of([:push(1), :allocate, :duplicate, :allocate])
+  expect measure(program) fails fault_at(:misused_address, 3)
 }
 
 test "blacklisting rids the star trails of the garbage that their catalog keeps" {
@@ -85,60 +78,55 @@ test "blacklisting rids the star trails of the garbage that their catalog keeps"
   expect report.without_blacklisting is some(trial) and trial.garbage_words > 100
 }
 
-fn overflow_at(instruction: Size) -> Fault {
-  Fault { reason: :stack_overflow, place: Place { procedure: 0, instruction } }
-}
-
 test "the report has the stack that it's given, whether or not tags can follow the program" {
   // The global has a page blacklisted, so that there's a second run.
-  start: Code = [:push(2), :allocate] + each<Code>([:push(1), :add], [:jump(0), :jump(0)])
-  program = with_globals([65_540], start + [:get(1), :duplicate])
+  start: Code = [:push(2), :allocate] + each<Code>(move_address, [:jump(0), :jump(0)])
+  program = program_of(start + [:get(1), :duplicate], globals: [65_540])
   expect measure(program, stack_words: 5) == measure(program)
-  expect measure(program, stack_words: 4) fails overflow_at(5)
-  expect measure(program, stack_words: 1) fails overflow_at(0)
-}
-
-fn too_many_steps_at(instruction: Size) -> Fault {
-  Fault { reason: :too_many_steps, place: Place { procedure: 0, instruction } }
+  expect measure(program, stack_words: 4) fails fault_at(:stack_overflow, 5)
+  expect measure(program, stack_words: 1) fails fault_at(:stack_overflow, 0)
 }
 
 test "the report allows just so many steps, and the main procedure's return is one" {
-  program = with_globals([], [:push(1), :push(2), :line_to])
+  program = program_of([:push(1), :push(2), :line_to])
   expect measure(program, max_steps: 4) == measure(program)
-  expect measure(program, max_steps: 3) fails too_many_steps_at(3)
-  expect measure(program, max_steps: 0) fails too_many_steps_at(0)
+  expect measure(program, max_steps: 3) fails fault_at(:too_many_steps, 3)
+  expect measure(program, max_steps: 0) fails fault_at(:too_many_steps, 0)
 }
 
 fn fault_within(main: Code, max_steps: Size) -> Fault? {
-  _ = measure(with_globals([], main), max_steps: max_steps) catch fault { return fault }
-  none
+  fault_of(() => measure(program_of(main), max_steps: max_steps))
 }
 
 test "the report on an endless loop fails where its steps run out, unless there's a misuse" {
   set_time_limit(120s)
   expect fault_within([:push(7), :push(8), :pack(2), :drop, :jump(-5)], 1_000_003)
-    == too_many_steps_at(3)
+    == fault_at(:too_many_steps, 3)
   expect fault_within([:push(2), :allocate, :push(1), :add, :drop, :jump(-6)], 1_000_003)
-    == too_many_steps_at(1)
-  expect fault_within([:push(2), :allocate, :select_pen, :jump(-4)], 1_000_003) == misuse_at(2)
+    == fault_at(:too_many_steps, 1)
+  expect fault_within([:push(2), :allocate, :select_pen, :jump(-4)], 1_000_003)
+    == fault_at(:misused_address, 2)
 }
 
 test "a fault is seen only if it comes within the steps" {
   misuse: Code = [:push(2), :allocate, :select_pen]
-  expect fault_within(misuse, 3) == misuse_at(2)
-  expect fault_within(misuse, 2) == too_many_steps_at(2)
-  expect measure(with_globals([], [:get(4)]), stack_words: 4, max_steps: 0) fails overflow_at(0)
+  expect fault_within(misuse, 3) == fault_at(:misused_address, 2)
+  expect fault_within(misuse, 2) == fault_at(:too_many_steps, 2)
+
+  five_locals = program_of([:get(4)])
+  expect measure(five_locals, stack_words: 4, max_steps: 0) fails fault_at(:stack_overflow, 0)
 }
 
 test "a run that's left after the other ran out of memory has the same limits" {
   // With blacklisting, a small block goes on the middle page, which leaves no two pages together.
   start: Code = [:push(1), :allocate, :push(200), :allocate]
-  fits_without = with_globals([65_540], start)
+  fits_without = program_of(start, globals: [65_540])
   expect measure(fits_without, heap_pages: 3).with_blacklisting is none
-  expect measure(fits_without, heap_pages: 3, max_steps: 4) fails too_many_steps_at(4)
+  expect measure(fits_without, heap_pages: 3, max_steps: 4) fails fault_at(:too_many_steps, 4)
 
-  runaway = with_globals([65_540], start + [:push(7), :jump(-2)])
-  expect measure(runaway, heap_pages: 3, stack_words: 9, max_steps: 100) fails overflow_at(4)
+  runaway = program_of(start + [:push(7), :jump(-2)], globals: [65_540])
+  expect fault_of(() => measure(runaway, heap_pages: 3, stack_words: 9, max_steps: 100))
+    == fault_at(:stack_overflow, 4)
 }
 
 // Fills 10,000 globals in a loop, replaces global 9,000, and then uses each in a second loop. The
@@ -148,12 +136,11 @@ fn expect_late_misuse(usual: Code, odd_one: Code, use: Code, at: Size) {
   start = fill + odd_one + [:set_global(9000)]
   uses = count_up(0, [:push(10_000)], [:get(0), :get_global_at(0)] + use)
   use_start = start.size + 1 + (uses.find(:get_global_at(0)) else panic("it's there"))
-  globals = List.filled(10_000, Word(0))
-  expect measure(with_globals(globals, start + uses)) fails misuse_at(use_start + at)
-  expect measure(with_globals(globals, fill + uses)) succeeds
+  globals = zeros(10_000)
+  expect measure(program_of(start + uses, globals)) fails fault_at(:misused_address, use_start + at)
+  expect measure(program_of(fill + uses, globals)) succeeds
 }
 
-const new_point: Code = [:push(1), :push(2), :pack(2)]
 const draw_point: Code = [:set(1), :get(1), :load(0), :get(1), :load(1), :line_to]
 
 test "the report finds an address that's used as a pen, late in a loop" {

@@ -1,11 +1,6 @@
 import ./machine/reference
 import ./plotter { Line, Machine, Options }
-
-fn lines_of(program: Program) -> List<Line> {
-  var machine = Machine(program)
-  machine.run()
-  machine.drawing.lines
-}
+import ./test/helpers { drawing_of }
 
 test "each sample draws in a tiny heap what it does with unlimited memory" {
   (program, heap_pages) = each((dragon(9), 18), (rosette(7, 70), 12), (star_trails(100), 4))
@@ -18,7 +13,7 @@ test "each sample draws in a tiny heap what it does with unlimited memory" {
 
 test "the dragon turns as folded paper does" {
   // It's drawn toward the origin, and the rule for its turns counts away from there.
-  lines = lines_of(dragon(8)).reversed()
+  lines = drawing_of(dragon(8)).lines.reversed()
   expect lines.size == 255
 
   // A line cuts the corner between two pieces, so it's half their sum.
@@ -37,7 +32,7 @@ test "the dragon turns as folded paper does" {
 }
 
 test "the rosette's points are on its curves, but for rounding" {
-  lines = lines_of(rosette(3, 10))
+  lines = drawing_of(rosette(3, 10)).lines
   expect lines.size == 30
   for n, line in lines {
     controls = petal(n / 10, 3)
@@ -54,7 +49,7 @@ test "the rosette's points are on its curves, but for rounding" {
 }
 
 test "each trail ends at its star" {
-  lines = lines_of(star_trails(20))
+  lines = drawing_of(star_trails(20)).lines
   expect lines.size == 20 * trail_steps
   for n, star in star_catalog(20) {
     end = lines[(n + 1) * trail_steps - 1].to

@@ -2,31 +2,20 @@
 
 import ./instructions { Code, Op, count_up, sequence }
 import ./plotter { Builder, Fault, Machine, Options, Point, Program, Word }
+import ./test/helpers {
+  chain, drop_chain, ends_of_lines, fault_at, new_point, program_of, repeated,
+}
 
 const from_1_to_1000 = Options { heap_pages: 1, max_heap_pages: 1000 }
 
-fn program_of(main: [Op], globals: [Word] = []) -> Program {
-  var builder = Builder()
-  _ = builder.globals(globals)
-  builder.finish(main) catch error { panic("it's well formed, but {error}") }
-}
-
-// This takes 13 steps for each link, and 6 more.
-fn chain(links: Word) -> Code {
-  count_up(0, [:push(links)], [:push(0), :get(1), :pack(2), :set(1)])
-}
-
-const drop_chain: Code = [:push(0), :set(1)]
 const keep_point: Code = [:push(3), :push(4), :pack(2), :set(2)]
-const line_to_point: Code = [:get(2), :load(0), :get(2), :load(1), :line_to]
+const line_to_kept_point: Code = [:get(2), :load(0), :get(2), :load(1), :line_to]
 
 fn paused(main: [Op], steps: Size) -> Machine {
   var machine = Machine(program_of(main), from_1_to_1000)
   expect not machine.run_for(steps)
   machine
 }
-
-fn ends_of_lines(machine: Machine) -> List<Point> { machine.drawing.lines.map(line => line.to) }
 
 test "shrinking collects once, and never grows a heap" {
   var machine = Machine(program_of(chain(1025) + drop_chain), from_1_to_1000)
@@ -53,17 +42,17 @@ test "it only collects if the heap has no more pages than that, however many it 
 }
 
 test "a point on a page that's left is kept" {
-  var machine = paused(sequence([keep_point, chain(1025), drop_chain, line_to_point]), 13_337)
+  var machine = paused(sequence([keep_point, chain(1025), drop_chain, line_to_kept_point]), 13_337)
   expect machine.shrink_heap(1) == 1 and machine.statistics().retained_words == 2
   machine.run()
-  expect ends_of_lines(machine) == [Point { x: 3, y: 4 }]
+  expect ends_of_lines(machine.drawing) == [Point { x: 3, y: 4 }]
 }
 
 test "a point on a later page is kept too, and the cut stops there" {
-  var machine = paused(sequence([chain(1025), keep_point, drop_chain, line_to_point]), 13_337)
+  var machine = paused(sequence([chain(1025), keep_point, drop_chain, line_to_kept_point]), 13_337)
   expect machine.shrink_heap(each(1, 16, 17)) == 17 and machine.statistics().retained_words == 2
   machine.run()
-  expect ends_of_lines(machine) == [Point { x: 3, y: 4 }]
+  expect ends_of_lines(machine.drawing) == [Point { x: 3, y: 4 }]
 }
 
 test "it stops too at garbage that a number keeps" {
@@ -108,8 +97,7 @@ test "only the pages that are left count as blacklisted, and the others are agai
 }
 
 test "the wait for the next collection goes by the new size" {
-  var machine =
-    Machine(program_of(count_up(0, [:push(6400)], [:push(7), :push(7), :pack(2), :drop])))
+  var machine = Machine(program_of(repeated(6400, new_point + [:drop])))
   expect machine.shrink_heap(8) == 8
   machine.run()
   expect machine.statistics().heap_pages == 8 and machine.statistics().collections == 100
@@ -117,10 +105,10 @@ test "the wait for the next collection goes by the new size" {
 
 test "a machine that has faulted keeps its fault and its drawing" {
   program = program_of([:push(3), :push(4), :line_to, :push(1), :push(0), :divide])
-  fault = Fault { reason: :division_by_zero, place: program.place_of(5) }
+  fault = fault_at(:division_by_zero, 5)
   var machine = Machine(program)
   expect machine.run() fails fault
   expect machine.shrink_heap(1) == 1
-  expect ends_of_lines(machine) == [Point { x: 3, y: 4 }]
+  expect ends_of_lines(machine.drawing) == [Point { x: 3, y: 4 }]
   expect machine.run() fails fault
 }

@@ -7,18 +7,14 @@ import ../collector/layout { PageCount, Word, first_address, page_words }
 import ../instructions { Code, Local, Op, Procedure, count_up, sequence, when }
 import ../retention { Report, Trial }
 import ../samples
+import ../test/helpers { fault_of }
 import ./faults { Fault }
-import ./heaps { growing_heap }
+import ./heaps { SmallHeap, growing_heap }
 import ./interpreter { Machine, Options, eager_machine, plausible_blocks }
 import ./nested_programs { nested_program }
 import ./program { Builder, Program }
 import ./random_programs { random_program }
 import ./reference { Stepper }
-
-fn run_to_end(edit machine: Machine) -> Fault? {
-  machine.run() catch fault { return fault }
-  none
-}
 
 // A node is a block of at least four words: two links, a number that may look like an address, and
 // a count of visits. Locals 0 to 3 and globals 0 to 3 each hold a node or 0.
@@ -103,8 +99,6 @@ fn expect_full(machine: Machine, program: Program, pages: PageCount, fault: Faul
   expect not has_room(plausible_blocks(machine), pages, size)
 }
 
-type SmallHeap = Int where 1 <= it <= 64
-
 test "a program that rewires a graph draws the same in any heap that has room" (
   seed: u32,
   pages: SmallHeap,
@@ -117,7 +111,7 @@ test "a program that rewires a graph draws the same in any heap that has room" (
   for is_blacklisting in [true, false] {
     options = Options { heap_pages: pages, is_blacklisting }
     var machine = if is_eager { eager_machine(program, options) } else { Machine(program, options) }
-    if run_to_end(edit machine) is some(fault) {
+    if fault_of(() => machine.run()) is some(fault) {
       expect_full(machine, program, pages, fault)
       expect expected.drawing.lines.starts_with(machine.drawing.lines)
     } else {
@@ -131,7 +125,7 @@ test "a program that rewires a graph draws the same in any heap that has room" (
 test "those programs run out of memory only when the heap is full, however small it is" {
   (program, pages) = (graph_program(u32(each(0..6))), each(1..=12))
   var machine = eager_machine(program, Options { heap_pages: pages })
-  if run_to_end(edit machine) is some(fault) { expect_full(machine, program, pages, fault) }
+  if fault_of(() => machine.run()) is some(fault) { expect_full(machine, program, pages, fault) }
 }
 
 // The tests above would pass if every heap were full, or none were ever collected.
@@ -150,7 +144,7 @@ test "a graph program draws the same in a heap that moves and grows, if its limi
   (program, options) = (graph_program(seed), growing_heap(seed, limit))
   expected = reference.run(program) else panic("it has no endless loop")
   var machine = eager_machine(program, options)
-  if run_to_end(edit machine) is some(fault) {
+  if fault_of(() => machine.run()) is some(fault) {
     expect_full(machine, program, limit, fault)
     expect expected.drawing.lines.starts_with(machine.drawing.lines)
   } else {
@@ -305,7 +299,7 @@ test "any code that doesn't misuse addresses draws and faults the same" (seed: u
       if expected.fault?.reason == :misused_address { break }
 
       var machine = Machine(program, Options { heap_pages: 8 })
-      expect run_to_end(edit machine) == expected.fault
+      expect fault_of(() => machine.run()) == expected.fault
       expect machine.drawing.lines == expected.drawing.lines
     }
 

@@ -3,6 +3,8 @@ import ../collector/layout { PageCount }
 import ../collector/starts { any_start }
 import ./interpreter { Options }
 
+pub type SmallHeap = Int where 1 <= it <= 64
+
 // Returns options for a heap that starts anywhere, with a few pages, and may grow to this many.
 pub fn growing_heap(seed: u32, limit: PageCount) -> Options {
   Options {

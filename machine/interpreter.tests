@@ -2,8 +2,9 @@ import random
 import ../collector/cell { Tagged }
 import ../instructions { Code, Op, count_up, sequence, when }
 import ../samples
+import ../test/helpers { ends_of_lines, fault_at }
 import ../translator/code { Kind }
-import ./heaps { growing_heap }
+import ./heaps { SmallHeap, growing_heap }
 import ./nested_programs { nested_program }
 import ./program { Builder, Place }
 import ./random_programs { random_program }
@@ -73,12 +74,12 @@ test "the words being packed survive the collection that packing causes" {
     == List.filled(300, Word(42))
 }
 
-fn fault_of(main: [Op]) -> Reason? {
+fn reason_for_stopping(main: [Op]) -> Reason? {
   _ = evaluate(main) catch Fault(fault) { return fault.reason }
   none
 }
 
-test fault_of {
+test reason_for_stopping {
   [:get(0), :add]                                       => :stack_underflow
   [:push(1), :pack(2)]                                  => :stack_underflow
   [:push(1), :push(0), :divide]                         => :division_by_zero
@@ -96,17 +97,15 @@ test fault_of {
 test "a procedure can't take its caller's words, or return too few" {
   var builder = Builder()
   procedure = builder.procedure(arguments: 1, results: 1, each<List<Op>>([:drop], []))
-  expect results(builder, [:push(1), :push(2), :call(procedure)]) fails Fault {
-    reason: :stack_underflow,
-    place: Place { procedure: 0, instruction: 0 },
-  }
+  var machine = Machine(builder.finish([:push(1), :push(2), :call(procedure)]))
+  expect machine.run() fails fault_at(:stack_underflow, 0)
 }
 
 test "a fault keeps what was drawn, and stops the machine for good" {
   var machine = Machine(Builder().finish([:push(3), :push(4), :line_to, :drop]))
-  fault = Fault { reason: :stack_underflow, place: Place { procedure: 0, instruction: 3 } }
+  fault = fault_at(:stack_underflow, 3)
   for _ in 0..2 { expect machine.run() fails fault }
-  expect machine.drawing.lines.map(line => line.to) == [Point { x: 3, y: 4 }]
+  expect ends_of_lines(machine.drawing) == [Point { x: 3, y: 4 }]
   expect "{fault}".starts_with("instruction 3 of procedure 0 took more from the stack")
 }
 
@@ -134,8 +133,6 @@ fn expect_same_run<C: Cell>(program: Program, options: Options) {
     expect_same(plain, fast)
   }
 }
-
-type SmallHeap = Int where 1 <= it <= 64
 
 test "the engine ends a random program as the stack machine does" (seed: u32, pages: SmallHeap) {
   for variant in 0..4 {

@@ -41,7 +41,7 @@ pub fn Stepper.next_place(self) -> Place { @machine.program.place_of(@machine.cu
 
 pub fn Stepper.forget_garbage(edit self) { @machine.forget_garbage() }
 
-pub fn drawing_of(machine: Reference) -> Drawing { machine.drawing }
+pub fn drawn_by(machine: Reference) -> Drawing { machine.drawing }
 
 // Counts all that forgetting has to go through. The pattern names every field, so that a new one
 // can't be left out.

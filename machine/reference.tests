@@ -1,4 +1,5 @@
-import ./program { Builder, Place }
+import ../test/helpers { fault_at, fault_of }
+import ./program { Builder }
 
 fn outcome_of(main: [Op]) -> Outcome { run(Builder().finish(main)) else panic("it has no loop") }
 
@@ -66,13 +67,8 @@ test "an address just past a forgotten block means what it did" {
   stepper.forget_garbage()
   expect stepper.machine.held_words() == 5
 
-  var fault: Fault? = none
-  _ = stepper.run_for(10) catch found { fault = found }
+  fault = fault_of(() => stepper.run_for(10))
   expect Outcome { ..stepper.so_far(), fault } == run(program)
-}
-
-fn overflow_at(procedure: Procedure, instruction: Size) -> Fault {
-  Fault { reason: :stack_overflow, place: Place { procedure, instruction } }
 }
 
 // The callee has three locals, of which two are arguments, and at most one working word.
@@ -84,15 +80,15 @@ fn fault_with_stack(stack_words: Size) -> Fault? {
 }
 
 test fault_with_stack {
-  1  => overflow_at(1, 0)
-  2  => overflow_at(1, 0)
-  4  => overflow_at(1, 2)
-  13 => overflow_at(1, 3)
-  14 => overflow_at(0, 0)
+  1  => fault_at(:stack_overflow, 0, procedure: 1)
+  2  => fault_at(:stack_overflow, 0, procedure: 1)
+  4  => fault_at(:stack_overflow, 2, procedure: 1)
+  13 => fault_at(:stack_overflow, 3, procedure: 1)
+  14 => fault_at(:stack_overflow, 0, procedure: 0)
   15 => none
 }
 
 test "nothing runs if the main procedure's locals don't fit" {
   program = Builder().finish([each<Op>(:leave, :drop, :jump(0)), :get(4)])
-  expect run(program, stack_words: 4)?.fault == overflow_at(0, 0)
+  expect run(program, stack_words: 4)?.fault == fault_at(:stack_overflow, 0, procedure: 0)
 }

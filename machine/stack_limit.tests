@@ -3,7 +3,7 @@
 import random
 import ../collector/layout { Word, page_words }
 import ../instructions { Op, count_up, sequence, when }
-import ./faults { Fault }
+import ../test/helpers { fault_of }
 import ./interpreter { Machine, Options, expect_same, plain_and_fast }
 import ./nested_programs { nested_program }
 import ./program { Builder, Program }
@@ -18,11 +18,6 @@ fn peak_of(program: Program) -> Size {
   var exact = Reference(program, largest_block: heap_words), peak = exact.stack_size()
   while not (exact.step() catch _ { true }) { peak = max(peak, exact.stack_size()) }
   peak
-}
-
-fn fault_of(run: fn() fails Fault) -> Fault? {
-  run() catch fault { return fault }
-  none
 }
 
 fn expect_same_stop(program: Program, stack_words: Size, steps: Size) {
@@ -47,7 +42,7 @@ fn expect_as_the_reference(program: Program, stack_words: Size) {
     expected = fault_of(() => { has_ended = exact.step() })
     if expected?.reason == :misused_address { return }
 
-    fault = fault_of(() => { _ = machine.run_for(1) })
+    fault = fault_of(() => machine.run_for(1))
     if expected is none and fault?.reason == :out_of_memory {
       var unlimited = Machine<Word>.new(program)
       expect fault_of(() => unlimited.run()) == fault
@@ -58,7 +53,7 @@ fn expect_as_the_reference(program: Program, stack_words: Size) {
     if fault is not none { break }
   }
 
-  expect machine.drawing == reference.drawing_of(exact)
+  expect machine.drawing == reference.drawn_by(exact)
 }
 
 fn expect_same_stops(seed: u32) {
