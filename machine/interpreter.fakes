@@ -36,6 +36,48 @@ pub fn expect_same<C: Cell>(plain: Machine<C>, fast: Machine<C>) {
   expect fast.heap == plain.heap
 }
 
+// What a caller does with a machine that it has paused.
+pub type Errand = nothing | collect | shrink(Int)
+
+// `steps` counts from the pause before.
+pub data Pause { steps: Size, errand: Errand = :nothing }
+
+// Runs a program to its end on the stack machine and on the engine, and compares them there and at
+// each pause.
+//
+// The engine may check a few steps out of order, and so come to a doubt just ahead of a fault. That
+// passes only with `may_doubt_before_fault`.
+pub fn expect_same_run<C: Cell>(
+  program: Program,
+  options: Options,
+  pauses: [Pause] = [],
+  may_doubt_before_fault: Bool = false,
+) {
+  var (plain, fast) = plain_and_fast<C>(program, options)
+  for pause in pauses {
+    _ = plain.run_for(pause.steps) catch _ { true }
+    _ = fast.run_for(pause.steps) catch _ { true }
+    match pause.errand {
+      :nothing => {}
+      :collect => {
+        plain.collect()
+        fast.collect()
+      }
+      :shrink(pages) => expect plain.shrink_heap(pages) == fast.shrink_heap(pages)
+    }
+
+    if not fast.is_in_doubt() { expect_same(plain, fast) }
+  }
+
+  plain.run() catch _ {}
+  fast.run() catch _ {}
+  if fast.is_in_doubt() {
+    expect plain.is_in_doubt() or (may_doubt_before_fault and plain.status is :stopped(_))
+  } else {
+    expect_same(plain, fast)
+  }
+}
+
 // Says whether the engine runs a program from its start to its end, without handing back.
 pub fn engine_runs_all_of(program: Program, options: Options, is_metered: Bool) -> Bool {
   var machine = Machine<Word>.new(program, options)

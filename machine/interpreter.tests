@@ -121,41 +121,19 @@ test "a program can be run a little at a time, even if it never ends" {
 // The rest of these tests hold the engine to the stack machine, in all that a caller can see and
 // down to each word of the heap.
 
-fn expect_same_run<C: Cell>(program: Program, options: Options) {
-  var (plain, fast) = plain_and_fast<C>(program, options)
-  plain.run() catch _ {}
-  fast.run() catch _ {}
-
-  // The engine may check a few steps out of order, and so come to a doubt just ahead of a fault.
-  if fast.is_in_doubt() {
-    expect plain.status is :in_doubt | :stopped(_)
-  } else {
-    expect_same(plain, fast)
-  }
-}
-
 test "the engine ends a random program as the stack machine does" (seed: u32, pages: SmallHeap) {
   for variant in 0..4 {
     program = random_program(Int(seed) * 4 + variant)
     options = Options { heap_pages: pages + 8 * variant, is_blacklisting: variant != 1 }
     expect_same_run<Word>(program, options)
-    expect_same_run<Tagged>(program, options)
+    expect_same_run<Tagged>(program, options, may_doubt_before_fault: true)
   }
 }
 
 test "the engine pauses on the very step that the stack machine does" (seed: u32) {
   var rng = random.new(seed)
-  var (plain, fast) = plain_and_fast<Word>(random_program(seed), Options { heap_pages: 32 })
-  for _ in 0..rng.below(40) {
-    steps = rng.below(800)
-    _ = plain.run_for(steps) catch _ { true }
-    _ = fast.run_for(steps) catch _ { true }
-    expect_same(plain, fast)
-  }
-
-  plain.run() catch _ {}
-  fast.run() catch _ {}
-  expect_same(plain, fast)
+  pauses = List.filled_by(rng.below(40), _ => Pause { steps: rng.below(800) })
+  expect_same_run<Word>(random_program(seed), Options { heap_pages: 32 }, pauses)
 }
 
 test "the engine goes on from a pause and a collection as the stack machine does" (
@@ -163,19 +141,8 @@ test "the engine goes on from a pause and a collection as the stack machine does
   pages: SmallHeap,
 ) {
   var rng = random.new(seed)
-  var (plain, fast) = plain_and_fast<Word>(random_program(seed), Options { heap_pages: pages + 8 })
-  for _ in 0..rng.below(20) {
-    steps = rng.below(800)
-    _ = plain.run_for(steps) catch _ { true }
-    _ = fast.run_for(steps) catch _ { true }
-    plain.collect()
-    fast.collect()
-    expect_same(plain, fast)
-  }
-
-  plain.run() catch _ {}
-  fast.run() catch _ {}
-  expect_same(plain, fast)
+  pauses = List.filled_by(rng.below(20), _ => Pause { steps: rng.below(800), errand: :collect })
+  expect_same_run<Word>(random_program(seed), Options { heap_pages: pages + 8 }, pauses)
 }
 
 test "the engine keeps to the stack machine in a heap that starts anywhere and grows" (
@@ -184,7 +151,7 @@ test "the engine keeps to the stack machine in a heap that starts anywhere and g
 ) {
   (program, options) = (random_program(seed), growing_heap(seed, limit))
   expect_same_run<Word>(program, options)
-  expect_same_run<Tagged>(program, options)
+  expect_same_run<Tagged>(program, options, may_doubt_before_fault: true)
 
   var (plain, in_steps) = plain_and_fast<Word>(program, options)
   plain.run() catch _ {}
@@ -192,20 +159,17 @@ test "the engine keeps to the stack machine in a heap that starts anywhere and g
   expect_same(plain, in_steps)
 }
 
-test "and in one that's shrunk at each pause" (seed: u32, limit: SmallHeap) {
+test "the engine keeps to the stack machine in a heap that's shrunk at each pause" (
+  seed: u32,
+  limit: SmallHeap,
+) {
   var rng = random.new(seed)
-  var (plain, fast) = plain_and_fast<Word>(random_program(seed), growing_heap(seed, limit + 8))
-  for _ in 0..rng.below(20) {
-    (steps, pages) = (rng.below(800), 1 + rng.below(limit))
-    _ = plain.run_for(steps) catch _ { true }
-    _ = fast.run_for(steps) catch _ { true }
-    expect plain.shrink_heap(pages) == fast.shrink_heap(pages)
-    expect_same(plain, fast)
-  }
+  pauses = List.filled_by(rng.below(20), _ => Pause {
+    steps: rng.below(800),
+    errand: :shrink(1 + rng.below(limit)),
+  })
 
-  plain.run() catch _ {}
-  fast.run() catch _ {}
-  expect_same(plain, fast)
+  expect_same_run<Word>(random_program(seed), growing_heap(seed, limit + 8), pauses)
 }
 
 // The reference machine makes each load and store in turn, and never collects.

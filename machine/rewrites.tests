@@ -7,7 +7,7 @@ import ../instructions { Code, Local, Op, count_up, repeat_while, sequence, when
 import ../translator/code { Kind, Label }
 import ../translator/translation { Translation }
 import ./idioms { a, b, by, growth, idioms, index, m, n, spare, variations }
-import ./interpreter { Options, expect_same, plain_and_fast }
+import ./interpreter { Options, Pause, expect_same_run }
 import ./program { Builder, Program }
 
 const pass: Local = 8
@@ -64,27 +64,15 @@ fn looped(code: [Op], mishap: Mishap?, vacant_pairs: Word) -> Program {
   builder.finish(main) catch error { panic("an idiom is well formed, but {error}") }
 }
 
-fn expect_same_run(program: Program, pause_after: Size) {
-  var (plain, fast) = plain_and_fast<Word>(program, Options { heap_pages: 8 })
-  _ = plain.run_for(pause_after) catch _ { true }
-  _ = fast.run_for(pause_after) catch _ { true }
-  expect_same(plain, fast)
-
-  plain.run() catch _ {}
-  fast.run() catch _ {}
-  expect_same(plain, fast)
-}
-
 fn expect_same_whatever_happens(code: [Op], pause_after: Size = 0) {
-  expect_same_run(looped(code, none, vacant_pairs: 2), pause_after)
-  if code.has(:pack(2)) {
-    expect_same_run(looped(code, none, vacant_pairs: 3), pause_after)
+  var programs: List<Program> = [looped(code, none, vacant_pairs: 2)]
+  if code.has(:pack(2)) { programs.push(looped(code, none, vacant_pairs: 3)) }
+  for mishap in mishaps {
+    if code.has(:get(mishap.local)) { programs.push(looped(code, mishap, vacant_pairs: 64)) }
   }
 
-  for mishap in mishaps {
-    if code.has(:get(mishap.local)) {
-      expect_same_run(looped(code, mishap, vacant_pairs: 64), pause_after)
-    }
+  for program in programs {
+    expect_same_run<Word>(program, Options { heap_pages: 8 }, [Pause { steps: pause_after }])
   }
 }
 

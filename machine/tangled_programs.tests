@@ -7,7 +7,7 @@ import ../collector/cell { Cell, Tagged }
 import ../collector/layout { Word, first_address }
 import ../instructions { Code, Local, Op, Procedure, sequence }
 import ../translator/code { max_frame }
-import ./interpreter { Options, expect_same, plain_and_fast }
+import ./interpreter { Options, Pause, expect_same_run, plain_and_fast }
 import ./program { Builder, Program }
 
 data Signature { arguments: u16, results: u16 }
@@ -116,26 +116,17 @@ fn Tangler.statement(edit self) -> Code {
   }
 }
 
-fn expect_same_run<C: Cell>(program: Program, edit rng: random.Rng) {
-  var (plain, fast) = plain_and_fast<C>(program, Options { heap_pages: 4 + rng.below(40) })
-  for _ in 0..rng.below(6) {
-    steps = rng.below(3000)
-    _ = plain.run_for(steps) catch _ { true }
-    _ = fast.run_for(steps) catch _ { true }
-    if not fast.is_in_doubt() { expect_same(plain, fast) }
-  }
-
-  plain.run() catch _ {}
-  fast.run() catch _ {}
-  expect fast.is_in_doubt() == plain.is_in_doubt()
-  if not fast.is_in_doubt() { expect_same(plain, fast) }
+fn expect_same_through_random_pauses<C: Cell>(program: Program, edit rng: random.Rng) {
+  options = Options { heap_pages: 4 + rng.below(40) }
+  pauses = List.filled_by(rng.below(6), _ => Pause { steps: rng.below(3000) })
+  expect_same_run<C>(program, options, pauses)
 }
 
 test "the engine keeps to the stack machine wherever a program jumps" (seed: u32) {
   var rng = random.new(seed)
   program = tangled_program(seed)
-  expect_same_run<Word>(program, edit rng)
-  expect_same_run<Tagged>(program, edit rng)
+  expect_same_through_random_pauses<Word>(program, edit rng)
+  expect_same_through_random_pauses<Tagged>(program, edit rng)
 }
 
 // The test above would pass if every program faulted at once.
