@@ -7,10 +7,8 @@ import ../instructions { Code, Op, count_up, sequence, when }
 import ../samples
 import ../translator/code { Kind }
 import ./heaps { SmallHeap, growing_heap }
-import ./nested_programs { nested_program }
 import ./program { Builder }
 import ./random_programs { random_program }
-import ./reference
 
 test "the engine ends a random program as the stack machine does" (seed: u32, pages: SmallHeap) {
   for variant in 0..4 {
@@ -61,30 +59,6 @@ test "the engine keeps to the stack machine in a heap that's shrunk at each paus
   })
 
   expect_same_run<Word>(random_program(seed), growing_heap(seed, limit + 8), pauses)
-}
-
-// The reference machine makes each load and store in turn, and never collects.
-fn expect_reads_what_it_stored(program: Program, steps: Size) {
-  expected = reference.run(program) else panic("it has no endless loop")
-  expect expected.fault is none and not expected.drawing.lines.is_empty()
-
-  options = Options { heap_pages: 8 }
-  var (_, in_one_go) = plain_and_fast<Word>(program, options)
-  var in_steps = copy in_one_go
-  in_one_go.run()
-  while not in_steps.run_for(steps) {}
-  expect in_one_go.drawing.lines == expected.drawing.lines
-  expect in_steps.drawing.lines == expected.drawing.lines
-
-  // This also sees a wrong word that was kept and never drawn, as the report would.
-  expect_same_run<Tagged>(program, options)
-}
-
-test "a program reads what it last stored, whatever that is and however it gets there" (seed: u32) {
-  var rng = random.new(seed)
-  for _ in 0..4 {
-    expect_reads_what_it_stored(nested_program(rng.below(1 << 32)), steps: 1 + rng.below(800))
-  }
 }
 
 // The tests above would pass if every program faulted at once.

@@ -2,14 +2,91 @@
 
 import random
 import ../collector/layout { Word, page_words }
-import ../instructions { Op, count_up, sequence, when }
-import ../test/helpers { fault_of }
+import ../instructions { Code, Op, count_up, sequence, when }
+import ../retention
+import ../test/helpers { fault_at, fault_of }
+import ./faults { Fault }
 import ./interpreter { Machine, Options, expect_same, plain_and_fast }
 import ./nested_programs { nested_program }
 import ./program { Builder, Program }
 import ./random_programs { random_program }
 import ./reference { Reference }
 import ./tangled_programs { tangled_program }
+
+// Returns the fault that stops a program, and how many lines it drew. With `steps`, it's run that
+// many at a time.
+fn stop_of(program: Program, options: Options, steps: Size?) -> (Fault, Size)? {
+  var machine = Machine(program, options)
+  {
+    if steps is some(count) {
+      while not machine.run_for(count) {}
+    } else {
+      machine.run()
+    }
+  } catch fault {
+    expect machine.run() fails fault
+    expect machine.stack.size <= options.stack_words
+    return (fault, machine.drawing.lines.size)
+  }
+
+  none
+}
+
+fn runaway() -> Program {
+  var builder = Builder()
+  body: Code = [:get(0), :get(0), :line_to, :get(0), :push(1), :add, :call(0)]
+  draw = builder.procedure(arguments: 1, results: 0, body)
+  builder.finish([:push(1), :call(draw)])
+}
+
+test "a recursion without a base case stops with a fault, and keeps its drawing" {
+  set_time_limit(120s)
+  expect stop_of(runaway(), Options {}, each<Size?>(none, 1, 1000))
+    == (fault_at(:stack_overflow, 1), 1_864_134)
+}
+
+test "it stops at the very instruction that would pass the limit" {
+  steps = each<Size?>(none, 1, 1000)
+  expect stop_of(runaway(), Options { stack_words: 100 }, steps)
+    == (fault_at(:stack_overflow, 1), 10)
+  expect stop_of(runaway(), Options { stack_words: 101 }, steps)
+    == (fault_at(:stack_overflow, 6), 11)
+}
+
+test "the report on it fails with the same fault" {
+  set_time_limit(120s)
+  expect retention.measure(runaway()) fails fault_at(:stack_overflow, 1)
+  expect retention.measure(runaway(), stack_words: 100) fails fault_at(:stack_overflow, 1)
+  expect retention.measure(runaway(), stack_words: 101) fails fault_at(:stack_overflow, 6)
+}
+
+test "a loop may fill the stack, and no more" {
+  var machine = Machine(Builder().finish([:push(7), :jump(-2)]), Options { stack_words: 1000 })
+  expect not machine.run_for(2000)
+  expect machine.run_for(1) fails fault_at(:stack_overflow, 0)
+  expect machine.stack.size == 1000
+}
+
+test "the main procedure's locals count, and nothing runs if they don't fit" {
+  program = Builder().finish([:push(3), :set(4)])
+  expect stop_of(program, Options { stack_words: 6 }, none) is none
+  expect stop_of(program, Options { stack_words: each(5, 4, 0) }, none)
+    == (fault_at(:stack_overflow, 0), 0)
+
+  var machine = Machine(Builder().finish([:leave, :set(4)]), Options { stack_words: 4 })
+  expect machine.run_for(0) fails fault_at(:stack_overflow, 0)
+  expect stop_of(Builder().finish([]), Options { stack_words: 0 }, none) is none
+}
+
+test "an instruction that has another fault too gives that one" {
+  var builder = Builder()
+  callee = builder.procedure(arguments: 1, results: 0, [])
+  program = builder.finish([each<Op>(:duplicate, :call(callee))])
+  var machine = Machine(program, Options { stack_words: 0 })
+  expect machine.run() fails Fault { reason: :stack_underflow, .. }
+}
+
+// The rest of these tests hold the real machine to the reference.
 
 const heap_words = Options {}.heap_pages * page_words
 
