@@ -1,7 +1,7 @@
 // Runs programs in heaps that may grow.
 
-import ./instructions { Code, Local, Op, count_up, sequence }
-import ./plotter { Builder, Machine, Options, PageCount, Program, Word }
+import ./instructions { Code, Op, sequence }
+import ./plotter { Machine, Options, PageCount, Program, Word }
 import ./retention { Report, Trial }
 import ./samples
 import ./test/helpers { chain, move_address, new_point, program_of, repeated, zeros }

@@ -1,5 +1,8 @@
+import random
 import ./instructions { Code, Op, count_up, repeat_while, sequence }
-import ./plotter { Builder, Place, Word }
+import ./machine/graph_programs { graph_program }
+import ./machine/nested_programs { nested_program }
+import ./machine/reference { Stepper, faultless_steps }
 import ./samples
 import ./test/helpers { fault_at, fault_of, move_address, new_point, program_of, zeros }
 
@@ -115,6 +118,33 @@ test "a fault is seen only if it comes within the steps" {
 
   five_locals = program_of([:get(4)])
   expect measure(five_locals, stack_words: 4, max_steps: 0) fails fault_at(:stack_overflow, 0)
+}
+
+test "a report within its steps is unchanged, and any other fails at the next one" (seed: u32) {
+  var rng = random.new(seed)
+  for program in [graph_program(seed, moves_addresses: seed % 2 == 0), nested_program(seed)] {
+    needed = faultless_steps(program)
+    for max_steps in [needed, needed + rng.below(200)] {
+      expect measure(program, max_steps: max_steps) == measure(program)
+    }
+
+    for max_steps in [needed - 1, rng.below(needed)] {
+      var exact = Stepper(program)
+      expect not exact.run_for(max_steps)
+      fault = Fault { reason: :too_many_steps, place: exact.next_place() }
+      expect measure(program, max_steps: max_steps) fails fault
+    }
+  }
+}
+
+// Those programs are too short for the report to translate them.
+test "so it is once the engine has taken over, whichever step is the last" {
+  (program, max_steps) = (samples.rosette(2, 20), 30_000 + each(0..60))
+  var exact = Stepper(program)
+  expect not exact.run_for(max_steps)
+  fault = Fault { reason: :too_many_steps, place: exact.next_place() }
+  expect measure(program, max_steps: max_steps) fails fault
+  expect measure(program, max_steps: faultless_steps(program)) == measure(program)
 }
 
 test "a run that's left after the other ran out of memory has the same limits" {

@@ -1,5 +1,5 @@
 import ./machine/reference
-import ./plotter { Line, Machine, Options }
+import ./plotter { Machine, Options }
 import ./test/helpers { drawing_of }
 
 test "each sample draws in a tiny heap what it does with unlimited memory" {

@@ -1,7 +1,16 @@
 // Shrinks machines' heaps, before, during and after their runs.
 
-import ./instructions { Code, Op, count_up, sequence }
-import ./plotter { Builder, Fault, Machine, Options, Point, Program, Word }
+import random
+import ./collector/layout { page_words }
+import ./instructions { Code, Op, sequence }
+import ./machine/graph_programs { expect_full, graph_program }
+import ./machine/heaps { SmallHeap, growing_heap }
+import ./machine/interpreter { eager_machine, plausible_blocks }
+import ./machine/nested_programs { nested_program }
+import ./machine/random_programs { random_program }
+import ./machine/reference
+import ./plotter { Fault, Machine, Options, Point, Word }
+import ./retention
 import ./test/helpers {
   chain, drop_chain, ends_of_lines, fault_at, new_point, program_of, repeated,
 }
@@ -111,4 +120,51 @@ test "a machine that has faulted keeps its fault and its drawing" {
   expect machine.shrink_heap(1) == 1
   expect ends_of_lines(machine.drawing) == [Point { x: 3, y: 4 }]
   expect machine.run() fails fault
+}
+
+// Runs a program to its end or a fault, and shrinks its heap at random steps. Returns how many
+// pages that took off.
+fn run_with_shrinking(edit machine: Machine, seed: u32) -> Int fails Fault {
+  var rng = random.new(seed), pages_cut = 0
+  loop {
+    (before, pages) = (machine.statistics().heap_pages, 1 + rng.below(8))
+    blocks = plausible_blocks(machine)
+    needed = blocks.map(block => (block.start + block.size).ceil_div(page_words)).max() else 0
+    expect machine.shrink_heap(pages) == min(before, max(pages, needed))
+    expect plausible_blocks(machine) == blocks
+    pages_cut += before - machine.statistics().heap_pages
+    if machine.run_for(rng.below(if rng.chance(0.5) { 20 } else { 600 })) { return pages_cut }
+  }
+}
+
+test "a graph program draws the same however its heap is shrunk, if its limit has room" (
+  seed: u32,
+  limit: SmallHeap,
+) {
+  program = graph_program(seed)
+  expected = reference.run(program) else panic("it has no endless loop")
+  var machine = eager_machine(program, growing_heap(seed, limit))
+  _ = run_with_shrinking(edit machine, seed) catch fault {
+    expect_full(machine, program, limit, fault)
+    expect expected.drawing.lines.starts_with(machine.drawing.lines)
+    return
+  }
+
+  expect machine.drawing == expected.drawing
+}
+
+test "so does any program that the report passes" (seed: u32) {
+  for program in [random_program(seed), nested_program(seed)] {
+    _ = retention.measure(program) catch _ { continue }
+    var machine = eager_machine(program, growing_heap(seed, limit: 100_000))
+    _ = run_with_shrinking(edit machine, seed)
+    expect machine.drawing == reference.run(program)?.drawing
+  }
+}
+
+// The tests above would pass if those heaps never had a page to spare.
+test "those heaps do shrink and grow again" {
+  seed = u32(each(0..10))
+  var machine = eager_machine(graph_program(seed), Options { heap_pages: 1, max_heap_pages: 64 })
+  expect run_with_shrinking(edit machine, seed) > 64
 }

@@ -1,6 +1,6 @@
 // What each instruction does on the plain stack machine. engine.tests holds register code to that.
 
-import ../instructions { Code, Op, count_up, sequence, when }
+import ../instructions { Op, count_up, sequence, when }
 import ../test/helpers { ends_of_lines, fault_at }
 import ./program { Builder }
 

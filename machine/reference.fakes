@@ -41,6 +41,17 @@ pub fn Stepper.next_place(self) -> Place { @machine.program.place_of(@machine.cu
 
 pub fn Stepper.forget_garbage(edit self) { @machine.forget_garbage() }
 
+// Counts the instructions that a program runs with unlimited memory, but not one that faults.
+pub fn faultless_steps(program: Program) -> Size {
+  var exact = Stepper(program), steps = 0, has_ended = false
+  while not has_ended {
+    has_ended = exact.run_for(1) catch _ { break }
+    steps += 1
+  }
+
+  steps
+}
+
 pub fn drawn_by(machine: Reference) -> Drawing { machine.drawing }
 
 // Counts all that forgetting has to go through. The pattern names every field, so that a new one

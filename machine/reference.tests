@@ -1,4 +1,7 @@
+import random
 import ../test/helpers { fault_at, fault_of }
+import ./graph_programs { graph_program }
+import ./nested_programs { nested_program }
 import ./program { Builder }
 
 fn outcome_of(main: [Op]) -> Outcome { run(Builder().finish(main)) else panic("it has no loop") }
@@ -47,6 +50,20 @@ test "a fault inside a procedure leaves its caller's blocks reachable" {
   faulty = builder.procedure(arguments: 0, results: 0, [:drop])
   program = builder.finish([:push(3), :allocate, :set(0), :push(5), :allocate, :call(faulty)])
   expect run(program)?.reachable_words == 8
+}
+
+test "the reference draws and reaches the same, whenever it forgets its garbage" (seed: u32) {
+  var rng = random.new(seed)
+  for program in [graph_program(seed), nested_program(seed)] {
+    var keeping = Stepper(program), forgetting = Stepper(program), has_ended = false
+    while not has_ended {
+      steps = rng.below(200)
+      has_ended = keeping.run_for(steps)
+      expect forgetting.run_for(steps) == has_ended
+      forgetting.forget_garbage()
+      expect forgetting.so_far() == keeping.so_far()
+    }
+  }
 }
 
 test "an address just past a forgotten block means what it did" {
