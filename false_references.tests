@@ -21,7 +21,7 @@ test "large coordinates fill a heap that starts among them" {
   expect machine.drawing.lines.size == 256
 }
 
-test "they keep nothing in a heap that starts above them" {
+test "large coordinates keep nothing in a heap that starts above them" {
   lines = drawing_of(wide_drawing(), Options { heap_pages: 4, heap_start: 1 << 30 }).lines
   expect lines.size == 100_000 and lines[99_999].to == Point { x: 265_532, y: 0 }
 
@@ -54,7 +54,7 @@ test "the address just past a block's end keeps the next block, and all that it 
   expect machine.statistics().allocations == 32_641
 }
 
-test "the address of its last word doesn't, as the README advises" {
+test "the address of a block's last word keeps no other block, as the README advises" {
   var machine = Machine(trail_after_table(255), Options { heap_start: 1 << 30 })
   machine.run()
   machine.collect()

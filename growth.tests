@@ -66,7 +66,7 @@ fn under_many_globals(main: [Op]) -> Program { program_of(main, zeros(10_000)) }
 
 const dropped_page: Code = [:push(128), :allocate, :drop]
 
-test "that doesn't apply to the first collection, but does after one that's asked for" {
+test "a first collection is never early, but one may be after a collection that's asked for" {
   expect ending(under_many_globals(dropped_page), 1, 100) == :finished(1)
   expect ending(under_many_globals(dropped_page + dropped_page), 1, 100) == :finished(2)
 
@@ -101,7 +101,7 @@ fn paths_in_one_gap(paths: Word) -> Program {
   program_of(repeated(paths, [:push(512), :allocate, :drop]), globals)
 }
 
-test "a heap also doubles if its blocks come to under a quarter of a word for each page" {
+test "a heap doubles if its blocks come to under a quarter of a word for each page" {
   expect ending(paths_in_one_gap(2), 4099, 10_000) == :finished(4099)
   expect ending(paths_in_one_gap(2), 4100, 10_000) == :finished(8200)
   expect ending(paths_in_one_gap(1), 4100, 10_000) == :finished(4100)
@@ -114,7 +114,7 @@ test "a heap doubles until a large block fits" {
   expect ending(one_block(1025), 4, 100) == :finished(16)
 }
 
-test "it doesn't grow for a block that wouldn't fit at its limit" {
+test "a heap doesn't grow for a block that wouldn't fit at its limit" {
   expect ending(one_block(1000), 4, 7) == :out_of_memory(4)
   expect ending(one_block(2_147_483_647), 4, highest_limit) == :out_of_memory(4)
 }
@@ -197,7 +197,7 @@ test "a new page that a global lands on is blacklisted, and counts toward the ne
     == Figures { pages: 3, blacklisted: 2, garbage: 100, overrides: 1 }
 }
 
-test "so is one that a kept word lands on" {
+test "a new page that a kept word lands on is blacklisted" {
   measured = report(program_of([:push(65_664), :pack(1), :set(0)] + dropped_block), 1, 100)
   expect measured.reachable_words == 1
   expect measured.with_blacklisting.map(figures) == Figures { pages: 4, blacklisted: 1 }

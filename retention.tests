@@ -111,7 +111,7 @@ test "the report on an endless loop fails where its steps run out, unless there'
     == fault_at(:misused_address, 2)
 }
 
-test "a fault is seen only if it comes within the steps" {
+test "the report sees a fault only if it comes within max_steps" {
   misuse: Code = [:push(2), :allocate, :select_pen]
   expect fault_within(misuse, 3) == fault_at(:misused_address, 2)
   expect fault_within(misuse, 2) == fault_at(:too_many_steps, 2)
@@ -137,8 +137,8 @@ test "a report within its steps is unchanged, and any other fails at the next on
   }
 }
 
-// Those programs are too short for the report to translate them.
-test "so it is once the engine has taken over, whichever step is the last" {
+// The random programs are too short for the report to translate them.
+test "the report keeps to max_steps once the engine has taken over, whichever step is the last" {
   (program, max_steps) = (samples.rosette(2, 20), 30_000 + each(0..60))
   var exact = Stepper(program)
   expect not exact.run_for(max_steps)
@@ -147,7 +147,7 @@ test "so it is once the engine has taken over, whichever step is the last" {
   expect measure(program, max_steps: faultless_steps(program)) == measure(program)
 }
 
-test "a run that's left after the other ran out of memory has the same limits" {
+test "the report's second run has the same limits, after its first ran out of memory" {
   // With blacklisting, a small block goes on the middle page, which leaves no two pages together.
   start: Code = [:push(1), :allocate, :push(200), :allocate]
   fits_without = program_of(start, globals: [65_540])
@@ -177,10 +177,10 @@ test "the report finds an address that's used as a pen, late in a loop" {
   expect_late_misuse([:push(1)], new_point, [:select_pen], at: 0)
 }
 
-test "and one that's drawn as a point's y" {
+test "the report finds an address that's drawn as a point's y, late in a loop" {
   expect_late_misuse(new_point, [:push(1)] + new_point + [:pack(2)], draw_point, at: 5)
 }
 
-test "and a number that's read as a point" {
+test "the report finds a number that's read as a point, late in a loop" {
   expect_late_misuse(new_point, [:push(65_536)], draw_point, at: 2)
 }

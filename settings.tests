@@ -71,7 +71,7 @@ test "settings are refused if an address would be too low or too high" {
   expect is_refused(2_147_483_392, 2) and not is_refused(2_147_483_391, 2)
 }
 
-test "so is a limit that's under the first size, or would pass the highest address" {
+test "a limit is refused if it's under the first size, or would pass the highest address" {
   sim.allow_panics(6)
   expect is_refused(65_536, 2, 1) and not is_refused(65_536, 2, 2)
   expect is_refused(2_147_483_392, 1, 2) and not is_refused(2_147_483_391, 1, 2)
@@ -85,7 +85,7 @@ fn is_shrinking_refused(pages: Int) -> Bool {
   })
 }
 
-test "so is shrinking a heap to no pages" {
+test "shrinking a heap to no pages is refused" {
   sim.allow_panics(2)
   expect is_shrinking_refused(0) and is_shrinking_refused(-1) and not is_shrinking_refused(1)
 }

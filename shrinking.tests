@@ -40,7 +40,7 @@ test "shrinking collects once, and never grows a heap" {
   expect machine.run_for(0)
 }
 
-test "it only collects if the heap has no more pages than that, however many it is" {
+test "shrinking only collects if the heap has no more pages than were asked for" {
   var collected = paused(chain(1025) + drop_chain + chain(100), 13_500), shrunk = copy collected
   collected.collect()
   expect shrunk.shrink_heap(each(32, 33, 1001, 16_776_704, Int.max_value())) == 32
@@ -50,21 +50,21 @@ test "it only collects if the heap has no more pages than that, however many it 
   expect shrunk.statistics() == collected.statistics() and shrunk.stack == collected.stack
 }
 
-test "a point on a page that's left is kept" {
+test "shrinking keeps a point on a page that's left" {
   var machine = paused(sequence([keep_point, chain(1025), drop_chain, line_to_kept_point]), 13_337)
   expect machine.shrink_heap(1) == 1 and machine.statistics().retained_words == 2
   machine.run()
   expect ends_of_lines(machine.drawing) == [Point { x: 3, y: 4 }]
 }
 
-test "a point on a later page is kept too, and the cut stops there" {
+test "shrinking keeps a point on a later page, and stops there" {
   var machine = paused(sequence([chain(1025), keep_point, drop_chain, line_to_kept_point]), 13_337)
   expect machine.shrink_heap(each(1, 16, 17)) == 17 and machine.statistics().retained_words == 2
   machine.run()
   expect ends_of_lines(machine.drawing) == [Point { x: 3, y: 4 }]
 }
 
-test "it stops too at garbage that a number keeps" {
+test "shrinking stops at garbage that a number keeps" {
   last_link: Word = 65_536 + 2 * 1024
   main = chain(1025) + drop_chain + [:push(last_link), :set_global(0)]
   var machine = Machine(program_of(main, globals: [0]), from_1_to_1000)
@@ -72,7 +72,7 @@ test "it stops too at garbage that a number keeps" {
   expect machine.shrink_heap(1) == 17 and machine.statistics().retained_words == 2050
 }
 
-test "a heap doubles from its new size, in one go or in steps" {
+test "a shrunk heap doubles from its new size, in one go or in steps" {
   var machine = paused(chain(1025) + drop_chain + chain(1025), 13_333)
   expect machine.shrink_heap(3) == 3
   var stepped = copy machine
@@ -82,7 +82,7 @@ test "a heap doubles from its new size, in one go or in steps" {
   expect machine.statistics().heap_pages == 24 and stepped.statistics() == machine.statistics()
 }
 
-test "with no max_heap_pages, it grows back to heap_pages and no further" {
+test "with no max_heap_pages, a shrunk heap grows back to heap_pages and no further" {
   (links, pages) = each<(Word, Size)>((1025, 32), (32_768, 512), (32_769, 512))
   var machine = Machine(program_of(chain(links)))
   expect machine.shrink_heap(1) == 1
@@ -95,7 +95,7 @@ test "with no max_heap_pages, it grows back to heap_pages and no further" {
   expect machine.statistics().heap_pages == pages
 }
 
-test "only the pages that are left count as blacklisted, and the others are again if they return" {
+test "blacklisted pages that are cut off don't count, until the heap grows over them again" {
   program = program_of([:push(100), :allocate, :drop], globals: [65_536, 65_664, 65_792])
   var machine = Machine(program, Options { heap_pages: 8, max_heap_pages: 100 })
   expect machine.shrink_heap(2) == 2 and machine.statistics().blacklisted_pages == 2
@@ -105,14 +105,14 @@ test "only the pages that are left count as blacklisted, and the others are agai
   expect statistics.blacklist_overrides == 0
 }
 
-test "the wait for the next collection goes by the new size" {
+test "a shrunk heap's allowance goes by its new size" {
   var machine = Machine(program_of(repeated(6400, new_point + [:drop])))
   expect machine.shrink_heap(8) == 8
   machine.run()
   expect machine.statistics().heap_pages == 8 and machine.statistics().collections == 100
 }
 
-test "a machine that has faulted keeps its fault and its drawing" {
+test "shrinking a machine that has faulted keeps its fault and its drawing" {
   program = program_of([:push(3), :push(4), :line_to, :push(1), :push(0), :divide])
   fault = fault_at(:division_by_zero, 5)
   var machine = Machine(program)
@@ -153,7 +153,7 @@ test "a graph program draws the same however its heap is shrunk, if its limit ha
   expect machine.drawing == expected.drawing
 }
 
-test "so does any program that the report passes" (seed: u32) {
+test "any program that the report passes draws the same however its heap is shrunk" (seed: u32) {
   for program in [random_program(seed), nested_program(seed)] {
     _ = retention.measure(program) catch _ { continue }
     var machine = eager_machine(program, growing_heap(seed, limit: 100_000))
@@ -163,7 +163,7 @@ test "so does any program that the report passes" (seed: u32) {
 }
 
 // The tests above would pass if those heaps never had a page to spare.
-test "those heaps do shrink and grow again" {
+test "a graph program's heap does shrink and grow again" {
   seed = u32(each(0..10))
   var machine = eager_machine(graph_program(seed), Options { heap_pages: 1, max_heap_pages: 64 })
   expect run_with_shrinking(edit machine, seed) > 64

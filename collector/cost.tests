@@ -83,13 +83,15 @@ test "collections cost in proportion to what's allocated, in a heap with holes" 
   expect_cost_in_proportion(seed, [:holes])
 }
 
-test "and under many globals" (seed: u32) { expect_cost_in_proportion(seed, [:globals]) }
+test "collections cost in proportion to what's allocated, under many globals" (seed: u32) {
+  expect_cost_in_proportion(seed, [:globals])
+}
 
-test "and with both, among false references" (seed: u32) {
+test "collections cost in proportion, with holes, globals and false references" (seed: u32) {
   expect_cost_in_proportion(seed, Burden.all)
 }
 
-test "and in a large heap that a few words cut into short runs" (seed: u32) {
+test "collections cost in proportion, in a large heap that's cut into short runs" (seed: u32) {
   var rng = random.new(seed)
   (pages, run) = (1 + rng.below(20_000), 2 + rng.below(15))
   var meter = Meter { heap: Heap(pages, page_limit: 1 << 20), roots: [0] }

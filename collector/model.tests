@@ -211,14 +211,14 @@ fn expect_as_the_model(seed: u32, pages: HeapPages, limit: HeapPages, is_shrunk:
   world.expect_no_other_blocks()
 }
 
-test "it keeps and blacklists what the model does" (seed: u32, pages: HeapPages) {
+test "a heap keeps and blacklists what the model does" (seed: u32, pages: HeapPages) {
   expect_as_the_model(seed, pages, limit: pages)
 }
 
-test "so it does as it grows, which it does when the model does" (seed: u32, limit: HeapPages) {
+test "a heap grows when the model does, and keeps the same blocks" (seed: u32, limit: HeapPages) {
   expect_as_the_model(seed, pages: 1 + random.new(seed).below(min(limit, 5)), limit: limit)
 }
 
-test "and as it's shrunk, and grows again" (seed: u32, limit: HeapPages) {
+test "a heap keeps to the model as it's shrunk and grows again" (seed: u32, limit: HeapPages) {
   expect_as_the_model(seed, 1 + random.new(seed).below(limit), limit, is_shrunk: true)
 }

@@ -4,7 +4,7 @@ type Page = Int where 0 <= it < pages
 type RunLength = Int where 1 <= it <= 4
 type Step = take_run(RunLength, Choice) | release(Page, Bool) | add_page | shrink(Page)
 
-test "it gives the run that a search from the start would" (steps: List<Step>) {
+test "a pool gives the run that a search from the start would" (steps: List<Step>) {
   var pool = Pool(pages), model = List.filled(pages, State.clean)
   for step in steps {
     match step {

@@ -35,14 +35,14 @@ test "a program that rewires a graph draws the same in any heap that has room" (
   }
 }
 
-test "those programs run out of memory only when the heap is full, however small it is" {
+test "a graph program runs out of memory only when the heap is full, however small it is" {
   (program, pages) = (graph_program(u32(each(0..6))), each(1..=12))
   var machine = eager_machine(program, Options { heap_pages: pages })
   if fault_of(() => machine.run()) is some(fault) { expect_full(machine, program, pages, fault) }
 }
 
 // The tests above would pass if every heap were full, or none were ever collected.
-test "those programs do finish in a small heap, after many collections" {
+test "graph programs do finish in a small heap, after many collections" {
   program = graph_program(u32(each(0..10)))
   var machine = Machine(program, Options { heap_pages: 64 })
   machine.run()

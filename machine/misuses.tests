@@ -108,7 +108,7 @@ test "no step misses a wrong tag on any of its operands" {
 // These use no word as a number or an address.
 const unchecked: List<Kind> = [:charge, :set_global, :jump, :branch, :call, :leave]
 
-test "those pieces are translated into every kind of step that checks a tag" {
+test "the misused pieces are translated into every kind of step that checks a tag" {
   var kinds = Set<Kind>()
   for code in pieces {
     for is_branching in endings(code) {

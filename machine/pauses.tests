@@ -38,6 +38,6 @@ test "a graph program can be paused and collected at any step" (seed: u32, has_n
   expect_same_through_pauses(graph_program(seed, has_noise: has_noise), seed, has_noise)
 }
 
-test "so can one that stores and reads back points and paths" (seed: u32) {
+test "a nested program can be paused and collected at any step" (seed: u32) {
   expect_same_through_pauses(nested_program(seed), seed, has_noise: false)
 }

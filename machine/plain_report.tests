@@ -63,7 +63,10 @@ test "tags give a graph the report that the reference does" (seed: u32, pages: S
   })
 }
 
-test "so they do in a heap that starts anywhere and grows" (seed: u32, limit: SmallHeap) {
+test "a graph's report is the plain one, in a heap that starts anywhere and grows" (
+  seed: u32,
+  limit: SmallHeap,
+) {
   expect_plain_report(
     graph_program(seed, moves_addresses: seed % 2 == 0),
     growing_heap(seed, limit),

@@ -41,7 +41,7 @@ test reachable_after {
   [:get(0), :push(3), :add, :set(0)] => 5
 }
 
-test "it gives up on a program that doesn't end in time" {
+test "the reference gives up on a program that doesn't end in time" {
   expect run(Builder().finish([:jump(-1)]), max_steps: 100) is none
 }
 

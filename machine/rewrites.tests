@@ -85,7 +85,7 @@ test "no one change to an idiom makes the engine differ from the stack machine" 
   }
 }
 
-test "nor do several changes, wherever it pauses" (seed: u32) {
+test "the engine keeps to the stack machine after several changes to an idiom" (seed: u32) {
   var rng = random.new(seed)
   for idiom in idioms {
     var code = idiom

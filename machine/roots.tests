@@ -75,7 +75,7 @@ test "every word of the stack and every global keeps its point through an alloca
   expect count_wrong(ends, at => if at < held { held - 1 - at } else { at - held }) == 0
 }
 
-test "and through a collection that's asked for, and the report counts them all" {
+test "the stack and the globals all count in a collection that's asked for, and in the report" {
   set_time_limit(120s)
   var machine = Machine(holding_points([]), Options { heap_pages })
   machine.run()

@@ -45,7 +45,7 @@ test "a recursion without a base case stops with a fault, and keeps its drawing"
     == (fault_at(:stack_overflow, 1), 1_864_134)
 }
 
-test "it stops at the very instruction that would pass the limit" {
+test "a recursion stops at the very instruction that would pass the stack's limit" {
   steps = each<Size?>(none, 1, 1000)
   expect stop_of(runaway(), Options { stack_words: 100 }, steps)
     == (fault_at(:stack_overflow, 1), 10)
@@ -53,7 +53,7 @@ test "it stops at the very instruction that would pass the limit" {
     == (fault_at(:stack_overflow, 6), 11)
 }
 
-test "the report on it fails with the same fault" {
+test "the report on a recursion without a base case fails with the run's fault" {
   set_time_limit(120s)
   expect retention.measure(runaway()) fails fault_at(:stack_overflow, 1)
   expect retention.measure(runaway(), stack_words: 100) fails fault_at(:stack_overflow, 1)
@@ -78,7 +78,7 @@ test "the main procedure's locals count, and nothing runs if they don't fit" {
   expect stop_of(Builder().finish([]), Options { stack_words: 0 }, none) is none
 }
 
-test "an instruction that has another fault too gives that one" {
+test "an instruction that would overflow the stack gives its other fault, if it has one" {
   var builder = Builder()
   callee = builder.procedure(arguments: 1, results: 0, [])
   program = builder.finish([each<Op>(:duplicate, :call(callee))])
@@ -147,7 +147,7 @@ test "a limit stops a random program just where it stops the reference" (seed: u
   expect_same_stops(seed)
 }
 
-test "and one that asks for more than the heap runs out of memory, as it does in the reference" {
+test "a random program that asks for more than the heap runs out of memory, as in the reference" {
   seed: u32 = 3_913_906_837
   var exact = Reference(random_program(seed), largest_block: heap_words)
   var machine = Machine<Word>.new(random_program(seed))
@@ -193,7 +193,7 @@ test "every limit stops a short recursion in the right place" {
   for stack_words in 0..=peak_of(program) { expect_same_stop(program, stack_words, steps: 200) }
 }
 
-test "so does each limit near the bottom of one that's deeper than the engine's own room" {
+test "each limit near its peak stops a recursion that's deeper than the engine's own room" {
   program = descent(each(climbs), levels: 270, locals: each<u16>(0, 3))
   peak = peak_of(program)
   for stack_words in peak - 12..=peak { expect_same_stop(program, stack_words, steps: 1000) }

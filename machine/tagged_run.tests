@@ -9,7 +9,7 @@ test "the samples need no help from the reference machine" {
   expect run_with_tags(program, Options {})?.reachable_words == exact.reachable_words
 }
 
-test "nor does a load from an empty block" {
+test "a load from an empty block needs no help from the reference machine" {
   expect run_with_tags(Builder().finish([:pack(0), :load(0)]), Options {}) fails Fault {
     reason: :not_an_address,
     ..,

@@ -130,7 +130,7 @@ test "the engine keeps to the stack machine wherever a program jumps" (seed: u32
 }
 
 // The test above would pass if every program faulted at once.
-test "most of those programs run out their clock, through several collections" {
+test "most tangled programs run out their clock, through several collections" {
   var finished = 0
   for seed in 0..20 {
     var (_, fast) = plain_and_fast<Word>(tangled_program(seed), Options { heap_pages: 32 })

@@ -5,12 +5,12 @@ fn expect_exact(word: Word, divisor: Positive) {
   expect divide_by(word, multiplier, shift) == word / divisor
 }
 
-test "it divides as the machine does" (word: Word, divisor: Positive) {
+test "a reciprocal divides as the machine does" (word: Word, divisor: Positive) {
   expect_exact(word, divisor)
 }
 
 // The multiplier's error grows with the word, and shows first beside a multiple of the divisor.
-test "it's exact beside the largest multiples, and at the ends of the range" {
+test "a reciprocal is exact beside the largest multiples, and at the ends of the range" {
   var divisors = List.filled_by(1000, n => n + 1) + [0x7fff_ffff]
   for power in 10..31 {
     divisors.extend([(1 << power) - 1, 1 << power, (1 << power) + 1])
