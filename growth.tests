@@ -1,7 +1,7 @@
 // Runs programs in heaps that may grow.
 
-import ./instructions { Code, Op, sequence }
-import ./plotter { Machine, Options, PageCount, Program, Word }
+import ./instructions { Code, Op, sequence, when }
+import ./plotter { Builder, Machine, Options, PageCount, Program, Word }
 import ./retention { Report, Trial }
 import ./samples
 import ./test/helpers { chain, move_address, new_point, program_of, repeated, zeros }
@@ -61,6 +61,30 @@ test "a heap doubles if it fills before a quarter of what the last collection re
   expect collections(points_under(globals), 1, limit) == count
 }
 
+// Makes the same points at the bottom of a recursion, which runs `before_call` at each level.
+fn points_under_calls(levels: Word, before_call: Code) -> Program {
+  var builder = Builder()
+  left = builder.globals([levels])
+  make_points = builder.procedure(arguments: 0, results: 0, repeated(6400, new_point + [:drop]))
+  descend = builder.declare(arguments: 0, results: 0)
+  count_down: Code = [:get_global(left), :push(1), :subtract, :set_global(left)]
+  go_deeper = sequence([count_down, before_call, [:call(descend)]])
+  builder.define(descend, when([:get_global(left)], go_deeper, otherwise: [:call(make_points)]))
+  builder.finish([:call(descend)])
+}
+
+test "the words of unfinished calls can make a collection early, but the calls themselves can't" {
+  (levels, before_call, pages, count) = each<(Word, Code, Size, Int)>(
+    (1000, [], 1, 100),
+    (511, [:push(0)], 1, 100),
+    (512, [:push(0)], 2, 51),
+  )
+
+  program = points_under_calls(levels, before_call)
+  expect ending(program, 1, 1000) == :finished(pages)
+  expect collections(program, 1, 1000) == count
+}
+
 // A page of 128 words is used up long before a quarter of these globals.
 fn under_many_globals(main: [Op]) -> Program { program_of(main, zeros(10_000)) }
 
@@ -105,6 +129,19 @@ test "a heap doubles if its blocks come to under a quarter of a word for each pa
   expect ending(paths_in_one_gap(2), 4099, 10_000) == :finished(4099)
   expect ending(paths_in_one_gap(2), 4100, 10_000) == :finished(8200)
   expect ending(paths_in_one_gap(1), 4100, 10_000) == :finished(4100)
+}
+
+test "a collection that's early for the heap's pages doubles it, and still counts as one" {
+  globals = List.filled_by(1025, n => Word(65_536 + 384 * (n + 1)))
+  program = program_of(repeated(2, [:push(384), :allocate, :drop]), globals)
+  expect ending(program, 3075, 10_000) == :finished(3075)
+  expect ending(program, 3076, 10_000) == :finished(6152)
+  expect collections(program, 3075, 10_000) == 2 and collections(program, 3076, 10_000) == 2
+
+  // At its limit, a heap uses blacklisted pages instead.
+  var fixed = Machine(program, Options { heap_pages: 3076 })
+  fixed.run()
+  expect fixed.statistics().collections == 1
 }
 
 fn one_block(size: Word) -> Program { program_of([:push(size), :allocate]) }

@@ -1,7 +1,7 @@
 // The package as README.md shows it. Each other subject has a .tests file that's named for it.
 
 import ./instructions { Local, count_up, sequence }
-import ./test/helpers { ends_of_lines }
+import ./test/helpers { drawing_of, ends_of_lines, program_of }
 
 test "the README's zigzag makes 10,000 points in a heap of 512 words" {
   (i, point) = (Local(0), Local(1))
@@ -17,4 +17,18 @@ test "the README's zigzag makes 10,000 points in a heap of 512 words" {
     == List.filled_by(10_000, n => Point { x: Word(n), y: Word(n % 2) })
   expect machine.statistics().allocated_words == 20_000
   expect machine.statistics().peak_retained_words == 2
+}
+
+test "a program's SVG has a new path for a new pen, but not for a move that goes nowhere" {
+  main = sequence([
+    [:push(10), :push(0), :line_to, :push(10), :push(0), :move_to, :push(10), :push(10), :line_to],
+    [:push(6), :select_pen, :push(0), :push(10), :line_to],
+  ])
+
+  svg = drawing_of(program_of(main)).svg()
+  expect svg.contains(`viewBox="-1 -11 12 12"`)
+  expect svg.lines().filter(line => line.starts_with("<path")) == [
+    `<path stroke="#22262e" d="M0 0L10 0L10 -10"/>`,
+    `<path stroke="#22262e" d="M10 -10L0 -10"/>`,
+  ]
 }

@@ -3,6 +3,7 @@ import ./instructions { Code, Op, count_up, repeat_while, sequence }
 import ./machine/graph_programs { graph_program }
 import ./machine/nested_programs { nested_program }
 import ./machine/reference { Stepper, faultless_steps }
+import ./plotter { Builder, Word }
 import ./samples
 import ./test/helpers { fault_at, fault_of, move_address, new_point, program_of, zeros }
 
@@ -33,6 +34,31 @@ test "a run that the garbage crowds out is reported, if the other one fits" {
   report = measure(program_of(link_two + [:push(100), :allocate], globals: [65_540]), heap_pages: 2)
   expect report.with_blacklisting is not none and report.without_blacklisting is none
   expect "{report}".contains("heap full")
+}
+
+test "the report shows a run that ran out of memory as a full heap, in every row" {
+  path: Code = [:push(1200), :allocate]
+  program = program_of(path + path + [:store(0)] + path, globals: [65_540])
+  expect "{measure(program, heap_pages: 21)}" == """
+    blacklisting                      with     without
+    words reachable at the end       1,200   heap full
+    words of garbage retained            0   heap full
+    most words ever retained         1,200   heap full
+    pages blacklisted                    1   heap full
+    collections                          4   heap full
+    heap pages at the end               21   heap full
+    """
+}
+
+test "a procedure's result reaches the block that it's inside, and not one that it's just past" {
+  (distance, reachable_words) = each<(Word, Size)>((1, 30), (30, 0))
+  var builder = Builder()
+  body: Code = [:push(50), :allocate, :push(30), :allocate, :push(distance), :add]
+  procedure = builder.procedure(arguments: 0, results: 1, body)
+  report = measure(builder.finish([:call(procedure)]))
+  expect report.reachable_words == reachable_words
+  expect report.with_blacklisting?.garbage_words == 0
+  expect report.without_blacklisting?.garbage_words == 0
 }
 
 test "there's no report on a program that faults, misuses an address or never fits" {

@@ -1,7 +1,7 @@
 // What each instruction does on the plain stack machine. engine.tests holds register code to that.
 
 import ../instructions { Op, count_up, sequence, when }
-import ../test/helpers { ends_of_lines, fault_at }
+import ../test/helpers { ends_of_lines, fault_at, fault_of, program_of }
 import ./program { Builder }
 
 // Returns the words that a program leaves above its locals.
@@ -68,6 +68,14 @@ test "the words being packed survive the collection that packing causes" {
     == List.filled(300, Word(42))
 }
 
+test "the words being packed are still kept after there was no room for their block" {
+  program = program_of([:push(100), :allocate, :push(7), :pack(2)])
+  var machine = Machine(program, Options { heap_pages: 1 })
+  expect machine.run() fails fault_at(:out_of_memory, 3)
+  machine.collect()
+  expect machine.statistics().retained_words == 100
+}
+
 fn reason_for_stopping(main: [Op]) -> Reason? {
   _ = evaluate(main) catch Fault(fault) { return fault.reason }
   none
@@ -101,6 +109,16 @@ test "a fault keeps what was drawn, and stops the machine for good" {
   for _ in 0..2 { expect machine.run() fails fault }
   expect ends_of_lines(machine.drawing) == [Point { x: 3, y: 4 }]
   expect "{fault}".starts_with("instruction 3 of procedure 0 took more from the stack")
+}
+
+fn fault_text(main: [Op]) -> Text? {
+  var machine = Machine(program_of(main))
+  fault_of(() => machine.run()).map(fault => "{fault}")
+}
+
+test fault_text {
+  [:push(1), :push(0), :divide]   => "instruction 2 of procedure 0 divided by zero"
+  [:push(3), :allocate, :load(3)] => "instruction 2 of procedure 0 reached outside its block"
 }
 
 test "a program can be run a little at a time, even if it never ends" {

@@ -39,3 +39,16 @@ test "a procedure needs exactly one body" {
   builder.define(procedure, [])
   expect builder.define(procedure, []) fails :defined_twice(0)
 }
+
+fn error_text(take builder: Builder, main: [Op]) -> Text? {
+  _ = builder.finish(main) catch error { return "{error}" }
+  none
+}
+
+test "a build error says what's wrong, and where" {
+  var builder = Builder()
+  expect error_text(builder, [:jump(1)])
+    == "instruction 0 of procedure 0 jumps out of its procedure"
+  _ = builder.declare(0, 0)
+  expect error_text(builder, []) == "procedure 0 was declared, but has no body"
+}
