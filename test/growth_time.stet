@@ -1,10 +1,11 @@
 // Runs programs whose heaps have holes, or are small beside their globals, within a time limit.
 
-import plotter { Builder, Machine, Options, PageCount, Word }
+import plotter { Machine, Options, PageCount, Word }
 import tasks
-import plotter/instructions { Code, count_up, sequence, when }
+import plotter/instructions { Code, sequence, when }
+import ./harness { Verdicts }
+import ./helpers { new_point, program_of, repeated, zeros }
 
-// Each takes under a second, so only a change in how the work grows should reach this.
 const limits = tasks.Limits { cpu: :total(5s) }
 
 // `shrunk_to` is what `shrink_heap` returns, if it's called.
@@ -18,8 +19,6 @@ data Case {
   shrink_after: Size? = none,
   expected: Figures,
 }
-
-fn repeated(times: Word, body: Code) -> Code { count_up(0, [:push(times)], body) }
 
 // Keeps every third of some strokes, and then uses paths that are too long for the holes.
 fn strokes(count: Word, before_strokes: Code = [], before_paths: Code = []) -> Code {
@@ -80,7 +79,7 @@ const cases: List<Case> = [
   },
   Case {
     name: "points under a million globals",
-    main: repeated(10_000_000, [:push(7), :push(7), :pack(2), :drop]),
+    main: repeated(10_000_000, new_point + [:drop]),
     globals: 1_000_000,
     heap_pages: 1,
     expected: Figures { pages: 2048, collections: 87 },
@@ -88,10 +87,8 @@ const cases: List<Case> = [
 ]
 
 fn Case.figures(self) -> Figures {
-  var builder = Builder()
-  _ = builder.globals(List.filled(@globals, Word(0)))
   options = Options { heap_pages: @heap_pages, heap_start: 1 << 30, max_heap_pages: 1_000_000 }
-  var machine = Machine(builder.finish(@main), options), shrunk_to: Size? = none
+  var machine = Machine(program_of(@main, zeros(@globals)), options), shrunk_to: Size? = none
   if @shrink_after is some(steps) {
     _ = machine.run_for(steps)
     shrunk_to = machine.shrink_heap(1)
@@ -102,19 +99,11 @@ fn Case.figures(self) -> Figures {
   Figures { pages: statistics.heap_pages, collections: statistics.collections, shrunk_to }
 }
 
-fn Case.is_right(self) -> Bool {
-  start = Clock.monotonic()
-  figures = tasks.isolated(limits, () => @figures()) catch tasks.StopReport(stop) {
-    Log.line("{@name}: {stop}")
-    return false
+fn main() -> u8 {
+  var verdicts = Verdicts()
+  for case in cases {
+    verdicts.check(case.name, limits, case.expected, () => case.figures())
   }
 
-  elapsed = Clock.monotonic() - start
-  Console.print("{@name}: {figures.pages} pages, {figures.collections} collections, {elapsed}")
-  figures == @expected
-}
-
-fn main() -> u8 {
-  results = cases.map(case => case.is_right())
-  if results.has(false) { 1 } else { 0 }
+  verdicts.exit_code()
 }

@@ -1,10 +1,12 @@
 // Fills heaps to their limits, and holds the resident memory to the most that README.md gives.
 
 import exec
-import plotter { Builder, Machine, Options, PageCount, Word }
+import plotter { Machine, Options, PageCount }
 import unix { Process }
-import plotter/instructions { Code, Op, count_up, sequence }
+import plotter/instructions { Code, Op, sequence }
 import plotter/retention
+import ./harness { Verdicts }
+import ./helpers { program_of, repeated }
 
 // These are README.md's figures.
 table Use     | bytes_per_page: Int {
@@ -26,8 +28,6 @@ data Filling {
   pages: PageCount = 250_000,
   uses: List<Use> = [:run, :report],
 }
-
-fn repeated(times: Word, body: Code) -> Code { count_up(0, [:push(times)], body) }
 
 // A collection lists the addresses that it has still to follow, so most of these are full of them.
 const fillings: List<Filling> = [
@@ -76,38 +76,40 @@ const fillings: List<Filling> = [
 
 fn Filling.is_run(self) -> Bool {
   options = Options { heap_pages: @first_pages, heap_start, max_heap_pages: @pages }
-  var machine = Machine(Builder().finish(@main), options)
+  var machine = Machine(program_of(@main), options)
   machine.run()
   machine.collect()
   machine.statistics().retained_words == @words and machine.statistics().heap_pages == @pages
 }
 
 fn Filling.is_reported(self) -> Bool {
-  program = Builder().finish(@main)
+  program = program_of(@main)
   report = retention.measure(program, @first_pages, heap_start: heap_start, max_heap_pages: @pages)
   report.reachable_words == @words and report.with_blacklisting?.statistics.heap_pages == @pages
 }
 
-fn Filling.fits(self, use: Use) -> Bool {
+fn Filling.check(self, use: Use, edit verdicts: Verdicts) {
   is_right = if use == :run { @is_run() } else { @is_reported() }
   :ok(_, _, peak) = Process.resource_usage() else panic("the peak is known")
   allowed = @pages * use.bytes_per_page + bytes_besides
-  Console.print("{use.name} of {@name}: {peak / 1_000_000} MB, of {allowed / 1_000_000}")
-  is_right and peak <= allowed
+  details = "{peak / 1_000_000} MB, of {allowed / 1_000_000}"
+  verdicts.add("{use.name} of {@name}", is_right and peak <= allowed, details)
 }
 
-// A process's peak never goes down, so each case is measured by a new copy of this script.
+// The harness's limits don't count resident memory. A process's peak never goes down, so each case
+// is measured by a new copy of this script, which prints its own verdict.
 fn main() -> u8 {
+  var verdicts = Verdicts()
   cases = fillings.flat_map(filling => filling.uses.map(use => (filling, use)))
   if Env.args() is [number] {
     (filling, use) = cases[number.to_int() else panic("it's a case's number")]
-    return if filling.fits(use) { 0 } else { 1 }
+    filling.check(use, edit verdicts)
+  } else {
+    for number in 0..cases.size {
+      code = exec.run("/proc/self/exe {number}", exec.Start { output: :inherit }).code()
+      if code != 0 { verdicts.add("case {number}", false, "its process failed") }
+    }
   }
 
-  var code: u8 = 0
-  for number in 0..cases.size {
-    if exec.run("/proc/self/exe {number}", exec.Start { output: :inherit }).code() != 0 { code = 1 }
-  }
-
-  code
+  verdicts.exit_code()
 }

@@ -1,22 +1,20 @@
 // Keeps many paused machines whose heaps were once large, within a limit on memory.
 
-import plotter { Builder, Machine, Options, Point, Word }
+import plotter { Machine, Options, Point }
 import tasks
-import plotter/instructions { Code, count_up, sequence }
+import plotter/instructions { Code, sequence }
+import ./harness { Verdicts }
+import ./helpers { chain, drop_chain, ends_of_lines, program_of, repeated }
 
 const options = Options { heap_pages: 1, max_heap_pages: 100_000, heap_start: 1 << 30 }
 
 // Each machine takes `steps` steps of `main`, which has then dropped all that it made.
 data Case { name: Text, main: Code, steps: Size, peak_pages: Size, machines: Size, bytes: Size }
 
-fn repeated(times: Word, body: Code) -> Code { count_up(0, [:push(times)], body) }
-
-const drop_it: Code = [:push(0), :set(1)]
-
 const cases: List<Case> = [
   Case {
     name: "a chain",
-    main: repeated(1_000_000, [:push(0), :get(1), :pack(2), :set(1)]) + drop_it,
+    main: chain(1_000_000) + drop_chain,
     steps: 13_000_008,
     peak_pages: 16_384,
     machines: 50,
@@ -28,7 +26,7 @@ const cases: List<Case> = [
     main: sequence([
       [:push(100_000), :allocate, :set(1)],
       repeated(100_000, [:get(1), :get(0), :get(1), :store_at]),
-      [:push(100_000), :allocate, :drop] + drop_it,
+      [:push(100_000), :allocate, :drop, :push(0), :set(1)],
     ]),
     steps: 1_300_014,
     peak_pages: 2048,
@@ -47,7 +45,7 @@ const cases: List<Case> = [
 ]
 
 fn Case.is_right(self) -> Bool {
-  program = Builder().finish(@main + [:push(3), :push(4), :line_to])
+  program = program_of(@main + [:push(3), :push(4), :line_to])
   var machines = List<Machine>()
   for _ in 0..@machines {
     var machine = Machine(program, options)
@@ -57,16 +55,14 @@ fn Case.is_right(self) -> Bool {
   }
 
   for edit machine in machines { machine.run() }
-  machines.all(machine => machine.drawing.lines.map(line => line.to) == [Point { x: 3, y: 4 }])
+  machines.all(machine => ends_of_lines(machine.drawing) == [Point { x: 3, y: 4 }])
 }
 
 fn main() -> u8 {
-  var code: u8 = 0
+  var verdicts = Verdicts()
   for case in cases {
-    is_right = tasks.isolated(tasks.Limits { memory: case.bytes }, () => case.is_right())
-    Console.print("{case.name}: {if is_right { "right" } else { "WRONG" }}")
-    if not is_right { code = 1 }
+    verdicts.check(case.name, tasks.Limits { memory: case.bytes }, true, () => case.is_right())
   }
 
-  code
+  verdicts.exit_code()
 }
