@@ -199,6 +199,7 @@ fn figures(trial: Trial) -> Figures {
   }
 }
 
+// There's one of these for each of the report's two methods.
 const openings: List<Code> = [[], sequence([[:push(1), :allocate], move_address, [:drop]])]
 
 test "the report's heaps grow as a machine's does, but not for its last collection" {

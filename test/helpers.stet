@@ -30,6 +30,17 @@ pub const coordinates: Code = [:duplicate, :load(0), :swap, :load(1)]
 // Tags can't follow this, so it has the report run the whole program beside its reference machine.
 pub const move_address: Code = [:push(1), :add]
 
+// Packs a path, moves its address and drops it.
+pub fn moved_path(size: u16) -> Code {
+  List.filled(size, Op.push(7)) + [:pack(size)] + move_address + [:drop]
+}
+
+// A way to begin a program for each of the report's two methods, with the method's name.
+pub const report_openings: List<(Text, Code)> = [
+  ("tags", [:push(2), :allocate, :drop]),
+  ("the reference", [:push(2), :allocate] + move_address + [:drop]),
+]
+
 pub fn fault_at(reason: Reason, instruction: Size, procedure: Procedure = 0) -> Fault {
   Fault { reason, place: Place { procedure, instruction } }
 }

@@ -1,15 +1,21 @@
 // Runs programs that never end into the default limit on the stack, within a limit on memory.
 
-import plotter { Builder, Fault, Machine, Options, Place, Program }
+import plotter { Builder, Fault, Machine, Program }
 import tasks
-import plotter/instructions { Code }
+import plotter/instructions { Code, Op }
 import plotter/retention
-
-// The slow reference machine needs the most of this.
-const limits = tasks.Limits { memory: 1 << 30, cpu: :total(60s) }
+import ./harness { Verdicts }
+import ./helpers { fault_at, fault_of, move_address, moved_path }
 
 // Procedure 0 runs `body` again and again, and overflows at that `instruction`.
-data Runaway { name: Text, body: Code, instruction: Size, lines: Size = 0 }
+data Runaway {
+  name: Text,
+  body: Code,
+  arguments: u16 = 1,
+  instruction: Size,
+  lines: Size = 0,
+  bytes: Size = 1 << 30,  // The slow reference machine needs the most of this.
+}
 
 const runaways: List<Runaway> = [
   Runaway {
@@ -22,38 +28,40 @@ const runaways: List<Runaway> = [
   Runaway { name: "the largest frames", body: [:get(65_535), :call(0)], instruction: 1 },
   Runaway {
     name: "a recursion that moves addresses",
-    body: [:push(2), :allocate, :push(1), :add, :drop, :get(0), :call(0)],
+    body: [:push(2), :allocate] + move_address + [:drop, :get(0), :call(0)],
     instruction: 2,
+  },
+  Runaway {
+    name: "a recursion that packs paths",
+    body: moved_path(50) + [:call(0)],
+    arguments: 0,
+    instruction: 48,
+    bytes: 500_000_000,
   },
 ]
 
 fn Runaway.program(self) -> Program {
   var builder = Builder()
-  procedure = builder.procedure(arguments: 1, results: 0, @body)
-  builder.finish([:push(1), :call(procedure)]) catch error {
-    panic("it's well formed, but {error}")
-  }
+  procedure = builder.procedure(@arguments, results: 0, @body)
+  builder.finish(List.filled(@arguments, Op.push(1)) + [:call(procedure)])
 }
 
-fn Runaway.is_stopped(self) -> Bool {
-  expected = Fault {
-    reason: :stack_overflow,
-    place: Place { procedure: 0, instruction: @instruction },
-  }
-
-  var machine = Machine(@program(), Options {}), faults = List<Fault>()
-  machine.run() catch fault { faults.push(fault) }
-  _ = retention.measure(@program()) catch fault { faults.push(fault) }
-  faults == [expected, expected] and machine.drawing.lines.size == @lines
+// Returns the run's fault, the report's, and how many lines the run drew.
+fn Runaway.ending(self) -> (Fault?, Fault?, Size) {
+  program = @program()
+  var machine = Machine(program)
+  of_run = fault_of(() => machine.run())
+  (of_run, fault_of(() => retention.measure(program)), machine.drawing.lines.size)
 }
 
 fn main() -> u8 {
-  var code: u8 = 0
+  var verdicts = Verdicts()
   for runaway in runaways {
-    is_stopped = tasks.isolated(limits, () => runaway.is_stopped())
-    Console.print("{runaway.name}: {if is_stopped { "stopped" } else { "WRONG" }}")
-    if not is_stopped { code = 1 }
+    limits = tasks.Limits { memory: runaway.bytes, cpu: :total(60s) }
+    overflow: Fault? = fault_at(:stack_overflow, runaway.instruction)
+    expected = (overflow, overflow, runaway.lines)
+    verdicts.check(runaway.name, limits, expected, () => runaway.ending())
   }
 
-  code
+  verdicts.exit_code()
 }
