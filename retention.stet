@@ -2,7 +2,7 @@
 
 pub module
 
-import ./machine/tagged_run { Run, run }
+import ./machine/report_runs { Run, run }
 import ./plotter { Fault, HeapStart, Options, PageCount, Program, Statistics }
 
 // One run, followed by a collection. `garbage_words` is what that kept and the program can't reach.

@@ -7,28 +7,43 @@ pub data Point { x: Word, y: Word }
 
 pub data Line { from: Point, to: Point, pen: Word }
 
+// What a machine draws on. It's chosen by type, so drawing a line takes no test of which it is.
+pub trait Paper: Owned {
+  blank() -> Self
+  select_pen(edit self, pen: Word)
+  move_to(edit self, point: Point)
+  line_to(edit self, point: Point)
+}
+
+// Paper that keeps nothing, for a run whose drawing nobody will read.
+pub data NoDrawing {}
+
+pub NoDrawing is Paper {
+  inline fn blank() -> NoDrawing { NoDrawing {} }
+  inline fn select_pen(edit self, _pen: Word) {}
+  inline fn move_to(edit self, _point: Point) {}
+  inline fn line_to(edit self, _point: Point) {}
+}
+
 // The pen starts at the origin, and pen 0 is selected.
 pub type Drawing {
   pub readonly lines: List<Line> = [],
   position: Point = Point { x: 0, y: 0 },
   pen: Word = 0,
-  keeps_lines: Bool = true,
 }
 
 pub fn Drawing.new() -> Drawing { Drawing {} }
 
-// Makes it ignore any more lines, so that they take no memory.
-internal fn Drawing.stop(edit self) { @keeps_lines = false }
+pub Drawing is Paper {
+  fn blank() -> Drawing { Drawing {} }
+  fn select_pen(edit self, pen: Word) { @pen = pen }
+  fn move_to(edit self, point: Point) { @position = point }
 
-internal fn Drawing.select_pen(edit self, pen: Word) { @pen = pen }
-
-internal fn Drawing.move_to(edit self, point: Point) { @position = point }
-
-internal fn Drawing.line_to(edit self, point: Point) {
-  if not @keeps_lines { return }
-  @lines.prefetch(@lines.size + 64)  // A long drawing's next lines are in no cache.
-  @lines.push(Line { from: @position, to: point, pen: @pen })
-  @position = point
+  fn line_to(edit self, point: Point) {
+    @lines.prefetch(@lines.size + 64)  // A long drawing's next lines are in no cache.
+    @lines.push(Line { from: @position, to: point, pen: @pen })
+    @position = point
+  }
 }
 
 const inks: List<Text> = ["#22262e", "#1d5fa8", "#1a9a94", "#d99a1c", "#d1452e", "#8a3f9e"]

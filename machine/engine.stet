@@ -150,8 +150,8 @@ inline fn Machine.perform(edit self, code: [Instruction], at: Int) -> Int {
       @store(offset, @new_pair(@cell(op.c), @cell(op.d)))
     }
     :move_to => @drawing.move_to(Point { x: @number(op.a), y: @number(op.b) })
-    :line_to => @line_to(Point { x: @number(op.a), y: @number(op.b) })
-    :line_to_point => @line_to(@point(op.a))
+    :line_to => @drawing.line_to(Point { x: @number(op.a), y: @number(op.b) })
+    :line_to_point => @drawing.line_to(@point(op.a))
     :select_pen => @drawing.select_pen(@number(op.a))
     :stop => fail Stop {}
     :jump => return op.m

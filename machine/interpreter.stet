@@ -13,7 +13,7 @@ import ../translator/code { Call, Instruction, Label, Register, max_trace_length
 import ../translator/divisor { Divisor, divide_by }
 import ../translator/translation { Translation }
 import ./audit { Doubt }
-import ./drawing { Drawing, Point }
+import ./drawing { Drawing, Paper, Point }
 import ./faults { Fault, Reason }
 import ./program { Place, Program, words_per_call }
 
@@ -40,12 +40,12 @@ type Caller { frame: Frame, resume_at: Size }
 // Only a machine with tags can be in doubt, and it's no use after that.
 type Status = running | finished | stopped(Fault) | in_doubt
 
-pub type Machine<C: Cell = Word> {
+pub type Machine<C: Cell = Word, P: Paper = Drawing> {
   program: Program,
   heap: Heap<C>,
   pub readonly globals: List<C>,
   pub readonly stack: List<C>,
-  pub readonly drawing: Drawing = Drawing(),  // A machine with tags leaves this blank.
+  pub readonly drawing: P,
   stack_words: Size,
   frame: Frame,
   callers: List<Caller> = [],
@@ -56,7 +56,7 @@ pub type Machine<C: Cell = Word> {
   engine: Engine<C>,
 }
 
-pub fn Machine.new(take program: Program, options: Options = Options {}) -> Machine<C> {
+pub fn Machine.new(take program: Program, options: Options = Options {}) -> Machine<C, P> {
   claim result.is_within_limit() and result.stack_words == options.stack_words
 
   main = program.procedures[program.main]
@@ -68,6 +68,7 @@ pub fn Machine.new(take program: Program, options: Options = Options {}) -> Mach
     ),
     globals: program.globals.map(word => C.of_number(word)),
     stack: List.filled(if fits { main.locals } else { 0 }, C.of_number(0)),
+    drawing: P.blank(),
     stack_words: options.stack_words,
     frame: Frame { base: 0, floor: main.locals, results: 0 },
     next: main.entry,
@@ -130,8 +131,6 @@ pub fn Machine.shrink_heap(edit self, pages: Int) -> Size {
 }
 
 pub fn Machine.statistics(self) -> Statistics { @heap.statistics() }
-
-internal fn Machine.stop_drawing(edit self) { @drawing.stop() }
 
 internal fn Machine.heap_words(self) -> Size { @heap.size_in_words() }
 
@@ -325,7 +324,7 @@ fn Machine.interpret(edit self, steps: Size) -> Size fails Reason | Doubt {
         @heap.store(offset_in(@heap, address, index), word)
       }
       :move_to => @drawing.move_to(@pop_point())
-      :line_to => @line_to(@pop_point())
+      :line_to => @drawing.line_to(@pop_point())
       :select_pen => @drawing.select_pen(@pop_number())
     }
   }
@@ -356,10 +355,6 @@ inline fn Machine.enter(edit self, call: Call) {
   base = @frame.base + call.shift
   @callers.push(Caller { frame: @frame, resume_at: call.resume_at })
   @frame = Frame { base, floor: base + callee.locals, results: callee.results }
-}
-
-inline fn Machine.line_to(edit self, point: Point) {
-  if not C.is_tagged { @drawing.line_to(point) }
 }
 
 // Returns where the topmost words of the stack begin.

@@ -56,7 +56,7 @@ pub fn drawn_by(machine: Reference) -> Drawing { machine.drawing }
 
 // Counts all that forgetting has to go through. The pattern names every field, so that a new one
 // can't be left out.
-pub fn cost_of_forgetting(machine: Reference) -> Int {
+pub fn cost_of_forgetting<P: Paper>(machine: Reference<P>) -> Int {
   Reference {
     program: _,
     largest_block: _,

@@ -6,7 +6,7 @@
 
 import ../collector/layout { Word, first_address }
 import ../instructions { Op, Procedure }
-import ./drawing { Drawing, Point }
+import ./drawing { Drawing, Paper, Point }
 import ./faults { Fault, Reason }
 import ./program { Program }
 
@@ -21,7 +21,7 @@ type Extent { start: Size, size: Size }
 // all calls share. A list of its own would keep room for the most that it had ever held.
 type Activation { first_local: Size, first_working: Size, results: Size, next: Size }
 
-pub type Reference {
+pub type Reference<P: Paper = Drawing> {
   program: Program,
   largest_block: Int,
   stack_words: Int,
@@ -31,7 +31,7 @@ pub type Reference {
   callers: List<Activation> = [],
   memory: List<Value> = [],
   blocks: List<Extent> = [],
-  drawing: Drawing = Drawing(),
+  drawing: P,
 }
 
 // A program that asks for more words than `largest_block` at once runs out of memory.
@@ -39,7 +39,7 @@ pub fn Reference.new(
   take program: Program,
   largest_block: Int = Word.max_value(),
   stack_words: Int = Int.max_value(),
-) -> Reference {
+) -> Reference<P> {
   main = activation(program, program.main, first_local: 0)
   Reference {
     largest_block,
@@ -47,11 +47,10 @@ pub fn Reference.new(
     globals: program.globals.map(word => Value.number(word)),
     stack: List.filled(main.first_working, Value.number(0)),
     current: main,
+    drawing: P.blank(),
     program,
   }
 }
-
-pub fn Reference.stop_drawing(edit self) { @drawing.stop() }
 
 // Runs one instruction, and says whether the program has ended.
 pub fn Reference.step(edit self) -> Bool fails Fault {

@@ -1,9 +1,15 @@
-// Runs a program just as the real machine would, but with a tag on each word. The report has no
-// use for the drawing, so none of these runs keeps it.
+// The three ways in which the report runs a program. Each collects just as the real machine would,
+// and they differ in how they learn what the program can really reach:
+// - `run_with_tags` has a tag on each word, which says whether it's an address. It's tried first.
+// - `run_beside_reference` asks the slow reference machine, if tags can't follow the program.
+// - `Run.again` takes an earlier run's answer, and so needs only a plain machine.
+//
+// The report has no use for the drawing, so every one of these machines has a `NoDrawing`.
 
 import ../collector/cell { Cell, Tagged }
 import ../collector/heap { Statistics }
 import ../collector/layout { Word }
+import ./drawing { NoDrawing }
 import ./faults { Fault }
 import ./interpreter { Machine, Options }
 import ./program { Program }
@@ -20,15 +26,14 @@ pub fn run(program: Program, options: Options, max_steps: Size?) -> Run fails Fa
 // Runs a program again with other options. It's known by now to misuse no address, so it takes
 // the same steps as before, and they needn't be counted.
 pub fn Run.again(self, program: Program, options: Options) -> Run fails Fault {
-  var machine = Machine<Word>.new(program, options)
-  machine.stop_drawing()
+  var machine = Machine<Word, NoDrawing>.new(program, options)
   machine.run()
   finish(machine, _ => @reachable_words)
 }
 
 // Returns none if the program does something with an address that tags can't follow.
 fn run_with_tags(program: Program, options: Options, max_steps: Size? = none) -> Run? fails Fault {
-  var machine = Machine<Tagged>.new(program, options)
+  var machine = Machine<Tagged, NoDrawing>.new(program, options)
   match max_steps {
     none => machine.run()
     some(steps) => if not machine.run_for(steps) { fail too_many_steps(machine) }
@@ -39,10 +44,8 @@ fn run_with_tags(program: Program, options: Options, max_steps: Size? = none) ->
 
 fn run_beside_reference(program: Program, options: Options, max_steps: Size? = none) -> Run
     fails Fault {
-  var exact = Reference(program, stack_words: options.stack_words)
-  var machine = Machine<Word>.new(program, options), steps = 0
-  exact.stop_drawing()
-  machine.stop_drawing()
+  var exact = Reference<NoDrawing>.new(program, stack_words: options.stack_words)
+  var machine = Machine<Word, NoDrawing>.new(program, options), steps = 0
   while max_steps != steps {
     steps += 1
     if step_both(edit exact, edit machine) { return finish(machine, _ => exact.reachable_words()) }
@@ -53,7 +56,10 @@ fn run_beside_reference(program: Program, options: Options, max_steps: Size? = n
 }
 
 // Says whether the program has ended.
-inline fn step_both(edit exact: Reference, edit machine: Machine) -> Bool fails Fault {
+inline fn step_both(
+  edit exact: Reference<NoDrawing>,
+  edit machine: Machine<Word, NoDrawing>,
+) -> Bool fails Fault {
   // Asking for a block is no misuse, and the reference mustn't make one that the heap would refuse,
   // which may be as large as the heap's limit.
   if exact.is_asking_for_block() {
@@ -67,17 +73,20 @@ inline fn step_both(edit exact: Reference, edit machine: Machine) -> Bool fails 
   machine.run_for(1)
 }
 
-fn too_many_steps<C: Cell>(machine: Machine<C>) -> Fault {
+fn too_many_steps<C: Cell>(machine: Machine<C, NoDrawing>) -> Fault {
   Fault { reason: :too_many_steps, place: machine.next_place() }
 }
 
 // What's reachable fits in the heap, so by then there's enough garbage to pay for finding it.
-fn is_time_to_forget(exact: Reference, machine: Machine) -> Bool {
+fn is_time_to_forget(exact: Reference<NoDrawing>, machine: Machine<Word, NoDrawing>) -> Bool {
   outside_heap = machine.stack.size + machine.globals.size + exact.call_depth()
   exact.held_words() > 2 * machine.heap_words() + outside_heap
 }
 
-fn finish<C: Cell>(take machine: Machine<C>, count_reachable: fn(take Machine<C>) -> Size) -> Run {
+fn finish<C: Cell>(
+  take machine: Machine<C, NoDrawing>,
+  count_reachable: fn(take Machine<C, NoDrawing>) -> Size,
+) -> Run {
   machine.collect()
   Run {
     statistics: machine.statistics(),

@@ -53,7 +53,8 @@ fn hoarder(hoard: Hoard, garbage_size: Word) -> Program {
 
 test "forgetting costs a few steps for each word allocated, whatever a program holds on to" {
   program = hoarder(each(Hoard.all), garbage_size: each(1, 100))
-  var exact = Reference(program), machine = Machine(program, Options { heap_pages: 4 }), cost = 0
+  var exact = Reference<NoDrawing>.new(program), cost = 0
+  var machine = Machine<Word, NoDrawing>.new(program, Options { heap_pages: 4 })
   while not exact.step() {
     _ = machine.run_for(1)
     if not is_time_to_forget(exact, machine) { continue }
