@@ -52,6 +52,18 @@ pub fn faultless_steps(program: Program) -> Size {
   steps
 }
 
+// Takes a step, but runs out of memory at a request for more words than `largest_block`. The
+// reference would otherwise make any block that a random program asks for.
+pub fn step_within(edit machine: Reference, largest_block: Int) -> Bool fails Fault {
+  if machine.is_asking_for_block()
+      and machine.stack.last() is some(:number(size))
+      and size > largest_block {
+    fail Fault { reason: :out_of_memory, place: machine.program.place_of(machine.current.next) }
+  }
+
+  machine.step()
+}
+
 pub fn drawn_by(machine: Reference) -> Drawing { machine.drawing }
 
 // Counts all that forgetting has to go through. The pattern names every field, so that a new one
@@ -59,7 +71,6 @@ pub fn drawn_by(machine: Reference) -> Drawing { machine.drawing }
 pub fn cost_of_forgetting<P: Paper>(machine: Reference<P>) -> Int {
   Reference {
     program: _,
-    largest_block: _,
     stack_words: _,
     drawing: _,
     globals,

@@ -23,7 +23,6 @@ type Activation { first_local: Size, first_working: Size, results: Size, next: S
 
 pub type Reference<P: Paper = Drawing> {
   program: Program,
-  largest_block: Int,
   stack_words: Int,
   globals: List<Value>,
   stack: List<Value>,
@@ -34,15 +33,9 @@ pub type Reference<P: Paper = Drawing> {
   drawing: P,
 }
 
-// A program that asks for more words than `largest_block` at once runs out of memory.
-pub fn Reference.new(
-  take program: Program,
-  largest_block: Int = Word.max_value(),
-  stack_words: Int = Int.max_value(),
-) -> Reference<P> {
+pub fn Reference.new(take program: Program, stack_words: Int = Int.max_value()) -> Reference<P> {
   main = activation(program, program.main, first_local: 0)
   Reference {
-    largest_block,
     stack_words,
     globals: program.globals.map(word => Value.number(word)),
     stack: List.filled(main.first_working, Value.number(0)),
@@ -116,11 +109,10 @@ fn Reference.perform(edit self, op: Op) fails Reason {
     :leave => {
       @stack.truncate(@current.first_local)
       @stack.extend(operands)
-      @current = @callers.pop() else panic("run ends the main procedure itself")
+      @current = @callers.pop() else panic("step ends the main procedure itself")
     }
     :allocate => {
       size = Size.of(number(operands[0])) else fail :negative_size
-      if size > @largest_block { fail :out_of_memory }
       @push_block(List.filled(size, Value.number(0)))
     }
     :pack(_) => @push_block(operands)

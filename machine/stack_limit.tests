@@ -10,7 +10,7 @@ import ./interpreter { Machine, Options, expect_same, plain_and_fast }
 import ./nested_programs { nested_program }
 import ./program { Builder, Program }
 import ./random_programs { random_program }
-import ./reference { Reference }
+import ./reference { Reference, step_within }
 import ./tangled_programs { tangled_program }
 
 // Returns the fault that stops a program, and how many lines it drew. With `steps`, it's run that
@@ -92,8 +92,11 @@ const heap_words = Options {}.heap_pages * page_words
 
 // Returns the largest size that a program's stack reaches before it ends or faults.
 fn peak_of(program: Program) -> Size {
-  var exact = Reference(program, largest_block: heap_words), peak = exact.stack_size()
-  while not (exact.step() catch _ { true }) { peak = max(peak, exact.stack_size()) }
+  var exact = Reference(program), peak = exact.stack_size()
+  while not (step_within(edit exact, heap_words) catch _ { true }) {
+    peak = max(peak, exact.stack_size())
+  }
+
   peak
 }
 
@@ -113,10 +116,10 @@ fn expect_same_stop(program: Program, stack_words: Size, steps: Size) {
 
 // The two can be compared up to a misuse, or until the real machine's heap is full.
 fn expect_as_the_reference(program: Program, stack_words: Size) {
-  var exact = Reference(program, largest_block: heap_words, stack_words: stack_words)
+  var exact = Reference(program, stack_words: stack_words)
   var machine = Machine<Word>.new(program, Options { stack_words }), has_ended = false
   while not has_ended {
-    expected = fault_of(() => { has_ended = exact.step() })
+    expected = fault_of(() => { has_ended = step_within(edit exact, heap_words) })
     if expected?.reason == :misused_address { return }
 
     fault = fault_of(() => machine.run_for(1))
@@ -149,12 +152,12 @@ test "a limit stops a random program just where it stops the reference" (seed: u
 
 test "a random program that asks for more than the heap runs out of memory, as in the reference" {
   seed: u32 = 3_913_906_837
-  var exact = Reference(random_program(seed), largest_block: heap_words)
+  var exact = Reference(random_program(seed))
   var machine = Machine<Word>.new(random_program(seed))
   fault = fault_of(() => machine.run())
   expect fault?.reason == :out_of_memory
     and fault == fault_of(() => {
-      while not exact.step() {}
+      while not step_within(edit exact, heap_words) {}
     })
 
   expect_same_stops(seed)
