@@ -39,7 +39,7 @@ pub type Heap<C: Cell = Word> { space: Space<C> }
   claim @space.is_in_order()
 
   // It stays as it was asked for, and doesn't forget having blacklisted a page.
-  claim every method except [words_of] {
+  claim every method {
     @space.heap_start == old @space.heap_start
       and @space.page_limit == old @space.page_limit
       and @space.is_blacklisting == old @space.is_blacklisting
@@ -47,7 +47,7 @@ pub type Heap<C: Cell = Word> { space: Space<C> }
   }
 
   // Only `allocate` and `shrink` change its size, which Space's `where` keeps within the limit.
-  claim every method except [words_of, allocate, shrink] { @space.size == old @space.size }
+  claim every method except [allocate, shrink] { @space.size == old @space.size }
 
 // With no `page_limit`, it never has more pages than it starts with.
 pub fn Heap.new(
@@ -125,9 +125,6 @@ pub inline fn Heap.fill(edit self, block: Block, cells: [C]) {
 
   @space.words_of(block).copy_from(cells)
 }
-
-// Returns the words of a block, which the caller may change.
-pub inline fn Heap.words_of(self, block: Block) -> edit [C] { @space.words_of(block) }
 
 // Returns a block of zeros, or none if there's no room for it even after a collection. The heap may
 // grow after that collection, and at no other time.

@@ -75,8 +75,8 @@ test "a cycle is kept while it's reachable, and freed when it isn't" {
   var heap = Heap(8)
   a = heap.must_allocate(2)
   b = heap.must_allocate(200, [a.address()])
-  heap.words_of(a)[1] = b.address() + 199
-  heap.words_of(b)[199] = a.address()
+  heap.store(a.start + 1, b.address() + 199)
+  heap.store(b.start + 199, a.address())
 
   heap.collect(on_stack([a.address()]))
   expect heap.statistics().retained_words == 202
@@ -88,7 +88,7 @@ test "a list of 200,000 links is marked without running out of stack" {
   var heap = Heap(3200), head = Word(0)
   for _ in 0..200_000 {
     link = heap.must_allocate(2, [head])
-    heap.words_of(link)[0] = head
+    heap.store(link.start, head)
     head = link.address()
   }
 
@@ -121,7 +121,7 @@ test "a large block doesn't cross a blacklisted page" {
 test "a number in a reachable block blacklists a page, until that block is garbage" {
   var heap = Heap(8)
   holder = heap.must_allocate(2)
-  heap.words_of(holder)[1] = word_on_page(1)
+  heap.store(holder.start + 1, word_on_page(1))
   heap.collect(on_stack([holder.address()]))
   expect heap.must_allocate(100, [holder.address()]).page == 2
 
@@ -164,7 +164,7 @@ test "a few survivors among much garbage don't spread over the whole heap" {
   for n in 0..32_000 {
     link = heap.must_allocate(2, [head])
     if n % 16 != 0 { continue }
-    heap.words_of(link)[0] = head
+    heap.store(link.start, head)
     head = link.address()
   }
 
@@ -177,10 +177,11 @@ test "shrinking stops at the last page of a kept block, until that's dropped" {
   size = each(1, 2, 64, 65, 128, 129, 300)
   garbage = heap.must_allocate(5 * page_words)
   block = heap.must_allocate(size, [garbage.address()])
-  heap.words_of(block).fill(7)
+  sevens = List.filled(size, Word(7))
+  heap.fill(block, sevens)
   heap.shrink(each(1, 5, 6), on_stack([block.address()]))
   expect heap.statistics().heap_pages == 5 + size.ceil_div(page_words)
-  expect heap.block_at(block.address()) == block and heap.words_of(block).all(word => word == 7)
+  expect heap.block_at(block.address()) == block and read_block(heap, block) == sevens
 
   heap.shrink(1, on_stack([]))
   expect heap.statistics().heap_pages == 1 and heap.block_at(block.address()) is none

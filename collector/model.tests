@@ -1,7 +1,7 @@
 // Runs the heap beside a plain model of the spec: a list of blocks, searched from the start.
 
 import random
-import ./heap { Heap, Roots }
+import ./heap { Heap, Roots, read_block }
 import ./layout { Word, page_words }
 import ./starts { any_start }
 
@@ -84,7 +84,7 @@ fn World.store(edit self) {
   index = @rng.below(model.words.size)
   model.words[index] = word
   block = @heap.block_at(Word(model.address)) else panic("a block was freed early")
-  @heap.words_of(block)[index] = word
+  @heap.store(block.start + index, word)
 }
 
 // Asks for any number of pages up to the limit, or just over it.
@@ -131,7 +131,7 @@ fn World.make_blacklist(edit self) {
 fn World.expect_intact(self, model: ModelBlock) {
   expect @heap.block_at(Word(model.address)) is some(block)
     and @heap.address_at(block.start) == model.address
-    and @heap.words_of(block) == model.words
+    and read_block(@heap, block) == model.words
 }
 
 fn World.expect_no_other_blocks(self) {

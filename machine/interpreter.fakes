@@ -1,5 +1,7 @@
 // What tests in other modules need to see of a machine.
 
+import ../collector/heap { read_block }
+
 // Returns a machine that hands its loops to the engine from the start.
 pub fn eager_machine(program: Program, options: Options) -> Machine {
   Machine { ..Machine<Word>.new(program, options), steps_before_translating: 0 }
@@ -13,7 +15,7 @@ pub fn plausible_blocks(machine: Machine) -> List<Block> {
     block = machine.heap.block_at(word) else continue
     if blocks.has(block) { continue }
     blocks.push(block)
-    words.extend(machine.heap.words_of(block))
+    words.extend(read_block(machine.heap, block))
   }
 
   blocks
