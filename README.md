@@ -214,8 +214,6 @@ The machine, in machine/ and translator/:
 
 Here a block is *kept* if a word on the stack or in a global leads to it, directly or through other
 blocks. Any of those words may be just a number, so kept blocks can include any amount of garbage.
-The claims call them "reachable", as collector/reachability.stet defines it. The report's "words
-reachable" means less, as it follows only real addresses.
 
 These hold for a heap of any start, size and limit, after any calls on it. The claims are in
 collector/heap.stet and growth.stet.

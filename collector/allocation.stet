@@ -72,7 +72,7 @@ fn Space.collect_and_allocate(edit self, size: Size, roots: Roots<C>) -> Size? {
   require size >= 1
   proved require @is_in_order()
   spec graph = (old self).graph(roots)
-  spec kept = graph.reachable_blocks()
+  spec kept = graph.kept_blocks()
   claim @is_in_order() and @pages.size >= old @pages.size and keeps_words(kept, old @words, @words)
   claim if result is some(start) {
     is_added(padded(kept, @words.size), @blocks, start, size) and @has_zeros(start, size)

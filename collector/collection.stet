@@ -5,7 +5,7 @@ part of heap
 fn Space.collect(edit self, roots: Roots<C>) {
   proved require @is_in_order()
   spec graph = (old self).graph(roots)
-  claim @is_in_order() and @blocks == graph.reachable_blocks()
+  claim @is_in_order() and @blocks == graph.kept_blocks()
   claim @totals.retained_words == words_in(@blocks)
   claim @totals.blacklisted_pages == @pool.states.count(state => state == :blacklisted)
   claim is_all_on_offer(@blocks, @pages, @pool.states, @first_open)
@@ -52,8 +52,8 @@ simd fn Space.mark_from(
     and are_targets(graph.words, @words, @heap_start, is_followed)
   proved require are_targets(graph.roots, roots.stack + roots.globals, @heap_start, is_followed)
   claim @is_marking() and @pending.is_empty() and is_traced(graph, @pages)
-  claim marked_blocks(@blocks, @pages) == graph.reachable_blocks()
-  claim result == words_in(graph.reachable_blocks())
+  claim marked_blocks(@blocks, @pages) == graph.kept_blocks()
+  claim result == words_in(graph.kept_blocks())
 
   for edit page in @pages { page.marked = 0 }
   var pending = @pending.take(), retained = 0

@@ -125,9 +125,9 @@ fn Space.add_pages(edit self, take pool: Pool) {
   @pool = pool
 }
 
-// Says that a space has just the reachable blocks of a graph, with the same words and roots.
+// Says that a space has just the kept blocks of a graph, with the same words and roots.
 spec fn Space.is_left_of(self, graph: Graph, roots: Roots<C>) -> Bool {
-  @blocks == graph.reachable_blocks()
+  @blocks == graph.kept_blocks()
     and graph.words == @graph(roots).words
     and graph.roots == @graph(roots).roots
 }

@@ -9,6 +9,7 @@ import ./blocks {
   is_vacant_slot, keeps_words, padded, words_in,
 }
 import ./cell { Cell, Tagged }
+import ./keeping { Graph, closed_has_all, landings_are_kept_words, words_land }
 import ./layout {
   HeapStart, HeapWords, PageCount, SizeClass, SmallSize, Word, bits_combine, first_address,
   has_lowest_bit, has_slot, heap_offset, is_possible_heap, is_slot, last_address, lowest_run,
@@ -16,7 +17,6 @@ import ./layout {
   slot_start,
 }
 import ./pool { Choice, Pool, State, has_run, would_have_run }
-import ./reachability { Graph, closed_has_all, landings_are_kept_words, words_land }
 
 // The words outside the heap that a program can read.
 pub data Roots<C = Word> { stack: [C], globals: [C] }
@@ -133,12 +133,12 @@ pub inline fn Heap.allocate(edit self, size: Size, roots: Roots<C>) -> Block? {
   claim never panics except [add_to_count]
   claim terminates
 
-  // No reachable block is freed or changed, and the new one overlaps none of them.
-  spec reachable = (old @space).graph(roots).reachable_blocks()
-  claim keeps_words(reachable, old @space.words, @space.words)
-  claim every offset, kept in reachable {
-    if kept is not none {
-      @space.blocks[offset] == kept and if result is some(block) { not block.has(offset) }
+  // No kept block is freed or changed, and the new one overlaps none of them.
+  spec kept = (old @space).graph(roots).kept_blocks()
+  claim keeps_words(kept, old @space.words, @space.words)
+  claim every offset, owner in kept {
+    if owner is not none {
+      @space.blocks[offset] == owner and if result is some(block) { not block.has(offset) }
     }
   }
 
@@ -148,8 +148,8 @@ pub inline fn Heap.allocate(edit self, size: Size, roots: Roots<C>) -> Block? {
       and @space.has_zeros(block.start, size)
   }
 
-  // It only gives up if the reachable blocks leave no room at the limit, and then it hasn't grown.
-  claim if result is none { not has_room(reachable, size, @space.page_limit) }
+  // It only gives up if the kept blocks leave no room at the limit, and then it hasn't grown.
+  claim if result is none { not has_room(kept, size, @space.page_limit) }
   claim if result is none { @space.size == old @space.size } else { @space.size >= old @space.size }
 
   // It avoids the blacklisted pages, which are those that its own collection found, if it made one.
@@ -199,14 +199,14 @@ pub inline fn Heap.link_before_collection(edit self, x: C, y: C, next: C) -> Siz
   @space.link_before_collection(x, y, next)
 }
 
-// Frees every block that can't be reached from the roots, taking any word that lands in a block for
-// a reference to it. A page that's left unused is blacklisted if one of those words landed on it.
+// Keeps each block that a root or a word of a kept block lands in, and frees the rest. A page
+// that's left unused is blacklisted if one of those words landed on it.
 pub fn Heap.collect(edit self, roots: Roots<C>) {
   claim never panics except [add_to_count]
   claim terminates
 
-  // It keeps exactly the reachable blocks, changes no word, and truly says how many it kept.
-  claim @space.blocks == (old @space).graph(roots).reachable_blocks()
+  // Exactly the kept blocks are left, no word changes, and the count of their words is true.
+  claim @space.blocks == (old @space).graph(roots).kept_blocks()
   claim identical(@space.words, old @space.words)
   claim @space.totals.retained_words == words_in(@space.blocks)
 
@@ -231,9 +231,9 @@ pub fn Heap.shrink(edit self, pages: Int, roots: Roots<C>) {
   claim never panics except [add_to_count]
   claim terminates
 
-  // It keeps exactly the reachable blocks, wherever they are, and changes none of their words.
+  // Exactly the kept blocks are left, wherever they are, and none of their words changes.
   spec graph = (old @space).graph(roots)
-  claim @space.has_only(graph.reachable_blocks(), old @space.words)
+  claim @space.has_only(graph.kept_blocks(), old @space.words)
 
   // It never grows, and stops only at the size asked for or at a page that has one of those blocks.
   claim @space.pages.size <= old @space.pages.size
@@ -242,15 +242,16 @@ pub fn Heap.shrink(edit self, pages: Int, roots: Roots<C>) {
   // The pages that are left are blacklisted as by any collection, and only those are counted.
   claim are_as_collected(@space.pool.states, graph, @space.is_blacklisting)
   claim @space.totals.blacklisted_pages == @space.pool.states.count(state => state == :blacklisted)
-  claim @space.totals.retained_words == words_in(graph.reachable_blocks())
+  claim @space.totals.retained_words == words_in(graph.kept_blocks())
 
   @space.shrink(pages, roots)
 }
 
-// Returns how many words are in the blocks that cells with an address's tag lead to.
+// Returns how many words the program can really reach. They're in the blocks that would be kept if
+// only the cells with an address's tag counted.
 pub fn Heap.reachable_words(take self, roots: Roots<C>) -> Size {
   spec graph = (old @space).graph_of_addresses(roots)
-  claim result == words_in(graph.reachable_blocks())
+  claim result == words_in(graph.kept_blocks())
 
   var space = take @space
   space.mark_from(roots, cell => cell.has_address_tag(), proof_only(graph))
@@ -275,28 +276,28 @@ pub proof fn addresses_land_on_their_blocks(plain: Heap<Word>, tagged: Heap<Tagg
 
 // These four let a caller's claims say which roots it gave.
 pub spec fn Heap.has_kept(self, earlier: Heap<C>, roots: Roots<C>) -> Bool {
-  reachable = earlier.space.graph(roots).reachable_blocks()
-  keeps_words(reachable, earlier.space.words, @space.words)
-    and every offset, kept in reachable { kept is none or @space.blocks[offset] == kept }
+  kept = earlier.space.graph(roots).kept_blocks()
+  keeps_words(kept, earlier.space.words, @space.words)
+    and every offset, owner in kept { owner is none or @space.blocks[offset] == owner }
 }
 
 pub spec fn Heap.has_collected(self, earlier: Heap<C>, roots: Roots<C>) -> Bool {
-  @space.blocks == earlier.space.graph(roots).reachable_blocks()
+  @space.blocks == earlier.space.graph(roots).kept_blocks()
     and identical(@space.words, earlier.space.words)
 }
 
 pub spec fn Heap.has_shrunk(self, earlier: Heap<C>, pages: Int, roots: Roots<C>) -> Bool {
-  @space.has_only(earlier.space.graph(roots).reachable_blocks(), earlier.space.words)
+  @space.has_only(earlier.space.graph(roots).kept_blocks(), earlier.space.words)
     and @space.pages.size <= earlier.space.pages.size
     and @space.is_cut_toward(min(pages, earlier.space.pages.size))
 }
 
 pub spec fn Heap.words_reached_from(self, roots: Roots<C>) -> Int {
-  words_in(@space.graph_of_addresses(roots).reachable_blocks())
+  words_in(@space.graph_of_addresses(roots).kept_blocks())
 }
 
 spec fn state_after(graph: Graph, number: Int, is_blacklisting: Bool) -> State {
-  if not is_page_empty(graph.reachable_blocks(), number) { return :in_use }
+  if not is_page_empty(graph.kept_blocks(), number) { return :in_use }
   is_hit = any offset in number * page_words..(number + 1) * page_words {
     graph.is_landed_on(offset)
   }

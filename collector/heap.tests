@@ -71,7 +71,7 @@ test "a block is kept by its first or last word, and not by the words beside it"
   expect (heap.block_at(block.address()) == block) == (0 <= distance < size)
 }
 
-test "a cycle is kept while it's reachable, and freed when it isn't" {
+test "a cycle is kept while a root lands in it, and freed when none does" {
   var heap = Heap(8)
   a = heap.must_allocate(2)
   b = heap.must_allocate(200, [a.address()])
@@ -118,7 +118,7 @@ test "a large block doesn't cross a blacklisted page" {
   expect Heap(8).must_allocate(3 * page_words, [word_on_page(2)]).page == 3
 }
 
-test "a number in a reachable block blacklists a page, until that block is garbage" {
+test "a number in a kept block blacklists a page, until that block is garbage" {
   var heap = Heap(8)
   holder = heap.must_allocate(2)
   heap.store(holder.start + 1, word_on_page(1))

@@ -9,7 +9,7 @@ data ModelBlock { address: Int, words: List<Word> }
 
 fn ModelBlock.covers(self, word: Int) -> Bool { @address <= word < @address + @words.size }
 
-fn reachable(blocks: [ModelBlock], roots: [Word]) -> List<ModelBlock> {
+fn kept_blocks(blocks: [ModelBlock], roots: [Word]) -> List<ModelBlock> {
   var kept = List<ModelBlock>(), rest = copy blocks, words = copy roots
   while words.pop() is some(word) {
     at = rest.find_where(block => block.covers(word)) else continue
@@ -91,14 +91,14 @@ fn World.store(edit self) {
 fn World.shrink(edit self) {
   pages = 1 + @rng.below([2, @pages, @limit + 1][@rng.below(3)])
   @heap.shrink(pages, split(@roots))
-  @blocks = reachable(@blocks, @roots)
+  @blocks = kept_blocks(@blocks, @roots)
   while @pages > pages and @is_empty_page(@pages - 1) { @pages -= 1 }
   @follow_collection()
 }
 
 // Collects in the model too, and expects the heap to have kept exactly the same blocks.
 fn World.follow_collection(edit self, growing_for: Size? = none) {
-  @blocks = reachable(@blocks, @roots)
+  @blocks = kept_blocks(@blocks, @roots)
   for block in @blocks { @expect_intact(block) }
   expect @heap.statistics().retained_words == @blocks.sum(block => block.words.size)
 

@@ -7,10 +7,10 @@ fn Space.shrink(edit self, pages: Int, roots: Roots<C>) {
   require pages >= 1
   proved require @is_in_order()
   spec graph = (old self).graph(roots)
-  claim @is_in_order() and @has_only(graph.reachable_blocks(), old @words)
+  claim @is_in_order() and @has_only(graph.kept_blocks(), old @words)
   claim @is_cut_toward(min(pages, old @pages.size)) and @pages.size <= old @pages.size
   claim are_as_collected(@pool.states, graph, @is_blacklisting)
-  claim @totals.retained_words == words_in(graph.reachable_blocks())
+  claim @totals.retained_words == words_in(graph.kept_blocks())
   claim @totals.blacklisted_pages == @pool.states.count(state => state == :blacklisted)
 
   @collect(roots)

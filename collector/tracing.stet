@@ -1,4 +1,4 @@
-// Why marking finds exactly what's reachable. It's only proofs, and none of it is compiled.
+// Why marking finds exactly the kept blocks. It's only proofs, and none of it is compiled.
 
 part of heap
 
@@ -58,7 +58,7 @@ spec fn is_tracing(graph: Graph, pages: [Page], pending: [u32]) -> Bool {
     and every offset in 0..blocks.size {
       word = graph.words[offset]
       if is_marked(blocks[offset], pages) {
-        graph.is_reachable(offset) and (is_seen(word, blocks, pages) or is_waiting(pending, word))
+        graph.is_kept(offset) and (is_seen(word, blocks, pages) or is_waiting(pending, word))
       }
     }
 }
@@ -150,7 +150,7 @@ spec fn has_marked(before: [Page], after: [Page], blocks: [Block?], block: Block
 
 spec fn is_traced(graph: Graph, pages: [Page]) -> Bool {
   (every offset in 0..graph.blocks.size {
-    is_marked(graph.blocks[offset], pages) == graph.is_reachable(offset)
+    is_marked(graph.blocks[offset], pages) == graph.is_kept(offset)
   }) and every number in 0..pages.size { pages[number].is_suspect == is_missed(graph, number) }
 }
 
@@ -188,7 +188,7 @@ proof fn misses_add_nothing(targets: [Int], from: Int, to: Int, heap_words: Heap
 // A word that lands on a page which is left empty can't have landed in a block.
 proof fn misses_are_hits(graph: Graph) {
   claim every offset in 0..graph.blocks.size {
-    if graph.is_landed_on(offset) and graph.reachable_blocks()[offset] is none {
+    if graph.is_landed_on(offset) and graph.kept_blocks()[offset] is none {
       graph.blocks[offset] is none
     }
   }

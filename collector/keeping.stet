@@ -1,30 +1,30 @@
-// What a program can reach, as the spec defines it. The claims on a collection are in these terms.
+// Which blocks a collection keeps, as the spec defines it. The claims on the heap are in these
+// terms. Any word that lands in a block may keep it, so kept blocks can include garbage.
 
 import ./blocks { Block, block_of }
 
 // Each word is given as the offset that it lands on, which may be outside the heap.
 pub spec data Graph { blocks: List<Block?>, words: List<Int>, roots: List<Int> }
 
-// Returns the list of blocks, without those that can't be reached.
-pub spec fn Graph.reachable_blocks(self) -> [Block?] {
+// Returns the list of blocks, without those that aren't kept.
+pub spec fn Graph.kept_blocks(self) -> [Block?] {
   opaque
 
   claim result.size == @blocks.size
   claim every offset in 0..@blocks.size {
-    result[offset] == if @is_reachable(offset) { @blocks[offset] } else { none }
+    result[offset] == if @is_kept(offset) { @blocks[offset] } else { none }
   }
 
-  range_list(0, @blocks.size)
-    .map(at => if @is_reachable(at) { block_of(@blocks, at) } else { none })
+  range_list(0, @blocks.size).map(at => if @is_kept(at) { block_of(@blocks, at) } else { none })
 }
 
 // Says that an offset is in a block which a root lands in, or a word of another such block.
-pub spec fn Graph.is_reachable(self, offset: Int) -> Bool {
+pub spec fn Graph.is_kept(self, offset: Int) -> Bool {
   block_of(@blocks, offset) is some(block)
     and any at in 0..@blocks.size { @blocks[at] == block and @is_landed_on(at) }
 }
 
-// Says that a root, or a word of a reachable block, lands on an offset.
+// Says that a root, or a word of a kept block, lands on an offset.
 pub spec fn Graph.is_landed_on(self, offset: Int) -> Bool {
   opaque
 
@@ -44,21 +44,21 @@ spec fn Graph.is_landed_on_within(self, offset: Int, hops: Int) -> Bool {
   }
 }
 
-// Returns the words, with -1 for each that's in no reachable block.
+// Returns the words, with -1 for each that's in no kept block.
 pub spec fn Graph.kept_words(self) -> [Int] {
   opaque
 
   claim result.size == @words.size
   claim every at in 0..@words.size {
-    result[at] == if @is_reachable(at) { @words[at] } else { -1 }
+    result[at] == if @is_kept(at) { @words[at] } else { -1 }
   }
 
-  range_list(0, @words.size).map(at => if @is_reachable(at) { @words.get(at) else -1 } else { -1 })
+  range_list(0, @words.size).map(at => if @is_kept(at) { @words.get(at) else -1 } else { -1 })
 }
 
 // The rest of this file is lemmas.
 
-// Once the reachable blocks are known, finding where words land takes no more tracing.
+// Once the kept blocks are known, finding where words land takes no more tracing.
 pub proof fn landings_are_kept_words(graph: Graph) {
   require graph.words.size == graph.blocks.size
   claim every offset in graph.roots { graph.is_landed_on(offset) }
