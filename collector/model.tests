@@ -2,7 +2,7 @@
 
 import random
 import ./heap { Heap, Roots, read_block }
-import ./layout { Word, page_words }
+import ./layout { Word, first_address, page_words }
 import ./starts { any_start }
 
 data ModelBlock { address: Int, words: List<Word> }
@@ -30,7 +30,8 @@ type World {
   is_blacklisting: Bool,
   blocks: List<ModelBlock> = [],
   blacklist: Set<Int> = Set(),
-  words_due: Int = 0,  // How many more have to be allocated for a collection not to be early.
+  words_read: Int? = none,   // By the last collection, if there has been one.
+  words_allocated: Int = 0,  // Since then.
 }
 
 fn split(roots: [Word]) -> Roots { Roots { stack: roots[..6], globals: roots[6..] } }
@@ -46,8 +47,13 @@ fn World.any_word(edit self) -> Word {
   Word(block.address - 1 + @rng.below(block.words.size + 2))
 }
 
-fn World.allocate(edit self) {
-  size = 1 + @rng.below([3, 3, 3, 70, 400][@rng.below(5)])
+// Asks for a block of any size, and often puts its address in a root.
+fn World.allocate_any(edit self) {
+  address = @allocate(1 + @rng.below([3, 3, 3, 70, 400][@rng.below(5)])) else return
+  if @rng.chance(0.5) { @roots[@rng.below(@roots.size)] = address }
+}
+
+fn World.allocate(edit self, size: Size) -> Word? {
   collections = @heap.statistics().collections
   found = @heap.allocate(size, split(@roots))
   if @heap.statistics().collections > collections { @follow_collection(growing_for: size) }
@@ -56,7 +62,7 @@ fn World.allocate(edit self) {
   block = found else {
     expect @heap.statistics().collections == collections + 1
     expect not @has_room(size, @limit, avoiding: Set())
-    return
+    return none
   }
 
   address = @start + block.start
@@ -69,12 +75,10 @@ fn World.allocate(edit self) {
     for page in pages { _ = @blacklist.swap_remove(page) }
   }
 
-  @words_due -= size
+  @words_allocated += size
   @blocks.push(ModelBlock { address, words: List.filled(size, Word(0)) })
   @expect_intact(@blocks[@blocks.size - 1])
-  if @rng.chance(0.5) {
-    @roots[@rng.below(@roots.size)] = @heap.address_at(block.start)
-  }
+  @heap.address_at(block.start)
 }
 
 fn World.store(edit self) {
@@ -104,15 +108,21 @@ fn World.follow_collection(edit self, growing_for: Size? = none) {
 
   @make_blacklist()
   if growing_for is some(size) and @has_room(size, @limit, avoiding: Set()) {
-    if @words_due > 0 { @double() }
+    if @is_early(size) { @double() }
     while @pages < @limit and (@is_over_half_full() or not @has_room(size, @pages, @blacklist)) {
       @double()
     }
   }
 
-  @words_due = (@blocks.sum(block => block.words.size) + @roots.size) / 4
+  (@words_read, @words_allocated) = (@blocks.sum(block => block.words.size) + @roots.size, 0)
   expect @heap.statistics().heap_pages == @pages
   expect @heap.statistics().blacklisted_pages == @blacklist.size
+}
+
+// Says whether the collection that a block of this size brings is early, by either rule.
+fn World.is_early(self, size: Size) -> Bool {
+  last_read = @words_read else return false
+  @words_allocated < last_read / 4 or @words_allocated + size < @pages / 4
 }
 
 fn World.double(edit self) {
@@ -193,7 +203,7 @@ fn expect_as_the_model(seed: u32, pages: HeapPages, limit: HeapPages, is_shrunk:
 
   for _ in 0..400 {
     match world.rng.below(if is_shrunk { 22 } else { 20 }) {
-      0..=9 => world.allocate()
+      0..=9 => world.allocate_any()
       10..=15 => world.store()
       16..=18 => {
         word = world.any_word()
@@ -221,4 +231,23 @@ test "a heap grows when the model does, and keeps the same blocks" (seed: u32, l
 
 test "a heap keeps to the model as it's shrunk and grows again" (seed: u32, limit: HeapPages) {
   expect_as_the_model(seed, 1 + random.new(seed).below(limit), limit, is_shrunk: true)
+}
+
+// The random heaps are too small to be early by their pages alone. Here the roots blacklist every
+// third page, so a block of three pages fits in just one place, and the next needs a collection.
+test "a heap and the model both double when a collection is early for the heap's pages" {
+  (pages, pages_after) = each((3075, 3075), (3076, 6152))
+  (size, limit) = (3 * page_words, 10_000)
+  var world = World {
+    heap: Heap(pages, page_limit: limit),
+    start: first_address,
+    pages,
+    limit,
+    rng: random.new(0),
+    roots: List.filled_by(1025, n => Word(first_address + size * (n + 1))),
+    is_blacklisting: true,
+  }
+
+  for _ in 0..2 { expect world.allocate(size) is not none }
+  expect world.pages == pages_after
 }
