@@ -86,10 +86,10 @@ fn Space.collect_and_allocate(edit self, size: Size, roots: Roots<C>) -> Size? {
     keeps_blacklist(swept, @pool.states, size, @page_limit)
   }
 
-  must_double = @can_grow() and @is_too_soon_to_collect(size)
+  is_early = @can_grow() and @is_collection_early(size)
   @collect(roots)
   proof room_is_found(@blocks, @pages, @pool.states, @first_open, size, @page_limit)
-  @grow_for(size, must_double, roots, proof_only(graph))
+  @grow_for(size, is_early, roots, proof_only(graph))
   prove @pool.states == (old self).states_after_collection(roots, @pages.size)
   @allocate_after_collection(size)
 }
@@ -252,8 +252,8 @@ fn Space.allocate_large(edit self, size: Size, first_page: Size) -> Size {
   start
 }
 
-fn Space.count(edit self, blocks: Int, words: Int) {
-  add_to_count(edit @spent, words)
+fn Space.count(edit self, blocks: Int, words: Size) {
+  @spend(words)
   add_to_count(edit @totals.allocations, blocks)
   add_to_count(edit @totals.allocated_words, words)
 }
@@ -266,18 +266,9 @@ fn Space.take_pages_before_collection(edit self, size: Size) -> Size? {
     and if result is some(first) { @are_claimed(first, size.ceil_div(page_words)) }
   claim keeps_blacklist(old @pool.states, @pool.states, size, @page_limit)
 
-  if @has_allocated(@allowance) { return none }
+  if @is_collection_due() { return none }
   if @take_pages(size, :clean_only) is some(first) { return first }
-  if @can_grow() { return none }
-
-  // If nearly every page is blacklisted, collecting whenever the clean ones ran out would take a
-  // whole collection for every few blocks.
-  if @has_allocated(@allowance / 4) { none } else { @take_pages(size, :any_unused) }
-}
-
-// Says whether at least this many words have been allocated since the last collection.
-fn Space.has_allocated(self, words: Size) -> Bool {
-  @spent >= words and @spent - @reserved_words() >= words
+  if @prefers_blacklisted_pages() { @take_pages(size, :any_unused) } else { none }
 }
 
 fn Space.take_pages(edit self, size: Size, choice: Choice) -> Size? {

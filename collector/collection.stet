@@ -19,21 +19,15 @@ fn Space.collect(edit self, roots: Roots<C>) {
   @sweep()
   proof misses_are_hits(graph)
 
-  @spent = 0
   add_to_count(edit @totals.collections, 1)
   @totals.retained_words = retained
   @totals.peak_retained_words = max(@totals.peak_retained_words, retained)
-  @take_stock(roots)
+  @count_blacklisted_pages()
+  @renew_allowance(roots)
 }
 
-// Finishes the figures of a collection that depend on the heap's pages, which may have just
-// changed.
-fn Space.take_stock(edit self, roots: Roots<C>) {
-  // A collection reads the roots and what's kept, and visits every page. Waiting for about that
-  // many new words keeps its cost for each allocation constant. Counting pages instead would let a
-  // few survivors on each page double the allowance every time, and spread over the whole heap.
-  @words_read = @totals.retained_words + roots.stack.size + roots.globals.size
-  @allowance = max(@words_read, @size / 8)
+// This follows a collection, and any change that's then made to the heap's pages.
+fn Space.count_blacklisted_pages(edit self) {
   @totals.blacklisted_pages = @pool.states.count(state => state == :blacklisted)
   if @totals.blacklisted_pages > 0 { @has_ever_blacklisted = true }
 }

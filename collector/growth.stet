@@ -8,24 +8,9 @@ inline fn Space.has_open_page(self, size: Size) -> Bool {
   size <= max_small_size and @first_open[size] is not none
 }
 
-// Says that too little has been allocated to pay for a collection. That can happen in a heap that's
-// under half full, if its holes are too small for a block, or if it's small beside the roots.
-fn Space.is_too_soon_to_collect(self, size: Size) -> Bool {
-  // A collection visits every page too, which is most of its work if few words are kept. The new
-  // block helps to pay for that.
-  words_due = max(@words_read / 4, @pages.size / 4 - size)
-  @totals.collections > 0 and not @has_allocated(words_due)
-}
-
-// Doubles the heap once if it must, and then until it's at most half full and has clean room for a
-// block. It stops at its limit.
-fn Space.grow_for(
-  edit self,
-  size: Size,
-  must_double: Bool,
-  roots: Roots<C>,
-  graph: ProofOnly<Graph>,
-) {
+// Doubles the heap once if its collection was early, and then until it's large enough for a block.
+// It stops at its limit.
+fn Space.grow_for(edit self, size: Size, is_early: Bool, roots: Roots<C>, graph: ProofOnly<Graph>) {
   require size >= 1
   proved require @is_in_order() and @is_left_of(graph, roots)
   proved require are_as_collected(@pool.states, graph, @is_blacklisting)
@@ -52,19 +37,20 @@ fn Space.grow_for(
 
   // Only the pool doubles, so that the words are made just once, at their final size.
   var pool = copy @pool
-  if must_double { @double(edit pool, roots, graph) }
+  if is_early { @double(edit pool, roots, graph) }
   while pool.states.size < @page_limit {
     invariant @pages.size <= pool.states.size <= @page_limit
     invariant are_as_collected(pool.states, graph, @is_blacklisting)
     decreases @page_limit - pool.states.size
 
-    if not pool.is_crowded() and (has_vacancy or pool.has_clean_run(count)) { break }
+    if is_large_enough(pool, count, has_vacancy) { break }
     @double(edit pool, roots, graph)
   }
 
   if pool.states.size > @pages.size {
     @add_pages(pool)
-    @take_stock(roots)
+    @count_blacklisted_pages()
+    @renew_allowance(roots)
   }
 }
 

@@ -1,7 +1,7 @@
 // A heap of untyped blocks, which never move. All that's known about a block is kept apart from its
 // words, so nothing that a program stores can damage it.
 
-part space, order, allocation, collection, growth, shrinking, lemmas, tracing
+part space, order, allocation, collection, pacing, growth, shrinking, lemmas, tracing
 
 import masks
 import ./blocks {

@@ -18,7 +18,8 @@ fn Space.shrink(edit self, pages: Int, roots: Roots<C>) {
   if pages >= @pages.size { return }
 
   @remove_pages(pages)
-  @take_stock(roots)
+  @count_blacklisted_pages()
+  @renew_allowance(roots)
 }
 
 // Takes off the pages that the pool gives up, and frees their memory.

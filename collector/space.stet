@@ -43,14 +43,8 @@ type Space<C: Cell> {
   reserved: [Reserve; max_small_size + 1] = [Reserve {}; max_small_size + 1],
   first_open: [u32?; max_small_size + 1] = [none; max_small_size + 1],
 
-  // How many words have been allocated or reserved since the last collection, and how many may be
-  // allocated before the next. The allowance starts at 0, so that the numbers that a program begins
-  // with are seen, and their pages blacklisted, before anything is put there.
-  spent: Int = 0,
-  allowance: Size = 0,
-
-  // How many words the last collection read, in the roots and in the blocks that it kept.
-  words_read: Size = 0,
+  // What decides when to collect and when to grow.
+  pace: Pace = Pace {},
 
   // The offsets that a collection has still to look at. It's kept only to reuse its memory.
   pending: List<u32> = [],
@@ -80,9 +74,7 @@ Space<C: Cell> is Equal {
       has_ever_blacklisted,
       reserved,
       first_open,
-      spent,
-      allowance,
-      words_read,
+      pace,
       pending,
       totals,
     } = other
@@ -98,9 +90,7 @@ Space<C: Cell> is Equal {
       and @has_ever_blacklisted == has_ever_blacklisted
       and @reserved == reserved
       and @first_open == first_open
-      and @spent == spent
-      and @allowance == allowance
-      and @words_read == words_read
+      and @pace == pace
       and @pending == pending
       and @totals == totals
   }
