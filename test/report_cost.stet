@@ -56,9 +56,9 @@ fn check_garbage(edit verdicts: Verdicts) {
   check_reachable(edit verdicts, "a list of ends", repeated(20_000, list_an_end), 40_000)
 
   // The report doesn't need the drawing, which would take 40 MB.
-  draw = repeated(2_000_000, [:get(0), :get(0), :line_to])
   for (method, opening) in report_openings {
-    check_reachable(edit verdicts, "a long drawing, by {method}", opening + draw, 0)
+    main = opening + repeated(2_000_000, [:get(0), :get(0), :line_to])
+    check_reachable(edit verdicts, "a long drawing, by {method}", main, 0)
   }
 }
 
