@@ -71,10 +71,8 @@
 
 ### Blocks and faults
 - An empty block has the address 0.
-- A heap can be too fragmented for a block though it has enough free words, as each small size needs
-  a page of its own and a large block needs a run.
-- After a fault, the machine keeps its drawing, which is the start of the right one, and every later
-  `run` fails with the same fault.
+- What was drawn before a fault is the start of the right drawing, and every later `run` fails with
+  the same fault.
 - An instruction that would overflow the stack does nothing. If it has another fault too, that one
   is given.
 - If the main procedure's locals alone don't fit, the machine starts with an empty stack, and has
@@ -84,6 +82,5 @@
 - When a program ends, its globals and the main procedure's locals and stack still count as
   reachable. The report's garbage is measured then, after one more collection, which never grows
   the heap.
-- The report shows "heap full" for a run that ran out of memory, and fails if both did.
-- The report fails if either of its runs overflows the stack or has too many steps, even if the
-  other ran out of memory.
+- The report fails if both of its runs run out of memory. It also fails if either overflows the
+  stack or has too many steps, even if the other ran out of memory.

@@ -1,57 +1,172 @@
 # plotter
 
-A stack machine that drives a simulated pen plotter, with a conservative garbage collector beneath
-it. Programs allocate points and paths, never free them, and still run in a small heap. Words have
-no types, so any word on the stack, in a global or in a kept block that lands inside a block keeps
-it alive. An unused page that such a word lands on is blacklisted, and the allocator avoids it.
+This Stet package runs small programs that draw with a simulated pen plotter, and gives you their
+drawings as SVG. You build a program from the instructions of a stack machine. It can allocate
+points and paths without ever freeing them, and still run in a small heap, because a garbage
+collector frees them. The package can also report how much garbage that collector fails to free.
 
-## Using it
+## How memory is managed
 
-Add the package with `stet add PATH/TO/THIS/FOLDER local/plotter`. This program draws a zigzag,
-making a new point for every corner, in a heap of 512 words:
+The machine has one kind of value, the 32-bit **word**. A program allocates **blocks** of words in
+the heap, and refers to each by its address. The heap is divided into **pages** of 128 words. Small
+blocks of one size share a page, and a block of over 64 words takes one or more pages of its own.
+
+Nothing says whether a word is a number or an address, so the collector has to be cautious. A block
+is **kept** if any word on the stack, in a global or in another kept block lands inside it, and a
+collection frees all the others. A block is **reachable** if real addresses lead to it. A number
+that only looks like an address can keep a block that isn't reachable, and that block is **garbage**
+which has been retained.
+
+**Blacklisting** makes that less likely. If a collection finds a word that lands on an unused page,
+it blacklists the page. New blocks then go elsewhere if they can, so the word has nothing to keep.
+
+A program draws just what it would with unlimited memory, provided that it never disguises an
+address or draws with one. The report checks that for you, and NOTES.md says exactly what counts.
+
+## Making a drawing
+
+Create a project, and add this package to it:
+
+    stet new curve tool empty
+    cd curve
+    stet add PATH/TO/THIS/FOLDER local/plotter
+
+Put this in src/main.stet. It draws a curve out of 200 straight lines, and makes a new block for
+each line, in a heap that has room for only 64 of them.
 
 ```stet
+import io
 import local/plotter { Builder, Machine, Options }
 import local/plotter/instructions { Local, count_up, sequence }
 import local/plotter/retention
 
 fn main() {
-  (i, point) = (Local(0), Local(1))
-  corner = sequence([
-    [:get(i), :get(i), :push(2), :remainder, :pack(2), :set(point)],  // point = [i, i % 2]
-    [:get(point), :load(0), :get(point), :load(1), :line_to],
+  (i, ends) = (Local(0), Local(1))
+  stroke = sequence([
+    [:get(i), :push(200), :get(i), :subtract, :pack(2), :set(ends)],  // ends = [i, 200 - i]
+    [:get(ends), :load(0), :push(0), :move_to],                       // Move to (ends[0], 0).
+    [:push(0), :get(ends), :load(1), :line_to],                       // Draw to (0, ends[1]).
   ])
 
-  program = Builder().finish(count_up(i, [:push(10_000)], corner))
-  var machine = Machine(program, Options { heap_pages: 4 })
+  program = Builder().finish(count_up(i, [:push(200)], stroke))
+  var machine = Machine(program, Options { heap_pages: 1 })
   machine.run()
-  Console.print("{machine.drawing.lines.size} lines")  // machine.drawing.svg() is the picture.
-  Console.print("{retention.measure(program, heap_pages: 4)}")
+
+  io.save("curve.svg", machine.drawing.svg())
+  Console.print("{machine.drawing.lines.size} lines")
+  Console.print("{retention.measure(program, heap_pages: 1)}")
 }
 ```
+
+Allow the program to write its file, and then run it:
+
+    stet needs --fix
+    stet run
+
+It saves the picture as curve.svg, and prints this:
+
+    200 lines
+    blacklisting                      with     without
+    words reachable at the end           2           2
+    words of garbage retained            0           0
+    most words ever retained             2           2
+    pages blacklisted                    0           0
+    collections                          5           5
+    heap pages at the end                1           1
+
+The table is the report. It compares a run with blacklisting and a run without, and each of those
+ends with one more collection.
+- The **words reachable at the end** are in the blocks that the program could still use.
+- The **words of garbage retained** are those that the last collection kept besides.
+- The **most words ever retained** are the most that any one collection kept, garbage included.
+- The other rows count the pages that the last collection blacklisted, all of the collections, and
+  the pages that the heap ended with.
+
+The two columns are the same here, because none of this program's numbers looks like an address.
+[The demo](#the-demo) has one where they differ. A column says "heap full" if that run ran out of
+memory.
+
+If a program goes wrong, or its heap is too small, `run` fails with a `Fault` that names the
+instruction, and the machine keeps what was drawn. `retention.measure` also fails at the first
+instruction that disguises an address or draws with one.
 
 | Module | What it has |
 |-|-|
 | plotter | `Builder`, for procedures and globals, and `Machine`, with `run`, `run_for`, `drawing`, `statistics` and `shrink_heap` |
 | instructions | Every instruction, and `sequence`, `when`, `repeat_while` and `count_up` to join them |
-| retention | `measure`, which reports the garbage that's retained with and without blacklisting |
+| retention | `measure`, which makes the report |
 | samples | Three drawings: `dragon`, `rosette` and `star_trails` |
 
-A program draws what it would with unlimited memory, provided that it never disguises addresses or
-draws with them. NOTES.md says what counts as that, and `retention.measure` fails at the first
-instruction that does it. If the heap's limit is too small, `run` fails with an `:out_of_memory`
-fault.
+## What's proved, and what's tested
 
-**Don't keep the address just past a block's end.** It doesn't keep its own block, but it may land
-in the next one, and then keeps that and all that it leads to, whatever `heap_start` is. If that's
-the first link of a trail, the whole trail stays, and can fill any heap. The report passes such a
-program, and counts those words as garbage. Keep the address of the block's last word instead, or
-its first address and its size.
+In short, the heap is proved never to free a kept block or let two blocks overlap. That a whole
+program draws what it would with unlimited memory is only tested.
+
+A program starts on a plain stack machine, and its loops are later translated into faster *register
+code*. The report tells addresses from numbers by a *tag* on each word, or else by a slow *reference
+machine* that has typed values and unlimited memory.
+
+### Proved
+
+These hold for a heap of any start, size and limit, after any calls on it. Kept blocks can include
+any amount of garbage. The claims are in collector/heap.stet and collector/growth.stet.
+- No two blocks overlap. A new block has the size asked for, and holds zeros or the words given.
+- A collection frees every block but the kept ones, and changes no word.
+- An allocation never frees, changes or overlaps a kept block, even if it collects or grows the
+  heap.
+- The heap refuses an allocation only if the kept blocks leave no room at its limit: no run of empty
+  pages that's long enough, and no vacant slot of that size.
+- The heap never passes its limit, and that limit and its start never change. Only an allocation
+  that succeeds can grow it, and only a request to shrink it makes it smaller.
+- Shrinking frees every block but the kept ones, and doesn't move or change those. It never grows
+  the heap, and never cuts it to fewer pages than you asked for. It leaves more only if the last
+  page left has a kept block.
+- The bounds check for a load or a store passes exactly the words of the block that the address
+  lands in, and can't panic. A store changes just its own word.
+- With blacklisting on, a collection blacklists exactly the empty pages that a word on the stack, in
+  a global or in a kept block lands on. That still holds if the heap then grows or shrinks.
+- An allocation uses a blacklisted page only if the heap is at its limit, and no run of other unused
+  pages is long enough.
+- A collection's counts of kept words and of blacklisted pages are right.
+- Allocating, collecting and shrinking to 1 page or more always end, and can't panic unless a
+  running count passes 2^63.
+
+These are about the plain stack machine, and the claims are in machine/interpreter.stet.
+- When it allocates, collects or shrinks its heap, every word of the stack and every global counts
+  toward what's kept, however many there are.
+- `shrink_heap` returns the heap's new size, and changes nothing in the machine but its heap.
+- A new machine's stack is within `stack_words`, and no instruction takes it past that.
+
+One thing is proved for register code, in translator/divisor.stet: dividing by a reciprocal gives
+the machine's quotient, for every word and every positive divisor.
+
+### Only tested
+
+- That a program draws what it would with unlimited memory, and reads from a block what it last
+  stored there, is only tested. The proofs don't say that the stack holds the right words, or that
+  the machine loads and stores only where the check said. The samples and random programs are
+  compared with the reference machine, in heaps that move, grow and shrink, and through pauses.
+- Register code, which runs most of a long program, is otherwise only tested. That includes keeping
+  to the stack's limit, and using the right reciprocal. It's compared with the stack machine, down
+  to each word of the heap and the step where `run_for` pauses.
+- That a program which fits its stack and its heap is never stopped by a limit is only tested. So is
+  a machine's heap having the start, the limit and the blacklisting in its options.
+- The report is only tested, but for one part: its count of the words that tagged addresses lead to
+  is exact. The tags themselves aren't proved right. If a program adds to, subtracts or orders its
+  addresses, the count comes from the reference machine instead, and isn't proved.
+- When collections come, how far the heap grows, where blocks go and the other statistics are
+  compared with two plain heaps.
+- The proofs say nothing of time or memory. Tests measure what collections cost, the most that a
+  page takes, the report's memory, and that shrinking gives memory back.
+- The builder, the SVG and the samples are only tested.
+
+As a program runs, the machine also checks that each load and store stays in the block that its
+address lands in, and that no procedure takes its caller's words from the stack.
 
 ## Choosing a heap
 
-`Options` and `measure` both take these. A program that the report passes draws the same with any
-of them, if it has room.
+`Options` and `measure` both take these settings. A program that the report passes draws the same
+with any of them, if it has room.
 
 | Setting | What it is | Default |
 |-|-|-|
@@ -65,7 +180,7 @@ of them, if it has room.
 - **For a drawing of unknown size,** leave `heap_pages` alone, and set `max_heap_pages` to the most
   that you can spare, at the figures below. A limit that isn't reached costs no time or memory. The
   heap doubles when a collection leaves it over half full or without room for the block, or comes
-  too soon after the last. `statistics().heap_pages` is its present size.
+  early, as NOTES.md defines that. `statistics().heap_pages` is its present size.
 - **For both,** use `Options { heap_start: 1 << 30, max_heap_pages: 1_000_000 }`, which allows about
   670 MB, and 1,270 MB at most. Growing alone is a poor cure for large coordinates, as the heap has
   to outgrow them.
@@ -81,11 +196,6 @@ has still to follow. If you can't go over a figure, use the last column, and all
 memory that's rounded up or not yet given back. The stack, the globals and the drawing are outside
 the heap, and `shrink_heap` needs more for a moment.
 
-While a heap can grow, its collections cost in proportion to what the program allocates. **A heap at
-its limit can be collected for every block or two,** if its holes are too small for them. A small
-one is also slow under many globals or unfinished calls, which each collection reads. Either can
-turn 0.1 s into minutes, so if `statistics().collections` is very high, raise `max_heap_pages`.
-
 Settings are refused if `heap_start` is under 65,536, if the limit is under `heap_pages`, or if
 `heap_start` plus 128 times the limit is over 2,147,483,647. So the highest limit is 16,776,703 from
 the default start, and 8,388,607 from `1 << 30`. As with a heap of 0 pages, that's an error when you
@@ -99,13 +209,9 @@ left. You can call it before the first step, at any pause, or after the end or a
 and the limit stay, and the heap doubles again from its new size. Asking for 0 pages is refused, as
 a heap of 0 pages is.
 
-- **It's worth calling** on a machine that you'll keep, paused or ended, once its program has
-  dropped most of what it built: when `retained_words` is far below 128 times `heap_pages` after a
-  collection. Fifty machines that each built and dropped a chain of a million pairs take about
-  650 MB. With a high `heap_start`, they peak at about 14 MB if each in turn is shrunk to 1 page.
-- **It isn't** if the program will soon need the room again, as the heap would only have to grow
-  back. A small heap is also collected more often, so ask for a few hundred pages if the machine
-  has much more to run.
+- **It's worth calling** on a machine that you'll keep, if `retained_words` is far below 128 times
+  `heap_pages` after a collection, and the program won't soon need the room again. A small heap is
+  collected more often, so ask for a few hundred pages if the machine has much more to run.
 - **It may leave more pages than you asked for,** so look at the result. Blocks never move, and the
   cut stops at the last page that has a kept block. One point that was made while the heap was
   large can hold all the pages before it, so make long-lived blocks first. A number that lands in a
@@ -129,173 +235,57 @@ a heap of 0 pages is.
   main procedure's return is one. If it hasn't ended or faulted by then, the report fails at the
   instruction that would have come next. With no limit, an endless loop's report never returns.
 - The drawing has no limit. To bound a run that may never end, use `run_for`.
-
-Two costs are accepted:
-- Once a program has run for a while, all the code ahead of it is translated, even if it's never
-  run. That stalls one `run_for`, and takes memory outside the heap. A loop of 100,000 calls of a
-  short procedure takes about 0.7 s and 130 MB, or 350 MB with 80 locals.
+- No `heap_start` is above numbers that use all 32 bits, such as hashes. Very many of them can
+  therefore leave no room for a large block, with or without blacklisting.
+- A heap can be too fragmented for a block though it has enough free words, as each small size needs
+  a page of its own and a large block needs a run of pages.
 - Blocks of 1, 65 or 129 words can fill only half of the heap. A page of 128 words holds at most 64
   blocks, and a block of over 64 words shares no page.
 
+## Warnings
+
+**Don't keep the address just past a block's end.** It doesn't keep its own block, but it may land
+in the next one, and then keeps that and all that it leads to, whatever `heap_start` is. If that's
+the first link of a trail, the whole trail stays, and can fill any heap. The report passes such a
+program, and counts those words as garbage. Keep the address of the block's last word instead, or
+its first address and its size.
+
+**Blacklisting can't always help.** It does nothing for a number that only appears once its page is
+in use. If nearly every page is hit and the heap can't grow, blacklisted pages have to be used.
+
+**A heap at its limit can be collected for every block or two,** if its holes are too small for
+them. A small one is also slow under many globals or unfinished calls, which each collection reads.
+Either can turn 0.1 s into minutes, so if `statistics().collections` is very high, raise
+`max_heap_pages`. While a heap can grow, its collections cost in proportion to what's allocated.
+
+**The report can be slow and large.** If a program adds to, subtracts or orders its addresses, the
+report runs it beside the reference machine, which can take over 50 times as long. The report keeps
+no drawing, and its memory goes by the size of the heap, the globals and the most that the stack
+holds at once. Beside the reference machine, calls that fill the default stack take up to about
+450 MB. Large frames among a great many tiny blocks can take more, up to about 100 bytes for each
+word of the stack and the globals.
+
+**Translation can stall one `run_for`.** Once a program has run for a while, all the code ahead of
+it is translated, even if it's never run, and that takes memory outside the heap. A loop of 100,000
+calls of a short procedure takes about 0.7 s and 130 MB, or 350 MB with 80 locals.
+
+**Some programs run several times slower.** That's so for a loop that changes the depth of the
+stack, a procedure with over 96 words of locals and stack, long code that's repeated only a few
+times, and `run_for` with 150 steps or fewer at a time. Otherwise the checks that `run_for` makes
+add about 5% to 20%. A report with `max_steps` pays that too, and so does a program that comes
+closer to `stack_words` than its largest frame.
+
 ## The demo
 
-    stet build demo/main.stet -o tmp/demo
-    tmp/demo                          # times the samples, and reports their garbage
-    tmp/demo rosette > rosette.svg    # or dragon, or stars
+In this package's folder, `stet build demo/main.stet -o tmp/demo` builds a demo. `tmp/demo` times
+the samples and prints their reports, and `tmp/demo rosette`, `dragon` or `stars` prints that one's
+SVG. The star trails pack each star into one word, and many of those look like addresses. Their
+report shows that blacklisting 230 pages saves all 1,738 words of garbage.
 
-In the default heap of 256 KiB, the rosette makes 2.4 million allocations in under a tenth of a
-second. The star trails pack each star into one word, and many of those look like addresses:
+## Working on the package
 
-    blacklisting                      with     without
-    words reachable at the end           0           0
-    words of garbage retained            0       1,738
-    most words ever retained           156       1,852
-    pages blacklisted                  230           0
-    collections                         21          21
-    heap pages at the end              512         512
-
-Blacklisting can't help if a number only appears once its page is in use, or if nearly every page
-is hit. With 6,000 stars in that heap, it still saves all 41,402 words of garbage. With 10,000, the
-blacklisted pages have to be used, and about 50,000 words are retained either way. If the heap may
-grow, it ends with 4,096 pages, of which 1,434 are blacklisted, and no garbage.
-
-## Speed
-
-    stet build bench/main.stet -o tmp/bench && tmp/bench
-    stet build bench/unusual.stet -o tmp/unusual && tmp/unusual
-
-The first runs a batch of large drawings, in about 2.4 s on one core. The rosette's 20 million
-allocations take under 0.4 s of that, and its report about as long again. The peak of 208 MB is the
-dragon's heap and its 4 million lines. A heap that has moved is as fast as any other. The dragon
-takes about a third longer if its heap has to grow from 1 page to 150,000.
-
-The second times tiny programs, and those that miss the fast paths. These run several times slower:
-- A loop that changes the depth of the stack, or a procedure with over 96 words of locals and stack.
-- `run_for` with 150 steps or fewer at a time.
-- Long code that's repeated only a few times, as all of it is translated at once. A pass of that
-  loop of 100,000 calls takes only 30 ms without.
-- The report on a program that adds to, subtracts or orders its addresses. It's run a step at a
-  time beside a slow reference machine, which can take over 50 times as long.
-
-The report keeps no drawing. Its memory goes by the size of the heap, the globals and the most that
-the stack holds at once, however many words pass through them. Beside the reference machine, calls
-that fill the default stack take up to about 450 MB, whatever the size of the path that each makes.
-Large frames among a great many tiny blocks can take more, up to about 100 bytes for each word of
-the stack and the globals.
-
-A program that comes closer to `stack_words` than its largest frame, and a report with `max_steps`,
-run the same register code as `run_for`. Its checks add about 5% to 20%.
-
-## How it works
-
-The collector, in collector/:
-- A word has 32 bits, addresses count words from `heap_start`, and a page has 128 words.
-- Each size from 1 to 64 words is a class with pages of its own. A larger block takes a run of
-  pages.
-- One range test rejects most numbers. For the rest, a byte that's kept beside the heap says where
-  the word is in its block, if it's in one. Loads and stores check their bounds by that byte too.
-  Those bytes add a quarter to the heap's memory.
-- Marking sets a bit for each block, and a page's other slots are then vacant. Nothing moves.
-- New pages are added at the heap's end. One pass over the roots and the kept words finds which of
-  them to blacklist. Shrinking takes unused pages off that end.
-
-The machine, in machine/ and translator/:
-- A plain stack machine runs a program at first, and makes every collection and every fault.
-- After a while, the program's loops are translated into register code, with short procedures
-  inlined and common steps fused. When that code needs a collection or would fault, it rebuilds the
-  exact stack and hands back, so the collector sees the same words as it would have.
-- Register code knows how much of the stack it can need, and checks at each call that there's that
-  much. Nearer to the limit, it checks each straight stretch, and hands back one that wouldn't fit.
-- The report runs the same machine with a tag on each word, which tells addresses from numbers.
-
-## What's proved, and what's tested
-
-### Proved
-
-Here a block is *kept* if a word on the stack or in a global leads to it, directly or through other
-blocks. Any of those words may be just a number, so kept blocks can include any amount of garbage.
-
-These hold for a heap of any start, size and limit, after any calls on it. The claims are in
-collector/heap.stet and growth.stet.
-- No two blocks overlap. A new block has the size asked for, and holds zeros or the words given.
-- A collection frees every block but the kept ones, and changes no word.
-- An allocation never frees, changes or overlaps a kept block, even if it collects or grows the
-  heap.
-- The heap refuses an allocation only if the kept blocks leave no room at its limit: no run of empty
-  pages that's long enough, and no vacant slot of that size.
-- The heap never passes its limit, and that limit and its start never change. Only an allocation
-  that succeeds can grow it, and only a request to shrink it makes it smaller.
-- Shrinking frees every block but the kept ones, and doesn't move or change those. It never grows
-  the heap, and never cuts it to fewer pages than you asked for. It leaves more only if the last
-  page left has a kept block.
-- The bounds check for a load or a store passes exactly the words of the block that the address
-  lands in, and can't panic. A store changes just its own word.
-- With blacklisting on, a collection blacklists exactly the empty pages that a word on the stack, in
-  a global or in a kept block lands on. That still holds if the heap then grows or shrinks.
-- An allocation uses a blacklisted page only if the heap is at its limit, and no run of clean pages
-  is long enough.
-- A collection's counts of kept words and of blacklisted pages are right.
-- Allocating, collecting and shrinking to 1 page or more always end, and can't panic unless a
-  running count passes 2^63.
-
-These are about the plain stack machine, and the claims are in machine/interpreter.stet.
-- When it allocates, collects or shrinks its heap, every word of the stack and every global counts
-  toward what's kept, however many there are.
-- `shrink_heap` returns the heap's new size, and changes nothing in the machine but its heap.
-- A new machine's stack is within `stack_words`, and no instruction takes it past that.
-
-One thing is proved for register code, in translator/divisor.stet: dividing by a reciprocal gives
-the machine's quotient, for every word and every positive divisor.
-
-Where the proofs stop:
-- That a program draws what it would with unlimited memory is only tested. The proofs don't say that
-  the stack holds the right words, or that the machine loads and stores only where the check said.
-- Register code, which runs most of a long program, is otherwise only tested. That includes keeping
-  to the stack's limit, and using the right reciprocal.
-- That a program which fits its stack and its heap is never stopped by a limit is only tested.
-- The report is only tested, but for one part: its count of the words that tagged addresses lead to
-  is exact. The tags themselves aren't proved right. If a program adds to, subtracts or orders its
-  addresses, the count comes from the reference machine instead, and isn't proved.
-- That a machine's heap has the start, the limit and the blacklisting in its options is only tested.
-- The proofs say nothing of time or memory, such as how often collections come, or whether shrinking
-  gives memory back.
-
-### Only tested
-
-- When collections come, when the heap grows and how far, where blocks go, and the other statistics.
-  They're compared with a heap that takes one slot at a time. The heap is also compared with a plain
-  list of blocks.
-- While a heap can grow, its collections cost in proportion to what's allocated. The words that they
-  read and the pages that they visit are added up, for random heaps with holes, many globals and
-  false references.
-- Programs draw what they would with unlimited memory. The samples and random programs are compared
-  with a reference machine that has typed values and never collects. A program that rewires a graph
-  may run out of memory only if a plain search finds that there's no room.
-- Programs draw the same wherever the heap starts and however it grows, and it grows alike in one go
-  or in steps. Small programs and their reports fit in 4 MB with the highest limit.
-- Programs draw the same when their heaps are shrunk at random steps. That shrinking makes one
-  collection, the wait for the next, and the doubling afterward are compared with the plain heaps.
-- Shrinking gives memory back. Fifty machines that each dropped a million pairs fit in 50 MB.
-- A program can be paused at any step, collected, and run on. If none of its numbers looks like an
-  address, that keeps just as many words as the reference can reach there.
-- A program reads from a block what it last stored there. Random programs that store and read back
-  points and paths are compared with the reference, in one go and a few steps at a time.
-- Register code does just what the stack machine would, down to each word of the heap and the step
-  where `run_for` pauses. None of the translator's rewrites is proved. The two are compared on the
-  samples, on random programs, some of which jump anywhere, and on each idiom in
-  machine/idioms.tests with each small change that's listed there, through a collection and into
-  faults. A new rewrite needs an idiom.
-- The stack's limit stops a program where the reference does, with the same drawing, in one go or in
-  steps. Random programs and recursions are tried with limits at, near and well under their needs.
-- A report that's within `max_steps` is unchanged, and any other fails where the reference would be.
-- The report's tags find what the reference machine does, and miss no misuse of an address. Each
-  operand of each kind of step is given the wrong tag in machine/misuses.tests. The report fails at
-  a program's first fault or misuse, and its memory doesn't grow with the program's garbage, its
-  drawing or the words that pass through its stack.
-- The most that a page takes is measured, in heaps that are filled in the worst ways that we know.
-- The builder, the SVG, and the samples at millions of allocations.
-
-### Checked as a program runs
-
-Each load and store stays in the block that its address lands in, and no procedure takes its
-caller's words from the stack.
+The heap is in collector/, the machines are in machine/, and translator/ makes register code. Each
+module begins by saying what it's for, and each .tests file is named for its module or its subject.
+test/ has the scripts that measure time and memory, and the helpers that the tests share. bench/ has
+two benchmarks, which are built as the demo is. A new rewrite in the translator needs an idiom in
+machine/idioms.tests.
