@@ -80,6 +80,9 @@ fn Space.collect_and_allocate(edit self, size: Size, roots: Roots<C>) -> Size? {
     @blocks == kept and not has_room(kept, size, @page_limit)
   }
 
+  // `Heap` claims this of every method, which takes a long search without it.
+  claim if old @has_ever_blacklisted { @has_ever_blacklisted }
+
   // It goes by the blacklist that its collection made.
   claim {
     swept = (old self).states_after_collection(roots, @pages.size)

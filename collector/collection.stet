@@ -8,6 +8,7 @@ fn Space.collect(edit self, roots: Roots<C>) {
   claim @is_in_order() and @blocks == graph.kept_blocks()
   claim @totals.retained_words == words_in(@blocks)
   claim @totals.blacklisted_pages == @pool.states.count(state => state == :blacklisted)
+  claim if old @has_ever_blacklisted { @has_ever_blacklisted }
   claim is_all_on_offer(@blocks, @pages, @pool.states, @first_open)
   claim every number, state in @pool.states {
     state == state_after(graph, number, @is_blacklisting)

@@ -15,6 +15,7 @@ fn Space.grow_for(edit self, size: Size, is_early: Bool, roots: Roots<C>, graph:
   proved require @is_in_order() and @is_left_of(graph, roots)
   proved require are_as_collected(@pool.states, graph, @is_blacklisting)
   claim @is_in_order() and @has_grown_from(old self)
+  claim if old @has_ever_blacklisted { @has_ever_blacklisted }
   claim are_as_collected(@pool.states, graph, @is_blacklisting)
 
   // The collection's figures take in the new pages.
