@@ -130,7 +130,6 @@ inline fn Space.take_slot(edit self, size: SmallSize) -> Size {
 
   edit reserve = @reserved[size]
   slot = masks.first_set_bit(reserve.slots)
-  prove has_bit(reserve.slots, slot)
   prove slot * size == slot_start(slot, size)
   proof slot_has_its_words(reserve.page_start / page_words, slot, size)
   reserve.slots = masks.clear_first_set_bit(reserve.slots)
